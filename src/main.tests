@@ -44,6 +44,42 @@ test "a member adds a parish that has a name and a place on the globe" with scen
   })
 }
 
+fn add_parish(client: TestClient, name: Str, latitude: F64) -> Text {
+  post_parish(client, name, latitude).text_at("id")
+}
+
+test "parishes within 8 km are each other's neighbors" with scenarios {
+  with_server(() => {
+    ann = sign_up("ann")
+    haworth = add_parish(ann, "Haworth", 53.83)
+    keighley = add_parish(ann, "Keighley", 53.901)
+    _ = add_parish(ann, "Halifax", 53.757)
+
+    for (parish, neighbor) in [(haworth, "Keighley"), (keighley, "Haworth")] {
+      shown = ann.get("/parishes/{parish}")
+      expect shown.int_at("neighbors.size") == 1 and shown.text_at("neighbors.0.name") == neighbor
+    }
+
+    expect ann.get("/parishes/nowhere").status() == 404
+  })
+}
+
+test "two parishes may share a name, unless they're neighbors" with scenarios {
+  with_server(() => {
+    (ann, bo) = (sign_up("ann"), sign_up("bo"))
+    newton = add_parish(ann, "Newton", 53.83)
+    again = post_parish(bo, " NEWTON", 53.84)
+    expect again.status() == 409 and again.header("location") == "/parishes/{newton}"
+
+    _ = add_parish(bo, "Newton", 52.0)
+    _ = add_parish(bo, "Oldham", 53.54)
+    expect bo.get("/parishes?name=new").int_at("parishes.size") == 2
+
+    first = bo.get("/parishes?limit=2")
+    expect bo.get("/parishes?from={first.text_at("next")}").text_at("parishes.0.name") == "Oldham"
+  })
+}
+
 // ## Every route
 
 // The tests below find each route by themselves, and start from the requests that are made here.

@@ -33,3 +33,7 @@ test "a member adds at most 1,000 parishes" {
   expect is_allowed("ann", state => for i in 1..1_000 { add_parish(edit state, i) })
   expect not is_allowed("ann", state => for i in 1..1_001 { add_parish(edit state, i) })
 }
+
+test "a parish is its neighbor's neighbor" {
+  expect not is_allowed("ann", state => state.neighbors.put(("p0", "p1"), Neighbors {}))
+}
