@@ -1,0 +1,188 @@
+// Whether some dated events could all belong to one life.
+import ./dates { Span, any_age, any_day }
+
+// ## What a life allows
+//
+// This part is the rule. The rest of the file is proved to follow it.
+
+// A `baptism` is an infant's, and a `late_baptism` can be at any age.
+pub type Kind = birth | baptism | late_baptism | marriage | death | burial
+
+// Something that happened on one of the days in `date`. A stated age gives `age` and `born`. For a
+// burial, that's the age at death.
+pub data Event { kind: Kind, date: Span, age: Span = any_age, born: Span = any_day }
+
+// These are in days.
+const infancy: Span = Span { low: 0, high: 1_094 }    // under 3 years
+const youngest_spouse = 4_383                         // 12 years
+const lifetime: Span = Span { low: 0, high: 40_542 }  // up to 111 years
+pub const until_burial: Span = Span { low: 0, high: 30 }
+
+// The days on which things really happened. Nobody is baptized or buried twice, but they may marry
+// any number of times.
+pub spec data Life { born: Int, baptized: Int, died: Int, buried: Int }
+
+spec fn is_in(day: Int, span: Span) -> Bool { span.low <= day <= span.high }
+
+pub spec fn is_lifelike(life: Life) -> Bool {
+  life.born <= life.baptized <= life.died
+    and is_in(life.died - life.born, lifetime)
+    and is_in(life.buried - life.died, until_burial)
+    and is_in(life.born, any_day)
+    and is_in(life.buried, any_day)
+}
+
+// Whether the event could have happened on `day` of this life.
+spec fn happens_on(day: Int, event: Event, life: Life) -> Bool {
+  age = (if event.kind is :burial { life.died } else { day }) - life.born
+  is_in(day, event.date)
+    and is_in(age, event.age)
+    and is_in(life.born, event.born)
+    and match event.kind {
+      :birth => day == life.born
+      :baptism => day == life.baptized and is_in(age, infancy)
+      :late_baptism => day == life.baptized
+      :marriage => age >= youngest_spouse and day <= life.died
+      :death => day == life.died
+      :burial => day == life.buried
+    }
+}
+
+// If any day will do for the event, this one will. A wedding is put as early as it can be.
+spec fn best_day(event: Event, life: Life) -> Int {
+  claim every day: Int {
+    if happens_on(day, event, life) { happens_on(result, event, life) }
+  }
+
+  match event.kind {
+    :birth => life.born
+    :baptism | :late_baptism => life.baptized
+    :marriage => max(event.date.low, life.born + max(event.age.low, youngest_spouse))
+    :death => life.died
+    :burial => life.buried
+  }
+}
+
+pub spec fn is_part_of(event: Event, life: Life) -> Bool {
+  happens_on(best_day(event, life), event, life)
+}
+
+// ## Timelines
+
+// All that some events say about a life, in a form that doesn't grow with their number.
+pub type Timeline {
+  born: Span = any_day,
+  baptized: Span = any_day,
+  baptism_age: Span = any_age,
+  died: Span = any_day,
+  death_age: Span = lifetime,
+  buried: Span = any_day,
+  is_contradictory: Bool = false,
+}
+
+pub spec fn Timeline.admits(self, life: Life) -> Bool {
+  is_lifelike(life)
+    and not @is_contradictory
+    and is_in(life.born, @born)
+    and is_in(life.baptized, @baptized)
+    and is_in(life.baptized - life.born, @baptism_age)
+    and is_in(life.died, @died)
+    and is_in(life.died - life.born, @death_age)
+    and is_in(life.buried, @buried)
+}
+
+pub fn Timeline.of(events: [Event]) -> Timeline {
+  claim every life: Life {
+    result.admits(life) == (is_lifelike(life) and every event in events { is_part_of(event, life) })
+  }
+
+  var timeline = Timeline {}
+  for done, event in events {
+    invariant every life: Life {
+      timeline.admits(life)
+        == (is_lifelike(life) and every earlier in events[..done] { is_part_of(earlier, life) })
+    }
+
+    timeline = timeline.including(event)
+  }
+
+  timeline
+}
+
+pub fn Timeline.including(self, event: Event) -> Timeline {
+  claim every life: Life {
+    result.admits(life) == (@admits(life) and is_part_of(event, life))
+  }
+
+  Event { kind, date, age, born } = event
+  var next = Timeline { ..self, born: @born.overlap(born) }
+  match kind {
+    :birth => {
+      next.born = next.born.overlap(date)
+      if not age.has(0) { next.is_contradictory = true }
+    }
+    :baptism | :late_baptism => {
+      next.baptized = @baptized.overlap(date)
+      next.baptism_age =
+        @baptism_age.overlap(if kind is :baptism { age.overlap(infancy) } else { age })
+    }
+    :marriage => next = next.alive_on(date, Span { ..age, low: max(age.low, youngest_spouse) })
+    :death => (next.died, next.death_age) = (@died.overlap(date), @death_age.overlap(age))
+    :burial => (next.buried, next.death_age) = (@buried.overlap(date), @death_age.overlap(age))
+  }
+
+  next
+}
+
+// Adds that the person was alive on one of the days in `date`, at one of the ages in `age`.
+fn Timeline.alive_on(self, date: Span, age: Span) -> Timeline {
+  Timeline {
+    ..self,
+    born: @born.overlap(date.earlier_by(age)),
+    died: Span { ..@died, low: max(@died.low, date.low) },
+    death_age: Span { ..@death_age, low: max(@death_age.low, age.low) },
+    is_contradictory: @is_contradictory or date.is_empty() or age.is_empty(),
+  }
+}
+
+// The earliest and latest days of birth and of death.
+pub data Bounds { born: Span, died: Span }
+
+// Returns none if the events can't all belong to one life.
+pub fn Timeline.bounds(self) -> Bounds? {
+  claim (result is not none) == any life: Life { @admits(life) }
+  claim every life: Life {
+    if @admits(life) {
+      result is some(bounds) and is_in(life.born, bounds.born) and is_in(life.died, bounds.died)
+    }
+  }
+
+  // The baptism and the burial are folded into the birth and the death, which then limit each
+  // other.
+  baptism_age = Span { ..@baptism_age, low: max(@baptism_age.low, 0) }
+  living = @alive_on(@baptized, baptism_age)
+  buried = @buried.overlap(any_day)
+  death_age = living.death_age.overlap(lifetime)
+  died = living.died.overlap(buried.earlier_by(until_burial))
+  born = living.born.overlap(any_day).overlap(died.earlier_by(death_age))
+  if living.is_contradictory
+      or buried.is_empty()
+      or death_age.is_empty()
+      or died.is_empty()
+      or born.is_empty() {
+    return none
+  }
+
+  // Here is one life that fits.
+  spec death = max(died.low, born.low + death_age.low)
+  spec example = Life {
+    born: born.low,
+    baptized: max(@baptized.low, born.low + baptism_age.low),
+    died: death,
+    buried: max(buried.low, death),
+  }
+
+  prove @admits(example)
+
+  Bounds { born, died: died.overlap(born.later_by(death_age)) }
+}
