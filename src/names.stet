@@ -1,0 +1,140 @@
+// Clerks spelled as they heard, abbreviated freely and often wrote in Latin. So names and trades
+// are compared by a key, which their usual spellings share.
+import unicode
+
+// Keeps just the letters, in lower case and without accents.
+fn letters_of(text: Str) -> Text {
+  if text.is_ascii() { return ascii_letters_of(text) }
+
+  var letters = ""
+  for char in unicode.fold_full(unicode.nfkd(text)).chars {
+    if unicode.is_letter(char) { letters.push_char(char) }
+  }
+
+  letters
+}
+
+fn ascii_letters_of(text: Str) -> Text {
+  var letters = ""
+  for byte in text.bytes {
+    if byte.is_letter() { letters.push(byte.lower_ascii()) }
+  }
+
+  letters
+}
+
+// A word that says something. Two words agree if they have the same `key`, and are spelled alike if
+// they also have the same `letters`.
+pub data Word { written: Text, letters: Text, key: Text }
+
+// Returns none for what stands in for a blank, such as "---", "[illegible]" or a bare initial.
+fn read_word(written: Str, usual_forms: Map<Text, Text>) -> Word? {
+  letters = letters_of(written)
+  if letters.size <= 1 or letters == "unknown" or letters == "illegible" { return none }
+  key = sound_of(usual_forms.get(letters) else letters)
+  Word { written: unicode.trim(written), letters, key }
+}
+
+pub fn surname(written: Str) -> Word? { read_word(written, no_forms) }
+pub fn trade(written: Str) -> Word? { read_word(written, usual_trades) }
+
+// Someone who was baptized Mary Ann may be buried as either.
+pub fn forenames(written: Str) -> List<Word> {
+  parts = unicode.split_where(written, char => char.is_space() or char == '-')
+  parts.filter_map(part => read_word(part, usual_forenames))
+}
+
+fn is_vowel(char: Char) -> Bool { char is 'a' | 'e' | 'i' | 'o' | 'u' | 'y' }
+
+// Keeps the consonants that are heard, the first vowel, and whether the word ends in a vowel. That
+// joins Smith with Smythe and Thackeray with Thackray, and unlike Soundex it keeps Hall from Hill.
+fn sound_of(letters: Str) -> Text {
+  chars = letters.char_list()
+  var sound = "", last = ' ', has_vowel = false
+  for at, char in chars {
+    before = chars.get(at - 1) else ' '
+    after = chars.get(at + 1) else ' '
+    heard = match char {
+      'c' => if after is 'e' | 'i' | 'y' { 's' } else if after == 'h' { 'c' } else { 'k' }
+      'p' if after == 'h' => 'f'
+      'p' if before == 'm' and after == 's' => continue
+      'h' if at > 0 and before is not 's' | 't' => continue
+      'w' if after == 'r' or is_vowel(before) => continue
+      'q' => 'k'
+      'z' => 's'
+      'y' => 'i'
+      else => char
+    }
+
+    if not is_vowel(heard) {
+      if heard != last { sound.push_char(heard) }
+    } else if not has_vowel {
+      sound.push_char(heard)
+      has_vowel = true
+    } else if at == chars.size - 1
+        and (heard != 'e' or before == 'i')
+        and sound.chars.last() is some(end)
+        and not is_vowel(end) {
+      sound.push('y')
+    }
+
+    last = heard
+  }
+
+  if sound.is_empty() { letters } else { sound }
+}
+
+// Maps each word of a group to the group's first.
+fn usual_forms(groups: [Text]) -> Map<Text, Text> {
+  var usual = Map<Text, Text>()
+  for group in groups {
+    words = group.words().list()
+    for word in words { usual[word] = words[0] }
+  }
+
+  usual
+}
+
+const no_forms: Map<Text, Text> = Map()
+
+const usual_forenames: Map<Text, Text> = usual_forms([
+  "alice alicia alce",
+  "ann anna annie hannah nancy",
+  "benjamin benj benjn ben",
+  "catherine katharina catharina kate kitty",
+  "charles chas carolus",
+  "edward edw edwd edwardus ned",
+  "eleanor ellen elena helen helena nell",
+  "elizabeth eliz elizth eliza elizabetha betty betsy bess",
+  "george geo georgius",
+  "henry hy henricus harry",
+  "isabel isabella",
+  "james jas jacobus",
+  "jane joan joane joanna johanna jenny",
+  "john jno johannes johannis joannes jack",
+  "joseph jos josephus",
+  "margaret margt margareta peggy",
+  "martha patty",
+  "mary molly polly",
+  "peter petrus",
+  "ralph radulphus rafe",
+  "richard rich richd ricardus dick",
+  "robert robt robertus",
+  "samuel saml sam",
+  "sarah sara sally",
+  "susan susanna susannah",
+  "thomas thos tho tom",
+  "william wm will willm gulielmus willelmus",
+])
+
+const usual_trades: Map<Text, Text> = usual_forms([
+  "blacksmith smith",
+  "carpenter joiner",
+  "collier coalminer miner",
+  "farmer yeoman husbandman",
+  "innkeeper publican victualler",
+  "labourer lab labr aglab agriculturallabourer farmlabourer",
+  "mariner sailor seaman",
+  "shoemaker cordwainer",
+  "weaver webster",
+])
