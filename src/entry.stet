@@ -1,0 +1,113 @@
+// An entry from a parish register, and what it says of the people whom it's about.
+import json { Json }
+import sha256
+import time
+import ./dates { When, blank_age, blank_date }
+import ./people { Field, Person, Sex }
+import ./timeline { Event, Timeline }
+
+pub type Kind = baptism | late_baptism | marriage | burial
+pub type Source = Text where it.char_count() <= 500, "can have at most 500 characters"
+
+// A marriage has a `groom` and a `bride`, and the other kinds have a `person`. `source` says where
+// in the register to look.
+pub data Entry is Json {
+  kind: Kind,
+  parish: Text,
+  date: When? = none,
+  person: Person? = none,
+  groom: Person? = none,
+  bride: Person? = none,
+  source: Source? = none,
+}
+
+// Someone whom an entry is about, as opposed to a relative whom it mentions.
+pub type Role = person | groom | bride
+
+pub fn Entry.roles(self) -> List<Role> {
+  if @kind is :marriage { [:groom, :bride] } else { [:person] }
+}
+
+// Includes what goes without saying, that a groom is a man and that the bride is his spouse.
+pub fn Entry.subject(self, role: Role) -> Person {
+  match role {
+    :person => @person else Person {}
+    :groom => Person { ..(@groom else Person {}), sex: Sex.male, spouse: @bride?.as_relative() }
+    :bride => Person { ..(@bride else Person {}), sex: Sex.female, spouse: @groom?.as_relative() }
+  }
+}
+
+pub fn Entry.stated_age(self, role: Role) -> dates.Age {
+  age = match role {
+    :person => @person?.age
+    :groom => @groom?.age
+    :bride => @bride?.age
+  }
+
+  age else blank_age
+}
+
+pub fn Entry.event(self, role: Role) -> Event {
+  date = (@date else blank_date).span
+  kind: timeline.Kind = match @kind {
+    :baptism => :baptism
+    :late_baptism => :late_baptism
+    :marriage => :marriage
+    :burial => :burial
+  }
+
+  // A burial gives the age at death, which matters for a baby who lived for days.
+  age = @stated_age(role)
+  aged_on = if @kind is :burial { date.earlier_by(timeline.until_burial) } else { date }
+  Event { kind, date, age: age.in_days(), born: age.birth_range(aged_on) }
+}
+
+pub table Problem  | message: Str {
+  wrong_people     | "A marriage has a groom and a bride, and any other entry has a person."
+  contradicts_role | "A groom is male, a bride is female, and each is the other's spouse."
+  in_the_future    | "The entry is dated in the future."
+  too_young        | "Nobody marries before the age of 12."
+  too_old          | "The baptism of someone who is 3 or older is a late_baptism."
+}
+
+// Returns why the entry can't be right, if it can't.
+pub fn Entry.problem(self, today: time.Date) -> Problem? {
+  is_marriage = @kind is :marriage
+  if (@groom is none) == is_marriage
+      or (@bride is none) == is_marriage
+      or (@person is not none) == is_marriage {
+    return :wrong_people
+  }
+
+  if @groom?.sex == :female
+      or @bride?.sex == :male
+      or @groom?.spouse is not none
+      or @bride?.spouse is not none {
+    return :contradicts_role
+  }
+
+  if (@date else blank_date).span.low > today.day_number() { return :in_the_future }
+
+  if @roles().any(role => Timeline.of([@event(role)]).bounds() is none) {
+    return if is_marriage { :too_young } else { :too_old }
+  }
+
+  none
+}
+
+// Two transcriptions that say the same have the same fingerprint, whatever their source, case and
+// punctuation. Were both kept, a rejected lead would come back as its copy.
+pub fn Entry.fingerprint(self) -> [u8; 32] {
+  var content = "{@kind.name} {@parish}"
+  for role in @roles() {
+    (person, event) = (@subject(role), @event(role))
+    content.add(
+      " {person.sex?.name else ""} {event.date.to_text()} {event.age.low} {event.age.high}"
+    )
+    for field in Field.all {
+      content.add("/" + person.words(field).map(word => word.letters).join(" "))
+    }
+  }
+
+  sha256.sha256(content)
+}

@@ -1,0 +1,70 @@
+fn read(fields: Str) -> Entry { json.decode<Entry>(`{"parish":"p",` + fields + "}") }
+
+fn problem_of(fields: Str) -> Problem? { read(fields).problem(time.date(Moment.epoch())) }
+
+test "a bride and a groom are each other's spouse" {
+  wedding = read(
+    `"kind":"marriage","groom":{"forename":"John","trade":"weaver"},"bride":{"surname":"Holt"}`
+  )
+  (groom, bride) = (wedding.subject(:groom), wedding.subject(:bride))
+  expect groom.sex == :male and groom.written(:spouse_surname) == "Holt"
+  expect bride.sex == :female and bride.written(:spouse_trade) == "weaver"
+}
+
+test "each field is read from its own place" {
+  entry = read(
+    `"kind":"burial","person":{"surname":"surname","forename":"forename","trade":"trade",`
+      + `"father":{"forename":"father_forename","surname":"father_surname","trade":"father_trade"},`
+      + `"mother":{"forename":"mother_forename","surname":"mother_surname","trade":"mother_trade"},`
+      + `"spouse":{"forename":"spouse_forename","surname":"spouse_surname","trade":"spouse_trade"}}`
+  )
+  for field in Field.all {
+    expect entry.subject(:person).words(field)[0].written == field.name
+  }
+}
+
+test "each spouse's age gives their own birth range" {
+  wedding = read(`"kind":"marriage","date":"1815-06-10","groom":{"age":25},"bride":{"age":"minor"}`)
+  expect wedding.event(:groom).born.to_text() == "1789-06-11/1790-06-10"
+  expect wedding.event(:bride).born.to_text() == "1794-06-11/1815-06-10"
+}
+
+test "a baby's age at burial is counted to the death" {
+  baptism = read(`"kind":"baptism","date":"1790-03-01","person":{}`)
+  burial = read(`"kind":"burial","date":"1790-03-06","person":{"age":"2 days"}`)
+  expect Timeline.of([baptism.event(:person), burial.event(:person)]).bounds() is not none
+}
+
+test "an entry that can't be right has a problem" {
+  expect problem_of(`"kind":"marriage","groom":{}`) == :wrong_people
+  expect problem_of(`"kind":"marriage","groom":{},"bride":{},"person":{}`) == :wrong_people
+  expect problem_of(`"kind":"burial","person":{},"bride":{}`) == :wrong_people
+  expect problem_of(`"kind":"burial"`) == :wrong_people
+  expect problem_of(`"kind":"marriage","groom":{"sex":"female"},"bride":{}`) == :contradicts_role
+  expect problem_of(`"kind":"marriage","groom":{},"bride":{"spouse":{}}`) == :contradicts_role
+  expect problem_of(`"kind":"burial","date":"1970-01-02","person":{}`) == :in_the_future
+  expect problem_of(`"kind":"marriage","groom":{},"bride":{"age":11}`) == :too_young
+  expect problem_of(`"kind":"baptism","person":{"age":3}`) == :too_old
+}
+
+test "an entry may leave everything blank, and give any age that suits its kind" {
+  expect problem_of(`"kind":"burial","date":"","person":{"forename":null,"age":""}`) is none
+  expect problem_of(`"kind":"burial","date":"1970","person":{"age":110}`) is none
+  expect problem_of(`"kind":"baptism","date":"1790-03-14","person":{"age":2}`) is none
+  expect problem_of(`"kind":"late_baptism","date":"1790-03-14","person":{"age":110}`) is none
+  expect problem_of(`"kind":"marriage","date":"1790","groom":{"age":12},"bride":{}`) is none
+}
+
+test "a fingerprint depends on what an entry says, and not on how it was typed" {
+  first = read(`"kind":"burial","date":"1790","person":{"surname":"Holt","age":60}`).fingerprint()
+  again = `"kind":"burial","date":"1790/1790","person":{"surname":" HOLT.","age":"60 years","trade":""},"source":"p. 4"`
+  expect read(again).fingerprint() == first
+
+  other = each(
+    `"kind":"burial","date":"1791","person":{"surname":"Holt","age":60}`,
+    `"kind":"burial","date":"1790","person":{"surname":"Holt","age":61}`,
+    `"kind":"burial","date":"1790","person":{"forename":"Holt","age":60}`,
+    `"kind":"late_baptism","date":"1790","person":{"surname":"Holt","age":60}`,
+  )
+  expect read(other).fingerprint() != first
+}

@@ -1,0 +1,75 @@
+// A person as a register describes them, and the facts in that description that can be compared.
+import json { Json }
+import ./dates { Age }
+import ./names { Word }
+
+pub type Name = Text where it.char_count() <= 80, "can have at most 80 characters"
+pub type Sex = female | male
+
+// Every field may be blank.
+pub data Relative is Json { forename: Name?, surname: Name?, trade: Name? }
+
+pub data Person is Json {
+  forename: Name? = none,
+  surname: Name? = none,
+  sex: Sex? = none,
+  age: Age? = none,
+  trade: Name? = none,
+  father: Relative? = none,
+  mother: Relative? = none,
+  spouse: Relative? = none,
+}
+
+pub type Field =
+  | surname
+  | forename
+  | trade
+  | father_forename
+  | father_surname
+  | father_trade
+  | mother_forename
+  | mother_surname
+  | mother_trade
+  | spouse_forename
+  | spouse_surname
+  | spouse_trade
+
+// What is written in the field, which is "" if it was left out.
+pub fn Person.written(self, field: Field) -> Text {
+  text = match field {
+    :surname => @surname
+    :forename => @forename
+    :trade => @trade
+    :father_forename => @father?.forename
+    :father_surname => @father?.surname
+    :father_trade => @father?.trade
+    :mother_forename => @mother?.forename
+    :mother_surname => @mother?.surname
+    :mother_trade => @mother?.trade
+    :spouse_forename => @spouse?.forename
+    :spouse_surname => @spouse?.surname
+    :spouse_trade => @spouse?.trade
+  }
+
+  text else ""
+}
+
+// The words in a field that can be compared. A field is blank if it has none.
+pub fn Person.words(self, field: Field) -> List<Word> {
+  claim if @written(field).is_empty() { result.is_empty() }
+
+  text = @written(field)
+  if text.is_empty() { return [] }
+
+  word = match field {
+    :forename | :father_forename | :mother_forename | :spouse_forename => return names.forenames(text)
+    :surname | :father_surname | :mother_surname | :spouse_surname => names.surname(text)
+    :trade | :father_trade | :mother_trade | :spouse_trade => names.trade(text)
+  }
+
+  if word is some(found) { [found] } else { [] }
+}
+
+pub fn Person.as_relative(self) -> Relative {
+  Relative { forename: @forename, surname: @surname, trade: @trade }
+}
