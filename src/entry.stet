@@ -1,4 +1,5 @@
 // An entry from a parish register, and what it says of the people whom it's about.
+import error
 import json { Json }
 import sha256
 import time
@@ -62,7 +63,7 @@ pub fn Entry.event(self, role: Role) -> Event {
   Event { kind, date, age: age.in_days(), born: age.birth_range(aged_on) }
 }
 
-pub table Problem  | message: Str {
+pub table Problem  | message: error.Sentence {
   wrong_people     | "A marriage has a groom and a bride, and any other entry has a person."
   contradicts_role | "A groom is male, a bride is female, and each is the other's spouse."
   in_the_future    | "The entry is dated in the future."

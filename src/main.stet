@@ -11,12 +11,14 @@ import server/http
 import server/members
 import server/saved_state
 import ./accounts
+import ./entry_routes
 import ./parish_routes
 import ./state { database }
 
 fn add_routes(edit router: http.Router<Text>) {
   accounts.add_routes(edit router)
   parish_routes.add_routes(edit router)
+  entry_routes.add_routes(edit router)
   router.health("/healthz", () => true)
 }
 

@@ -1,5 +1,6 @@
 // These tests run the real server on a simulated network, disk and clock.
 import json
+import tasks
 import server/access_test { Customer }
 import server/request_search
 import server/scenarios { Reply, TestClient, anonymous, as_user, day, wait }
@@ -80,17 +81,84 @@ test "two parishes may share a name, unless they're neighbors" with scenarios {
   })
 }
 
+// ## Entries
+
+// `people` is the rest of the entry's JSON members.
+fn entry_json(kind: Str, parish: Str, date: Str, people: Str) -> Text {
+  "\{\"kind\":\"{kind}\",\"parish\":\"{parish}\",\"date\":\"{date}\",{people}}"
+}
+
+const john = `"person":{"forename":"John","surname":"Thackeray"}`
+
+test "a posted entry is shown to every member, as it was written" with scenarios {
+  with_server(() => {
+    (vic, ann) = (sign_up("vic"), sign_up("ann"))
+    haworth = add_parish(vic, "Haworth", 53.83)
+    body = entry_json("burial", haworth, "1850-06", `"person":{"forename":"Jno","age":60}`)
+    id = vic.post("/entries", body).text_at("id")
+
+    shown = ann.get("/entries/{id}")
+    expect shown.text_at("date") == "1850-06" and shown.text_at("parish_name") == "Haworth"
+    expect shown.json_at("person") == `{"forename":"Jno","age":"60"}`
+    expect ann.get("/parishes/{haworth}/entries").text_at("entries.0.id") == id
+    expect anonymous().get("/entries/{id}").status() == 401
+  })
+}
+
+test "an entry that can't be right is refused, with the reason" with scenarios {
+  with_server(() => {
+    vic = sign_up("vic")
+    haworth = add_parish(vic, "Haworth", 53.83)
+    expect vic.post("/entries", entry_json("burial", "nowhere", "1850", john)).text_at("field")
+      == "parish"
+    expect vic.post("/entries", entry_json("burial", haworth, "1850-13", john)).text_at("field")
+      == "date"
+    future = vic.post("/entries", entry_json("burial", haworth, "2850", john))
+    expect future.status() == 400 and future.text_at("error") == "in_the_future"
+  })
+}
+
+test "when two volunteers post the same entry at once, it's kept once" with scenarios {
+  with_server(() => {
+    volunteers = [sign_up("vic"), sign_up("wyn")]
+    body = entry_json("burial", add_parish(volunteers[0], "Haworth", 53.83), "1850", john)
+    replies = simulate(only: [], () => tasks.map(volunteers, who => who.post("/entries", body)))
+    [kept, refused] = replies.sorted_by(reply => reply.status()) else panic("there are two")
+    expect refused.status() == 409 and refused.header("location") == "/entries/{kept.text_at("id")}"
+  })
+}
+
+test "only its transcriber corrects an entry, and not into a copy of another" with scenarios {
+  with_server(() => {
+    (vic, ann) = (sign_up("vic"), sign_up("ann"))
+    haworth = add_parish(vic, "Haworth", 53.83)
+    (first, second) =
+      (entry_json("burial", haworth, "1850", john), entry_json("burial", haworth, "1851", john))
+    id = vic.post("/entries", first).text_at("id")
+
+    expect ann.put("/entries/{id}", second).status() == 403
+    for _ in 0..2 { expect vic.put("/entries/{id}", second).status() == 200 }
+    expect ann.get("/entries/{id}").text_at("date") == "1851"
+
+    expect vic.post("/entries", first).status() == 201
+    expect vic.put("/entries/{id}", first).status() == 409
+  })
+}
+
 // ## Every route
 
 // The tests below find each route by themselves, and start from the requests that are made here.
 fn set_up_customer(name: Str) -> Customer {
   (owner, spare) = (sign_up(name), log_in(name))
+  parish = add_parish(owner, "Haworth {name}", 53.83)
+  entry = owner.post("/entries", entry_json("burial", parish, "1850", john)).text_at("id")
+  _ = owner.put("/entries/{entry}", entry_json("baptism", parish, "1790", john))
   Customer { people: [owner], leavers: [(spare, spare.new_request("POST", "/logout", ""))] }
 }
 
 test "each route keeps members' searches apart" with scenarios {
   set_time_limit(5m)
-  access_test.run(with_server, set_up_customer, [:shared("/parishes/*")])
+  access_test.run(with_server, set_up_customer, [:shared("/parishes/*"), :shared("/entries/*")])
 }
 
 test "no sequence of requests breaks a rule" (seed: request_search.Seed) with scenarios {

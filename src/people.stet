@@ -62,7 +62,8 @@ pub fn Person.words(self, field: Field) -> List<Word> {
   if text.is_empty() { return [] }
 
   word = match field {
-    :forename | :father_forename | :mother_forename | :spouse_forename => return names.forenames(text)
+    :forename | :father_forename | :mother_forename | :spouse_forename =>
+      return names.forenames(text)
     :surname | :father_surname | :mother_surname | :spouse_surname => names.surname(text)
     :trade | :father_trade | :mother_trade | :spouse_trade => names.trade(text)
   }

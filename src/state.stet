@@ -2,6 +2,7 @@
 import unicode
 import server/saved_state { Tx }
 import server/store
+import ./entry { Entry }
 import ./parish { Parish }
 
 pub data ParishRow { added_by: Text, parish: Parish }
@@ -22,11 +23,29 @@ pub ParishIndexes is store.Indexes<Text, ParishRow> {
 
 pub data Neighbors {}
 
+pub data EntryRow { transcriber: Text, posted_at: Moment, entry: Entry }
+
+pub data EntryIndexes {
+  transcriber: store.Index<Text>,
+  parish: store.Index<Text>,
+  fingerprint: store.Index<[u8; 32]>,
+}
+
+pub EntryIndexes is store.Indexes<Text, EntryRow> {
+  fn add_keys(edit self, _id: Text, row: EntryRow) {
+    @transcriber.add(row.transcriber)
+    @parish.add(row.entry.parish)
+    @fingerprint.add_unique(row.entry.fingerprint())
+  }
+}
+
 pub type State {
   pub parishes: store.Table<Text, ParishRow, store.InMemory, ParishIndexes> = store.Table(),
 
   // Each pair of neighboring parishes, both ways round.
   pub neighbors: store.Table<(Text, Text), Neighbors> = store.Table(),
+
+  pub entries: store.Table<Text, EntryRow, store.InMemory, EntryIndexes> = store.Table(),
 }
 
 pub State is store.Tables
@@ -45,7 +64,7 @@ pub fn State.neighbors_of(self, parish_id: Str) -> List<Text> {
 // people's research rests on it.
 pub fn State.remove_member(edit self, edit _tx: Tx, _member_id: Str) {
   // A new table won't compile until it's listed here.
-  State { parishes: _, neighbors: _ } = self
+  State { parishes: _, neighbors: _, entries: _ } = self
 }
 
 pub State is saved_state.Stored {
@@ -54,7 +73,7 @@ pub State is saved_state.Stored {
   // This runs after every change, whichever route made it. If a rule is broken, nothing is saved.
   fn rules(before: State, after: State, edit tx: Tx) {
     // A new table won't compile until it's listed here.
-    State { parishes, neighbors } = after
+    State { parishes, neighbors, entries } = after
 
     parishes_are_fixed = parishes.all_old_rows(before.parishes, _ => false)
     tx.guard_rule("a parish is never changed or removed", parishes_are_fixed)
@@ -69,6 +88,25 @@ pub State is saved_state.Stored {
       "a member adds at most 1,000 parishes",
       parishes.count_by(it => it.added_by, tx.user_id) <= 1_000,
       message: "You have added too many parishes.",
+    )
+
+    only_own_entries = entries.all_changes(before.entries, (_, old_row, new_row) => {
+      new_row?.transcriber == tx.user_id and (old_row is none or old_row?.transcriber == tx.user_id)
+    })
+
+    tx.guard_rule(
+      "an entry is never removed, and only its transcriber corrects it",
+      only_own_entries,
+    )
+
+    parish_exists =
+      entries.all_new_values(before.entries, row => row.entry.parish, id => parishes.has(id))
+    tx.guard_rule("an entry's parish exists", parish_exists)
+
+    tx.guard_rule(
+      "a member transcribes at most 100,000 entries",
+      entries.count_by(it => it.transcriber, tx.user_id) <= 100_000,
+      message: "You have transcribed too many entries.",
     )
   }
 }

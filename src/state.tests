@@ -14,12 +14,21 @@ fn is_allowed(user_id: Str, make_edit: fn(edit State)) -> Bool {
 fn ann_at_work() -> State {
   var state = State {}
   add_parish(edit state, 0)
+  state.entries.put("e0", burial_by("ann", "p0"))
   state
 }
 
 fn add_parish(edit state: State, number: Int) {
   parish = Parish { name: "Haworth", latitude: 53.83, longitude: -1.96 }
   state.parishes.put("p{number}", ParishRow { added_by: "ann", parish })
+}
+
+fn burial_by(transcriber: Str, parish: Str) -> EntryRow {
+  EntryRow { transcriber, posted_at: Moment.epoch(), entry: Entry { kind: :burial, parish } }
+}
+
+fn correct_entry(edit state: State) {
+  _ = state.entries.update("e0", row => { row.entry.source = "page 2" })
 }
 
 test "a parish is never changed or removed" {
@@ -36,4 +45,15 @@ test "a member adds at most 1,000 parishes" {
 
 test "a parish is its neighbor's neighbor" {
   expect not is_allowed("ann", state => state.neighbors.put(("p0", "p1"), Neighbors {}))
+}
+
+test "an entry is never removed, and only its transcriber corrects it" {
+  expect is_allowed("ann", correct_entry)
+  expect not is_allowed("bo", correct_entry)
+  expect not is_allowed("bo", state => state.entries.put("e0", burial_by("bo", "p0")))
+  expect not is_allowed("ann", state => state.entries.remove("e0"))
+}
+
+test "an entry's parish exists" {
+  expect not is_allowed("ann", state => state.entries.put("e1", burial_by("ann", "nowhere")))
 }
