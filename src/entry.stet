@@ -63,6 +63,13 @@ pub fn Entry.event(self, role: Role) -> Event {
   Event { kind, date, age: age.in_days(), born: age.birth_range(aged_on) }
 }
 
+// What one entry says of one person.
+pub data Sighting { person: Person, event: Event, parish: Text }
+
+pub fn Entry.sighting(self, role: Role) -> Sighting {
+  Sighting { person: @subject(role), event: @event(role), parish: @parish }
+}
+
 pub table Problem  | message: error.Sentence {
   wrong_people     | "A marriage has a groom and a bride, and any other entry has a person."
   contradicts_role | "A groom is male, a bride is female, and each is the other's spouse."

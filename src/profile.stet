@@ -1,0 +1,87 @@
+// All that is known of a wanted ancestor: what the researcher said, and what the entries that they
+// accepted add. It's worked out afresh for each use, so it can't be stale.
+import ./ancestor { Ancestor }
+import ./dates { Span }
+import ./entry { Sighting }
+import ./names { Word }
+import ./people { Field, Sex }
+import ./timeline { Event, Life, Timeline, is_lifelike, is_part_of }
+
+// The surnames in `words` are those that they may have been born with. `married_names` are those
+// that they may have taken later.
+pub type Profile {
+  words: Map<Field, List<Word>>,
+  pub readonly married_names: List<Word>,
+  pub readonly sex: Sex?,
+  pub readonly parishes: List<Text>,
+  pub readonly weddings: List<Span>,
+  pub readonly timeline: Timeline,
+}
+
+// Whether this life has all of the dates that the researcher gave and accepted.
+pub spec fn has_known_dates(life: Life, stated: [Event], accepted: [Sighting]) -> Bool {
+  is_lifelike(life)
+    and (every event in stated { is_part_of(event, life) })
+    and (every sighting in accepted { is_part_of(sighting.event, life) })
+}
+
+pub fn Profile.of(ancestor: Ancestor, accepted: [Sighting]) -> Profile {
+  claim every life: Life {
+    result.timeline.admits(life) == has_known_dates(life, ancestor.events(), accepted)
+  }
+
+  events = ancestor.events() + accepted.map(sighting => sighting.event)
+  people = [ancestor.person()] + accepted.map(sighting => sighting.person)
+  sex = people.filter_map(person => person.sex).first()
+
+  var words = Map<Field, List<Word>>()
+  for field in Field.all {
+    words[field] = distinct(people.flat_map(person => person.words(field)))
+  }
+
+  (birth_names, married_names) = sort_surnames(ancestor, accepted, sex)
+  words[:surname] = birth_names
+
+  var parishes = List<Text>()
+  if ancestor.parish_id() is some(id) { parishes.push(id) }
+  for sighting in accepted { parishes.push_unique(sighting.parish) }
+
+  weddings = events.filter(event => event.kind is :marriage).map(event => event.date)
+  Profile { words, married_names, sex, parishes, weddings, timeline: Timeline.of(events) }
+}
+
+// Returns the surnames that the ancestor may have been born with, and those taken by marriage.
+fn sort_surnames(ancestor: Ancestor, accepted: [Sighting], sex: Sex?) -> (List<Word>, List<Word>) {
+  var at_birth = ancestor.person().words(:surname), later = List<Word>()
+  at_birth += ancestor.other_surnames.filter_map(name => names.surname(name))
+  if sex != :male {
+    later = ancestor.person().words(:spouse_surname)
+      + accepted.flat_map(sighting => sighting.person.words(:spouse_surname))
+  }
+
+  for sighting in accepted {
+    for word in sighting.person.words(:surname) {
+      is_from_birth = match sighting.event.kind {
+        :birth | :baptism => true
+        :marriage | :late_baptism => not later.any(married => married.key == word.key)
+        :death | :burial => sex == :male
+      }
+
+      if is_from_birth { at_birth.push(word) } else { later.push(word) }
+    }
+  }
+
+  (distinct(at_birth), distinct(later))
+}
+
+fn distinct(words: [Word]) -> List<Word> {
+  var seen = Set<Text>()
+  words.filter(word => seen.add(word.letters))
+}
+
+// The words that are known for a field. It's blank if there are none.
+pub fn Profile.known(self, field: Field) -> [Word] { @words.get(field) else [] }
+
+pub fn Profile.has_name(self) -> Bool {
+  not (@known(:forename).is_empty() and @known(:surname).is_empty() and @married_names.is_empty())
+}

@@ -1,0 +1,55 @@
+import json
+import ./entry { Entry, Role }
+
+fn wanted(fields: Str) -> Ancestor { json.decode<Ancestor>("\{{fields}}") }
+
+fn seen(role: Role, fields: Str) -> Sighting {
+  json.decode<Entry>("\{\"parish\":\"keighley\",{fields}}").sighting(role)
+}
+
+fn written(words: [Word]) -> Text { words.map(word => word.written).join(" ") }
+
+test "an accepted baptism adds the parents, the parish and the sex, and narrows the birth" {
+  mary = wanted(`"forename":"Mary","surname":"Thackeray","born":"1780/1800","parish":"haworth"`)
+  baptism = seen(
+    :person,
+    `"kind":"baptism","date":"1790-03-14",`
+      + `"person":{"forename":"MARY Ann","surname":"Thackray","sex":"female","father":{"forename":"Wm"}}`,
+  )
+
+  profile = Profile.of(mary, [baptism])
+  expect written(profile.known(:forename)) == "Mary Ann"
+  expect written(profile.known(:surname)) == "Thackeray Thackray"
+  expect written(profile.known(:father_forename)) == "Wm" and profile.known(:trade).is_empty()
+  expect profile.parishes == ["haworth", "keighley"] and profile.sex == :female
+  expect profile.timeline.bounds()?.born.to_text() == "1787-03-16/1790-03-14"
+}
+
+test "a bride takes her husband's surname, and a groom doesn't take his wife's" {
+  wedding = `"kind":"marriage","groom":{"surname":"Holt"},"bride":{"surname":"Thackeray"}`
+  bride = Profile.of(wanted(`"forename":"Mary"`), [seen(:bride, wedding)])
+  expect written(bride.known(:surname)) == "Thackeray" and written(bride.married_names) == "Holt"
+
+  groom = Profile.of(wanted(`"forename":"John"`), [seen(:groom, wedding)])
+  expect written(groom.known(:surname)) == "Holt" and groom.married_names.is_empty()
+}
+
+test "a woman's burial, or a widow's wedding, doesn't give the name that she was born with" {
+  sighting = each(
+    seen(:person, `"kind":"burial","person":{"surname":"Holt"}`),
+    seen(:bride, `"kind":"marriage","groom":{},"bride":{"surname":"Holt"}`),
+  )
+
+  profile = Profile.of(wanted(`"forename":"Mary","spouse":{"surname":"Holt"}`), [sighting])
+  expect profile.known(:surname).is_empty() and written(profile.married_names) == "Holt"
+}
+
+test "each of the researcher's dates is its own event, unless it's blank" {
+  events = wanted(`"born":"1790","married":"1815","died":"1850"`).events()
+  expect events.map(event => "{event.kind} {event.date.to_text()[..4]}")
+    == ["birth 1790", "marriage 1815", "death 1850"]
+
+  blank = wanted(`"born":"","married":" ","died":null,"parish":"","surname":"?"`)
+  profile = Profile.of(blank, [])
+  expect blank.events().is_empty() and profile.parishes.is_empty() and not profile.has_name()
+}
