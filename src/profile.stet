@@ -82,6 +82,10 @@ fn distinct(words: [Word]) -> List<Word> {
 // The words that are known for a field. It's blank if there are none.
 pub fn Profile.known(self, field: Field) -> [Word] { @words.get(field) else [] }
 
-pub fn Profile.has_name(self) -> Bool {
-  not (@known(:forename).is_empty() and @known(:surname).is_empty() and @married_names.is_empty())
+// The key of each of the ancestor's own names, with the field in which an entry would have it.
+pub fn Profile.name_keys(self) -> Set<(Field, Text)> {
+  var keys = Set<(Field, Text)>()
+  keys.extend((@known(:surname) + @married_names).map(word => (Field.surname, word.key)))
+  keys.extend(@known(:forename).map(word => (Field.forename, word.key)))
+  keys
 }

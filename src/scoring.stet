@@ -1,0 +1,310 @@
+// Weighs what an entry says of someone against what is known of a wanted ancestor.
+import json { Json }
+import ./dates { Span, any_day }
+import ./entry { Sighting }
+import ./names { Word }
+import ./people { Field }
+import ./profile { Profile }
+import ./rarity { Share }
+import ./timeline { Bounds, Event, Life, is_part_of }
+
+// What a reason is about. In JSON it's one word, such as "age" or "father_trade".
+pub type Topic = field(Field) | parish | date | age
+
+Topic is Shown {
+  fn text(self) -> Text {
+    match self {
+      :field(field) => field.name
+      :parish => "parish"
+      :date => "date"
+      :age => "age"
+    }
+  }
+}
+
+pub Topic is FromText {
+  fn read(text: Str) -> Topic? {
+    match text {
+      "parish" => :parish
+      "date" => :date
+      "age" => :age
+      else => :field(try Field.from_name(text))
+    }
+  }
+}
+
+pub data Reason is Json { about: Topic, points: Int, why: Text }
+
+// A score and its explanation, which is sent to the researcher as it is.
+pub type Verdict { pub readonly score: Int, pub readonly reasons: List<Reason> }
+  claim @score == @reasons.sum(reason => reason.points)
+
+pub Verdict is Json
+
+// The entry's parish and those around it. `shares` has each surname and forename in the profile, by
+// its key.
+pub data Locality { neighbors: List<Text>, shares: Map<(Field, Text), Share> }
+
+pub fn is_possible(profile: Profile, event: Event) -> Bool {
+  claim result == any life: Life { profile.timeline.admits(life) and is_part_of(event, life) }
+
+  profile.timeline.including(event).bounds() is not none
+}
+
+// Whether both the register and the researcher have something to say on the topic.
+spec fn is_filled_in(topic: Topic, profile: Profile, sighting: Sighting) -> Bool {
+  match topic {
+    :field(field) => sighting.person.written(field).size > 0
+      and sighting.person.words(field).size > 0
+      and (profile.known(field).size > 0 or (field is :surname and profile.married_names.size > 0))
+    :parish => profile.parishes.size > 0
+    :date => sighting.event.date != any_day
+    :age => sighting.event.born != any_day
+  }
+}
+
+// Returns none if this can't be the ancestor, or if neither of their own names suggests it.
+pub fn weigh(profile: Profile, sighting: Sighting, locality: Locality) -> Verdict? {
+  // No name makes up for impossible dates.
+  claim if result is not none {
+    any life: Life {
+      profile.timeline.admits(life) and is_part_of(sighting.event, life)
+    }
+  }
+
+  // A blank field gives no points and takes none away.
+  claim if result is some(verdict) {
+    every reason in verdict.reasons { is_filled_in(reason.about, profile, sighting) }
+  }
+
+  if not is_possible(profile, sighting.event) { return none }
+  if profile.sex is some(sex) and sighting.person.sex is some(other) and sex != other {
+    return none
+  }
+
+  var reasons = try weigh_own_names(profile, sighting, locality)
+  reasons += weigh_details(profile, sighting)
+  reasons += weigh_parish(profile, sighting, locality)
+  reasons += weigh_dates(profile, sighting.event)
+  Verdict { score: reasons.sum(reason => reason.points), reasons }
+}
+
+// ## The ancestor's own names
+
+// This is enough to sink most brothers and sisters, who agree in nearly everything else.
+const other_forename = -60
+
+// Returns none if the surname rules the entry out, or if neither name agrees.
+fn weigh_own_names(profile: Profile, sighting: Sighting, locality: Locality) -> List<Reason>? {
+  claim if result is some(reasons) {
+    every reason in reasons { is_filled_in(reason.about, profile, sighting) }
+  }
+
+  (surnames, forenames) = (sighting.person.words(:surname), sighting.person.words(:forename))
+  var wanted_surnames = copy profile.known(:surname)
+  if sighting.event.kind is not :baptism and sighting.person.sex != :male {
+    wanted_surnames += profile.married_names
+  }
+
+  surname = best_agreement(:surname, wanted_surnames, surnames, locality)
+  forename = best_agreement(:forename, profile.known(:forename), forenames, locality)
+
+  // A married name that differs says nothing, as the entry may have her maiden name.
+  is_other_family = surnames.size > 0 and profile.known(:surname).size > 0
+  if surname is none and (is_other_family or forename is none) { return none }
+
+  var reasons = List<Reason>()
+  if surname is some(reason) { reasons.push(reason) }
+  if forename is some(reason) {
+    reasons.push(reason)
+  } else if forenames.size > 0 and profile.known(:forename).size > 0 {
+    reasons.push(disagreement(:forename, other_forename, profile.known(:forename), forenames))
+  }
+
+  reasons
+}
+
+fn best_agreement(field: Field, wanted: [Word], found: [Word], locality: Locality) -> Reason? {
+  claim if result is some(reason) {
+    reason.about == :field(field) and wanted.size > 0 and found.size > 0
+  }
+
+  var best: Reason? = none
+  for word in found {
+    invariant if best is some(reason) {
+      reason.about == :field(field) and wanted.size > 0 and found.size > 0
+    }
+
+    known = closest(wanted, word) else continue
+    share = locality.shares.get((field, known.key)) else panic("each wanted name has a share")
+    full = if field is :surname {
+      rarity.surname_points(share)
+    } else {
+      rarity.forename_points(share)
+    }
+
+    points = if known.letters == word.letters { full } else { full * 4 / 5 }
+    if best is some(other) and other.points >= points { continue }
+
+    why = "{agreement(known, word)}. In and around this parish, it's in {share.bearers} of {share.total.with_noun("entry", "entries")}."
+    best = Reason { about: :field(field), points, why }
+  }
+
+  best
+}
+
+// The wanted word that agrees with this one, and if possible is spelled the same.
+fn closest(wanted: [Word], word: Word) -> Word? {
+  claim (result is not none) == wanted.any(known => known.key == word.key)
+
+  agreeing = wanted.filter(known => known.key == word.key)
+  agreeing.first_where(known => known.letters == word.letters) else agreeing.first()
+}
+
+fn agreement(known: Word, word: Word) -> Text {
+  if known.letters == word.letters {
+    "{word.written} agrees"
+  } else {
+    "{word.written} is a form of {known.written}"
+  }
+}
+
+fn disagreement(field: Field, points: Int, wanted: [Word], found: [Word]) -> Reason {
+  here = found.map(word => word.written).join(" ")
+  Reason { about: :field(field), points, why: "{here} isn't {wanted[0].written}." }
+}
+
+// ## Trades and relatives
+
+// Trades change and the widowed remarry, so those cost little when they differ. A father's surname
+// mostly repeats the child's, and a mother's may be either her maiden or her married name.
+table Detail      | field: Field     | agrees: Int | differs: Int {
+  trade           | :trade           | 10          | -3
+  father_forename | :father_forename | 12          | -25
+  father_surname  | :father_surname  | 2           | -10
+  father_trade    | :father_trade    | 6           | -2
+  mother_forename | :mother_forename | 12          | -25
+  mother_surname  | :mother_surname  | 6           | -2
+  mother_trade    | :mother_trade    | 6           | -2
+  spouse_forename | :spouse_forename | 12          | -10
+  spouse_surname  | :spouse_surname  | 10          | -5
+  spouse_trade    | :spouse_trade    | 6           | -2
+}
+
+fn weigh_details(profile: Profile, sighting: Sighting) -> List<Reason> {
+  claim every reason in result { is_filled_in(reason.about, profile, sighting) }
+
+  Detail.all.filter_map(detail => weigh_detail(detail, profile, sighting))
+}
+
+fn weigh_detail(detail: Detail, profile: Profile, sighting: Sighting) -> Reason? {
+  claim if result is some(reason) { is_filled_in(reason.about, profile, sighting) }
+
+  wanted = profile.known(detail.field)
+  if wanted.is_empty() { return none }
+  found = sighting.person.words(detail.field)
+  if found.is_empty() { return none }
+
+  for word in found {
+    known = closest(wanted, word) else continue
+    return Reason {
+      about: :field(detail.field),
+      points: detail.agrees,
+      why: "{agreement(known, word)}.",
+    }
+  }
+
+  disagreement(detail.field, detail.differs, wanted, found)
+}
+
+// ## Place
+
+fn weigh_parish(profile: Profile, sighting: Sighting, locality: Locality) -> List<Reason> {
+  if profile.parishes.is_empty() { return [] }
+
+  (points, why) = if profile.parishes.has(sighting.parish) {
+    (15, "The ancestor is known in this parish.")
+  } else if profile.parishes.any(id => locality.neighbors.has(id)) {
+    (8, "The ancestor is known in a neighboring parish.")
+  } else {
+    (-10, "The ancestor isn't known in or next to this parish.")
+  }
+
+  [Reason { about: :parish, points, why }]
+}
+
+// ## Dates
+
+// Two ranges that overlap may do so by chance, and the wider of them says how easily.
+fn closeness(a: Span, b: Span) -> Int {
+  claim if a == any_day or b == any_day { result == 0 }
+
+  points_for_width(max(a.days(), b.days()))
+}
+
+table points_for_width(days: Int) -> Int {
+  0..=92         => 25  // 3 months
+  93..=731       => 20  // 2 years
+  732..=1_827    => 15  // 5 years
+  1_828..=4_383  => 10  // 12 years
+  4_384..=10_958 => 5   // 30 years
+  else           => 0
+}
+
+// From 16 to 45, in days.
+const usual_wedding_age: Span = Span { low: 5_844, high: 16_801 }
+
+// The event has been found possible, so what's left is how close the fit is.
+fn weigh_dates(profile: Profile, event: Event) -> List<Reason> {
+  claim every reason in result {
+    (reason.about is :date and event.date != any_day)
+      or (reason.about is :age and event.born != any_day)
+  }
+
+  known = profile.timeline.bounds() else panic("a timeline that has room for an event is possible")
+  (date_points, why) = fit_of_date(profile, known, event)
+  age_points = closeness(known.born, event.born)
+
+  var reasons = List<Reason>()
+  if date_points > 0 {
+    reasons.push(Reason { about: :date, points: date_points, why })
+  }
+
+  if age_points > 0 {
+    reasons.push(Reason {
+      about: :age,
+      points: age_points,
+      why: "The age gives a birth in {event.born.to_text()}, which fits {known.born.to_text()}.",
+    })
+  }
+
+  reasons
+}
+
+fn fit_of_date(profile: Profile, known: Bounds, event: Event) -> (Int, Text) {
+  claim if event.date == any_day { result.0 == 0 }
+
+  match event.kind {
+    :birth | :baptism =>
+      (closeness(known.born, event.date), "The baptism fits a birth in {known.born.to_text()}.")
+    :late_baptism => (0, "")
+    :death | :burial =>
+      (closeness(known.died, event.date), "The burial fits a death in {known.died.to_text()}.")
+    :marriage => fit_of_wedding(profile, known, event.date)
+  }
+}
+
+fn fit_of_wedding(profile: Profile, known: Bounds, date: Span) -> (Int, Text) {
+  claim if date == any_day { result.0 == 0 }
+
+  same = profile.weddings.filter(wedding => not wedding.overlap(date).is_empty())
+  if same.min_by(wedding => wedding.days()) is some(wedding) and closeness(wedding, date) > 0 {
+    return (closeness(wedding, date), "The date fits a marriage in {wedding.to_text()}.")
+  }
+
+  if known.born.later_by(usual_wedding_age).overlap(date).is_empty() { return (0, "") }
+  (
+    min(closeness(known.born, date), 5),
+    "A birth in {known.born.to_text()} puts the marriage at a usual age.",
+  )
+}

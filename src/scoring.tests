@@ -1,0 +1,147 @@
+import ./ancestor { Ancestor }
+import ./entry { Entry, Role }
+
+// Weighs an entry from Haworth, where every name is in 1 of 100 entries.
+fn verdict_on(wanted: Str, found: Str, role: Role = :person) -> Verdict? {
+  profile = Profile.of(json.decode<Ancestor>("\{{wanted}}"), [])
+  var shares = Map<(Field, Text), Share>()
+  for (field, key) in profile.name_keys() {
+    shares[(field, key)] = Share { bearers: 1, total: 100 }
+  }
+
+  entry = json.decode<Entry>("\{\"parish\":\"haworth\",{found}}")
+  weigh(profile, entry.sighting(role), Locality { neighbors: ["keighley"], shares })
+}
+
+fn points(wanted: Str, found: Str, role: Role = :person) -> Text {
+  verdict = verdict_on(wanted, found, role) else return "no lead"
+  verdict.reasons.map(reason => "{reason.about} {reason.points}").join(", ")
+}
+
+fn burial(person: Str, date: Str = "") -> Text {
+  "\"kind\":\"burial\",\"date\":\"{date}\",\"person\":\{{person}}"
+}
+
+fn baptism(person: Str, date: Str = "") -> Text {
+  burial(person, date).replace("burial", "baptism")
+}
+
+const john = `"forename":"John","surname":"Holt"`
+
+test "a lead is explained line by line" {
+  verdict = verdict_on(
+    john + `,"born":"1785/1795","died":"1850","parish":"keighley","trade":"weaver"`,
+    burial(`"forename":"Jno","surname":"Holt","age":60,"trade":"tailor"`, "1850-06-10"),
+  ) else panic("it's a lead")
+
+  expect verdict.score == 91
+  expect verdict.reasons.map(reason => "{reason.points}: {reason.why}") == [
+    "40: Holt agrees. In and around this parish, it's in 1 of 100 entries.",
+    "16: Jno is a form of John. In and around this parish, it's in 1 of 100 entries.",
+    "-3: tailor isn't weaver.",
+    "8: The ancestor is known in a neighboring parish.",
+    "20: The burial fits a death in 1850-01-01/1850-12-31.",
+    "10: The age gives a birth in 1789-05-12/1790-06-10, which fits 1785-01-01/1795-12-31.",
+  ]
+}
+
+test "a perfect name doesn't make up for impossible dates or the other sex" {
+  expect points(john + `,"born":"1790"`, burial(john, "1789")) == "no lead"
+  expect points(john + `,"born":"1790"`, burial(john + `,"age":50`, "1850")) == "no lead"
+  expect points(john + `,"sex":"male"`, burial(john + `,"sex":"female"`)) == "no lead"
+}
+
+test "another surname rules an entry out, and another forename counts heavily against it" {
+  expect points(john, burial(`"forename":"John","surname":"Hill"`)) == "no lead"
+  expect points(john, burial(`"forename":"James","surname":"Holt"`)) == "surname 40, forename -60"
+  expect points(john + `,"other_surnames":["Hill"]`, burial(`"surname":"Hill"`)) == "surname 40"
+}
+
+test "either name is enough when the other is blank, but one of them has to agree" {
+  expect points(john, burial(`"forename":"John","surname":"---"`)) == "forename 20"
+  expect points(`"forename":"John"`, burial(john)) == "forename 20"
+  expect points(`"surname":"Holt"`, burial(john)) == "surname 40"
+  expect points(`"surname":"Holt"`, burial(`"forename":"John"`)) == "no lead"
+}
+
+test "a wife is buried under her husband's name, but isn't baptized under it" {
+  mary = `"forename":"Mary","surname":"Thackeray","spouse":{"surname":"Holt"}`
+  expect points(mary, burial(`"surname":"Holt"`)) == "surname 40"
+  expect points(mary, baptism(`"surname":"Holt"`)) == "no lead"
+  expect points(mary + `,"sex":"male"`, burial(`"surname":"Holt"`)) == "no lead"
+}
+
+test "a wife's unknown maiden name is a blank" {
+  mary = `"forename":"Mary","spouse":{"forename":"John","surname":"Holt"}`
+  wedding =
+    `"kind":"marriage","groom":{` + john + `},"bride":{"forename":"Mary","surname":"Thackeray"}`
+  expect points(mary, wedding, :bride) == "forename 20, spouse_forename 12, spouse_surname 10"
+}
+
+test "the same parish counts most, then a neighbor, and any other counts against" {
+  for (parish, expected) in [("haworth", 15), ("keighley", 8), ("york", -10)] {
+    expect points(john + ",\"parish\":\"{parish}\"", burial(`"surname":"Holt"`))
+      == "surname 40, parish {expected}"
+  }
+}
+
+test "closer dates count for more" {
+  cases = [("1790-03", 25), ("1790", 20), ("1788/1792", 15), ("1785/1795", 10), ("1775/1800", 5)]
+  for (born, expected) in cases {
+    expect points(john + ",\"born\":\"{born}\"", baptism(`"surname":"Holt"`, "1790-03-14"))
+      == "surname 40, date {expected}"
+  }
+
+  expect points(john + `,"born":"1700/1800"`, baptism(`"surname":"Holt"`, "1790")) == "surname 40"
+}
+
+test "a wedding counts most on a known date, and a little at a usual age" {
+  wedding = `"kind":"marriage","date":"1815-06-10","groom":{"surname":"Holt"},"bride":{}`
+  expect points(john + `,"married":"1815"`, wedding, :groom) == "surname 40, date 20"
+  expect points(john + `,"born":"1790","married":"1830"`, wedding, :groom) == "surname 40, date 5"
+  expect points(john + `,"born":"1750"`, wedding, :groom) == "surname 40"
+}
+
+test "a blank date or age, on either side, gives no points" {
+  dated = john + `,"born":"1790","died":"1850"`
+  expect points(dated, burial(`"surname":"Holt"`, "1850")) == "surname 40, date 20"
+  expect points(dated, burial(`"surname":"Holt","age":60`)) == "surname 40"
+  expect points(john, burial(`"surname":"Holt","age":60`, "1850")) == "surname 40"
+  expect points(john, baptism(`"surname":"Holt"`, "1790")) == "surname 40"
+}
+
+// What one side says in a field.
+table Said  | json: Str {
+  ann       | `"Ann"`
+  ruth      | `"Ruth"`
+  empty     | `""`
+  null      | "null"
+  illegible | `"[illegible]"`
+}
+
+// The members of a Holt who has these values in the fields of `Detail.all`, in order.
+fn holt_with(details: [Said; 10]) -> Text {
+  var members = "\"surname\":\"Holt\",\"trade\":{details[0].json}"
+  for index, relation in ["father", "mother", "spouse"] {
+    said = details[1 + 3 * index..].map(value => value.json)
+    members.add(
+      ",\"{relation}\":\{\"forename\":{said[0]},\"surname\":{said[1]},\"trade\":{said[2]}}"
+    )
+  }
+
+  members
+}
+
+test "each detail moves the score by its own points, and not at all if either side is blank" (
+  wanted: [Said; 10],
+  found: [Said; 10],
+) {
+  var expected = 40
+  for index, detail in Detail.all {
+    if wanted[index] is :ann | :ruth and found[index] is :ann | :ruth {
+      expected += if wanted[index] == found[index] { detail.agrees } else { detail.differs }
+    }
+  }
+
+  expect verdict_on(holt_with(wanted), burial(holt_with(found)))?.score == expected
+}
