@@ -42,8 +42,17 @@ pub fn Ancestor.parish_id(self) -> Text? {
 // A blank date gives no event, since a blank `married` doesn't say that they lived to marry.
 pub fn Ancestor.events(self) -> List<Event> {
   var events = List<Event>()
-  if @born is some(date) and date != blank_date { events.push(Event { kind: :birth, date: date.span }) }
-  if @married is some(date) and date != blank_date { events.push(Event { kind: :marriage, date: date.span }) }
-  if @died is some(date) and date != blank_date { events.push(Event { kind: :death, date: date.span }) }
+  if @born is some(date) and date != blank_date {
+    events.push(Event { kind: :birth, date: date.span })
+  }
+
+  if @married is some(date) and date != blank_date {
+    events.push(Event { kind: :marriage, date: date.span })
+  }
+
+  if @died is some(date) and date != blank_date {
+    events.push(Event { kind: :death, date: date.span })
+  }
+
   events
 }

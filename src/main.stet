@@ -9,16 +9,24 @@ import server/auth
 import server/config
 import server/http
 import server/members
+import server/private_rows
 import server/saved_state
+import ./access
 import ./accounts
+import ./ancestor_routes
 import ./entry_routes
 import ./parish_routes
 import ./state { database }
+
+// A private row can only be read for its owner, once they've signed in or in a change that's made
+// for them. That takes this claim and those in src/access.stet.
+claim never uses private_rows.read_as except [access.viewer_for, access.writer_for]
 
 fn add_routes(edit router: http.Router<Text>) {
   accounts.add_routes(edit router)
   parish_routes.add_routes(edit router)
   entry_routes.add_routes(edit router)
+  ancestor_routes.add_routes(edit router)
   router.health("/healthz", () => true)
 }
 

@@ -4,6 +4,7 @@ import tasks
 import server/access_test { Customer }
 import server/request_search
 import server/scenarios { Reply, TestClient, anonymous, as_user, day, wait }
+import server/two_worlds
 
 fn with_server(scenario: fn()) { scenarios.run(main, scenario) }
 
@@ -145,6 +146,44 @@ test "only its transcriber corrects an entry, and not into a copy of another" wi
   })
 }
 
+// ## Wanted ancestors
+
+const thackeray = `"forename":"John","surname":"Thackeray"`
+
+// Returns the new ancestor's path. `fields` are its JSON members.
+fn want(client: TestClient, fields: Str) -> Text {
+  "/ancestors/{client.post("/ancestors", "\{{fields}}").text_at("id")}"
+}
+
+test "a researcher keeps, revises and deletes their wanted ancestors" with scenarios {
+  with_server(() => {
+    (ann, bo) = (sign_up("ann"), sign_up("bo"))
+    wanted = want(ann, thackeray + `,"born":"1785/1795"`)
+    expect ann.get(wanted).text_at("known.born") == "1785-01-01/1795-12-31"
+    expect bo.get(wanted).status() == 404 and bo.get("/ancestors").int_at("ancestors.size") == 0
+
+    expect ann.put(wanted, `{"surname":"Holt"}`).json_at("known")
+      == `{"born":"../..","died":"../.."}`
+    expect ann.get("/ancestors").text_at("ancestors.0.surname") == "Holt"
+
+    expect ann.delete(wanted).status() == 204
+    expect ann.get(wanted).status() == 404
+  })
+}
+
+test "a wanted ancestor needs a name, a real parish and dates that fit one life" with scenarios {
+  with_server(() => {
+    ann = sign_up("ann")
+    for (body, code) in [
+      (`{"surname":"?","born":"1790"}`, "no_name"),
+      (`{"surname":"Holt","parish":"nowhere"}`, "no_such_parish"),
+      (`{"surname":"Holt","born":"1790","married":"1795"}`, "impossible_dates"),
+    ] {
+      expect ann.post("/ancestors", body).text_at("error") == code
+    }
+  })
+}
+
 // ## Every route
 
 // The tests below find each route by themselves, and start from the requests that are made here.
@@ -153,14 +192,34 @@ fn set_up_customer(name: Str) -> Customer {
   parish = add_parish(owner, "Haworth {name}", 53.83)
   entry = owner.post("/entries", entry_json("burial", parish, "1850", john)).text_at("id")
   _ = owner.put("/entries/{entry}", entry_json("baptism", parish, "1790", john))
+  _ = want(owner, thackeray + ",\"trade\":\"{name}\"")
   Customer { people: [owner], leavers: [(spare, spare.new_request("POST", "/logout", ""))] }
 }
 
 test "each route keeps members' searches apart" with scenarios {
   set_time_limit(5m)
-  access_test.run(with_server, set_up_customer, [:shared("/parishes/*"), :shared("/entries/*")])
+  access_test.run(with_server, set_up_customer, [
+    // The registers are open to everyone, so anyone may name any parish.
+    :shared("/parishes/*"),
+    :shared("/entries/*"),
+    :shared_input("POST /ancestors", "parish"),
+    :shared_input("PUT /ancestors/:id", "parish"),
+  ])
 }
 
 test "no sequence of requests breaks a rule" (seed: request_search.Seed) with scenarios {
   request_search.run(with_server, seed, set_up_customer)
+}
+
+// This runs in two worlds, and Ann posts her ancestor in only one. Then Bo and a guest try every
+// route, and the test fails if they're sent anything different.
+test "nobody else can tell whom Ann is looking for" with scenarios {
+  two_worlds.run(with_server, worlds => {
+    (ann, bo) = (set_up_customer("ann").people[0], set_up_customer("bo").people[0])
+    _ = worlds.secretly(
+      owner: ann,
+      outsiders: [bo, anonymous()],
+      () => ann.post("/ancestors", "\{{thackeray}}"),
+    )
+  })
 }

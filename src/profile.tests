@@ -51,5 +51,7 @@ test "each of the researcher's dates is its own event, unless it's blank" {
 
   blank = wanted(`"born":"","married":" ","died":null,"parish":"","surname":"?"`)
   profile = Profile.of(blank, [])
-  expect blank.events().is_empty() and profile.parishes.is_empty() and profile.name_keys().is_empty()
+  expect blank.events().is_empty()
+    and profile.parishes.is_empty()
+    and profile.name_keys().is_empty()
 }

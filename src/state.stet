@@ -1,7 +1,9 @@
 // The stored data, and the rules that every change has to follow.
 import unicode
+import server/private_rows { Private }
 import server/saved_state { Tx }
 import server/store
+import ./ancestor { Ancestor }
 import ./entry { Entry }
 import ./parish { Parish }
 
@@ -46,6 +48,9 @@ pub type State {
   pub neighbors: store.Table<(Text, Text), Neighbors> = store.Table(),
 
   pub entries: store.Table<Text, EntryRow, store.InMemory, EntryIndexes> = store.Table(),
+
+  // By researcher and id.
+  pub ancestors: store.Table<(Text, Text), Private<Ancestor>> = store.Table(),
 }
 
 pub State is store.Tables
@@ -62,9 +67,10 @@ pub fn State.neighbors_of(self, parish_id: Str) -> List<Text> {
 
 // Deletes what was private to a removed member. What they added to the registers stays, since other
 // people's research rests on it.
-pub fn State.remove_member(edit self, edit _tx: Tx, _member_id: Str) {
+pub fn State.remove_member(edit self, edit tx: Tx, _member_id: Str) {
   // A new table won't compile until it's listed here.
-  State { parishes: _, neighbors: _, entries: _ } = self
+  State { parishes: _, neighbors: _, entries: _, ancestors: _ } = self
+  _ = @ancestors.remove_range(:under(tx.user_id))
 }
 
 pub State is saved_state.Stored {
@@ -73,7 +79,7 @@ pub State is saved_state.Stored {
   // This runs after every change, whichever route made it. If a rule is broken, nothing is saved.
   fn rules(before: State, after: State, edit tx: Tx) {
     // A new table won't compile until it's listed here.
-    State { parishes, neighbors, entries } = after
+    State { parishes, neighbors, entries, ancestors } = after
 
     parishes_are_fixed = parishes.all_old_rows(before.parishes, _ => false)
     tx.guard_rule("a parish is never changed or removed", parishes_are_fixed)
@@ -107,6 +113,18 @@ pub State is saved_state.Stored {
       "a member transcribes at most 100,000 entries",
       entries.count_by(it => it.transcriber, tx.user_id) <= 100_000,
       message: "You have transcribed too many entries.",
+    )
+
+    only_own_ancestors = ancestors.all_changes(before.ancestors, ((owner, _), _, new_row) => {
+      owner == tx.user_id and (new_row is none or new_row?.owner == owner)
+    })
+
+    tx.guard_rule("only its researcher changes a wanted ancestor", only_own_ancestors)
+
+    tx.guard_rule(
+      "a member wants at most 200 ancestors",
+      ancestors.count_under(tx.user_id) <= 200,
+      message: "You have too many wanted ancestors.",
     )
   }
 }

@@ -15,6 +15,7 @@ fn ann_at_work() -> State {
   var state = State {}
   add_parish(edit state, 0)
   state.entries.put("e0", burial_by("ann", "p0"))
+  add_ancestor(edit state, "ann", 0)
   state
 }
 
@@ -25,6 +26,10 @@ fn add_parish(edit state: State, number: Int) {
 
 fn burial_by(transcriber: Str, parish: Str) -> EntryRow {
   EntryRow { transcriber, posted_at: Moment.epoch(), entry: Entry { kind: :burial, parish } }
+}
+
+fn add_ancestor(edit state: State, owner: Str, number: Int) {
+  state.ancestors.put((owner, "a{number}"), Private(owner, Ancestor { surname: "Holt" }))
 }
 
 fn correct_entry(edit state: State) {
@@ -56,4 +61,27 @@ test "an entry is never removed, and only its transcriber corrects it" {
 
 test "an entry's parish exists" {
   expect not is_allowed("ann", state => state.entries.put("e1", burial_by("ann", "nowhere")))
+}
+
+test "only its researcher changes a wanted ancestor" {
+  expect is_allowed("ann", state => state.ancestors.remove(("ann", "a0")))
+  expect not is_allowed("bo", state => state.ancestors.remove(("ann", "a0")))
+  expect not is_allowed("bo", state => add_ancestor(edit state, "ann", 1))
+  expect not is_allowed(
+    "bo",
+    state => state.ancestors.put(("bo", "a0"), Private("ann", Ancestor {})),
+  )
+}
+
+test "a member wants at most 200 ancestors" {
+  expect is_allowed("ann", state => for i in 1..200 { add_ancestor(edit state, "ann", i) })
+  expect not is_allowed("ann", state => for i in 1..201 { add_ancestor(edit state, "ann", i) })
+}
+
+test "a removed member's searches are deleted, and their transcriptions stay" {
+  var state = ann_at_work(), tx = saved_state.fake_tx("ann", Moment.epoch())
+  add_ancestor(edit state, "bo", 0)
+  state.remove_member(edit tx, "ann")
+  expect state.ancestors.all().keys() == [("bo", "a0")]
+  expect state.entries.size() == 1 and state.parishes.size() == 1
 }
