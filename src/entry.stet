@@ -63,6 +63,12 @@ pub fn Entry.event(self, role: Role) -> Event {
   Event { kind, date, age: age.in_days(), born: age.birth_range(aged_on) }
 }
 
+// Returns none unless the entry has both a date and an age.
+pub fn Entry.birth_range(self, role: Role) -> dates.Span? {
+  if (@date else blank_date) == blank_date or @stated_age(role) == blank_age { return none }
+  @event(role).born
+}
+
 // What one entry says of one person.
 pub data Sighting { person: Person, event: Event, parish: Text }
 

@@ -15,6 +15,7 @@ import ./access
 import ./accounts
 import ./ancestor_routes
 import ./entry_routes
+import ./lead_routes
 import ./parish_routes
 import ./state { database }
 
@@ -27,6 +28,7 @@ fn add_routes(edit router: http.Router<Text>) {
   parish_routes.add_routes(edit router)
   entry_routes.add_routes(edit router)
   ancestor_routes.add_routes(edit router)
+  lead_routes.add_routes(edit router)
   router.health("/healthz", () => true)
 }
 

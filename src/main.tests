@@ -184,6 +184,91 @@ test "a wanted ancestor needs a name, a real parish and dates that fit one life"
   })
 }
 
+// ## Leads
+
+// A volunteer, and the parish whose register they're transcribing.
+data Register { volunteer: TestClient, parish: Text }
+
+fn register_of(volunteer: TestClient, name: Str, latitude: F64) -> Register {
+  Register { volunteer, parish: add_parish(volunteer, name, latitude) }
+}
+
+// Returns the new entry's id.
+fn Register.add(self, kind: Str, date: Str, people: Str = john) -> Text {
+  @volunteer.post("/entries", entry_json(kind, @parish, date, people)).text_at("id")
+}
+
+fn person(fields: Str) -> Text { "\"person\":\{{fields}}" }
+
+// The ids of the entries that a list of leads offers. Each lead's points have to add up as sent.
+fn offered(client: TestClient, path: Str) -> List<Text> {
+  var ids = List<Text>()
+  reply = json.parse(client.get(path).body)
+  for lead in reply.at("leads").items() {
+    var sum = 0
+    for reason in lead.at("reasons").items() { sum += reason.at("points").int() }
+    expect sum == lead.at("score").int()
+    ids.push(lead.at("entry").at("id").text())
+  }
+
+  ids
+}
+
+test "entries from before and after the search are offered, best first" with scenarios {
+  with_server(() => {
+    (ann, haworth) = (sign_up("ann"), register_of(sign_up("vic"), "Haworth", 53.83))
+    plain = haworth.add("burial", "1851")
+    leads = want(ann, thackeray + `,"born":"1785/1795"`) + "/leads"
+    aged = haworth.add("burial", "1850-06-10", person(thackeray + `,"age":60`))
+    _ = haworth.add("burial", "1784")
+    _ = haworth.add("burial", "1852", person(`"forename":"John","surname":"Smith"`))
+    brother = haworth.add("burial", "1853", person(`"forename":"James","surname":"Thackeray"`))
+
+    expect offered(ann, leads) == [aged, plain]
+    expect offered(ann, leads + "?min_score=-100") == [aged, plain, brother]
+
+    best = ann.get(leads + "?limit=1")
+    expect best.int_at("leads.size") == 1 and best.int_at("total") == 2
+    expect best.text_at("leads.0.birth_range") == "1789-05-12/1790-06-10"
+    expect best.text_at("leads.0.reasons.2.about") == "age"
+  })
+}
+
+test "a surname counts for more where it's rare, and neighbors count as the same place"
+    with scenarios {
+  with_server(() => {
+    (ann, vic) = (sign_up("ann"), sign_up("vic"))
+    (haworth, keighley) = (register_of(vic, "Haworth", 53.83), register_of(vic, "Keighley", 53.87))
+    london = register_of(vic, "London", 51.51)
+    for year in 1700..1720 {
+      _ = keighley.add("burial", "{year}", person(`"surname":"Thackray"`))
+    }
+
+    _ = keighley.add("burial", "1720", person(`"surname":"Smith"`))
+    _ = keighley.add("burial", "1720", person(`"forename":"Mary"`))
+    (common, rare) = (haworth.add("burial", "1850"), london.add("burial", "1850"))
+
+    leads = want(ann, thackeray + `,"born":"1790"`) + "/leads"
+    expect offered(ann, leads) == [rare, common]
+    shown = ann.get(leads)
+    expect shown.int_at("leads.0.reasons.0.points") == 38
+    expect shown.int_at("leads.1.reasons.0.points") == 14
+    expect shown.text_at("leads.1.reasons.0.why").ends_with("21 of 22 entries.")
+  })
+}
+
+test "a marriage of cousins is one lead, for the spouse who fits" with scenarios {
+  with_server(() => {
+    (ann, haworth) = (sign_up("ann"), register_of(sign_up("vic"), "Haworth", 53.83))
+    cousins = `"groom":{` + thackeray + `},"bride":{"forename":"Mary","surname":"Thackeray"}`
+    _ = haworth.add("marriage", "1815", cousins)
+
+    shown = ann.get(want(ann, `"forename":"Mary","surname":"Thackeray"`) + "/leads?min_score=-100")
+    expect shown.int_at("total") == 1 and shown.text_at("leads.0.role") == "bride"
+    expect shown.text_at("leads.0.reasons.0.why").ends_with("1 of 1 entry.")
+  })
+}
+
 // ## Every route
 
 // The tests below find each route by themselves, and start from the requests that are made here.
@@ -199,9 +284,10 @@ fn set_up_customer(name: Str) -> Customer {
 test "each route keeps members' searches apart" with scenarios {
   set_time_limit(5m)
   access_test.run(with_server, set_up_customer, [
-    // The registers are open to everyone, so anyone may name any parish.
+    // The registers are open to everyone, so anyone may name any parish or be offered any entry.
     :shared("/parishes/*"),
     :shared("/entries/*"),
+    :shared_reply("GET /ancestors/:id/leads"),
     :shared_input("POST /ancestors", "parish"),
     :shared_input("PUT /ancestors/:id", "parish"),
   ])

@@ -6,6 +6,7 @@ import server/store
 import ./ancestor { Ancestor }
 import ./entry { Entry }
 import ./parish { Parish }
+import ./people { Field }
 
 pub data ParishRow { added_by: Text, parish: Parish }
 
@@ -27,10 +28,22 @@ pub data Neighbors {}
 
 pub data EntryRow { transcriber: Text, posted_at: Moment, entry: Entry }
 
+// What an entry is found by: the key of a name that it gives, and which name that is.
+pub data NameKey is Ordered { kind: Text, key: Text }
+
+pub fn NameKey.of(field: Field, key: Str) -> NameKey { NameKey { kind: field.name, key } }
+
+// The forename of someone whose surname is blank.
+pub fn NameKey.without_surname(key: Str) -> NameKey { NameKey { kind: "forename alone", key } }
+
 pub data EntryIndexes {
   transcriber: store.Index<Text>,
   parish: store.Index<Text>,
   fingerprint: store.Index<[u8; 32]>,
+  name: store.Index<NameKey>,
+
+  // By parish, field and key. An entry that gives any name in the field is also under the key "".
+  local_name: store.Index<(Text, Text, Text)>,
 }
 
 pub EntryIndexes is store.Indexes<Text, EntryRow> {
@@ -38,6 +51,17 @@ pub EntryIndexes is store.Indexes<Text, EntryRow> {
     @transcriber.add(row.transcriber)
     @parish.add(row.entry.parish)
     @fingerprint.add_unique(row.entry.fingerprint())
+    for role in row.entry.roles() {
+      person = row.entry.subject(role)
+      has_surname = not person.words(:surname).is_empty()
+      for field in [Field.surname, Field.forename] {
+        for word in person.words(field) {
+          @name.add(NameKey.of(field, word.key))
+          if not has_surname { @name.add(NameKey.without_surname(word.key)) }
+          for key in [word.key, ""] { @local_name.add((row.entry.parish, field.name, key)) }
+        }
+      }
+    }
   }
 }
 
@@ -63,6 +87,15 @@ pub fn State.parish(self, id: Str) -> Parish {
 
 pub fn State.neighbors_of(self, parish_id: Str) -> List<Text> {
   @neighbors.all().under(parish_id).keys().map(((_, neighbor_id)) => neighbor_id)
+}
+
+pub fn State.entry(self, id: Str) -> EntryRow {
+  @entries.get(id) else panic("an entry is never removed")
+}
+
+// How many of a parish's entries are about someone with this name, or with any if `key` is none.
+pub fn State.entries_naming(self, parish_id: Str, field: Field, key: Str?) -> Int {
+  @entries.count_by(it => it.local_name, (parish_id, field.name, key else ""))
 }
 
 // Deletes what was private to a removed member. What they added to the registers stays, since other

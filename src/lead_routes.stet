@@ -1,0 +1,50 @@
+// The routes that offer leads.
+import format { Flat }
+import json { Json }
+import server/http { Request, SignedIn }
+import server/verbs { Verbs }
+import ./access
+import ./entry { Role }
+import ./entry_routes { EntryReply }
+import ./replies { PageSize }
+import ./scoring { Verdict }
+import ./search { Lead, Search }
+import ./state { database, State }
+
+pub fn add_routes(edit router: http.Router<Text>) { router.read("GET /ancestors/:id/leads", list) }
+
+// A common name doesn't reach this by itself, but does with the right parish or a close date.
+const usual_min_score = 30
+
+// `birth_range` is what the age in the entry implies.
+data LeadReply is Json {
+  ancestor: Text,
+  verdict: Flat<Verdict>,
+  role: Role,
+  birth_range: Text?,
+  entry: EntryReply,
+}
+
+fn reply_for(state: State, lead: Lead) -> LeadReply {
+  claim identical(result.verdict.value, lead.verdict)
+
+  row = state.entry(lead.entry_id)
+  LeadReply {
+    ancestor: lead.ancestor_id,
+    verdict: Flat(lead.verdict),
+    role: lead.role,
+    birth_range: row.entry.birth_range(lead.role).map(born => born.to_text()),
+    entry: entry_routes.reply_for(state, lead.entry_id, row),
+  }
+}
+
+data LeadQuery is http.Query { min_score: Int = usual_min_score, limit: PageSize = 50 }
+data LeadList is Json { leads: List<LeadReply>, total: Int }
+
+fn list(caller: SignedIn<Text>, request: Request, id: Str, query: LeadQuery) -> LeadList {
+  database.read(request, state => {
+    var search = Search(state, access.viewer_for(caller), id)
+    best = search.best_leads(state, query.min_score, query.limit)
+    LeadList { leads: best.leads.map(lead => reply_for(state, lead)), total: best.total }
+  })
+}

@@ -1,0 +1,105 @@
+// Finds a wanted ancestor's leads. They're never stored, but worked out when they're asked for, so
+// that they always reflect the latest entries, dates and decisions.
+import ./access { Viewer }
+import ./entry { Entry, Role }
+import ./people { Field }
+import ./profile { Profile }
+import ./rarity { Share }
+import ./scoring { Locality, Verdict }
+import ./state { NameKey, State }
+
+// The fields are read-only, so every lead comes from `Search.lead`.
+pub type Lead {
+  pub readonly ancestor_id: Text,
+  pub readonly entry_id: Text,
+  pub readonly role: Role,
+  pub readonly verdict: Verdict,
+}
+
+// `localities` remembers each parish that has come up, so a Search is for one State only.
+pub type Search {
+  pub readonly ancestor_id: Text,
+  pub readonly profile: Profile,
+  localities: Map<Text, Locality> = Map(),
+}
+
+// Fails with 404 unless it's the viewer's ancestor.
+pub fn Search.new(state: State, viewer: Viewer, ancestor_id: Str) -> Search {
+  Search { ancestor_id, profile: Profile.of(access.ancestor(state, viewer, ancestor_id), []) }
+}
+
+// Weighs one entry, however low it scores. In a marriage, the lead is whichever spouse fits better.
+pub fn Search.lead(edit self, state: State, entry_id: Str, entry: Entry) -> Lead? {
+  var best: Lead? = none
+  for role in entry.roles() {
+    // `weigh` tests this too, but most entries fail it, and it's much cheaper than the rest.
+    if not scoring.is_possible(@profile, entry.event(role)) { continue }
+
+    locality =
+      @localities.get_or_insert_by(entry.parish, () => locality_of(state, @profile, entry.parish))
+    verdict = scoring.weigh(@profile, entry.sighting(role), locality) else continue
+    if best is some(other) and other.verdict.score >= verdict.score { continue }
+    best = Lead { ancestor_id: @ancestor_id, entry_id, role, verdict }
+  }
+
+  best
+}
+
+fn locality_of(state: State, profile: Profile, parish_id: Str) -> Locality {
+  neighbors = state.neighbors_of(parish_id)
+  around = neighbors + [parish_id]
+  var shares = Map<(Field, Text), Share>()
+  for (field, key) in profile.name_keys() {
+    shares[(field, key)] = Share {
+      bearers: around.sum(id => state.entries_naming(id, field, key)),
+      total: around.sum(id => state.entries_naming(id, field, none)),
+    }
+  }
+
+  Locality { neighbors, shares }
+}
+
+// Every entry that `weigh` would accept is in the index under one of these. A forename can only
+// make a lead by itself where the surname is blank, on one side or the other.
+fn Search.index_keys(self) -> List<NameKey> {
+  has_surname = not @profile.known(:surname).is_empty()
+  @profile.name_keys().map(((field, key)) => {
+    if field is :forename and has_surname {
+      NameKey.without_surname(key)
+    } else {
+      NameKey.of(field, key)
+    }
+  })
+}
+
+// Passes `visit` each lead that scores enough, once.
+fn Search.each_lead(edit self, state: State, min_score: Int, visit: fn(take Lead)) {
+  var seen = Set<Text>()
+  for key in @index_keys() {
+    for row in state.entries.all_with_key(it => it.name, key) {
+      if not seen.add(row.key()) { continue }
+      lead = @lead(state, row.key(), row.value().entry) else continue
+      if lead.verdict.score >= min_score { visit(lead) }
+    }
+  }
+}
+
+pub data BestLeads { leads: List<Lead>, total: Int }
+
+// The leads that score highest. Of two that tie, the entry that was posted earlier comes first.
+pub fn Search.best_leads(edit self, state: State, min_score: Int, limit: Size) -> BestLeads {
+  var leads = List<Lead>(), total = 0
+  @each_lead(state, min_score, lead => {
+    total += 1
+    leads.push(lead)
+    if leads.size > 2 * limit { keep_best(edit leads, limit) }
+  })
+
+  keep_best(edit leads, limit)
+  BestLeads { leads, total }
+}
+
+fn keep_best(edit leads: List<Lead>, limit: Size) {
+  leads.sort_by(lead => (-lead.verdict.score, lead.entry_id[..]))
+  leads.truncate(limit)
+}

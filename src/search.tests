@@ -1,0 +1,95 @@
+// The index is only a shortcut. These tests compare it with weighing every entry.
+import server/private_rows { Private }
+import server/saved_state
+import ./ancestor { Ancestor }
+import ./dates { When }
+import ./people { Person, Relative, Sex }
+import ./state { EntryRow }
+
+table Surname | text: Str {
+  holt        | "Holt"
+  hoult       | "Hoult"
+  hill        | "Hill"
+  blank       | ""
+}
+
+table Forename | text: Str {
+  mary         | "Mary"
+  mary_ann     | "Mary Ann"
+  john         | "John"
+  blank        | ""
+}
+
+table Year | text: Str {
+  early    | "1790"
+  middle   | "1815"
+  late     | "1850"
+  blank    | ""
+}
+
+data Someone { forename: Forename, surname: Surname }
+data Sketch { kind: entry.Kind, year: Year, first: Someone, second: Someone }
+data Wanted { who: Someone, sex: Sex?, born: Year, spouse: Surname }
+
+fn Someone.person(self) -> Person { Person { forename: @forename.text, surname: @surname.text } }
+
+fn Sketch.entry(self) -> Entry {
+  base = Entry { kind: @kind, parish: "haworth", date: When.read(@year.text) }
+  if @kind is :marriage {
+    Entry { ..base, groom: @first.person(), bride: @second.person() }
+  } else {
+    Entry { ..base, person: @first.person() }
+  }
+}
+
+fn Wanted.ancestor(self) -> Ancestor {
+  Ancestor {
+    forename: @who.forename.text,
+    surname: @who.surname.text,
+    sex: @sex,
+    born: When.read(@born.text),
+    spouse: Relative { forename: none, surname: @spouse.text, trade: none },
+  }
+}
+
+fn state_with(wanted: [Wanted], sketches: [Sketch]) -> State {
+  var state = State {}
+  for index, one in wanted {
+    state.ancestors.put(("ann", "a{index}"), Private("ann", one.ancestor()))
+  }
+
+  for index, sketch in sketches {
+    row = EntryRow { transcriber: "vic", posted_at: Moment.epoch(), entry: sketch.entry() }
+    state.entries.put("e{index.zero_pad(4)}", row)
+  }
+
+  state
+}
+
+fn ann() -> Viewer {
+  access.writer_for(saved_state.fake_tx("ann", Moment.epoch()))
+}
+
+// Each entry is weighed by a new Search, so that nothing is remembered.
+fn every_lead(state: State, ancestor_id: Str, min_score: Int) -> List<Lead> {
+  state.entries.all().keys().filter_map(id => {
+    var search = Search(state, ann(), ancestor_id)
+    lead = try search.lead(state, id, state.entry(id).entry)
+    if lead.verdict.score >= min_score { lead } else { none }
+  })
+}
+
+type Few = Int where 1 <= it <= 4
+
+test "the best leads are those that weighing every entry finds" (
+  wanted: Wanted,
+  sketches: [Sketch; 16],
+  min_score: i8,
+  limit: Few,
+) {
+  state = state_with([wanted], sketches)
+  expected = every_lead(state, "a0", min_score).sorted_by(lead => -lead.verdict.score)
+  var search = Search(state, ann(), "a0")
+  best = search.best_leads(state, min_score, limit)
+  expect best.total == expected.size and best.leads == expected.first_items(limit)
+}
