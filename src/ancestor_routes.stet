@@ -92,6 +92,7 @@ fn delete(caller: SignedIn<Text>, request: Request, id: Str) -> Response {
     viewer = access.writer_for(tx)
     _ = access.ancestor(state, viewer, id)  // This fails unless it's the viewer's.
     state.ancestors.remove(viewer.key(id))
+    _ = state.decisions.remove_range(:under(viewer.key(id)))
     http.empty(204)
   })
 }

@@ -14,6 +14,7 @@ import server/saved_state
 import ./access
 import ./accounts
 import ./ancestor_routes
+import ./decision_routes
 import ./entry_routes
 import ./lead_routes
 import ./parish_routes
@@ -29,6 +30,7 @@ fn add_routes(edit router: http.Router<Text>) {
   entry_routes.add_routes(edit router)
   ancestor_routes.add_routes(edit router)
   lead_routes.add_routes(edit router)
+  decision_routes.add_routes(edit router)
   router.health("/healthz", () => true)
 }
 

@@ -3,7 +3,7 @@ import json
 import tasks
 import server/access_test { Customer }
 import server/request_search
-import server/scenarios { Reply, TestClient, anonymous, as_user, day, wait }
+import server/scenarios { Reply, TestClient, anonymous, as_user, day, power_loss, start, wait }
 import server/two_worlds
 
 fn with_server(scenario: fn()) { scenarios.run(main, scenario) }
@@ -269,6 +269,57 @@ test "a marriage of cousins is one lead, for the spouse who fits" with scenarios
   })
 }
 
+// ## Rejecting
+
+fn reject(client: TestClient, wanted: Str, entry: Str) -> Reply {
+  client.post("{wanted}/leads/{entry}/reject", "")
+}
+
+test "a rejected lead doesn't come back, however it or the search changes" with scenarios {
+  with_server(() => {
+    (ann, vic) = (sign_up("ann"), sign_up("vic"))
+    haworth = register_of(vic, "Haworth", 53.83)
+    (entry, wanted) = (haworth.add("burial", "1850"), want(ann, thackeray))
+    for _ in 0..2 { expect reject(ann, wanted, entry).status() == 204 }
+
+    expect ann.put(wanted, "\{{thackeray},\"died\":\"1850\"}").status() == 200
+    corrected = entry_json("burial", haworth.parish, "1850-06", john)
+    expect vic.put("/entries/{entry}", corrected).status() == 200
+    expect ann.post("/entries", corrected).status() == 409
+    power_loss()
+    start([])
+    expect offered(ann, wanted + "/leads?min_score=-1000") == []
+  })
+}
+
+test "a rejection is for one ancestor only" with scenarios {
+  with_server(() => {
+    (ann, bo) = (sign_up("ann"), sign_up("bo"))
+    entry = register_of(bo, "Haworth", 53.83).add("burial", "1850")
+    (father, son, bos) = (want(ann, thackeray), want(ann, thackeray), want(bo, thackeray))
+    expect reject(ann, father, entry).status() == 204
+    expect reject(bo, son, entry).status() == 404 and reject(ann, son, "nothing").status() == 404
+    expect offered(ann, son + "/leads") == [entry] and offered(bo, bos + "/leads") == [entry]
+    expect ann.delete(father).status() == 204
+  })
+}
+
+// This runs many times, each with a crash, a power loss, a full disk or a failed sync at another
+// step.
+test "whatever fails, a rejection that was acknowledged is kept" with scenarios {
+  with_server(() => {
+    ann = sign_up("ann")
+    (haworth, wanted) = (register_of(ann, "Haworth", 53.83), want(ann, thackeray))
+    entries = ["1850", "1851", "1852"].map(year => haworth.add("burial", year))
+    replies = simulate(() => tasks.map(entries, entry => reject(ann, wanted, entry)))
+
+    left = offered(ann, wanted + "/leads?min_score=0")
+    for index, reply in replies {
+      if reply.end is :status(204) { expect not left.has(entries[index]) }
+    }
+  })
+}
+
 // ## Every route
 
 // The tests below find each route by themselves, and start from the requests that are made here.
@@ -277,7 +328,8 @@ fn set_up_customer(name: Str) -> Customer {
   parish = add_parish(owner, "Haworth {name}", 53.83)
   entry = owner.post("/entries", entry_json("burial", parish, "1850", john)).text_at("id")
   _ = owner.put("/entries/{entry}", entry_json("baptism", parish, "1790", john))
-  _ = want(owner, thackeray + ",\"trade\":\"{name}\"")
+  wanted = want(owner, thackeray + ",\"trade\":\"{name}\"")
+  _ = reject(owner, wanted, Register { volunteer: owner, parish }.add("burial", "1860"))
   Customer { people: [owner], leavers: [(spare, spare.new_request("POST", "/logout", ""))] }
 }
 
@@ -288,6 +340,7 @@ test "each route keeps members' searches apart" with scenarios {
     :shared("/parishes/*"),
     :shared("/entries/*"),
     :shared_reply("GET /ancestors/:id/leads"),
+    :shared_input("POST /ancestors/:id/leads/:entry_id/reject", "entry_id"),
     :shared_input("POST /ancestors", "parish"),
     :shared_input("PUT /ancestors/:id", "parish"),
   ])

@@ -18,6 +18,7 @@ pub type Lead {
 
 // `localities` remembers each parish that has come up, so a Search is for one State only.
 pub type Search {
+  pub readonly researcher: Text,
   pub readonly ancestor_id: Text,
   pub readonly profile: Profile,
   localities: Map<Text, Locality> = Map(),
@@ -25,11 +26,14 @@ pub type Search {
 
 // Fails with 404 unless it's the viewer's ancestor.
 pub fn Search.new(state: State, viewer: Viewer, ancestor_id: Str) -> Search {
-  Search { ancestor_id, profile: Profile.of(access.ancestor(state, viewer, ancestor_id), []) }
+  profile = Profile.of(access.ancestor(state, viewer, ancestor_id), [])
+  Search { researcher: viewer.member_id(), ancestor_id, profile }
 }
 
 // Weighs one entry, however low it scores. In a marriage, the lead is whichever spouse fits better.
 pub fn Search.lead(edit self, state: State, entry_id: Str, entry: Entry) -> Lead? {
+  if state.decisions.has((@researcher, @ancestor_id, entry_id)) { return none }
+
   var best: Lead? = none
   for role in entry.roles() {
     // `weigh` tests this too, but most entries fail it, and it's much cheaper than the rest.

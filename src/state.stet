@@ -65,6 +65,8 @@ pub EntryIndexes is store.Indexes<Text, EntryRow> {
   }
 }
 
+pub type Decision = rejected
+
 pub type State {
   pub parishes: store.Table<Text, ParishRow, store.InMemory, ParishIndexes> = store.Table(),
 
@@ -75,6 +77,9 @@ pub type State {
 
   // By researcher and id.
   pub ancestors: store.Table<(Text, Text), Private<Ancestor>> = store.Table(),
+
+  // By researcher, ancestor and entry.
+  pub decisions: store.Table<(Text, Text, Text), Decision> = store.Table(),
 }
 
 pub State is store.Tables
@@ -102,7 +107,8 @@ pub fn State.entries_naming(self, parish_id: Str, field: Field, key: Str?) -> In
 // people's research rests on it.
 pub fn State.remove_member(edit self, edit tx: Tx, _member_id: Str) {
   // A new table won't compile until it's listed here.
-  State { parishes: _, neighbors: _, entries: _, ancestors: _ } = self
+  State { parishes: _, neighbors: _, entries: _, ancestors: _, decisions: _ } = self
+  _ = @decisions.remove_range(:under(tx.user_id))
   _ = @ancestors.remove_range(:under(tx.user_id))
 }
 
@@ -112,7 +118,7 @@ pub State is saved_state.Stored {
   // This runs after every change, whichever route made it. If a rule is broken, nothing is saved.
   fn rules(before: State, after: State, edit tx: Tx) {
     // A new table won't compile until it's listed here.
-    State { parishes, neighbors, entries, ancestors } = after
+    State { parishes, neighbors, entries, ancestors, decisions } = after
 
     parishes_are_fixed = parishes.all_old_rows(before.parishes, _ => false)
     tx.guard_rule("a parish is never changed or removed", parishes_are_fixed)
@@ -158,6 +164,22 @@ pub State is saved_state.Stored {
       "a member wants at most 200 ancestors",
       ancestors.count_under(tx.user_id) <= 200,
       message: "You have too many wanted ancestors.",
+    )
+
+    only_own_decisions =
+      decisions.all_changes(before.decisions, ((owner, _, _), _, _) => owner == tx.user_id)
+    tx.guard_rule("only its researcher decides about a lead", only_own_decisions)
+
+    stays_rejected = decisions.all_changes(before.decisions, ((owner, id, _), earlier, later) => {
+      earlier != :rejected or later == :rejected or not ancestors.has((owner, id))
+    })
+
+    tx.guard_rule("a rejected lead stays rejected while its ancestor is wanted", stays_rejected)
+
+    tx.guard_rule(
+      "a member keeps at most 20,000 decisions",
+      decisions.count_under(tx.user_id) <= 20_000,
+      message: "You have decided about too many leads. Delete an ancestor whom you have found.",
     )
   }
 }

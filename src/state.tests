@@ -16,6 +16,7 @@ fn ann_at_work() -> State {
   add_parish(edit state, 0)
   state.entries.put("e0", burial_by("ann", "p0"))
   add_ancestor(edit state, "ann", 0)
+  reject(edit state, 0)
   state
 }
 
@@ -30,6 +31,10 @@ fn burial_by(transcriber: Str, parish: Str) -> EntryRow {
 
 fn add_ancestor(edit state: State, owner: Str, number: Int) {
   state.ancestors.put((owner, "a{number}"), Private(owner, Ancestor { surname: "Holt" }))
+}
+
+fn reject(edit state: State, number: Int) {
+  state.decisions.put(("ann", "a0", "e{number}"), :rejected)
 }
 
 fn correct_entry(edit state: State) {
@@ -82,6 +87,23 @@ test "a removed member's searches are deleted, and their transcriptions stay" {
   var state = ann_at_work(), tx = saved_state.fake_tx("ann", Moment.epoch())
   add_ancestor(edit state, "bo", 0)
   state.remove_member(edit tx, "ann")
-  expect state.ancestors.all().keys() == [("bo", "a0")]
+  expect state.ancestors.all().keys() == [("bo", "a0")] and state.decisions.size() == 0
   expect state.entries.size() == 1 and state.parishes.size() == 1
+}
+
+test "only its researcher decides about a lead" {
+  expect not is_allowed("bo", state => reject(edit state, 1))
+}
+
+test "a rejected lead stays rejected while its ancestor is wanted" {
+  expect not is_allowed("ann", state => state.decisions.remove(("ann", "a0", "e0")))
+  expect is_allowed("ann", state => {
+    state.decisions.remove(("ann", "a0", "e0"))
+    state.ancestors.remove(("ann", "a0"))
+  })
+}
+
+test "a member keeps at most 20,000 decisions" {
+  expect is_allowed("ann", state => for i in 1..20_000 { reject(edit state, i) })
+  expect not is_allowed("ann", state => for i in 1..20_001 { reject(edit state, i) })
 }
