@@ -29,7 +29,7 @@ pub fn Viewer.member_id(self) -> Str { @reader.owner }
 pub fn Viewer.key(self, ancestor_id: Str) -> (Text, Text) { (@member_id(), ancestor_id) }
 
 // Returns none if it's someone else's.
-pub fn read_ancestor(viewer: Viewer, stored: Private<Ancestor>) -> Ancestor? {
+fn read_ancestor(viewer: Viewer, stored: Private<Ancestor>) -> Ancestor? {
   claim if result is not none { stored.owner == viewer.reader.owner }
 
   stored.read(viewer.reader)

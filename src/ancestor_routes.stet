@@ -5,10 +5,13 @@ import json { Json }
 import server/http { Created, Reply, Request, Response, SignedIn }
 import server/private_rows { Private }
 import server/verbs { Verbs }
-import ./access
+import ./access { Viewer }
 import ./ancestor { Ancestor }
+import ./entry { Role }
+import ./entry_routes { EntryReply }
 import ./profile { Profile }
 import ./replies { Paging }
+import ./search { Search }
 import ./state { database, State }
 
 pub fn add_routes(edit router: http.Router<Text>) {
@@ -23,15 +26,26 @@ pub fn add_routes(edit router: http.Router<Text>) {
 }
 
 // The ranges that all of the known dates leave open.
-data KnownDates is Json { born: Text, died: Text }
+pub data KnownDates is Json { born: Text, died: Text }
 
-data AncestorReply is Json { id: Text, ancestor: Flat<Ancestor>, known: KnownDates }
+pub data AcceptedEntry is Json { role: Role, entry: EntryReply }
 
-fn reply_for(id: Str, ancestor: Ancestor) -> AncestorReply {
-  profile = Profile.of(ancestor, [])
-  bounds = profile.timeline.bounds() else panic("dates that clash are never saved")
+pub data AncestorReply is Json {
+  id: Text,
+  ancestor: Flat<Ancestor>,
+  known: KnownDates,
+  accepted: List<AcceptedEntry>,
+}
+
+pub fn reply_for(state: State, viewer: Viewer, id: Str) -> AncestorReply {
+  search = Search(state, viewer, id)
+  bounds = search.profile.timeline.bounds() else panic("dates that clash are never saved")
   known = KnownDates { born: bounds.born.to_text(), died: bounds.died.to_text() }
-  AncestorReply { id, ancestor: Flat(ancestor), known }
+  accepted = search.accepted.map(one => {
+    AcceptedEntry { role: one.role, entry: entry_routes.reply_for(state, one.entry_id) }
+  })
+
+  AncestorReply { id, ancestor: Flat(search.ancestor), known, accepted }
 }
 
 fn check_ancestor(state: State, ancestor: Ancestor) {
@@ -50,9 +64,9 @@ fn check_ancestor(state: State, ancestor: Ancestor) {
 fn add(caller: SignedIn<Text>, request: Request, ancestor: Ancestor) -> Response {
   database.write(request, caller, (state, tx) => {
     check_ancestor(state, ancestor)
-    id = tx.new_id()
-    state.ancestors.insert(access.writer_for(tx).key(id), Private(tx.user_id, ancestor))
-    Created(reply_for(id, ancestor)).respond()
+    (viewer, id) = (access.writer_for(tx), tx.new_id())
+    state.ancestors.insert(viewer.key(id), Private(tx.user_id, ancestor))
+    Created(reply_for(state, viewer, id)).respond()
   })
 }
 
@@ -63,18 +77,13 @@ fn list(caller: SignedIn<Text>, request: Request, paging: Paging) -> AncestorPag
   database.read(request, state => {
     viewer = access.viewer_for(caller)
     rows = state.ancestors.all().under(viewer.member_id())
-    page = rows.page(paging.from, paging.limit, ((_, id), stored) => {
-      reply_for(id, try access.read_ancestor(viewer, stored))
-    })
-
+    page = rows.page(paging.from, paging.limit, ((_, id), _) => reply_for(state, viewer, id))
     AncestorPage { ancestors: page.items, next: page.next }
   })
 }
 
 fn show(caller: SignedIn<Text>, request: Request, id: Str) -> AncestorReply {
-  database.read(request, state => {
-    reply_for(id, access.ancestor(state, access.viewer_for(caller), id))
-  })
+  database.read(request, state => reply_for(state, access.viewer_for(caller), id))
 }
 
 fn revise(caller: SignedIn<Text>, request: Request, id: Str, ancestor: Ancestor) -> Response {
@@ -83,7 +92,11 @@ fn revise(caller: SignedIn<Text>, request: Request, id: Str, ancestor: Ancestor)
     _ = access.ancestor(state, viewer, id)  // This fails unless it's the viewer's.
     check_ancestor(state, ancestor)
     state.ancestors.put(viewer.key(id), Private(tx.user_id, ancestor))
-    http.json_of(200, reply_for(id, ancestor))
+    if Search(state, viewer, id).profile.timeline.bounds() is none {
+      fail error.conflict("Those dates clash with an accepted entry.", code: "impossible_dates")
+    }
+
+    http.json_of(200, reply_for(state, viewer, id))
   })
 }
 

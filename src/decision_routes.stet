@@ -3,13 +3,48 @@ import error
 import server/http { Request, Response, SignedIn }
 import server/verbs { Verbs }
 import ./access
+import ./ancestor_routes
+import ./search { Search }
 import ./state { database }
 
 pub fn add_routes(edit router: http.Router<Text>) {
+  router.write("POST /ancestors/:id/leads/:entry_id/accept", accept)
   router.write("POST /ancestors/:id/leads/:entry_id/reject", reject)
+  router.write("DELETE /ancestors/:id/accepted/:entry_id", withdraw)
 }
 
-// Any entry can be rejected, since its score may have dropped since the researcher saw it.
+// The entry is weighed again in this change, since another acceptance may have just ruled it out.
+fn accept(caller: SignedIn<Text>, request: Request, id: Str, entry_id: Str) -> Response {
+  database.write(request, caller, (state, tx) => {
+    viewer = access.writer_for(tx)
+    var search = Search(state, viewer, id)
+    row = error.found(state.entries.get(entry_id))
+    key = (viewer.member_id(), id, entry_id)
+    match state.decisions.get(key) {
+      some(:accepted(_)) => {}
+      some(:rejected) => fail error.conflict("You have rejected this lead.", code: "rejected")
+      none => {
+        lead = search.lead(state, entry_id, row.entry)
+          else fail error.conflict("This entry can't be about that ancestor.", code: "not_a_lead")
+        state.decisions.insert(key, :accepted(lead.role))
+      }
+    }
+
+    http.json_of(200, ancestor_routes.reply_for(state, viewer, id))
+  })
+}
+
+// Takes back an acceptance, so that the entry is a lead again.
+fn withdraw(caller: SignedIn<Text>, request: Request, id: Str, entry_id: Str) -> Response {
+  database.write(request, caller, (state, tx) => {
+    key = (access.writer_for(tx).member_id(), id, entry_id)
+    if state.decisions.get(key) is not some(:accepted(_)) { fail error.not_found() }
+    state.decisions.remove(key)
+    http.empty(204)
+  })
+}
+
+// Any entry can be rejected, whatever it scores now, and even if it was accepted.
 fn reject(caller: SignedIn<Text>, request: Request, id: Str, entry_id: Str) -> Response {
   database.write(request, caller, (state, tx) => {
     viewer = access.writer_for(tx)

@@ -19,7 +19,8 @@ pub fn add_routes(edit router: http.Router<Text>) {
 
 pub data EntryReply is Json { id: Text, parish_name: Text, entry: Flat<Entry>, posted_at: Moment }
 
-pub fn reply_for(state: State, id: Str, row: EntryRow) -> EntryReply {
+pub fn reply_for(state: State, id: Str) -> EntryReply {
+  row = state.entry(id)
   parish_name = state.parish(row.entry.parish).name
   EntryReply { id, parish_name, entry: Flat(row.entry), posted_at: row.posted_at }
 }
@@ -39,9 +40,8 @@ fn add(caller: SignedIn<Text>, request: Request, entry: Entry) -> Response {
     }
 
     id = tx.new_id()
-    row = EntryRow { transcriber: tx.user_id, posted_at: tx.now, entry }
-    state.entries.insert(id, row)
-    Created(reply_for(state, id, row)).respond()
+    state.entries.insert(id, EntryRow { transcriber: tx.user_id, posted_at: tx.now, entry })
+    Created(reply_for(state, id)).respond()
   })
 }
 
@@ -53,6 +53,10 @@ fn correct(caller: SignedIn<Text>, request: Request, id: Str, entry: Entry) -> R
       fail error.forbidden("Only its transcriber can correct an entry.", code: "not_yours")
     }
 
+    if state.is_accepted(id) {
+      fail error.conflict("A researcher has accepted this entry as it is.", code: "accepted")
+    }
+
     check_entry(state, tx, entry)
     if state.entries.find(it => it.fingerprint, entry.fingerprint()) is some((twin, _))
         and twin != id {
@@ -60,12 +64,15 @@ fn correct(caller: SignedIn<Text>, request: Request, id: Str, entry: Entry) -> R
     }
 
     state.entries.put(id, row)
-    http.json_of(200, reply_for(state, id, row))
+    http.json_of(200, reply_for(state, id))
   })
 }
 
 fn show(_: SignedIn<Text>, request: Request, id: Str) -> EntryReply {
-  database.read(request, state => reply_for(state, id, error.found(state.entries.get(id))))
+  database.read(request, state => {
+    if not state.entries.has(id) { fail error.not_found() }
+    reply_for(state, id)
+  })
 }
 
 data EntryPage { entries: List<EntryReply>, next: Text? }
@@ -75,7 +82,7 @@ fn list(_: SignedIn<Text>, request: Request, id: Str, paging: Paging) -> EntryPa
   database.read(request, state => {
     if not state.parishes.has(id) { fail error.not_found() }
     rows = state.entries.all_with_key(it => it.parish, id).reversed()
-    page = rows.page(paging.from, paging.limit, (entry_id, row) => reply_for(state, entry_id, row))
+    page = rows.page(paging.from, paging.limit, (entry_id, _) => reply_for(state, entry_id))
     EntryPage { entries: page.items, next: page.next }
   })
 }

@@ -28,13 +28,13 @@ data LeadReply is Json {
 fn reply_for(state: State, lead: Lead) -> LeadReply {
   claim identical(result.verdict.value, lead.verdict)
 
-  row = state.entry(lead.entry_id)
+  entry = state.entry(lead.entry_id).entry
   LeadReply {
     ancestor: lead.ancestor_id,
     verdict: Flat(lead.verdict),
     role: lead.role,
-    birth_range: row.entry.birth_range(lead.role).map(born => born.to_text()),
-    entry: entry_routes.reply_for(state, lead.entry_id, row),
+    birth_range: entry.birth_range(lead.role).map(born => born.to_text()),
+    entry: entry_routes.reply_for(state, lead.entry_id),
   }
 }
 

@@ -320,6 +320,106 @@ test "whatever fails, a rejection that was acknowledged is kept" with scenarios 
   })
 }
 
+// ## Accepting
+
+fn accept(client: TestClient, wanted: Str, entry: Str) -> Reply {
+  client.post("{wanted}/leads/{entry}/accept", "")
+}
+
+test "accepting a baptism rules out what can't follow it, until it's withdrawn" with scenarios {
+  with_server(() => {
+    (ann, haworth) = (sign_up("ann"), register_of(sign_up("vic"), "Haworth", 53.83))
+    wanted = want(ann, thackeray)
+    baptism = haworth.add("baptism", "1790-03-14")
+    fitting = haworth.add("burial", "1850-06-10", person(thackeray + `,"age":60`))
+    ruled_out = [
+      haworth.add("baptism", "1792-01-01"),
+      haworth.add("burial", "1790-03-13"),
+      haworth.add("burial", "1850-06-10", person(thackeray + `,"age":59`)),
+      haworth.add("marriage", "1797", `"groom":{` + thackeray + `},"bride":{}`),
+    ]
+
+    leads = wanted + "/leads?min_score=-1000"
+    for _ in 0..2 {
+      expect accept(ann, wanted, baptism).text_at("known.born") == "1787-03-16/1790-03-14"
+    }
+
+    expect offered(ann, leads) == [fitting]
+    for entry in ruled_out {
+      expect accept(ann, wanted, entry).text_at("error") == "not_a_lead"
+    }
+
+    expect ann.delete("{wanted}/accepted/{baptism}").status() == 204
+    expect offered(ann, leads).size == 6
+  })
+}
+
+test "accepting a wedding finds a wife's burial under her married name" with scenarios {
+  with_server(() => {
+    (ann, vic) = (sign_up("ann"), sign_up("vic"))
+    (haworth, keighley) = (register_of(vic, "Haworth", 53.83), register_of(vic, "Keighley", 53.87))
+    wanted = want(ann, `"forename":"Mary","surname":"Holt"`)
+    couple = `"groom":{` + thackeray + `},"bride":{"forename":"Mary","surname":"Holt","age":24}`
+    wedding = haworth.add("marriage", "1815-06-10", couple)
+    wife = `"forename":"Mary","surname":"Thackray","age":59,"spouse":{"forename":"Jno"}`
+    burial = keighley.add("burial", "1850-06-10", person(wife))
+
+    expect offered(ann, wanted + "/leads") == [wedding]
+    expect accept(ann, wanted, wedding).text_at("accepted.0.role") == "bride"
+    expect offered(ann, wanted + "/leads") == [burial]
+
+    shown = ann.get(wanted + "/leads")
+    expect [0, 1, 2, 3, 4].map(index => shown.text_at("leads.0.reasons.{index}.about"))
+      == ["surname", "forename", "spouse_forename", "parish", "age"]
+  })
+}
+
+test "of two leads that rule each other out, only one is accepted" with scenarios {
+  with_server(() => {
+    ann = sign_up("ann")
+    (haworth, wanted) = (register_of(ann, "Haworth", 53.83), want(ann, thackeray))
+    burials = ["1850", "1851"].map(year => haworth.add("burial", year))
+    statuses =
+      simulate(only: [], () => tasks.map(burials, entry => accept(ann, wanted, entry).status()))
+    expect statuses.sorted() == [200, 409]
+  })
+}
+
+test "a lead that is accepted and rejected at once ends up rejected" with scenarios {
+  with_server(() => {
+    ann = sign_up("ann")
+    (entry, wanted) =
+      (register_of(ann, "Haworth", 53.83).add("burial", "1850"), want(ann, thackeray))
+    _ = simulate(only: [], () => {
+      tasks.map([true, false], accepts => {
+        if accepts { accept(ann, wanted, entry) } else { reject(ann, wanted, entry) }
+      })
+    })
+
+    expect ann.get(wanted).int_at("accepted.size") == 0
+    expect accept(ann, wanted, entry).text_at("error") == "rejected"
+    expect ann.delete("{wanted}/accepted/{entry}").status() == 404
+  })
+}
+
+test "neither the researcher nor the volunteer can make accepted dates clash" with scenarios {
+  with_server(() => {
+    (ann, vic) = (sign_up("ann"), sign_up("vic"))
+    (haworth, wanted) =
+      (register_of(vic, "Haworth", 53.83), want(ann, thackeray + `,"born":"1790"`))
+    entry = haworth.add("burial", "1850")
+    expect accept(ann, wanted, entry).status() == 200
+
+    expect ann.put(wanted, `{"surname":"Thackeray","born":"1860"}`).status() == 409
+    expect ann.get(wanted).text_at("born") == "1790"
+
+    correction = entry_json("burial", haworth.parish, "1750", john)
+    expect vic.put("/entries/{entry}", correction).text_at("error") == "accepted"
+    expect ann.delete(wanted).status() == 204
+    expect vic.put("/entries/{entry}", correction).status() == 200
+  })
+}
+
 // ## Every route
 
 // The tests below find each route by themselves, and start from the requests that are made here.
@@ -329,7 +429,9 @@ fn set_up_customer(name: Str) -> Customer {
   entry = owner.post("/entries", entry_json("burial", parish, "1850", john)).text_at("id")
   _ = owner.put("/entries/{entry}", entry_json("baptism", parish, "1790", john))
   wanted = want(owner, thackeray + ",\"trade\":\"{name}\"")
-  _ = reject(owner, wanted, Register { volunteer: owner, parish }.add("burial", "1860"))
+  register = Register { volunteer: owner, parish }
+  _ = reject(owner, wanted, register.add("burial", "1860"))
+  _ = accept(owner, wanted, register.add("burial", "1861"))
   Customer { people: [owner], leavers: [(spare, spare.new_request("POST", "/logout", ""))] }
 }
 
@@ -341,6 +443,7 @@ test "each route keeps members' searches apart" with scenarios {
     :shared("/entries/*"),
     :shared_reply("GET /ancestors/:id/leads"),
     :shared_input("POST /ancestors/:id/leads/:entry_id/reject", "entry_id"),
+    :shared_input("POST /ancestors/:id/leads/:entry_id/accept", "entry_id"),
     :shared_input("POST /ancestors", "parish"),
     :shared_input("PUT /ancestors/:id", "parish"),
   ])

@@ -1,6 +1,7 @@
 // Finds a wanted ancestor's leads. They're never stored, but worked out when they're asked for, so
 // that they always reflect the latest entries, dates and decisions.
 import ./access { Viewer }
+import ./ancestor { Ancestor }
 import ./entry { Entry, Role }
 import ./people { Field }
 import ./profile { Profile }
@@ -16,21 +17,37 @@ pub type Lead {
   pub readonly verdict: Verdict,
 }
 
+pub data Acceptance { entry_id: Text, role: Role }
+
 // `localities` remembers each parish that has come up, so a Search is for one State only.
 pub type Search {
   pub readonly researcher: Text,
   pub readonly ancestor_id: Text,
+  pub readonly ancestor: Ancestor,
+  pub readonly accepted: List<Acceptance>,
   pub readonly profile: Profile,
   localities: Map<Text, Locality> = Map(),
 }
 
 // Fails with 404 unless it's the viewer's ancestor.
 pub fn Search.new(state: State, viewer: Viewer, ancestor_id: Str) -> Search {
-  profile = Profile.of(access.ancestor(state, viewer, ancestor_id), [])
-  Search { researcher: viewer.member_id(), ancestor_id, profile }
+  ancestor = access.ancestor(state, viewer, ancestor_id)
+  accepted = acceptances(state, viewer.member_id(), ancestor_id)
+  sightings = accepted.map(one => state.entry(one.entry_id).entry.sighting(one.role))
+  profile = Profile.of(ancestor, sightings)
+  Search { researcher: viewer.member_id(), ancestor_id, ancestor, accepted, profile }
 }
 
-// Weighs one entry, however low it scores. In a marriage, the lead is whichever spouse fits better.
+fn acceptances(state: State, researcher: Str, ancestor_id: Str) -> List<Acceptance> {
+  rows = state.decisions.all_with_key(it => it.ancestor, (researcher, ancestor_id)).to_list()
+  rows.map((((_, _, entry_id), decision)) => {
+    :accepted(role) = decision else panic("the index has only acceptances")
+    Acceptance { entry_id, role }
+  })
+}
+
+// Weighs one entry that hasn't been decided, however low it scores. In a marriage, the lead is
+// whichever spouse fits better.
 pub fn Search.lead(edit self, state: State, entry_id: Str, entry: Entry) -> Lead? {
   if state.decisions.has((@researcher, @ancestor_id, entry_id)) { return none }
 

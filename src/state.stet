@@ -4,7 +4,7 @@ import server/private_rows { Private }
 import server/saved_state { Tx }
 import server/store
 import ./ancestor { Ancestor }
-import ./entry { Entry }
+import ./entry { Entry, Role }
 import ./parish { Parish }
 import ./people { Field }
 
@@ -65,7 +65,21 @@ pub EntryIndexes is store.Indexes<Text, EntryRow> {
   }
 }
 
-pub type Decision = rejected
+// An acceptance says which of the entry's people is the ancestor.
+pub type Decision = rejected | accepted(Role)
+
+// These have only the acceptances.
+pub data DecisionIndexes { entry: store.Index<Text>, ancestor: store.Index<(Text, Text)> }
+
+pub DecisionIndexes is store.Indexes<(Text, Text, Text), Decision> {
+  fn add_keys(edit self, key: (Text, Text, Text), decision: Decision) {
+    (researcher, ancestor_id, entry_id) = key
+    if decision is :accepted(_) {
+      @entry.add(entry_id)
+      @ancestor.add((researcher, ancestor_id))
+    }
+  }
+}
 
 pub type State {
   pub parishes: store.Table<Text, ParishRow, store.InMemory, ParishIndexes> = store.Table(),
@@ -79,7 +93,8 @@ pub type State {
   pub ancestors: store.Table<(Text, Text), Private<Ancestor>> = store.Table(),
 
   // By researcher, ancestor and entry.
-  pub decisions: store.Table<(Text, Text, Text), Decision> = store.Table(),
+  pub decisions: store.Table<(Text, Text, Text), Decision, store.InMemory, DecisionIndexes> =
+    store.Table(),
 }
 
 pub State is store.Tables
@@ -96,6 +111,10 @@ pub fn State.neighbors_of(self, parish_id: Str) -> List<Text> {
 
 pub fn State.entry(self, id: Str) -> EntryRow {
   @entries.get(id) else panic("an entry is never removed")
+}
+
+pub fn State.is_accepted(self, entry_id: Str) -> Bool {
+  @decisions.count_by(it => it.entry, entry_id) > 0
 }
 
 // How many of a parish's entries are about someone with this name, or with any if `key` is none.
@@ -180,6 +199,23 @@ pub State is saved_state.Stored {
       "a member keeps at most 20,000 decisions",
       decisions.count_under(tx.user_id) <= 20_000,
       message: "You have decided about too many leads. Delete an ancestor whom you have found.",
+    )
+
+    // A correction could make someone's accepted dates clash.
+    accepted_are_fixed = entries.all_changes(before.entries, (id, earlier, _) => {
+      earlier is none or not after.is_accepted(id)
+    })
+
+    tx.guard_rule("an entry doesn't change while it's accepted", accepted_are_fixed)
+
+    few_accepted = decisions.all_changes(before.decisions, ((owner, id, _), _, _) => {
+      decisions.count_by(it => it.ancestor, (owner, id)) <= 50
+    })
+
+    tx.guard_rule(
+      "an ancestor has at most 50 accepted entries",
+      few_accepted,
+      message: "You have accepted too many entries for this ancestor.",
     )
   }
 }

@@ -37,6 +37,10 @@ fn reject(edit state: State, number: Int) {
   state.decisions.put(("ann", "a0", "e{number}"), :rejected)
 }
 
+fn accept(edit state: State, number: Int) {
+  state.decisions.put(("ann", "a0", "e{number}"), :accepted(:person))
+}
+
 fn correct_entry(edit state: State) {
   _ = state.entries.update("e0", row => { row.entry.source = "page 2" })
 }
@@ -97,6 +101,7 @@ test "only its researcher decides about a lead" {
 
 test "a rejected lead stays rejected while its ancestor is wanted" {
   expect not is_allowed("ann", state => state.decisions.remove(("ann", "a0", "e0")))
+  expect not is_allowed("ann", state => accept(edit state, 0))
   expect is_allowed("ann", state => {
     state.decisions.remove(("ann", "a0", "e0"))
     state.ancestors.remove(("ann", "a0"))
@@ -106,4 +111,16 @@ test "a rejected lead stays rejected while its ancestor is wanted" {
 test "a member keeps at most 20,000 decisions" {
   expect is_allowed("ann", state => for i in 1..20_000 { reject(edit state, i) })
   expect not is_allowed("ann", state => for i in 1..20_001 { reject(edit state, i) })
+}
+
+test "an entry doesn't change while it's accepted" {
+  expect not is_allowed("ann", state => {
+    state.decisions.put(("ann", "a1", "e0"), :accepted(:person))
+    correct_entry(edit state)
+  })
+}
+
+test "an ancestor has at most 50 accepted entries" {
+  expect is_allowed("ann", state => for i in 1..=50 { accept(edit state, i) })
+  expect not is_allowed("ann", state => for i in 1..=51 { accept(edit state, i) })
 }
