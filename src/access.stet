@@ -5,6 +5,7 @@ import server/http
 import server/private_rows { Private, Reader }
 import server/saved_state { Tx }
 import ./ancestor { Ancestor }
+import ./entry { Role }
 import ./state { State }
 
 // Who is asking. The field is private, so that handlers can't read a row themselves.
@@ -39,4 +40,34 @@ fn read_ancestor(viewer: Viewer, stored: Private<Ancestor>) -> Ancestor? {
 pub fn ancestor(state: State, viewer: Viewer, id: Str) -> Ancestor {
   stored = error.found(state.ancestors.get(viewer.key(id)))
   error.found(read_ancestor(viewer, stored))
+}
+
+// All that one researcher learns of another. `ancestor_id` isn't shown to them.
+pub data Introduction { member_id: Text, ancestor_id: Text, role: Role, contact: Text? }
+
+// The others who accepted an entry that the viewer accepted for this ancestor. This is the only way
+// to read someone else's contact.
+pub fn introductions(
+  state: State,
+  viewer: Viewer,
+  ancestor_id: Str,
+  entry_id: Str,
+) -> List<Introduction> {
+  claim every other in result {
+    other.member_id != viewer.reader.owner
+      and state.decisions.row((viewer.reader.owner, ancestor_id, entry_id)) is some(:accepted(_))
+      and state.decisions.row((other.member_id, other.ancestor_id, entry_id)) is some(:accepted(_))
+  }
+
+  if state.decisions.get((viewer.member_id(), ancestor_id, entry_id)) is not some(:accepted(_)) {
+    return []
+  }
+
+  rows = state.decisions.all_with_key(it => it.entry, entry_id).to_list()
+  rows.filter_map((((member_id, their_ancestor, _), decision)) => {
+    if member_id == viewer.member_id() { return none }
+    :accepted(role) = decision else panic("the index has only acceptances")
+    contact = state.contacts.get(member_id)?.read(private_rows.read_as(member_id))
+    Introduction { member_id, ancestor_id: their_ancestor, role, contact }
+  })
 }

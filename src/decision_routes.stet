@@ -1,9 +1,12 @@
 // The routes by which a researcher decides about a lead. A lead is named by its entry's id.
 import error
+import format { Flat }
+import json { Json }
 import server/http { Request, Response, SignedIn }
 import server/verbs { Verbs }
 import ./access
-import ./ancestor_routes
+import ./ancestor_routes { AncestorReply }
+import ./introduction_routes { Researcher }
 import ./search { Search }
 import ./state { database }
 
@@ -12,6 +15,9 @@ pub fn add_routes(edit router: http.Router<Text>) {
   router.write("POST /ancestors/:id/leads/:entry_id/reject", reject)
   router.write("DELETE /ancestors/:id/accepted/:entry_id", withdraw)
 }
+
+// The search as it now stands, and the others who accepted this entry.
+data Sharpened is Json { ancestor: Flat<AncestorReply>, researchers: List<Researcher> }
 
 // The entry is weighed again in this change, since another acceptance may have just ruled it out.
 fn accept(caller: SignedIn<Text>, request: Request, id: Str, entry_id: Str) -> Response {
@@ -30,7 +36,11 @@ fn accept(caller: SignedIn<Text>, request: Request, id: Str, entry_id: Str) -> R
       }
     }
 
-    http.json_of(200, ancestor_routes.reply_for(state, viewer, id))
+    researchers = introduction_routes.researchers_for(state, tx.members, viewer, id, entry_id)
+    http.json_of(200, Sharpened {
+      ancestor: Flat(ancestor_routes.reply_for(state, viewer, id)),
+      researchers,
+    })
   })
 }
 

@@ -16,13 +16,18 @@ import ./accounts
 import ./ancestor_routes
 import ./decision_routes
 import ./entry_routes
+import ./introduction_routes
 import ./lead_routes
 import ./parish_routes
 import ./state { database }
 
-// A private row can only be read for its owner, once they've signed in or in a change that's made
-// for them. That takes this claim and those in src/access.stet.
-claim never uses private_rows.read_as except [access.viewer_for, access.writer_for]
+// A private row can only be read for its owner, apart from a contact in an introduction. That takes
+// this claim and those in src/access.stet.
+claim never uses private_rows.read_as except [
+  access.viewer_for,
+  access.writer_for,
+  access.introductions,
+]
 
 fn add_routes(edit router: http.Router<Text>) {
   accounts.add_routes(edit router)
@@ -31,6 +36,7 @@ fn add_routes(edit router: http.Router<Text>) {
   ancestor_routes.add_routes(edit router)
   lead_routes.add_routes(edit router)
   decision_routes.add_routes(edit router)
+  introduction_routes.add_routes(edit router)
   router.health("/healthz", () => true)
 }
 

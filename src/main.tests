@@ -420,6 +420,55 @@ test "neither the researcher nor the volunteer can make accepted dates clash" wi
   })
 }
 
+// ## Introductions
+
+fn introductions(client: TestClient) -> Int {
+  client.get("/introductions").int_at("introductions.size")
+}
+
+test "two who accept the same entry are introduced, and nobody else is" with scenarios {
+  with_server(() => {
+    (ann, bo, cy) = (sign_up("ann"), sign_up("bo"), sign_up("cy"))
+    haworth = register_of(cy, "Haworth", 53.83)
+    (entry, other_entry) = (haworth.add("burial", "1850"), haworth.add("baptism", "1790"))
+    (anns, bos, cys) = (want(ann, thackeray), want(bo, thackeray), want(cy, thackeray))
+    expect ann.put("/me/contact", `{"contact":"ann@example.org"}`).status() == 204
+    expect reject(cy, cys, entry).status() == 204 and accept(cy, cys, other_entry).status() == 200
+
+    // Ann isn't introduced to herself, nor twice to Bo.
+    for wanted in [anns, want(ann, thackeray)] {
+      expect accept(ann, wanted, entry).json_at("researchers") == "[]"
+    }
+
+    expect accept(bo, bos, entry).json_at("researchers")
+      == `[{"name":"ann","contact":"ann@example.org","role":"person"}]`
+    expect ann.get("/introductions").json_at("introductions.0.researchers")
+      == `[{"name":"bo","role":"person"}]`
+    expect introductions(cy) == 0
+
+    expect ann.put("/me/contact", `{"contact":""}`).status() == 204
+    expect not bo.get("/introductions").contains("example.org")
+  })
+}
+
+test "an introduction ends when either side's acceptance does" with scenarios {
+  with_server(() => {
+    (ann, bo) = (sign_up("ann"), sign_up("bo"))
+    entry = register_of(bo, "Haworth", 53.83).add("burial", "1850")
+    (anns, bos) = (want(ann, thackeray), want(bo, thackeray))
+    _ = simulate(only: [], () => {
+      tasks.map([(ann, anns), (bo, bos)], ((client, wanted)) => accept(client, wanted, entry))
+    })
+
+    expect introductions(ann) == 1 and introductions(bo) == 1
+    path = each("{bos}/accepted/{entry}", bos, "/me")
+    expect bo.delete(path).status() == 204
+    expect introductions(ann) == 0
+    expect ann.get(anns).text_at("accepted.0.entry.id") == entry
+    if path != "/me" { expect introductions(bo) == 0 }
+  })
+}
+
 // ## Every route
 
 // The tests below find each route by themselves, and start from the requests that are made here.
@@ -429,6 +478,8 @@ fn set_up_customer(name: Str) -> Customer {
   entry = owner.post("/entries", entry_json("burial", parish, "1850", john)).text_at("id")
   _ = owner.put("/entries/{entry}", entry_json("baptism", parish, "1790", john))
   wanted = want(owner, thackeray + ",\"trade\":\"{name}\"")
+  _ = owner.put(wanted, "\{{thackeray},\"trade\":\"{name}\",\"married\":\"1815\"}")
+  _ = owner.put("/me/contact", json.object().put("contact", "{name}@example.org").finish())
   register = Register { volunteer: owner, parish }
   _ = reject(owner, wanted, register.add("burial", "1860"))
   _ = accept(owner, wanted, register.add("burial", "1861"))

@@ -81,6 +81,9 @@ pub DecisionIndexes is store.Indexes<(Text, Text, Text), Decision> {
   }
 }
 
+// How a researcher likes to be reached, such as an email address.
+pub type Contact = Text where it.char_count() <= 300, "can have at most 300 characters"
+
 pub type State {
   pub parishes: store.Table<Text, ParishRow, store.InMemory, ParishIndexes> = store.Table(),
 
@@ -95,6 +98,9 @@ pub type State {
   // By researcher, ancestor and entry.
   pub decisions: store.Table<(Text, Text, Text), Decision, store.InMemory, DecisionIndexes> =
     store.Table(),
+
+  // By researcher.
+  pub contacts: store.Table<Text, Private<Contact>> = store.Table(),
 }
 
 pub State is store.Tables
@@ -126,7 +132,8 @@ pub fn State.entries_naming(self, parish_id: Str, field: Field, key: Str?) -> In
 // people's research rests on it.
 pub fn State.remove_member(edit self, edit tx: Tx, _member_id: Str) {
   // A new table won't compile until it's listed here.
-  State { parishes: _, neighbors: _, entries: _, ancestors: _, decisions: _ } = self
+  State { parishes: _, neighbors: _, entries: _, ancestors: _, decisions: _, contacts: _ } = self
+  @contacts.remove(tx.user_id)
   _ = @decisions.remove_range(:under(tx.user_id))
   _ = @ancestors.remove_range(:under(tx.user_id))
 }
@@ -137,7 +144,7 @@ pub State is saved_state.Stored {
   // This runs after every change, whichever route made it. If a rule is broken, nothing is saved.
   fn rules(before: State, after: State, edit tx: Tx) {
     // A new table won't compile until it's listed here.
-    State { parishes, neighbors, entries, ancestors, decisions } = after
+    State { parishes, neighbors, entries, ancestors, decisions, contacts } = after
 
     parishes_are_fixed = parishes.all_old_rows(before.parishes, _ => false)
     tx.guard_rule("a parish is never changed or removed", parishes_are_fixed)
@@ -217,5 +224,11 @@ pub State is saved_state.Stored {
       few_accepted,
       message: "You have accepted too many entries for this ancestor.",
     )
+
+    only_own_contact = contacts.all_changes(before.contacts, (owner, _, new_row) => {
+      owner == tx.user_id and (new_row is none or new_row?.owner == owner)
+    })
+
+    tx.guard_rule("only its owner changes a contact", only_own_contact)
   }
 }

@@ -17,6 +17,7 @@ fn ann_at_work() -> State {
   state.entries.put("e0", burial_by("ann", "p0"))
   add_ancestor(edit state, "ann", 0)
   reject(edit state, 0)
+  state.contacts.put("ann", Private<Contact>("ann", "ann@example.org"))
   state
 }
 
@@ -92,6 +93,7 @@ test "a removed member's searches are deleted, and their transcriptions stay" {
   add_ancestor(edit state, "bo", 0)
   state.remove_member(edit tx, "ann")
   expect state.ancestors.all().keys() == [("bo", "a0")] and state.decisions.size() == 0
+  expect state.contacts.size() == 0
   expect state.entries.size() == 1 and state.parishes.size() == 1
 }
 
@@ -123,4 +125,9 @@ test "an entry doesn't change while it's accepted" {
 test "an ancestor has at most 50 accepted entries" {
   expect is_allowed("ann", state => for i in 1..=50 { accept(edit state, i) })
   expect not is_allowed("ann", state => for i in 1..=51 { accept(edit state, i) })
+}
+
+test "only its owner changes a contact" {
+  expect is_allowed("ann", state => state.contacts.remove("ann"))
+  expect not is_allowed("bo", state => state.contacts.remove("ann"))
 }
