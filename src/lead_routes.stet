@@ -8,10 +8,13 @@ import ./entry { Role }
 import ./entry_routes { EntryReply }
 import ./replies { PageSize }
 import ./scoring { Verdict }
-import ./search { Lead, Search }
+import ./search { Lead, Place, Search }
 import ./state { database, State }
 
-pub fn add_routes(edit router: http.Router<Text>) { router.read("GET /ancestors/:id/leads", list) }
+pub fn add_routes(edit router: http.Router<Text>) {
+  router.read("GET /ancestors/:id/leads", list)
+  router.read("GET /inbox", inbox)
+}
 
 // A common name doesn't reach this by itself, but does with the right parish or a close date.
 const usual_min_score = 30
@@ -43,8 +46,43 @@ data LeadList is Json { leads: List<LeadReply>, total: Int }
 
 fn list(caller: SignedIn<Text>, request: Request, id: Str, query: LeadQuery) -> LeadList {
   database.read(request, state => {
-    var search = Search(state, access.viewer_for(caller), id)
-    best = search.best_leads(state, query.min_score, query.limit)
+    var wanted = Search(state, access.viewer_for(caller), id)
+    best = wanted.best_leads(state, query.min_score, query.limit)
     LeadList { leads: best.leads.map(lead => reply_for(state, lead)), total: best.total }
+  })
+}
+
+// `from` is the `next` of the page before.
+data InboxQuery is http.Query {
+  min_score: Int = usual_min_score,
+  from: Text = "",
+  limit: PageSize = 50,
+}
+
+data InboxPage { leads: List<LeadReply>, next: Text? }
+InboxPage is Json { writes_null = true }
+
+fn cursor_for(place: Place) -> Text { "{place.entry_id}.{place.ancestor_id}" }
+
+// Anything but a cursor gets the first page, as it does in the other lists.
+fn read_cursor(cursor: Str) -> Place? {
+  (entry_id, ancestor_id) = cursor.cut('.')
+  Place { entry_id, ancestor_id: try ancestor_id }
+}
+
+fn inbox(caller: SignedIn<Text>, request: Request, query: InboxQuery) -> InboxPage {
+  database.read(request, state => {
+    (viewer, after) = (access.viewer_for(caller), read_cursor(query.from))
+
+    // One more than a page shows whether there's another.
+    leads = search.inbox(state, viewer, query.min_score, after, query.limit + 1)
+    InboxPage {
+      leads: leads.first_items(query.limit).map(lead => reply_for(state, lead)),
+      next: if leads.size > query.limit {
+        cursor_for(leads[query.limit - 1].place())
+      } else {
+        none
+      },
+    }
   })
 }

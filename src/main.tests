@@ -469,6 +469,31 @@ test "an introduction ends when either side's acceptance does" with scenarios {
   })
 }
 
+// ## The inbox
+
+test "the inbox has every ancestor's undecided leads, newest entry first" with scenarios {
+  with_server(() => {
+    (ann, haworth) = (sign_up("ann"), register_of(sign_up("vic"), "Haworth", 53.83))
+    (_, holt) = (want(ann, thackeray), want(ann, `"surname":"Holt"`))
+    expect offered(ann, "/inbox") == []
+
+    first = haworth.add("burial", "1850")
+    second = haworth.add("baptism", "1790", person(`"surname":"Holt"`))
+    third = haworth.add("baptism", "1790")
+    expect offered(ann, "/inbox") == [third, second, first]
+    expect offered(haworth.volunteer, "/inbox") == []
+
+    page = ann.get("/inbox?limit=2")
+    expect holt.ends_with(page.text_at("leads.1.ancestor"))
+    rest = "/inbox?limit=1&from={page.text_at("next")}"
+    expect offered(ann, rest) == [first] and ann.get(rest).json_at("next") == "null"
+
+    expect reject(ann, holt, second).status() == 204
+    expect offered(ann, "/inbox?from=nonsense") == [third, first]
+    expect offered(ann, "/inbox?from={"z".repeat(10_000)}.z") == [third, first]
+  })
+}
+
 // ## Every route
 
 // The tests below find each route by themselves, and start from the requests that are made here.
@@ -493,6 +518,7 @@ test "each route keeps members' searches apart" with scenarios {
     :shared("/parishes/*"),
     :shared("/entries/*"),
     :shared_reply("GET /ancestors/:id/leads"),
+    :shared_reply("GET /inbox"),
     :shared_input("POST /ancestors/:id/leads/:entry_id/reject", "entry_id"),
     :shared_input("POST /ancestors/:id/leads/:entry_id/accept", "entry_id"),
     :shared_input("POST /ancestors", "parish"),

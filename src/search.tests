@@ -93,3 +93,23 @@ test "the best leads are those that weighing every entry finds" (
   best = search.best_leads(state, min_score, limit)
   expect best.total == expected.size and best.leads == expected.first_items(limit)
 }
+
+test "the inbox's pages have each lead once, newest first" (
+  wanted: [Wanted; 3],
+  sketches: [Sketch; 12],
+  min_score: i8,
+  limit: Few,
+) {
+  state = state_with(wanted, sketches)
+  all = ["a0", "a1", "a2"].flat_map(id => every_lead(state, id, min_score))
+
+  var paged = List<Lead>()
+  loop {
+    page = inbox(state, ann(), min_score, paged.last()?.place(), limit)
+    expect page.size == min(limit, all.size - paged.size)
+    if page.is_empty() { break }
+    paged += page
+  }
+
+  expect paged == all.sorted_by(lead => lead.place()).reversed()
+}
