@@ -6,6 +6,7 @@ import server/http { Request, Response, SignedIn }
 import server/verbs { Verbs }
 import ./access
 import ./ancestor_routes { AncestorReply }
+import ./census { Census }
 import ./introduction_routes { Researcher }
 import ./search { Search }
 import ./state { database }
@@ -23,14 +24,15 @@ data Sharpened is Json { ancestor: Flat<AncestorReply>, researchers: List<Resear
 fn accept(caller: SignedIn<Text>, request: Request, id: Str, entry_id: Str) -> Response {
   database.write(request, caller, (state, tx) => {
     viewer = access.writer_for(tx)
-    var search = Search(state, viewer, id)
+    search = Search(state, viewer, id)
     row = error.found(state.entries.get(entry_id))
     key = (viewer.member_id(), id, entry_id)
     match state.decisions.get(key) {
       some(:accepted(_)) => {}
       some(:rejected) => fail error.conflict("You have rejected this lead.", code: "rejected")
       none => {
-        lead = search.lead(state, entry_id, row.entry)
+        var census = Census()
+        lead = search.lead(state, edit census, entry_id, row.entry)
           else fail error.conflict("This entry can't be about that ancestor.", code: "not_a_lead")
         state.decisions.insert(key, :accepted(lead.role))
       }

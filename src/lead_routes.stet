@@ -46,7 +46,7 @@ data LeadList is Json { leads: List<LeadReply>, total: Int }
 
 fn list(caller: SignedIn<Text>, request: Request, id: Str, query: LeadQuery) -> LeadList {
   database.read(request, state => {
-    var wanted = Search(state, access.viewer_for(caller), id)
+    wanted = Search(state, access.viewer_for(caller), id)
     best = wanted.best_leads(state, query.min_score, query.limit)
     LeadList { leads: best.leads.map(lead => reply_for(state, lead)), total: best.total }
   })

@@ -41,10 +41,6 @@ pub type Verdict { pub readonly score: Int, pub readonly reasons: List<Reason> }
 
 pub Verdict is Json
 
-// The entry's parish and those around it. `shares` has each surname and forename in the profile, by
-// its key.
-pub data Locality { neighbors: List<Text>, shares: Map<(Field, Text), Share> }
-
 pub fn is_possible(profile: Profile, event: Event) -> Bool {
   claim result == any life: Life { profile.timeline.admits(life) and is_part_of(event, life) }
 
@@ -64,7 +60,14 @@ spec fn is_filled_in(topic: Topic, profile: Profile, sighting: Sighting) -> Bool
 }
 
 // Returns none if this can't be the ancestor, or if neither of their own names suggests it.
-pub fn weigh(profile: Profile, sighting: Sighting, locality: Locality) -> Verdict? {
+// `nearby` has the neighbors of the ancestor's parishes, and `share_of` says how common a name is
+// around the entry's parish.
+pub fn weigh(
+  profile: Profile,
+  sighting: Sighting,
+  nearby: Set<Text>,
+  share_of: fn(Field, Str) -> Share,
+) -> Verdict? {
   // No name makes up for impossible dates.
   claim if result is not none {
     any life: Life {
@@ -82,9 +85,9 @@ pub fn weigh(profile: Profile, sighting: Sighting, locality: Locality) -> Verdic
     return none
   }
 
-  var reasons = try weigh_own_names(profile, sighting, locality)
+  var reasons = try weigh_own_names(profile, sighting, share_of)
   reasons += weigh_details(profile, sighting)
-  reasons += weigh_parish(profile, sighting, locality)
+  reasons += weigh_parish(profile, sighting, nearby)
   reasons += weigh_dates(profile, sighting.event)
   Verdict { score: reasons.sum(reason => reason.points), reasons }
 }
@@ -95,7 +98,11 @@ pub fn weigh(profile: Profile, sighting: Sighting, locality: Locality) -> Verdic
 const other_forename = -60
 
 // Returns none if the surname rules the entry out, or if neither name agrees.
-fn weigh_own_names(profile: Profile, sighting: Sighting, locality: Locality) -> List<Reason>? {
+fn weigh_own_names(
+  profile: Profile,
+  sighting: Sighting,
+  share_of: fn(Field, Str) -> Share,
+) -> List<Reason>? {
   claim if result is some(reasons) {
     every reason in reasons { is_filled_in(reason.about, profile, sighting) }
   }
@@ -106,8 +113,8 @@ fn weigh_own_names(profile: Profile, sighting: Sighting, locality: Locality) -> 
     wanted_surnames += profile.married_names
   }
 
-  surname = best_agreement(:surname, wanted_surnames, surnames, locality)
-  forename = best_agreement(:forename, profile.known(:forename), forenames, locality)
+  surname = best_agreement(:surname, wanted_surnames, surnames, share_of)
+  forename = best_agreement(:forename, profile.known(:forename), forenames, share_of)
 
   // A married name that differs says nothing, as the entry may have her maiden name.
   is_other_family = surnames.size > 0 and profile.known(:surname).size > 0
@@ -124,7 +131,12 @@ fn weigh_own_names(profile: Profile, sighting: Sighting, locality: Locality) -> 
   reasons
 }
 
-fn best_agreement(field: Field, wanted: [Word], found: [Word], locality: Locality) -> Reason? {
+fn best_agreement(
+  field: Field,
+  wanted: [Word],
+  found: [Word],
+  share_of: fn(Field, Str) -> Share,
+) -> Reason? {
   claim if result is some(reason) {
     reason.about == :field(field) and wanted.size > 0 and found.size > 0
   }
@@ -136,7 +148,7 @@ fn best_agreement(field: Field, wanted: [Word], found: [Word], locality: Localit
     }
 
     known = closest(wanted, word) else continue
-    share = locality.shares.get((field, known.key)) else panic("each wanted name has a share")
+    share = share_of(field, word.key)
     full = if field is :surname {
       rarity.surname_points(share)
     } else {
@@ -219,12 +231,12 @@ fn weigh_detail(detail: Detail, profile: Profile, sighting: Sighting) -> Reason?
 
 // ## Place
 
-fn weigh_parish(profile: Profile, sighting: Sighting, locality: Locality) -> List<Reason> {
+fn weigh_parish(profile: Profile, sighting: Sighting, nearby: Set<Text>) -> List<Reason> {
   if profile.parishes.is_empty() { return [] }
 
   (points, why) = if profile.parishes.has(sighting.parish) {
     (15, "The ancestor is known in this parish.")
-  } else if profile.parishes.any(id => locality.neighbors.has(id)) {
+  } else if nearby.has(sighting.parish) {
     (8, "The ancestor is known in a neighboring parish.")
   } else {
     (-10, "The ancestor isn't known in or next to this parish.")

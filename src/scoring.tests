@@ -1,16 +1,12 @@
 import ./ancestor { Ancestor }
 import ./entry { Entry, Role }
 
-// Weighs an entry from Haworth, where every name is in 1 of 100 entries.
+// Weighs an entry from Haworth, which is next to Keighley. Every name is in 1 of 100 entries there.
 fn verdict_on(wanted: Str, found: Str, role: Role = :person) -> Verdict? {
   profile = Profile.of(json.decode<Ancestor>("\{{wanted}}"), [])
-  var shares = Map<(Field, Text), Share>()
-  for (field, key) in profile.name_keys() {
-    shares[(field, key)] = Share { bearers: 1, total: 100 }
-  }
-
+  nearby: List<Text> = if profile.parishes.has("keighley") { ["haworth"] } else { [] }
   entry = json.decode<Entry>("\{\"parish\":\"haworth\",{found}}")
-  weigh(profile, entry.sighting(role), Locality { neighbors: ["keighley"], shares })
+  weigh(profile, entry.sighting(role), Set.of(nearby), (_, _) => Share { bearers: 1, total: 100 })
 }
 
 fn points(wanted: Str, found: Str, role: Role = :person) -> Text {

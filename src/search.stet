@@ -2,11 +2,10 @@
 // that they always reflect the latest entries, dates and decisions.
 import ./access { Viewer }
 import ./ancestor { Ancestor }
+import ./census { Census }
 import ./entry { Entry, Role }
-import ./people { Field }
 import ./profile { Profile }
-import ./rarity { Share }
-import ./scoring { Locality, Verdict }
+import ./scoring { Verdict }
 import ./state { NameKey, State }
 
 // The fields are read-only, so every lead comes from `Search.lead`.
@@ -19,14 +18,14 @@ pub type Lead {
 
 pub data Acceptance { entry_id: Text, role: Role }
 
-// `localities` remembers each parish that has come up, so a Search is for one State only.
+// One ancestor's search, as it stands in one State.
 pub type Search {
   pub readonly researcher: Text,
   pub readonly ancestor_id: Text,
   pub readonly ancestor: Ancestor,
   pub readonly accepted: List<Acceptance>,
   pub readonly profile: Profile,
-  localities: Map<Text, Locality> = Map(),
+  nearby: Set<Text>,
 }
 
 // Fails with 404 unless it's the viewer's ancestor.
@@ -35,7 +34,8 @@ pub fn Search.new(state: State, viewer: Viewer, ancestor_id: Str) -> Search {
   accepted = acceptances(state, viewer.member_id(), ancestor_id)
   sightings = accepted.map(one => state.entry(one.entry_id).entry.sighting(one.role))
   profile = Profile.of(ancestor, sightings)
-  Search { researcher: viewer.member_id(), ancestor_id, ancestor, accepted, profile }
+  nearby = Set.of(profile.parishes.flat_map(id => state.neighbors_of(id)))
+  Search { researcher: viewer.member_id(), ancestor_id, ancestor, accepted, profile, nearby }
 }
 
 fn acceptances(state: State, researcher: Str, ancestor_id: Str) -> List<Acceptance> {
@@ -48,7 +48,7 @@ fn acceptances(state: State, researcher: Str, ancestor_id: Str) -> List<Acceptan
 
 // Weighs one entry that hasn't been decided, however low it scores. In a marriage, the lead is
 // whichever spouse fits better.
-pub fn Search.lead(edit self, state: State, entry_id: Str, entry: Entry) -> Lead? {
+pub fn Search.lead(self, state: State, edit census: Census, entry_id: Str, entry: Entry) -> Lead? {
   if state.decisions.has((@researcher, @ancestor_id, entry_id)) { return none }
 
   var best: Lead? = none
@@ -56,28 +56,15 @@ pub fn Search.lead(edit self, state: State, entry_id: Str, entry: Entry) -> Lead
     // `weigh` tests this too, but most entries fail it, and it's much cheaper than the rest.
     if not scoring.is_possible(@profile, entry.event(role)) { continue }
 
-    locality =
-      @localities.get_or_insert_by(entry.parish, () => locality_of(state, @profile, entry.parish))
-    verdict = scoring.weigh(@profile, entry.sighting(role), locality) else continue
+    verdict = scoring.weigh(@profile, entry.sighting(role), @nearby, (field, key) => {
+      census.share(state, entry.parish, field, key)
+    }) else continue
+
     if best is some(other) and other.verdict.score >= verdict.score { continue }
     best = Lead { ancestor_id: @ancestor_id, entry_id, role, verdict }
   }
 
   best
-}
-
-fn locality_of(state: State, profile: Profile, parish_id: Str) -> Locality {
-  neighbors = state.neighbors_of(parish_id)
-  around = neighbors + [parish_id]
-  var shares = Map<(Field, Text), Share>()
-  for (field, key) in profile.name_keys() {
-    shares[(field, key)] = Share {
-      bearers: around.sum(id => state.entries_naming(id, field, key)),
-      total: around.sum(id => state.entries_naming(id, field, none)),
-    }
-  }
-
-  Locality { neighbors, shares }
 }
 
 // Every entry that `weigh` would accept is in the index under one of these. A forename can only
@@ -94,12 +81,12 @@ fn Search.index_keys(self) -> List<NameKey> {
 }
 
 // Passes `visit` each lead that scores enough, once.
-fn Search.each_lead(edit self, state: State, min_score: Int, visit: fn(take Lead)) {
-  var seen = Set<Text>()
+fn Search.each_lead(self, state: State, min_score: Int, visit: fn(take Lead)) {
+  var seen = Set<Text>(), census = Census()
   for key in @index_keys() {
     for row in state.entries.all_with_key(it => it.name, key) {
       if not seen.add(row.key()) { continue }
-      lead = @lead(state, row.key(), row.value().entry) else continue
+      lead = @lead(state, edit census, row.key(), row.value().entry) else continue
       if lead.verdict.score >= min_score { visit(lead) }
     }
   }
@@ -108,7 +95,7 @@ fn Search.each_lead(edit self, state: State, min_score: Int, visit: fn(take Lead
 pub data BestLeads { leads: List<Lead>, total: Int }
 
 // The leads that score highest. Of two that tie, the entry that was posted earlier comes first.
-pub fn Search.best_leads(edit self, state: State, min_score: Int, limit: Size) -> BestLeads {
+pub fn Search.best_leads(self, state: State, min_score: Int, limit: Size) -> BestLeads {
   var leads = List<Lead>(), total = 0
   @each_lead(state, min_score, lead => {
     total += 1
@@ -140,9 +127,9 @@ pub fn inbox(
   after: Place?,
   limit: Size,
 ) -> List<Lead> {
-  var leads = List<Lead>()
+  var leads = List<Lead>(), census = Census()
   for (_, ancestor_id) in state.ancestors.all().under(viewer.member_id()).keys() {
-    var search = Search(state, viewer, ancestor_id)
+    search = Search(state, viewer, ancestor_id)
     for key in search.index_keys() {
       var rows = state.entries.all_with_key(it => it.name, key).reversed()
       if after is some(start) { rows = rows.through(start.entry_id) }
@@ -156,7 +143,7 @@ pub fn inbox(
         if at == limit { break }
         if leads.get(at)?.place() == place { continue }  // It was found by another name.
 
-        lead = search.lead(state, place.entry_id, row.value().entry) else continue
+        lead = search.lead(state, edit census, place.entry_id, row.value().entry) else continue
         if lead.verdict.score < min_score { continue }
         leads.insert(at, lead)
         leads.truncate(limit)

@@ -70,11 +70,12 @@ fn ann() -> Viewer {
   access.writer_for(saved_state.fake_tx("ann", Moment.epoch()))
 }
 
-// Each entry is weighed by a new Search, so that nothing is remembered.
+// Each entry is weighed with a new Census, so that nothing is remembered.
 fn every_lead(state: State, ancestor_id: Str, min_score: Int) -> List<Lead> {
+  search = Search(state, ann(), ancestor_id)
   state.entries.all().keys().filter_map(id => {
-    var search = Search(state, ann(), ancestor_id)
-    lead = try search.lead(state, id, state.entry(id).entry)
+    var census = Census()
+    lead = try search.lead(state, edit census, id, state.entry(id).entry)
     if lead.verdict.score >= min_score { lead } else { none }
   })
 }
@@ -89,8 +90,7 @@ test "the best leads are those that weighing every entry finds" (
 ) {
   state = state_with([wanted], sketches)
   expected = every_lead(state, "a0", min_score).sorted_by(lead => -lead.verdict.score)
-  var search = Search(state, ann(), "a0")
-  best = search.best_leads(state, min_score, limit)
+  best = Search(state, ann(), "a0").best_leads(state, min_score, limit)
   expect best.total == expected.size and best.leads == expected.first_items(limit)
 }
 
