@@ -75,6 +75,13 @@ pub fn weigh(
     }
   }
 
+  // An entry whose dates, sex and surname fit is always weighed, whatever else is blank.
+  claim if is_possible(profile, sighting.event)
+      and (profile.sex is none or sighting.person.sex is none or profile.sex == sighting.person.sex)
+      and has_agreement(profile.known(:surname), sighting.person.words(:surname)) {
+    result is not none
+  }
+
   // A blank field gives no points and takes none away.
   claim if result is some(verdict) {
     every reason in verdict.reasons { is_filled_in(reason.about, profile, sighting) }
@@ -103,6 +110,10 @@ fn weigh_own_names(
   sighting: Sighting,
   share_of: fn(Field, Str) -> Share,
 ) -> List<Reason>? {
+  claim if has_agreement(profile.known(:surname), sighting.person.words(:surname)) {
+    result is not none
+  }
+
   claim if result is some(reasons) {
     every reason in reasons { is_filled_in(reason.about, profile, sighting) }
   }
@@ -137,32 +148,37 @@ fn best_agreement(
   found: [Word],
   share_of: fn(Field, Str) -> Share,
 ) -> Reason? {
-  claim if result is some(reason) {
-    reason.about == :field(field) and wanted.size > 0 and found.size > 0
+  claim (result is not none) == has_agreement(wanted, found)
+  claim if result is some(reason) { reason.about == :field(field) }
+
+  reasons = found.filter_map(word => {
+    known = try closest(wanted, word)
+    name_reason(field, known, word, share_of(field, word.key))
+  })
+
+  reasons.max_by(reason => reason.points)
+}
+
+spec fn has_agreement(wanted: [Word], found: [Word]) -> Bool {
+  any word in found {
+    any known in wanted { known.key == word.key }
+  }
+}
+
+// Another spelling earns four fifths of what the same spelling would.
+fn name_reason(field: Field, known: Word, word: Word, share: Share) -> Reason {
+  full = if field is :surname {
+    rarity.surname_points(share)
+  } else {
+    rarity.forename_points(share)
   }
 
-  var best: Reason? = none
-  for word in found {
-    invariant if best is some(reason) {
-      reason.about == :field(field) and wanted.size > 0 and found.size > 0
-    }
-
-    known = closest(wanted, word) else continue
-    share = share_of(field, word.key)
-    full = if field is :surname {
-      rarity.surname_points(share)
-    } else {
-      rarity.forename_points(share)
-    }
-
-    points = if known.letters == word.letters { full } else { full * 4 / 5 }
-    if best is some(other) and other.points >= points { continue }
-
-    why = "{agreement(known, word)}. In and around this parish, it's in {share.bearers} of {share.total.with_noun("entry", "entries")}."
-    best = Reason { about: :field(field), points, why }
+  count = "{share.bearers} of {share.total.with_noun("entry", "entries")}"
+  Reason {
+    about: :field(field),
+    points: if known.letters == word.letters { full } else { full * 4 / 5 },
+    why: "{agreement(known, word)}. In and around this parish, it's in {count}.",
   }
-
-  best
 }
 
 // The wanted word that agrees with this one, and if possible is spelled the same.

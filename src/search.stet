@@ -7,6 +7,7 @@ import ./entry { Entry, Role }
 import ./profile { Profile }
 import ./scoring { Verdict }
 import ./state { NameKey, State }
+import ./timeline { Life, is_part_of }
 
 // The fields are read-only, so every lead comes from `Search.lead`.
 pub type Lead {
@@ -30,6 +31,21 @@ pub type Search {
 
 // Fails with 404 unless it's the viewer's ancestor.
 pub fn Search.new(state: State, viewer: Viewer, ancestor_id: Str) -> Search {
+  claim if succeeds {
+    result.researcher == viewer.member_id() and result.ancestor_id == ancestor_id
+  }
+
+  // No entry that the researcher has accepted is left out of the dates.
+  claim if succeeds {
+    every life: Life, entry_id: Text {
+      if result.profile.timeline.admits(life)
+          and state.decisions.row((viewer.member_id(), ancestor_id, entry_id))
+            is some(:accepted(role)) {
+        state.entries.row(entry_id) is some(row) and is_part_of(row.entry.event(role), life)
+      }
+    }
+  }
+
   ancestor = access.ancestor(state, viewer, ancestor_id)
   accepted = acceptances(state, viewer.member_id(), ancestor_id)
   sightings = accepted.map(one => state.entry(one.entry_id).entry.sighting(one.role))
@@ -49,6 +65,16 @@ fn acceptances(state: State, researcher: Str, ancestor_id: Str) -> List<Acceptan
 // Weighs one entry that hasn't been decided, however low it scores. In a marriage, the lead is
 // whichever spouse fits better.
 pub fn Search.lead(self, state: State, edit census: Census, entry_id: Str, entry: Entry) -> Lead? {
+  // A rejected entry is never a lead, and nor is one that the known dates rule out.
+  claim if result is some(lead) {
+    lead.entry_id == entry_id
+      and lead.ancestor_id == @ancestor_id
+      and state.decisions.row((@researcher, @ancestor_id, entry_id)) != :rejected
+      and any life: Life {
+        @profile.timeline.admits(life) and is_part_of(entry.event(lead.role), life)
+      }
+  }
+
   if state.decisions.has((@researcher, @ancestor_id, entry_id)) { return none }
 
   var best: Lead? = none

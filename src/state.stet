@@ -165,10 +165,11 @@ pub State is saved_state.Stored {
       new_row?.transcriber == tx.user_id and (old_row is none or old_row?.transcriber == tx.user_id)
     })
 
-    tx.guard_rule(
+    kept_own_entries = tx.keeps_rule(
       "an entry is never removed, and only its transcriber corrects it",
       only_own_entries,
     )
+    proved require kept_own_entries
 
     parish_exists =
       entries.all_new_values(before.entries, row => row.entry.parish, id => parishes.has(id))
@@ -184,7 +185,9 @@ pub State is saved_state.Stored {
       owner == tx.user_id and (new_row is none or new_row?.owner == owner)
     })
 
-    tx.guard_rule("only its researcher changes a wanted ancestor", only_own_ancestors)
+    kept_own_ancestors =
+      tx.keeps_rule("only its researcher changes a wanted ancestor", only_own_ancestors)
+    proved require kept_own_ancestors
 
     tx.guard_rule(
       "a member wants at most 200 ancestors",
@@ -194,13 +197,17 @@ pub State is saved_state.Stored {
 
     only_own_decisions =
       decisions.all_changes(before.decisions, ((owner, _, _), _, _) => owner == tx.user_id)
-    tx.guard_rule("only its researcher decides about a lead", only_own_decisions)
+    kept_own_decisions =
+      tx.keeps_rule("only its researcher decides about a lead", only_own_decisions)
+    proved require kept_own_decisions
 
     stays_rejected = decisions.all_changes(before.decisions, ((owner, id, _), earlier, later) => {
       earlier != :rejected or later == :rejected or not ancestors.has((owner, id))
     })
 
-    tx.guard_rule("a rejected lead stays rejected while its ancestor is wanted", stays_rejected)
+    kept_rejected =
+      tx.keeps_rule("a rejected lead stays rejected while its ancestor is wanted", stays_rejected)
+    proved require kept_rejected
 
     tx.guard_rule(
       "a member keeps at most 20,000 decisions",
@@ -213,7 +220,8 @@ pub State is saved_state.Stored {
       earlier is none or not after.is_accepted(id)
     })
 
-    tx.guard_rule("an entry doesn't change while it's accepted", accepted_are_fixed)
+    kept_accepted = tx.keeps_rule("an entry doesn't change while it's accepted", accepted_are_fixed)
+    proved require kept_accepted
 
     few_accepted = decisions.all_changes(before.decisions, ((owner, id, _), _, _) => {
       decisions.count_by(it => it.ancestor, (owner, id)) <= 50
@@ -229,6 +237,7 @@ pub State is saved_state.Stored {
       owner == tx.user_id and (new_row is none or new_row?.owner == owner)
     })
 
-    tx.guard_rule("only its owner changes a contact", only_own_contact)
+    kept_own_contact = tx.keeps_rule("only its owner changes a contact", only_own_contact)
+    proved require kept_own_contact
   }
 }

@@ -186,3 +186,19 @@ pub fn Timeline.bounds(self) -> Bounds? {
 
   Bounds { born, died: died.overlap(born.later_by(death_age)) }
 }
+
+// ## What a researcher must never see
+//
+// These would catch a mistake in the rule at the top, which the code would faithfully share.
+
+pub proof fn nothing_follows_a_burial(life: Life, burial: Event, later: Event) {
+  require burial.kind is :burial and later.date.low > burial.date.high
+
+  claim not (is_lifelike(life) and is_part_of(burial, life) and is_part_of(later, life))
+}
+
+pub proof fn nothing_precedes_a_birth(life: Life, birth: Event, earlier: Event) {
+  require birth.kind is :birth and earlier.date.high < birth.date.low
+
+  claim not (is_lifelike(life) and is_part_of(birth, life) and is_part_of(earlier, life))
+}
