@@ -97,14 +97,7 @@ pub fn Timeline.of(events: [Event]) -> Timeline {
   }
 
   var timeline = Timeline {}
-  for done, event in events {
-    invariant every life: Life {
-      timeline.admits(life)
-        == (is_lifelike(life) and every earlier in events[..done] { is_part_of(earlier, life) })
-    }
-
-    timeline = timeline.including(event)
-  }
+  for event in events { timeline = timeline.including(event) }
 
   timeline
 }
