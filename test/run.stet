@@ -1,32 +1,109 @@
-// A short check of the built server, with real sockets and files. It starts in an empty folder,
-// with the program's path in PROGRAM, a free port in PORT, and its address in URL.
+// Runs the built server with real sockets and files, and the largest inputs that it allows. It
+// starts in an empty folder, with the program's path in PROGRAM and its address in URL.
 import exec
 import json { Json }
 import settings
+import tasks
 import unix
 import web
 
 data Login is Json { name: Text, password: Text }
 data Joined is Json { token: Text }
 data Added is Json { id: Text }
+data Lead is Json { entry: Added }
+data BestLeads is Json { leads: List<Lead>, total: Int }
+data Inbox is Json { leads: List<Lead> }
+data Search is Json { accepted: List<Lead> }
+
+const most_neighbors = 300
+const most_ancestors = 200
+const most_accepted = 50
+const weddings = 3_000
 
 // Starts the server, and waits until it says that it's ready.
 fn start() -> exec.Child {
   program = settings.program("PROGRAM") else panic("PROGRAM isn't set")
-  options = exec.Start { output: :pipe, error: :inherit, overrides: exec.any_environment() }
+  options = exec.Start { output: :pipe, error: :discard, overrides: exec.any_environment() }
   :started(server) = exec.start(program, options) else panic("the server didn't start")
   if Exec.stream(server, :output)?.next() is none { panic("the server didn't start") }
   server
 }
 
+// 80 characters, in as many different forenames as fit.
+fn longest_forenames() -> Text {
+  "bcdfgjklmnprstv".char_list().flat_map(c => ["{c}a", "{c}o"]).join(" ")[..80]
+}
+
+fn longest_relative() -> json.Writer {
+  json.object()
+    .put("forename", longest_forenames())
+    .put("surname", "Thackeray".pad_end(80))
+    .put("trade", "é".repeat(80))
+}
+
+fn longest_person() -> json.Writer {
+  longest_relative().object("father", longest_relative()).object("mother", longest_relative())
+}
+
+fn add_parish(api: web.Client, number: Int) -> Text {
+  parish = json.object()
+    .put("name", "{number}".pad_end(120, 'x'))
+    .put("latitude", 51.5)
+    .put("longitude", 0.0)
+  api.post_json<Added>("/parishes", parish.finish()).id
+}
+
+fn add_wedding(api: web.Client, parish: Str, year: Int) -> Text {
+  entry = json.object()
+    .put("kind", "marriage")
+    .put("parish", parish)
+    .put("date", "{year}")
+    .put("source", "p".repeat(500))
+    .object("groom", longest_person())
+    .object("bride", longest_person())
+  api.post_json<Added>("/entries", entry.finish()).id
+}
+
 fn main() {
   url = settings.url("URL") else panic("URL isn't set")
-  var api = web.Client { site: web.site(url) }
-  server = start()
+  var api = web.Client { site: web.site(url) }, server = start()
   login = Login { name: "ann", password: "a long password" }
   token = api.post_json<Joined>("/join", json.encode(login)).token
   api.auth = web.bearer_from_secret(copy token, url)
-  _ = api.post_json<Added>("/parishes", `{"name":"Haworth","latitude":53.83,"longitude":-1.96}`)
+
+  // Every parish is next to every other, and every entry is a lead for every ancestor.
+  parishes = tasks.map_index(most_neighbors + 1, 16, number => add_parish(api, number))
+  entries = tasks.map_index(weddings, 16, number => {
+    add_wedding(api, parishes[number % parishes.size], 1800 + number / parishes.size)
+  })
+
+  wanted = longest_person().put("born", "1780").put("parish", parishes[0]).finish()
+  ids = tasks.map_index(most_ancestors, 16, _ => api.post_json<Added>("/ancestors", wanted).id)
+  for entry in entries[..most_accepted] {
+    _ = api.post("/ancestors/{ids[0]}/leads/{entry}/accept", :empty)
+  }
+
+  _ = api.post("/ancestors/{ids[0]}/leads/{entries[most_accepted]}/reject", :empty)
+
+  // The decisions are really on the disk.
+  _ = exec.stop(server, :kill, 0s)
+  server = start()
+  if api.get_json<Search>("/ancestors/{ids[0]}").accepted.size != most_accepted {
+    panic("an acceptance is lost")
+  }
+
+  best = api.get_json<BestLeads>("/ancestors/{ids[0]}/leads?limit=200")
+  if best.leads.size != 200 or best.total != weddings - most_accepted - 1 {
+    panic("the leads aren't the undecided entries")
+  }
+
+  if api.get_json<Inbox>("/inbox?limit=200").leads.size != 200 { panic("the inbox isn't full") }
+  _ = api.get("/ancestors?limit=200")
+  _ = api.get("/introductions?limit=200")
+  _ = api.get("/parishes?limit=200")
+  _ = api.get("/parishes/{parishes[0]}")
+  _ = api.get("/parishes/{parishes[0]}/entries?limit=200")
+  _ = api.request("/ancestors/{ids[0]}", web.Request { method: "DELETE" })
 
   // On Windows, :term is a kill.
   stopped = exec.stop(server, :term, 10s)
