@@ -82,6 +82,15 @@ test "two parishes may share a name, unless they're neighbors" with scenarios {
   })
 }
 
+test "a parish isn't added where it would have over 300 neighbors" with scenarios {
+  set_time_limit(120s)
+  with_server(() => {
+    ann = sign_up("ann")
+    for number in 0..=300 { _ = add_parish(ann, "St Mary {number}", 51.51) }
+    expect post_parish(ann, "St Paul", 51.51).text_at("error") == "crowded"
+  })
+}
+
 // ## Entries
 
 // `people` is the rest of the entry's JSON members.
@@ -507,7 +516,12 @@ fn set_up_customer(name: Str) -> Customer {
   _ = owner.put("/me/contact", json.object().put("contact", "{name}@example.org").finish())
   register = Register { volunteer: owner, parish }
   _ = reject(owner, wanted, register.add("burial", "1860"))
-  _ = accept(owner, wanted, register.add("burial", "1861"))
+  burial = register.add("burial", "1861")
+  _ = accept(owner, wanted, burial)
+
+  // A cousin accepts the same entry, so that there's an introduction to keep private.
+  cousin = sign_up("{name}cousin")
+  _ = accept(cousin, want(cousin, thackeray + ",\"parish\":\"{parish}\""), burial)
   Customer { people: [owner], leavers: [(spare, spare.new_request("POST", "/logout", ""))] }
 }
 

@@ -73,6 +73,16 @@ test "an entry's parish exists" {
   expect not is_allowed("ann", state => state.entries.put("e1", burial_by("ann", "nowhere")))
 }
 
+test "a member transcribes at most 100,000 entries" {
+  set_time_limit(120s)
+  count = each(100_000, 100_001)
+  is_within_quota = is_allowed("ann", state => {
+    for i in 1..count { state.entries.put("e{i}", burial_by("ann", "p0")) }
+  })
+
+  expect is_within_quota == (count == 100_000)
+}
+
 test "only its researcher changes a wanted ancestor" {
   expect is_allowed("ann", state => state.ancestors.remove(("ann", "a0")))
   expect not is_allowed("bo", state => state.ancestors.remove(("ann", "a0")))
