@@ -35,7 +35,16 @@ pub fn Search.new(state: State, viewer: Viewer, ancestor_id: Str) -> Search {
     result.researcher == viewer.member_id() and result.ancestor_id == ancestor_id
   }
 
-  // No entry that the researcher has accepted is left out of the dates.
+  // None of the researcher's own dates is left out.
+  claim if succeeds {
+    every life: Life {
+      if result.profile.timeline.admits(life) {
+        every event in result.ancestor.events() { is_part_of(event, life) }
+      }
+    }
+  }
+
+  // Nor is any entry that they have accepted.
   claim if succeeds {
     every life: Life, entry_id: Text {
       if result.profile.timeline.admits(life)
