@@ -18,3 +18,51 @@
 5. A surname that is rare around the parish counts for more than one that is common there.
 6. Nobody else sees or changes my searches, and I'm introduced only to people who accepted an entry
    that I accepted too.
+
+## Other rules
+Dates
+- Nobody marries before 12 or lives past 111, and a burial is within 30 days of the death.
+- Nobody is baptized or buried twice, but two entries whose dates overlap may record one event.
+  Anyone may marry more than once.
+- An age at burial is the age at death. "About" allows 3 units either way, an infant is under 3, and
+  full age is 21. An age over 110 is refused.
+- Dates are read as Gregorian, from the year 1000, and years begin in January. So a transcriber
+  writes February 1720/21 as 1721-02, and 29 February 1700 as 1700-02.
+- An entry is refused if it's dated in the future, or if its age doesn't suit its kind.
+- A wedding that isn't on a known date earns 5 points if it falls between the ages of 16 and 45, and
+  the birth is known to within 30 years. A late baptism earns points only by its age.
+
+Names
+- Names agree by sound, and forenames and trades also by their common abbreviations and other forms,
+  as Wm, Gulielmus and William do. The rules are for English registers.
+- Of several forenames, one that agrees is enough.
+- A name or trade is blank if it's left out, null, has no letters, is a bare initial, or says
+  "unknown" or "illegible".
+- A lead needs the ancestor's own surname or forename to agree. Only the person baptized, married or
+  buried is matched, and not the relatives whom an entry mentions.
+- Anyone not known to be male may also appear under a spouse's surname, except at an infant baptism.
+  While their birth surname is unknown, a different surname counts as a blank.
+- Rarity is a name's share of the entries, of all years, in the entry's parish and its neighbors. So
+  scores move as more is transcribed.
+
+Leads and decisions
+- A marriage is one lead, for whichever spouse fits better, and a decision covers the whole entry.
+- A decision is for one wanted ancestor. Deleting the ancestor deletes its decisions, so posting them
+  again starts afresh.
+- A lead can be accepted whatever it scores. An accepted one can still be rejected, which is final.
+- Accepting adds the entry's names, relatives, trade, sex, parish and dates to the search.
+- Revising an ancestor is refused if the new dates clash with an accepted entry.
+- An introduction shows an account's name, its contact and whom in the entry it accepted. It ends when
+  either side's acceptance does. Anyone who accepts an entry sees these, so a contact isn't secret.
+
+Parishes, entries and accounts
+- A parish is never changed or removed. One with the same name as a neighbor is refused as a copy.
+- An entry that says the same as another, apart from its source, case and punctuation, is refused
+  with 409, and the `location` header names the first. So two real entries that are alike in every
+  detail are kept as one. A transcription that differs at all is a new entry, and so a new lead.
+- An entry is never removed. Its transcriber can correct it while nobody has accepted it.
+- Deleting an account deletes its ancestors, decisions and contact. Its parishes and entries stay.
+- A member may have 1,000 parishes, 100,000 entries, 200 ancestors and 20,000 decisions, and 50
+  accepted entries for each ancestor. A new parish may have 300 neighbors. Going over gets 409.
+- A name or trade may have 80 characters, a parish's name 120, a contact 300 and a source 500. An
+  ancestor may have 10 other surnames.
