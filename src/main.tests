@@ -278,6 +278,33 @@ test "a marriage of cousins is one lead, for the spouse who fits" with scenarios
   })
 }
 
+// ## Spellings and blanks
+
+// Returns the inbox's score and points for a baptism in the ancestor's own parish and year. Call it
+// on an empty server.
+fn points_for_baptism(wanted: Str, found: Str) -> Text {
+  ann = sign_up("ann")
+  haworth = register_of(ann, "Haworth", 53.83)
+  _ = want(ann, "{wanted},\"born\":\"1790\",\"parish\":\"{haworth.parish}\"")
+  _ = haworth.add("baptism", "1790-03-14", person(found))
+
+  inbox = json.parse(ann.get("/inbox").body)
+  [lead] = inbox.at("leads").items().list() else return "no lead"
+  points = lead.at("reasons").items().map(it => "{it.at("about").text()} {it.at("points").int()}")
+  "{lead.at("score").int()}: {points.join(", ")}"
+}
+
+fn named(forename: Str, surname: Str) -> Text {
+  "\"forename\":\"{forename}\",\"surname\":\"{surname}\""
+}
+
+test "John Grey's baptism is offered for John Gray" with scenarios {
+  with_server(() => {
+    expect points_for_baptism(named("John", "Gray"), named("John", "Grey"))
+      == "84: surname 30, forename 19, parish 15, date 20"
+  })
+}
+
 // ## Rejecting
 
 fn reject(client: TestClient, wanted: Str, entry: Str) -> Reply {

@@ -25,8 +25,26 @@ test "a surname's usual spellings agree" {
   expect surname_keys(spellings).size == 1
 }
 
+test "surnames that sound the same agree" {
+  spellings = each(
+    "Gray,Grey",
+    "Stephens,Stevens",
+    "Dixon,Dickson",
+    "Hirst,Hurst",
+    "Rogers,Rodgers",
+    "Shepherd,Sheppard",
+    "Pearson,Pierson",
+    "Greenwood,Grenewood",
+    "McDonald,MacDonald",
+    "Hannah,Hanna",
+  )
+
+  expect surname_keys(spellings).size == 1
+}
+
 test "different surnames don't agree" {
   names = "Hall,Hill,Hull,Holt,Ball,Bailey,Smith,Sneed,Thacker,Thackeray,Baker,Barker,Иванов,王"
+    + ",Bell,Wood,Ward"
   expect surname_keys(names).size == names.split(',').count()
 }
 
