@@ -42,9 +42,74 @@ test "surnames that sound the same agree" {
   expect surname_keys(spellings).size == 1
 }
 
+// Two ways of writing one sound, which README.md says are caught. In each, ^ stands for the
+// consonants that begin a name, * for a syllable and $ for an ending.
+table Habit    | one: Str   | other: Str {
+  doubled      | "^atton"   | "^aton"
+  i_or_y       | "^ill$"    | "^yll$"
+  later_vowel  | "*ton"     | "*ten"
+  silent_e     | "*"        | "*e"
+  last_vowel   | "*ley"     | "*lie"
+  last_vowel_e | "*ly"      | "*lye"
+  last_h       | "*ah"      | "*a"
+  ay_or_ey     | "^ay"      | "^ey"
+  ir_or_ur     | "^irt$"    | "^urt$"
+  ear_or_ier   | "^ears$"   | "^iers$"
+  c_or_k       | "^acon"    | "^akon"
+  s_or_z       | "^as$"     | "^az$"
+  ph_or_f      | "^eph$"    | "^ef$"
+  ph_or_v      | "^eph$"    | "^ev$"
+  x_or_cks     | "^ox$"     | "^ocks$"
+  ger_or_dger  | "^oger$"   | "^odger$"
+  mps_or_ms    | "^omps$"   | "^oms$"
+  herd         | "^epherd$" | "^eppard$"
+  wood         | "*wood"    | "*ewood"
+  mc_or_mac    | "Mc*$"     | "Mac*$"
+}
+
+type Start = b | d | gr | h | k | m | sh | st | w
+type Syllable = ald | ben | cam | gill | holm | kent | port | thorn
+type Ending = nothing | ing | on | ley | s
+
+// A made-up name, which can be written by any habit.
+data Pattern { start: Start, syllable: Syllable, ending: Ending }
+
+fn Pattern.written(self, habit: Str) -> Text {
+  ending = if @ending is :nothing { "" } else { @ending.name }
+  habit.replace("^", @start.name).replace("*", @syllable.name).replace("$", ending)
+}
+
+test "a habit of spelling never hides a surname" (pattern: Pattern) {
+  for habit in Habit.all {
+    expect surname(pattern.written(habit.one))?.key == surname(pattern.written(habit.other))?.key
+  }
+}
+
+// A rule that joins two spellings could easily part one of them from a third.
+test "all of a surname's spellings agree with each other" {
+  spellings = each(
+    "Gray,Graye,Grey,Greye",
+    "Lee,Lea,Ley",
+    "Reynolds,Renolds",
+    "Stephens,Stefens,Stevens,Steavens",
+    "Dixon,Dixson,Dickson,Dikson",
+    "Hirst,Hurst,Herst,Hyrste",
+    "Myers,Miers,Mires",
+    "Rogers,Roggers,Rodgers,Rodgars",
+    "Shepherd,Shephard,Shepheard,Sheppherd,Sheppard,Shepard",
+    "Greenwood,Grenewood,Grenewod,Grenwode",
+    "Matthews,Mathewes",
+    "Haworth,Hawarth",
+    "McKay,McKaye,MacKay,Mackey,Mackie",
+    "McRae,McRay,Macrae",
+  )
+
+  expect surname_keys(spellings).size == 1
+}
+
 test "different surnames don't agree" {
   names = "Hall,Hill,Hull,Holt,Ball,Bailey,Smith,Sneed,Thacker,Thackeray,Baker,Barker,Иванов,王"
-    + ",Bell,Wood,Ward"
+    + ",Bell,Wood,Ward,Bridges,Briggs,Murray,Merry,Lee,Law,Vane,Fane,McDonald,McDougall"
   expect surname_keys(names).size == names.split(',').count()
 }
 
