@@ -49,30 +49,35 @@ fn is_vowel(char: Char) -> Bool { char is 'a' | 'e' | 'i' | 'o' | 'u' | 'y' }
 // Keeps the consonants that are heard, the first vowel, and whether the word ends in a vowel. That
 // joins Smith with Smythe and Thackeray with Thackray, and unlike Soundex it keeps Hall from Hill.
 fn sound_of(letters: Str) -> Text {
-  chars = letters.char_list()
+  chars = spelled_out(letters)
   var sound = "", last = ' ', has_vowel = false
   for at, char in chars {
     before = chars.get(at - 1) else ' '
     after = chars.get(at + 1) else ' '
+    rest = chars[at + 1..]
     heard = match char {
       'c' => if after is 'e' | 'i' | 'y' { 's' } else if after == 'h' { 'c' } else { 'k' }
-      'p' if after == 'h' => 'f'
+      'd' if after == 'g' and next_consonants_are(rest, "gr") => continue  // Rodgers
+      'e' if not has_vowel and before != 'l' and rest is ['y'] | ['y', 'e'] => 'a'  // Grey, not Ley
+      'p' if after == 'h' and not next_consonants_are(rest, "hrd") => 'f'  // Phillips, not Shepherd
       'p' if before == 'm' and after == 's' => continue
       'h' if at > 0 and before is not 's' | 't' => continue
+      'w' if after == 'o' and next_consonants_are(rest, "d") => 'w'  // Grenewood
       'w' if after == 'r' or is_vowel(before) => continue
       'q' => 'k'
+      'v' if at > 0 => 'f'
       'z' => 's'
       'y' => 'i'
       else => char
     }
 
     if not is_vowel(heard) {
-      if heard != last { sound.push_char(heard) }
+      if heard != last { add_consonant(edit sound, heard) }
     } else if not has_vowel {
       sound.push_char(heard)
       has_vowel = true
-    } else if at == chars.size - 1
-        and (heard != 'e' or before == 'i')
+    } else if rest.is_empty()
+        and (heard != 'e' or before is 'a' | 'e' | 'i' | 'y')
         and sound.chars.last() is some(end)
         and not is_vowel(end) {
       sound.push('y')
@@ -82,6 +87,31 @@ fn sound_of(letters: Str) -> Text {
   }
 
   if sound.is_empty() { letters } else { sound }
+}
+
+// Writes Mc as Mac and x as ks, and drops the h that ends Hannah.
+fn spelled_out(letters: Str) -> List<Char> {
+  var chars = List<Char>()
+  for char in letters.chars {
+    if char == 'c' and chars is ['m'] { chars.push('a') }
+    if char == 'x' { chars.extend(['k', 's']) } else { chars.push(char) }
+  }
+
+  if chars is [.., vowel, 'h'] and is_vowel(vowel) { _ = chars.pop() }
+  chars
+}
+
+fn next_consonants_are(chars: [Char], consonants: Str) -> Bool {
+  chars.filter(char => not is_vowel(char)).first_items(consonants.size) == consonants.char_list()
+}
+
+// Before another consonant, er, ir and ur are one sound, as in Herst, Hirst and Hurst.
+fn add_consonant(edit sound: Text, consonant: Char) {
+  if (sound.strip_suffix("ir") else sound.strip_suffix("ur")) is some(start) {
+    sound = start + "er"
+  }
+
+  sound.push_char(consonant)
 }
 
 // Maps each word of a group to the group's first.
