@@ -305,6 +305,22 @@ test "John Grey's baptism is offered for John Gray" with scenarios {
   })
 }
 
+test "Hanna's baptism is offered for Hannah" with scenarios {
+  with_server(() => {
+    expect points_for_baptism(named("Hannah", "Pickles"), named("Hanna", "Pickles"))
+      == "88: surname 38, forename 15, parish 15, date 20"
+  })
+}
+
+test "a relative's forename and trade agree in another spelling" with scenarios {
+  with_server(() => {
+    wanted = named("John", "Pickles") + `,"mother":{"forename":"Ellen"},"father":{"trade":"joiner"}`
+    found = named("John", "Pickles") + `,"mother":{"forename":"Elen"},"father":{"trade":"joyner"}`
+    expect points_for_baptism(wanted, found)
+      == "110: surname 38, forename 19, father_trade 6, mother_forename 12, parish 15, date 20"
+  })
+}
+
 // ## Rejecting
 
 fn reject(client: TestClient, wanted: Str, entry: Str) -> Reply {

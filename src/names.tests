@@ -126,6 +126,45 @@ test "a forename agrees with its abbreviations, its pet forms and its Latin" {
   expect forename_keys(forms).size == 1
 }
 
+test "each form of a forename agrees with its own other spellings" {
+  forms = each(
+    "Hannah Hanna Hanah Ann",
+    "Ellen Elen Ellin Eleanor",
+    "Helen Hellen",
+    "Isabella Isabela",
+    "Eliza Elisa Eliz. Elis.",
+    "Betty Bettie Elizabeth",
+    "Nancy Nancey",
+    "Sally Salley",
+    "Susannah Susana",
+    "Johannes Johanes John Jno Jon",
+    "Rebecca Rebekah",
+    "Stephen Steven",
+    "Joan Joanne Joanna Johannah Jane",
+  )
+
+  expect forename_keys(forms).size == 1
+}
+
+test "forenames that only sound a little alike don't agree" {
+  names = each(
+    "John Joan",
+    "John Jane",
+    "Mary Martha",
+    "Edmund Edward",
+    "Ellen Allen",
+    "Joseph Joyce Josiah",
+    "Elizabeth Elias",
+    "Elizabeth Ellis",
+    "John Jonas",
+    "Jane Jonah",
+    "Jane Johnny",
+    "Eleanor Neil",
+  )
+
+  expect forename_keys(names).size == names.words().count()
+}
+
 test "different forenames don't agree" {
   expect forename_keys("John Joan James Mary Mark Martha Margaret Ann Ellen Allen").size == 10
   expect forename_keys(usual_forenames.values().join(" ")).size
@@ -140,6 +179,17 @@ test "a trade agrees with its other names" {
   expect trade("Ag. Lab.")?.key == trade("laborer")?.key
   expect trade("Cordwainer")?.key == trade("shoe maker")?.key
   expect trade("weaver")?.key != trade("tailor")?.key
+}
+
+test "each name for a trade agrees with its own other spellings" {
+  names = each(
+    "joiner joyner carpenter",
+    "cordwainer cordwayner",
+    "sailor saylor",
+    "victualler victualer",
+  )
+
+  expect Set.of(names.words().map(name => trade(name)?.key else panic("it's blank"))).size == 1
 }
 
 test "what stands in for a blank is blank" {
