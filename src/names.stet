@@ -41,7 +41,30 @@ pub fn trade(written: Str) -> Word? { read_word(written, usual_trades) }
 // Someone who was baptized Mary Ann may be buried as either.
 pub fn forenames(written: Str) -> List<Word> {
   parts = unicode.split_where(written, char => char.is_space() or char == '-')
-  parts.filter_map(part => read_word(part, usual_forenames))
+  parts.filter_map(part => forename(part))
+}
+
+fn forename(written: Str) -> Word? { read_word(written, usual_forenames) }
+
+// The lists of other forms never part two spellings that agree as surnames.
+pub proof fn a_trade_agrees_by_sound(a: Str, b: Str) {
+  claim if surname(a)?.key == surname(b)?.key { trade(a)?.key == trade(b)?.key }
+}
+
+pub proof fn a_forename_agrees_by_sound(a: Str, b: Str) {
+  require not is_exception(letters_of(a)) and not is_exception(letters_of(b))
+
+  claim if surname(a)?.key == surname(b)?.key { forename(a)?.key == forename(b)?.key }
+}
+
+// The forenames that README.md names as exceptions.
+spec fn is_exception(letters: Str) -> Bool {
+  letters is "joan" | "joane" | "joann" | "joanne" | "jone"
+    or letters is "johnny" | "johnnie" | "johny" | "jonny"
+    or letters is "elias" | "ellias" | "elyas" | "ellis" | "ellys" | "ellice"
+    or letters is "jonah" | "jonas" | "jonus"
+    or letters is "joyce" | "joice" | "joyse" | "joise" | "joys"
+    or letters is "neil" | "neill" | "neal" | "neale"
 }
 
 fn is_vowel(char: Char) -> Bool { char is 'a' | 'e' | 'i' | 'o' | 'u' | 'y' }
