@@ -18,6 +18,8 @@
 5. A surname that is rare around the parish counts for more than one that is common there.
 6. Nobody else sees or changes my searches, and I'm introduced only to people who accepted an entry
    that I accepted too.
+7. Two spellings that would agree as surnames also agree as forenames and as trades, unless README.md
+   names them as an exception.
 
 ## Other rules
 Dates
@@ -33,8 +35,6 @@ Dates
   the birth is known to within 30 years. A late baptism earns points only by its age.
 
 Names
-- Names agree by sound, and forenames and trades also by their common abbreviations and other forms,
-  as Wm, Gulielmus and William do. The rules are for English registers.
 - Of several forenames, one that agrees is enough.
 - A name or trade is blank if it's left out, null, has no letters, is a bare initial, or says
   "unknown" or "illegible".

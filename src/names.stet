@@ -31,8 +31,8 @@ pub data Word { written: Text, letters: Text, key: Text }
 fn read_word(written: Str, usual_forms: Map<Text, Text>) -> Word? {
   letters = letters_of(written)
   if letters.size <= 1 or letters == "unknown" or letters == "illegible" { return none }
-  key = sound_of(usual_forms.get(letters) else letters)
-  Word { written: unicode.trim(written), letters, key }
+  sound = sound_of(letters)
+  Word { written: unicode.trim(written), letters, key: usual_forms.get(sound) else sound }
 }
 
 pub fn surname(written: Str) -> Word? { read_word(written, no_forms) }
@@ -44,7 +44,23 @@ pub fn forenames(written: Str) -> List<Word> {
   parts.filter_map(part => forename(part))
 }
 
-fn forename(written: Str) -> Word? { read_word(written, usual_forenames) }
+fn forename(written: Str) -> Word? {
+  word = try read_word(written, usual_forenames)
+  name = name_spelled(word.letters) else return word
+  Word { ..word, key: sound_of(name) }
+}
+
+// These sound like a form of another forename, so only their exact spelling tells which is meant.
+table name_spelled(letters: Str) -> Str? {
+  "joan" or "joane" or "joann" or "joanne" or "jone" => "jane"                 // not John
+  "johnny" or "johnnie" or "johny" or "jonny" => "john"                        // not Joanna
+  "jonah"                                     => "jonah"                       // not Joanna
+  "jonas" or "jonus"                          => "jonas"                       // not Johannes
+  "joyce" or "joice" or "joyse" or "joise" or "joys" => "joyce"                // not Jos.
+  "elias" or "ellias" or "elyas" or "ellis" or "ellys" or "ellice" => "elias"  // not Eliz.
+  "neil" or "neill" or "neal" or "neale"      => "neil"                        // not Nell
+  else                                        => none
+}
 
 // The lists of other forms never part two spellings that agree as surnames.
 pub proof fn a_trade_agrees_by_sound(a: Str, b: Str) {
@@ -137,12 +153,18 @@ fn add_consonant(edit sound: Text, consonant: Char) {
   sound.push_char(consonant)
 }
 
-// Maps each word of a group to the group's first.
+// Maps the sound of each word in a group to that of the group's first.
 fn usual_forms(groups: [Text]) -> Map<Text, Text> {
   var usual = Map<Text, Text>()
   for group in groups {
-    words = group.words().list()
-    for word in words { usual[word] = words[0] }
+    sounds = group.words().map(word => sound_of(word))
+    for sound in sounds {
+      if usual.get(sound) is some(other) and other != sounds[0] {
+        panic("two groups share a sound")
+      }
+
+      usual[sound] = sounds[0]
+    }
   }
 
   usual
@@ -163,7 +185,7 @@ const usual_forenames: Map<Text, Text> = usual_forms([
   "henry hy henricus harry",
   "isabel isabella",
   "james jas jacobus",
-  "jane joan joane joanna johanna jenny",
+  "jane joanna johanna jenny",
   "john jno johannes johannis joannes jack",
   "joseph jos josephus",
   "margaret margt margareta peggy",
