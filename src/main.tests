@@ -321,6 +321,28 @@ test "a relative's forename and trade agree in another spelling" with scenarios 
   })
 }
 
+test "a forename that isn't stated costs nothing" with scenarios {
+  with_server(() => {
+    forename = each("Not stated", "N/A", "[unnamed]")
+    expect points_for_baptism(named("Hannah", "Pickles"), named(forename, "Pickles"))
+      == "73: surname 38, parish 15, date 20"
+  })
+}
+
+test "a surname that isn't stated doesn't lose the lead" with scenarios {
+  with_server(() => {
+    expect points_for_baptism(named("John", "Pickles"), named("John", "not stated"))
+      == "54: forename 19, parish 15, date 20"
+  })
+}
+
+test "a father whom neither side knows earns nothing" with scenarios {
+  with_server(() => {
+    both = named("John", "Pickles") + `,"father":{"forename":"not known"}`
+    expect points_for_baptism(both, both) == "92: surname 38, forename 19, parish 15, date 20"
+  })
+}
+
 // ## Rejecting
 
 fn reject(client: TestClient, wanted: Str, entry: Str) -> Reply {
