@@ -3,7 +3,7 @@ import server/private_rows { Private }
 import server/saved_state
 import ./ancestor { Ancestor }
 import ./dates { When }
-import ./people { Person, Relative, Sex }
+import ./people { Field, Name, Person, Relative, Sex }
 import ./state { EntryRow }
 
 table Surname | text: Str {
@@ -112,4 +112,94 @@ test "the inbox's pages have each lead once, newest first" (
   }
 
   expect paged == all.sorted_by(lead => lead.place()).reversed()
+}
+
+// ## Blanks
+
+// The blanks that README.md lists.
+const blanks: List<Text> = [
+  "not known",
+  "not stated",
+  "not given",
+  "not recorded",
+  "n a",
+  "blank",
+  "none",
+  "unnamed",
+  "unknown",
+  "illegible",
+  "x",
+  "",
+]
+
+table Mark | text: Str {
+  nothing  | ""
+  space    | " "
+  hyphen   | "-"
+  slash    | "/"
+  stop     | ". "
+  bracket  | "]"
+  no_break | "\u{a0}"
+}
+
+// How a blank is typed.
+data Typing { around: Mark, between: Mark, is_upper_case: Bool }
+
+fn Typing.of(self, blank: Str) -> Text {
+  text = @around.text + blank.replace(" ", @between.text) + @around.text
+  if @is_upper_case { text.upper_ascii() } else { text }
+}
+
+// Every name and trade is filled in, except that those marked in `gaps` have `blank`.
+fn person_with(gaps: [Bool; 12], blank: Name?) -> Person {
+  said = Field.all.map(field => if gaps[Int(field)] { blank } else { "Holt" })
+  relatives = [3, 6, 9].map(at => {
+    Relative { forename: said[at], surname: said[at + 1], trade: said[at + 2] }
+  })
+
+  Person {
+    surname: said[0],
+    forename: said[1],
+    trade: said[2],
+    father: relatives[0],
+    mother: relatives[1],
+    spouse: relatives[2],
+  }
+}
+
+// The leads among a burial, a wedding and a full entry, whose points show how names were counted.
+fn leads_with(wanted_gaps: [Bool; 12], found_gaps: [Bool; 12], blank: Name?) -> List<Lead> {
+  (wanted, found) = (person_with(wanted_gaps, blank), person_with(found_gaps, blank))
+  ancestor = Ancestor {
+    surname: wanted.surname,
+    other_surnames: if blank is some(name) { [name] } else { [] },
+    forename: wanted.forename,
+    trade: wanted.trade,
+    father: wanted.father,
+    mother: wanted.mother,
+    spouse: wanted.spouse,
+  }
+
+  var state = State {}
+  state.ancestors.put(("ann", "a0"), Private("ann", ancestor))
+  for index, entry in [
+    Entry { kind: :burial, parish: "haworth", person: found },
+    Entry { kind: :marriage, parish: "haworth", groom: found, bride: found },
+    Entry { kind: :baptism, parish: "haworth", person: person_with([false; 12], none) },
+  ] {
+    state.entries.put("e{index}", EntryRow { transcriber: "vic", posted_at: Moment.epoch(), entry })
+  }
+
+  inbox(state, ann(), Int.min_value(), none, 3)
+}
+
+test "a blank, however it's typed, gives the same leads as leaving the field out" (
+  wanted_gaps: [Bool; 12],
+  found_gaps: [Bool; 12],
+  typing: Typing,
+) {
+  left_out = leads_with(wanted_gaps, found_gaps, none)
+  for blank in blanks {
+    expect leads_with(wanted_gaps, found_gaps, typing.of(blank)) == left_out
+  }
 }
