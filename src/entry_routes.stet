@@ -35,7 +35,7 @@ fn check_entry(state: State, tx: Tx, entry: Entry) {
 fn add(caller: SignedIn<Text>, request: Request, entry: Entry) -> Response {
   database.write(request, caller, (state, tx) => {
     check_entry(state, tx, entry)
-    if state.entries.find(it => it.fingerprint, entry.fingerprint()) is some((twin, _)) {
+    if state.twin_of(entry) is some(twin) {
       return replies.duplicate_of(request, "/entries/{twin}")
     }
 
@@ -58,8 +58,8 @@ fn correct(caller: SignedIn<Text>, request: Request, id: Str, entry: Entry) -> R
     }
 
     check_entry(state, tx, entry)
-    if state.entries.find(it => it.fingerprint, entry.fingerprint()) is some((twin, _))
-        and twin != id {
+    says_the_same = entry.fingerprint() == state.entry(id).entry.fingerprint()
+    if not says_the_same and state.twin_of(entry) is some(twin) {
       return replies.duplicate_of(request, "/entries/{twin}")
     }
 

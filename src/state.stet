@@ -39,7 +39,11 @@ pub fn NameKey.without_surname(key: Str) -> NameKey { NameKey { kind: "forename 
 pub data EntryIndexes {
   transcriber: store.Index<Text>,
   parish: store.Index<Text>,
+
+  // This can't be unique, since saved entries come to share a fingerprint when more texts are read
+  // as blank. `State.rules` keeps new copies out.
   fingerprint: store.Index<[u8; 32]>,
+
   name: store.Index<NameKey>,
 
   // By parish, field and key. An entry that gives any name in the field is also under the key "".
@@ -50,7 +54,7 @@ pub EntryIndexes is store.Indexes<Text, EntryRow> {
   fn add_keys(edit self, _id: Text, row: EntryRow) {
     @transcriber.add(row.transcriber)
     @parish.add(row.entry.parish)
-    @fingerprint.add_unique(row.entry.fingerprint())
+    @fingerprint.add(row.entry.fingerprint())
     for role in row.entry.roles() {
       person = row.entry.subject(role)
       has_surname = not person.words(:surname).is_empty()
@@ -119,6 +123,11 @@ pub fn State.entry(self, id: Str) -> EntryRow {
   @entries.get(id) else panic("an entry is never removed")
 }
 
+// The id of the earliest entry that says the same as this one.
+pub fn State.twin_of(self, entry: Entry) -> Text? {
+  @entries.all_with_key(it => it.fingerprint, entry.fingerprint()).limit(1).keys().pop()
+}
+
 pub fn State.is_accepted(self, entry_id: Str) -> Bool {
   @decisions.count_by(it => it.entry, entry_id) > 0
 }
@@ -174,6 +183,14 @@ pub State is saved_state.Stored {
     parish_exists =
       entries.all_new_values(before.entries, row => row.entry.parish, id => parishes.has(id))
     tx.guard_rule("an entry's parish exists", parish_exists)
+
+    no_new_copies = entries.all_changes(before.entries, (_, old_row, new_row) => {
+      fingerprint = new_row?.entry.fingerprint() else return true
+      old_row?.entry.fingerprint() == fingerprint
+        or entries.count_by(it => it.fingerprint, fingerprint) == 1
+    })
+
+    tx.guard_rule("no entry is posted as, or corrected into, a copy of another", no_new_copies)
 
     tx.guard_rule(
       "a member transcribes at most 100,000 entries",

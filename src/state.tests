@@ -1,5 +1,6 @@
 // These tests break each rule in `State.rules` on purpose. The routes never do, so nothing else
 // would notice if a rule were weakened or removed.
+import ./dates { When }
 
 // Returns whether the rules let `user_id` make this edit to `ann_at_work()`.
 fn is_allowed(user_id: Str, make_edit: fn(edit State)) -> Bool {
@@ -28,6 +29,13 @@ fn add_parish(edit state: State, number: Int) {
 
 fn burial_by(transcriber: Str, parish: Str) -> EntryRow {
   EntryRow { transcriber, posted_at: Moment.epoch(), entry: Entry { kind: :burial, parish } }
+}
+
+// Ann's burial in p0, with a date that no other number has.
+fn numbered_burial(number: Int) -> EntryRow {
+  var row = burial_by("ann", "p0")
+  row.entry.date = When.read("{1000 + number / 400}/{1400 + number % 400}")
+  row
 }
 
 fn add_ancestor(edit state: State, owner: Str, number: Int) {
@@ -73,11 +81,19 @@ test "an entry's parish exists" {
   expect not is_allowed("ann", state => state.entries.put("e1", burial_by("ann", "nowhere")))
 }
 
+test "no entry is posted as, or corrected into, a copy of another" {
+  expect is_allowed("ann", state => state.entries.put("e1", numbered_burial(1)))
+  expect not is_allowed("bo", state => state.entries.put("e1", burial_by("bo", "p0")))
+  expect not is_allowed("ann", state => {
+    for id in ["e0", "e1"] { state.entries.put(id, numbered_burial(1)) }
+  })
+}
+
 test "a member transcribes at most 100,000 entries" {
   set_time_limit(120s)
   count = each(100_000, 100_001)
   is_within_quota = is_allowed("ann", state => {
-    for i in 1..count { state.entries.put("e{i}", burial_by("ann", "p0")) }
+    for i in 1..count { state.entries.put("e{i}", numbered_burial(i)) }
   })
 
   expect is_within_quota == (count == 100_000)
