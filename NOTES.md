@@ -12,7 +12,8 @@
 ## Rules that must always hold
 1. I'm never offered an entry that is impossible given the dates that I've given and accepted,
    however well the name fits.
-2. A blank field, mine or the register's, neither wins nor loses me points.
+2. A blank field, mine or the register's, neither wins nor loses me points. In any of the forms that
+   README.md lists, it scores exactly as if the field were left out.
 3. The points listed on a lead add up exactly to its score.
 4. A lead that I've rejected stays rejected.
 5. A surname that is rare around the parish counts for more than one that is common there.
@@ -36,8 +37,6 @@ Dates
 
 Names
 - Of several forenames, one that agrees is enough.
-- A name or trade is blank if it's left out, null, has no letters, is a bare initial, or says
-  "unknown" or "illegible".
 - A lead needs the ancestor's own surname or forename to agree. Only the person baptized, married or
   buried is matched, and not the relatives whom an entry mentions.
 - Anyone not known to be male may also appear under a spouse's surname, except at an infant baptism.
@@ -50,6 +49,7 @@ Leads and decisions
 - A decision is for one wanted ancestor. Deleting the ancestor deletes its decisions, so posting them
   again starts afresh.
 - A lead can be accepted whatever it scores. An accepted one can still be rejected, which is final.
+- A saved ancestor whose names are all blank is kept, and has no leads until they're given a name.
 - Accepting adds the entry's names, relatives, trade, sex, parish and dates to the search.
 - Revising an ancestor is refused if the new dates clash with an accepted entry.
 - An introduction shows an account's name, its contact and whom in the entry it accepted. It ends when
@@ -57,9 +57,12 @@ Leads and decisions
 
 Parishes, entries and accounts
 - A parish is never changed or removed. One with the same name as a neighbor is refused as a copy.
-- An entry that says the same as another, apart from its source, case and punctuation, is refused
-  with 409, and the `location` header names the first. So two real entries that are alike in every
-  detail are kept as one. A transcription that differs at all is a new entry, and so a new lead.
+- An entry that says the same as another, apart from its source, case, punctuation and how its blanks
+  are written, is refused with 409, and the `location` header names the first. So two real entries
+  that are alike in every detail are kept as one. A transcription that differs at all is a new entry,
+  and so a new lead.
+- Saved entries that already say the same stay separate leads, each with its own decisions, and each
+  can still be corrected.
 - An entry is never removed. Its transcriber can correct it while nobody has accepted it.
 - Deleting an account deletes its ancestors, decisions and contact. Its parishes and entries stay.
 - A member may have 1,000 parishes, 100,000 entries, 200 ancestors and 20,000 decisions, and 50

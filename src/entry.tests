@@ -59,6 +59,7 @@ test "a fingerprint depends on what an entry says, and not on how it was typed" 
   first = read(`"kind":"burial","date":"1790","person":{"surname":"Holt","age":60}`).fingerprint()
   again = `"kind":"burial","date":"1790/1790","person":{"surname":" HOLT.","age":"60 years","trade":""},"source":"p. 4"`
   expect read(again).fingerprint() == first
+  expect read(again.replace(`"trade":""`, `"forename":"not stated"`)).fingerprint() == first
 
   other = each(
     `"kind":"burial","date":"1791","person":{"surname":"Holt","age":60}`,

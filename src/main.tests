@@ -185,6 +185,7 @@ test "a wanted ancestor needs a name, a real parish and dates that fit one life"
     ann = sign_up("ann")
     for (body, code) in [
       (`{"surname":"?","born":"1790"}`, "no_name"),
+      (`{"forename":"not known","surname":"N/A"}`, "no_name"),
       (`{"surname":"Holt","parish":"nowhere"}`, "no_such_parish"),
       (`{"surname":"Holt","born":"1790","married":"1795"}`, "impossible_dates"),
     ] {

@@ -27,25 +27,41 @@ fn ascii_letters_of(text: Str) -> Text {
 // they also have the same `letters`.
 pub data Word { written: Text, letters: Text, key: Text }
 
-// Returns none for what stands in for a blank, such as "---", "[illegible]" or a bare initial.
-fn read_word(written: Str, usual_forms: Map<Text, Text>) -> Word? {
-  letters = letters_of(written)
-  if letters.size <= 1 or letters == "unknown" or letters == "illegible" { return none }
+// Takes the letters of a word such as "---", "[illegible]" or a bare initial.
+fn is_blank_word(letters: Str) -> Bool { letters.size <= 1 or letters is "unknown" | "illegible" }
+
+// These are blank only as a whole field, since Na can be one of several forenames.
+fn is_blank_field(letters: Str) -> Bool {
+  is_blank_word(letters)
+    or letters is "notknown" | "notstated" | "notgiven" | "notrecorded"
+    or letters is "na" | "blank" | "none" | "unnamed"
+}
+
+fn word_of(written: Str, take letters: Text, usual_forms: Map<Text, Text>) -> Word {
   sound = sound_of(letters)
   Word { written: unicode.trim(written), letters, key: usual_forms.get(sound) else sound }
 }
 
-pub fn surname(written: Str) -> Word? { read_word(written, no_forms) }
-pub fn trade(written: Str) -> Word? { read_word(written, usual_trades) }
+// Reads a whole field as one word, and returns none if it's blank.
+fn read_field(written: Str, usual_forms: Map<Text, Text>) -> Word? {
+  letters = letters_of(written)
+  if is_blank_field(letters) { none } else { word_of(written, letters, usual_forms) }
+}
+
+pub fn surname(written: Str) -> Word? { read_field(written, no_forms) }
+pub fn trade(written: Str) -> Word? { read_field(written, usual_trades) }
 
 // Someone who was baptized Mary Ann may be buried as either.
 pub fn forenames(written: Str) -> List<Word> {
+  if is_blank_field(letters_of(written)) { return [] }
   parts = unicode.split_where(written, char => char.is_space() or char == '-')
   parts.filter_map(part => forename(part))
 }
 
 fn forename(written: Str) -> Word? {
-  word = try read_word(written, usual_forenames)
+  letters = letters_of(written)
+  if is_blank_word(letters) { return none }
+  word = word_of(written, letters, usual_forenames)
   name = name_spelled(word.letters) else return word
   Word { ..word, key: sound_of(name) }
 }
@@ -68,6 +84,7 @@ pub proof fn a_trade_agrees_by_sound(a: Str, b: Str) {
 }
 
 pub proof fn a_forename_agrees_by_sound(a: Str, b: Str) {
+  require surname(a) is not none
   require not is_exception(letters_of(a)) and not is_exception(letters_of(b))
 
   claim if surname(a)?.key == surname(b)?.key { forename(a)?.key == forename(b)?.key }

@@ -197,6 +197,17 @@ test "what stands in for a blank is blank" {
   expect surname(blank) is none and trade(blank) is none and forenames(blank).is_empty()
 }
 
+test "a name that only contains or resembles a blank isn't one" {
+  name = each("Blanke", "Nunn", "Nona", "Knott", "Nathan", "Na Young", "John not stated")
+  expect surname(name) is not none and trade(name) is not none
+  expect forenames(name).size == name.words().count()
+}
+
+test "an unknown forename beside another is left out" {
+  expect forenames("Mary [illegible] unknown").map(word => word.written) == ["Mary"]
+  expect forenames("J. R.").is_empty()
+}
+
 test "any word that isn't blank has a key" (text: Text) {
   if surname(text) is some(word) { expect not word.key.is_empty() }
 }
