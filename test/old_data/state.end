@@ -1,0 +1,2 @@
+
+3224246661 6853 14 2 4402
