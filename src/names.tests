@@ -165,6 +165,21 @@ test "forenames that only sound a little alike don't agree" {
   expect forename_keys(names).size == names.words().count()
 }
 
+test "of two forenames that sound alike, the exact spelling says which is meant" {
+  (one, other) = each(
+    ("Jane Joan Joane Joann Joanne Jone", "John Jon Johne"),
+    ("John Johnny Johnnie Johny Jonny", "Jane Joanna Joana"),
+    ("Jonah", "Jane Joannah"),
+    ("Jonas Jonus", "John Johannes Joanes"),
+    ("Joyce Joice Joyse Joise Joys", "Joseph Jos. Joss"),
+    ("Elias Ellias Elyas Ellis Ellys Ellice", "Elizabeth Eliz. Elliz."),
+    ("Neil Neill Neal Neale", "Eleanor Nell Nel"),
+  )
+
+  expect forename_keys(one).size == 1 and forename_keys(other).size == 1
+  expect forename_keys(one) != forename_keys(other)
+}
+
 test "different forenames don't agree" {
   expect forename_keys("John Joan James Mary Mark Martha Margaret Ann Ellen Allen").size == 10
   expect forename_keys(usual_forenames.values().join(" ")).size
