@@ -1,13 +1,7 @@
 # Notes
 
 ## Open questions
-- **Should a stated age be taken at its word?** Old registers are often a year or two out, but the
-  spec says that an impossible entry is never offered. So "60" means exactly 60, and only
-  "about 60" gives leeway. A true burial whose age is wrong can therefore be missed.
-- **Are the researcher's own dates "accepted dates"?** They're treated so. They rule entries out just
-  as the dates of accepted entries do, so a researcher should give a range as wide as their doubt.
-- **Who is a volunteer?** The spec has no roles, so every member may both transcribe and search, and
-  nobody moderates what they post.
+None.
 
 ## Rules that must always hold
 1. I'm never offered an entry that is impossible given the dates that I've given and accepted,
@@ -24,6 +18,8 @@
 
 ## Other rules
 Dates
+- A stated age is taken at its word. So "60" means exactly 60, and only "about 60" gives leeway.
+- A researcher's own dates rule entries out, just as the dates of accepted entries do.
 - Nobody marries before 12 or lives past 111, and a burial is within 30 days of the death.
 - Nobody is baptized or buried twice, but two entries whose dates overlap may record one event.
   Anyone may marry more than once.
@@ -56,6 +52,7 @@ Leads and decisions
   either side's acceptance does. Anyone who accepts an entry sees these, so a contact isn't secret.
 
 Parishes, entries and accounts
+- Every member may both transcribe and search, and nobody moderates what they post.
 - A parish is never changed or removed. One with the same name as a neighbor is refused as a copy.
 - An entry that says the same as another, apart from its source, case, punctuation and how its blanks
   are written, is refused with 409, and the `location` header names the first. So two real entries
