@@ -1,14 +1,20 @@
 // These tests break each rule in `State.rules` on purpose. The routes never do, so nothing else
-// would notice if a rule were weakened or removed.
+// would notice if a rule were weakened or removed. Each names the rule that has to refuse its edit,
+// or another rule could hide that it's gone.
 import ./dates { When }
 
-// Returns whether the rules let `user_id` make this edit to `ann_at_work()`.
-fn is_allowed(user_id: Str, make_edit: fn(edit State)) -> Bool {
+// Returns the first rule that `user_id` breaks by making this edit to `ann_at_work()`. A quota is
+// known by its message.
+fn broken_by(user_id: Str, make_edit: fn(edit State)) -> Text? {
   before = ann_at_work()
   var after = copy before, tx = saved_state.fake_tx(user_id, Moment.epoch())
   make_edit(edit after)
   saved_state.run_rules(before, after, edit tx)
-  tx.broken_rule is none
+  tx.broken_rule.map(rule => "{rule}")
+}
+
+fn is_allowed(user_id: Str, make_edit: fn(edit State)) -> Bool {
+  broken_by(user_id, make_edit) is none
 }
 
 // A State in which Ann has made a row in each table.
@@ -55,63 +61,69 @@ fn correct_entry(edit state: State) {
 }
 
 test "a parish is never changed or removed" {
-  expect not is_allowed("ann", state => state.parishes.remove("p0"))
-  expect not is_allowed("ann", state => {
+  rule = "a parish is never changed or removed"
+  expect broken_by("ann", state => state.parishes.remove("p0")) == rule
+  expect broken_by("ann", state => {
     _ = state.parishes.update("p0", row => { row.parish.latitude = 0.0 })
-  })
+  }) == rule
 }
 
 test "a member adds at most 1,000 parishes" {
   expect is_allowed("ann", state => for i in 1..1_000 { add_parish(edit state, i) })
-  expect not is_allowed("ann", state => for i in 1..1_001 { add_parish(edit state, i) })
+  expect broken_by("ann", state => for i in 1..1_001 { add_parish(edit state, i) })
+    == "You have added too many parishes."
 }
 
 test "a parish is its neighbor's neighbor" {
-  expect not is_allowed("ann", state => state.neighbors.put(("p0", "p1"), Neighbors {}))
+  expect broken_by("ann", state => state.neighbors.put(("p0", "p1"), Neighbors {}))
+    == "a parish is its neighbor's neighbor"
 }
 
 test "an entry is never removed, and only its transcriber corrects it" {
+  rule = "an entry is never removed, and only its transcriber corrects it"
   expect is_allowed("ann", correct_entry)
-  expect not is_allowed("bo", correct_entry)
-  expect not is_allowed("bo", state => state.entries.put("e0", burial_by("bo", "p0")))
-  expect not is_allowed("ann", state => state.entries.remove("e0"))
+  expect broken_by("bo", correct_entry) == rule
+  expect broken_by("bo", state => state.entries.put("e0", burial_by("bo", "p0"))) == rule
+  expect broken_by("ann", state => state.entries.remove("e0")) == rule
 }
 
 test "an entry's parish exists" {
-  expect not is_allowed("ann", state => state.entries.put("e1", burial_by("ann", "nowhere")))
+  expect broken_by("ann", state => state.entries.put("e1", burial_by("ann", "nowhere")))
+    == "an entry's parish exists"
 }
 
 test "no entry is posted as, or corrected into, a copy of another" {
+  rule = "no entry is posted as, or corrected into, a copy of another"
   expect is_allowed("ann", state => state.entries.put("e1", numbered_burial(1)))
-  expect not is_allowed("bo", state => state.entries.put("e1", burial_by("bo", "p0")))
-  expect not is_allowed("ann", state => {
+  expect broken_by("bo", state => state.entries.put("e1", burial_by("bo", "p0"))) == rule
+  expect broken_by("ann", state => {
     for id in ["e0", "e1"] { state.entries.put(id, numbered_burial(1)) }
-  })
+  }) == rule
 }
 
 test "a member transcribes at most 100,000 entries" {
   set_time_limit(120s)
   count = each(100_000, 100_001)
-  is_within_quota = is_allowed("ann", state => {
+  broken = broken_by("ann", state => {
     for i in 1..count { state.entries.put("e{i}", numbered_burial(i)) }
   })
 
-  expect is_within_quota == (count == 100_000)
+  expect broken == if count == 100_000 { none } else { "You have transcribed too many entries." }
 }
 
 test "only its researcher changes a wanted ancestor" {
+  rule = "only its researcher changes a wanted ancestor"
   expect is_allowed("ann", state => state.ancestors.remove(("ann", "a0")))
-  expect not is_allowed("bo", state => state.ancestors.remove(("ann", "a0")))
-  expect not is_allowed("bo", state => add_ancestor(edit state, "ann", 1))
-  expect not is_allowed(
-    "bo",
-    state => state.ancestors.put(("bo", "a0"), Private("ann", Ancestor {})),
-  )
+  expect broken_by("bo", state => state.ancestors.remove(("ann", "a0"))) == rule
+  expect broken_by("bo", state => add_ancestor(edit state, "ann", 1)) == rule
+  expect broken_by("bo", state => state.ancestors.put(("bo", "a0"), Private("ann", Ancestor {})))
+    == rule
 }
 
 test "a member wants at most 200 ancestors" {
   expect is_allowed("ann", state => for i in 1..200 { add_ancestor(edit state, "ann", i) })
-  expect not is_allowed("ann", state => for i in 1..201 { add_ancestor(edit state, "ann", i) })
+  expect broken_by("ann", state => for i in 1..201 { add_ancestor(edit state, "ann", i) })
+    == "You have too many wanted ancestors."
 }
 
 test "a removed member's searches are deleted, and their transcriptions stay" {
@@ -124,12 +136,14 @@ test "a removed member's searches are deleted, and their transcriptions stay" {
 }
 
 test "only its researcher decides about a lead" {
-  expect not is_allowed("bo", state => reject(edit state, 1))
+  expect broken_by("bo", state => reject(edit state, 1))
+    == "only its researcher decides about a lead"
 }
 
 test "a rejected lead stays rejected while its ancestor is wanted" {
-  expect not is_allowed("ann", state => state.decisions.remove(("ann", "a0", "e0")))
-  expect not is_allowed("ann", state => accept(edit state, 0))
+  rule = "a rejected lead stays rejected while its ancestor is wanted"
+  expect broken_by("ann", state => state.decisions.remove(("ann", "a0", "e0"))) == rule
+  expect broken_by("ann", state => accept(edit state, 0)) == rule
   expect is_allowed("ann", state => {
     state.decisions.remove(("ann", "a0", "e0"))
     state.ancestors.remove(("ann", "a0"))
@@ -138,22 +152,25 @@ test "a rejected lead stays rejected while its ancestor is wanted" {
 
 test "a member keeps at most 20,000 decisions" {
   expect is_allowed("ann", state => for i in 1..20_000 { reject(edit state, i) })
-  expect not is_allowed("ann", state => for i in 1..20_001 { reject(edit state, i) })
+  expect broken_by("ann", state => for i in 1..20_001 { reject(edit state, i) })
+    == "You have decided about too many leads. Delete an ancestor whom you have found."
 }
 
 test "an entry doesn't change while it's accepted" {
-  expect not is_allowed("ann", state => {
+  expect broken_by("ann", state => {
     state.decisions.put(("ann", "a1", "e0"), :accepted(:person))
     correct_entry(edit state)
-  })
+  }) == "an entry doesn't change while it's accepted"
 }
 
 test "an ancestor has at most 50 accepted entries" {
   expect is_allowed("ann", state => for i in 1..=50 { accept(edit state, i) })
-  expect not is_allowed("ann", state => for i in 1..=51 { accept(edit state, i) })
+  expect broken_by("ann", state => for i in 1..=51 { accept(edit state, i) })
+    == "You have accepted too many entries for this ancestor."
 }
 
 test "only its owner changes a contact" {
   expect is_allowed("ann", state => state.contacts.remove("ann"))
-  expect not is_allowed("bo", state => state.contacts.remove("ann"))
+  expect broken_by("bo", state => state.contacts.remove("ann"))
+    == "only its owner changes a contact"
 }
