@@ -4,9 +4,10 @@ import ./access { Viewer }
 import ./ancestor { Ancestor }
 import ./census { Census }
 import ./entry { Entry, Role }
+import ./known_dates
 import ./profile { Profile }
 import ./scoring { Verdict }
-import ./state { NameKey, State }
+import ./state { Acceptance, NameKey, State }
 import ./timeline { Life, is_part_of }
 
 // The fields are read-only, so every lead comes from `Search.lead`.
@@ -16,8 +17,6 @@ pub type Lead {
   pub readonly role: Role,
   pub readonly verdict: Verdict,
 }
-
-pub data Acceptance { entry_id: Text, role: Role }
 
 // One ancestor's search, as it stands in one State.
 pub type Search {
@@ -35,40 +34,20 @@ pub fn Search.new(state: State, viewer: Viewer, ancestor_id: Str) -> Search {
     result.researcher == viewer.member_id() and result.ancestor_id == ancestor_id
   }
 
-  // None of the researcher's own dates is left out.
+  // It has all of the dates that the researcher has given and accepted, and no others.
   claim if succeeds {
     every life: Life {
-      if result.profile.timeline.admits(life) {
-        every event in result.ancestor.events() { is_part_of(event, life) }
-      }
-    }
-  }
-
-  // Nor is any entry that they have accepted.
-  claim if succeeds {
-    every life: Life, entry_id: Text {
-      if result.profile.timeline.admits(life)
-          and state.decisions.row((viewer.member_id(), ancestor_id, entry_id))
-            is some(:accepted(role)) {
-        state.entries.row(entry_id) is some(row) and is_part_of(row.entry.event(role), life)
-      }
+      result.profile.timeline.admits(life)
+        == known_dates.fits(life, state, viewer.member_id(), ancestor_id)
     }
   }
 
   ancestor = access.ancestor(state, viewer, ancestor_id)
-  accepted = acceptances(state, viewer.member_id(), ancestor_id)
+  accepted = state.acceptances(viewer.member_id(), ancestor_id)
   sightings = accepted.map(one => state.entry(one.entry_id).entry.sighting(one.role))
   profile = Profile.of(ancestor, sightings)
   nearby = Set.of(profile.parishes.flat_map(id => state.neighbors_of(id)))
   Search { researcher: viewer.member_id(), ancestor_id, ancestor, accepted, profile, nearby }
-}
-
-fn acceptances(state: State, researcher: Str, ancestor_id: Str) -> List<Acceptance> {
-  rows = state.decisions.all_with_key(it => it.ancestor, (researcher, ancestor_id)).to_list()
-  rows.map((((_, _, entry_id), decision)) => {
-    :accepted(role) = decision else panic("the index has only acceptances")
-    Acceptance { entry_id, role }
-  })
 }
 
 // Weighs one entry that hasn't been decided, however low it scores. In a marriage, the lead is

@@ -3,8 +3,10 @@ import unicode
 import server/private_rows { Private }
 import server/saved_state { Tx }
 import server/store
+import ./access
 import ./ancestor { Ancestor }
 import ./entry { Entry, Role }
+import ./known_dates
 import ./parish { Parish }
 import ./people { Field }
 
@@ -132,6 +134,26 @@ pub fn State.is_accepted(self, entry_id: Str) -> Bool {
   @decisions.count_by(it => it.entry, entry_id) > 0
 }
 
+pub data Acceptance { entry_id: Text, role: Role }
+
+pub fn State.acceptances(self, researcher: Str, ancestor_id: Str) -> List<Acceptance> {
+  claim every one in result {
+    @decisions.row((researcher, ancestor_id, one.entry_id)) == some(:accepted(one.role))
+  }
+
+  claim every entry_id: Text {
+    if @decisions.row((researcher, ancestor_id, entry_id)) is some(:accepted(role)) {
+      any one in result { one.entry_id == entry_id and one.role == role }
+    }
+  }
+
+  rows = @decisions.all_with_key(it => it.ancestor, (researcher, ancestor_id)).to_list()
+  rows.map((((_, _, entry_id), decision)) => {
+    :accepted(role) = decision else panic("the index has only acceptances")
+    Acceptance { entry_id, role }
+  })
+}
+
 // How many of a parish's entries are about someone with this name, or with any if `key` is none.
 pub fn State.entries_naming(self, parish_id: Str, field: Field, key: Str?) -> Int {
   @entries.count_by(it => it.local_name, (parish_id, field.name, key else ""))
@@ -239,6 +261,22 @@ pub State is saved_state.Stored {
 
     kept_accepted = tx.keeps_rule("an entry doesn't change while it's accepted", accepted_are_fixed)
     proved require kept_accepted
+
+    // Only a revision or an acceptance adds dates.
+    viewer = access.writer_for(tx)
+    revisions_fit = ancestors.all_changes(before.ancestors, ((_, id), _, later) => {
+      later is none or known_dates.are_possible(after, viewer, id)
+    })
+
+    acceptances_fit = decisions.all_changes(before.decisions, ((_, id, _), _, later) => {
+      later is not some(:accepted(_)) or known_dates.are_possible(after, viewer, id)
+    })
+
+    kept_dates = tx.keeps_rule(
+      "an ancestor's own and accepted dates fit one life",
+      revisions_fit and acceptances_fit,
+    )
+    proved require kept_dates
 
     few_accepted = decisions.all_changes(before.decisions, ((owner, id, _), _, _) => {
       decisions.count_by(it => it.ancestor, (owner, id)) <= 50

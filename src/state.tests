@@ -3,14 +3,17 @@
 // or another rule could hide that it's gone.
 import ./dates { When }
 
-// Returns the first rule that `user_id` breaks by making this edit to `ann_at_work()`. A quota is
-// known by its message.
-fn broken_by(user_id: Str, make_edit: fn(edit State)) -> Text? {
-  before = ann_at_work()
+// Returns the first rule that `user_id` breaks by making this edit. A quota is known by its
+// message.
+fn broken_from(before: State, user_id: Str, make_edit: fn(edit State)) -> Text? {
   var after = copy before, tx = saved_state.fake_tx(user_id, Moment.epoch())
   make_edit(edit after)
   saved_state.run_rules(before, after, edit tx)
   tx.broken_rule.map(rule => "{rule}")
+}
+
+fn broken_by(user_id: Str, make_edit: fn(edit State)) -> Text? {
+  broken_from(ann_at_work(), user_id, make_edit)
 }
 
 fn is_allowed(user_id: Str, make_edit: fn(edit State)) -> Bool {
@@ -52,7 +55,9 @@ fn reject(edit state: State, number: Int) {
   state.decisions.put(("ann", "a0", "e{number}"), :rejected)
 }
 
+// Transcribes the entry too, if it's new.
 fn accept(edit state: State, number: Int) {
+  if not state.entries.has("e{number}") { state.entries.put("e{number}", numbered_burial(number)) }
   state.decisions.put(("ann", "a0", "e{number}"), :accepted(:person))
 }
 
@@ -161,6 +166,35 @@ test "an entry doesn't change while it's accepted" {
     state.decisions.put(("ann", "a1", "e0"), :accepted(:person))
     correct_entry(edit state)
   }) == "an entry doesn't change while it's accepted"
+}
+
+fn accept_burial(edit state: State, id: Str, date: Str) {
+  var row = burial_by("ann", "p0")
+  row.entry.date = When.read(date)
+  state.entries.put(id, row)
+  state.decisions.put(("ann", "a0", id), :accepted(:person))
+}
+
+fn revise_dates(edit state: State, born: Str, died: Str) {
+  ancestor = Ancestor { surname: "Holt", born: When.read(born), died: When.read(died) }
+  state.ancestors.put(("ann", "a0"), Private("ann", ancestor))
+}
+
+test "an ancestor's own and accepted dates fit one life" {
+  rule = "an ancestor's own and accepted dates fit one life"
+  expect broken_by("ann", state => revise_dates(edit state, "1850", "1790")) == rule
+  expect broken_by("ann", state => {
+    state.decisions.put(("ann", "a0", "no such entry"), :accepted(:person))
+  }) == rule
+
+  // Each edit is a change of its own, so that both an acceptance and a revision have to be noticed.
+  var before = ann_at_work()
+  revise_dates(edit before, "1790", "")
+  accept_burial(edit before, "e1", "1850")
+  expect broken_from(before, "ann", state => accept_burial(edit state, "e2", "1850-06")) is none
+  expect broken_from(before, "ann", state => accept_burial(edit state, "e2", "1851")) == rule
+  expect broken_from(before, "ann", state => revise_dates(edit state, "1850", "")) is none
+  expect broken_from(before, "ann", state => revise_dates(edit state, "1851", "")) == rule
 }
 
 test "an ancestor has at most 50 accepted entries" {
