@@ -41,6 +41,10 @@ pub fn Span.to_text(self) -> Text {
 // A year, a month or a day, or a range of them such as 1785/1795, 1785/.. or ../1795-06. A blank
 // one could be any day.
 pub type When { written: Text = "", pub readonly span: Span = any_day }
+  claim is_end(@span.low) and is_end(@span.high)
+
+// An open end, or a day in the years 1000 to 9999.
+spec fn is_end(day: Int) -> Bool { day == -far or day == far or -354_285 <= day <= 2_932_896 }
 
 pub const blank_date: When = When {}
 
@@ -68,6 +72,8 @@ pub When is FromText {
 }
 
 fn read_period(text: Str) -> Span? {
+  claim if result is some(span) { is_end(span.low) and is_end(span.high) }
+
   if text == ".." { return any_day }
 
   (first, last) = if text.size == 4 {
@@ -87,6 +93,9 @@ pub const oldest_years = 110
 
 // A length of time on the calendar.
 data Period { months: Int = 0, days: Int = 0 }
+
+// Short enough to take from any date that's written.
+spec fn Period.is_short(self) -> Bool { 0 <= @months <= 12 * 120 and 0 <= @days <= 4_000 }
 
 table Unit | months: Int | days: Int | most: Int {
   year     | 12          | 0         | oldest_years
@@ -112,6 +121,7 @@ pub type Age {
   at_least: Period = Period {},
   under: Period = Period { months: 12 * (oldest_years + 1) },
 }
+  claim @at_least.is_short() and @under.is_short()
 
 pub const blank_age: Age = Age {}
 
@@ -140,6 +150,8 @@ pub Age is FromText {
 
 // Reads a number and its unit, which is years if it's left out.
 fn read_count(written: Str, words: [Str], leeway: Int) -> Age? {
+  require 0 <= leeway <= 3
+
   (digits, unit) = match words {
     [number] => (number, Unit.year)
     [number, name] => (number, try Unit.from_name(name.trim_suffix("s")))

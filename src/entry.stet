@@ -49,6 +49,9 @@ pub fn Entry.stated_age(self, role: Role) -> dates.Age {
 }
 
 pub fn Entry.event(self, role: Role) -> Event {
+  // One entry that panicked here would break the inbox of everyone who wants that name.
+  claim never panics
+
   date = (@date else blank_date).span
   kind: timeline.Kind = match @kind {
     :baptism => :baptism

@@ -1,37 +1,41 @@
 // The dates that a researcher has given and accepted for a wanted ancestor, as they're stored.
 import server/private_rows
 import ./access { Viewer }
-import ./ancestor { Ancestor }
-import ./entry { Role, Sighting }
-import ./profile
 import ./state { State }
 import ./timeline { Life, Timeline, is_lifelike, is_part_of }
 
-// Whether the life has the researcher's own dates for this ancestor, and those of every entry that
-// they've accepted for them.
-pub spec fn fits(life: Life, state: State, researcher: Str, ancestor_id: Str) -> Bool {
-  is_lifelike(life)
-    and has_own_dates(life, state, researcher, ancestor_id)
-    and has_accepted_dates(life, state, researcher, ancestor_id)
+// Names a wanted ancestor in claims.
+pub data AncestorKey { researcher: Text, id: Text }
+
+pub fn AncestorKey.of(viewer: Viewer, id: Str) -> AncestorKey {
+  AncestorKey { researcher: viewer.member_id(), id }
 }
 
-spec fn has_own_dates(life: Life, state: State, researcher: Str, ancestor_id: Str) -> Bool {
-  stored = state.ancestors.row((researcher, ancestor_id)) else return false
-  ancestor = stored.read(private_rows.read_as(researcher)) else return false
+// Whether the life has the researcher's own dates for the ancestor, and those of every entry that
+// they've accepted for them.
+pub spec fn fits(life: Life, state: State, key: AncestorKey) -> Bool {
+  is_lifelike(life) and has_own_dates(life, state, key) and has_accepted_dates(life, state, key)
+}
+
+spec fn has_own_dates(life: Life, state: State, key: AncestorKey) -> Bool {
+  stored = state.ancestors.row((key.researcher, key.id)) else return false
+  ancestor = stored.read(private_rows.read_as(key.researcher)) else return false
   every event in ancestor.events() { is_part_of(event, life) }
 }
 
-spec fn has_accepted_dates(life: Life, state: State, researcher: Str, ancestor_id: Str) -> Bool {
-  every entry_id: Text {
-    if state.decisions.row((researcher, ancestor_id, entry_id)) is some(:accepted(role)) {
-      state.entries.row(entry_id) is some(row) and is_part_of(row.entry.event(role), life)
+spec fn has_accepted_dates(life: Life, state: State, key: AncestorKey) -> Bool {
+  every lead: (Text, Text, Text) {
+    if lead.0 == key.researcher
+        and lead.1 == key.id
+        and state.decisions.row(lead) is some(:accepted(role)) {
+      state.entries.row(lead.2) is some(row) and is_part_of(row.entry.event(role), life)
     }
   }
 }
 
 // Whether it's one of the viewer's ancestors, and all of their dates can belong to one life.
 pub fn are_possible(state: State, viewer: Viewer, ancestor_id: Str) -> Bool {
-  claim result == any life: Life { fits(life, state, viewer.member_id(), ancestor_id) }
+  claim result == any life: Life { fits(life, state, AncestorKey.of(viewer, ancestor_id)) }
 
   ancestor = access.ancestor(state, viewer, ancestor_id) catch _ { return false }
   accepted = state.acceptances(viewer.member_id(), ancestor_id)
@@ -39,3 +43,14 @@ pub fn are_possible(state: State, viewer: Viewer, ancestor_id: Str) -> Bool {
   events = accepted.map(one => state.entry(one.entry_id).entry.event(one.role))
   Timeline.of(ancestor.events() + events).bounds() is not none
 }
+
+// `State.rules` shows that every change keeps this true.
+pub spec fn are_all_possible(state: State) -> Bool {
+  every key: AncestorKey {
+    if state.ancestors.row((key.researcher, key.id)) is not none {
+      any life: Life { fits(life, state, key) }
+    }
+  }
+}
+
+pub proof fn a_new_server_has_possible_dates() { claim are_all_possible(State {}) }

@@ -4,7 +4,7 @@ import ./access { Viewer }
 import ./ancestor { Ancestor }
 import ./census { Census }
 import ./entry { Entry, Role }
-import ./known_dates
+import ./known_dates { AncestorKey, fits }
 import ./profile { Profile }
 import ./scoring { Verdict }
 import ./state { Acceptance, NameKey, State }
@@ -37,8 +37,7 @@ pub fn Search.new(state: State, viewer: Viewer, ancestor_id: Str) -> Search {
   // It has all of the dates that the researcher has given and accepted, and no others.
   claim if succeeds {
     every life: Life {
-      result.profile.timeline.admits(life)
-        == known_dates.fits(life, state, viewer.member_id(), ancestor_id)
+      result.profile.timeline.admits(life) == fits(life, state, AncestorKey.of(viewer, ancestor_id))
     }
   }
 

@@ -131,6 +131,10 @@ pub fn State.twin_of(self, entry: Entry) -> Text? {
 }
 
 pub fn State.is_accepted(self, entry_id: Str) -> Bool {
+  claim every researcher: Text, ancestor_id: Text {
+    if @decisions.row((researcher, ancestor_id, entry_id)) is some(:accepted(_)) { result }
+  }
+
   @decisions.count_by(it => it.entry, entry_id) > 0
 }
 
@@ -240,6 +244,21 @@ pub State is saved_state.Stored {
       tx.keeps_rule("only its researcher decides about a lead", only_own_decisions)
     proved require kept_own_decisions
 
+    // A leftover acceptance would go on introducing its researcher.
+    ancestor_is_wanted = decisions.all_changes(before.decisions, ((owner, id, _), _, later) => {
+      later is none or ancestors.has((owner, id))
+    })
+
+    no_decisions_left = ancestors.all_changes(before.ancestors, (key, _, later) => {
+      later is not none or decisions.count_under(key) == 0
+    })
+
+    kept_wanted = tx.keeps_rule(
+      "a decision is about an ancestor who is still wanted",
+      ancestor_is_wanted and no_decisions_left,
+    )
+    proved require kept_wanted
+
     stays_rejected = decisions.all_changes(before.decisions, ((owner, id, _), earlier, later) => {
       earlier != :rejected or later == :rejected or not ancestors.has((owner, id))
     })
@@ -294,5 +313,10 @@ pub State is saved_state.Stored {
 
     kept_own_contact = tx.keeps_rule("only its owner changes a contact", only_own_contact)
     proved require kept_own_contact
+
+    // The rules above look only at the rows that changed, and this shows that they miss nothing.
+    if not tx.skips_proof {
+      proved require if known_dates.are_all_possible(before) { known_dates.are_all_possible(after) }
+    }
   }
 }

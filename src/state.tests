@@ -51,6 +51,11 @@ fn add_ancestor(edit state: State, owner: Str, number: Int) {
   state.ancestors.put((owner, "a{number}"), Private(owner, Ancestor { surname: "Holt" }))
 }
 
+fn delete_ancestor(edit state: State) {
+  state.decisions.remove(("ann", "a0", "e0"))
+  state.ancestors.remove(("ann", "a0"))
+}
+
 fn reject(edit state: State, number: Int) {
   state.decisions.put(("ann", "a0", "e{number}"), :rejected)
 }
@@ -118,7 +123,7 @@ test "a member transcribes at most 100,000 entries" {
 
 test "only its researcher changes a wanted ancestor" {
   rule = "only its researcher changes a wanted ancestor"
-  expect is_allowed("ann", state => state.ancestors.remove(("ann", "a0")))
+  expect is_allowed("ann", delete_ancestor)
   expect broken_by("bo", state => state.ancestors.remove(("ann", "a0"))) == rule
   expect broken_by("bo", state => add_ancestor(edit state, "ann", 1)) == rule
   expect broken_by("bo", state => state.ancestors.put(("bo", "a0"), Private("ann", Ancestor {})))
@@ -145,14 +150,17 @@ test "only its researcher decides about a lead" {
     == "only its researcher decides about a lead"
 }
 
+test "a decision is about an ancestor who is still wanted" {
+  rule = "a decision is about an ancestor who is still wanted"
+  expect broken_by("ann", state => state.decisions.put(("ann", "a1", "e0"), :rejected)) == rule
+  expect broken_by("ann", state => state.ancestors.remove(("ann", "a0"))) == rule
+}
+
 test "a rejected lead stays rejected while its ancestor is wanted" {
   rule = "a rejected lead stays rejected while its ancestor is wanted"
   expect broken_by("ann", state => state.decisions.remove(("ann", "a0", "e0"))) == rule
   expect broken_by("ann", state => accept(edit state, 0)) == rule
-  expect is_allowed("ann", state => {
-    state.decisions.remove(("ann", "a0", "e0"))
-    state.ancestors.remove(("ann", "a0"))
-  })
+  expect is_allowed("ann", delete_ancestor)
 }
 
 test "a member keeps at most 20,000 decisions" {
@@ -163,6 +171,7 @@ test "a member keeps at most 20,000 decisions" {
 
 test "an entry doesn't change while it's accepted" {
   expect broken_by("ann", state => {
+    add_ancestor(edit state, "ann", 1)
     state.decisions.put(("ann", "a1", "e0"), :accepted(:person))
     correct_entry(edit state)
   }) == "an entry doesn't change while it's accepted"
