@@ -1,29 +1,45 @@
 // Counts names in and around a parish. One request meets the same parishes and names many times, so
-// the counts are remembered, and a Census is good for one State only.
+// the counts are remembered.
 import ./people { Field }
 import ./rarity { Share }
 import ./state { State }
 
+// How many entries of the parish and its neighbors give this name, or any if `key` is none.
+pub spec fn local_count(state: State, parish_id: Text, field: Field, key: Text?) -> Int {
+  parish_count(state, parish_id, field, key)
+    + state.neighbors_of(parish_id).sum(id => parish_count(state, id, field, key))
+}
+
+// The store counts no higher than this.
+spec fn parish_count(state: State, parish_id: Text, field: Field, key: Text?) -> Int {
+  min(state.entries_naming(parish_id, field, key).size(), 1 << 50)
+}
+
 pub type Census {
-  localities: Map<Text, List<Text>> = Map(),
+  pub readonly state: read State,
+  neighbors: Map<Text, List<Text>> = Map(),
   counts: Map<(Text, Field, Text?), Size> = Map(),
 }
+  claim every id, near in @neighbors { near == @state.neighbors_of(id) }
+  claim every name, count in @counts { count == local_count(@state, name.0, name.1, name.2) }
 
-pub fn Census.new() -> Census { Census {} }
+pub fn Census.new(state: State) -> Census { Census { state } }
 
-pub fn Census.share(edit self, state: State, parish_id: Str, field: Field, key: Str) -> Share {
-  Share {
-    bearers: @count(state, parish_id, field, key),
-    total: @count(state, parish_id, field, none),
-  }
+pub fn Census.share(edit self, parish_id: Str, field: Field, key: Str) -> Share {
+  claim result.bearers == local_count(@state, parish_id, field, key)
+  claim result.total == local_count(@state, parish_id, field, none)
+
+  Share { bearers: @count(parish_id, field, key), total: @count(parish_id, field, none) }
 }
 
-fn Census.count(edit self, state: State, parish_id: Str, field: Field, key: Str?) -> Size {
+fn Census.count(edit self, parish_id: Str, field: Field, key: Str?) -> Size {
+  claim result == local_count(@state, parish_id, field, key)
+
   if @counts.get((parish_id, field, key)) is some(count) { return count }
 
-  locality =
-    @localities.get_or_insert_by(parish_id, () => state.neighbors_of(parish_id) + [parish_id])
-  count = locality.sum(id => state.entries_naming(id, field, key))
+  near = @neighbors.get_or_insert_by(parish_id, () => @state.neighbors_of(parish_id))
+  count =
+    @state.count_naming(parish_id, field, key) + near.sum(id => @state.count_naming(id, field, key))
   @counts[(parish_id, field, key)] = count
   count
 }

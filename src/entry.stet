@@ -72,6 +72,33 @@ pub fn Entry.birth_range(self, role: Role) -> dates.Span? {
   @event(role).born
 }
 
+// A surname or a forename of someone whom an entry is about. `has_surname` says whether that person
+// has one.
+pub data OwnName { field: Field, key: Text, has_surname: Bool }
+
+pub fn Entry.own_names(self) -> List<OwnName> {
+  claim every name: OwnName {
+    result.has(name) == any role in @roles() { name.is_of(@subject(role)) }
+  }
+
+  @roles().flat_map(role => own_names_of(@subject(role)))
+}
+
+pub spec fn OwnName.is_of(self, person: Person) -> Bool {
+  @field is :surname | :forename
+    and person.words(@field).any(word => word.key == @key)
+    and @has_surname == (person.words(:surname).size > 0)
+}
+
+fn own_names_of(person: Person) -> List<OwnName> {
+  claim every name: OwnName { result.has(name) == name.is_of(person) }
+
+  (surnames, forenames) = (person.words(:surname), person.words(:forename))
+  has_surname = not surnames.is_empty()
+  surnames.map(word => OwnName { field: :surname, key: word.key, has_surname })
+    + forenames.map(word => OwnName { field: :forename, key: word.key, has_surname })
+}
+
 // What one entry says of one person.
 pub data Sighting { person: Person, event: Event, parish: Text }
 

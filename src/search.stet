@@ -70,7 +70,7 @@ pub fn Search.lead(self, state: State, edit census: Census, entry_id: Str, entry
     if not scoring.is_possible(@profile, entry.event(role)) { continue }
 
     verdict = scoring.weigh(@profile, entry.sighting(role), @nearby, (field, key) => {
-      census.share(state, entry.parish, field, key)
+      census.share(entry.parish, field, key)
     }) else continue
 
     if best is some(other) and other.verdict.score >= verdict.score { continue }
@@ -95,7 +95,7 @@ fn Search.index_keys(self) -> List<NameKey> {
 
 // Passes `visit` each lead that scores enough, once.
 fn Search.each_lead(self, state: State, min_score: Int, visit: fn(take Lead)) {
-  var seen = Set<Text>(), census = Census()
+  var seen = Set<Text>(), census = Census(state)
   for key in @index_keys() {
     for row in state.entries.all_with_key(it => it.name, key) {
       if not seen.add(row.key()) { continue }
@@ -140,7 +140,7 @@ pub fn inbox(
   after: Place?,
   limit: Size,
 ) -> List<Lead> {
-  var leads = List<Lead>(), census = Census()
+  var leads = List<Lead>(), census = Census(state)
   for (_, ancestor_id) in state.ancestors.all().under(viewer.member_id()).keys() {
     search = Search(state, viewer, ancestor_id)
     for key in search.index_keys() {

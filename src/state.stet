@@ -48,25 +48,58 @@ pub data EntryIndexes {
 
   name: store.Index<NameKey>,
 
-  // By parish, field and key. An entry that gives any name in the field is also under the key "".
+  // By parish, field and key.
   local_name: store.Index<(Text, Text, Text)>,
+
+  // By parish and field, for an entry that gives any name in that field.
+  local_field: store.Index<(Text, Text)>,
 }
 
 pub EntryIndexes is store.Indexes<Text, EntryRow> {
   fn add_keys(edit self, _id: Text, row: EntryRow) {
+    // A panic here would stop the server from starting.
+    claim never panics
+    claim terminates
+
+    claim every name in row.entry.own_names() {
+      @name.has(NameKey.of(name.field, name.key))
+        and (name.has_surname or @name.has(NameKey.without_surname(name.key)))
+    }
+
+    claim every key: (Text, Text, Text) {
+      @local_name.has(key)
+        == ((old @local_name).has(key)
+          or row.entry.own_names()
+            .any(name => key == (row.entry.parish, name.field.name, name.key)))
+    }
+
+    claim every key: (Text, Text) {
+      @local_field.has(key)
+        == ((old @local_field).has(key)
+          or row.entry.own_names().any(name => key == (row.entry.parish, name.field.name)))
+    }
+
     @transcriber.add(row.transcriber)
     @parish.add(row.entry.parish)
     @fingerprint.add(row.entry.fingerprint())
-    for role in row.entry.roles() {
-      person = row.entry.subject(role)
-      has_surname = not person.words(:surname).is_empty()
-      for field in [Field.surname, Field.forename] {
-        for word in person.words(field) {
-          @name.add(NameKey.of(field, word.key))
-          if not has_surname { @name.add(NameKey.without_surname(word.key)) }
-          for key in [word.key, ""] { @local_name.add((row.entry.parish, field.name, key)) }
-        }
+    names = row.entry.own_names()
+    for at, name in names {
+      invariant every key: (Text, Text, Text) {
+        @local_name.has(key)
+          == ((old @local_name).has(key)
+            or names[..at].any(it => key == (row.entry.parish, it.field.name, it.key)))
       }
+
+      invariant every key: (Text, Text) {
+        @local_field.has(key)
+          == ((old @local_field).has(key)
+            or names[..at].any(it => key == (row.entry.parish, it.field.name)))
+      }
+
+      @name.add(NameKey.of(name.field, name.key))
+      if not name.has_surname { @name.add(NameKey.without_surname(name.key)) }
+      @local_name.add((row.entry.parish, name.field.name, name.key))
+      @local_field.add((row.entry.parish, name.field.name))
     }
   }
 }
@@ -118,6 +151,10 @@ pub fn State.parish(self, id: Str) -> Parish {
 }
 
 pub fn State.neighbors_of(self, parish_id: Str) -> List<Text> {
+  claim every id: Text {
+    result.count_of(id) == if @neighbors.row((parish_id, id)) is none { 0 } else { 1 }
+  }
+
   @neighbors.all().under(parish_id).keys().map(((_, neighbor_id)) => neighbor_id)
 }
 
@@ -158,9 +195,35 @@ pub fn State.acceptances(self, researcher: Str, ancestor_id: Str) -> List<Accept
   })
 }
 
-// How many of a parish's entries are about someone with this name, or with any if `key` is none.
-pub fn State.entries_naming(self, parish_id: Str, field: Field, key: Str?) -> Int {
-  @entries.count_by(it => it.local_name, (parish_id, field.name, key else ""))
+// The entries of a parish that are about someone with this name, or with any if `key` is none.
+pub spec fn State.entries_naming(
+  self,
+  parish_id: Str,
+  field: Field,
+  key: Str?,
+) -> SpecMap<Text, EntryRow> {
+  match key {
+    some(name) => @entries.rows_with(it => it.local_name, (parish_id, field.name, name))
+    none => @entries.rows_with(it => it.local_field, (parish_id, field.name))
+  }
+}
+
+pub fn State.count_naming(self, parish_id: Str, field: Field, key: Str?) -> Int {
+  claim result == min(@entries_naming(parish_id, field, key).size(), 1 << 50)
+
+  // The index leaves no entry out, and counts no other.
+  claim every id: Text {
+    @entries_naming(parish_id, field, key).has(id)
+      == (@entries.row(id) is some(row)
+        and row.entry.parish == parish_id
+        and row.entry.own_names()
+          .any(name => name.field == field and (key is none or key == name.key)))
+  }
+
+  match key {
+    some(name) => @entries.count_by(it => it.local_name, (parish_id, field.name, name))
+    none => @entries.count_by(it => it.local_field, (parish_id, field.name))
+  }
 }
 
 // Deletes what was private to a removed member. What they added to the registers stays, since other
@@ -189,6 +252,10 @@ pub State is saved_state.Stored {
     })
 
     tx.guard_rule("a parish is its neighbor's neighbor", are_mutual)
+
+    // Its names would be counted twice.
+    are_distinct = neighbors.all_changes(before.neighbors, ((a, b), _, _) => a != b)
+    tx.guard_rule("a parish isn't its own neighbor", are_distinct)
 
     tx.guard_rule(
       "a member adds at most 1,000 parishes",

@@ -89,6 +89,11 @@ test "a parish is its neighbor's neighbor" {
     == "a parish is its neighbor's neighbor"
 }
 
+test "a parish isn't its own neighbor" {
+  expect broken_by("ann", state => state.neighbors.put(("p0", "p0"), Neighbors {}))
+    == "a parish isn't its own neighbor"
+}
+
 test "an entry is never removed, and only its transcriber corrects it" {
   rule = "an entry is never removed, and only its transcriber corrects it"
   expect is_allowed("ann", correct_entry)
