@@ -2,6 +2,7 @@
 // the counts are remembered.
 import ./people { Field }
 import ./rarity { Share }
+import ./scoring { Agreement }
 import ./state { State }
 
 // How many entries of the parish and its neighbors give this name, or any if `key` is none.
@@ -15,6 +16,22 @@ spec fn parish_count(state: State, parish_id: Text, field: Field, key: Text?) ->
   min(state.entries_naming(parish_id, field, key).size(), 1 << 50)
 }
 
+pub spec fn local_share(state: State, parish_id: Text, field: Field, key: Text) -> Share {
+  Share {
+    bearers: local_count(state, parish_id, field, key).clamp(0, Size.largest()),
+    total: local_count(state, parish_id, field, none).clamp(0, Size.largest()),
+  }
+}
+
+pub spec fn local_shares(
+  state: State,
+  parish_id: Text,
+  field: Field,
+  names: [Agreement],
+) -> [Share] {
+  names.map(name => local_share(state, parish_id, field, name.found.key))
+}
+
 pub type Census {
   pub readonly state: read State,
   neighbors: Map<Text, List<Text>> = Map(),
@@ -25,7 +42,13 @@ pub type Census {
 
 pub fn Census.new(state: State) -> Census { Census { state } }
 
-pub fn Census.share(edit self, parish_id: Str, field: Field, key: Str) -> Share {
+pub fn Census.shares(edit self, parish_id: Str, field: Field, names: [Agreement]) -> List<Share> {
+  claim result == local_shares(@state, parish_id, field, names)
+
+  names.map(name => @share(parish_id, field, name.found.key))
+}
+
+fn Census.share(edit self, parish_id: Str, field: Field, key: Str) -> Share {
   claim result.bearers == local_count(@state, parish_id, field, key)
   claim result.total == local_count(@state, parish_id, field, none)
 

@@ -57,6 +57,7 @@ pub fn Person.written(self, field: Field) -> Text {
 // The words in a field that can be compared. A field is blank if it has none.
 pub fn Person.words(self, field: Field) -> List<Word> {
   claim if @written(field).is_empty() { result.is_empty() }
+  claim if field is :surname { result.size <= 1 }
 
   text = @written(field)
   if text.is_empty() { return [] }

@@ -13,8 +13,8 @@ const halfway = 200
 
 // A part of `most`, which is all of it for a name that nobody bears, and falls as its share grows.
 fn bonus(share: Share, most: Int) -> Int {
-  population = share.total + unseen_entries
-  most * population / (population + halfway * share.bearers)
+  population = i128(share.total) + unseen_entries
+  Int(most * population / (population + halfway * i128(share.bearers)))
 }
 
 pub fn surname_points(share: Share) -> Int {

@@ -41,6 +41,10 @@ pub type Verdict { pub readonly score: Int, pub readonly reasons: List<Reason> }
 
 pub Verdict is Json
 
+pub spec fn Verdict.points_on(self, topic: Topic) -> Int {
+  @reasons.filter(reason => reason.about == topic).sum(reason => reason.points)
+}
+
 pub fn is_possible(profile: Profile, event: Event) -> Bool {
   claim result == any life: Life { profile.timeline.admits(life) and is_part_of(event, life) }
 
@@ -48,7 +52,7 @@ pub fn is_possible(profile: Profile, event: Event) -> Bool {
 }
 
 // Whether both the register and the researcher have something to say on the topic.
-spec fn is_filled_in(topic: Topic, profile: Profile, sighting: Sighting) -> Bool {
+pub spec fn is_filled_in(topic: Topic, profile: Profile, sighting: Sighting) -> Bool {
   match topic {
     :field(field) => sighting.person.written(field).size > 0
       and sighting.person.words(field).size > 0
@@ -59,15 +63,22 @@ spec fn is_filled_in(topic: Topic, profile: Profile, sighting: Sighting) -> Bool
   }
 }
 
+// One of the entry's names, and the ancestor's own name that it agrees with.
+pub data Agreement { known: Word, found: Word }
+
+// How someone in an entry compares with the ancestor. The names that agree have no points yet, as
+// those depend on how common they are. `reasons` has everything else.
+pub type Match {
+  pub readonly surnames: List<Agreement>,
+  pub readonly forenames: List<Agreement>,
+  pub readonly reasons: List<Reason>,
+}
+  claim @surnames.size <= 1
+  claim every reason in @reasons { reason.about != :field(:surname) }
+
 // Returns none if this can't be the ancestor, or if neither of their own names suggests it.
-// `nearby` has the neighbors of the ancestor's parishes, and `share_of` says how common a name is
-// around the entry's parish.
-pub fn weigh(
-  profile: Profile,
-  sighting: Sighting,
-  nearby: Set<Text>,
-  share_of: fn(Field, Str) -> Share,
-) -> Verdict? {
+// `nearby` has the neighbors of the ancestor's parishes.
+pub fn compare(profile: Profile, sighting: Sighting, nearby: Set<Text>) -> Match? {
   // No name makes up for impossible dates.
   claim if result is not none {
     any life: Life {
@@ -82,9 +93,17 @@ pub fn weigh(
     result is not none
   }
 
+  claim if result is some(found) {
+    found.surnames
+        == agreements(wanted_surnames(profile, sighting), sighting.person.words(:surname))
+      and found.forenames == agreements(profile.known(:forename), sighting.person.words(:forename))
+  }
+
   // A blank field gives no points and takes none away.
-  claim if result is some(verdict) {
-    every reason in verdict.reasons { is_filled_in(reason.about, profile, sighting) }
+  claim if result is some(found) {
+    (found.surnames.size == 0 or is_filled_in(:field(:surname), profile, sighting))
+      and (found.forenames.size == 0 or is_filled_in(:field(:forename), profile, sighting))
+      and every reason in found.reasons { is_filled_in(reason.about, profile, sighting) }
   }
 
   if not is_possible(profile, sighting.event) { return none }
@@ -92,93 +111,126 @@ pub fn weigh(
     return none
   }
 
-  var reasons = try weigh_own_names(profile, sighting, share_of)
+  (found_surnames, found_forenames) =
+    (sighting.person.words(:surname), sighting.person.words(:forename))
+  surnames = agreements(wanted_surnames(profile, sighting), found_surnames)
+  forenames = agreements(profile.known(:forename), found_forenames)
+
+  // A married name that differs says nothing, as the entry may have her maiden name.
+  is_other_family = found_surnames.size > 0 and profile.known(:surname).size > 0
+  if surnames.is_empty() and (is_other_family or forenames.is_empty()) { return none }
+
+  var reasons = weigh_other_forename(profile.known(:forename), found_forenames)
   reasons += weigh_details(profile, sighting)
   reasons += weigh_parish(profile, sighting, nearby)
   reasons += weigh_dates(profile, sighting.event)
+  Match { surnames, forenames, reasons }
+}
+
+// How common each of a Match's agreeing names is around the entry's parish, in the same order.
+pub data Shares { surnames: List<Share>, forenames: List<Share> }
+
+pub spec fn Match.score(self, surnames: [Share], forenames: [Share]) -> Int {
+  name_points(:surname, @surnames, surnames)
+    + name_points(:forename, @forenames, forenames)
+    + @reasons.sum(reason => reason.points)
+}
+
+pub fn Match.verdict(take self, shares: Shares) -> Verdict {
+  require shares.surnames.size == @surnames.size and shares.forenames.size == @forenames.size
+
+  claim result.score == (old self).score(shares.surnames, shares.forenames)
+  claim result.points_on(:field(:surname))
+    == name_points(:surname, (old self).surnames, shares.surnames)
+  claim result.reasons
+    == weigh_name(:surname, (old self).surnames, shares.surnames)
+      + weigh_name(:forename, (old self).forenames, shares.forenames)
+      + (old self).reasons
+
+  var reasons = weigh_name(:surname, @surnames, shares.surnames)
+  reasons += weigh_name(:forename, @forenames, shares.forenames)
+  reasons += take @reasons
   Verdict { score: reasons.sum(reason => reason.points), reasons }
 }
 
 // ## The ancestor's own names
 
-// This is enough to sink most brothers and sisters, who agree in nearly everything else.
-const other_forename = -60
-
-// Returns none if the surname rules the entry out, or if neither name agrees.
-fn weigh_own_names(
-  profile: Profile,
-  sighting: Sighting,
-  share_of: fn(Field, Str) -> Share,
-) -> List<Reason>? {
-  claim if has_agreement(profile.known(:surname), sighting.person.words(:surname)) {
-    result is not none
-  }
-
-  claim if result is some(reasons) {
-    every reason in reasons { is_filled_in(reason.about, profile, sighting) }
-  }
-
-  (surnames, forenames) = (sighting.person.words(:surname), sighting.person.words(:forename))
-  var wanted_surnames = copy profile.known(:surname)
+pub fn wanted_surnames(profile: Profile, sighting: Sighting) -> List<Word> {
+  var wanted = copy profile.known(:surname)
   if sighting.event.kind is not :baptism and sighting.person.sex != :male {
-    wanted_surnames += profile.married_names
+    wanted += profile.married_names
   }
 
-  surname = best_agreement(:surname, wanted_surnames, surnames, share_of)
-  forename = best_agreement(:forename, profile.known(:forename), forenames, share_of)
-
-  // A married name that differs says nothing, as the entry may have her maiden name.
-  is_other_family = surnames.size > 0 and profile.known(:surname).size > 0
-  if surname is none and (is_other_family or forename is none) { return none }
-
-  var reasons = List<Reason>()
-  if surname is some(reason) { reasons.push(reason) }
-  if forename is some(reason) {
-    reasons.push(reason)
-  } else if forenames.size > 0 and profile.known(:forename).size > 0 {
-    reasons.push(disagreement(:forename, other_forename, profile.known(:forename), forenames))
-  }
-
-  reasons
+  wanted
 }
 
-fn best_agreement(
-  field: Field,
-  wanted: [Word],
-  found: [Word],
-  share_of: fn(Field, Str) -> Share,
-) -> Reason? {
-  claim (result is not none) == has_agreement(wanted, found)
-  claim if result is some(reason) { reason.about == :field(field) }
-
-  reasons = found.filter_map(word => {
-    known = try closest(wanted, word)
-    name_reason(field, known, word, share_of(field, word.key))
-  })
-
-  reasons.max_by(reason => reason.points)
-}
-
-spec fn has_agreement(wanted: [Word], found: [Word]) -> Bool {
+pub spec fn has_agreement(wanted: [Word], found: [Word]) -> Bool {
   any word in found {
     any known in wanted { known.key == word.key }
   }
 }
 
+pub spec fn has_spelling(wanted: [Word], word: Word) -> Bool {
+  any known in wanted { known.key == word.key and known.letters == word.letters }
+}
+
+fn agreements(wanted: [Word], found: [Word]) -> List<Agreement> {
+  claim (result.size > 0) == has_agreement(wanted, found)
+  claim result.size <= found.size
+  claim every one in result {
+    found.has(one.found)
+      and wanted.has(one.known)
+      and one.known.key == one.found.key
+      and (one.known.letters == one.found.letters) == has_spelling(wanted, one.found)
+  }
+
+  found.filter_map(word => Agreement { known: try closest(wanted, word), found: word })
+}
+
 // Another spelling earns four fifths of what the same spelling would.
-fn name_reason(field: Field, known: Word, word: Word, share: Share) -> Reason {
+fn Agreement.points(self, field: Field, share: Share) -> Int {
   full = if field is :surname {
     rarity.surname_points(share)
   } else {
     rarity.forename_points(share)
   }
 
-  count = "{share.bearers} of {share.total.with_noun("entry", "entries")}"
-  Reason {
-    about: :field(field),
-    points: if known.letters == word.letters { full } else { full * 4 / 5 },
-    why: "{agreement(known, word)}. In and around this parish, it's in {count}.",
+  if @known.letters == @found.letters { full } else { full * 4 / 5 }
+}
+
+// Of several names that agree, the one that earns most counts.
+pub spec fn name_points(field: Field, agreeing: [Agreement], shares: [Share]) -> Int {
+  each_name_points(field, agreeing, shares).max() else 0
+}
+
+spec fn each_name_points(field: Field, agreeing: [Agreement], shares: [Share]) -> [Int] {
+  range_list(0, min(agreeing.size, shares.size)).map(at => agreeing[at].points(field, shares[at]))
+}
+
+fn weigh_name(field: Field, agreeing: [Agreement], shares: [Share]) -> List<Reason> {
+  require agreeing.size == shares.size
+
+  claim result.size == min(agreeing.size, 1)
+  claim every reason in result {
+    reason.about == :field(field) and reason.points == name_points(field, agreeing, shares)
   }
+
+  points = List.filled_by(agreeing.size, at => agreeing[at].points(field, shares[at]))
+  prove points == each_name_points(field, agreeing, shares)
+  best = points.find_max_by(earned => earned) else return []
+  (Agreement { known, found }, share) = (agreeing[best], shares[best])
+  count = "{share.bearers} of {share.total.with_noun("entry", "entries")}"
+  why = "{agreement(known, found)}. In and around this parish, it's in {count}."
+  [Reason { about: :field(field), points: points[best], why }]
+}
+
+// This is enough to sink most brothers and sisters, who agree in nearly everything else.
+const other_forename = -60
+
+fn weigh_other_forename(wanted: [Word], found: [Word]) -> List<Reason> {
+  if wanted.is_empty() or found.is_empty() { return [] }
+  if found.any(word => wanted.any(known => known.key == word.key)) { return [] }
+  [disagreement(:forename, other_forename, wanted, found)]
 }
 
 // The wanted word that agrees with this one, and if possible is spelled the same.
@@ -202,6 +254,37 @@ fn disagreement(field: Field, points: Int, wanted: [Word], found: [Word]) -> Rea
   Reason { about: :field(field), points, why: "{here} isn't {wanted[0].written}." }
 }
 
+// Of two entries that match alike, the one whose surname is rare around its parish scores more.
+// Rare and common are as in `rarity.a_rare_surname_earns_more`.
+pub proof fn a_rare_surname_scores_more(
+  found: Match,
+  rare: Share,
+  common: Share,
+  forenames: [Share],
+) {
+  require found.surnames.size == 1
+  require rare.bearers <= 1 or 200 * rare.bearers <= rare.total
+  require common.bearers >= 10 and 20 * common.bearers >= common.total
+
+  claim found.score([rare], forenames) >= found.score([common], forenames) + 8
+
+  rarity.a_rare_surname_earns_more(rare, common)
+}
+
+pub proof fn a_rarer_surname_never_scores_less(
+  found: Match,
+  rarer: Share,
+  commoner: Share,
+  forenames: [Share],
+) {
+  require found.surnames.size == 1
+  require rarer.total == commoner.total and rarer.bearers <= commoner.bearers
+
+  claim found.score([rarer], forenames) >= found.score([commoner], forenames)
+
+  rarity.a_rarer_name_never_earns_less(rarer, commoner)
+}
+
 // ## Trades and relatives
 
 // Trades change and the widowed remarry, so those cost little when they differ. A father's surname
@@ -221,12 +304,17 @@ table Detail      | field: Field     | agrees: Int | differs: Int {
 
 fn weigh_details(profile: Profile, sighting: Sighting) -> List<Reason> {
   claim every reason in result { is_filled_in(reason.about, profile, sighting) }
+  claim every reason in result {
+    reason.about is :field(field) and field is not :surname | :forename
+  }
 
   Detail.all.filter_map(detail => weigh_detail(detail, profile, sighting))
 }
 
 fn weigh_detail(detail: Detail, profile: Profile, sighting: Sighting) -> Reason? {
-  claim if result is some(reason) { is_filled_in(reason.about, profile, sighting) }
+  claim if result is some(reason) {
+    reason.about == :field(detail.field) and is_filled_in(reason.about, profile, sighting)
+  }
 
   wanted = profile.known(detail.field)
   if wanted.is_empty() { return none }

@@ -6,7 +6,14 @@ fn verdict_on(wanted: Str, found: Str, role: Role = :person) -> Verdict? {
   profile = Profile.of(json.decode<Ancestor>("\{{wanted}}"), [])
   nearby: List<Text> = if profile.parishes.has("keighley") { ["haworth"] } else { [] }
   entry = json.decode<Entry>("\{\"parish\":\"haworth\",{found}}")
-  weigh(profile, entry.sighting(role), Set.of(nearby), (_, _) => Share { bearers: 1, total: 100 })
+  compared = try compare(profile, entry.sighting(role), Set.of(nearby))
+  share = Share { bearers: 1, total: 100 }
+  shares = Shares {
+    surnames: compared.surnames.map(_ => share),
+    forenames: compared.forenames.map(_ => share),
+  }
+
+  compared.verdict(shares)
 }
 
 fn points(wanted: Str, found: Str, role: Role = :person) -> Text {

@@ -2,13 +2,14 @@
 // that they always reflect the latest entries, dates and decisions.
 import ./access { Viewer }
 import ./ancestor { Ancestor }
-import ./census { Census }
+import ./census { Census, local_share, local_shares }
 import ./entry { Entry, Role }
 import ./known_dates { AncestorKey, fits }
 import ./profile { Profile }
-import ./scoring { Verdict }
+import ./scoring { Shares, Verdict }
 import ./state { Acceptance, NameKey, State }
 import ./timeline { Life, is_part_of }
+import ./rarity
 
 // The fields are read-only, so every lead comes from `Search.lead`.
 pub type Lead {
@@ -49,6 +50,51 @@ pub fn Search.new(state: State, viewer: Viewer, ancestor_id: Str) -> Search {
   Search { researcher: viewer.member_id(), ancestor_id, ancestor, accepted, profile, nearby }
 }
 
+// The score of one of the entry's people, if the names are counted afresh in this State.
+spec fn Search.score(self, state: State, entry: Entry, role: Role) -> Int? {
+  found = try scoring.compare(@profile, entry.sighting(role), @nearby)
+  found.score(
+    local_shares(state, entry.parish, :surname, found.surnames),
+    local_shares(state, entry.parish, :forename, found.forenames),
+  )
+}
+
+fn Search.weigh(self, edit census: Census, entry: Entry, role: Role) -> Verdict? {
+  claim result?.score == @score(census.state, entry, role)
+
+  // A surname that agrees earns the points of its real share, or four fifths in another spelling.
+  claim if result is some(verdict) and entry.subject(role).words(:surname) is [surname] {
+    wanted = scoring.wanted_surnames(@profile, entry.sighting(role))
+    full = rarity.surname_points(local_share(census.state, entry.parish, :surname, surname.key))
+    verdict.points_on(:field(:surname))
+      == if not scoring.has_agreement(wanted, [surname]) {
+        0
+      } else if scoring.has_spelling(wanted, surname) {
+        full
+      } else {
+        full * 4 / 5
+      }
+  }
+
+  // A blank field gives no points and takes none away.
+  claim if result is some(verdict) {
+    every reason in verdict.reasons {
+      scoring.is_filled_in(reason.about, @profile, entry.sighting(role))
+    }
+  }
+
+  // `compare` tests this too, but most entries fail it, and it's much cheaper than the rest.
+  if not scoring.is_possible(@profile, entry.event(role)) { return none }
+
+  found = try scoring.compare(@profile, entry.sighting(role), @nearby)
+  shares = Shares {
+    surnames: census.shares(entry.parish, :surname, found.surnames),
+    forenames: census.shares(entry.parish, :forename, found.forenames),
+  }
+
+  found.verdict(shares)
+}
+
 // Weighs one entry that hasn't been decided, however low it scores. In a marriage, the lead is
 // whichever spouse fits better.
 pub fn Search.lead(self, state: State, edit census: Census, entry_id: Str, entry: Entry) -> Lead? {
@@ -66,13 +112,7 @@ pub fn Search.lead(self, state: State, edit census: Census, entry_id: Str, entry
 
   var best: Lead? = none
   for role in entry.roles() {
-    // `weigh` tests this too, but most entries fail it, and it's much cheaper than the rest.
-    if not scoring.is_possible(@profile, entry.event(role)) { continue }
-
-    verdict = scoring.weigh(@profile, entry.sighting(role), @nearby, (field, key) => {
-      census.share(entry.parish, field, key)
-    }) else continue
-
+    verdict = @weigh(edit census, entry, role) else continue
     if best is some(other) and other.verdict.score >= verdict.score { continue }
     best = Lead { ancestor_id: @ancestor_id, entry_id, role, verdict }
   }
@@ -80,7 +120,7 @@ pub fn Search.lead(self, state: State, edit census: Census, entry_id: Str, entry
   best
 }
 
-// Every entry that `weigh` would accept is in the index under one of these. A forename can only
+// Every entry that `compare` would accept is in the index under one of these. A forename can only
 // make a lead by itself where the surname is blank, on one side or the other.
 fn Search.index_keys(self) -> List<NameKey> {
   has_surname = not @profile.known(:surname).is_empty()
