@@ -32,7 +32,7 @@ fn accept(caller: SignedIn<Text>, request: Request, id: Str, entry_id: Str) -> R
       some(:rejected) => fail error.conflict("You have rejected this lead.", code: "rejected")
       none => {
         var census = Census(state)
-        lead = search.lead(state, edit census, entry_id, row.entry)
+        lead = search.lead(edit census, entry_id, row.entry)
           else fail error.conflict("This entry can't be about that ancestor.", code: "not_a_lead")
         state.decisions.insert(key, :accepted(lead.role))
       }

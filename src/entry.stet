@@ -77,14 +77,16 @@ pub fn Entry.birth_range(self, role: Role) -> dates.Span? {
 pub data OwnName { field: Field, key: Text, has_surname: Bool }
 
 pub fn Entry.own_names(self) -> List<OwnName> {
-  claim every name: OwnName {
-    result.has(name) == any role in @roles() { name.is_of(@subject(role)) }
-  }
+  claim every name: OwnName { result.has(name) == @gives(name) }
 
   @roles().flat_map(role => own_names_of(@subject(role)))
 }
 
-pub spec fn OwnName.is_of(self, person: Person) -> Bool {
+pub spec fn Entry.gives(self, name: OwnName) -> Bool {
+  any role in @roles() { name.is_of(@subject(role)) }
+}
+
+spec fn OwnName.is_of(self, person: Person) -> Bool {
   @field is :surname | :forename
     and person.words(@field).any(word => word.key == @key)
     and @has_surname == (person.words(:surname).size > 0)

@@ -84,6 +84,10 @@ pub fn Profile.known(self, field: Field) -> [Word] { @words.get(field) else [] }
 
 // The key of each of the ancestor's own names, with the field in which an entry would have it.
 pub fn Profile.name_keys(self) -> Set<(Field, Text)> {
+  claim every word in @known(:surname) { result.has((Field.surname, word.key)) }
+  claim every word in @married_names { result.has((Field.surname, word.key)) }
+  claim every word in @known(:forename) { result.has((Field.forename, word.key)) }
+
   var keys = Set<(Field, Text)>()
   keys.extend((@known(:surname) + @married_names).map(word => (Field.surname, word.key)))
   keys.extend(@known(:forename).map(word => (Field.forename, word.key)))

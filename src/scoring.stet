@@ -76,6 +76,23 @@ pub type Match {
   claim @surnames.size <= 1
   claim every reason in @reasons { reason.about != :field(:surname) }
 
+pub spec fn has_surname_in_common(profile: Profile, sighting: Sighting) -> Bool {
+  has_agreement(wanted_surnames(profile, sighting), sighting.person.words(:surname))
+}
+
+// A forename agrees, and the surname is blank on one side or the other.
+pub spec fn has_forename_alone(profile: Profile, sighting: Sighting) -> Bool {
+  has_agreement(profile.known(:forename), sighting.person.words(:forename))
+    and (sighting.person.words(:surname).size == 0 or profile.known(:surname).size == 0)
+}
+
+pub spec fn shares_a_name(profile: Profile, surnames: [Word], forenames: [Word]) -> Bool {
+  has_agreement(profile.known(:surname), surnames)
+    or has_agreement(profile.married_names, surnames)
+    or (has_agreement(profile.known(:forename), forenames)
+      and (surnames.size == 0 or profile.known(:surname).size == 0))
+}
+
 // Returns none if this can't be the ancestor, or if neither of their own names suggests it.
 // `nearby` has the neighbors of the ancestor's parishes.
 pub fn compare(profile: Profile, sighting: Sighting, nearby: Set<Text>) -> Match? {
@@ -86,11 +103,17 @@ pub fn compare(profile: Profile, sighting: Sighting, nearby: Set<Text>) -> Match
     }
   }
 
-  // An entry whose dates, sex and surname fit is always weighed, whatever else is blank.
-  claim if is_possible(profile, sighting.event)
+  // Nothing else rules an entry out, whatever is blank.
+  claim (result is not none)
+    == (is_possible(profile, sighting.event)
       and (profile.sex is none or sighting.person.sex is none or profile.sex == sighting.person.sex)
-      and has_agreement(profile.known(:surname), sighting.person.words(:surname)) {
-    result is not none
+      and (has_surname_in_common(profile, sighting) or has_forename_alone(profile, sighting)))
+
+  // The index of names rests on this.
+  claim if result is not none {
+    sighting.person.words(:surname) returns _
+      and sighting.person.words(:forename) returns _
+      and shares_a_name(profile, sighting.person.words(:surname), sighting.person.words(:forename))
   }
 
   claim if result is some(found) {

@@ -1,5 +1,7 @@
 // Finds a wanted ancestor's leads. They're never stored, but worked out when they're asked for, so
 // that they always reflect the latest entries, dates and decisions.
+part index_proofs
+
 import ./access { Viewer }
 import ./ancestor { Ancestor }
 import ./census { Census, local_share, local_shares }
@@ -95,20 +97,37 @@ fn Search.weigh(self, edit census: Census, entry: Entry, role: Role) -> Verdict?
   found.verdict(shares)
 }
 
+// The score of the lead that a stored entry makes, if it makes one. This is what the two lists of
+// leads are proved to follow, and it uses neither the index of names nor any remembered count.
+spec fn Search.lead_score(self, state: State, entry_id: Text) -> Int? {
+  row = try state.entries.row(entry_id)
+  if state.decisions.row((@researcher, @ancestor_id, entry_id)) is not none { return none }
+  if row.entry.kind is not :marriage { return @score(state, row.entry, :person) }
+
+  match (@score(state, row.entry, :groom), @score(state, row.entry, :bride)) {
+    (some(groom), some(bride)) => max(groom, bride)
+    (groom, bride) => groom else bride
+  }
+}
+
 // Weighs one entry that hasn't been decided, however low it scores. In a marriage, the lead is
 // whichever spouse fits better.
-pub fn Search.lead(self, state: State, edit census: Census, entry_id: Str, entry: Entry) -> Lead? {
+pub fn Search.lead(self, edit census: Census, entry_id: Str, entry: Entry) -> Lead? {
   // A rejected entry is never a lead, and nor is one that the known dates rule out.
   claim if result is some(lead) {
     lead.entry_id == entry_id
       and lead.ancestor_id == @ancestor_id
-      and state.decisions.row((@researcher, @ancestor_id, entry_id)) != :rejected
+      and census.state.decisions.row((@researcher, @ancestor_id, entry_id)) != :rejected
       and any life: Life {
         @profile.timeline.admits(life) and is_part_of(entry.event(lead.role), life)
       }
   }
 
-  if state.decisions.has((@researcher, @ancestor_id, entry_id)) { return none }
+  claim if identical(census.state.entries.row(entry_id)?.entry, some(entry)) {
+    result?.verdict.score == @lead_score(census.state, entry_id)
+  }
+
+  if census.state.decisions.has((@researcher, @ancestor_id, entry_id)) { return none }
 
   var best: Lead? = none
   for role in entry.roles() {
@@ -120,9 +139,10 @@ pub fn Search.lead(self, state: State, edit census: Census, entry_id: Str, entry
   best
 }
 
-// Every entry that `compare` would accept is in the index under one of these. A forename can only
-// make a lead by itself where the surname is blank, on one side or the other.
+// A forename can only make a lead by itself where the surname is blank, on one side or the other.
 fn Search.index_keys(self) -> List<NameKey> {
+  claim covers_names(result, @profile)
+
   has_surname = not @profile.known(:surname).is_empty()
   @profile.name_keys().map(((field, key)) => {
     if field is :forename and has_surname {
@@ -133,28 +153,54 @@ fn Search.index_keys(self) -> List<NameKey> {
   })
 }
 
-// Passes `visit` each lead that scores enough, once.
-fn Search.each_lead(self, state: State, min_score: Int, visit: fn(take Lead)) {
-  var seen = Set<Text>(), census = Census(state)
-  for key in @index_keys() {
-    for row in state.entries.all_with_key(it => it.name, key) {
-      if not seen.add(row.key()) { continue }
-      lead = @lead(state, edit census, row.key(), row.value().entry) else continue
-      if lead.verdict.score >= min_score { visit(lead) }
+spec fn covers_names(keys: [NameKey], profile: Profile) -> Bool {
+  (every word in profile.known(:surname) { keys.has(NameKey.of(:surname, word.key)) })
+    and (every word in profile.married_names { keys.has(NameKey.of(:surname, word.key)) })
+    and every word in profile.known(:forename) {
+      keys.has(
+        if profile.known(:surname).size > 0 {
+          NameKey.without_surname(word.key)
+        } else {
+          NameKey.of(:forename, word.key)
+        }
+      )
     }
+}
+
+// The ids of the entries that are worth weighing.
+fn Search.candidates(self, state: State) -> Set<Text> {
+  claim every id: Text {
+    if @lead_score(state, id) is not none { result.has(id) }
   }
+
+  var ids = Set<Text>()
+  keys = @index_keys()
+  for at, key in keys {
+    invariant every id: Text {
+      if state.entries.row(id) is some(row) and keys[..at].any(done => done.finds(row.entry)) {
+        ids.has(id)
+      }
+    }
+
+    ids.extend(state.ids_under(key))
+  }
+
+  proof @every_lead_is_found(state, keys)
+  ids
 }
 
 pub data BestLeads { leads: List<Lead>, total: Int }
 
 // The leads that score highest. Of two that tie, the entry that was posted earlier comes first.
 pub fn Search.best_leads(self, state: State, min_score: Int, limit: Size) -> BestLeads {
-  var leads = List<Lead>(), total = 0
-  @each_lead(state, min_score, lead => {
+  var leads = List<Lead>(), total = 0, census = Census(state)
+  for id in @candidates(state) {
+    lead = @lead(edit census, id, state.entry(id).entry) else continue
+    if lead.verdict.score < min_score { continue }
     total += 1
     leads.push(lead)
     if leads.size > 2 * limit { keep_best(edit leads, limit) }
-  })
+  }
 
   keep_best(edit leads, limit)
   BestLeads { leads, total }
@@ -196,7 +242,7 @@ pub fn inbox(
         if at == limit { break }
         if leads.get(at)?.place() == place { continue }  // It was found by another name.
 
-        lead = search.lead(state, edit census, place.entry_id, row.value().entry) else continue
+        lead = search.lead(edit census, place.entry_id, row.value().entry) else continue
         if lead.verdict.score < min_score { continue }
         leads.insert(at, lead)
         leads.truncate(limit)

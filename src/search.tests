@@ -75,7 +75,7 @@ fn every_lead(state: State, ancestor_id: Str, min_score: Int) -> List<Lead> {
   search = Search(state, ann(), ancestor_id)
   state.entries.all().keys().filter_map(id => {
     var census = Census(state)
-    lead = try search.lead(state, edit census, id, state.entry(id).entry)
+    lead = try search.lead(edit census, id, state.entry(id).entry)
     if lead.verdict.score >= min_score { lead } else { none }
   })
 }

@@ -5,7 +5,7 @@ import server/saved_state { Tx }
 import server/store
 import ./access
 import ./ancestor { Ancestor }
-import ./entry { Entry, Role }
+import ./entry { Entry, OwnName, Role }
 import ./known_dates
 import ./parish { Parish }
 import ./people { Field }
@@ -38,6 +38,15 @@ pub fn NameKey.of(field: Field, key: Str) -> NameKey { NameKey { kind: field.nam
 // The forename of someone whose surname is blank.
 pub fn NameKey.without_surname(key: Str) -> NameKey { NameKey { kind: "forename alone", key } }
 
+pub spec fn NameKey.finds(self, entry: Entry) -> Bool {
+  opaque
+  any name: OwnName {
+    entry.gives(name)
+      and (self == NameKey.of(name.field, name.key)
+        or (not name.has_surname and self == NameKey.without_surname(name.key)))
+  }
+}
+
 pub data EntryIndexes {
   transcriber: store.Index<Text>,
   parish: store.Index<Text>,
@@ -61,9 +70,8 @@ pub EntryIndexes is store.Indexes<Text, EntryRow> {
     claim never panics
     claim terminates
 
-    claim every name in row.entry.own_names() {
-      @name.has(NameKey.of(name.field, name.key))
-        and (name.has_surname or @name.has(NameKey.without_surname(name.key)))
+    claim every key: NameKey {
+      if key.finds(row.entry) { @name.has(key) }
     }
 
     claim every key: (Text, Text, Text) {
@@ -84,6 +92,11 @@ pub EntryIndexes is store.Indexes<Text, EntryRow> {
     @fingerprint.add(row.entry.fingerprint())
     names = row.entry.own_names()
     for at, name in names {
+      invariant every it in names[..at] {
+        @name.has(NameKey.of(it.field, it.key))
+          and (it.has_surname or @name.has(NameKey.without_surname(it.key)))
+      }
+
       invariant every key: (Text, Text, Text) {
         @local_name.has(key)
           == ((old @local_name).has(key)
@@ -160,6 +173,14 @@ pub fn State.neighbors_of(self, parish_id: Str) -> List<Text> {
 
 pub fn State.entry(self, id: Str) -> EntryRow {
   @entries.get(id) else panic("an entry is never removed")
+}
+
+pub fn State.ids_under(self, key: NameKey) -> List<Text> {
+  claim every id: Text {
+    if @entries.row(id) is some(row) and key.finds(row.entry) { result.has(id) }
+  }
+
+  @entries.all_with_key(it => it.name, key).keys()
 }
 
 // The id of the earliest entry that says the same as this one.

@@ -1,0 +1,84 @@
+// Why every entry that would be a lead is in the index under one of its search's keys.
+part of search
+
+import ./entry { OwnName }
+import ./names { Word }
+
+spec fn gives_all(entry: Entry, surnames: [Word], forenames: [Word]) -> Bool {
+  has_surname = surnames.size > 0
+  (every word in surnames {
+    entry.gives(OwnName { field: :surname, key: word.key, has_surname })
+  })
+    and every word in forenames {
+      entry.gives(OwnName { field: :forename, key: word.key, has_surname })
+    }
+}
+
+proof fn an_entry_gives_its_names(entry: Entry, role: Role) {
+  require entry.roles().has(role)
+  require entry.subject(role).words(:surname) returns _,
+    entry.subject(role).words(:forename) returns _
+
+  claim gives_all(entry, entry.subject(role).words(:surname), entry.subject(role).words(:forename))
+}
+
+proof fn a_shared_name_is_found(
+  keys: [NameKey],
+  profile: Profile,
+  entry: Entry,
+  surnames: [Word],
+  forenames: [Word],
+) {
+  require covers_names(keys, profile), gives_all(entry, surnames, forenames)
+  require scoring.shares_a_name(profile, surnames, forenames)
+
+  claim any key in keys { key.finds(entry) }
+
+  prove every word in surnames { NameKey.of(:surname, word.key).finds(entry) }
+  prove every word in forenames {
+    NameKey.of(:forename, word.key).finds(entry)
+      and (surnames.size > 0 or NameKey.without_surname(word.key).finds(entry))
+  }
+
+  if scoring.has_agreement(profile.known(:surname), surnames)
+      or scoring.has_agreement(profile.married_names, surnames) {
+    prove any word in surnames { keys.has(NameKey.of(:surname, word.key)) }
+    prove any key in keys { key.finds(entry) }
+  } else if profile.known(:surname).size > 0 {
+    prove any word in forenames { keys.has(NameKey.without_surname(word.key)) }
+    prove any key in keys { key.finds(entry) }
+  } else {
+    prove any word in forenames { keys.has(NameKey.of(:forename, word.key)) }
+    prove any key in keys { key.finds(entry) }
+  }
+}
+
+proof fn Search.a_match_is_found(self, state: State, keys: [NameKey], entry: Entry, role: Role) {
+  require covers_names(keys, @profile)
+
+  claim if entry.roles().has(role) and @score(state, entry, role) is not none {
+    any key in keys { key.finds(entry) }
+  }
+
+  if entry.roles().has(role) and @score(state, entry, role) is not none {
+    an_entry_gives_its_names(entry, role)
+    person = entry.subject(role)
+    a_shared_name_is_found(keys, @profile, entry, person.words(:surname), person.words(:forename))
+  }
+}
+
+proof fn Search.every_lead_is_found(self, state: State, keys: [NameKey]) {
+  require covers_names(keys, @profile)
+
+  claim every id: Text {
+    if state.entries.row(id) is some(row) and @lead_score(state, id) is not none {
+      any key in keys { key.finds(row.entry) }
+    }
+  } by {
+    if state.entries.row(id) is some(row) {
+      @a_match_is_found(state, keys, row.entry, :person)
+      @a_match_is_found(state, keys, row.entry, :groom)
+      @a_match_is_found(state, keys, row.entry, :bride)
+    }
+  }
+}
