@@ -189,24 +189,83 @@ fn Search.candidates(self, state: State) -> Set<Text> {
   ids
 }
 
+// Whether the lead may be shown: it's of a stored entry that hasn't been decided and is possible,
+// and its score is right and high enough.
+spec fn Search.may_offer(self, state: State, lead: Lead, min_score: Int) -> Bool {
+  lead.ancestor_id == @ancestor_id
+    and @lead_score(state, lead.entry_id) == lead.verdict.score
+    and lead.verdict.score >= min_score
+    and state.entries.row(lead.entry_id) is some(row)
+    and any life: Life {
+      @profile.timeline.admits(life) and is_part_of(row.entry.event(lead.role), life)
+    }
+}
+
 pub data BestLeads { leads: List<Lead>, total: Int }
 
 // The leads that score highest. Of two that tie, the entry that was posted earlier comes first.
 pub fn Search.best_leads(self, state: State, min_score: Int, limit: Size) -> BestLeads {
+  claim every lead in result.leads { @may_offer(state, lead, min_score) }
+
+  // A lead is only left out of a list that is full of leads that score as much.
+  claim every id: Text {
+    if @lead_score(state, id) is some(score) and score >= min_score {
+      is_listed_or_outscored(result.leads, id, score, limit)
+    }
+  }
+
   var leads = List<Lead>(), total = 0, census = Census(state)
-  for id in @candidates(state) {
+  ids = @candidates(state)
+  for id in ids {
+    invariant identical(census.state, state)
+    invariant every lead in leads { @may_offer(state, lead, min_score) }
+    invariant every done: Text {
+      if ids.has(done)
+          and not _rest.has(done)
+          and @lead_score(state, done) is some(score)
+          and score >= min_score {
+        is_listed_or_outscored(leads, done, score, limit)
+      }
+    }
+
     lead = @lead(edit census, id, state.entry(id).entry) else continue
     if lead.verdict.score < min_score { continue }
     total += 1
-    leads.push(lead)
-    if leads.size > 2 * limit { keep_best(edit leads, limit) }
+    add_to_best(edit leads, lead, limit)
   }
 
   keep_best(edit leads, limit)
   BestLeads { leads, total }
 }
 
+spec fn is_listed_or_outscored(leads: [Lead], entry_id: Text, score: Int, limit: Int) -> Bool {
+  opaque
+  leads.any(lead => lead.entry_id == entry_id and lead.verdict.score == score)
+    or leads.count(lead => lead.verdict.score >= score) >= limit
+}
+
+// Sorts and trims the list only now and then.
+fn add_to_best(edit leads: List<Lead>, take new: Lead, limit: Size) {
+  claim every lead in leads { (old leads).has(lead) or lead == old new }
+  claim is_listed_or_outscored(leads, (old new).entry_id, (old new).verdict.score, limit)
+  claim every id: Text, score: Int {
+    if is_listed_or_outscored(old leads, id, score, limit) {
+      is_listed_or_outscored(leads, id, score, limit)
+    }
+  }
+
+  leads.push(new)
+  if leads.size > 2 * limit { keep_best(edit leads, limit) }
+}
+
 fn keep_best(edit leads: List<Lead>, limit: Size) {
+  claim every lead in leads { (old leads).has(lead) }
+  claim every id: Text, score: Int {
+    if is_listed_or_outscored(old leads, id, score, limit) {
+      is_listed_or_outscored(leads, id, score, limit)
+    }
+  }
+
   leads.sort_by(lead => (-lead.verdict.score, lead.entry_id[..]))
   leads.truncate(limit)
 }
