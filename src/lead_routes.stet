@@ -8,7 +8,7 @@ import ./entry { Role }
 import ./entry_routes { EntryReply }
 import ./replies { PageSize }
 import ./scoring { Verdict }
-import ./search { Lead, Place, Search }
+import ./search { Lead, PageQuery, Place, Search }
 import ./state { database, State }
 
 pub fn add_routes(edit router: http.Router<Text>) {
@@ -72,10 +72,14 @@ fn read_cursor(cursor: Str) -> Place? {
 
 fn inbox(caller: SignedIn<Text>, request: Request, query: InboxQuery) -> InboxPage {
   database.read(request, state => {
-    (viewer, after) = (access.viewer_for(caller), read_cursor(query.from))
-
     // One more than a page shows whether there's another.
-    leads = search.inbox(state, viewer, query.min_score, after, query.limit + 1)
+    page = PageQuery {
+      min_score: query.min_score,
+      after: read_cursor(query.from),
+      limit: query.limit + 1,
+    }
+
+    leads = search.inbox(state, access.viewer_for(caller), page)
     InboxPage {
       leads: leads.first_items(query.limit).map(lead => reply_for(state, lead)),
       next: if leads.size > query.limit {

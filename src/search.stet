@@ -1,6 +1,6 @@
 // Finds a wanted ancestor's leads. They're never stored, but worked out when they're asked for, so
 // that they always reflect the latest entries, dates and decisions.
-part index_proofs
+part inbox, index_proofs
 
 import ./access { Viewer }
 import ./ancestor { Ancestor }
@@ -100,6 +100,7 @@ fn Search.weigh(self, edit census: Census, entry: Entry, role: Role) -> Verdict?
 // The score of the lead that a stored entry makes, if it makes one. This is what the two lists of
 // leads are proved to follow, and it uses neither the index of names nor any remembered count.
 spec fn Search.lead_score(self, state: State, entry_id: Text) -> Int? {
+  opaque
   row = try state.entries.row(entry_id)
   if state.decisions.row((@researcher, @ancestor_id, entry_id)) is not none { return none }
   if row.entry.kind is not :marriage { return @score(state, row.entry, :person) }
@@ -268,46 +269,4 @@ fn keep_best(edit leads: List<Lead>, limit: Size) {
 
   leads.sort_by(lead => (-lead.verdict.score, lead.entry_id[..]))
   leads.truncate(limit)
-}
-
-// ## The inbox
-
-// A lead's place in the inbox. Ids rise with time, and the inbox lists the highest place first.
-pub data Place is Ordered { entry_id: Text, ancestor_id: Text }
-
-pub fn Lead.place(self) -> Place { Place { entry_id: @entry_id, ancestor_id: @ancestor_id } }
-
-// The first `limit` leads below the place `after`, for all of the viewer's ancestors.
-pub fn inbox(
-  state: State,
-  viewer: Viewer,
-  min_score: Int,
-  after: Place?,
-  limit: Size,
-) -> List<Lead> {
-  var leads = List<Lead>(), census = Census(state)
-  for (_, ancestor_id) in state.ancestors.all().under(viewer.member_id()).keys() {
-    search = Search(state, viewer, ancestor_id)
-    for key in search.index_keys() {
-      var rows = state.entries.all_with_key(it => it.name, key).reversed()
-      if after is some(start) { rows = rows.through(start.entry_id) }
-
-      for row in take rows {
-        place = Place { entry_id: row.key(), ancestor_id }
-        if after is some(start) and place >= start { continue }
-
-        // The rest of this walk is older still, so none of it would get onto a full page.
-        at = leads.partition_point(lead => lead.place() > place)
-        if at == limit { break }
-        if leads.get(at)?.place() == place { continue }  // It was found by another name.
-
-        lead = search.lead(edit census, place.entry_id, row.value().entry) else continue
-        if lead.verdict.score < min_score { continue }
-        leads.insert(at, lead)
-        leads.truncate(limit)
-      }
-    }
-  }
-
-  leads
 }

@@ -105,7 +105,7 @@ test "the inbox's pages have each lead once, newest first" (
 
   var paged = List<Lead>()
   loop {
-    page = inbox(state, ann(), min_score, paged.last()?.place(), limit)
+    page = inbox(state, ann(), PageQuery { min_score, after: paged.last()?.place(), limit })
     expect page.size == min(limit, all.size - paged.size)
     if page.is_empty() { break }
     paged += page
@@ -190,7 +190,7 @@ fn leads_with(wanted_gaps: [Bool; 12], found_gaps: [Bool; 12], blank: Name?) -> 
     state.entries.put("e{index}", EntryRow { transcriber: "vic", posted_at: Moment.epoch(), entry })
   }
 
-  inbox(state, ann(), Int.min_value(), none, 3)
+  inbox(state, ann(), PageQuery { min_score: Int.min_value(), after: none, limit: 3 })
 }
 
 test "a blank, however it's typed, gives the same leads as leaving the field out" (
