@@ -1,4 +1,6 @@
 // Weighs what an entry says of someone against what is known of a wanted ancestor.
+part points
+
 import json { Json }
 import ./dates { Span, any_day }
 import ./entry { Sighting }
@@ -41,8 +43,8 @@ pub type Verdict { pub readonly score: Int, pub readonly reasons: List<Reason> }
 
 pub Verdict is Json
 
-pub spec fn Verdict.points_on(self, topic: Topic) -> Int {
-  @reasons.filter(reason => reason.about == topic).sum(reason => reason.points)
+pub spec fn points_on(topic: Topic, reasons: [Reason]) -> Int {
+  reasons.sum(reason => if reason.about == topic { reason.points } else { 0 })
 }
 
 pub fn is_possible(profile: Profile, event: Event) -> Bool {
@@ -129,6 +131,12 @@ pub fn compare(profile: Profile, sighting: Sighting, nearby: Set<Text>) -> Match
       and every reason in found.reasons { is_filled_in(reason.about, profile, sighting) }
   }
 
+  claim if result is some(found) {
+    every topic: Topic {
+      points_on(topic, found.reasons) == fixed_points(topic, profile, sighting, nearby)
+    }
+  }
+
   if not is_possible(profile, sighting.event) { return none }
   if profile.sex is some(sex) and sighting.person.sex is some(other) and sex != other {
     return none
@@ -163,7 +171,7 @@ pub fn Match.verdict(take self, shares: Shares) -> Verdict {
   require shares.surnames.size == @surnames.size and shares.forenames.size == @forenames.size
 
   claim result.score == (old self).score(shares.surnames, shares.forenames)
-  claim result.points_on(:field(:surname))
+  claim points_on(:field(:surname), result.reasons)
     == name_points(:surname, (old self).surnames, shares.surnames)
   claim result.reasons
     == weigh_name(:surname, (old self).surnames, shares.surnames)
@@ -251,6 +259,12 @@ fn weigh_name(field: Field, agreeing: [Agreement], shares: [Share]) -> List<Reas
 const other_forename = -60
 
 fn weigh_other_forename(wanted: [Word], found: [Word]) -> List<Reason> {
+  claim every reason in result { reason.about == :field(:forename) }
+  claim every topic: Topic {
+    points_on(topic, result)
+      == if topic is :field(:forename) { field_points(wanted, found, 0, -60) } else { 0 }
+  }
+
   if wanted.is_empty() or found.is_empty() { return [] }
   if found.any(word => wanted.any(known => known.key == word.key)) { return [] }
   [disagreement(:forename, other_forename, wanted, found)]
@@ -331,13 +345,39 @@ fn weigh_details(profile: Profile, sighting: Sighting) -> List<Reason> {
     reason.about is :field(field) and field is not :surname | :forename
   }
 
-  Detail.all.filter_map(detail => weigh_detail(detail, profile, sighting))
+  claim every topic: Topic {
+    points_on(topic, result)
+      == if topic is :field(field) {
+        detail_points(field, profile.known(field), sighting.person.words(field))
+      } else {
+        0
+      }
+  }
+
+  var reasons = List<Reason>()
+  for at, detail in Detail.all {
+    invariant every field: Field {
+      points_on(:field(field), reasons)
+        == if any done: Detail { done.field == field and Int(done) < at } {
+          detail_points(field, profile.known(field), sighting.person.words(field))
+        } else {
+          0
+        }
+    }
+
+    if weigh_detail(detail, profile, sighting) is some(reason) { reasons.push(reason) }
+  }
+
+  reasons
 }
 
 fn weigh_detail(detail: Detail, profile: Profile, sighting: Sighting) -> Reason? {
   claim if result is some(reason) {
     reason.about == :field(detail.field) and is_filled_in(reason.about, profile, sighting)
   }
+
+  claim (result?.points else 0)
+    == detail_points(detail.field, profile.known(detail.field), sighting.person.words(detail.field))
 
   wanted = profile.known(detail.field)
   if wanted.is_empty() { return none }
@@ -359,6 +399,12 @@ fn weigh_detail(detail: Detail, profile: Profile, sighting: Sighting) -> Reason?
 // ## Place
 
 fn weigh_parish(profile: Profile, sighting: Sighting, nearby: Set<Text>) -> List<Reason> {
+  claim every reason in result { reason.about is :parish and profile.parishes.size > 0 }
+  claim every topic: Topic {
+    points_on(topic, result)
+      == if topic is :parish { parish_points(profile.parishes, sighting.parish, nearby) } else { 0 }
+  }
+
   if profile.parishes.is_empty() { return [] }
 
   (points, why) = if profile.parishes.has(sighting.parish) {
@@ -400,19 +446,22 @@ fn weigh_dates(profile: Profile, event: Event) -> List<Reason> {
       or (reason.about is :age and event.born != any_day)
   }
 
+  claim points_on(:date, result)
+    == date_points(profile.timeline, profile.weddings, event.kind, event.date)
+  claim every topic: Topic { topic is :date | :age or points_on(topic, result) == 0 }
+  claim points_on(:age, result) == age_points(profile.timeline, event.born)
+
   known = profile.timeline.bounds() else panic("a timeline that has room for an event is possible")
-  (date_points, why) = fit_of_date(profile, known, event)
-  age_points = closeness(known.born, event.born)
+  (for_date, why) = fit_of_date(known, profile.weddings, event.kind, event.date)
+  for_age = closeness(known.born, event.born)
 
   var reasons = List<Reason>()
-  if date_points > 0 {
-    reasons.push(Reason { about: :date, points: date_points, why })
-  }
+  if for_date > 0 { reasons.push(Reason { about: :date, points: for_date, why }) }
 
-  if age_points > 0 {
+  if for_age > 0 {
     reasons.push(Reason {
       about: :age,
-      points: age_points,
+      points: for_age,
       why: "The age gives a birth in {event.born.to_text()}, which fits {known.born.to_text()}.",
     })
   }
@@ -420,23 +469,23 @@ fn weigh_dates(profile: Profile, event: Event) -> List<Reason> {
   reasons
 }
 
-fn fit_of_date(profile: Profile, known: Bounds, event: Event) -> (Int, Text) {
-  claim if event.date == any_day { result.0 == 0 }
+fn fit_of_date(known: Bounds, weddings: [Span], kind: timeline.Kind, date: Span) -> (Int, Text) {
+  claim if date == any_day { result.0 == 0 }
 
-  match event.kind {
+  match kind {
     :birth | :baptism =>
-      (closeness(known.born, event.date), "The baptism fits a birth in {known.born.to_text()}.")
+      (closeness(known.born, date), "The baptism fits a birth in {known.born.to_text()}.")
     :late_baptism => (0, "")
     :death | :burial =>
-      (closeness(known.died, event.date), "The burial fits a death in {known.died.to_text()}.")
-    :marriage => fit_of_wedding(profile, known, event.date)
+      (closeness(known.died, date), "The burial fits a death in {known.died.to_text()}.")
+    :marriage => fit_of_wedding(known, weddings, date)
   }
 }
 
-fn fit_of_wedding(profile: Profile, known: Bounds, date: Span) -> (Int, Text) {
+fn fit_of_wedding(known: Bounds, weddings: [Span], date: Span) -> (Int, Text) {
   claim if date == any_day { result.0 == 0 }
 
-  same = profile.weddings.filter(wedding => not wedding.overlap(date).is_empty())
+  same = weddings.filter(wedding => not wedding.overlap(date).is_empty())
   if same.min_by(wedding => wedding.days()) is some(wedding) and closeness(wedding, date) > 0 {
     return (closeness(wedding, date), "The date fits a marriage in {wedding.to_text()}.")
   }

@@ -68,7 +68,7 @@ fn Search.weigh(self, edit census: Census, entry: Entry, role: Role) -> Verdict?
   claim if result is some(verdict) and entry.subject(role).words(:surname) is [surname] {
     wanted = scoring.wanted_surnames(@profile, entry.sighting(role))
     full = rarity.surname_points(local_share(census.state, entry.parish, :surname, surname.key))
-    verdict.points_on(:field(:surname))
+    scoring.points_on(:field(:surname), verdict.reasons)
       == if not scoring.has_agreement(wanted, [surname]) {
         0
       } else if scoring.has_spelling(wanted, surname) {
