@@ -5,7 +5,7 @@ import sha256
 import time
 import ./dates { When, blank_age, blank_date }
 import ./people { Field, Person, Sex }
-import ./timeline { Event, Timeline }
+import ./timeline { Event, Life, Timeline, is_lifelike, is_part_of }
 
 pub type Kind = baptism | late_baptism | marriage | burial
 pub type Source = Text where it.char_count() <= 500, "can have at most 500 characters"
@@ -64,6 +64,15 @@ pub fn Entry.event(self, role: Role) -> Event {
   age = @stated_age(role)
   aged_on = if @kind is :burial { date.earlier_by(timeline.until_burial) } else { date }
   Event { kind, date, age: age.in_days(), born: age.birth_range(aged_on) }
+}
+
+// Leaving out the date or the age rules out no life that the entry allowed.
+pub proof fn a_blank_date_or_age_is_vaguer(full: Entry, blank: Entry, role: Role, life: Life) {
+  require blank.kind == full.kind and is_lifelike(life)
+  require blank.date == full.date or (blank.date else blank_date) == blank_date
+  require blank.stated_age(role) == full.stated_age(role) or blank.stated_age(role) == blank_age
+
+  claim if is_part_of(full.event(role), life) { is_part_of(blank.event(role), life) }
 }
 
 // Returns none unless the entry has both a date and an age.

@@ -30,12 +30,28 @@ pub fn Profile.of(ancestor: Ancestor, accepted: [Sighting]) -> Profile {
     result.timeline.admits(life) == has_known_dates(life, ancestor.events(), accepted)
   }
 
+  // Nothing is known that neither the researcher nor an accepted entry says.
+  claim if accepted.size == 0 and ancestor.events().size == 0 { not result.has_dates() }
+  claim if accepted.size == 0 and ancestor.parish_id() is none { result.parishes.size == 0 }
+  claim every field: Field {
+    if field is not :surname and result.known(field).size > 0 {
+      ancestor.person().words(field).size > 0
+        or any sighting in accepted { sighting.person.words(field).size > 0 }
+    }
+  }
+
   events = ancestor.events() + accepted.map(sighting => sighting.event)
   people = [ancestor.person()] + accepted.map(sighting => sighting.person)
   sex = people.filter_map(person => person.sex).first()
 
   var words = Map<Field, List<Word>>()
   for field in Field.all {
+    invariant every done, found in words {
+      if found.size > 0 {
+        any person in people { person.words(done).size > 0 }
+      }
+    }
+
     words[field] = distinct(people.flat_map(person => person.words(field)))
   }
 
@@ -78,6 +94,8 @@ fn distinct(words: [Word]) -> List<Word> {
   var seen = Set<Text>()
   words.filter(word => seen.add(word.letters))
 }
+
+pub spec fn Profile.has_dates(self) -> Bool { not @timeline.is_blank() or @weddings.size > 0 }
 
 // The words that are known for a field. It's blank if there are none.
 pub fn Profile.known(self, field: Field) -> [Word] { @words.get(field) else [] }

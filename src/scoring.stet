@@ -1,5 +1,5 @@
 // Weighs what an entry says of someone against what is known of a wanted ancestor.
-part points
+part points, blank_proofs
 
 import json { Json }
 import ./dates { Span, any_day }
@@ -60,8 +60,8 @@ pub spec fn is_filled_in(topic: Topic, profile: Profile, sighting: Sighting) -> 
       and sighting.person.words(field).size > 0
       and (profile.known(field).size > 0 or (field is :surname and profile.married_names.size > 0))
     :parish => profile.parishes.size > 0
-    :date => sighting.event.date != any_day
-    :age => sighting.event.born != any_day
+    :date => sighting.event.date != any_day and profile.has_dates()
+    :age => sighting.event.born != any_day and profile.has_dates()
   }
 }
 
@@ -167,10 +167,22 @@ pub spec fn Match.score(self, surnames: [Share], forenames: [Share]) -> Int {
     + @reasons.sum(reason => reason.points)
 }
 
+spec fn Match.points_on(self, topic: Topic, shares: Shares) -> Int {
+  points_on(topic, @reasons) + match topic {
+    :field(:surname) => name_points(:surname, @surnames, shares.surnames)
+    :field(:forename) => name_points(:forename, @forenames, shares.forenames)
+    else => 0
+  }
+}
+
 pub fn Match.verdict(take self, shares: Shares) -> Verdict {
   require shares.surnames.size == @surnames.size and shares.forenames.size == @forenames.size
 
   claim result.score == (old self).score(shares.surnames, shares.forenames)
+  claim every topic: Topic {
+    points_on(topic, result.reasons) == (old self).points_on(topic, shares)
+  }
+
   claim points_on(:field(:surname), result.reasons)
     == name_points(:surname, (old self).surnames, shares.surnames)
   claim result.reasons
@@ -448,6 +460,7 @@ fn weigh_dates(profile: Profile, event: Event) -> List<Reason> {
 
   claim points_on(:date, result)
     == date_points(profile.timeline, profile.weddings, event.kind, event.date)
+  claim profile.has_dates() or result.size == 0
   claim every topic: Topic { topic is :date | :age or points_on(topic, result) == 0 }
   claim points_on(:age, result) == age_points(profile.timeline, event.born)
 

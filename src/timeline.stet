@@ -91,10 +91,14 @@ pub spec fn Timeline.admits(self, life: Life) -> Bool {
     and is_in(life.buried, @buried)
 }
 
+pub spec fn Timeline.is_blank(self) -> Bool { self == Timeline {} }
+
 pub fn Timeline.of(events: [Event]) -> Timeline {
   claim every life: Life {
     result.admits(life) == (is_lifelike(life) and every event in events { is_part_of(event, life) })
   }
+
+  claim if events.size == 0 { result.is_blank() }
 
   var timeline = Timeline {}
   for event in events { timeline = timeline.including(event) }
