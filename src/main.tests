@@ -324,7 +324,7 @@ test "a relative's forename and trade agree in another spelling" with scenarios 
 
 test "a forename that isn't stated costs nothing" with scenarios {
   with_server(() => {
-    forename = each("Not stated", "N/A", "[unnamed]")
+    forename = each("Not stated", "N/A", "[unnamed]", "Ø.")
     expect points_for_baptism(named("Hannah", "Pickles"), named(forename, "Pickles"))
       == "73: surname 38, parish 15, date 20"
   })

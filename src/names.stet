@@ -28,7 +28,16 @@ fn ascii_letters_of(text: Str) -> Text {
 pub data Word { written: Text, letters: Text, key: Text }
 
 // Takes the letters of a word such as "---", "[illegible]" or a bare initial.
-fn is_blank_word(letters: Str) -> Bool { letters.size <= 1 or letters is "unknown" | "illegible" }
+fn is_blank_word(letters: Str) -> Bool {
+  letters.is_empty() or is_initial(letters) or letters is "unknown" | "illegible"
+}
+
+// In a script that has no capitals, such as Chinese, one character can be a whole name.
+fn is_initial(letters: Str) -> Bool {
+  letters.bytes.decode_char(0) is some((letter, size))
+    and size == letters.size
+    and unicode.is_lower(letter)
+}
 
 // These are blank only as a whole field, since Na can be one of several forenames.
 fn is_blank_field(letters: Str) -> Bool {

@@ -212,6 +212,16 @@ test "what stands in for a blank is blank" {
   expect surname(blank) is none and trade(blank) is none and forenames(blank).is_empty()
 }
 
+test "a bare initial is blank in any alphabet that has capitals" {
+  initial = each("Ø", "Æ.", "Ł.", "þ", "Ж.", "Ω", "É.")
+  expect surname(initial) is none and trade(initial) is none and forenames(initial).is_empty()
+  expect forenames("Mary {initial}").map(word => word.written) == ["Mary"]
+}
+
+test "a name that is written as one character isn't an initial" {
+  expect surname(each("李", "김")) is not none
+}
+
 test "a name that only contains or resembles a blank isn't one" {
   name = each("Blanke", "Nunn", "Nona", "Knott", "Nathan", "Na Young", "John not stated")
   expect surname(name) is not none and trade(name) is not none
