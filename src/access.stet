@@ -59,6 +59,22 @@ pub fn introductions(
       and state.decisions.row((other.member_id, other.ancestor_id, entry_id)) is some(:accepted(_))
   }
 
+  // Everyone else who accepted it is introduced.
+  claim every lead: (Text, Text, Text) {
+    if lead.0 != viewer.reader.owner
+        and lead.2 == entry_id
+        and state.decisions.row((viewer.reader.owner, ancestor_id, entry_id)) is some(:accepted(_))
+        and state.decisions.row(lead) is some(:accepted(role)) {
+      any other in result { other.member_id == lead.0 and other.role == role }
+    }
+  }
+
+  // The contact is their own.
+  claim every other in result {
+    other.contact
+      == state.contacts.row(other.member_id)?.read(private_rows.read_as(other.member_id))
+  }
+
   if state.decisions.get((viewer.member_id(), ancestor_id, entry_id)) is not some(:accepted(_)) {
     return []
   }

@@ -624,3 +624,64 @@ test "nobody else can tell whom Ann is looking for" with scenarios {
     )
   })
 }
+
+// Bo may accept any entry, and is then meant to learn who else has.
+const accepting = "POST /ancestors/:id/leads/:entry_id/accept"
+
+// `two_worlds` can't make up these two writes by itself.
+fn try_undoing(client: TestClient, wanted: Str, register: Register, entry: Str) {
+  _ = client.put("/entries/{entry}", entry_json("burial", register.parish, "1849", john))
+  _ = client.delete("{wanted}/accepted/{entry}")
+}
+
+// Ann is the transcriber, since whoever is can tell that somebody has accepted their entry.
+test "nobody else can tell what Ann has rejected, or accepted alone" with scenarios {
+  set_time_limit(5m)
+  rejects = each(true, false)
+  telling: List<Str> = if rejects { [] } else { [accepting] }
+  two_worlds.run(with_server, except: telling, worlds => {
+    (ann, bo) = (sign_up("ann"), sign_up("bo"))
+    haworth = register_of(ann, "Haworth", 53.83)
+    (anns, bos) = (want(ann, thackeray), want(bo, thackeray))
+    (burial, baptism) = (haworth.add("burial", "1850"), haworth.add("baptism", "1790"))
+    _ = accept(bo, bos, baptism)
+    _ = worlds.secretly(owner: ann, outsiders: [bo, anonymous()], () => {
+      if rejects { reject(ann, anns, baptism) } else { accept(ann, anns, burial) }
+    })
+
+    try_undoing(bo, bos, haworth, burial)
+  })
+}
+
+test "an introduction doesn't tell Bo what else Ann knows" with scenarios {
+  set_time_limit(5m)
+  two_worlds.run(with_server, worlds => {
+    (ann, bo) = (sign_up("ann"), sign_up("bo"))
+    haworth = register_of(ann, "Haworth", 53.83)
+    (entry, anns) = (haworth.add("burial", "1850"), want(ann, thackeray))
+    _ = accept(ann, anns, entry)
+    expect accept(bo, want(bo, thackeray), entry).int_at("researchers.size") == 1
+    _ = worlds.secretly(owner: ann, outsiders: [bo], () => {
+      ann.put(anns, `{"surname":"Thackray","born":"1790","trade":"weaver"}`)
+    })
+
+    try_undoing(bo, anns, haworth, entry)
+  })
+}
+
+test "only those who are introduced to Ann can tell how to reach her" with scenarios {
+  set_time_limit(5m)
+  two_worlds.run(with_server, except: [accepting], worlds => {
+    (ann, bo, cy) = (sign_up("ann"), sign_up("bo"), sign_up("cy"))
+    haworth = register_of(ann, "Haworth", 53.83)
+    (entry, bos) = (haworth.add("burial", "1850"), want(bo, thackeray))
+    for client in [ann, cy] { _ = accept(client, want(client, thackeray), entry) }
+
+    _ = reject(bo, bos, entry)
+    _ = worlds.secretly(owner: cy, outsiders: [bo, anonymous()], () => {
+      ann.put("/me/contact", `{"contact":"ann@example.org"}`)
+    })
+
+    try_undoing(bo, bos, haworth, entry)
+  })
+}
