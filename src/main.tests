@@ -460,6 +460,23 @@ test "of two leads that rule each other out, only one is accepted" with scenario
   })
 }
 
+test "of an acceptance and a revision that clash, only one is saved" with scenarios {
+  with_server(() => {
+    ann = sign_up("ann")
+    (entry, wanted) =
+      (register_of(ann, "Haworth", 53.83).add("burial", "1850"), want(ann, thackeray))
+    statuses = simulate(only: [], () => {
+      tasks.map([true, false], accepts => {
+        revision = "\{{thackeray},\"born\":\"1860\"}"
+        (if accepts { accept(ann, wanted, entry) } else { ann.put(wanted, revision) }).status()
+      })
+    })
+
+    expect statuses.sorted() == [200, 409]
+    expect ann.get(wanted).int_at("accepted.size") == Int(statuses[0] == 200)
+  })
+}
+
 test "a lead that is accepted and rejected at once ends up rejected" with scenarios {
   with_server(() => {
     ann = sign_up("ann")
@@ -566,6 +583,114 @@ test "the inbox has every ancestor's undecided leads, newest entry first" with s
     expect reject(ann, holt, second).status() == 204
     expect offered(ann, "/inbox?from=nonsense") == [third, first]
     expect offered(ann, "/inbox?from={"z".repeat(10_000)}.z") == [third, first]
+  })
+}
+
+// ## Against a plain model
+
+// John Thackeray's entries, in the order that they're posted.
+table Record   | kind: Str | year: Int {
+  baptism_1790 | "baptism" | 1790
+  baptism_1855 | "baptism" | 1855
+  burial_1850  | "burial"  | 1850
+  burial_1870  | "burial"  | 1870
+}
+
+table Birth | text: Str | baptism: Record? {
+  unknown   | ""        | none
+  early     | "1790"    | :baptism_1790
+  late      | "1855"    | :baptism_1855
+}
+
+type Member = ann | bo
+type Deed = accept(Record) | reject(Record) | withdraw(Record) | revise(Birth) | start_again
+data Action { member: Member, deed: Deed }
+
+data ModelSearch {
+  born: Birth = :unknown,
+  accepted: Set<Record> = Set(),
+  rejected: Set<Record> = Set(),
+}
+
+// Nobody has two baptisms or two burials, or is buried before they're born.
+fn ModelSearch.allows(self, record: Record) -> Bool {
+  var known = copy @accepted
+  if @born.baptism is some(baptism) { _ = known.add(baptism) }
+
+  known.all(other => {
+    if other.kind == record.kind {
+      other == record
+    } else {
+      (other.kind == "baptism") == (other.year < record.year)
+    }
+  })
+}
+
+// Returns the status that the server should answer with.
+fn ModelSearch.apply(edit self, deed: Deed) -> Int {
+  match deed {
+    :accept(record) => {
+      if @rejected.has(record) or not @allows(record) { return 409 }
+      _ = @accepted.add(record)
+      200
+    }
+    :reject(record) => {
+      _ = @accepted.swap_remove(record)
+      _ = @rejected.add(record)
+      204
+    }
+    :withdraw(record) => if @accepted.swap_remove(record) { 204 } else { 404 }
+    :revise(born) => {
+      revised = ModelSearch { ..self, born }
+      if not @accepted.all(record => revised.allows(record)) { return 409 }
+      @born = born
+      200
+    }
+    :start_again => {
+      self = ModelSearch {}
+      204
+    }
+  }
+}
+
+fn ModelSearch.leads(self) -> List<Record> {
+  Record.all.filter(
+    record => @allows(record) and not @accepted.has(record) and not @rejected.has(record)
+  )
+}
+
+test "leads and introductions are those of a plain model, whatever is decided" (
+  actions: [Action; 14],
+) with scenarios {
+  set_time_limit(5m)
+  with_server(() => {
+    clients = Member.all.map(member => sign_up(member.name))
+    haworth = register_of(clients[0], "Haworth", 53.83)
+    ids = Record.all.map(record => haworth.add(record.kind, "{record.year}"))
+    var paths = clients.map(client => want(client, thackeray))
+    var models = clients.map(_ => ModelSearch {})
+    for action in actions {
+      who = Int(action.member)
+      (client, wanted) = (clients[who], paths[who])
+      reply = match action.deed {
+        :accept(record) => accept(client, wanted, ids[Int(record)])
+        :reject(record) => reject(client, wanted, ids[Int(record)])
+        :withdraw(record) => client.delete("{wanted}/accepted/{ids[Int(record)]}")
+        :revise(born) => client.put(wanted, "\{{thackeray},\"born\":\"{born.text}\"}")
+        :start_again => client.delete(wanted)
+      }
+
+      expect reply.status() == models[who].apply(action.deed)
+      if action.deed is :start_again { paths[who] = want(client, thackeray) }
+
+      for at, model in models {
+        leads = model.leads().map(record => ids[Int(record)])
+        expect offered(clients[at], "/inbox?min_score=-1000") == leads.reversed()
+        expect offered(clients[at], paths[at] + "/leads?min_score=-1000").sorted() == leads
+        expect introductions(clients[at])
+          == model.accepted.intersection(models[1 - at].accepted).size
+      }
+    }
   })
 }
 
