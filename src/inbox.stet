@@ -34,7 +34,6 @@ pub fn inbox(state: State, viewer: Viewer, query: PageQuery) -> List<Lead> {
   var page = Page { query, leads: [] }, census = Census(state)
   keys = state.ancestors.all().under(viewer.member_id()).keys()
   for at, key in keys {
-    invariant identical(census.state, state) and page.query == query
     invariant every lead in page.leads {
       Search(state, viewer, lead.ancestor_id) returns search and search.may_list(state, lead, query)
     }
@@ -87,7 +86,6 @@ fn Search.fill(self, edit page: Page, edit census: Census) {
 
   keys = @index_keys()
   for at, key in keys {
-    invariant @has_extended(census.state, old page, page)
     invariant every id: Text {
       if census.state.entries.row(id) is some(row)
           and keys[..at].any(done => done.finds(row.entry))

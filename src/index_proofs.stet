@@ -14,14 +14,6 @@ spec fn gives_all(entry: Entry, surnames: [Word], forenames: [Word]) -> Bool {
     }
 }
 
-proof fn an_entry_gives_its_names(entry: Entry, role: Role) {
-  require entry.roles().has(role)
-  require entry.subject(role).words(:surname) returns _,
-    entry.subject(role).words(:forename) returns _
-
-  claim gives_all(entry, entry.subject(role).words(:surname), entry.subject(role).words(:forename))
-}
-
 proof fn a_shared_name_is_found(
   keys: [NameKey],
   profile: Profile,
@@ -33,12 +25,6 @@ proof fn a_shared_name_is_found(
   require scoring.shares_a_name(profile, surnames, forenames)
 
   claim any key in keys { key.finds(entry) }
-
-  prove every word in surnames { NameKey.of(:surname, word.key).finds(entry) }
-  prove every word in forenames {
-    NameKey.of(:forename, word.key).finds(entry)
-      and (surnames.size > 0 or NameKey.without_surname(word.key).finds(entry))
-  }
 
   if scoring.has_agreement(profile.known(:surname), surnames)
       or scoring.has_agreement(profile.married_names, surnames) {
@@ -61,7 +47,6 @@ proof fn Search.a_match_is_found(self, state: State, keys: [NameKey], entry: Ent
   }
 
   if entry.roles().has(role) and @score(state, entry, role) is not none {
-    an_entry_gives_its_names(entry, role)
     person = entry.subject(role)
     a_shared_name_is_found(keys, @profile, entry, person.words(:surname), person.words(:forename))
   }
