@@ -39,7 +39,7 @@ pub data AncestorReply is Json {
 
 pub fn reply_for(state: State, viewer: Viewer, id: Str) -> AncestorReply {
   search = Search(state, viewer, id)
-  bounds = search.profile.timeline.bounds() else panic("dates that clash are never saved")
+  bounds = search.profile.timeline.bounds() else panic("`State.rules` refuses dates that clash")
   known = KnownDates { born: bounds.born.to_text(), died: bounds.died.to_text() }
   accepted = search.accepted.map(one => {
     AcceptedEntry { role: one.role, entry: entry_routes.reply_for(state, one.entry_id) }

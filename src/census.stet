@@ -16,6 +16,7 @@ spec fn parish_count(state: State, parish_id: Text, field: Field, key: Text?) ->
   min(state.entries_naming(parish_id, field, key).size(), 1 << 50)
 }
 
+// A count that didn't fit a Size would panic in `Census.count`, so the limits here hide nothing.
 pub spec fn local_share(state: State, parish_id: Text, field: Field, key: Text) -> Share {
   Share {
     bearers: local_count(state, parish_id, field, key).clamp(0, Size.largest()),
@@ -32,6 +33,7 @@ pub spec fn local_shares(
   names.map(name => local_share(state, parish_id, field, name.found.key))
 }
 
+// Every remembered count is proved to be the one in `state`.
 pub type Census {
   pub readonly state: read State,
   neighbors: Map<Text, List<Text>> = Map(),

@@ -37,7 +37,7 @@ spec fn has_accepted_dates(life: Life, state: State, key: AncestorKey) -> Bool {
 pub fn are_possible(state: State, viewer: Viewer, ancestor_id: Str) -> Bool {
   claim result == any life: Life { fits(life, state, AncestorKey.of(viewer, ancestor_id)) }
 
-  ancestor = access.ancestor(state, viewer, ancestor_id) catch _ { return false }
+  ancestor = access.ancestor(state, viewer, ancestor_id) catch _ { return false }  // a 404
   accepted = state.acceptances(viewer.member_id(), ancestor_id)
   if not accepted.all(one => state.entries.has(one.entry_id)) { return false }
   events = accepted.map(one => state.entry(one.entry_id).entry.event(one.role))

@@ -88,6 +88,8 @@ pub spec fn has_forename_alone(profile: Profile, sighting: Sighting) -> Bool {
     and (sighting.person.words(:surname).size == 0 or profile.known(:surname).size == 0)
 }
 
+// This is a little wider than the two above, since it takes no account of who may have a married
+// name.
 pub spec fn shares_a_name(profile: Profile, surnames: [Word], forenames: [Word]) -> Bool {
   has_agreement(profile.known(:surname), surnames)
     or has_agreement(profile.married_names, surnames)
@@ -131,6 +133,7 @@ pub fn compare(profile: Profile, sighting: Sighting, nearby: Set<Text>) -> Match
       and every reason in found.reasons { is_filled_in(reason.about, profile, sighting) }
   }
 
+  // Each topic gets the points in README.md's table.
   claim if result is some(found) {
     every topic: Topic {
       points_on(topic, found.reasons) == fixed_points(topic, profile, sighting, nearby)
@@ -183,8 +186,6 @@ pub fn Match.verdict(take self, shares: Shares) -> Verdict {
     points_on(topic, result.reasons) == (old self).points_on(topic, shares)
   }
 
-  claim points_on(:field(:surname), result.reasons)
-    == name_points(:surname, (old self).surnames, shares.surnames)
   claim result.reasons
     == weigh_name(:surname, (old self).surnames, shares.surnames)
       + weigh_name(:forename, (old self).forenames, shares.forenames)
@@ -198,6 +199,7 @@ pub fn Match.verdict(take self, shares: Shares) -> Verdict {
 
 // ## The ancestor's own names
 
+// The surnames under which the ancestor could appear in this entry.
 pub fn wanted_surnames(profile: Profile, sighting: Sighting) -> List<Word> {
   var wanted = copy profile.known(:surname)
   if sighting.event.kind is not :baptism and sighting.person.sex != :male {
@@ -242,7 +244,7 @@ fn Agreement.points(self, field: Field, share: Share) -> Int {
 }
 
 // Of several names that agree, the one that earns most counts.
-pub spec fn name_points(field: Field, agreeing: [Agreement], shares: [Share]) -> Int {
+spec fn name_points(field: Field, agreeing: [Agreement], shares: [Share]) -> Int {
   each_name_points(field, agreeing, shares).max() else 0
 }
 

@@ -8,10 +8,10 @@ import ./census { Census, local_share, local_shares }
 import ./entry { Entry, Role }
 import ./known_dates { AncestorKey, fits }
 import ./profile { Profile }
+import ./rarity
 import ./scoring { Shares, Verdict }
 import ./state { Acceptance, NameKey, State }
 import ./timeline { Life, is_part_of }
-import ./rarity
 
 // The fields are read-only, so every lead comes from `Search.lead`.
 pub type Lead {
@@ -41,6 +41,13 @@ pub fn Search.new(state: State, viewer: Viewer, ancestor_id: Str) -> Search {
   claim if succeeds {
     every life: Life {
       result.profile.timeline.admits(life) == fits(life, state, AncestorKey.of(viewer, ancestor_id))
+    }
+  }
+
+  claim if succeeds {
+    every id: Text {
+      result.nearby.has(id)
+        == any known in result.profile.parishes { state.neighbors.row((known, id)) is not none }
     }
   }
 

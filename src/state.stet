@@ -38,6 +38,7 @@ pub fn NameKey.of(field: Field, key: Str) -> NameKey { NameKey { kind: field.nam
 // The forename of someone whose surname is blank.
 pub fn NameKey.without_surname(key: Str) -> NameKey { NameKey { kind: "forename alone", key } }
 
+// Whether the entry has to be in the index under this key.
 pub spec fn NameKey.finds(self, entry: Entry) -> Bool {
   opaque
   any name: OwnName {
@@ -74,6 +75,7 @@ pub EntryIndexes is store.Indexes<Text, EntryRow> {
       if key.finds(row.entry) { @name.has(key) }
     }
 
+    // Names are counted by these two, so they have no keys but the entry's.
     claim every key: (Text, Text, Text) {
       @local_name.has(key)
         == ((old @local_name).has(key)
