@@ -1,5 +1,6 @@
 import json
 import ./entry { Entry, Role }
+import ./people { Name, Relative }
 
 fn wanted(fields: Str) -> Ancestor { json.decode<Ancestor>("\{{fields}}") }
 
@@ -54,4 +55,47 @@ test "each of the researcher's dates is its own event, unless it's blank" {
   expect blank.events().is_empty()
     and profile.parishes.is_empty()
     and profile.name_keys().is_empty()
+}
+
+// Every name and trade is its field's name, apart from `blank`, which is left out.
+fn wanted_without(blank: Field?) -> Ancestor {
+  said: List<Name?> = Field.all.map(field => if field == blank { none } else { field.name })
+  relatives =
+    [3, 6, 9].map(at => Relative { forename: said[at], surname: said[at + 1], trade: said[at + 2] })
+  Ancestor {
+    ..wanted(`"born":"1790","married":"1815","died":"1850","parish":"haworth","sex":"female"`),
+    surname: said[0],
+    forename: said[1],
+    trade: said[2],
+    father: relatives[0],
+    mother: relatives[1],
+    spouse: relatives[2],
+  }
+}
+
+test "a blank name or trade takes nothing else from the search" {
+  field = each(Field.all)
+  (full, blank) = (Profile.of(wanted_without(none), []), Profile.of(wanted_without(field), []))
+  expect written(full.known(field)) == field.name
+
+  var expected = copy full
+  expected.words[field] = []
+  if field is :spouse_surname { expected.married_names = [] }
+  expect blank == expected
+}
+
+test "a blank date or parish takes no name from the search, and only widens its dates" {
+  ancestor = wanted_without(none)
+  vaguer = each(
+    Ancestor { ..ancestor, born: none },
+    Ancestor { ..ancestor, married: none },
+    Ancestor { ..ancestor, died: none },
+    Ancestor { ..ancestor, parish: none },
+  )
+
+  (full, blank) = (Profile.of(ancestor, []), Profile.of(vaguer, []))
+  expect blank.words == full.words
+    and blank.married_names == full.married_names
+    and blank.sex == full.sex
+  expect vaguer.events().all(event => ancestor.events().has(event))
 }
