@@ -15,6 +15,9 @@ None.
    that I accepted too.
 7. Two spellings that would agree as surnames also agree as forenames and as trades, unless README.md
    names them as an exception.
+8. The dates that I've given and accepted for an ancestor can always belong to one life.
+9. No entry that would be a lead is kept from me, unless I've decided about it or it scores less than
+   I asked for.
 
 ## Other rules
 Dates
@@ -62,7 +65,8 @@ Parishes, entries and accounts
   and so a new lead.
 - Saved entries that already say the same stay separate leads, each with its own decisions, and each
   can still be corrected.
-- An entry is never removed. Its transcriber can correct it while nobody has accepted it.
+- An entry is never removed. Its transcriber can correct it while nobody has accepted it, and so can
+  tell that somebody has, though not who.
 - Deleting an account deletes its ancestors, decisions and contact. Its parishes and entries stay.
 - A member may have 1,000 parishes, 100,000 entries, 200 ancestors and 20,000 decisions, and 50
   accepted entries for each ancestor. A new parish may have 300 neighbors. Going over gets 409.
