@@ -138,6 +138,18 @@ test "when two volunteers post the same entry at once, it's kept once" with scen
   })
 }
 
+test "two people whose names differ only in an initial each get an entry" with scenarios {
+  with_server(() => {
+    vic = sign_up("vic")
+    haworth = add_parish(vic, "Haworth", 53.83)
+    for forename in each(["J.", "M."], ["John A.", "John B."]) {
+      body = entry_json("baptism", haworth, "1790-03-14", person(named(forename, "Holt")))
+      expect vic.post("/entries", body).status() == 201
+      expect vic.post("/entries", body).status() == 409
+    }
+  })
+}
+
 test "only its transcriber corrects an entry, and not into a copy of another" with scenarios {
   with_server(() => {
     (vic, ann) = (sign_up("vic"), sign_up("ann"))
