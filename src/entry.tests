@@ -69,3 +69,37 @@ test "a fingerprint depends on what an entry says, and not on how it was typed" 
   )
   expect read(other).fingerprint() != first
 }
+
+// Something that's typed in a field, and what a reader of the register would take from it.
+table Typed     | text: Str | says: Str {
+  ann           | "Ann"     | "ann"
+  ann_shouted   | "ANN,"    | "ann"
+  anne          | "Anne"    | "anne"
+  j             | "J."      | "j"
+  j_in_brackets | "[j]"     | "j"
+  m             | "M."      | "m"
+  o_with_stroke | "Ø."      | "ø"
+  query         | "?"       | ""
+}
+
+fn burial_with(field: Field, typed: [Typed]) -> Entry {
+  text = json.quote(typed.map(one => one.text).join(" "))
+  member = match field.name.cut('_') {
+    (relation, some(name)) => "\"{relation}\":\{\"{name}\":{text}}"
+    (name, none) => "\"{name}\":{text}"
+  }
+
+  read("\"kind\":\"burial\",\"person\":\{{member}}")
+}
+
+fn said_by(typed: [Typed]) -> Text { typed.map(one => one.says).join("") }
+
+test "two entries are copies exactly when their names and trades say the same" (
+  one: [Typed; 2],
+  other: [Typed; 2],
+) {
+  for field in Field.all {
+    expect (burial_with(field, one).fingerprint() == burial_with(field, other).fingerprint())
+      == (said_by(one) == said_by(other))
+  }
+}
