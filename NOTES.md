@@ -61,8 +61,8 @@ Parishes, entries and accounts
 - A parish is never changed or removed. One with the same name as a neighbor is refused as a copy.
 - An entry that says the same as another, apart from its source, case, punctuation and how its blanks
   are written, is refused with 409, and the `location` header names the first. So two real entries
-  that are alike in every detail are kept as one. A transcription that differs at all is a new entry,
-  and so a new lead.
+  that are alike in every detail are kept as one. A transcription that differs at all, even in an
+  initial, is a new entry, and so a new lead.
 - Saved entries that already say the same stay separate leads, each with its own decisions, and each
   can still be corrected.
 - An entry is never removed. Its transcriber can correct it while nobody has accepted it, and so can

@@ -159,9 +159,7 @@ pub fn Entry.fingerprint(self) -> [u8; 32] {
     content.add(
       " {person.sex?.name else ""} {event.date.to_text()} {event.age.low} {event.age.high}"
     )
-    for field in Field.all {
-      content.add("/" + person.words(field).map(word => word.letters).join(" "))
-    }
+    for field in Field.all { content.add("/" + person.gist(field)) }
   }
 
   sha256.sha256(content)

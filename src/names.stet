@@ -27,9 +27,16 @@ fn ascii_letters_of(text: Str) -> Text {
 // they also have the same `letters`.
 pub data Word { written: Text, letters: Text, key: Text }
 
-// Takes the letters of a word such as "---", "[illegible]" or a bare initial.
-fn is_blank_word(letters: Str) -> Bool {
-  letters.is_empty() or is_initial(letters) or letters is "unknown" | "illegible"
+// Takes the letters of a word such as "---" or "[illegible]".
+fn is_missing_word(letters: Str) -> Bool {
+  letters.is_empty() or letters is "unknown" | "illegible"
+}
+
+// These are missing only as a whole field, since Na can be one of several forenames.
+fn is_missing_field(letters: Str) -> Bool {
+  is_missing_word(letters)
+    or letters is "notknown" | "notstated" | "notgiven" | "notrecorded"
+    or letters is "na" | "blank" | "none" | "unnamed"
 }
 
 // In a script that has no capitals, such as Chinese, one character can be a whole name.
@@ -37,13 +44,6 @@ fn is_initial(letters: Str) -> Bool {
   letters.bytes.decode_char(0) is some((letter, size))
     and size == letters.size
     and unicode.is_lower(letter)
-}
-
-// These are blank only as a whole field, since Na can be one of several forenames.
-fn is_blank_field(letters: Str) -> Bool {
-  is_blank_word(letters)
-    or letters is "notknown" | "notstated" | "notgiven" | "notrecorded"
-    or letters is "na" | "blank" | "none" | "unnamed"
 }
 
 fn word_of(written: Str, take letters: Text, usual_forms: Map<Text, Text>) -> Word {
@@ -54,7 +54,8 @@ fn word_of(written: Str, take letters: Text, usual_forms: Map<Text, Text>) -> Wo
 // Reads a whole field as one word, and returns none if it's blank.
 fn read_field(written: Str, usual_forms: Map<Text, Text>) -> Word? {
   letters = letters_of(written)
-  if is_blank_field(letters) { none } else { word_of(written, letters, usual_forms) }
+  if is_missing_field(letters) or is_initial(letters) { return none }
+  word_of(written, letters, usual_forms)
 }
 
 pub fn surname(written: Str) -> Word? { read_field(written, no_forms) }
@@ -62,14 +63,29 @@ pub fn trade(written: Str) -> Word? { read_field(written, usual_trades) }
 
 // Someone who was baptized Mary Ann may be buried as either.
 pub fn forenames(written: Str) -> List<Word> {
-  if is_blank_field(letters_of(written)) { return [] }
-  parts = unicode.split_where(written, char => char.is_space() or char == '-')
-  parts.filter_map(part => forename(part))
+  split_forenames(written).filter_map(part => forename(part))
+}
+
+fn split_forenames(written: Str) -> List<Str> {
+  if is_missing_field(letters_of(written)) { return [] }
+  unicode.split_where(written, char => char.is_space() or char == '-')
+}
+
+// What a surname or a trade says, however it's typed. An initial is too little to match by, but it
+// does tell two people apart, so here it's kept.
+pub fn gist(written: Str) -> Text {
+  letters = letters_of(written)
+  if is_missing_field(letters) { "" } else { letters }
+}
+
+pub fn gist_of_forenames(written: Str) -> Text {
+  parts = split_forenames(written).map(part => letters_of(part))
+  parts.filter(letters => not is_missing_word(letters)).join(" ")
 }
 
 fn forename(written: Str) -> Word? {
   letters = letters_of(written)
-  if is_blank_word(letters) { return none }
+  if is_missing_word(letters) or is_initial(letters) { return none }
   word = word_of(written, letters, usual_forenames)
   name = name_spelled(word.letters) else return word
   Word { ..word, key: sound_of(name) }

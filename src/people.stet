@@ -72,6 +72,15 @@ pub fn Person.words(self, field: Field) -> List<Word> {
   if word is some(found) { [found] } else { [] }
 }
 
+// What the field says, whatever its case and punctuation.
+pub fn Person.gist(self, field: Field) -> Text {
+  if field is :forename | :father_forename | :mother_forename | :spouse_forename {
+    names.gist_of_forenames(@written(field))
+  } else {
+    names.gist(@written(field))
+  }
+}
+
 pub fn Person.as_relative(self) -> Relative {
   Relative { forename: @forename, surname: @surname, trade: @trade }
 }
