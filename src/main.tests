@@ -349,6 +349,28 @@ test "a surname that isn't stated doesn't lose the lead" with scenarios {
   })
 }
 
+test "initials that are run together neither win nor lose points" with scenarios {
+  with_server(() => {
+    expect points_for_baptism(named("Ann", "Pickles"), named(each("J.W.", "A.N."), "Pickles"))
+      == "73: surname 38, parish 15, date 20"
+  })
+}
+
+test "a surname of N.N. doesn't lose the lead" with scenarios {
+  with_server(() => {
+    expect points_for_baptism(named("John", "Pickles"), named("John", each("N.N.", "N. N.")))
+      == "54: forename 19, parish 15, date 20"
+  })
+}
+
+test "a forename is found when no space parts it from the next" with scenarios {
+  with_server(() => {
+    forenames = each("W.John", "John.W.", "Wm.John", "John/Jack", "John,Henry", "John\u{2010}Henry")
+    expect points_for_baptism(named("John", "Pickles"), named(forenames, "Pickles"))
+      == "92: surname 38, forename 19, parish 15, date 20"
+  })
+}
+
 test "a father whom neither side knows earns nothing" with scenarios {
   with_server(() => {
     both = named("John", "Pickles") + `,"father":{"forename":"not known"}`

@@ -190,6 +190,22 @@ test "each of several forenames counts, but an initial doesn't" {
   expect forenames("Mary-Ann J. Rose").map(word => word.written) == ["Mary", "Ann", "Rose"]
 }
 
+test "a full stop inside an abbreviation doesn't split it" {
+  forms = each(
+    "William W.m Will.m WILL.M",
+    "Margaret Marg.t Marg.t. marg.t MARG.T",
+    "Elizabeth Eliz.th",
+    "John J.no Jn.o",
+    "Daniel Dan.l",
+  )
+
+  expect forenames(forms).size == forms.words().count() and forename_keys(forms).size == 1
+}
+
+test "a trade may be written as initials" {
+  expect trade("J.P.") is not none and trade("J.P.")?.key == trade("JP")?.key
+}
+
 test "a trade agrees with its other names" {
   expect trade("Ag. Lab.")?.key == trade("laborer")?.key
   expect trade("Cordwainer")?.key == trade("shoe maker")?.key
