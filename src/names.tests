@@ -190,6 +190,58 @@ test "each of several forenames counts, but an initial doesn't" {
   expect forenames("Mary-Ann J. Rose").map(word => word.written) == ["Mary", "Ann", "Rose"]
 }
 
+table Given | text: Str {
+  john      | "John"
+  mary      | "Mary"
+  wm        | "Wm."
+  geo       | "Geo."
+  j         | "J."
+  w         | "W."
+  e_acute   | "É."
+}
+
+// What's typed between two forenames. A `stop` adds nothing to one that ends in a full stop.
+table Gap     | text: Str {
+  space       | " "
+  stop        | "."
+  comma       | ","
+  slash       | "/"
+  hyphen      | "-"
+  true_hyphen | "\u{2010}"
+  no_break    | "\u{2011}"
+  dash        | "\u{2013}"
+}
+
+fn typed_with(given: [Given], gaps: [Gap]) -> Text {
+  var text = ""
+  for at, one in given {
+    if at > 0 and not (gaps[at - 1] is :stop and text.ends_with(".")) {
+      text.add(gaps[at - 1].text)
+    }
+
+    text.add(one.text)
+  }
+
+  text
+}
+
+test "forenames and initials say the same, whatever is typed between them" (
+  given: [Given; 3],
+  gaps: [Gap; 2],
+) {
+  typed = typed_with(given, gaps)
+  expect forenames(typed).map(word => word.letters)
+    == given.filter(one => one is not :j | :w | :e_acute).map(one => letters_of(one.text))
+  expect gist_of_forenames(typed) == given.map(one => letters_of(one.text)).join(" ")
+}
+
+test "initials alone are never a name, however they're typed" (given: [Given; 3], gaps: [Gap; 2]) {
+  typed = typed_with(given.filter(one => one is :j | :w | :e_acute), gaps)
+  for text in [typed, unicode.lower(typed), unicode.nfd(typed)] {
+    expect forenames(text).is_empty() and surname(text) is none
+  }
+}
+
 test "a full stop inside an abbreviation doesn't split it" {
   forms = each(
     "William W.m Will.m WILL.M",
