@@ -36,8 +36,8 @@ Dates
 
 Names
 - Of several forenames, one that agrees is enough.
-- One letter is an initial only in a script that has capitals, so 李 is a name. Initials that are run
-  together, as in J.W., are read as a name.
+- One letter is an initial only in a script that has capitals, so 李 is a name. Initials with nothing
+  between them, as in JW, are read as a name.
 - A lead needs the ancestor's own surname or forename to agree. Only the person baptized, married or
   buried is matched, and not the relatives whom an entry mentions.
 - Anyone not known to be male may also appear under a spouse's surname, except at an infant baptism.

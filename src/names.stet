@@ -58,7 +58,14 @@ fn read_field(written: Str, usual_forms: Map<Text, Text>) -> Word? {
   word_of(written, letters, usual_forms)
 }
 
-pub fn surname(written: Str) -> Word? { read_field(written, no_forms) }
+pub fn surname(written: Str) -> Word? {
+  if is_only_initials(written) { none } else { read_field(written, no_forms) }
+}
+
+// As in N.N. or J. W. It takes a full stop, since H O L T is a name.
+fn is_only_initials(written: Str) -> Bool { written.has('.') and forenames(written).is_empty() }
+
+// Initials such as J.P. can be a real trade.
 pub fn trade(written: Str) -> Word? { read_field(written, usual_trades) }
 
 // Someone who was baptized Mary Ann may be buried as either.
@@ -68,7 +75,39 @@ pub fn forenames(written: Str) -> List<Word> {
 
 fn split_forenames(written: Str) -> List<Str> {
   if is_missing_field(letters_of(written)) { return [] }
-  unicode.split_where(written, char => char.is_space() or char == '-')
+
+  var parts = List<Str>()
+  for word in unicode.split_where(written, is_separator) {
+    var start = 0
+    for at, byte in word.bytes {
+      if byte == '.' and not is_abbreviation(word[start..at], word[at + 1..].cut('.').0) {
+        parts.push(word[start..at + 1])
+        start = at + 1
+      }
+    }
+
+    parts.push(word[start..])
+  }
+
+  parts
+}
+
+// The range has Unicode's hyphens and dashes.
+fn is_separator(char: Char) -> Bool {
+  char.is_space() or char is ',' | '/' | '-' | '\u{2010}'..='\u{2015}'
+}
+
+// Whether the texts on either side of a full stop are one name, as in Marg.t or W.m, where the
+// clerk raised the last letters. They're two in J.W., Geo.W. and Wm.Henry.
+fn is_abbreviation(start: Str, ending: Str) -> Bool {
+  if letters_of(ending).char_count() > 2 { return false }
+
+  both = start + ending
+  if both.chars.any(unicode.is_upper) and both.chars.any(unicode.is_lower) {
+    not ending.chars.any(unicode.is_upper)
+  } else {
+    not is_initial(letters_of(start))
+  }
 }
 
 // What a surname or a trade says, however it's typed. An initial is too little to match by, but it
@@ -105,6 +144,8 @@ table name_spelled(letters: Str) -> Str? {
 
 // The lists of other forms never part two spellings that agree as surnames.
 pub proof fn a_trade_agrees_by_sound(a: Str, b: Str) {
+  require surname(a) is not none
+
   claim if surname(a)?.key == surname(b)?.key { trade(a)?.key == trade(b)?.key }
 }
 
