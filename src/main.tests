@@ -318,6 +318,15 @@ test "John Grey's baptism is offered for John Gray" with scenarios {
   })
 }
 
+test "a baptism is offered in each spelling that README.md says is caught" with scenarios {
+  with_server(() => {
+    (wanted, found) =
+      each(("Whitehead", "Whithead"), ("McIntosh", "Mackintosh"), ("Moller", "Møller"))
+    expect points_for_baptism(named("Phoebe", wanted), named("Phœbe", found))
+      == "80: surname 30, forename 15, parish 15, date 20"
+  })
+}
+
 test "Hanna's baptism is offered for Hannah" with scenarios {
   with_server(() => {
     expect points_for_baptism(named("Hannah", "Pickles"), named("Hanna", "Pickles"))

@@ -42,6 +42,19 @@ test "surnames that sound the same agree" {
   expect surname_keys(spellings).size == 1
 }
 
+test "the spellings that README.md's table covers agree" {
+  spellings = each(
+    "Whitehead,Whithead",
+    "McIntosh,MacIntosh,Mackintosh",
+    "Phoebe,Phœbe",
+    "Caesar,Cæsar",
+    "Moller,Møller",
+    "O'Brien,O\u{2bc}Brien",
+  )
+
+  expect surname_keys(spellings).size == 1
+}
+
 // Two ways of writing one sound, which README.md says are caught. In each, ^ stands for the
 // consonants that begin a name, * for a syllable and $ for an ending.
 table Habit    | one: Str   | other: Str {
