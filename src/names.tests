@@ -78,6 +78,8 @@ table Habit    | one: Str   | other: Str {
   herd         | "^epherd$" | "^eppard$"
   wood         | "*wood"    | "*ewood"
   mc_or_mac    | "Mc*$"     | "Mac*$"
+  mc_or_mack   | "McI*$"    | "Macki*$"
+  apostrophe   | "O'*$"     | "O\u{2bc}*$"
 }
 
 type Start = b | d | gr | h | k | m | sh | st | w
@@ -95,6 +97,34 @@ fn Pattern.written(self, habit: Str) -> Text {
 test "a habit of spelling never hides a surname" (pattern: Pattern) {
   for habit in Habit.all {
     expect surname(pattern.written(habit.one))?.key == surname(pattern.written(habit.other))?.key
+  }
+}
+
+// As README.md says, a vowel does matter beside c, p or w, or between two of the same sound.
+test "a later vowel can be left out between any two consonants" (pattern: Pattern) {
+  for first in "bdfgklmnrstvxz".chars {
+    for second in "bdfhjklmnrst".chars {
+      if "{first}{second}" is "vf" | "xs" | "zs" or first == second { continue }
+      (head, tail) = (pattern.written("^al{first}"), pattern.written("{second}ill$"))
+      for vowel in "aeiouy".chars {
+        expect surname("{head}{vowel}{tail}")?.key == surname(head + tail)?.key
+      }
+    }
+  }
+}
+
+// These are the letters that registers in western Europe and Poland use, beyond a to z.
+test "a letter with an accent, a stroke or a join agrees with its plain form" (pattern: Pattern) {
+  marked = "à á â ã ä å æ ç è é ê ë ì í î ï ð ñ ò ó ô õ ö ø ù ú û ü ý þ ÿ ß œ ą ć đ ę ł ń ś ź ż ſ"
+  plain =
+    "a a a a a a ae c e e e e i i i i d n o o o o o o u u u u y th y ss oe a c d e l n s z z s"
+  for at, letter in marked.words() {
+    bare = plain.words().get(at) else panic("each letter has a plain form")
+    for habit in ["^#n$", "*#$"] {
+      name = pattern.written(habit)
+      expect surname(unicode.upper(name.replace("#", letter)))?.key
+        == surname(name.replace("#", bare))?.key
+    }
   }
 }
 
@@ -122,7 +152,7 @@ test "all of a surname's spellings agree with each other" {
 
 test "different surnames don't agree" {
   names = "Hall,Hill,Hull,Holt,Ball,Bailey,Smith,Sneed,Thacker,Thackeray,Baker,Barker,Иванов,王"
-    + ",Bell,Wood,Ward,Bridges,Briggs,Murray,Merry,Lee,Law,Vane,Fane,McDonald,McDougall"
+    + ",Bell,Wood,Ward,Bridges,Briggs,Macey,Mackey,Murray,Merry,Lee,Law,Vane,Fane,McDonald,McDougall"
   expect surname_keys(names).size == names.split(',').count()
 }
 
