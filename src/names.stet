@@ -8,7 +8,8 @@ fn letters_of(text: Str) -> Text {
 
   var letters = ""
   for char in unicode.fold_full(unicode.nfkd(text)).chars {
-    if unicode.is_letter(char) { letters.push_char(char) }
+    is_apostrophe = char is '\u{2bb}' | '\u{2bc}'  // Unicode counts these two as letters.
+    if unicode.is_letter(char) and not is_apostrophe { letters.push_char(char) }
   }
 
   letters
@@ -178,12 +179,15 @@ fn sound_of(letters: Str) -> Text {
     after = chars.get(at + 1) else ' '
     rest = chars[at + 1..]
     heard = match char {
+      // McIver, not Macey
+      'c' if chars[..at] is ['m', 'a'] and after != 'h' and rest.size > 3 => 'k'
       'c' => if after is 'e' | 'i' | 'y' { 's' } else if after == 'h' { 'c' } else { 'k' }
       'd' if after == 'g' and next_consonants_are(rest, "gr") => continue  // Rodgers
       'e' if not has_vowel and before != 'l' and rest is ['y'] | ['y', 'e'] => 'a'  // Grey, not Ley
       'p' if after == 'h' and not next_consonants_are(rest, "hrd") => 'f'  // Phillips, not Shepherd
       'p' if before == 'm' and after == 's' => continue
-      'h' if at > 0 and before is not 's' | 't' => continue
+      // An h is heard after s or t, even across a vowel, as in Whitehead and Whithead.
+      'h' if at > 0 and sound.chars.last() is not some('s' | 't') => continue
       'w' if after == 'o' and next_consonants_are(rest, "d") => 'w'  // Grenewood
       'w' if after == 'r' or is_vowel(before) => continue
       'q' => 'k'
@@ -211,16 +215,28 @@ fn sound_of(letters: Str) -> Text {
   if sound.is_empty() { letters } else { sound }
 }
 
-// Writes Mc as Mac and x as ks, and drops the h that ends Hannah.
+// Writes Mc as Mac and each letter in its plain form, and drops the h that ends Hannah.
 fn spelled_out(letters: Str) -> List<Char> {
   var chars = List<Char>()
   for char in letters.chars {
     if char == 'c' and chars is ['m'] { chars.push('a') }
-    if char == 'x' { chars.extend(['k', 's']) } else { chars.push(char) }
+    if plain_form(char) is some(plain) { chars += plain.char_list() } else { chars.push(char) }
   }
 
   if chars is [.., vowel, 'h'] and is_vowel(vowel) { _ = chars.pop() }
   chars
+}
+
+// Apart from x, these are the letters that have no accent for `letters_of` to take off.
+table plain_form(letter: Char) -> Str? {
+  'x'        => "ks"
+  'æ'        => "ae"
+  'œ'        => "oe"
+  'ø'        => "o"
+  'ł'        => "l"
+  'đ' or 'ð' => "d"
+  'þ'        => "th"
+  else       => none
 }
 
 fn next_consonants_are(chars: [Char], consonants: Str) -> Bool {
