@@ -492,6 +492,21 @@ test "accepting a wedding finds a wife's burial under her married name" with sce
   })
 }
 
+test "accepted entries sharpen a search alike, whichever was transcribed first" with scenarios {
+  with_server(() => {
+    ann = sign_up("ann")
+    (haworth, wanted) = (register_of(ann, "Haworth", 53.83), want(ann, `"forename":"Ruth"`))
+    records = [("late_baptism", "1800"), ("burial", "1850")]
+    for at in each([0, 1], [1, 0]) {
+      entry = haworth.add(records[at].0, records[at].1, person(named("Ruth", "Holt")))
+      expect accept(ann, wanted, entry).status() == 200
+    }
+
+    _ = haworth.add("marriage", "1815", `"groom":{},"bride":{"forename":"Ruth","surname":"Hill"}`)
+    expect offered(ann, wanted + "/leads?min_score=-1000") == []
+  })
+}
+
 test "of two leads that rule each other out, only one is accepted" with scenarios {
   with_server(() => {
     ann = sign_up("ann")
