@@ -1,6 +1,6 @@
 import json
 import ./entry { Entry, Role }
-import ./people { Name, Relative }
+import ./people { Name, Person, Relative }
 
 fn wanted(fields: Str) -> Ancestor { json.decode<Ancestor>("\{{fields}}") }
 
@@ -43,6 +43,45 @@ test "a woman's burial, or a widow's wedding, doesn't give the name that she was
 
   profile = Profile.of(wanted(`"forename":"Mary","spouse":{"surname":"Holt"}`), [sighting])
   expect profile.known(:surname).is_empty() and written(profile.married_names) == "Holt"
+}
+
+type Family = holt | hill | wood
+
+// An entry that has been accepted for Mary.
+data Accepted { kind: entry.Kind, surname: Family?, spouse: Family? }
+
+fn Accepted.sighting(self) -> Sighting {
+  mary = Person { forename: "Mary", surname: @surname?.name }
+  husband = Person { surname: @spouse?.name }
+  base = Entry { kind: @kind, parish: @kind.name }
+  if @kind is :marriage {
+    return Entry { ..base, groom: husband, bride: mary }.sighting(:bride)
+  }
+
+  Entry { ..base, person: Person { ..mary, spouse: husband.as_relative() } }.sighting(:person)
+}
+
+fn letters(words: [Word]) -> Set<Text> { Set.of(words.map(word => word.letters)) }
+
+test "what is known doesn't depend on the order of the accepted entries" (
+  accepted: [Accepted; 4],
+  said: Accepted,
+) {
+  mary = Ancestor {
+    forename: "Mary",
+    surname: said.surname?.name,
+    spouse: Person { surname: said.spouse?.name }.as_relative(),
+  }
+
+  sightings = accepted.map(one => one.sighting())
+  (one, other) = (Profile.of(mary, sightings), Profile.of(mary, sightings.reversed()))
+  for field in Field.all {
+    expect letters(one.known(field)) == letters(other.known(field))
+  }
+
+  expect letters(one.married_names) == letters(other.married_names)
+  expect Set.of(one.parishes) == Set.of(other.parishes)
+  expect one.sex == other.sex and one.timeline == other.timeline
 }
 
 test "each of the researcher's dates is its own event, unless it's blank" {
