@@ -42,6 +42,8 @@ Names
   buried is matched, and not the relatives whom an entry mentions.
 - Anyone not known to be male may also appear under a spouse's surname, except at an infant baptism.
   While their birth surname is unknown, a different surname counts as a blank.
+- An accepted wedding or late baptism gives their birth surname, unless that's a known spouse's. An
+  accepted burial gives it only for someone known to be male, and is otherwise taken as a married name.
 - Rarity is a name's share of the entries, of all years, in the entry's parish and its neighbors. So
   scores move as more is transcribed.
 

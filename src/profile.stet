@@ -68,18 +68,19 @@ pub fn Profile.of(ancestor: Ancestor, accepted: [Sighting]) -> Profile {
 
 // Returns the surnames that the ancestor may have been born with, and those taken by marriage.
 fn sort_surnames(ancestor: Ancestor, accepted: [Sighting], sex: Sex?) -> (List<Word>, List<Word>) {
-  var at_birth = ancestor.person().words(:surname), later = List<Word>()
+  var at_birth = ancestor.person().words(:surname), husbands = List<Word>()
   at_birth += ancestor.other_surnames.filter_map(name => names.surname(name))
   if sex != :male {
-    later = ancestor.person().words(:spouse_surname)
+    husbands = ancestor.person().words(:spouse_surname)
       + accepted.flat_map(sighting => sighting.person.words(:spouse_surname))
   }
 
+  var later = List<Word>()
   for sighting in accepted {
     for word in sighting.person.words(:surname) {
       is_from_birth = match sighting.event.kind {
         :birth | :baptism => true
-        :marriage | :late_baptism => not later.any(married => married.key == word.key)
+        :marriage | :late_baptism => not husbands.any(married => married.key == word.key)
         :death | :burial => sex == :male
       }
 
@@ -87,7 +88,7 @@ fn sort_surnames(ancestor: Ancestor, accepted: [Sighting], sex: Sex?) -> (List<W
     }
   }
 
-  (distinct(at_birth), distinct(later))
+  (distinct(at_birth), distinct(husbands + later))
 }
 
 fn distinct(words: [Word]) -> List<Word> {
