@@ -58,6 +58,20 @@ test "a birth range has just the days that give the stated age" (birth: Birthday
   }
 }
 
+// The test above would pass however wide this range was. NOTES.md asks whether it should be exact.
+test "an age in days is out by at most 32 days" (birth: Birthday) {
+  for unit in [Unit.year, Unit.month] {
+    for stated in 0..=unit.most {
+      span = age("{stated} {unit.name}s").in_days()
+      [soonest, latest] = [span.low + 32, span.high - 32].map(days => {
+        months_between(Date.from_day_number(birth), Date.from_day_number(birth + days))
+      }) else panic("there are two")
+
+      expect soonest >= stated * unit.months and latest < (stated + 1) * unit.months
+    }
+  }
+}
+
 test "whatever is read can be saved and read back" (text: Text) {
   if When.read(text) is some(date) { expect When.read("{date}") == date }
   if Age.read(text) is some(stated) { expect Age.read("{stated}") == stated }
