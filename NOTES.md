@@ -1,7 +1,30 @@
 # Notes
 
 ## Open questions
-None.
+Each of these has been tried, and says what happens today.
+
+1. **May an age be a few weeks out?** Where other dates narrow down the day, an age is counted in days,
+   with up to 32 of slack. So a man born on 1790-06-10 who died on 1850-05-28 is offered a burial on
+   1850-06-12 "aged 60", which bends rule 1. It could be cut to 3 days, but a search that has accepted
+   such an entry would then have no leads until that was taken back. The limits of 3, 12 and 111 years
+   can also be a day out, and nothing rules out an undated entry that would fall in the future.
+2. **Should a slow inbox come in parts?** Many ancestors with a common forename and no birth surname can
+   make it time out, as README.md says, and 40 such requests at once from one member got another's
+   inbox a 429. The alternatives are a page that stops early with a `next`, or a lower quota for them.
+3. **Should a contact be harder to get?** Any member can accept an entry, read who else has and their
+   contacts, and withdraw at once, and nobody is told. The alternative is for both sides to agree first.
+4. **Should an accepted entry be correctable?** Any member can block its correction by accepting it, and
+   the 409 tells the transcriber that somebody has. The alternative is to allow it, and to end the
+   acceptances that no longer fit.
+5. **Does a rejection cover an entry's earlier wording?** It follows the entry through corrections, even
+   into another person. If the wording that was rejected is then posted again, it's a new lead. The
+   alternative is to keep each rejected wording, and to refuse or hide its copies.
+6. **Can two real entries be alike in every detail?** Two burials of John Smith in "1850" are kept as one,
+   even from different pages. Telling them apart by `source` would let a rejected lead back as a copy.
+7. **Which other texts are blanks or forms of a name?** Widow, "no name" and J?n are read as forenames,
+   and cost 60 points. "Holt alias Hill" isn't Holt, and Nicolas isn't Nicholas. Each wider rule also
+   joins some names that differ.
+8. **Should anyone moderate?** One member can close a place to real parishes for good, by adding 301 there.
 
 ## Rules that must always hold
 1. I'm never offered an entry that is impossible given the dates that I've given and accepted,
