@@ -422,6 +422,108 @@ test "a rejection is for one ancestor only" with scenarios {
   })
 }
 
+// Ann has rejected `entry`, John Pickles's baptism on 1790-03-14, and it has since been corrected
+// to the 15th. She and Bob both want him, as `wanted` describes him.
+data Corrected {
+  ann: TestClient,
+  anns: Text,
+  bob: TestClient,
+  bobs: Text,
+  wanted: Text,
+  haworth: Register,
+  entry: Text,
+}
+
+const pickles = `"person":{"forename":"John","surname":"Pickles"}`
+
+fn Register.correct_baptism(self, entry: Str, date: Str) {
+  body = entry_json("baptism", @parish, date, pickles)
+  expect @volunteer.put("/entries/{entry}", body).status() == 200
+}
+
+fn reject_and_correct() -> Corrected {
+  (ann, bob) = (sign_up("ann"), sign_up("bob"))
+  haworth = register_of(sign_up("vic"), "Haworth", 53.83)
+  wanted = named("John", "Pickles") + ",\"born\":\"1790\",\"parish\":\"{haworth.parish}\""
+  (anns, bobs) = (want(ann, wanted), want(bob, wanted))
+  entry = haworth.add("baptism", "1790-03-14", pickles)
+  expect reject(ann, anns, entry).status() == 204
+  haworth.correct_baptism(entry, "1790-03-15")
+  Corrected { ann, anns, bob, bobs, wanted, haworth, entry }
+}
+
+// Another volunteer posts the baptism on the 14th. Returns the new entry's id.
+fn Corrected.post_again(self, people: Str = pickles) -> Text {
+  reply =
+    sign_up("wyn").post("/entries", entry_json("baptism", @haworth.parish, "1790-03-14", people))
+  expect reply.status() == 201
+  reply.text_at("id")
+}
+
+// Both lists offer these entries, oldest first, at 83 each, and no others at any score.
+fn expect_leads(client: TestClient, wanted: Str, entries: [Text]) {
+  leads = wanted + "/leads?min_score=-1000"
+  expect offered(client, leads) == entries
+  expect offered(client, "/inbox?min_score=-1000").reversed() == entries
+
+  shown = client.get(leads)
+  expect shown.int_at("total") == entries.size
+  for at in 0..entries.size {
+    expect [0, 1, 2, 3].map(index => shown.int_at("leads.{at}.reasons.{index}.points"))
+      == [32, 16, 15, 20]
+    expect shown.int_at("leads.{at}.score") == 83
+  }
+}
+
+test "a rejected wording doesn't come back when it's posted again" with scenarios {
+  with_server(() => {
+    it = reject_and_correct()
+    again = it.post_again(
+      each(
+        pickles,
+        person(named("JOHN", "pickles") + `,"trade":"not stated"`) + `,"source":"page 2"`,
+      )
+    )
+
+    for _ in 0..2 {
+      expect_leads(it.ann, it.anns, [])
+      expect accept(it.ann, it.anns, again).status() == 409
+      expect_leads(it.bob, it.bobs, [it.entry, again])
+      start([])
+    }
+  })
+}
+
+test "an entry is hidden only while it's corrected to a rejected wording" with scenarios {
+  with_server(() => {
+    it = reject_and_correct()
+    other = it.haworth.add("baptism", "1790-03-16", pickles)
+    expect_leads(it.ann, it.anns, [other])
+    it.haworth.correct_baptism(other, "1790-03-14")
+    expect_leads(it.ann, it.anns, [])
+    it.haworth.correct_baptism(other, "1790-03-17")
+    expect_leads(it.ann, it.anns, [other])
+  })
+}
+
+test "a wording that a rejected entry only had later is offered" with scenarios {
+  with_server(() => {
+    it = reject_and_correct()
+    it.haworth.correct_baptism(it.entry, "1790-03-18")
+    expect_leads(it.ann, it.anns, [it.haworth.add("baptism", "1790-03-15", pickles)])
+  })
+}
+
+test "a rejected wording is still offered for the researcher's other ancestors" with scenarios {
+  with_server(() => {
+    it = reject_and_correct()
+    again = it.post_again()
+    second = want(it.ann, it.wanted)
+    expect offered(it.ann, it.anns + "/leads?min_score=-1000") == []
+    expect_leads(it.ann, second, [it.entry, again])
+  })
+}
+
 // This runs many times, each with a crash, a power loss, a full disk or a failed sync at another
 // step.
 test "whatever fails, a rejection that was acknowledged is kept" with scenarios {
