@@ -854,6 +854,121 @@ test "leads and introductions are those of a plain model, whatever is decided" (
   })
 }
 
+// All that differs among the burials below, so that accepting one rules out none of the others.
+// There are more of these than entries, so some correction is always possible.
+type Trade = weaver | miller | tailor | cooper
+type EntryNumber = Int where 0 <= it <= 2
+
+data Wording { trade: Trade, is_shouted: Bool }
+
+fn Wording.json(self, parish: Str) -> Text {
+  trade = if @is_shouted { @trade.name.upper_ascii() + "!" } else { @trade.name }
+  entry_json("burial", parish, "1850", person(thackeray + ",\"trade\":\"{trade}\""))
+}
+
+type Whose = anns_first | anns_second | bos
+type Choice = accept | reject | withdraw | start_again
+
+// A volunteer corrects the entry, or posts one if it isn't there yet. A researcher then decides
+// about it, or else about the last.
+data Turn { entry: EntryNumber, wording: Wording, whose: Whose, choice: Choice }
+
+data ModelDecisions {
+  accepted: Set<Int> = Set(),
+  rejected: Set<Int> = Set(),
+  rejected_trades: Set<Trade> = Set(),
+}
+
+// What each entry says, oldest first, and what has been decided for each search.
+data ModelRegister { entries: List<Trade>, searches: List<ModelDecisions> }
+
+fn ModelRegister.is_lead(self, who: Int, at: Int) -> Bool {
+  search = @searches[who]
+  not search.accepted.has(at)
+    and not search.rejected.has(at)
+    and not search.rejected_trades.has(@entries[at])
+}
+
+// This and `decide` return the status that the server should answer with.
+fn ModelRegister.transcribe(edit self, at: Int, trade: Trade) -> Int {
+  if @searches.any(search => search.accepted.has(at)) { return 409 }
+  if @entries.has(trade) and @entries.get(at) != trade { return 409 }
+  if at >= @entries.size {
+    @entries.push(trade)
+    return 201
+  }
+
+  @entries[at] = trade
+  200
+}
+
+fn ModelRegister.decide(edit self, who: Int, at: Int, choice: Choice) -> Int {
+  match choice {
+    :accept => {
+      if @is_lead(who, at) { _ = @searches[who].accepted.add(at) }
+      if @searches[who].accepted.has(at) { 200 } else { 409 }
+    }
+    :reject => {
+      _ = @searches[who].accepted.swap_remove(at)
+      _ = @searches[who].rejected.add(at)
+      _ = @searches[who].rejected_trades.add(@entries[at])
+      204
+    }
+    :withdraw => if @searches[who].accepted.swap_remove(at) { 204 } else { 404 }
+    :start_again => {
+      @searches[who] = ModelDecisions {}
+      204
+    }
+  }
+}
+
+test "just what was rejected stays hidden, whatever is posted and corrected" (turns: [Turn; 50])
+    with scenarios {
+  set_time_limit(5m)
+  with_server(() => {
+    (ann, bo) = (sign_up("ann"), sign_up("bo"))
+    (clients, parish) = ([ann, ann, bo], add_parish(bo, "Haworth", 53.83))
+    var ids = List<Text>(), paths = clients.map(client => want(client, thackeray))
+    var model = ModelRegister { entries: [], searches: clients.map(_ => ModelDecisions {}) }
+    for turn in turns {
+      body = turn.wording.json(parish)
+      transcribed = match ids.get(turn.entry) {
+        some(id) => bo.put("/entries/{id}", body)
+        none => bo.post("/entries", body)
+      }
+
+      expect transcribed.status() == model.transcribe(turn.entry, turn.wording.trade)
+      if transcribed.status() == 201 { ids.push(transcribed.text_at("id")) }
+
+      (who, at) = (Int(turn.whose), min(turn.entry, ids.size - 1))
+      (client, wanted) = (clients[who], paths[who])
+      decided = match turn.choice {
+        :accept => accept(client, wanted, ids[at])
+        :reject => reject(client, wanted, ids[at])
+        :withdraw => client.delete("{wanted}/accepted/{ids[at]}")
+        :start_again => client.delete(wanted)
+      }
+
+      expect decided.status() == model.decide(who, at, turn.choice)
+      if turn.choice is :start_again { paths[who] = want(client, thackeray) }
+
+      var all_leads = List<Text>()
+      for search, path in paths {
+        var leads = List<Text>()
+        for number, id in ids {
+          if model.is_lead(search, number) { leads.push(id) }
+        }
+
+        expect offered(clients[search], path + "/leads?min_score=-1000").sorted() == leads
+        all_leads += leads
+      }
+
+      inboxes = [ann, bo].flat_map(member => offered(member, "/inbox?min_score=-1000"))
+      expect inboxes.sorted() == all_leads.sorted()
+    }
+  })
+}
+
 // ## Every route
 
 // The tests below find each route by themselves, and start from the requests that are made here.
