@@ -16,9 +16,6 @@ Each of these has been tried, and says what happens today.
 4. **Should an accepted entry be correctable?** Any member can block its correction by accepting it, and
    the 409 tells the transcriber that somebody has. The alternative is to allow it, and to end the
    acceptances that no longer fit.
-5. **Does a rejection cover an entry's earlier wording?** It follows the entry through corrections, even
-   into another person. If the wording that was rejected is then posted again, it's a new lead. The
-   alternative is to keep each rejected wording, and to refuse or hide its copies.
 6. **Can two real entries be alike in every detail?** Two burials of John Smith in "1850" are kept as one,
    even from different pages. Telling them apart by `source` would let a rejected lead back as a copy.
 7. **Which other texts are blanks or forms of a name?** Widow, "no name" and J?n are read as forenames,
@@ -32,15 +29,16 @@ Each of these has been tried, and says what happens today.
 2. A blank field, mine or the register's, neither wins nor loses me points. In any of the forms that
    README.md lists, it scores exactly as if the field were left out.
 3. The points listed on a lead add up exactly to its score.
-4. A lead that I've rejected stays rejected.
+4. I'm never offered an entry that I rejected for that ancestor, nor one that says what it said when
+   I rejected it.
 5. A surname that is rare around the parish counts for more than one that is common there.
 6. Nobody else sees or changes my searches, and I'm introduced only to people who accepted an entry
    that I accepted too.
 7. Two spellings that would agree as surnames also agree as forenames and as trades, unless README.md
    names them as an exception.
 8. The dates that I've given and accepted for an ancestor can always belong to one life.
-9. No entry that would be a lead is kept from me, unless I've decided about it or it scores less than
-   I asked for.
+9. No entry that would be a lead is kept from me, unless I've decided about it, it says what I
+   rejected, or it scores less than I asked for.
 
 ## Other rules
 Dates
@@ -75,6 +73,11 @@ Leads and decisions
 - A decision is for one wanted ancestor. Deleting the ancestor deletes its decisions, so posting them
   again starts afresh.
 - A lead can be accepted whatever it scores. An accepted one can still be rejected, which is final.
+- A rejection follows its entry through every correction. It also hides any other entry for as long as
+  that says the same as the rejected one did then, and accepting such an entry gets 409 `rejected`. An
+  acceptance that already stands is left alone.
+- Rejecting an entry again after a correction covers its new wording as well as the old.
+- A rejection that was saved before wordings were kept covers what its entry said at the upgrade.
 - A saved ancestor whose names are all blank is kept, and has no leads until they're given a name.
 - Accepting adds the entry's names, relatives, trade, sex, parish and dates to the search.
 - Revising an ancestor is refused if the new dates clash with an accepted entry.
@@ -88,12 +91,13 @@ Parishes, entries and accounts
   are written, is refused with 409, and the `location` header names the first. So two real entries
   that are alike in every detail are kept as one. A transcription that differs at all, even in an
   initial, is a new entry, and so a new lead.
-- Saved entries that already say the same stay separate leads, each with its own decisions, and each
-  can still be corrected.
+- Saved entries that already say the same stay separate, and each can still be corrected. They're
+  accepted one by one, but rejecting one hides the others.
 - An entry is never removed. Its transcriber can correct it while nobody has accepted it, and so can
   tell that somebody has, though not who.
 - Deleting an account deletes its ancestors, decisions and contact. Its parishes and entries stay.
 - A member may have 1,000 parishes, 100,000 entries, 200 ancestors and 20,000 decisions, and 50
   accepted entries for each ancestor. A new parish may have 300 neighbors. Going over gets 409.
+- Each wording in which an entry was rejected is kept as a decision is, and a member may have as many.
 - A name or trade may have 80 characters, a parish's name 120, a contact 300 and a source 500. An
   ancestor may have 10 other surnames.

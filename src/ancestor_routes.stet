@@ -106,6 +106,7 @@ fn delete(caller: SignedIn<Text>, request: Request, id: Str) -> Response {
     _ = access.ancestor(state, viewer, id)  // This fails unless it's the viewer's.
     state.ancestors.remove(viewer.key(id))
     _ = state.decisions.remove_range(:under(viewer.key(id)))
+    _ = state.rejected_wordings.remove_range(:under(viewer.key(id)))
     http.empty(204)
   })
 }

@@ -31,6 +31,10 @@ fn accept(caller: SignedIn<Text>, request: Request, id: Str, entry_id: Str) -> R
       some(:accepted(_)) => {}
       some(:rejected) => fail error.conflict("You have rejected this lead.", code: "rejected")
       none => {
+        if state.has_rejected_wording(viewer.member_id(), id, row.entry) {
+          fail error.conflict("You have rejected an entry that said the same.", code: "rejected")
+        }
+
         var census = Census(state)
         lead = search.lead(edit census, entry_id, row.entry)
           else fail error.conflict("This entry can't be about that ancestor.", code: "not_a_lead")
@@ -62,7 +66,7 @@ fn reject(caller: SignedIn<Text>, request: Request, id: Str, entry_id: Str) -> R
     viewer = access.writer_for(tx)
     _ = access.ancestor(state, viewer, id)  // This fails unless it's the viewer's.
     if not state.entries.has(entry_id) { fail error.not_found() }
-    state.decisions.put((viewer.member_id(), id, entry_id), :rejected)
+    state.reject(viewer.member_id(), id, entry_id)
     http.empty(204)
   })
 }

@@ -150,9 +150,12 @@ pub fn Entry.problem(self, today: time.Date) -> Problem? {
   none
 }
 
+pub type Fingerprint = [u8; 32]
+
 // Two transcriptions that say the same have the same fingerprint, whatever their source, case and
-// punctuation. Were both kept, a rejected lead would come back as its copy.
-pub fn Entry.fingerprint(self) -> [u8; 32] {
+// punctuation. It's saved in the keys of `State.rejected_wordings`, so a change to it has to make
+// those keys again from their rows.
+pub fn Entry.fingerprint(self) -> Fingerprint {
   var content = "{@kind.name} {@parish}"
   for role in @roles() {
     (person, event) = (@subject(role), @event(role))

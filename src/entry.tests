@@ -1,3 +1,5 @@
+import codec
+
 fn read(fields: Str) -> Entry { json.decode<Entry>(`{"parish":"p",` + fields + "}") }
 
 fn problem_of(fields: Str) -> Problem? { read(fields).problem(time.date(Moment.epoch())) }
@@ -68,6 +70,13 @@ test "a fingerprint depends on what an entry says, and not on how it was typed" 
     `"kind":"late_baptism","date":"1790","person":{"surname":"Holt","age":60}`,
   )
   expect read(other).fingerprint() != first
+}
+
+// If this changes, saved rejections no longer hide their wordings. See `Entry.fingerprint`.
+test "a fingerprint is what earlier releases saved" {
+  person = `{"forename":"John W.","surname":"Holt","sex":"male","age":60,"trade":"N/A"}`
+  expect codec.hex(read(`"kind":"burial","date":"1790","person":` + person).fingerprint())
+    == "0c98369cc8b079e728158f7a8e22d63be48b95ad6e466eca733357239447d5d8"
 }
 
 // Something that's typed in a field, and what a reader of the register would take from it.

@@ -148,8 +148,7 @@ fn Search.offer(self, entry_id: Str, entry: Entry, edit page: Page, edit census:
   if not page.query.reaches(place) { return }
   if page.has(place) { return }  // It was found by another name.
 
-  lead = @lead(edit census, entry_id, entry) else return
-  if lead.verdict.score >= page.query.min_score { page.add(lead) }
+  if @lead(edit census, entry_id, entry, page.query.min_score) is some(lead) { page.add(lead) }
 }
 
 // ## Pages

@@ -10,6 +10,7 @@ import server/config
 import server/http
 import server/members
 import server/private_rows
+import server/rules
 import server/saved_state
 import ./access
 import ./accounts
@@ -44,6 +45,21 @@ fn sign_in(request: http.SignInRequest) -> auth.SignIn<Text> {
   members.identify_caller(request, database.members())
 }
 
+// A rejection that was saved without its wording covers what its entry says now. So this has to end
+// before any entry can be corrected. If it's cut short, the next start does the rest.
+fn keep_old_wordings() {
+  saved = database.state()
+  leads = saved.decisions.all()
+    .filter_map(row => if saved.lacks_wording(row.key()) { row.key() } else { none })
+  for batch in leads.chunks(1_000) {
+    database.change(rules.no_caller(), (state, _) => {
+      for (researcher, ancestor_id, entry_id) in batch.filter(lead => state.lacks_wording(lead)) {
+        state.keep_wording(researcher, ancestor_id, entry_id)
+      }
+    })
+  }
+}
+
 // HOSTS lists the names that the server answers to, and DATA is the folder for its data.
 fn main() {
   system.private_file_modes()  // so that this machine's other users can't read what it saves
@@ -58,6 +74,8 @@ fn main() {
   // Check the settings first, since opening the data may upgrade it, and that can't be undone.
   http_config.validate(host)
   with saved_state.Store = database.open() {
+    keep_old_wordings()
+
     // Up to four cores serve requests. They share what's provided above, and each has its own
     // copy of anything that's created inside this call.
     cores.each(config.core_count(port), _ => {

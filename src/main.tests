@@ -524,6 +524,35 @@ test "a rejected wording is still offered for the researcher's other ancestors" 
   })
 }
 
+test "rejecting an entry again after a correction covers both wordings" with scenarios {
+  with_server(() => {
+    it = reject_and_correct()
+    expect reject(it.ann, it.anns, it.entry).status() == 204
+    it.haworth.correct_baptism(it.entry, "1790-03-18")
+    for date in ["1790-03-14", "1790-03-15"] { _ = it.haworth.add("baptism", date, pickles) }
+    expect_leads(it.ann, it.anns, [])
+  })
+}
+
+test "a rejection that races a correction covers the wording that it met" with scenarios {
+  with_server(() => {
+    it = reject_and_correct()
+    _ = simulate(only: [], () => {
+      tasks.map([true, false], rejects => {
+        if rejects {
+          expect reject(it.bob, it.bobs, it.entry).status() == 204
+        } else {
+          it.haworth.correct_baptism(it.entry, "1790-03-16")
+        }
+      })
+    })
+
+    it.haworth.correct_baptism(it.entry, "1790-03-18")
+    for date in ["1790-03-15", "1790-03-16"] { _ = it.haworth.add("baptism", date, pickles) }
+    expect offered(it.bob, it.bobs + "/leads").size == 1
+  })
+}
+
 // This runs many times, each with a crash, a power loss, a full disk or a failed sync at another
 // step.
 test "whatever fails, a rejection that was acknowledged is kept" with scenarios {

@@ -110,6 +110,7 @@ spec fn Search.lead_score(self, state: State, entry_id: Text) -> Int? {
   opaque
   row = try state.entries.row(entry_id)
   if state.decisions.row((@researcher, @ancestor_id, entry_id)) is not none { return none }
+  if state.repeats_a_rejection(@researcher, @ancestor_id, row.entry) { return none }
   if row.entry.kind is not :marriage { return @score(state, row.entry, :person) }
 
   match (@score(state, row.entry, :groom), @score(state, row.entry, :bride)) {
@@ -118,9 +119,15 @@ spec fn Search.lead_score(self, state: State, entry_id: Text) -> Int? {
   }
 }
 
-// Weighs one entry that hasn't been decided, however low it scores. In a marriage, the lead is
-// whichever spouse fits better.
-pub fn Search.lead(self, edit census: Census, entry_id: Str, entry: Entry) -> Lead? {
+// Weighs one entry that hasn't been decided. In a marriage, the lead is whichever spouse fits
+// better.
+pub fn Search.lead(
+  self,
+  edit census: Census,
+  entry_id: Str,
+  entry: Entry,
+  min_score: Int = Int.min_value(),
+) -> Lead? {
   // A rejected entry is never a lead, and nor is one that the known dates rule out.
   claim if result is some(lead) {
     lead.entry_id == entry_id
@@ -131,8 +138,13 @@ pub fn Search.lead(self, edit census: Census, entry_id: Str, entry: Entry) -> Le
       }
   }
 
+  // Nor is one that says what a rejected entry said.
+  claim result is none or not census.state.repeats_a_rejection(@researcher, @ancestor_id, entry)
+
   claim if identical(census.state.entries.row(entry_id)?.entry, some(entry)) {
-    result?.verdict.score == @lead_score(census.state, entry_id)
+    score = @lead_score(census.state, entry_id)
+    result?.verdict.score
+      == if score is some(points) and points >= min_score { score } else { none }
   }
 
   if census.state.decisions.has((@researcher, @ancestor_id, entry_id)) { return none }
@@ -144,7 +156,13 @@ pub fn Search.lead(self, edit census: Census, entry_id: Str, entry: Entry) -> Le
     best = Lead { ancestor_id: @ancestor_id, entry_id, role, verdict }
   }
 
-  best
+  lead = try best
+  if lead.verdict.score < min_score { return none }
+
+  // This comes last, so that only the few entries that get here need a fingerprint.
+  if census.state.has_rejected_wording(@researcher, @ancestor_id, entry) { return none }
+
+  lead
 }
 
 // A forename can only make a lead by itself where the surname is blank, on one side or the other.
@@ -236,8 +254,7 @@ pub fn Search.best_leads(self, state: State, min_score: Int, limit: Size) -> Bes
       }
     }
 
-    lead = @lead(edit census, id, state.entry(id).entry) else continue
-    if lead.verdict.score < min_score { continue }
+    lead = @lead(edit census, id, state.entry(id).entry, min_score) else continue
     total += 1
     add_to_best(edit leads, lead, limit)
   }

@@ -5,7 +5,7 @@ import server/saved_state { Tx }
 import server/store
 import ./access
 import ./ancestor { Ancestor }
-import ./entry { Entry, OwnName, Role }
+import ./entry { Entry, Fingerprint, OwnName, Role }
 import ./known_dates
 import ./parish { Parish }
 import ./people { Field }
@@ -54,7 +54,7 @@ pub data EntryIndexes {
 
   // This can't be unique, since saved entries come to share a fingerprint when more texts are read
   // as blank. `State.rules` keeps new copies out.
-  fingerprint: store.Index<[u8; 32]>,
+  fingerprint: store.Index<Fingerprint>,
 
   name: store.Index<NameKey>,
 
@@ -135,6 +135,22 @@ pub DecisionIndexes is store.Indexes<(Text, Text, Text), Decision> {
   }
 }
 
+// The researcher, the ancestor and the entry, and what that said when it was rejected.
+pub type WordingKey = (Text, Text, Text, Fingerprint)
+
+// Leads are matched by the key alone. The entry is kept since a correction erases it, and it would
+// be needed if what counts as the same ever changed.
+pub data WordingRow { entry: Entry }
+
+pub data WordingIndexes { fingerprint: store.Index<(Text, Text, Fingerprint)> }
+
+pub WordingIndexes is store.Indexes<WordingKey, WordingRow> {
+  fn add_keys(edit self, key: WordingKey, _row: WordingRow) {
+    (researcher, ancestor_id, _, fingerprint) = key
+    @fingerprint.add((researcher, ancestor_id, fingerprint))
+  }
+}
+
 // How a researcher likes to be reached, such as an email address.
 pub type Contact = Text where it.char_count() <= 300, "can have at most 300 characters"
 
@@ -151,6 +167,11 @@ pub type State {
 
   // By researcher, ancestor and entry.
   pub decisions: store.Table<(Text, Text, Text), Decision, store.InMemory, DecisionIndexes> =
+    store.Table(),
+
+  // Each rejected entry as it was then. One that's rejected again after a correction has a row for
+  // each wording.
+  pub rejected_wordings: store.Table<WordingKey, WordingRow, store.InMemory, WordingIndexes> =
     store.Table(),
 
   // By researcher.
@@ -196,6 +217,47 @@ pub fn State.is_accepted(self, entry_id: Str) -> Bool {
   }
 
   @decisions.count_by(it => it.entry, entry_id) > 0
+}
+
+// Rejects the entry for good, along with whatever says what it says now.
+pub fn State.reject(edit self, researcher: Str, ancestor_id: Str, entry_id: Str) {
+  claim @decisions.row((researcher, ancestor_id, entry_id)) == :rejected
+  claim @entries.row(entry_id) is some(row)
+    and @rejected_wordings.row((researcher, ancestor_id, entry_id, row.entry.fingerprint()))
+      is not none
+
+  @decisions.put((researcher, ancestor_id, entry_id), :rejected)
+  @keep_wording(researcher, ancestor_id, entry_id)
+}
+
+pub fn State.keep_wording(edit self, researcher: Str, ancestor_id: Str, entry_id: Str) {
+  entry = @entry(entry_id).entry
+  key = (researcher, ancestor_id, entry_id, entry.fingerprint())
+  if not @rejected_wordings.has(key) { @rejected_wordings.insert(key, WordingRow { entry }) }
+}
+
+// Whether it's a rejection that was saved before their wordings were kept.
+pub fn State.lacks_wording(self, lead: (Text, Text, Text)) -> Bool {
+  @decisions.get(lead) == :rejected and @rejected_wordings.count_under(lead) == 0
+}
+
+// Whether some entry said the same as this one when it was rejected for the ancestor.
+pub spec fn State.repeats_a_rejection(
+  self,
+  researcher: Str,
+  ancestor_id: Str,
+  entry: Entry,
+) -> Bool {
+  any entry_id: Text {
+    @rejected_wordings.row((researcher, ancestor_id, entry_id, entry.fingerprint())) is not none
+  }
+}
+
+pub fn State.has_rejected_wording(self, researcher: Str, ancestor_id: Str, entry: Entry) -> Bool {
+  claim result == @repeats_a_rejection(researcher, ancestor_id, entry)
+
+  key = (researcher, ancestor_id, entry.fingerprint())
+  @rejected_wordings.count_by(it => it.fingerprint, key) > 0
 }
 
 pub data Acceptance { entry_id: Text, role: Role }
@@ -253,9 +315,19 @@ pub fn State.count_naming(self, parish_id: Str, field: Field, key: Str?) -> Int 
 // people's research rests on it.
 pub fn State.remove_member(edit self, edit tx: Tx, _member_id: Str) {
   // A new table won't compile until it's listed here.
-  State { parishes: _, neighbors: _, entries: _, ancestors: _, decisions: _, contacts: _ } = self
+  State {
+    parishes: _,
+    neighbors: _,
+    entries: _,
+    ancestors: _,
+    decisions: _,
+    rejected_wordings: _,
+    contacts: _,
+  } = self
+
   @contacts.remove(tx.user_id)
   _ = @decisions.remove_range(:under(tx.user_id))
+  _ = @rejected_wordings.remove_range(:under(tx.user_id))
   _ = @ancestors.remove_range(:under(tx.user_id))
 }
 
@@ -265,7 +337,8 @@ pub State is saved_state.Stored {
   // This runs after every change, whichever route made it. If a rule is broken, nothing is saved.
   fn rules(before: State, after: State, edit tx: Tx) {
     // A new table won't compile until it's listed here.
-    State { parishes, neighbors, entries, ancestors, decisions, contacts } = after
+    State { parishes, neighbors, entries, ancestors, decisions, rejected_wordings, contacts } =
+      after
 
     parishes_are_fixed = parishes.all_old_rows(before.parishes, _ => false)
     tx.guard_rule("a parish is never changed or removed", parishes_are_fixed)
@@ -330,8 +403,19 @@ pub State is saved_state.Stored {
 
     only_own_decisions =
       decisions.all_changes(before.decisions, ((owner, _, _), _, _) => owner == tx.user_id)
-    kept_own_decisions =
-      tx.keeps_rule("only its researcher decides about a lead", only_own_decisions)
+
+    // Anyone may give an old rejection its wording, since the server does that as it starts.
+    only_own_wordings = rejected_wordings.all_changes(
+      before.rejected_wordings,
+      ((owner, id, entry_id, _), _, _) => {
+        owner == tx.user_id or before.lacks_wording((owner, id, entry_id))
+      },
+    )
+
+    kept_own_decisions = tx.keeps_rule(
+      "only its researcher decides about a lead",
+      only_own_decisions and only_own_wordings,
+    )
     proved require kept_own_decisions
 
     // A leftover acceptance would go on introducing its researcher.
@@ -340,7 +424,8 @@ pub State is saved_state.Stored {
     })
 
     no_decisions_left = ancestors.all_changes(before.ancestors, (key, _, later) => {
-      later is not none or decisions.count_under(key) == 0
+      later is not none
+        or (decisions.count_under(key) == 0 and rejected_wordings.count_under(key) == 0)
     })
 
     kept_wanted = tx.keeps_rule(
@@ -353,13 +438,41 @@ pub State is saved_state.Stored {
       earlier != :rejected or later == :rejected or not ancestors.has((owner, id))
     })
 
-    kept_rejected =
-      tx.keeps_rule("a rejected lead stays rejected while its ancestor is wanted", stays_rejected)
+    wording_stays = rejected_wordings.all_changes(
+      before.rejected_wordings,
+      ((owner, id, _, _), earlier, _) => { earlier is none or not ancestors.has((owner, id)) },
+    )
+
+    kept_rejected = tx.keeps_rule(
+      "a rejected lead stays rejected while its ancestor is wanted",
+      stays_rejected and wording_stays,
+    )
     proved require kept_rejected
+
+    has_wording = decisions.all_changes(before.decisions, ((owner, id, entry_id), _, later) => {
+      later != :rejected
+        or (entries.get(entry_id) is some(row)
+          and rejected_wordings.has((owner, id, entry_id, row.entry.fingerprint())))
+    })
+
+    // Any other row would hide leads that nobody has decided about.
+    is_its_wording = rejected_wordings.all_changes(before.rejected_wordings, (key, _, later) => {
+      (owner, id, entry_id, fingerprint) = key
+      later is none
+        or (decisions.get((owner, id, entry_id)) == :rejected
+          and entries.get(entry_id)?.entry.fingerprint() == fingerprint)
+    })
+
+    kept_wording = tx.keeps_rule(
+      "a rejection keeps what its entry says then, and nothing else",
+      has_wording and is_its_wording,
+    )
+    proved require kept_wording
 
     tx.guard_rule(
       "a member keeps at most 20,000 decisions",
-      decisions.count_under(tx.user_id) <= 20_000,
+      decisions.count_under(tx.user_id) <= 20_000
+        and rejected_wordings.count_under(tx.user_id) <= 20_000,
       message: "You have decided about too many leads. Delete an ancestor whom you have found.",
     )
 

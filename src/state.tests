@@ -53,17 +53,33 @@ fn add_ancestor(edit state: State, owner: Str, number: Int) {
 
 fn delete_ancestor(edit state: State) {
   state.decisions.remove(("ann", "a0", "e0"))
+  forget_wordings(edit state)
   state.ancestors.remove(("ann", "a0"))
 }
 
-fn reject(edit state: State, number: Int) {
-  state.decisions.put(("ann", "a0", "e{number}"), :rejected)
+fn forget_wordings(edit state: State) { _ = state.rejected_wordings.remove_range(:under("ann")) }
+
+// Returns the entry's id, and transcribes it if it's new.
+fn entry_id(edit state: State, number: Int) -> Text {
+  if not state.entries.has("e{number}") { state.entries.put("e{number}", numbered_burial(number)) }
+  "e{number}"
 }
 
-// Transcribes the entry too, if it's new.
+fn reject(edit state: State, number: Int) {
+  id = entry_id(edit state, number)
+  state.reject("ann", "a0", id)
+}
+
 fn accept(edit state: State, number: Int) {
-  if not state.entries.has("e{number}") { state.entries.put("e{number}", numbered_burial(number)) }
-  state.decisions.put(("ann", "a0", "e{number}"), :accepted(:person))
+  id = entry_id(edit state, number)
+  state.decisions.put(("ann", "a0", id), :accepted(:person))
+}
+
+// Ann has rejected e0, which has since been corrected.
+fn after_a_correction() -> State {
+  var state = ann_at_work()
+  state.entries.put("e0", numbered_burial(0))
+  state
 }
 
 fn correct_entry(edit state: State) {
@@ -146,31 +162,72 @@ test "a removed member's searches are deleted, and their transcriptions stay" {
   add_ancestor(edit state, "bo", 0)
   state.remove_member(edit tx, "ann")
   expect state.ancestors.all().keys() == [("bo", "a0")] and state.decisions.size() == 0
-  expect state.contacts.size() == 0
+  expect state.contacts.size() == 0 and state.rejected_wordings.size() == 0
   expect state.entries.size() == 1 and state.parishes.size() == 1
 }
 
 test "only its researcher decides about a lead" {
-  expect broken_by("bo", state => reject(edit state, 1))
-    == "only its researcher decides about a lead"
+  rule = "only its researcher decides about a lead"
+  var before = after_a_correction()
+  _ = entry_id(edit before, 1)
+  expect broken_from(before, "bo", state => reject(edit state, each(0, 1))) == rule
+  expect broken_from(before, "", state => state.keep_wording("ann", "a0", "e0")) == rule
+
+  // The server may give an old rejection its wording.
+  forget_wordings(edit before)
+  expect broken_from(before, "", state => state.keep_wording("ann", "a0", "e0")) is none
 }
 
 test "a decision is about an ancestor who is still wanted" {
   rule = "a decision is about an ancestor who is still wanted"
   expect broken_by("ann", state => state.decisions.put(("ann", "a1", "e0"), :rejected)) == rule
   expect broken_by("ann", state => state.ancestors.remove(("ann", "a0"))) == rule
+  expect broken_by("ann", state => {
+    state.ancestors.remove(("ann", "a0"))
+    if each(true, false) {
+      forget_wordings(edit state)
+    } else {
+      state.decisions.remove(("ann", "a0", "e0"))
+    }
+  }) == rule
 }
 
 test "a rejected lead stays rejected while its ancestor is wanted" {
   rule = "a rejected lead stays rejected while its ancestor is wanted"
   expect broken_by("ann", state => state.decisions.remove(("ann", "a0", "e0"))) == rule
   expect broken_by("ann", state => accept(edit state, 0)) == rule
+  expect broken_by("ann", forget_wordings) == rule
   expect is_allowed("ann", delete_ancestor)
+}
+
+test "a rejection keeps what its entry says then, and nothing else" {
+  rule = "a rejection keeps what its entry says then, and nothing else"
+  var before = ann_at_work()
+  id = entry_id(edit before, 1)
+  expect broken_from(before, "ann", state => state.decisions.put(("ann", "a0", id), :rejected))
+    == rule
+  expect broken_from(before, "ann", state => state.keep_wording("ann", "a0", id)) == rule
+
+  entry = numbered_burial(1).entry
+  expect broken_by("ann", state => {
+    state.rejected_wordings.put(("ann", "a0", "e0", entry.fingerprint()), WordingRow { entry })
+  }) == rule
 }
 
 test "a member keeps at most 20,000 decisions" {
   expect is_allowed("ann", state => for i in 1..20_000 { reject(edit state, i) })
   expect broken_by("ann", state => for i in 1..20_001 { reject(edit state, i) })
+    == "You have decided about too many leads. Delete an ancestor whom you have found."
+}
+
+test "each wording in which an entry is rejected counts towards those 20,000" {
+  var before = after_a_correction()
+  for i in 1..19_999 { reject(edit before, i) }
+  expect broken_from(before, "ann", state => reject(edit state, 0)) is none
+
+  reject(edit before, 19_999)
+  expect broken_from(before, "ann", state => reject(edit state, 1)) is none
+  expect broken_from(before, "ann", state => reject(edit state, 0))
     == "You have decided about too many leads. Delete an ancestor whom you have found."
 }
 

@@ -44,6 +44,8 @@ fn send(api: web.Client, method: Str, path: Url, entry: Str) -> web.Response {
   response
 }
 
+fn leads(api: web.Client) -> List<Lead> { api.get_json<Inbox>("/inbox?min_score=-1000").leads }
+
 fn main() {
   io.make_private_folders("data")
   for (name, bytes) in old_files { io.save_private("data/{name}", bytes) }
@@ -59,9 +61,25 @@ fn main() {
     api.get_json<Entries>("/parishes/{parish}/entries").entries else panic("an entry is lost")
   if hannah.accepted.map(one => one.entry.id) != [accepted.id] { panic("the acceptance is lost") }
 
+  // The rejection covers the undecided twin, so it's only offered for a second Hannah.
+  if not leads(api).is_empty() { panic("a twin of the rejected entry is offered") }
+  second = json.object()
+    .put("forename", "Hannah")
+    .put("surname", "Pickles")
+    .put("born", "1790-03")
+    .put("parish", parish)
+  _ = api.post_json<Row>("/ancestors", second.finish())
+
   // The surname earns 28 for being in 3 of 3 entries, the parish 15 and the date 25.
-  [lead] = api.get_json<Inbox>("/inbox?min_score=-1000").leads else panic("there isn't one lead")
-  if lead.entry.id != undecided.id or lead.score != 68 { panic("the lead is wrong") }
+  if leads(api) != [undecided, accepted, rejected].map(entry => Lead { entry, score: 68 }) {
+    panic("the leads are wrong")
+  }
+
+  if [undecided, accepted].map(
+    entry => send(api, "POST", "/ancestors/{hannah.id}/leads/{entry.id}/accept", "").status
+  ) != [409, 200] {
+    panic("accepting a twin got the wrong answer")
+  }
 
   another = send(api, "POST", "/entries", baptism(parish, "none"))
   if another.status != 409 or another.header("location") != "/entries/{rejected.id}" {

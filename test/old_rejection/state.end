@@ -1,0 +1,2 @@
+
+2263955510 6086 10 2 4438
