@@ -12,7 +12,7 @@ data Joined is Json { token: Text }
 data Added is Json { id: Text }
 data Lead is Json { entry: Added }
 data BestLeads is Json { leads: List<Lead>, total: Int }
-data Inbox is Json { leads: List<Lead> }
+data Inbox is Json { leads: List<Lead>, next: Text? }
 data Search is Json { accepted: List<Lead> }
 
 const most_neighbors = 300
@@ -98,6 +98,11 @@ fn main() {
   }
 
   if api.get_json<Inbox>("/inbox?limit=200").leads.size != 200 { panic("the inbox isn't full") }
+
+  // Nothing scores this much, and weighing every wedding for every ancestor takes far too long.
+  part = api.get_json<Inbox>("/inbox?min_score=1000")
+  if not part.leads.is_empty() or part.next is none { panic("the inbox doesn't come in parts") }
+
   _ = api.get("/ancestors?limit=200")
   _ = api.get("/introductions?limit=200")
   _ = api.get("/parishes?limit=200")

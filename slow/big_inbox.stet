@@ -1,0 +1,140 @@
+// Walks the inbox of 200 wanted Marys with no maiden name, among 500,000 entries in 2,000 parishes.
+// It takes a few minutes, so the gate doesn't run it. README.md says how to.
+import exec
+import json { Json }
+import random
+import settings
+import tasks
+import web
+
+data Login is Json { name: Text, password: Text }
+data Joined is Json { token: Text }
+data Added is Json { id: Text }
+data Lead is Json { ancestor: Text, entry: Added, score: Int }
+data BestLeads is Json { leads: List<Lead>, total: Int }
+data Inbox is Json { leads: List<Lead>, next: Text? }
+
+const men: List<Text> = ["John", "William", "Thomas", "James"]
+const women: List<Text> = ["Ann", "Sarah", "Jane", "Ellen"]
+
+const starts: List<Text> = [
+  "Bal", "Dom", "Find", "Gust", "Lerb", "Mag", "Nolt", "Pimp", "Rund", "Task",
+]
+
+const ends: List<Text> = [
+  "ton", "ley", "by", "ford", "man", "worth", "wick", "dale", "croft", "ster",
+]
+
+fn start() -> exec.Child {
+  program = settings.program("PROGRAM") else panic("PROGRAM isn't set")
+  options = exec.Start { output: :pipe, error: :discard, overrides: exec.any_environment() }
+  :started(server) = exec.start(program, options) else panic("the server didn't start")
+  if Exec.stream(server, :output)?.next() is none { panic("the server didn't start") }
+  server
+}
+
+fn join(name: Str) -> web.Client {
+  url = settings.url("URL") else panic("URL isn't set")
+  var api = web.Client { site: web.site(url), timeout: 60s }
+  login = json.encode(Login { name, password: "a long password" })
+  api.auth = web.bearer_from_secret(api.post_json<Joined>("/join", login).token, url)
+  api
+}
+
+fn pick(edit rng: random.Rng, texts: [Text]) -> Text { texts[rng.below(texts.size)] }
+
+fn someone(edit rng: random.Rng, forename: Str) -> json.Writer {
+  surname = pick(edit rng, starts) + pick(edit rng, ends)
+  json.object().put("forename", forename).put("surname", surname)
+}
+
+// They lie in a grid, in which each has about 8 neighbors.
+fn parish(number: Int) -> Text {
+  json.object()
+    .put("name", "Parish {number}")
+    .put("latitude", 52.0 + F64(number / 45) * 0.04)
+    .put("longitude", F64(number % 45) * 0.066)
+    .finish()
+}
+
+// No two have the same parish and year, and every fifth is for a Mary.
+fn entry(number: Int, parishes: [Text]) -> Text {
+  var rng = random.new(u64(number))
+  forename = if number % 5 == 0 { "Mary" } else { pick(edit rng, women) }
+  kind = pick(edit rng, ["baptism", "marriage", "burial"])
+  (woman, man) = (someone(edit rng, forename), someone(edit rng, pick(edit rng, men)))
+  head = json.object()
+    .put("kind", kind)
+    .put("parish", parishes[number / 250])
+    .put("date", "{1640 + number % 250}-{(1 + rng.below(12)).zero_pad(2)}")
+  match kind {
+    "baptism" => head.object("person", woman.object("father", man)).finish()
+    "marriage" => head.object("bride", woman).object("groom", man).finish()
+    else => head.object("person", woman.object("spouse", man)).finish()
+  }
+}
+
+fn wanted_mary(number: Int, parishes: [Text]) -> Text {
+  var rng = random.new(u64(number))
+  json.object()
+    .put("forename", "Mary")
+    .put("born", "{1700 + rng.below(150)}")
+    .put("parish", pick(edit rng, parishes))
+    .object("spouse", someone(edit rng, pick(edit rng, men)))
+    .finish()
+}
+
+// Follows `next` to the end.
+fn walk(api: web.Client, min_score: Int) -> List<Lead> {
+  var leads = List<Lead>(), from = "", times = List<Duration>()
+  loop {
+    asked_at = Clock.monotonic()
+    page = api.get_json<Inbox>("/inbox?min_score={min_score}&from={from}")
+    took = Clock.monotonic() - asked_at
+    if took > 3s { panic("a page took over 3 s") }
+    times.push(took)
+    leads += page.leads
+    from = page.next else break
+  }
+
+  Console.print("{leads.size} leads of {min_score} or more, in pages that took {times}")
+  leads
+}
+
+fn main() {
+  server = start()
+  volunteers = ["vic", "wyn", "xan", "yve", "zoe"].map(name => join(name))
+  parishes = tasks.map_index(2_000, 16, number => {
+    volunteers[number % 5].post_json<Added>("/parishes", parish(number)).id
+  })
+
+  // A step that shares no factor with the count visits the parishes in a scattered order.
+  _ = tasks.map_index(500_000, 64, at => {
+    _ = volunteers[at % 5].post(
+      "/entries",
+      :bytes("application/json", entry(at * 7_919 % 500_000, parishes)),
+    )
+  })
+
+  ann = join("ann")
+  ids = tasks.map_index(
+    200,
+    1,
+    number => ann.post_json<Added>("/ancestors", wanted_mary(number, parishes)).id,
+  )
+  if not walk(ann, 1_000).is_empty() { panic("a lead scores too much") }
+
+  leads = walk(ann, 60)
+  expected = ids.flat_map(id => {
+    best = ann.get_json<BestLeads>("/ancestors/{id}/leads?min_score=60&limit=200")
+    if best.total > 200 { panic("an ancestor's list is cut short") }
+    best.leads
+  })
+
+  if leads.is_empty()
+      or leads != expected.sorted_by(lead => (lead.entry.id[..], lead.ancestor[..])).reversed() {
+    panic("the pages don't hold the ancestors' own leads, newest entry first")
+  }
+
+  _ = exec.stop(server, :term, 10s)
+}
