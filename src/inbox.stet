@@ -14,6 +14,9 @@ fn PageQuery.reaches(self, place: Place) -> Bool {
 }
 
 pub fn inbox(state: State, viewer: Viewer, query: PageQuery) -> List<Lead> {
+  // However much is transcribed, one page weighs only so much of it.
+  claim state.entries.size() <= 1_000 or Search.lead.calls.size <= 1_000_000
+
   claim if succeeds { result.size <= query.limit and is_in_order(result) }
 
   claim if succeeds {
