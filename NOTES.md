@@ -8,9 +8,6 @@ Each of these has been tried, and says what happens today.
    1850-06-12 "aged 60", which bends rule 1. It could be cut to 3 days, but a search that has accepted
    such an entry would then have no leads until that was taken back. The limits of 3, 12 and 111 years
    can also be a day out, and nothing rules out an undated entry that would fall in the future.
-2. **Should a slow inbox come in parts?** Many ancestors with a common forename and no birth surname can
-   make it time out, as README.md says, and 40 such requests at once from one member got another's
-   inbox a 429. The alternatives are a page that stops early with a `next`, or a lower quota for them.
 3. **Should a contact be harder to get?** Any member can accept an entry, read who else has and their
    contacts, and withdraw at once, and nobody is told. The alternative is for both sides to agree first.
 4. **Should an accepted entry be correctable?** Any member can block its correction by accepting it, and
@@ -39,6 +36,8 @@ Each of these has been tried, and says what happens today.
 8. The dates that I've given and accepted for an ancestor can always belong to one life.
 9. No entry that would be a lead is kept from me, unless I've decided about it, it says what I
    rejected, or it scores less than I asked for.
+10. If nothing changes meanwhile, following the inbox's `next` to the end gives me every lead exactly
+    once, newest entry first, wherever the pages stop.
 
 ## Other rules
 Dates

@@ -43,9 +43,10 @@ fn join(name: Str) -> web.Client {
 
 fn pick(edit rng: random.Rng, texts: [Text]) -> Text { texts[rng.below(texts.size)] }
 
-fn someone(edit rng: random.Rng, forename: Str) -> json.Writer {
-  surname = pick(edit rng, starts) + pick(edit rng, ends)
-  json.object().put("forename", forename).put("surname", surname)
+fn surname(edit rng: random.Rng) -> Text { pick(edit rng, starts) + pick(edit rng, ends) }
+
+fn named(forename: Str, family: Str) -> json.Writer {
+  json.object().put("forename", forename).put("surname", family)
 }
 
 // They lie in a grid, in which each has about 8 neighbors.
@@ -62,7 +63,9 @@ fn entry(number: Int, parishes: [Text]) -> Text {
   var rng = random.new(u64(number))
   forename = if number % 5 == 0 { "Mary" } else { pick(edit rng, women) }
   kind = pick(edit rng, ["baptism", "marriage", "burial"])
-  (woman, man) = (someone(edit rng, forename), someone(edit rng, pick(edit rng, men)))
+  family = surname(edit rng)
+  woman = named(forename, if kind == "marriage" { surname(edit rng) } else { family })
+  man = named(pick(edit rng, men), family)
   head = json.object()
     .put("kind", kind)
     .put("parish", parishes[number / 250])
@@ -70,7 +73,8 @@ fn entry(number: Int, parishes: [Text]) -> Text {
   match kind {
     "baptism" => head.object("person", woman.object("father", man)).finish()
     "marriage" => head.object("bride", woman).object("groom", man).finish()
-    else => head.object("person", woman.object("spouse", man)).finish()
+    else =>
+      head.object("person", woman.put("age", 20 + rng.below(60)).object("spouse", man)).finish()
   }
 }
 
@@ -80,7 +84,7 @@ fn wanted_mary(number: Int, parishes: [Text]) -> Text {
     .put("forename", "Mary")
     .put("born", "{1700 + rng.below(150)}")
     .put("parish", pick(edit rng, parishes))
-    .object("spouse", someone(edit rng, pick(edit rng, men)))
+    .object("spouse", named(pick(edit rng, men), surname(edit rng)))
     .finish()
 }
 
@@ -97,7 +101,8 @@ fn walk(api: web.Client, min_score: Int) -> List<Lead> {
     from = page.next else break
   }
 
-  Console.print("{leads.size} leads of {min_score} or more, in pages that took {times}")
+  slowest = times.max() else panic("there's always a page")
+  Console.print("min_score={min_score}: {leads.size} leads, {times.size} pages, slowest {slowest}")
   leads
 }
 

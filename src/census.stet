@@ -1,5 +1,6 @@
 // Counts names in and around a parish. One request meets the same parishes and names many times, so
 // the counts are remembered.
+import ./effort
 import ./people { Field }
 import ./rarity { Share }
 import ./scoring { Agreement }
@@ -33,14 +34,21 @@ pub spec fn local_shares(
   names.map(name => local_share(state, parish_id, field, name.found.key))
 }
 
-// Every remembered count is proved to be the one in `state`.
+// Every remembered count is proved to be the one in `state`. `effort` is what counting has cost.
 pub type Census {
   pub readonly state: read State,
   neighbors: Map<Text, List<Text>> = Map(),
   counts: Map<(Text, Field, Text?), Size> = Map(),
+  parish_counts: Map<(Field, Text?), Map<Text, Int>> = Map(),
+  pub readonly effort: Size = 0,
 }
   claim every id, near in @neighbors { near == @state.neighbors_of(id) }
   claim every name, count in @counts { count == local_count(@state, name.0, name.1, name.2) }
+  claim every name, counts in @parish_counts { are_right(counts, @state, name.0, name.1) }
+
+spec fn are_right(counts: Map<Text, Int>, state: State, field: Field, key: Text?) -> Bool {
+  every id, count in counts { count == parish_count(state, id, field, key) }
+}
 
 pub fn Census.new(state: State) -> Census { Census { state } }
 
@@ -63,8 +71,34 @@ fn Census.count(edit self, parish_id: Str, field: Field, key: Str?) -> Size {
   if @counts.get((parish_id, field, key)) is some(count) { return count }
 
   near = @neighbors.get_or_insert_by(parish_id, () => @state.neighbors_of(parish_id))
-  count =
-    @state.count_naming(parish_id, field, key) + near.sum(id => @state.count_naming(id, field, key))
+  edit known = @parish_counts.get_or_insert((field, key), Map())
+  known_before = known.size
+  var count = count_in(edit known, @state, parish_id, field, key)
+  for at, id in near {
+    invariant are_right(known, @state, field, key)
+    invariant count
+      == parish_count(@state, parish_id, field, key)
+        + near[..at].sum(done => parish_count(@state, done, field, key))
+
+    count += count_in(edit known, @state, id, field, key)
+  }
+
+  @effort += near.size + effort.per_stored_count * (known.size - known_before)
   @counts[(parish_id, field, key)] = count
   count
+}
+
+// One parish's own count, which is needed again for each of its neighbors.
+fn count_in(
+  edit known: Map<Text, Int>,
+  state: State,
+  parish_id: Str,
+  field: Field,
+  key: Str?,
+) -> Int {
+  proved require are_right(known, state, field, key)
+
+  claim result == parish_count(state, parish_id, field, key) and are_right(known, state, field, key)
+
+  known.get_or_insert_by(parish_id, () => state.count_naming(parish_id, field, key))
 }

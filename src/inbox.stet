@@ -1,61 +1,164 @@
 // Lists the leads of all of a researcher's ancestors, a page at a time and newest entry first.
 part of search
 
+import ./effort
+import ./merge { Merge }
+
 // A lead's place in the inbox. Ids rise with time, and the inbox lists the highest place first.
 pub data Place is Ordered { entry_id: Text, ancestor_id: Text }
 
 pub fn Lead.place(self) -> Place { Place { entry_id: @entry_id, ancestor_id: @ancestor_id } }
 
+type Limit = Int where it >= 1
+
 // Asks for the first `limit` leads that score enough and are below the place `after`.
-pub data PageQuery { min_score: Int, after: Place?, limit: Size }
+pub data PageQuery { min_score: Int, after: Place?, limit: Limit }
 
 fn PageQuery.reaches(self, place: Place) -> Bool {
   if @after is some(start) { place < start } else { true }
 }
 
-pub fn inbox(state: State, viewer: Viewer, query: PageQuery) -> List<Lead> {
+// `next` is the `after` of the following page, and is none only at the end of the inbox.
+pub data Page { leads: List<Lead>, next: Place? }
+
+pub fn inbox(state: State, viewer: Viewer, query: PageQuery) -> Page {
   // However much is transcribed, one page weighs only so much of it.
   claim state.entries.size() <= 1_000 or Search.lead.calls.size <= 1_000_000
 
-  claim if succeeds { result.size <= query.limit and is_in_order(result) }
+  // On a small server, only the last page isn't full.
+  claim if succeeds and state.entries.size() <= 1_000 { result.answers(query, none) }
 
+  budget: Size? = if state.entries.size() > 1_000 { effort.per_page } else { none }
+  page_within(budget, state, viewer, query)
+}
+
+// Stops early once it has spent the `budget`, if there is one.
+fn page_within(budget: Size?, state: State, viewer: Viewer, query: PageQuery) -> Page {
+  claim if budget is some(most) {
+    effort.least_per_weighing * (Search.lead.calls.size - 1) < max(most, 1)
+  }
+
+  claim if succeeds { result.answers(query, budget) }
   claim if succeeds {
-    every lead in result {
+    every lead in result.leads {
       Search(state, viewer, lead.ancestor_id) returns search and search.may_list(state, lead, query)
     }
   }
 
-  // A lead is only left off a page that is full of newer ones.
+  // A lead is only left off a page if it's below `next`.
   claim if succeeds {
     every ancestor_id: Text, id: Text {
       if Search(state, viewer, ancestor_id) returns search and search.is_due(state, id, query) {
-        is_listed_or_later(result, search.place_of(id), query.limit)
+        result.covers(search.place_of(id))
       }
     }
   }
 
-  var page = Page { query, leads: [] }, census = Census(state)
   keys = state.ancestors.all().under(viewer.member_id()).keys()
-  for at, key in keys {
-    invariant every lead in page.leads {
-      Search(state, viewer, lead.ancestor_id) returns search and search.may_list(state, lead, query)
+  searches = keys.map(key => Search(state, viewer, key.1))
+  fill(budget, state, searches, query)
+}
+
+// Weighs the candidates of all of the searches in the inbox's own order, so that the page can end
+// anywhere and no work is done twice. The searches are in the order of their ids.
+fn fill(budget: Size?, state: State, searches: [Search], query: PageQuery) -> Page {
+  proved require every i in 0..searches.size {
+    every j in i + 1..searches.size { searches[i].ancestor_id < searches[j].ancestor_id }
+  }
+
+  claim if budget is some(most) {
+    effort.least_per_weighing * (Search.lead.calls.size - 1) < max(most, 1)
+  }
+
+  claim result.answers(query, budget)
+  claim every lead in result.leads {
+    any search in searches { search.may_list(state, lead, query) }
+  }
+
+  claim every search in searches {
+    every id: Text {
+      if search.is_due(state, id, query) { result.covers(search.place_of(id)) }
+    }
+  }
+
+  seekers = Seekers(state, searches)
+  var merge = Merge(state, seekers.by_key.keys(), query.after?.entry_id)
+  var leads = List<Lead>(), census = Census(state), spent = 0
+  loop {
+    invariant identical(census.state, state) and identical(merge.state, state)
+    invariant effort.least_per_weighing * Search.lead.calls.size <= spent
+    invariant if budget is some(most) {
+      effort.least_per_weighing * Search.lead.calls.size < max(most, 1)
     }
 
-    invariant every done in keys[..at] {
-      every entry_id: Text {
-        if Search(state, viewer, done.1) returns search and search.is_due(state, entry_id, query) {
-          page.covers(search.place_of(entry_id))
+    invariant leads.size <= query.limit and is_in_order(leads)
+    invariant every lead in leads {
+      merge.has_passed(lead.entry_id)
+        and any search in searches { search.may_list(state, lead, query) }
+    }
+
+    invariant every at in 0..searches.size {
+      every id: Text {
+        if searches[at].is_due(state, id, query) {
+          is_listed(leads, searches[at].place_of(id)) or any key: NameKey {
+            seekers.has(key, at) and state.is_under(key, id) and merge.awaits(key, id)
+          }
         }
       }
     }
 
-    Search(state, viewer, key.1).fill(edit page, edit census)
+    found = merge.next() else break
+    entry = state.entry(found.entry_id).entry
+    (seeks, weighing) = (seekers.of(found.keys), effort.to_weigh(entry))
+    spent += effort.per_entry
+    for at, search in reverse searches {
+      invariant identical(census.state, state)
+      invariant effort.least_per_weighing * Search.lead.calls.size <= spent
+      invariant if budget is some(most) {
+        effort.least_per_weighing * Search.lead.calls.size < max(most, 1)
+      }
+
+      invariant leads.size <= query.limit and is_in_order(leads)
+      invariant every lead in leads {
+        merge.has_passed(lead.entry_id)
+          and (every i in 0..at { lead.place() > searches[i].place_of(found.entry_id) })
+          and lead.entry_id >= found.entry_id
+          and any search in searches { search.may_list(state, lead, query) }
+      }
+
+      invariant every i in 0..searches.size {
+        every id: Text {
+          if searches[i].is_due(state, id, query) {
+            is_listed(leads, searches[i].place_of(id))
+              or (id == found.entry_id and i < at and seeks[i])
+              or (id < found.entry_id and any key: NameKey {
+                seekers.has(key, i) and state.is_under(key, id) and merge.awaits(key, id)
+              })
+          }
+        }
+      }
+
+      if not seeks[at] { continue }
+      place = search.place_of(found.entry_id)
+      if not query.reaches(place) { continue }
+
+      if search.lead(edit census, found.entry_id, entry, query.min_score) is some(lead) {
+        // One more than fits shows that there's another page.
+        if leads.size == query.limit { return Page { next: leads[query.limit - 1].place(), leads } }
+        leads.push(lead)
+      }
+
+      spent += weighing
+      if budget is some(most) and spent + census.effort >= most {
+        return Page { leads, next: place }
+      }
+    }
   }
 
-  page.leads
+  Page { leads, next: none }
 }
 
-// ## One ancestor's part of a page
+// ## What a page has to be
 
 fn Search.place_of(self, entry_id: Str) -> Place { Place { entry_id, ancestor_id: @ancestor_id } }
 
@@ -70,95 +173,25 @@ spec fn Search.is_due(self, state: State, entry_id: Text, query: PageQuery) -> B
     and query.reaches(@place_of(entry_id))
 }
 
-// Whether `page` is `earlier` with some of this search's leads added.
-spec fn Search.has_extended(self, state: State, earlier: Page, page: Page) -> Bool {
-  page.query == earlier.query
-    and (every lead in page.leads {
-      earlier.leads.has(lead) or @may_list(state, lead, page.query)
-    })
-    and every place: Place {
-      if earlier.covers(place) { page.covers(place) }
+// `next` moves on, and is past every lead on the page, so none of them comes again. Without a
+// budget, only the last page has room left.
+spec fn Page.answers(self, query: PageQuery, budget: Size?) -> Bool {
+  @leads.size <= query.limit
+    and is_in_order(@leads)
+    and if @next is some(next) {
+      query.reaches(next)
+        and (every lead in @leads { lead.place() >= next })
+        and (budget is not none or (@leads.size == query.limit and @leads.last()?.place() == next))
+    } else {
+      true
     }
 }
 
-fn Search.fill(self, edit page: Page, edit census: Census) {
-  claim @has_extended(census.state, old page, page)
-  claim every id: Text {
-    if @is_due(census.state, id, page.query) { page.covers(@place_of(id)) }
-  }
-
-  keys = @index_keys()
-  for at, key in keys {
-    invariant every id: Text {
-      if census.state.entries.row(id) is some(row)
-          and keys[..at].any(done => done.finds(row.entry))
-          and @is_due(census.state, id, page.query) {
-        page.covers(@place_of(id))
-      }
-    }
-
-    @fill_from(key, edit page, edit census)
-  }
-
-  proof @every_lead_is_found(census.state, keys)
+spec fn Page.covers(self, place: Place) -> Bool {
+  is_listed(@leads, place) or (@next is some(next) and place < next)
 }
 
-fn Search.fill_from(self, key: NameKey, edit page: Page, edit census: Census) {
-  claim @has_extended(census.state, old page, page)
-  claim every id: Text {
-    if census.state.entries.row(id) is some(row)
-        and key.finds(row.entry)
-        and @is_due(census.state, id, page.query) {
-      page.covers(@place_of(id))
-    }
-  }
-
-  state = census.state
-  var rows = state.entries.all_with_key(it => it.name, key).reversed()
-  prove every id: Text {
-    if state.entries.row(id) is some(row) and key.finds(row.entry) { rows.rows_left().has(id) }
-  }
-
-  spec named = rows.rows_left()
-  if page.query.after is some(start) { rows = rows.through(start.entry_id) }
-  spec all = rows.rows_left()
-  prove every id: Text {
-    if named.has(id) and page.query.reaches(@place_of(id)) { all.has(id) }
-  }
-
-  for row in take rows {
-    invariant identical(census.state, state)
-    invariant @has_extended(state, old page, page)
-    invariant every id: Text {
-      if all.has(id) and not _rest.rows_left().has(id) and @is_due(state, id, page.query) {
-        page.covers(@place_of(id))
-      }
-    }
-
-    // The rest of this walk is older still, so none of it would get onto a full page.
-    if page.ends_before(@place_of(row.key())) { break }
-    @offer(row.key(), row.value().entry, edit page, edit census)
-  }
-}
-
-fn Search.offer(self, entry_id: Str, entry: Entry, edit page: Page, edit census: Census) {
-  proved require identical(census.state.entries.row(entry_id)?.entry, some(entry))
-
-  claim @has_extended(census.state, old page, page)
-  claim if @is_due(census.state, entry_id, page.query) { page.covers(@place_of(entry_id)) }
-
-  place = @place_of(entry_id)
-  if not page.query.reaches(place) { return }
-  if page.has(place) { return }  // It was found by another name.
-
-  if @lead(edit census, entry_id, entry, page.query.min_score) is some(lead) { page.add(lead) }
-}
-
-// ## Pages
-
-// The highest places that have been found so far.
-type Page { query: PageQuery, leads: List<Lead> }
-  claim @leads.size <= @query.limit and is_in_order(@leads)
+spec fn is_listed(leads: [Lead], place: Place) -> Bool { leads.any(lead => lead.place() == place) }
 
 spec fn is_in_order(leads: [Lead]) -> Bool {
   every i in 0..leads.size {
@@ -166,44 +199,67 @@ spec fn is_in_order(leads: [Lead]) -> Bool {
   }
 }
 
-spec fn is_listed_or_later(leads: [Lead], place: Place, limit: Int) -> Bool {
-  leads.any(lead => lead.place() == place) or is_later(leads, place, limit)
+// ## Which searches look under which keys
+
+// Each of `count` searches is known by its position.
+type Seekers { count: Size, by_key: Map<NameKey, List<Int>> }
+
+spec fn Seekers.has(self, key: NameKey, at: Int) -> Bool {
+  @by_key.get(key) is some(positions) and positions.has(at)
 }
 
-spec fn is_later(leads: [Lead], place: Place, limit: Int) -> Bool {
-  leads.size == limit and every lead in leads { lead.place() > place }
-}
-
-spec fn Page.covers(self, place: Place) -> Bool { is_listed_or_later(@leads, place, @query.limit) }
-
-fn Page.ends_before(self, place: Place) -> Bool {
-  claim result == is_later(@leads, place, @query.limit)
-
-  @position(place) == @query.limit
-}
-
-fn Page.has(self, place: Place) -> Bool {
-  claim result == @leads.any(lead => lead.place() == place)
-
-  @leads.get(@position(place))?.place() == place
-}
-
-fn Page.position(self, place: Place) -> Int {
-  claim 0 <= result <= @leads.size
-  claim every i in 0..@leads.size { (i < result) == (@leads[i].place() > place) }
-
-  @leads.partition_point(lead => lead.place() > place)
-}
-
-fn Page.add(edit self, take new: Lead) {
-  proved require not @has(new.place())
-
-  claim every lead in @leads { (old @leads).has(lead) or lead == old new }
-  claim @covers((old new).place())
-  claim every place: Place {
-    if (old self).covers(place) { @covers(place) }
+fn Seekers.new(state: State, searches: [Search]) -> Seekers {
+  claim result.count == searches.size
+  claim every at in 0..searches.size {
+    every id: Text {
+      if searches[at].lead_score(state, id) is not none {
+        any key: NameKey { result.has(key, at) and state.is_under(key, id) }
+      }
+    }
   }
 
-  @leads.insert(@position(new.place()), new)
-  @leads.truncate(@query.limit)
+  var seekers = Seekers { count: searches.size, by_key: Map() }
+  for at, search in searches {
+    invariant seekers.count == searches.size
+    invariant every done in 0..at {
+      every id: Text {
+        if searches[done].lead_score(state, id) is not none {
+          any key: NameKey { seekers.has(key, done) and state.is_under(key, id) }
+        }
+      }
+    }
+
+    keys = search.index_keys()
+    proof search.every_lead_is_found(state, keys)
+    seekers.add(at, keys)
+  }
+
+  seekers
+}
+
+fn Seekers.add(edit self, at: Int, keys: [NameKey]) {
+  claim @count == old @count
+  claim every key in keys { @has(key, at) }
+  claim every key: NameKey, other: Int {
+    if (old self).has(key, other) { @has(key, other) }
+  }
+
+  for key in keys { @by_key.get_or_insert(key, []).push(at) }
+}
+
+// Whether each search looks under any of these keys.
+fn Seekers.of(self, keys: [NameKey]) -> List<Bool> {
+  claim result.size == @count
+  claim every key in keys {
+    every at in 0..@count {
+      if @has(key, at) { result[at] }
+    }
+  }
+
+  var seeks = List.filled(@count, false)
+  for key in keys {
+    for at in @by_key[key] { seeks[at] = true }
+  }
+
+  seeks
 }

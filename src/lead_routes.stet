@@ -72,21 +72,12 @@ fn read_cursor(cursor: Str) -> Place? {
 
 fn inbox(caller: SignedIn<Text>, request: Request, query: InboxQuery) -> InboxPage {
   database.read(request, state => {
-    // One more than a page shows whether there's another.
-    page = PageQuery {
-      min_score: query.min_score,
-      after: read_cursor(query.from),
-      limit: query.limit + 1,
-    }
-
-    leads = search.inbox(state, access.viewer_for(caller), page)
+    after = read_cursor(query.from)
+    asked = PageQuery { min_score: query.min_score, after, limit: query.limit }
+    page = search.inbox(state, access.viewer_for(caller), asked)
     InboxPage {
-      leads: leads.first_items(query.limit).map(lead => reply_for(state, lead)),
-      next: if leads.size > query.limit {
-        cursor_for(leads[query.limit - 1].place())
-      } else {
-        none
-      },
+      leads: page.leads.map(lead => reply_for(state, lead)),
+      next: page.next.map(place => cursor_for(place)),
     }
   })
 }

@@ -775,6 +775,33 @@ test "the inbox has every ancestor's undecided leads, newest entry first" with s
   })
 }
 
+test "a page stops early only on a server with over 1,000 entries" with scenarios {
+  set_time_limit(5m)
+  with_server(() => {
+    (ann, haworth) = (sign_up("ann"), register_of(sign_up("vic"), "Haworth", 53.83))
+    for _ in 0..200 { _ = want(ann, `"forename":"Mary","born":"1790"`) }
+
+    // Only the oldest entry is a lead. The others are long, so each counts as much work.
+    oldest = haworth.add("baptism", "1790", person(`"forename":"Mary"`))
+    wordy = person("\"forename\":\"Mary\",\"trade\":\"{"x".repeat(80)}\"")
+    is_small = each(true, false)
+    for number in 1..(if is_small { 1_000 } else { 1_001 }) {
+      _ = haworth.add("burial", "{1000 + number / 2}-0{1 + number % 2}", wordy)
+    }
+
+    var path = "/inbox?min_score=0&limit=200", leads = List<Text>(), pages = 0
+    loop {
+      leads += offered(ann, path)
+      pages += 1
+      next = json.parse(ann.get(path).body).at("next").opt_text() else break
+      path = "/inbox?min_score=0&limit=200&from={next}"
+    }
+
+    expect leads == List.filled(200, oldest)
+    expect (pages == 1) == is_small
+  })
+}
+
 // ## Against a plain model
 
 // John Thackeray's entries, in the order that they're posted.

@@ -106,9 +106,41 @@ test "the inbox's pages have each lead once, newest first" (
   var paged = List<Lead>()
   loop {
     page = inbox(state, ann(), PageQuery { min_score, after: paged.last()?.place(), limit })
-    expect page.size == min(limit, all.size - paged.size)
-    if page.is_empty() { break }
-    paged += page
+    expect page.leads.size == min(limit, all.size - paged.size)
+    paged += page.leads
+    expect page.next == if paged.size < all.size { paged.last()?.place() } else { none }
+    if page.leads.is_empty() { break }
+  }
+
+  expect paged == all.sorted_by(lead => lead.place()).reversed()
+}
+
+// From nothing to about enough for the whole inbox.
+type Budget = Int where 0 <= it <= 1_500
+
+test "following `next` gives each lead once, newest first, wherever the pages stop" (
+  wanted: [Wanted; 3],
+  sketches: [Sketch; 12],
+  min_score: i8,
+  limit: Few,
+  budgets: [Budget; 5],
+) {
+  state = state_with(wanted, sketches)
+  all = ["a0", "a1", "a2"].flat_map(id => every_lead(state, id, min_score))
+
+  var paged = List<Lead>(), after: Place? = none, pages = 0
+  loop {
+    page = page_within(budgets[pages % budgets.size], state, ann(), PageQuery {
+      min_score,
+      after,
+      limit,
+    })
+
+    expect page.leads.size <= limit
+    paged += page.leads
+    pages += 1
+    after = page.next else break
+    expect pages <= wanted.size * sketches.size
   }
 
   expect paged == all.sorted_by(lead => lead.place()).reversed()
@@ -190,7 +222,7 @@ fn leads_with(wanted_gaps: [Bool; 12], found_gaps: [Bool; 12], blank: Name?) -> 
     state.entries.put("e{index}", EntryRow { transcriber: "vic", posted_at: Moment.epoch(), entry })
   }
 
-  inbox(state, ann(), PageQuery { min_score: Int.min_value(), after: none, limit: 3 })
+  inbox(state, ann(), PageQuery { min_score: Int.min_value(), after: none, limit: 3 }).leads
 }
 
 test "a blank, however it's typed, gives the same leads as leaving the field out" (

@@ -206,6 +206,52 @@ pub fn State.ids_under(self, key: NameKey) -> List<Text> {
   @entries.all_with_key(it => it.name, key).keys()
 }
 
+pub spec fn State.is_under(self, key: NameKey, id: Text) -> Bool {
+  @entries.row(id) is some(row) and key.finds(row.entry)
+}
+
+// The id of the newest entry under the key, leaving out any after `last`.
+pub fn State.newest_through(self, key: NameKey, last: Text?) -> Text? {
+  claim every id: Text {
+    if @is_under(key, id) and (last is not some(top) or id <= top) {
+      result is some(newest) and id <= newest
+    }
+  }
+
+  var rows = @entries.all_with_key(it => it.name, key).reversed()
+  prove every id: Text {
+    if @is_under(key, id) { rows.rows_left().has(id) }
+  }
+
+  spec named = rows.rows_left()
+  if last is some(top) { rows = rows.through(top) }
+  prove every id: Text {
+    if named.has(id) and (last is not some(top) or id <= top) { rows.rows_left().has(id) }
+  }
+
+  rows.next()?.key()
+}
+
+pub fn State.newest_before(self, key: NameKey, end: Str) -> Text? {
+  claim if result is some(newest) { newest < end }
+  claim every id: Text {
+    if @is_under(key, id) and id < end { result is some(newest) and id <= newest }
+  }
+
+  var rows = @entries.all_with_key(it => it.name, key).reversed()
+  prove every id: Text {
+    if @is_under(key, id) { rows.rows_left().has(id) }
+  }
+
+  spec named = rows.rows_left()
+  rows = rows.before(end)
+  prove every id: Text {
+    if named.has(id) and id < end { rows.rows_left().has(id) }
+  }
+
+  rows.next()?.key()
+}
+
 // The id of the earliest entry that says the same as this one.
 pub fn State.twin_of(self, entry: Entry) -> Text? {
   @entries.all_with_key(it => it.fingerprint, entry.fingerprint()).limit(1).keys().pop()
