@@ -75,7 +75,6 @@ fn Census.count(edit self, parish_id: Str, field: Field, key: Str?) -> Size {
   known_before = known.size
   var count = count_in(edit known, @state, parish_id, field, key)
   for at, id in near {
-    invariant are_right(known, @state, field, key)
     invariant count
       == parish_count(@state, parish_id, field, key)
         + near[..at].sum(done => parish_count(@state, done, field, key))

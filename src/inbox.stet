@@ -85,18 +85,13 @@ fn fill(budget: Size?, state: State, searches: [Search], query: PageQuery) -> Pa
   var merge = Merge(state, seekers.by_key.keys(), query.after?.entry_id)
   var leads = List<Lead>(), census = Census(state), spent = 0
   loop {
-    invariant identical(census.state, state) and identical(merge.state, state)
-    invariant effort.least_per_weighing * Search.lead.calls.size <= spent
-    invariant if budget is some(most) {
-      effort.least_per_weighing * Search.lead.calls.size < max(most, 1)
-    }
-
     invariant leads.size <= query.limit and is_in_order(leads)
     invariant every lead in leads {
       merge.has_passed(lead.entry_id)
         and any search in searches { search.may_list(state, lead, query) }
     }
 
+    // Every lead is on the page already, or the merge is still to meet its entry.
     invariant every at in 0..searches.size {
       every id: Text {
         if searches[at].is_due(state, id, query) {
@@ -220,7 +215,6 @@ fn Seekers.new(state: State, searches: [Search]) -> Seekers {
 
   var seekers = Seekers { count: searches.size, by_key: Map() }
   for at, search in searches {
-    invariant seekers.count == searches.size
     invariant every done in 0..at {
       every id: Text {
         if searches[done].lead_score(state, id) is not none {

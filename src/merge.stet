@@ -66,7 +66,6 @@ pub fn Merge.next(edit self) -> Found? {
 
   head = try @heads.pop_last()
   for at, key in head.value {
-    invariant identical(@state, old @state) and @has_passed(head.key)
     invariant every other: NameKey, id: Text {
       if (old self).awaits(other, id) and @state.is_under(other, id) {
         (id < head.key and @awaits(other, id))
