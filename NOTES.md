@@ -1,28 +1,13 @@
 # Notes
 
 ## Open questions
-Each of these has been tried, and says what happens today.
-
-1. **May an age be a few weeks out?** Where other dates narrow down the day, an age is counted in days,
-   with up to 32 of slack. So a man born on 1790-06-10 who died on 1850-05-28 is offered a burial on
-   1850-06-12 "aged 60", which bends rule 1. It could be cut to 3 days, but a search that has accepted
-   such an entry would then have no leads until that was taken back. The limits of 3, 12 and 111 years
-   can also be a day out, and nothing rules out an undated entry that would fall in the future.
-3. **Should a contact be harder to get?** Any member can accept an entry, read who else has and their
-   contacts, and withdraw at once, and nobody is told. The alternative is for both sides to agree first.
-4. **Should an accepted entry be correctable?** Any member can block its correction by accepting it, and
-   the 409 tells the transcriber that somebody has. The alternative is to allow it, and to end the
-   acceptances that no longer fit.
-6. **Can two real entries be alike in every detail?** Two burials of John Smith in "1850" are kept as one,
-   even from different pages. Telling them apart by `source` would let a rejected lead back as a copy.
-7. **Which other texts are blanks or forms of a name?** Widow, "no name" and J?n are read as forenames,
-   and cost 60 points. "Holt alias Hill" isn't Holt, and Nicolas isn't Nicholas. Each wider rule also
-   joins some names that differ.
-8. **Should anyone moderate?** One member can close a place to real parishes for good, by adding 301 there.
+1. **Is rejecting an entry again, after a correction, a new decision?** It's taken as one, so it covers
+   the new wording as well as the old. So that nobody can add wordings without end, a member's rejected
+   wordings are held to the quota of 20,000 decisions. The alternative is for a repeat to do nothing.
 
 ## Rules that must always hold
 1. I'm never offered an entry that is impossible given the dates that I've given and accepted,
-   however well the name fits.
+   however well the name fits. The rules on dates, below, say what's impossible.
 2. A blank field, mine or the register's, neither wins nor loses me points. In any of the forms that
    README.md lists, it scores exactly as if the field were left out.
 3. The points listed on a lead add up exactly to its score.
@@ -41,7 +26,8 @@ Each of these has been tried, and says what happens today.
 
 ## Other rules
 Dates
-- A stated age is taken at its word. So "60" means exactly 60, and only "about 60" gives leeway.
+- A stated age is taken at its word. So "60" means exactly 60, and only "about 60" gives leeway. But
+  where other dates narrow down the day, it's counted in days, and may be up to 32 days out.
 - A researcher's own dates rule entries out, just as the dates of accepted entries do.
 - Nobody marries before 12 or lives past 111, and a burial is within 30 days of the death.
 - Nobody is baptized or buried twice, but two entries whose dates overlap may record one event.
@@ -81,22 +67,20 @@ Leads and decisions
 - Accepting adds the entry's names, relatives, trade, sex, parish and dates to the search.
 - Revising an ancestor is refused if the new dates clash with an accepted entry.
 - An introduction shows an account's name, its contact and whom in the entry it accepted. It ends when
-  either side's acceptance does. Anyone who accepts an entry sees these, so a contact isn't secret.
+  either side's acceptance does.
 
 Parishes, entries and accounts
-- Every member may both transcribe and search, and nobody moderates what they post.
+- Every member may both transcribe and search.
 - A parish is never changed or removed. One with the same name as a neighbor is refused as a copy.
 - An entry that says the same as another, apart from its source, case, punctuation and how its blanks
-  are written, is refused with 409, and the `location` header names the first. So two real entries
-  that are alike in every detail are kept as one. A transcription that differs at all, even in an
-  initial, is a new entry, and so a new lead.
+  are written, is refused with 409, and the `location` header names the first. A transcription
+  that differs at all, even in an initial, is a new entry.
 - Saved entries that already say the same stay separate, and each can still be corrected. They're
   accepted one by one, but rejecting one hides the others.
-- An entry is never removed. Its transcriber can correct it while nobody has accepted it, and so can
-  tell that somebody has, though not who.
+- An entry is never removed.
 - Deleting an account deletes its ancestors, decisions and contact. Its parishes and entries stay.
 - A member may have 1,000 parishes, 100,000 entries, 200 ancestors and 20,000 decisions, and 50
   accepted entries for each ancestor. A new parish may have 300 neighbors. Going over gets 409.
-- Each wording in which an entry was rejected is kept as a decision is, and a member may have as many.
+  The quota of decisions also applies to the wordings that their rejections keep.
 - A name or trade may have 80 characters, a parish's name 120, a contact 300 and a source 500. An
   ancestor may have 10 other surnames.

@@ -58,7 +58,7 @@ test "a birth range has just the days that give the stated age" (birth: Birthday
   }
 }
 
-// The test above would pass however wide this range was. NOTES.md asks whether it should be exact.
+// The test above would pass however wide this range was.
 test "an age in days is out by at most 32 days" (birth: Birthday) {
   for unit in [Unit.year, Unit.month] {
     for stated in 0..=unit.most {

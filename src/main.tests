@@ -279,6 +279,19 @@ test "a surname counts for more where it's rare, and neighbors count as the same
   })
 }
 
+test "a burial aged 60 is offered for a man 13 days short of that, but not 28" with scenarios {
+  with_server(() => {
+    (ann, haworth) = (sign_up("ann"), register_of(sign_up("vic"), "Haworth", 53.83))
+    burial = haworth.add("burial", "1850-06-12", person(thackeray + `,"age":60`))
+    leads = ["1850-05-28", "1850-05-13"].map(died => {
+      wanted = want(ann, thackeray + ",\"born\":\"1790-06-10\",\"died\":\"{died}\"")
+      offered(ann, wanted + "/leads?min_score=-1000")
+    })
+
+    expect leads[0] == [burial] and leads[1] == []
+  })
+}
+
 test "a marriage of cousins is one lead, for the spouse who fits" with scenarios {
   with_server(() => {
     (ann, haworth) = (sign_up("ann"), register_of(sign_up("vic"), "Haworth", 53.83))
