@@ -25,20 +25,11 @@ pub fn inbox(state: State, viewer: Viewer, query: PageQuery) -> Page {
   // However much is transcribed, one page weighs only so much of it.
   claim state.entries.size() <= 1_000 or Search.lead.calls.size <= 1_000_000
 
+  claim if succeeds { result.answers(query) }
+
   // On a small server, only the last page isn't full.
-  claim if succeeds and state.entries.size() <= 1_000 { result.answers(query, none) }
+  claim if succeeds and state.entries.size() <= 1_000 { result.is_full_or_last(query) }
 
-  budget: Size? = if state.entries.size() > 1_000 { effort.per_page } else { none }
-  page_within(budget, state, viewer, query)
-}
-
-// Stops early once it has spent the `budget`, if there is one.
-fn page_within(budget: Size?, state: State, viewer: Viewer, query: PageQuery) -> Page {
-  claim if budget is some(most) {
-    effort.least_per_weighing * (Search.lead.calls.size - 1) < max(most, 1)
-  }
-
-  claim if succeeds { result.answers(query, budget) }
   claim if succeeds {
     every lead in result.leads {
       Search(state, viewer, lead.ancestor_id) returns search and search.may_list(state, lead, query)
@@ -56,11 +47,12 @@ fn page_within(budget: Size?, state: State, viewer: Viewer, query: PageQuery) ->
 
   keys = state.ancestors.all().under(viewer.member_id()).keys()
   searches = keys.map(key => Search(state, viewer, key.1))
+  budget: Size? = if state.entries.size() > 1_000 { effort.per_page } else { none }
   fill(budget, state, searches, query)
 }
 
 // Weighs the candidates of all of the searches in the inbox's own order, so that the page can end
-// anywhere and no work is done twice. The searches are in the order of their ids.
+// anywhere. It ends early once it has spent the `budget`, if there is one.
 fn fill(budget: Size?, state: State, searches: [Search], query: PageQuery) -> Page {
   proved require every i in 0..searches.size {
     every j in i + 1..searches.size { searches[i].ancestor_id < searches[j].ancestor_id }
@@ -70,7 +62,7 @@ fn fill(budget: Size?, state: State, searches: [Search], query: PageQuery) -> Pa
     effort.least_per_weighing * (Search.lead.calls.size - 1) < max(most, 1)
   }
 
-  claim result.answers(query, budget)
+  claim result.answers(query) and (budget is not none or result.is_full_or_last(query))
   claim every lead in result.leads {
     any search in searches { search.may_list(state, lead, query) }
   }
@@ -168,18 +160,16 @@ spec fn Search.is_due(self, state: State, entry_id: Text, query: PageQuery) -> B
     and query.reaches(@place_of(entry_id))
 }
 
-// `next` moves on, and is past every lead on the page, so none of them comes again. Without a
-// budget, only the last page has room left.
-spec fn Page.answers(self, query: PageQuery, budget: Size?) -> Bool {
+// `next` moves on, and is past every lead on the page, so none of them comes again.
+spec fn Page.answers(self, query: PageQuery) -> Bool {
   @leads.size <= query.limit
     and is_in_order(@leads)
-    and if @next is some(next) {
-      query.reaches(next)
-        and (every lead in @leads { lead.place() >= next })
-        and (budget is not none or (@leads.size == query.limit and @leads.last()?.place() == next))
-    } else {
-      true
-    }
+    and (@next is not some(next)
+      or (query.reaches(next) and every lead in @leads { lead.place() >= next }))
+}
+
+spec fn Page.is_full_or_last(self, query: PageQuery) -> Bool {
+  @next is none or (@leads.size == query.limit and @next == @leads.last()?.place())
 }
 
 spec fn Page.covers(self, place: Place) -> Bool {

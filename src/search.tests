@@ -128,14 +128,11 @@ test "following `next` gives each lead once, newest first, wherever the pages st
   state = state_with(wanted, sketches)
   all = ["a0", "a1", "a2"].flat_map(id => every_lead(state, id, min_score))
 
+  searches = ["a0", "a1", "a2"].map(id => Search(state, ann(), id))
   var paged = List<Lead>(), after: Place? = none, pages = 0
   loop {
-    page = page_within(budgets[pages % budgets.size], state, ann(), PageQuery {
-      min_score,
-      after,
-      limit,
-    })
-
+    page =
+      fill(budgets[pages % budgets.size], state, searches, PageQuery { min_score, after, limit })
     expect page.leads.size <= limit
     paged += page.leads
     pages += 1
