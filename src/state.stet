@@ -267,6 +267,8 @@ pub fn State.is_accepted(self, entry_id: Str) -> Bool {
 
 // Rejects the entry for good, along with whatever says what it says now.
 pub fn State.reject(edit self, researcher: Str, ancestor_id: Str, entry_id: Str) {
+  require @entries.has(entry_id)
+
   claim @decisions.row((researcher, ancestor_id, entry_id)) == :rejected
   claim @entries.row(entry_id) is some(row)
     and @rejected_wordings.row((researcher, ancestor_id, entry_id, row.entry.fingerprint()))
