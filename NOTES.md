@@ -1,15 +1,16 @@
 # Notes
 
 ## Open questions
-1. **Is rejecting an entry again, after a correction, a new decision?** It's taken as one, so it covers
-   the new wording as well as the old. So that nobody can add wordings without end, a member's rejected
-   wordings are held to the quota of 20,000 decisions. The alternative is for a repeat to do nothing.
+1. **Is a `spouse` a woman when only the search says so?** An entry gives a spouse no sex unless it gives
+   the person's. Their borrowed surname is then compared with birth surnames, as "anyone else's" is, so
+   it can cost a wanted wife 20 points. But once she accepts it, it's taken as a woman's, and so as a
+   married name. The alternative is to compare it with her married names too.
 
 ## Rules that must always hold
-1. I'm never offered an entry that is impossible given the dates that I've given and accepted,
-   however well the name fits. The rules on dates, below, say what's impossible.
+1. I'm never offered an entry in a role that is impossible given the dates that I've given and accepted,
+   in any role, however well the name fits. The rules on dates, below, say what's impossible.
 2. A blank field, mine or the register's, neither wins nor loses me points. In any of the forms that
-   README.md lists, it scores exactly as if the field were left out.
+   README.md lists, it scores exactly as if the field were left out. A borrowed surname is no blank.
 3. The points listed on a lead add up exactly to its score.
 4. I'm never offered an entry that I rejected for that ancestor, nor one that says what it said when
    I rejected it.
@@ -19,10 +20,12 @@
 7. Two spellings that would agree as surnames also agree as forenames and as trades, unless README.md
    names them as an exception.
 8. The dates that I've given and accepted for an ancestor can always belong to one life.
-9. No entry that would be a lead is kept from me, unless I've decided about it, it says what I
-   rejected, or it scores less than I asked for.
+9. No entry that would be a lead in any role is kept from me, unless I've decided about it, it says what
+   I rejected, it scores less than I asked for, or I asked to leave that role out. No entry comes twice
+   for one ancestor.
 10. If nothing changes meanwhile, following the inbox's `next` to the end gives me every lead exactly
     once, newest entry first, wherever the pages stop.
+11. Accepting someone as a relative never makes that entry's baptism, wedding, burial or age their own.
 
 ## Other rules
 Dates
@@ -40,21 +43,47 @@ Dates
 - A wedding that isn't on a known date earns 5 points if it falls between the ages of 16 and 45, and
   the birth is known to within 30 years. A late baptism earns points only by its age.
 
+A relative's dates
+- The person, groom or bride was born on some day that the entry allows. On that day, each parent was at
+  least 12, the mother was alive and under 56, and the father had died at most 300 days before.
+- A spouse's wedding fell between the person's twelfth birthday and the entry's date, so someone whom
+  the entry makes under 12 has no spouse. Once accepted, that range counts as a known date of marriage.
+- A relative needn't be alive on the entry's date.
+- A parent earns 5 points if the birth can fall between their ages of 16 and 45, given all of their
+  dates, and both births are known to within 30 years. A relative gets no other points for a date or an
+  age, and no `birth_range`.
+
 Names
 - Of several forenames, one that agrees is enough.
 - One letter is an initial only in a script that has capitals, so 李 is a name. Initials with nothing
   between them, as in JW, are read as a name.
-- A lead needs the ancestor's own surname or forename to agree. Only the person baptized, married or
-  buried is matched, and not the relatives whom an entry mentions.
-- Anyone not known to be male may also appear under a spouse's surname, except at an infant baptism.
-  While their birth surname is unknown, a different surname counts as a blank.
+- A lead needs the ancestor's own surname or forename to agree.
+- A father is male, a mother is female, and each is the other's spouse. A `spouse` is married to the
+  person, and has the opposite sex if the person's is given.
+- Anyone not known to be male may also appear under a spouse's surname, except at their own infant
+  baptism. While their birth surname is unknown, a different written surname counts as a blank.
 - An accepted wedding or late baptism gives their birth surname, unless that's a known spouse's. An
   accepted burial gives it only for someone known to be male, and is otherwise taken as a married name.
+- An accepted relative's surname is a birth surname. But a woman's is a married name, unless a different
+  one is written there for her husband.
 - Rarity is a name's share of the entries, of all years, in the entry's parish and its neighbors. So
-  scores move as more is transcribed.
+  scores move as more is transcribed. Only the baptized, married and buried are counted.
+
+Borrowed surnames
+- A family's surname is the first that isn't blank of the person's, their father's and their mother's. A
+  groom and a bride each have their own family.
+- The person, groom or bride borrows it if their own is blank. So does a relative whose forename isn't.
+- A female relative's is compared only with married names, and anyone else's only with birth surnames.
+  If it differs, it costs 20 and rules nothing out. With no surname of that kind, it counts neither way.
+- It counts as a written one would when it agrees, when it's accepted, and for rarity. The points for a
+  father's, mother's or spouse's surname, copies, and entries as they're shown go by what's written.
 
 Leads and decisions
-- A marriage is one lead, for whichever spouse fits better, and a decision covers the whole entry.
+- An entry is one lead, in its best role, and a decision covers the whole entry. A tie goes to the first
+  of `person`, `groom`, `bride`, `father`, `mother`, `spouse`, `groom_father`, `groom_mother`,
+  `bride_father` and `bride_mother`. With `relatives=false`, it's the best of the first three.
+- Accepting takes the best of all roles, or the one in `?role=`. That gets 400 if it's no role, even an
+  empty one, and 409 if the entry is no lead in that role or is already accepted in another.
 - A decision is for one wanted ancestor. Deleting the ancestor deletes its decisions, so posting them
   again starts afresh.
 - A lead can be accepted whatever it scores. An accepted one can still be rejected, which is final.
@@ -64,7 +93,8 @@ Leads and decisions
 - Rejecting an entry again after a correction covers its new wording as well as the old.
 - A rejection that was saved before wordings were kept covers what its entry said at the upgrade.
 - A saved ancestor whose names are all blank is kept, and has no leads until they're given a name.
-- Accepting adds the entry's names, relatives, trade, sex, parish and dates to the search.
+- Accepting adds the entry's names, relatives, trade, sex, parish and dates to the search. Accepting a
+  relative adds their own names, trade, sex and spouse, the parish, and a relative's dates.
 - Revising an ancestor is refused if the new dates clash with an accepted entry.
 - An introduction shows an account's name, its contact and whom in the entry it accepted. It ends when
   either side's acceptance does.
