@@ -9,6 +9,7 @@ pub data Span { low: Int, high: Int }
 const far = 10_000_000
 
 pub const any_day: Span = Span { low: -far, high: far }
+pub const no_day: Span = Span { low: far, high: -far }
 pub const any_age: Span = Span { low: 0, high: far }
 
 pub fn Span.has(self, day: Int) -> Bool { @low <= day <= @high }
@@ -18,6 +19,8 @@ pub fn Span.days(self) -> Int { @high - @low + 1 }
 pub fn Span.overlap(self, other: Span) -> Span {
   Span { low: max(@low, other.low), high: min(@high, other.high) }
 }
+
+pub fn Span.from(self, first: Int) -> Span { Span { ..self, low: max(@low, first) } }
 
 // The days that are one of `gaps` after one of these.
 pub fn Span.later_by(self, gaps: Span) -> Span {
@@ -31,6 +34,14 @@ pub fn Span.earlier_by(self, gaps: Span) -> Span {
 
 // Returns none for an open end.
 fn date_of(day: Int) -> Date? { Date.from_day_number(try time.DayNumber.of(day)) }
+
+// The same date so many years later, or earlier if that's negative. An open end stays open, and a
+// day that's off the calendar becomes one.
+pub fn years_later(day: Int, years: i8) -> Int {
+  date = date_of(day) else return day
+  later = date.plus_months(12 * Int(years)) else return if years < 0 { -far } else { far }
+  later.day_number()
+}
 
 // Writes the days as a `When` is written.
 pub fn Span.to_text(self) -> Text {

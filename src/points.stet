@@ -2,8 +2,6 @@
 // only what its own topic is about, so a blank in one field can't move the points for another.
 part of scoring
 
-import ./timeline { Timeline }
-
 // All of a topic's points, apart from those for an own name that agrees.
 spec fn fixed_points(topic: Topic, profile: Profile, sighting: Sighting, nearby: Set<Text>) -> Int {
   match topic {
@@ -13,7 +11,7 @@ spec fn fixed_points(topic: Topic, profile: Profile, sighting: Sighting, nearby:
     :parish => parish_points(profile.parishes, sighting.parish, nearby)
     :date =>
       date_points(profile.timeline, profile.weddings, sighting.event.kind, sighting.event.date)
-    :age => age_points(profile.timeline, sighting.event.born)
+    :age => age_points(profile.timeline, sighting.event.kind, sighting.event.born)
   }
 }
 
@@ -43,10 +41,11 @@ spec fn parish_points(known: [Text], parish: Text, nearby: Set<Text>) -> Int {
 // These two share their arithmetic with the code, and say only what it depends on.
 spec fn date_points(known: Timeline, weddings: List<Span>, kind: timeline.Kind, date: Span) -> Int {
   bounds = known.bounds() else return 0
-  fit_of_date(bounds, weddings, kind, date).0
+  fit_of_date(known, bounds, weddings, kind, date).0
 }
 
-spec fn age_points(known: Timeline, born: Span) -> Int {
+spec fn age_points(known: Timeline, kind: timeline.Kind, born: Span) -> Int {
+  if kind.is_as_relative() { return 0 }
   bounds = known.bounds() else return 0
   closeness(bounds.born, born)
 }

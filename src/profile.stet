@@ -4,7 +4,7 @@ import ./ancestor { Ancestor }
 import ./dates { Span }
 import ./entry { Sighting }
 import ./names { Word }
-import ./people { Field, Sex }
+import ./people { Field, Person, Sex }
 import ./timeline { Event, Life, Timeline, is_lifelike, is_part_of }
 
 // The surnames in `words` are those that they may have been born with. `married_names` are those
@@ -62,7 +62,7 @@ pub fn Profile.of(ancestor: Ancestor, accepted: [Sighting]) -> Profile {
   if ancestor.parish_id() is some(id) { parishes.push(id) }
   for sighting in accepted { parishes.push_unique(sighting.parish) }
 
-  weddings = events.filter(event => event.kind is :marriage).map(event => event.date)
+  weddings = events.filter(event => event.kind is :marriage | :wedlock).map(event => event.date)
   Profile { words, married_names, sex, parishes, weddings, timeline: Timeline.of(events) }
 }
 
@@ -82,6 +82,7 @@ fn sort_surnames(ancestor: Ancestor, accepted: [Sighting], sex: Sex?) -> (List<W
         :birth | :baptism => true
         :marriage | :late_baptism => not husbands.any(married => married.key == word.key)
         :death | :burial => sex == :male
+        :fatherhood | :motherhood | :wedlock => is_born_with(word, sighting.person, sex)
       }
 
       if is_from_birth { at_birth.push(word) } else { later.push(word) }
@@ -89,6 +90,13 @@ fn sort_surnames(ancestor: Ancestor, accepted: [Sighting], sex: Sex?) -> (List<W
   }
 
   (distinct(at_birth), distinct(husbands + later))
+}
+
+// Whether this surname of a relative is the one that they were born with. A woman's is taken as her
+// husband's, unless the entry gives him another.
+fn is_born_with(surname: Word, relative: Person, sex: Sex?) -> Bool {
+  (relative.sex else sex) != :female
+    or relative.words(:spouse_surname).any(husbands => husbands.key != surname.key)
 }
 
 fn distinct(words: [Word]) -> List<Word> {

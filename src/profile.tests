@@ -1,6 +1,7 @@
 import json
 import ./entry { Entry, Role }
 import ./people { Name, Person, Relative }
+import ./relatives
 
 fn wanted(fields: Str) -> Ancestor { json.decode<Ancestor>("\{{fields}}") }
 
@@ -43,6 +44,28 @@ test "a woman's burial, or a widow's wedding, doesn't give the name that she was
 
   profile = Profile.of(wanted(`"forename":"Mary","spouse":{"surname":"Holt"}`), [sighting])
   expect profile.known(:surname).is_empty() and written(profile.married_names) == "Holt"
+}
+
+// Returns the birth surnames and the married names that accepting this spouse gives.
+fn surnames_from(said: Str, relative: Person) -> (Text, Text) {
+  event = relatives.wedlock(timeline.event(:burial, "1850"))
+  profile = Profile.of(wanted(said), [Sighting { person: relative, event, parish: "haworth" }])
+  (written(profile.known(:surname)), written(profile.married_names))
+}
+
+test "a relative's surname is from birth, but a woman's only if her husband's is another" {
+  (mary, holt) = (`"forename":"Mary"`, Person { surname: "Holt" })
+  expect surnames_from(mary, Person { ..holt, sex: each(none, Sex.male) }) == ("Holt", "")
+  expect surnames_from(mary + `,"sex":"female"`, holt) == ("", "Holt")
+
+  for (husband, expected) in [
+    ("", ("", "Holt")),
+    ("Hoult", ("", "Hoult Holt")),
+    ("Hill", ("Holt", "Hill")),
+  ] {
+    wife = Person { ..holt, sex: Sex.female, spouse: Person { surname: husband }.as_relative() }
+    expect surnames_from(mary, wife) == (expected.0, expected.1)
+  }
 }
 
 type Family = holt | hill | wood

@@ -8,7 +8,8 @@ import ./names { Word }
 import ./people { Field }
 import ./profile { Profile }
 import ./rarity { Share }
-import ./timeline { Bounds, Event, Life, is_part_of }
+import ./relatives
+import ./timeline { Bounds, Event, Life, Timeline, is_part_of }
 
 // What a reason is about. In JSON it's one word, such as "age" or "father_trade".
 pub type Topic = field(Field) | parish | date | age
@@ -453,6 +454,9 @@ table points_for_width(days: Int) -> Int {
 // From 16 to 45, in days.
 const usual_wedding_age: Span = Span { low: 5_844, high: 16_801 }
 
+// The same, however the leap years fall.
+const usual_parent_age: Span = Span { low: 5_843, high: 16_801 }
+
 // The event has been found possible, so what's left is how close the fit is.
 fn weigh_dates(profile: Profile, event: Event) -> List<Reason> {
   claim every reason in result {
@@ -464,11 +468,11 @@ fn weigh_dates(profile: Profile, event: Event) -> List<Reason> {
     == date_points(profile.timeline, profile.weddings, event.kind, event.date)
   claim profile.has_dates() or result.size == 0
   claim every topic: Topic { topic is :date | :age or points_on(topic, result) == 0 }
-  claim points_on(:age, result) == age_points(profile.timeline, event.born)
+  claim points_on(:age, result) == age_points(profile.timeline, event.kind, event.born)
 
   known = profile.timeline.bounds() else panic("a timeline that has room for an event is possible")
-  (for_date, why) = fit_of_date(known, profile.weddings, event.kind, event.date)
-  for_age = closeness(known.born, event.born)
+  (for_date, why) = fit_of_date(profile.timeline, known, profile.weddings, event.kind, event.date)
+  for_age = if event.kind.is_as_relative() { 0 } else { closeness(known.born, event.born) }
 
   var reasons = List<Reason>()
   if for_date > 0 { reasons.push(Reason { about: :date, points: for_date, why }) }
@@ -484,7 +488,14 @@ fn weigh_dates(profile: Profile, event: Event) -> List<Reason> {
   reasons
 }
 
-fn fit_of_date(known: Bounds, weddings: [Span], kind: timeline.Kind, date: Span) -> (Int, Text) {
+// `known` is the bounds of `life`.
+fn fit_of_date(
+  life: Timeline,
+  known: Bounds,
+  weddings: [Span],
+  kind: timeline.Kind,
+  date: Span,
+) -> (Int, Text) {
   claim if date == any_day { result.0 == 0 }
 
   match kind {
@@ -494,7 +505,23 @@ fn fit_of_date(known: Bounds, weddings: [Span], kind: timeline.Kind, date: Span)
     :death | :burial =>
       (closeness(known.died, date), "The burial fits a death in {known.died.to_text()}.")
     :marriage => fit_of_wedding(known, weddings, date)
+    :fatherhood | :motherhood => fit_of_child(life, known, kind, date)
+    :wedlock => (0, "")
   }
+}
+
+fn fit_of_child(life: Timeline, known: Bounds, kind: timeline.Kind, birth: Span) -> (Int, Text) {
+  claim result.0 is 0 | 5
+  claim if birth == any_day { result.0 == 0 }
+
+  if closeness(known.born, birth) == 0 { return (0, "") }
+
+  born = relatives.born_between(16, 46, birth)
+  if life.including(Event { kind, date: birth, age: usual_parent_age, born }).bounds() is none {
+    return (0, "")
+  }
+
+  (5, "A birth in {known.born.to_text()} puts the child's, in {birth.to_text()}, at a usual age.")
 }
 
 fn fit_of_wedding(known: Bounds, weddings: [Span], date: Span) -> (Int, Text) {

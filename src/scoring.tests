@@ -113,6 +113,35 @@ test "a blank date or age, on either side, gives no points" {
   expect points(john, baptism(`"surname":"Holt"`, "1790")) == "surname 40"
 }
 
+// The points for dates that an ancestor earns as the relative in this event.
+fn date_points_for(wanted: Str, event: Event) -> List<Int> {
+  profile = Profile.of(json.decode<Ancestor>("\{{wanted}}"), [])
+  weigh_dates(profile, event).map(reason => reason.points)
+}
+
+test "a parent earns 5 for a child at 16 to 45, if both births are known to within 30 years" {
+  for (wanted, birth, earns) in [
+    (`"born":"1804-05-05"`, "1820-05-05", true),
+    (`"born":"1804-05-06"`, "1820-05-05", false),
+    (`"born":"1774-05-06"`, "1820-05-05", true),
+    (`"born":"1774-05-05"`, "1820-05-05", false),
+    (`"born":"1771/1800"`, "1801/1830", true),
+    (`"born":"1770/1800"`, "1820", false),
+    (`"born":"1790"`, "1800/1830", false),
+    (`"born":"1790","died":"1804"`, "1803/1820", false),
+  ] {
+    child = timeline.event(:birth, birth)
+    for event in [relatives.fatherhood(child), relatives.motherhood(child)] {
+      expect date_points_for(wanted, event) == if earns { [5] } else { [] }
+    }
+  }
+}
+
+test "a spouse earns nothing for dates, even on a known date of marriage" {
+  spouse = relatives.wedlock(timeline.event(:burial, "1815", "13"))
+  expect date_points_for(`"born":"1790","married":"1815"`, spouse) == []
+}
+
 // What one side says in a field.
 table Said  | json: Str {
   ann       | `"Ann"`

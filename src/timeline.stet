@@ -5,8 +5,20 @@ import ./dates { Span, any_age, any_day }
 //
 // This part is the rule. The rest of the file is proved to follow it.
 
-// A `baptism` is an infant's, and a `late_baptism` can be at any age.
-pub type Kind = birth | baptism | late_baptism | marriage | death | burial
+// A `baptism` is an infant's, and a `late_baptism` can be at any age. The last three are known from
+// someone else's entry: the birth of a man's or a woman's child, and the wedding of a spouse.
+pub type Kind =
+  | birth
+  | baptism
+  | late_baptism
+  | marriage
+  | death
+  | burial
+  | fatherhood
+  | motherhood
+  | wedlock
+
+pub fn Kind.is_as_relative(self) -> Bool { self is :fatherhood | :motherhood | :wedlock }
 
 // Something that happened on one of the days in `date`. A stated age gives `age` and `born`. For a
 // burial, that's the age at death.
@@ -14,9 +26,14 @@ pub data Event { kind: Kind, date: Span, age: Span = any_age, born: Span = any_d
 
 // These are in days.
 const infancy: Span = Span { low: 0, high: 1_094 }    // under 3 years
-const youngest_spouse = 4_383                         // 12 years
+pub const youngest_spouse = 4_383                     // 12 years
 const lifetime: Span = Span { low: 0, high: 40_542 }  // up to 111 years
 pub const until_burial: Span = Span { low: 0, high: 30 }
+const pregnancy = 300
+
+// From 12 to under 56, however the leap years fall.
+const youngest_parent = 4_382
+const childbearing: Span = Span { low: youngest_parent, high: 20_453 }
 
 // The days on which things really happened. Nobody is baptized or buried twice, but they may marry
 // any number of times.
@@ -42,13 +59,15 @@ spec fn happens_on(day: Int, event: Event, life: Life) -> Bool {
       :birth => day == life.born
       :baptism => day == life.baptized and is_in(age, infancy)
       :late_baptism => day == life.baptized
-      :marriage => age >= youngest_spouse and day <= life.died
+      :marriage | :wedlock => age >= youngest_spouse and day <= life.died
       :death => day == life.died
       :burial => day == life.buried
+      :fatherhood => age >= youngest_parent and day <= life.died + pregnancy
+      :motherhood => is_in(age, childbearing) and day <= life.died
     }
 }
 
-// If any day will do for the event, this one will. A wedding is put as early as it can be.
+// If any day will do for the event, this one will. A wedding or a child comes as early as it can.
 spec fn best_day(event: Event, life: Life) -> Int {
   claim every day: Int {
     if happens_on(day, event, life) { happens_on(result, event, life) }
@@ -57,7 +76,9 @@ spec fn best_day(event: Event, life: Life) -> Int {
   match event.kind {
     :birth => life.born
     :baptism | :late_baptism => life.baptized
-    :marriage => max(event.date.low, life.born + max(event.age.low, youngest_spouse))
+    :marriage | :wedlock => max(event.date.low, life.born + max(event.age.low, youngest_spouse))
+    :fatherhood | :motherhood =>
+      max(event.date.low, life.born + max(event.age.low, youngest_parent))
     :death => life.died
     :burial => life.buried
   }
@@ -123,9 +144,15 @@ pub fn Timeline.including(self, event: Event) -> Timeline {
       next.baptism_age =
         @baptism_age.overlap(if kind is :baptism { age.overlap(infancy) } else { age })
     }
-    :marriage => next = next.alive_on(date, Span { ..age, low: max(age.low, youngest_spouse) })
+    :marriage | :wedlock => next = next.alive_on(date, age.from(youngest_spouse))
     :death => (next.died, next.death_age) = (@died.overlap(date), @death_age.overlap(age))
     :burial => (next.buried, next.death_age) = (@buried.overlap(date), @death_age.overlap(age))
+    :fatherhood => {
+      // He need only have lived until `pregnancy` days before, when he was that much younger.
+      gap = Span { low: pregnancy, high: pregnancy }
+      next = next.alive_on(date.earlier_by(gap), age.from(youngest_parent).earlier_by(gap))
+    }
+    :motherhood => next = next.alive_on(date, age.overlap(childbearing))
   }
 
   next
@@ -188,8 +215,10 @@ pub fn Timeline.bounds(self) -> Bounds? {
 //
 // These would catch a mistake in the rule at the top, which the code would faithfully share.
 
+// Apart from the birth of a child whom he had already fathered.
 pub proof fn nothing_follows_a_burial(life: Life, burial: Event, later: Event) {
-  require burial.kind is :burial and later.date.low > burial.date.high
+  require burial.kind is :burial
+  require later.date.low > burial.date.high + if later.kind is :fatherhood { 300 } else { 0 }
 
   claim not (is_lifelike(life) and is_part_of(burial, life) and is_part_of(later, life))
 }
@@ -198,4 +227,11 @@ pub proof fn nothing_precedes_a_birth(life: Life, birth: Event, earlier: Event) 
   require birth.kind is :birth and earlier.date.high < birth.date.low
 
   claim not (is_lifelike(life) and is_part_of(birth, life) and is_part_of(earlier, life))
+}
+
+// An event that is known from a relative's entry fixes nobody's baptism or burial, and no death.
+pub proof fn a_relative_keeps_their_own_dates(event: Event, life: Life, other: Life) {
+  require event.kind.is_as_relative() and other.born == life.born and other.died >= life.died
+
+  claim if is_part_of(event, life) { is_part_of(event, other) }
 }

@@ -1,16 +1,18 @@
 import ./dates { Age, When }
 
-fn event(kind: Kind, date: Str, age: Str = "") -> Event {
+pub fn event(kind: Kind, date: Str, age: Str = "") -> Event {
   span = (When.read(date) else panic("that isn't a date")).span
   stated = Age.read(age) else panic("that isn't an age")
   Event { kind, date: span, age: stated.in_days(), born: stated.birth_range(span) }
 }
 
-fn is_possible(events: [Event]) -> Bool { Timeline.of(events).bounds() is not none }
+pub fn is_possible(events: [Event]) -> Bool { Timeline.of(events).bounds() is not none }
 
 test "nothing happens before birth or after burial" {
   expect not is_possible([event(:birth, "1790"), event(each(Kind.all), "1789")])
-  expect not is_possible([event(:burial, "1790-05-01"), event(each(Kind.all), "1790-05-02")])
+  kind = each(Kind.all)
+  too_late = if kind is :fatherhood { "1791-02-26" } else { "1790-05-02" }
+  expect not is_possible([event(:burial, "1790-05-01"), event(kind, too_late)])
   expect is_possible([event(:baptism, "1790-05-01"), event(:burial, "1790-05-01")])
 }
 

@@ -1,0 +1,61 @@
+import ./timeline { event, is_possible }
+
+// The child was born on 1820-05-05.
+fn baptism() -> Event { event(:baptism, "1820-05-07", "2 days") }
+
+test "a parent is at least 12 on the day of the birth, to the day" {
+  (child, twelve, eleven) =
+    each(("1820-05-05", "1808-05-05", "1808-05-06"), ("1802-05-05", "1790-05-05", "1790-05-06"))
+  parent = each(fatherhood(event(:birth, child)), motherhood(event(:birth, child)))
+  expect is_possible([event(:birth, twelve), parent])
+  expect not is_possible([event(:birth, eleven), parent])
+}
+
+test "a mother is under 56, to the day, and a father may be any age" {
+  (child, younger, older) =
+    each(("1820-05-05", "1764-05-06", "1764-05-05"), ("1780-05-05", "1724-05-06", "1724-05-05"))
+  expect is_possible([event(:birth, younger), motherhood(event(:birth, child))])
+  expect not is_possible([event(:birth, older), motherhood(event(:birth, child))])
+  expect is_possible([event(:birth, "1720"), fatherhood(event(:birth, child))])
+}
+
+test "a mother lives to the birth, and a father to 300 days before it" {
+  expect is_possible([event(:death, "1820-05-05"), motherhood(baptism())])
+  expect not is_possible([event(:death, "1820-05-04"), motherhood(baptism())])
+  expect is_possible([event(:death, "1819-07-10"), fatherhood(baptism())])
+  expect not is_possible([event(:death, "1819-07-09"), fatherhood(baptism())])
+}
+
+test "the birth is on any day that the entry allows" {
+  for (child, expected) in [
+    (event(:baptism, "1790-03-14"), "1787-03-16/1790-03-14"),
+    (event(:marriage, "1845-06-01", "25"), "1819-06-02/1820-06-01"),
+    (event(:marriage, "1845-06-01", "minor"), "1824-06-02/1833-06-01"),
+    (event(:burial, "../1850"), "../1850-12-31"),
+    (event(:burial, "", "60"), "../.."),
+  ] {
+    expect fatherhood(child).date.to_text() == expected
+    expect motherhood(child).date.to_text() == expected
+  }
+}
+
+test "one day has to suit both a parent's age and their death" {
+  child = event(:birth, each("1790/1810", ""))
+  short_life = [event(:birth, "1790"), event(:death, "1800-06")]
+  expect not is_possible(short_life + [each(fatherhood(child), motherhood(child))])
+}
+
+test "a spouse's wedding falls between the person's twelfth birthday and the entry's date" {
+  spouse = wedlock(event(:marriage, "1850-06-10", "55"))
+  expect spouse.date.to_text() == "1806-06-11/1850-06-10"
+  expect is_possible([event(:death, "1806-06-11"), spouse])
+  expect not is_possible([event(:death, "1806-06-10"), spouse])
+  expect is_possible([event(:birth, "1838-06-10"), spouse])
+  expect not is_possible([event(:birth, "1838-06-11"), spouse])
+}
+
+test "a child has no spouse, however vague the date" {
+  date = each("1850-06-10", "1800/1850", "")
+  expect not is_possible([wedlock(each(event(:baptism, date), event(:burial, date, "11")))])
+  expect is_possible([wedlock(each(event(:late_baptism, date), event(:burial, date, "12")))])
+}
