@@ -17,7 +17,7 @@ pub const per_stored_count = 30
 pub fn to_weigh(entry: Entry) -> Int {
   claim result >= least_per_weighing
 
-  least_per_weighing + entry.roles().sum(role => {
+  least_per_weighing + entry.own_roles().sum(role => {
     person = entry.subject(role)
     Field.all.sum(field => person.written(field).size)
   })

@@ -5,6 +5,7 @@ import sha256
 import time
 import ./dates { When, blank_age, blank_date }
 import ./people { Field, Person, Sex }
+import ./relatives
 import ./timeline { Event, Life, Timeline, is_lifelike, is_part_of }
 
 pub type Kind = baptism | late_baptism | marriage | burial
@@ -23,23 +24,54 @@ pub data Entry is Json {
 }
 
 // Someone whom an entry is about, as opposed to a relative whom it mentions.
-pub type Role = person | groom | bride
+pub type Principal = person | groom | bride
 
-pub fn Entry.roles(self) -> List<Role> {
+// What someone is to a principal.
+pub type Tie = own | father | mother | spouse
+
+// Anyone in an entry. Of two roles that fit an ancestor equally well, the earlier is offered.
+pub table Role | principal: Principal | tie: Tie {
+  person       | :person              | :own
+  groom        | :groom               | :own
+  bride        | :bride               | :own
+  father       | :person              | :father
+  mother       | :person              | :mother
+  spouse       | :person              | :spouse
+  groom_father | :groom               | :father
+  groom_mother | :groom               | :mother
+  bride_father | :bride               | :father
+  bride_mother | :bride               | :mother
+}
+
+pub fn Role.is_relative(self) -> Bool { @tie is not :own }
+
+// The roles of the baptized, married or buried.
+pub fn Entry.own_roles(self) -> List<Role> {
   if @kind is :marriage { [:groom, :bride] } else { [:person] }
 }
 
-// Includes what goes without saying, that a groom is a man and that the bride is his spouse.
+// What is written of someone, with what goes without saying, such as that a father is a man and
+// that the mother is his spouse.
 pub fn Entry.subject(self, role: Role) -> Person {
-  match role {
+  principal = @principal(role.principal)
+  match role.tie {
+    :own => principal
+    :father => Person.of(principal.father, Sex.male, principal.mother)
+    :mother => Person.of(principal.mother, Sex.female, principal.father)
+    :spouse => Person.of(principal.spouse, principal.sex?.opposite(), principal.as_relative())
+  }
+}
+
+fn Entry.principal(self, who: Principal) -> Person {
+  match who {
     :person => @person else Person {}
     :groom => Person { ..(@groom else Person {}), sex: Sex.male, spouse: @bride?.as_relative() }
     :bride => Person { ..(@bride else Person {}), sex: Sex.female, spouse: @groom?.as_relative() }
   }
 }
 
-pub fn Entry.stated_age(self, role: Role) -> dates.Age {
-  age = match role {
+fn Entry.stated_age(self, who: Principal) -> dates.Age {
+  age = match who {
     :person => @person?.age
     :groom => @groom?.age
     :bride => @bride?.age
@@ -52,6 +84,20 @@ pub fn Entry.event(self, role: Role) -> Event {
   // One entry that panicked here would break the inbox of everyone who wants that name.
   claim never panics
 
+  // A relative isn't given the baptism, wedding, burial or age that the entry records.
+  claim result.kind.is_as_relative() == role.is_relative()
+  claim if role.is_relative() { result.age == dates.any_age }
+
+  event = @own_event(role.principal)
+  match role.tie {
+    :own => event
+    :father => relatives.fatherhood(event)
+    :mother => relatives.motherhood(event)
+    :spouse => relatives.wedlock(event)
+  }
+}
+
+fn Entry.own_event(self, who: Principal) -> Event {
   date = (@date else blank_date).span
   kind: timeline.Kind = match @kind {
     :baptism => :baptism
@@ -61,7 +107,7 @@ pub fn Entry.event(self, role: Role) -> Event {
   }
 
   // A burial gives the age at death, which matters for a baby who lived for days.
-  age = @stated_age(role)
+  age = @stated_age(who)
   aged_on = if @kind is :burial { date.earlier_by(timeline.until_burial) } else { date }
   Event { kind, date, age: age.in_days(), born: age.birth_range(aged_on) }
 }
@@ -70,14 +116,16 @@ pub fn Entry.event(self, role: Role) -> Event {
 pub proof fn a_blank_date_or_age_is_vaguer(full: Entry, blank: Entry, role: Role, life: Life) {
   require blank.kind == full.kind and is_lifelike(life)
   require blank.date == full.date or (blank.date else blank_date) == blank_date
-  require blank.stated_age(role) == full.stated_age(role) or blank.stated_age(role) == blank_age
+  require blank.stated_age(role.principal) == full.stated_age(role.principal)
+    or blank.stated_age(role.principal) == blank_age
 
   claim if is_part_of(full.event(role), life) { is_part_of(blank.event(role), life) }
 }
 
-// Returns none unless the entry has both a date and an age.
+// Returns none for a relative, and unless the entry has both a date and an age.
 pub fn Entry.birth_range(self, role: Role) -> dates.Span? {
-  if (@date else blank_date) == blank_date or @stated_age(role) == blank_age { return none }
+  if role.is_relative() or @stated_age(role.principal) == blank_age { return none }
+  if (@date else blank_date) == blank_date { return none }
   @event(role).born
 }
 
@@ -88,11 +136,11 @@ pub data OwnName { field: Field, key: Text, has_surname: Bool }
 pub fn Entry.own_names(self) -> List<OwnName> {
   claim every name: OwnName { result.has(name) == @gives(name) }
 
-  @roles().flat_map(role => own_names_of(@subject(role)))
+  @own_roles().flat_map(role => own_names_of(@subject(role)))
 }
 
 pub spec fn Entry.gives(self, name: OwnName) -> Bool {
-  any role in @roles() { name.is_of(@subject(role)) }
+  any role in @own_roles() { name.is_of(@subject(role)) }
 }
 
 spec fn OwnName.is_of(self, person: Person) -> Bool {
@@ -143,7 +191,7 @@ pub fn Entry.problem(self, today: time.Date) -> Problem? {
 
   if (@date else blank_date).span.low > today.day_number() { return :in_the_future }
 
-  if @roles().any(role => Timeline.of([@event(role)]).bounds() is none) {
+  if @own_roles().any(role => Timeline.of([@event(role)]).bounds() is none) {
     return if is_marriage { :too_young } else { :too_old }
   }
 
@@ -157,7 +205,7 @@ pub type Fingerprint = [u8; 32]
 // those keys again from their rows.
 pub fn Entry.fingerprint(self) -> Fingerprint {
   var content = "{@kind.name} {@parish}"
-  for role in @roles() {
+  for role in @own_roles() {
     (person, event) = (@subject(role), @event(role))
     content.add(
       " {person.sex?.name else ""} {event.date.to_text()} {event.age.low} {event.age.high}"

@@ -37,6 +37,49 @@ test "a baby's age at burial is counted to the death" {
   expect Timeline.of([baptism.event(:person), burial.event(:person)]).bounds() is not none
 }
 
+fn names_in(entry: Entry, role: Role) -> Text {
+  person = entry.subject(role)
+  said = Field.all.map(field => person.written(field)).filter(text => not text.is_empty())
+  "{person.sex?.name else "?"} {said.join(" ")}"
+}
+
+test "a father and a mother are each other's spouse, in their own child's family" {
+  parents =
+    `{"surname":"X","father":{"forename":"Wm","trade":"weaver"},"mother":{"surname":"Holt"}}`
+  (fields, father, mother) = each(
+    (`"kind":"baptism","person":`, Role.father, Role.mother),
+    (`"kind":"marriage","bride":{},"groom":`, Role.groom_father, Role.groom_mother),
+    (`"kind":"marriage","groom":{},"bride":`, Role.bride_father, Role.bride_mother),
+  )
+
+  entry = read(fields + parents)
+  expect names_in(entry, father) == "male Wm weaver Holt"
+  expect names_in(entry, mother) == "female Holt Wm weaver"
+  expect entry.subject(father).written(:spouse_surname) == "Holt"
+}
+
+test "a spouse is married to the person, and has the opposite sex if theirs is given" {
+  for (sex, opposite) in [(`"male"`, "female"), (`"female"`, "male"), ("null", "?")] {
+    person = `{"surname":"Holt","father":{"forename":"Wm"},"spouse":{"forename":"Jo"},"sex":`
+    entry = read(`"kind":"burial","person":` + person + sex + "}")
+    expect names_in(entry, :spouse) == "{opposite} Jo Holt"
+    expect entry.subject(:spouse).written(:spouse_surname) == "Holt"
+  }
+}
+
+test "each spouse's age dates their own parents, who get no birth range" {
+  wedding = read(`"kind":"marriage","date":"1815-06-10","groom":{"age":25},"bride":{"age":20}`)
+  for (role, kind, birth) in [
+    (Role.groom_father, "fatherhood", "1789-06-11/1790-06-10"),
+    (Role.groom_mother, "motherhood", "1789-06-11/1790-06-10"),
+    (Role.bride_father, "fatherhood", "1794-06-11/1795-06-10"),
+    (Role.bride_mother, "motherhood", "1794-06-11/1795-06-10"),
+  ] {
+    expect wedding.event(role).kind.name == kind and wedding.event(role).date.to_text() == birth
+    expect wedding.birth_range(role) is none
+  }
+}
+
 test "an entry that can't be right has a problem" {
   expect problem_of(`"kind":"marriage","groom":{}`) == :wrong_people
   expect problem_of(`"kind":"marriage","groom":{},"bride":{},"person":{}`) == :wrong_people

@@ -42,11 +42,11 @@ proof fn a_shared_name_is_found(
 proof fn Search.a_match_is_found(self, state: State, keys: [NameKey], entry: Entry, role: Role) {
   require covers_names(keys, @profile)
 
-  claim if entry.roles().has(role) and @score(state, entry, role) is not none {
+  claim if entry.own_roles().has(role) and @score(state, entry, role) is not none {
     any key in keys { key.finds(entry) }
   }
 
-  if entry.roles().has(role) and @score(state, entry, role) is not none {
+  if entry.own_roles().has(role) and @score(state, entry, role) is not none {
     person = entry.subject(role)
     a_shared_name_is_found(keys, @profile, entry, person.words(:surname), person.words(:forename))
   }

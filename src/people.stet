@@ -6,6 +6,10 @@ import ./names { Word }
 pub type Name = Text where it.char_count() <= 80, "can have at most 80 characters"
 pub type Sex = female | male
 
+pub fn Sex.opposite(self) -> Sex {
+  if self is :male { :female } else { :male }
+}
+
 // Every field may be blank.
 pub data Relative is Json { forename: Name?, surname: Name?, trade: Name? }
 
@@ -83,4 +87,15 @@ pub fn Person.gist(self, field: Field) -> Text {
 
 pub fn Person.as_relative(self) -> Relative {
   Relative { forename: @forename, surname: @surname, trade: @trade }
+}
+
+// All that a register says of a relative, who may have been left out.
+pub fn Person.of(relative: Relative?, sex: Sex?, take spouse: Relative?) -> Person {
+  Person {
+    forename: relative?.forename,
+    surname: relative?.surname,
+    trade: relative?.trade,
+    sex,
+    spouse,
+  }
 }

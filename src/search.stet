@@ -150,7 +150,7 @@ pub fn Search.lead(
   if census.state.decisions.has((@researcher, @ancestor_id, entry_id)) { return none }
 
   var best: Lead? = none
-  for role in entry.roles() {
+  for role in entry.own_roles() {
     verdict = @weigh(edit census, entry, role) else continue
     if best is some(other) and other.verdict.score >= verdict.score { continue }
     best = Lead { ancestor_id: @ancestor_id, entry_id, role, verdict }
