@@ -9,6 +9,7 @@ spec fn is_blank_in_entry(blank: Sighting, field: Field, full: Sighting) -> Bool
     and blank.parish == full.parish
     and blank.person.sex == full.person.sex
     and blank.person.words(field).size == 0
+    and (field is :surname or (blank.lender is none) == (full.lender is none))
     and every other: Field {
       other == field or blank.person.words(other) == full.person.words(other)
     }
@@ -105,6 +106,7 @@ pub proof fn a_vaguer_entry_is_still_a_lead(
   require blank.parish == full.parish
     and blank.event.kind == full.event.kind
     and blank.person.sex == full.person.sex
+    and blank.lender == full.lender
   require every field: Field { blank.person.words(field) == full.person.words(field) }
   require every life: Life {
     if timeline.is_lifelike(life) and is_part_of(full.event, life) { is_part_of(blank.event, life) }

@@ -30,17 +30,17 @@ pub type Principal = person | groom | bride
 pub type Tie = own | father | mother | spouse
 
 // Anyone in an entry. Of two roles that fit an ancestor equally well, the earlier is offered.
-pub table Role | principal: Principal | tie: Tie {
-  person       | :person              | :own
-  groom        | :groom               | :own
-  bride        | :bride               | :own
-  father       | :person              | :father
-  mother       | :person              | :mother
-  spouse       | :person              | :spouse
-  groom_father | :groom               | :father
-  groom_mother | :groom               | :mother
-  bride_father | :bride               | :father
-  bride_mother | :bride               | :mother
+pub table Role | principal: Principal | tie: Tie | title: Str {
+  person       | :person              | :own     | "the entry's person"
+  groom        | :groom               | :own     | "the groom"
+  bride        | :bride               | :own     | "the bride"
+  father       | :person              | :father  | "the father"
+  mother       | :person              | :mother  | "the mother"
+  spouse       | :person              | :spouse  | "the spouse"
+  groom_father | :groom               | :father  | "the groom's father"
+  groom_mother | :groom               | :mother  | "the groom's mother"
+  bride_father | :bride               | :father  | "the bride's father"
+  bride_mother | :bride               | :mother  | "the bride's mother"
 }
 
 pub fn Role.is_relative(self) -> Bool { @tie is not :own }
@@ -68,6 +68,27 @@ fn Entry.principal(self, who: Principal) -> Person {
     :groom => Person { ..(@groom else Person {}), sex: Sex.male, spouse: @bride?.as_relative() }
     :bride => Person { ..(@bride else Person {}), sex: Sex.female, spouse: @groom?.as_relative() }
   }
+}
+
+// The family's surname is the first of theirs that isn't blank.
+table family_of(who: Principal) -> [Role; 3] {
+  :person => [:person, :father, :mother]
+  :groom  => [:groom, :groom_father, :groom_mother]
+  :bride  => [:bride, :bride_father, :bride_mother]
+}
+
+// Whose surname someone borrows, if their own is blank. A relative has to have a forename, or a
+// father who was left out would borrow one too.
+fn Entry.lender(self, role: Role) -> Role? {
+  if @has_name(role, :surname) or (role.is_relative() and not @has_name(role, :forename)) {
+    return none
+  }
+
+  family_of(role.principal).first_where(member => @has_name(member, :surname))
+}
+
+fn Entry.has_name(self, role: Role, field: Field) -> Bool {
+  not @subject(role).words(field).is_empty()
 }
 
 fn Entry.stated_age(self, who: Principal) -> dates.Age {
@@ -130,39 +151,42 @@ pub fn Entry.birth_range(self, role: Role) -> dates.Span? {
 }
 
 // A surname or a forename of someone whom an entry is about. `has_surname` says whether that person
-// has one.
+// has one that isn't borrowed.
 pub data OwnName { field: Field, key: Text, has_surname: Bool }
 
 pub fn Entry.own_names(self) -> List<OwnName> {
   claim every name: OwnName { result.has(name) == @gives(name) }
 
-  @own_roles().flat_map(role => own_names_of(@subject(role)))
+  @own_roles().flat_map(role => own_names_of(@sighting(role)))
 }
 
 pub spec fn Entry.gives(self, name: OwnName) -> Bool {
-  any role in @own_roles() { name.is_of(@subject(role)) }
+  any role in @own_roles() { name.is_of(@sighting(role)) }
 }
 
-spec fn OwnName.is_of(self, person: Person) -> Bool {
+spec fn OwnName.is_of(self, sighting: Sighting) -> Bool {
   @field is :surname | :forename
-    and person.words(@field).any(word => word.key == @key)
-    and @has_surname == (person.words(:surname).size > 0)
+    and sighting.person.words(@field).any(word => word.key == @key)
+    and @has_surname == (sighting.lender is none and sighting.person.words(:surname).size > 0)
 }
 
-fn own_names_of(person: Person) -> List<OwnName> {
-  claim every name: OwnName { result.has(name) == name.is_of(person) }
+fn own_names_of(sighting: Sighting) -> List<OwnName> {
+  claim every name: OwnName { result.has(name) == name.is_of(sighting) }
 
-  (surnames, forenames) = (person.words(:surname), person.words(:forename))
-  has_surname = not surnames.is_empty()
+  (surnames, forenames) = (sighting.person.words(:surname), sighting.person.words(:forename))
+  has_surname = sighting.lender is none and not surnames.is_empty()
   surnames.map(word => OwnName { field: :surname, key: word.key, has_surname })
     + forenames.map(word => OwnName { field: :forename, key: word.key, has_surname })
 }
 
-// What one entry says of one person.
-pub data Sighting { person: Person, event: Event, parish: Text }
+// What one entry says of one person. If there's a `lender`, the person's surname is borrowed.
+pub data Sighting { person: Person, lender: Role? = none, event: Event, parish: Text }
 
 pub fn Entry.sighting(self, role: Role) -> Sighting {
-  Sighting { person: @subject(role), event: @event(role), parish: @parish }
+  var person = @subject(role)
+  lender = @lender(role)
+  if lender is some(member) { person.surname = @subject(member).surname }
+  Sighting { person, lender, event: @event(role), parish: @parish }
 }
 
 pub table Problem  | message: error.Sentence {

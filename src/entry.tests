@@ -80,6 +80,58 @@ test "each spouse's age dates their own parents, who get no birth range" {
   }
 }
 
+// The surname that someone is matched by, and whose it is if it's borrowed.
+fn surname_in(entry: Entry, role: Role) -> Text {
+  sighting = entry.sighting(role)
+  "{sighting.person.written(:surname)} {sighting.lender?.name else "own"}"
+}
+
+test "a blank surname is borrowed from the first of the person, father and mother who has one" {
+  for (surnames, expected) in [
+    (["Holt", "Hill", "Wood"], ["Holt own", "Hill own", "Wood own", "Holt person"]),
+    (["Holt", "", "?"], ["Holt own", "Holt person", "Holt person", "Holt person"]),
+    (["not known", "Hill", "Wood"], ["Hill father", "Hill own", "Wood own", "Hill father"]),
+    (["", "N.N.", "Wood"], ["Wood mother", "Wood mother", "Wood own", "Wood mother"]),
+    (["", "", ""], [" own", " own", " own", " own"]),
+  ] {
+    named = surnames.map(surname => Person { forename: "Jo", surname }.as_relative())
+    spouse = Person { forename: "Jo" }.as_relative()
+    person = Person { surname: surnames[0], father: named[1], mother: named[2], spouse }
+    entry = Entry { kind: :burial, parish: "p", person }
+    for at, role in [Role.person, Role.father, Role.mother, Role.spouse] {
+      expect surname_in(entry, role) == expected[at]
+    }
+  }
+}
+
+test "a spouse lends no surname, and a relative with no forename borrows none" {
+  widow = read(`"kind":"burial","person":{"forename":"Mary","spouse":{"surname":"Holt"}}`)
+  expect widow.sighting(:person).lender is none
+
+  father = each("null", `{}`, `{"forename":"J.","trade":"weaver"}`)
+  child = read(`"kind":"baptism","person":{"surname":"Holt","father":` + father + "}")
+  expect surname_in(child, :father) == " own"
+}
+
+test "a groom and a bride each borrow from their own family, and are written as they were" {
+  wedding = read(
+    `"kind":"marriage","groom":{"father":{"surname":"Holt"},"mother":{"forename":"Ann"}},`
+      + `"bride":{"father":{"forename":"Wm"},"mother":{"surname":"Hill"}}`
+  )
+
+  for role in [Role.groom, Role.groom_mother] {
+    expect surname_in(wedding, role) == "Holt groom_father"
+  }
+
+  for role in [Role.bride, Role.bride_father] {
+    expect surname_in(wedding, role) == "Hill bride_mother"
+  }
+
+  for role in [Role.groom, Role.bride] {
+    expect wedding.sighting(role).person.written(:spouse_surname) == ""
+  }
+}
+
 test "an entry that can't be right has a problem" {
   expect problem_of(`"kind":"marriage","groom":{}`) == :wrong_people
   expect problem_of(`"kind":"marriage","groom":{},"bride":{},"person":{}`) == :wrong_people

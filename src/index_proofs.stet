@@ -1,11 +1,11 @@
 // Why every entry that would be a lead is in the index under one of its search's keys.
 part of search
 
-import ./entry { OwnName }
+import ./entry { OwnName, Sighting }
 import ./names { Word }
 
-spec fn gives_all(entry: Entry, surnames: [Word], forenames: [Word]) -> Bool {
-  has_surname = surnames.size > 0
+spec fn gives_all(entry: Entry, surnames: [Word], forenames: [Word], lender: Role?) -> Bool {
+  has_surname = lender is none and surnames.size > 0
   (every word in surnames {
     entry.gives(OwnName { field: :surname, key: word.key, has_surname })
   })
@@ -20,9 +20,10 @@ proof fn a_shared_name_is_found(
   entry: Entry,
   surnames: [Word],
   forenames: [Word],
+  lender: Role?,
 ) {
-  require covers_names(keys, profile), gives_all(entry, surnames, forenames)
-  require scoring.shares_a_name(profile, surnames, forenames)
+  require covers_names(keys, profile), gives_all(entry, surnames, forenames, lender)
+  require scoring.shares_a_name(profile, surnames, forenames, lender)
 
   claim any key in keys { key.finds(entry) }
 
@@ -47,8 +48,15 @@ proof fn Search.a_match_is_found(self, state: State, keys: [NameKey], entry: Ent
   }
 
   if entry.own_roles().has(role) and @score(state, entry, role) is not none {
-    person = entry.subject(role)
-    a_shared_name_is_found(keys, @profile, entry, person.words(:surname), person.words(:forename))
+    Sighting { person, lender, .. } = entry.sighting(role)
+    a_shared_name_is_found(
+      keys,
+      @profile,
+      entry,
+      person.words(:surname),
+      person.words(:forename),
+      lender,
+    )
   }
 }
 

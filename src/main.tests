@@ -400,6 +400,58 @@ test "a father whom neither side knows earns nothing" with scenarios {
   })
 }
 
+// ## Parents, spouses and borrowed surnames
+
+// Entry A is this baptism, on 1820-05-07.
+const son_of_william = `"person":{"forename":"John","age":"2 days",`
+  + `"father":{"forename":"William","surname":"Pickles","trade":"weaver"},"mother":{"forename":"Mary"}}`
+
+// Ann both transcribes and searches.
+fn anns_register() -> Register { register_of(sign_up("ann"), "Haworth", 53.83) }
+
+fn Register.add_a(self) -> Text { @add("baptism", "1820-05-07", son_of_william) }
+
+// The volunteer wants someone from this parish.
+fn Register.want(self, fields: Str) -> Text {
+  want(@volunteer, "{fields},\"parish\":\"{@parish}\"")
+}
+
+// The role, the score and the points of each of the ancestor's leads, oldest entry first. The inbox
+// has to have the same ones.
+fn Register.leads(self, wanted: Str, query: Str = "") -> List<Text> {
+  [listed, inbox] = [wanted + "/leads", "/inbox"].map(path => {
+    reply = json.parse(@volunteer.get("{path}?min_score=-99{query}").body)
+    leads = reply.at("leads").items().filter(lead => wanted.ends_with(lead.at("ancestor").text()))
+    leads.map(lead => (lead.at("entry").at("id").text(), summary(lead))).sorted()
+  }) else panic("there are two")
+
+  expect listed == inbox
+  listed.map(((_, lead)) => lead)
+}
+
+fn summary(lead: json.Node) -> Text {
+  points = lead.at("reasons").items().map(it => "{it.at("about").text()} {it.at("points").int()}")
+  "{lead.at("role").text()} {lead.at("score").int()}: {points.join(", ")}"
+}
+
+test "a child borrows his father's surname, but is shown and copied without it" with scenarios {
+  with_server(() => {
+    haworth = anns_register()
+    entry = haworth.add_a()
+    expect haworth.leads(haworth.want(named("John", "Pickles") + `,"born":"1820"`))
+      == ["person 112: surname 38, forename 19, parish 15, date 20, age 20"]
+    expect haworth.leads(haworth.want(named("John", "Smith") + `,"born":"1820"`))
+      == ["person 54: forename 19, surname -20, parish 15, date 20, age 20"]
+
+    shown = haworth.volunteer.get("/entries/{entry}").json_at("person")
+    expect shown.starts_with(`{"forename":"John","age":"2 days",`)
+
+    written = son_of_william.replace(`"John",`, `"John","surname":"Pickles",`)
+    body = entry_json("baptism", haworth.parish, "1820-05-07", written)
+    expect haworth.volunteer.post("/entries", body).status() == 201
+  })
+}
+
 // ## Rejecting
 
 fn reject(client: TestClient, wanted: Str, entry: Str) -> Reply {

@@ -5,6 +5,11 @@ part of scoring
 // All of a topic's points, apart from those for an own name that agrees.
 spec fn fixed_points(topic: Topic, profile: Profile, sighting: Sighting, nearby: Set<Text>) -> Int {
   match topic {
+    :field(:surname) => borrowed_points(
+      wanted_surnames(profile, sighting),
+      sighting.person.words(:surname),
+      sighting.lender,
+    )
     :field(:forename) =>
       field_points(profile.known(:forename), sighting.person.words(:forename), 0, -60)
     :field(field) => detail_points(field, profile.known(field), sighting.person.words(field))
@@ -18,6 +23,10 @@ spec fn fixed_points(topic: Topic, profile: Profile, sighting: Sighting, nearby:
 spec fn field_points(wanted: [Word], found: [Word], agrees: Int, differs: Int) -> Int {
   if wanted.size == 0 or found.size == 0 { return 0 }
   if has_agreement(wanted, found) { agrees } else { differs }
+}
+
+spec fn borrowed_points(wanted: [Word], found: [Word], lender: Role?) -> Int {
+  if lender is none { 0 } else { field_points(wanted, found, 0, -20) }
 }
 
 spec fn detail_points(field: Field, wanted: [Word], found: [Word]) -> Int {

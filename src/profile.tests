@@ -46,6 +46,21 @@ test "a woman's burial, or a widow's wedding, doesn't give the name that she was
   expect profile.known(:surname).is_empty() and written(profile.married_names) == "Holt"
 }
 
+test "a person's borrowed surname is added as a written one is" {
+  (role, start) = each(
+    (Role.person, `"kind":"baptism","person":`),
+    (Role.person, `"kind":"burial","person":`),
+    (Role.bride, `"kind":"marriage","groom":{},"bride":`),
+  )
+
+  mary = wanted(`"forename":"Mary"`)
+  [borrowed, own] = [`{`, `{"surname":"Holt",`].map(opening => {
+    Profile.of(mary, [seen(role, start + opening + `"father":{"surname":"Holt"}}`)])
+  }) else panic("there are two")
+
+  expect borrowed == own and written(own.known(:surname) + own.married_names) == "Holt"
+}
+
 // Returns the birth surnames and the married names that accepting this spouse gives.
 fn surnames_from(said: Str, relative: Person) -> (Text, Text) {
   event = relatives.wedlock(timeline.event(:burial, "1850"))

@@ -3,7 +3,7 @@ part points, blank_proofs
 
 import json { Json }
 import ./dates { Span, any_day }
-import ./entry { Sighting }
+import ./entry { Role, Sighting }
 import ./names { Word }
 import ./people { Field }
 import ./profile { Profile }
@@ -72,30 +72,38 @@ pub data Agreement { known: Word, found: Word }
 // How someone in an entry compares with the ancestor. The names that agree have no points yet, as
 // those depend on how common they are. `reasons` has everything else.
 pub type Match {
+  pub readonly lender: Role?,
   pub readonly surnames: List<Agreement>,
   pub readonly forenames: List<Agreement>,
   pub readonly reasons: List<Reason>,
 }
   claim @surnames.size <= 1
-  claim every reason in @reasons { reason.about != :field(:surname) }
+  claim @surnames.size == 0 or every reason in @reasons { reason.about != :field(:surname) }
 
 pub spec fn has_surname_in_common(profile: Profile, sighting: Sighting) -> Bool {
   has_agreement(wanted_surnames(profile, sighting), sighting.person.words(:surname))
 }
 
-// A forename agrees, and the surname is blank on one side or the other.
+// A forename agrees, and the surname is borrowed, or blank on one side or the other.
 pub spec fn has_forename_alone(profile: Profile, sighting: Sighting) -> Bool {
   has_agreement(profile.known(:forename), sighting.person.words(:forename))
-    and (sighting.person.words(:surname).size == 0 or profile.known(:surname).size == 0)
+    and (sighting.lender is not none
+      or sighting.person.words(:surname).size == 0
+      or profile.known(:surname).size == 0)
 }
 
 // This is a little wider than the two above, since it takes no account of who may have a married
 // name.
-pub spec fn shares_a_name(profile: Profile, surnames: [Word], forenames: [Word]) -> Bool {
+pub spec fn shares_a_name(
+  profile: Profile,
+  surnames: [Word],
+  forenames: [Word],
+  lender: Role?,
+) -> Bool {
   has_agreement(profile.known(:surname), surnames)
     or has_agreement(profile.married_names, surnames)
     or (has_agreement(profile.known(:forename), forenames)
-      and (surnames.size == 0 or profile.known(:surname).size == 0))
+      and (lender is not none or surnames.size == 0 or profile.known(:surname).size == 0))
 }
 
 // Returns none if this can't be the ancestor, or if neither of their own names suggests it.
@@ -118,7 +126,12 @@ pub fn compare(profile: Profile, sighting: Sighting, nearby: Set<Text>) -> Match
   claim if result is not none {
     sighting.person.words(:surname) returns _
       and sighting.person.words(:forename) returns _
-      and shares_a_name(profile, sighting.person.words(:surname), sighting.person.words(:forename))
+      and shares_a_name(
+        profile,
+        sighting.person.words(:surname),
+        sighting.person.words(:forename),
+        sighting.lender,
+      )
   }
 
   claim if result is some(found) {
@@ -148,18 +161,22 @@ pub fn compare(profile: Profile, sighting: Sighting, nearby: Set<Text>) -> Match
 
   (found_surnames, found_forenames) =
     (sighting.person.words(:surname), sighting.person.words(:forename))
-  surnames = agreements(wanted_surnames(profile, sighting), found_surnames)
+  wanted = wanted_surnames(profile, sighting)
+  surnames = agreements(wanted, found_surnames)
   forenames = agreements(profile.known(:forename), found_forenames)
 
-  // A married name that differs says nothing, as the entry may have her maiden name.
-  is_other_family = found_surnames.size > 0 and profile.known(:surname).size > 0
+  // A married name that differs says nothing, as the entry may have her maiden name. A borrowed
+  // one is only a guess.
+  is_other_family =
+    sighting.lender is none and found_surnames.size > 0 and profile.known(:surname).size > 0
   if surnames.is_empty() and (is_other_family or forenames.is_empty()) { return none }
 
-  var reasons = weigh_other_forename(profile.known(:forename), found_forenames)
+  var reasons = weigh_other_surname(wanted, found_surnames, sighting.lender)
+  reasons += weigh_other_forename(profile.known(:forename), found_forenames)
   reasons += weigh_details(profile, sighting)
   reasons += weigh_parish(profile, sighting, nearby)
   reasons += weigh_dates(profile, sighting.event)
-  Match { surnames, forenames, reasons }
+  Match { lender: sighting.lender, surnames, forenames, reasons }
 }
 
 // How common each of a Match's agreeing names is around the entry's parish, in the same order.
@@ -188,12 +205,12 @@ pub fn Match.verdict(take self, shares: Shares) -> Verdict {
   }
 
   claim result.reasons
-    == weigh_name(:surname, (old self).surnames, shares.surnames)
-      + weigh_name(:forename, (old self).forenames, shares.forenames)
+    == weigh_name(:surname, (old self).surnames, shares.surnames, (old self).lender)
+      + weigh_name(:forename, (old self).forenames, shares.forenames, none)
       + (old self).reasons
 
-  var reasons = weigh_name(:surname, @surnames, shares.surnames)
-  reasons += weigh_name(:forename, @forenames, shares.forenames)
+  var reasons = weigh_name(:surname, @surnames, shares.surnames, @lender)
+  reasons += weigh_name(:forename, @forenames, shares.forenames, none)
   reasons += take @reasons
   Verdict { score: reasons.sum(reason => reason.points), reasons }
 }
@@ -202,8 +219,13 @@ pub fn Match.verdict(take self, shares: Shares) -> Verdict {
 
 // The surnames under which the ancestor could appear in this entry.
 pub fn wanted_surnames(profile: Profile, sighting: Sighting) -> List<Word> {
+  is_borrowed = sighting.lender is not none
+  if is_borrowed and sighting.event.kind.is_as_relative() and sighting.person.sex == :female {
+    return profile.married_names
+  }
+
   var wanted = copy profile.known(:surname)
-  if sighting.event.kind is not :baptism and sighting.person.sex != :male {
+  if not is_borrowed and sighting.event.kind is not :baptism and sighting.person.sex != :male {
     wanted += profile.married_names
   }
 
@@ -253,7 +275,7 @@ spec fn each_name_points(field: Field, agreeing: [Agreement], shares: [Share]) -
   range_list(0, min(agreeing.size, shares.size)).map(at => agreeing[at].points(field, shares[at]))
 }
 
-fn weigh_name(field: Field, agreeing: [Agreement], shares: [Share]) -> List<Reason> {
+fn weigh_name(field: Field, agreeing: [Agreement], shares: [Share], lender: Role?) -> List<Reason> {
   require agreeing.size == shares.size
 
   claim result.size == min(agreeing.size, 1)
@@ -266,8 +288,36 @@ fn weigh_name(field: Field, agreeing: [Agreement], shares: [Share]) -> List<Reas
   best = points.find_max_by(earned => earned) else return []
   (Agreement { known, found }, share) = (agreeing[best], shares[best])
   count = "{share.bearers} of {share.total.with_noun("entry", "entries")}"
-  why = "{agreement(known, found)}. In and around this parish, it's in {count}."
+  why = "{agreement(known, found)}.{whose(lender)} In and around this parish, it's in {count}."
   [Reason { about: :field(field), points: points[best], why }]
+}
+
+fn whose(lender: Role?) -> Text {
+  if lender is some(role) { " It's borrowed from {role.title}." } else { "" }
+}
+
+// A written surname that differs rules the entry out, or else counts as a blank.
+const other_borrowed_surname = -20
+
+fn weigh_other_surname(wanted: [Word], found: [Word], lender: Role?) -> List<Reason> {
+  claim result.size == 0
+    or (wanted.size > 0 and found.size > 0 and not has_agreement(wanted, found))
+  claim every reason in result { reason.about == :field(:surname) }
+  claim every topic: Topic {
+    points_on(topic, result)
+      == if topic is :field(:surname) { borrowed_points(wanted, found, lender) } else { 0 }
+  }
+
+  if lender is none or not differ(wanted, found) { return [] }
+  reason = disagreement(:surname, other_borrowed_surname, wanted, found)
+  [Reason { ..reason, why: reason.why + whose(lender) }]
+}
+
+// Whether neither side is blank, and no two of their words agree.
+fn differ(wanted: [Word], found: [Word]) -> Bool {
+  not wanted.is_empty()
+    and not found.is_empty()
+    and not found.any(word => wanted.any(known => known.key == word.key))
 }
 
 // This is enough to sink most brothers and sisters, who agree in nearly everything else.
@@ -280,8 +330,7 @@ fn weigh_other_forename(wanted: [Word], found: [Word]) -> List<Reason> {
       == if topic is :field(:forename) { field_points(wanted, found, 0, -60) } else { 0 }
   }
 
-  if wanted.is_empty() or found.is_empty() { return [] }
-  if found.any(word => wanted.any(known => known.key == word.key)) { return [] }
+  if not differ(wanted, found) { return [] }
   [disagreement(:forename, other_forename, wanted, found)]
 }
 

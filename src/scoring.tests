@@ -81,6 +81,54 @@ test "a wife's unknown maiden name is a blank" {
   expect points(mary, wedding, :bride) == "forename 20, spouse_forename 12, spouse_surname 10"
 }
 
+test "a person's borrowed surname is compared with birth surnames, and rules nothing out" {
+  found = burial(`"forename":"Mary","father":{"surname":"Holt"}`)
+  for (wanted, expected) in [
+    (`"forename":"Mary","surname":"Hoult"`, "surname 32, forename 20"),
+    (`"forename":"Ruth","surname":"Holt"`, "surname 40, forename -60"),
+    (`"forename":"Mary","surname":"Hill","spouse":{"surname":"Holt"}`, "forename 20, surname -20"),
+    (`"forename":"Mary","spouse":{"surname":"Holt"}`, "forename 20"),
+    (`"forename":"Ruth","surname":"Hill"`, "no lead"),
+  ] {
+    expect points(wanted, found) == expected
+  }
+}
+
+test "a female relative's borrowed surname is compared with married names alone" {
+  found = baptism(`"surname":"Holt","mother":{"forename":"Mary"}`)
+  for (wanted, expected) in [
+    (`"surname":"Hill","spouse":{"surname":"Holt"}`, "surname 40, forename 20"),
+    (`"surname":"Holt","spouse":{"surname":"Hill"}`, "forename 20, surname -20"),
+    (`"surname":"Holt"`, "forename 20"),
+  ] {
+    expect points(`"forename":"Mary",` + wanted, found, :mother) == expected
+  }
+}
+
+test "a spouse's borrowed surname is a married name only if the entry makes her a woman" {
+  mary = `"forename":"Mary","surname":"Hill","sex":"female","spouse":{"surname":"Holt"}`
+  husband = `"surname":"Holt","spouse":{"forename":"Mary"}`
+  expect points(mary, burial(husband + `,"sex":"male"`), :spouse)
+    == "surname 40, forename 20, spouse_surname 10"
+  expect points(mary, burial(husband), :spouse) == "forename 20, surname -20, spouse_surname 10"
+}
+
+test "a relative's written surname may be a married name at a baptism, unless he's male" {
+  found = baptism(`"father":{"surname":"Holt"},"mother":{"surname":"Holt"}`)
+  wanted = `"surname":"Hill","spouse":{"surname":"Holt"}`
+  expect points(wanted, found, :mother) == "surname 40, spouse_surname 10"
+  expect points(wanted, found, :father) == "no lead"
+  expect points(`"surname":"Holt"`, found, :mother) == "surname 40"
+}
+
+test "the reason says whose a borrowed surname is" {
+  found = baptism(`"forename":"John","mother":{"surname":"Holt"}`)
+  expect verdict_on(john, found)?.reasons[0].why
+    == "Holt agrees. It's borrowed from the mother. In and around this parish, it's in 1 of 100 entries."
+  expect verdict_on(john.replace("Holt", "Hill"), found)?.reasons[1].why
+    == "Holt isn't Hill. It's borrowed from the mother."
+}
+
 test "the same parish counts most, then a neighbor, and any other counts against" {
   for (parish, expected) in [("haworth", 15), ("keighley", 8), ("york", -10)] {
     expect points(john + ",\"parish\":\"{parish}\"", burial(`"surname":"Holt"`))

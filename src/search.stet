@@ -72,12 +72,13 @@ fn Search.weigh(self, edit census: Census, entry: Entry, role: Role) -> Verdict?
   claim result?.score == @score(census.state, entry, role)
 
   // A surname that agrees earns the points of its real share, or four fifths in another spelling.
-  claim if result is some(verdict) and entry.subject(role).words(:surname) is [surname] {
+  // One that differs costs 20 if it's borrowed.
+  claim if result is some(verdict) and entry.sighting(role).person.words(:surname) is [surname] {
     wanted = scoring.wanted_surnames(@profile, entry.sighting(role))
     full = rarity.surname_points(local_share(census.state, entry.parish, :surname, surname.key))
     scoring.points_on(:field(:surname), verdict.reasons)
       == if not scoring.has_agreement(wanted, [surname]) {
-        0
+        if entry.sighting(role).lender is not none and wanted.size > 0 { -20 } else { 0 }
       } else if scoring.has_spelling(wanted, surname) {
         full
       } else {
@@ -165,7 +166,8 @@ pub fn Search.lead(
   lead
 }
 
-// A forename can only make a lead by itself where the surname is blank, on one side or the other.
+// A forename can only make a lead by itself where the entry's surname is borrowed, or either
+// side's is blank.
 fn Search.index_keys(self) -> List<NameKey> {
   claim covers_names(result, @profile)
 

@@ -35,7 +35,7 @@ pub data NameKey is Ordered { kind: Text, key: Text }
 
 pub fn NameKey.of(field: Field, key: Str) -> NameKey { NameKey { kind: field.name, key } }
 
-// The forename of someone whose surname is blank.
+// The forename of someone whose surname is blank or borrowed.
 pub fn NameKey.without_surname(key: Str) -> NameKey { NameKey { kind: "forename alone", key } }
 
 // Whether the entry has to be in the index under this key.
