@@ -1,6 +1,6 @@
 // What the steps of a search cost, so that a page of the inbox can stop before it's slow. A read of
 // the store can't look at the clock. These were measured, and a unit is about 0.1 µs.
-import ./entry { Entry }
+import ./entry { Entry, Role }
 import ./people { Field }
 
 pub const per_page = 10_000_000
@@ -17,7 +17,7 @@ pub const per_stored_count = 30
 pub fn to_weigh(entry: Entry) -> Int {
   claim result >= least_per_weighing
 
-  least_per_weighing + entry.own_roles().sum(role => {
+  least_per_weighing + Role.all.filter(role => entry.has(role)).sum(role => {
     person = entry.subject(role)
     Field.all.sum(field => person.written(field).size)
   })

@@ -45,6 +45,9 @@ pub table Role | principal: Principal | tie: Tie | title: Str {
 
 pub fn Role.is_relative(self) -> Bool { @tie is not :own }
 
+// Whether this kind of entry has the role, which may still be left blank.
+pub fn Entry.has(self, role: Role) -> Bool { (role.principal is :person) != (@kind is :marriage) }
+
 // The roles of the baptized, married or buried.
 pub fn Entry.own_roles(self) -> List<Role> {
   if @kind is :marriage { [:groom, :bride] } else { [:person] }
@@ -150,22 +153,23 @@ pub fn Entry.birth_range(self, role: Role) -> dates.Span? {
   @event(role).born
 }
 
-// A surname or a forename of someone whom an entry is about. `has_surname` says whether that person
-// has one that isn't borrowed.
-pub data OwnName { field: Field, key: Text, has_surname: Bool }
+// A surname or a forename of someone in an entry. `has_surname` says whether they have one that
+// isn't borrowed.
+pub data OwnName { field: Field, key: Text, has_surname: Bool, is_relative: Bool }
 
 pub fn Entry.own_names(self) -> List<OwnName> {
   claim every name: OwnName { result.has(name) == @gives(name) }
 
-  @own_roles().flat_map(role => own_names_of(@sighting(role)))
+  Role.all.filter(role => @has(role)).flat_map(role => own_names_of(@sighting(role)))
 }
 
 pub spec fn Entry.gives(self, name: OwnName) -> Bool {
-  any role in @own_roles() { name.is_of(@sighting(role)) }
+  any role: Role { @has(role) and name.is_of(@sighting(role)) }
 }
 
 spec fn OwnName.is_of(self, sighting: Sighting) -> Bool {
   @field is :surname | :forename
+    and @is_relative == sighting.event.kind.is_as_relative()
     and sighting.person.words(@field).any(word => word.key == @key)
     and @has_surname == (sighting.lender is none and sighting.person.words(:surname).size > 0)
 }
@@ -175,8 +179,9 @@ fn own_names_of(sighting: Sighting) -> List<OwnName> {
 
   (surnames, forenames) = (sighting.person.words(:surname), sighting.person.words(:forename))
   has_surname = sighting.lender is none and not surnames.is_empty()
-  surnames.map(word => OwnName { field: :surname, key: word.key, has_surname })
-    + forenames.map(word => OwnName { field: :forename, key: word.key, has_surname })
+  is_relative = sighting.event.kind.is_as_relative()
+  surnames.map(word => OwnName { field: :surname, key: word.key, has_surname, is_relative })
+    + forenames.map(word => OwnName { field: :forename, key: word.key, has_surname, is_relative })
 }
 
 // What one entry says of one person. If there's a `lender`, the person's surname is borrowed.

@@ -21,7 +21,7 @@ fn PageQuery.reaches(self, place: Place) -> Bool {
 // `next` is the `after` of the following page, and is none only at the end of the inbox.
 pub data Page { leads: List<Lead>, next: Place? }
 
-pub fn inbox(state: State, viewer: Viewer, query: PageQuery) -> Page {
+pub fn inbox(state: State, viewer: Viewer, query: PageQuery, roles: Roles = :all) -> Page {
   // However much is transcribed, one page weighs only so much of it.
   claim state.entries.size() <= 1_000 or Search.lead.calls.size <= 1_000_000
 
@@ -32,21 +32,23 @@ pub fn inbox(state: State, viewer: Viewer, query: PageQuery) -> Page {
 
   claim if succeeds {
     every lead in result.leads {
-      Search(state, viewer, lead.ancestor_id) returns search and search.may_list(state, lead, query)
+      Search(state, viewer, lead.ancestor_id, roles) returns search
+        and search.may_list(state, lead, query)
     }
   }
 
   // A lead is only left off a page if it's below `next`.
   claim if succeeds {
     every ancestor_id: Text, id: Text {
-      if Search(state, viewer, ancestor_id) returns search and search.is_due(state, id, query) {
+      if Search(state, viewer, ancestor_id, roles) returns search
+          and search.is_due(state, id, query) {
         result.covers(search.place_of(id))
       }
     }
   }
 
   keys = state.ancestors.all().under(viewer.member_id()).keys()
-  searches = keys.map(key => Search(state, viewer, key.1))
+  searches = keys.map(key => Search(state, viewer, key.1, roles))
   budget: Size? = if state.entries.size() > 1_000 { effort.per_page } else { none }
   fill(budget, state, searches, query)
 }

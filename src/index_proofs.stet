@@ -4,13 +4,19 @@ part of search
 import ./entry { OwnName, Sighting }
 import ./names { Word }
 
-spec fn gives_all(entry: Entry, surnames: [Word], forenames: [Word], lender: Role?) -> Bool {
+spec fn gives_all(
+  entry: Entry,
+  surnames: [Word],
+  forenames: [Word],
+  lender: Role?,
+  is_relative: Bool,
+) -> Bool {
   has_surname = lender is none and surnames.size > 0
   (every word in surnames {
-    entry.gives(OwnName { field: :surname, key: word.key, has_surname })
+    entry.gives(OwnName { field: :surname, key: word.key, has_surname, is_relative })
   })
     and every word in forenames {
-      entry.gives(OwnName { field: :forename, key: word.key, has_surname })
+      entry.gives(OwnName { field: :forename, key: word.key, has_surname, is_relative })
     }
 }
 
@@ -21,33 +27,35 @@ proof fn a_shared_name_is_found(
   surnames: [Word],
   forenames: [Word],
   lender: Role?,
+  is_relative: Bool,
 ) {
-  require covers_names(keys, profile), gives_all(entry, surnames, forenames, lender)
+  require covers_names(keys, profile, is_relative),
+    gives_all(entry, surnames, forenames, lender, is_relative)
   require scoring.shares_a_name(profile, surnames, forenames, lender)
 
   claim any key in keys { key.finds(entry) }
 
   if scoring.has_agreement(profile.known(:surname), surnames)
       or scoring.has_agreement(profile.married_names, surnames) {
-    prove any word in surnames { keys.has(NameKey.of(:surname, word.key)) }
+    prove any word in surnames { keys.has(NameKey.of(:surname, word.key, is_relative)) }
     prove any key in keys { key.finds(entry) }
   } else if profile.known(:surname).size > 0 {
-    prove any word in forenames { keys.has(NameKey.without_surname(word.key)) }
+    prove any word in forenames { keys.has(NameKey.without_surname(word.key, is_relative)) }
     prove any key in keys { key.finds(entry) }
   } else {
-    prove any word in forenames { keys.has(NameKey.of(:forename, word.key)) }
+    prove any word in forenames { keys.has(NameKey.of(:forename, word.key, is_relative)) }
     prove any key in keys { key.finds(entry) }
   }
 }
 
 proof fn Search.a_match_is_found(self, state: State, keys: [NameKey], entry: Entry, role: Role) {
-  require covers_names(keys, @profile)
+  require @is_covered_by(keys)
 
-  claim if entry.own_roles().has(role) and @score(state, entry, role) is not none {
+  claim if @score(state, entry, role) is not none {
     any key in keys { key.finds(entry) }
   }
 
-  if entry.own_roles().has(role) and @score(state, entry, role) is not none {
+  if @score(state, entry, role) is not none {
     Sighting { person, lender, .. } = entry.sighting(role)
     a_shared_name_is_found(
       keys,
@@ -56,12 +64,13 @@ proof fn Search.a_match_is_found(self, state: State, keys: [NameKey], entry: Ent
       person.words(:surname),
       person.words(:forename),
       lender,
+      role.is_relative(),
     )
   }
 }
 
 proof fn Search.every_lead_is_found(self, state: State, keys: [NameKey]) {
-  require covers_names(keys, @profile)
+  require @is_covered_by(keys)
 
   claim every id: Text {
     if state.entries.row(id) is some(row) and @lead_score(state, id) is not none {
@@ -69,9 +78,13 @@ proof fn Search.every_lead_is_found(self, state: State, keys: [NameKey]) {
     }
   } by {
     if state.entries.row(id) is some(row) {
-      @a_match_is_found(state, keys, row.entry, :person)
-      @a_match_is_found(state, keys, row.entry, :groom)
-      @a_match_is_found(state, keys, row.entry, :bride)
+      prove every role: Role {
+        if @score(state, row.entry, role) is not none {
+          any key in keys { key.finds(row.entry) }
+        }
+      } by {
+        @a_match_is_found(state, keys, row.entry, role)
+      }
     }
   }
 }

@@ -29,7 +29,7 @@ fn set_contact(caller: SignedIn<Text>, request: Request, new: NewContact) -> Res
   })
 }
 
-// `role` is the person in the entry whom they accepted, who in a marriage may be the other spouse.
+// `role` is the person in the entry whom they accepted, who may not be the viewer's ancestor.
 pub data Researcher is Json { name: Text, contact: Text?, role: Role }
 
 pub fn researchers_for(

@@ -8,7 +8,7 @@ import ./entry { Role }
 import ./entry_routes { EntryReply }
 import ./replies { PageSize }
 import ./scoring { Verdict }
-import ./search { Lead, PageQuery, Place, Search }
+import ./search { Lead, PageQuery, Place, Roles, Search }
 import ./state { database, State }
 
 pub fn add_routes(edit router: http.Router<Text>) {
@@ -41,12 +41,21 @@ fn reply_for(state: State, lead: Lead) -> LeadReply {
   }
 }
 
-data LeadQuery is http.Query { min_score: Int = usual_min_score, limit: PageSize = 50 }
+fn roles_for(relatives: Bool) -> Roles {
+  if relatives { :all } else { :own }
+}
+
+data LeadQuery is http.Query {
+  min_score: Int = usual_min_score,
+  limit: PageSize = 50,
+  relatives: Bool = true,
+}
+
 data LeadList is Json { leads: List<LeadReply>, total: Int }
 
 fn list(caller: SignedIn<Text>, request: Request, id: Str, query: LeadQuery) -> LeadList {
   database.read(request, state => {
-    wanted = Search(state, access.viewer_for(caller), id)
+    wanted = Search(state, access.viewer_for(caller), id, roles_for(query.relatives))
     best = wanted.best_leads(state, query.min_score, query.limit)
     LeadList { leads: best.leads.map(lead => reply_for(state, lead)), total: best.total }
   })
@@ -57,6 +66,7 @@ data InboxQuery is http.Query {
   min_score: Int = usual_min_score,
   from: Text = "",
   limit: PageSize = 50,
+  relatives: Bool = true,
 }
 
 data InboxPage { leads: List<LeadReply>, next: Text? }
@@ -74,7 +84,7 @@ fn inbox(caller: SignedIn<Text>, request: Request, query: InboxQuery) -> InboxPa
   database.read(request, state => {
     after = read_cursor(query.from)
     asked = PageQuery { min_score: query.min_score, after, limit: query.limit }
-    page = search.inbox(state, access.viewer_for(caller), asked)
+    page = search.inbox(state, access.viewer_for(caller), asked, roles_for(query.relatives))
     InboxPage {
       leads: page.leads.map(lead => reply_for(state, lead)),
       next: page.next.map(place => cursor_for(place)),

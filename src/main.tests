@@ -434,6 +434,137 @@ fn summary(lead: json.Node) -> Text {
   "{lead.at("role").text()} {lead.at("score").int()}: {points.join(", ")}"
 }
 
+const william = `"forename":"William","surname":"Pickles","sex":"male","born":"1790"`
+const mary = `"forename":"Mary","surname":"Holt","sex":"female","born":"1795"`
+
+test "a father is offered his child's baptism, unless relatives are left out" with scenarios {
+  with_server(() => {
+    haworth = anns_register()
+    _ = haworth.add_a()
+    wanted = haworth.want(william + `,"trade":"weaver"`)
+    for query in ["", "&relatives=true"] {
+      expect haworth.leads(wanted, query)
+        == ["father 93: surname 38, forename 25, trade 10, parish 15, date 5"]
+    }
+
+    expect haworth.leads(wanted, "&relatives=false") == []
+    expect not haworth.volunteer.get(wanted + "/leads").contains("birth_range")
+    expect haworth.volunteer.get("/inbox?relatives=perhaps").status() == 400
+  })
+}
+
+test "a mother borrows her husband's surname, as a married name" with scenarios {
+  with_server(() => {
+    haworth = anns_register()
+    _ = haworth.add_a()
+    wife_of = mary + `,"spouse":{"forename":"William","surname":`
+    expect haworth.leads(haworth.want(wife_of + `"Pickles"}`)) == [
+      "mother 105: surname 38, forename 25, spouse_forename 12, spouse_surname 10, parish 15, date 5",
+    ]
+
+    expect haworth.leads(haworth.want(wife_of + `"Smith"}`)) == [
+      "mother 32: forename 25, surname -20, spouse_forename 12, spouse_surname -5, parish 15, date 5",
+    ]
+
+    for single in [mary, mary.replace("Holt", "Pickles")] {
+      expect haworth.leads(haworth.want(single)) == ["mother 45: forename 25, parish 15, date 5"]
+    }
+  })
+}
+
+// Just the role and the score of each lead.
+fn Register.scores(self, wanted: Str, query: Str = "") -> Text {
+  @leads(wanted, query).map(lead => "{lead.cut(':').0}").join(", ")
+}
+
+fn died(date: Str) -> Text { ",\"died\":\"{date}\"" }
+
+test "a parent has to be of an age, and alive, to have had the child" with scenarios {
+  with_server(() => {
+    haworth = anns_register()
+    _ = haworth.add_a()
+    for (wanted, expected) in [
+      (william + died("1819-07-10"), "father 83"),
+      (william + died("1819-07-09"), ""),
+      (william.replace("1790", "1807"), "father 78"),
+      (william.replace("1790", "1809"), ""),
+      (mary + died("1820-05-05"), "mother 45"),
+      (mary + died("1820-05-04"), ""),
+      (mary.replace("1795", "1764"), "mother 40"),
+      (mary.replace("1795", "1763"), ""),
+    ] {
+      expect haworth.scores(haworth.want(wanted)) == expected
+    }
+  })
+}
+
+test "a groom's father needn't have lived to the wedding" with scenarios {
+  with_server(() => {
+    haworth = anns_register()
+    groom = named("John", "Pickles") + `,"age":25,"father":{"forename":"William"}`
+    _ = haworth.add(
+      "marriage",
+      "1845-06-01",
+      "\"groom\":\{{groom}},\"bride\":\{{named("Ann", "Holt")}}",
+    )
+    expect haworth.scores(haworth.want(william + died("1830"))) == "groom_father 83"
+    expect haworth.scores(haworth.want(william + died("1815"))) == ""
+  })
+}
+
+test "a husband needn't have lived to his widow's burial" with scenarios {
+  with_server(() => {
+    haworth = anns_register()
+    widow = named("Mary", "Pickles") + `,"sex":"female","age":55,"spouse":{"forename":"William"}`
+    _ = haworth.add("burial", "1850-06-10", person(widow))
+    expect haworth.scores(haworth.want(william + died("1830"))) == "spouse 78"
+    expect haworth.scores(haworth.want(william + died("1805"))) == ""
+  })
+}
+
+test "accepting a child's baptism says that the father lived till then, and no more"
+    with scenarios {
+  with_server(() => {
+    haworth = anns_register()
+    (ann, entry, wanted) = (haworth.volunteer, haworth.add_a(), haworth.want(william))
+    _ = haworth.add("baptism", "1790-03-14", person(named("William", "Pickles")))
+    _ = haworth.add("burial", "1815", person(named("William", "Pickles")))
+    parents = `,"father":{"forename":"William"},"mother":{"forename":"Mary"}`
+    _ = haworth.add("baptism", "1822-08-04", person(named("Ann", "Pickles") + parents))
+    at_first = "father 61, person 76, person 56, father 61"
+    expect haworth.scores(wanted) == at_first
+
+    expect accept(ann, wanted, entry).text_at("accepted.0.role") == "father"
+    for _ in 0..2 {
+      expect ann.get(wanted).text_at("known.born") == "1790-01-01/1790-12-31"
+      expect ann.get(wanted).text_at("known.died").starts_with("1819-07-10/")
+      expect haworth.leads(wanted) == [
+        "person 76: surname 25, forename 16, parish 15, date 20",
+        "father 73: surname 25, forename 16, spouse_forename 12, parish 15, date 5",
+      ]
+
+      start([])
+    }
+
+    expect ann.put(wanted, "\{{william}{died("1819-07-09")}}").text_at("error")
+      == "impossible_dates"
+    expect ann.delete("{wanted}/accepted/{entry}").status() == 204
+    expect haworth.scores(wanted) == at_first
+  })
+}
+
+test "an entry is one lead, in its best role among those that are asked for" with scenarios {
+  with_server(() => {
+    haworth = anns_register()
+    father = `,"father":{"forename":"John","trade":"weaver"}`
+    _ = haworth.add("baptism", "1820-05-07", person(named("John", "Pickles") + father))
+    weaver = haworth.want(named("John", "Pickles") + `,"trade":"weaver"`)
+    expect haworth.scores(weaver) == "father 82"
+    expect haworth.scores(weaver, "&relatives=false") == "person 72"
+    expect haworth.scores(haworth.want(named("John", "Pickles"))) == "person 72"
+  })
+}
+
 test "a child borrows his father's surname, but is shown and copied without it" with scenarios {
   with_server(() => {
     haworth = anns_register()

@@ -21,6 +21,16 @@ pub type Lead {
   pub readonly verdict: Verdict,
 }
 
+// The roles in which to look for an ancestor. `own` leaves out the relatives.
+pub type Roles = all | own
+
+fn Roles.has(self, role: Role) -> Bool {
+  match self {
+    :all => true
+    :own => not role.is_relative()
+  }
+}
+
 // One ancestor's search, as it stands in one State.
 pub type Search {
   pub readonly researcher: Text,
@@ -29,12 +39,15 @@ pub type Search {
   pub readonly accepted: List<Acceptance>,
   pub readonly profile: Profile,
   nearby: Set<Text>,
+  roles: Roles,
 }
 
 // Fails with 404 unless it's the viewer's ancestor.
-pub fn Search.new(state: State, viewer: Viewer, ancestor_id: Str) -> Search {
+pub fn Search.new(state: State, viewer: Viewer, ancestor_id: Str, roles: Roles = :all) -> Search {
   claim if succeeds {
-    result.researcher == viewer.member_id() and result.ancestor_id == ancestor_id
+    result.researcher == viewer.member_id()
+      and result.ancestor_id == ancestor_id
+      and result.roles == roles
   }
 
   // It has all of the dates that the researcher has given and accepted, and no others.
@@ -56,11 +69,12 @@ pub fn Search.new(state: State, viewer: Viewer, ancestor_id: Str) -> Search {
   sightings = accepted.map(one => state.entry(one.entry_id).entry.sighting(one.role))
   profile = Profile.of(ancestor, sightings)
   nearby = Set.of(profile.parishes.flat_map(id => state.neighbors_of(id)))
-  Search { researcher: viewer.member_id(), ancestor_id, ancestor, accepted, profile, nearby }
+  Search { researcher: viewer.member_id(), ancestor_id, ancestor, accepted, profile, nearby, roles }
 }
 
 // The score of one of the entry's people, if the names are counted afresh in this State.
 spec fn Search.score(self, state: State, entry: Entry, role: Role) -> Int? {
+  if not (entry.has(role) and @roles.has(role)) { return none }
   found = try scoring.compare(@profile, entry.sighting(role), @nearby)
   found.score(
     local_shares(state, entry.parish, :surname, found.surnames),
@@ -93,6 +107,8 @@ fn Search.weigh(self, edit census: Census, entry: Entry, role: Role) -> Verdict?
     }
   }
 
+  if not (entry.has(role) and @roles.has(role)) { return none }
+
   // `compare` tests this too, but most entries fail it, and it's much cheaper than the rest.
   if not scoring.is_possible(@profile, entry.event(role)) { return none }
 
@@ -112,16 +128,10 @@ spec fn Search.lead_score(self, state: State, entry_id: Text) -> Int? {
   row = try state.entries.row(entry_id)
   if state.decisions.row((@researcher, @ancestor_id, entry_id)) is not none { return none }
   if state.repeats_a_rejection(@researcher, @ancestor_id, row.entry) { return none }
-  if row.entry.kind is not :marriage { return @score(state, row.entry, :person) }
-
-  match (@score(state, row.entry, :groom), @score(state, row.entry, :bride)) {
-    (some(groom), some(bride)) => max(groom, bride)
-    (groom, bride) => groom else bride
-  }
+  Role.all.filter_map(role => @score(state, row.entry, role)).max()
 }
 
-// Weighs one entry that hasn't been decided. In a marriage, the lead is whichever spouse fits
-// better.
+// Weighs one entry that hasn't been decided. The lead is in whichever role fits best.
 pub fn Search.lead(
   self,
   edit census: Census,
@@ -151,7 +161,7 @@ pub fn Search.lead(
   if census.state.decisions.has((@researcher, @ancestor_id, entry_id)) { return none }
 
   var best: Lead? = none
-  for role in entry.own_roles() {
+  for role in Role.all {
     verdict = @weigh(edit census, entry, role) else continue
     if best is some(other) and other.verdict.score >= verdict.score { continue }
     best = Lead { ancestor_id: @ancestor_id, entry_id, role, verdict }
@@ -166,30 +176,46 @@ pub fn Search.lead(
   lead
 }
 
+fn Search.index_keys(self) -> List<NameKey> {
+  claim @is_covered_by(result)
+
+  var keys = keys_for(@profile, is_relative: false)
+  if @roles is not :own { keys += keys_for(@profile, is_relative: true) }
+  keys
+}
+
+spec fn Search.is_covered_by(self, keys: [NameKey]) -> Bool {
+  every role: Role {
+    if @roles.has(role) { covers_names(keys, @profile, role.is_relative()) }
+  }
+}
+
 // A forename can only make a lead by itself where the entry's surname is borrowed, or either
 // side's is blank.
-fn Search.index_keys(self) -> List<NameKey> {
-  claim covers_names(result, @profile)
+fn keys_for(profile: Profile, is_relative: Bool) -> List<NameKey> {
+  claim covers_names(result, profile, is_relative)
 
-  has_surname = not @profile.known(:surname).is_empty()
-  @profile.name_keys().map(((field, key)) => {
+  has_surname = not profile.known(:surname).is_empty()
+  profile.name_keys().map(((field, key)) => {
     if field is :forename and has_surname {
-      NameKey.without_surname(key)
+      NameKey.without_surname(key, is_relative)
     } else {
-      NameKey.of(field, key)
+      NameKey.of(field, key, is_relative)
     }
   })
 }
 
-spec fn covers_names(keys: [NameKey], profile: Profile) -> Bool {
-  (every word in profile.known(:surname) { keys.has(NameKey.of(:surname, word.key)) })
-    and (every word in profile.married_names { keys.has(NameKey.of(:surname, word.key)) })
+spec fn covers_names(keys: [NameKey], profile: Profile, is_relative: Bool) -> Bool {
+  (every word in profile.known(:surname) { keys.has(NameKey.of(:surname, word.key, is_relative)) })
+    and (every word in profile.married_names {
+      keys.has(NameKey.of(:surname, word.key, is_relative))
+    })
     and every word in profile.known(:forename) {
       keys.has(
         if profile.known(:surname).size > 0 {
-          NameKey.without_surname(word.key)
+          NameKey.without_surname(word.key, is_relative)
         } else {
-          NameKey.of(:forename, word.key)
+          NameKey.of(:forename, word.key, is_relative)
         }
       )
     }

@@ -30,21 +30,26 @@ pub data Neighbors {}
 
 pub data EntryRow { transcriber: Text, posted_at: Moment, entry: Entry }
 
-// What an entry is found by: the key of a name that it gives, and which name that is.
-pub data NameKey is Ordered { kind: Text, key: Text }
+// What an entry is found by: the key of a name that it gives, and which name that is. Relatives are
+// kept apart, so that a search which leaves them out doesn't pay for them.
+pub data NameKey is Ordered { kind: Text, key: Text, is_relative: Bool }
 
-pub fn NameKey.of(field: Field, key: Str) -> NameKey { NameKey { kind: field.name, key } }
+pub fn NameKey.of(field: Field, key: Str, is_relative: Bool) -> NameKey {
+  NameKey { kind: field.name, key, is_relative }
+}
 
 // The forename of someone whose surname is blank or borrowed.
-pub fn NameKey.without_surname(key: Str) -> NameKey { NameKey { kind: "forename alone", key } }
+pub fn NameKey.without_surname(key: Str, is_relative: Bool) -> NameKey {
+  NameKey { kind: "forename alone", key, is_relative }
+}
 
 // Whether the entry has to be in the index under this key.
 pub spec fn NameKey.finds(self, entry: Entry) -> Bool {
   opaque
   any name: OwnName {
     entry.gives(name)
-      and (self == NameKey.of(name.field, name.key)
-        or (not name.has_surname and self == NameKey.without_surname(name.key)))
+      and (self == NameKey.of(name.field, name.key, name.is_relative)
+        or (not name.has_surname and self == NameKey.without_surname(name.key, name.is_relative)))
   }
 }
 
@@ -58,7 +63,7 @@ pub data EntryIndexes {
 
   name: store.Index<NameKey>,
 
-  // By parish, field and key.
+  // By parish, field and key. This and the next leave out relatives.
   local_name: store.Index<(Text, Text, Text)>,
 
   // By parish and field, for an entry that gives any name in that field.
@@ -79,14 +84,16 @@ pub EntryIndexes is store.Indexes<Text, EntryRow> {
     claim every key: (Text, Text, Text) {
       @local_name.has(key)
         == ((old @local_name).has(key)
-          or row.entry.own_names()
-            .any(name => key == (row.entry.parish, name.field.name, name.key)))
+          or row.entry.own_names().any(
+            name => not name.is_relative and key == (row.entry.parish, name.field.name, name.key)
+          ))
     }
 
     claim every key: (Text, Text) {
       @local_field.has(key)
         == ((old @local_field).has(key)
-          or row.entry.own_names().any(name => key == (row.entry.parish, name.field.name)))
+          or row.entry.own_names()
+            .any(name => not name.is_relative and key == (row.entry.parish, name.field.name)))
     }
 
     @transcriber.add(row.transcriber)
@@ -95,24 +102,32 @@ pub EntryIndexes is store.Indexes<Text, EntryRow> {
     names = row.entry.own_names()
     for at, name in names {
       invariant every it in names[..at] {
-        @name.has(NameKey.of(it.field, it.key))
-          and (it.has_surname or @name.has(NameKey.without_surname(it.key)))
+        @name.has(NameKey.of(it.field, it.key, it.is_relative))
+          and (it.has_surname or @name.has(NameKey.without_surname(it.key, it.is_relative)))
       }
 
       invariant every key: (Text, Text, Text) {
         @local_name.has(key)
           == ((old @local_name).has(key)
-            or names[..at].any(it => key == (row.entry.parish, it.field.name, it.key)))
+            or names[..at].any(
+              it => not it.is_relative and key == (row.entry.parish, it.field.name, it.key)
+            ))
       }
 
       invariant every key: (Text, Text) {
         @local_field.has(key)
           == ((old @local_field).has(key)
-            or names[..at].any(it => key == (row.entry.parish, it.field.name)))
+            or names[..at].any(
+              it => not it.is_relative and key == (row.entry.parish, it.field.name)
+            ))
       }
 
-      @name.add(NameKey.of(name.field, name.key))
-      if not name.has_surname { @name.add(NameKey.without_surname(name.key)) }
+      @name.add(NameKey.of(name.field, name.key, name.is_relative))
+      if not name.has_surname {
+        @name.add(NameKey.without_surname(name.key, name.is_relative))
+      }
+
+      if name.is_relative { continue }
       @local_name.add((row.entry.parish, name.field.name, name.key))
       @local_field.add((row.entry.parish, name.field.name))
     }
@@ -349,8 +364,9 @@ pub fn State.count_naming(self, parish_id: Str, field: Field, key: Str?) -> Int 
     @entries_naming(parish_id, field, key).has(id)
       == (@entries.row(id) is some(row)
         and row.entry.parish == parish_id
-        and row.entry.own_names()
-          .any(name => name.field == field and (key is none or key == name.key)))
+        and row.entry.own_names().any(
+          name => not name.is_relative and name.field == field and (key is none or key == name.key)
+        ))
   }
 
   match key {
