@@ -7,6 +7,7 @@ import server/verbs { Verbs }
 import ./access
 import ./ancestor_routes { AncestorReply }
 import ./census { Census }
+import ./entry { Role }
 import ./introduction_routes { Researcher }
 import ./search { Search }
 import ./state { database }
@@ -20,15 +21,27 @@ pub fn add_routes(edit router: http.Router<Text>) {
 // The search as it now stands, and the others who accepted this entry.
 data Sharpened is Json { ancestor: Flat<AncestorReply>, researchers: List<Researcher> }
 
+// Without a `role`, it's the one that fits best. An empty one is refused, and not left out.
+data RoleQuery { role: Role? }
+RoleQuery is http.Query { null_is_none = false }
+
 // The entry is weighed again in this change, since another acceptance may have just ruled it out.
-fn accept(caller: SignedIn<Text>, request: Request, id: Str, entry_id: Str) -> Response {
+fn accept(
+  caller: SignedIn<Text>,
+  request: Request,
+  id: Str,
+  entry_id: Str,
+  query: RoleQuery,
+) -> Response {
   database.write(request, caller, (state, tx) => {
     viewer = access.writer_for(tx)
-    search = Search(state, viewer, id)
+    search = Search(state, viewer, id, if query.role is some(role) { :just(role) } else { :all })
     row = error.found(state.entries.get(entry_id))
     key = (viewer.member_id(), id, entry_id)
     match state.decisions.get(key) {
-      some(:accepted(_)) => {}
+      some(:accepted(role)) => if (query.role else role) != role {
+        fail error.conflict("You have accepted this entry in another role.", code: "other_role")
+      }
       some(:rejected) => fail error.conflict("You have rejected this lead.", code: "rejected")
       none => {
         if state.has_rejected_wording(viewer.member_id(), id, row.entry) {

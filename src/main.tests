@@ -565,6 +565,56 @@ test "an entry is one lead, in its best role among those that are asked for" wit
   })
 }
 
+fn accept_as(client: TestClient, wanted: Str, entry: Str, role: Str) -> Reply {
+  client.post("{wanted}/leads/{entry}/accept?role={role}", "")
+}
+
+fn Register.add_namesakes(self) -> Text {
+  john_pickles = named("John", "Pickles")
+  @add("baptism", "1820-05-07", person("{john_pickles},\"father\":\{{john_pickles}}"))
+}
+
+test "a researcher chooses the role to accept, and is introduced in it" with scenarios {
+  with_server(() => {
+    haworth = anns_register()
+    bobs_view = Register { ..haworth, volunteer: sign_up("bob") }
+    (ann, bob, entry) = (haworth.volunteer, bobs_view.volunteer, haworth.add_namesakes())
+    (anns, bobs) =
+      (haworth.want(named("John", "Pickles")), bobs_view.want(named("John", "Pickles")))
+    expect haworth.scores(anns) == "person 72" and bobs_view.scores(bobs) == "person 72"
+
+    for role in ["uncle", ""] { expect accept_as(ann, anns, entry, role).status() == 400 }
+    for role in ["mother", "spouse", "groom", "groom_father"] {
+      refused = accept_as(ann, anns, entry, role)
+      expect refused.status() == 409 and refused.text_at("error") == "not_a_lead"
+    }
+
+    for _ in 0..2 { expect accept_as(ann, anns, entry, "father").status() == 200 }
+    again = accept_as(ann, anns, entry, "person")
+    expect again.status() == 409 and again.text_at("error") == "other_role"
+    expect accept(ann, anns, entry).text_at("accepted.0.role") == "father"
+    expect haworth.scores(anns) == ""
+
+    expect accept(bob, bobs, entry).json_at("researchers") == `[{"name":"ann","role":"father"}]`
+    expect ann.get("/introductions").json_at("introductions.0.researchers")
+      == `[{"name":"bob","role":"person"}]`
+  })
+}
+
+test "of two roles that are accepted at once, only one is saved" with scenarios {
+  with_server(() => {
+    haworth = anns_register()
+    (ann, entry) = (haworth.volunteer, haworth.add_namesakes())
+    (wanted, roles) = (haworth.want(named("John", "Pickles")), ["person", "father"])
+    statuses = simulate(
+      only: [],
+      () => tasks.map(roles, role => accept_as(ann, wanted, entry, role).status()),
+    )
+    expect statuses.sorted() == [200, 409]
+    expect ann.get(wanted).text_at("accepted.0.role") == roles[Int(statuses[1] == 200)]
+  })
+}
+
 test "a child borrows his father's surname, but is shown and copied without it" with scenarios {
   with_server(() => {
     haworth = anns_register()

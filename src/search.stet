@@ -22,12 +22,13 @@ pub type Lead {
 }
 
 // The roles in which to look for an ancestor. `own` leaves out the relatives.
-pub type Roles = all | own
+pub type Roles = all | own | just(Role)
 
 fn Roles.has(self, role: Role) -> Bool {
   match self {
     :all => true
     :own => not role.is_relative()
+    :just(chosen) => role == chosen
   }
 }
 
