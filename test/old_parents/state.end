@@ -1,0 +1,2 @@
+
+3809367701 7564 12 2 4594
