@@ -4,7 +4,8 @@ import json { Json }
 import sha256
 import time
 import ./dates { When, blank_age, blank_date }
-import ./people { Field, Person, Sex }
+import ./names
+import ./people { Field, Person, Relative, Sex }
 import ./relatives
 import ./timeline { Event, Life, Timeline, is_lifelike, is_part_of }
 
@@ -45,31 +46,61 @@ pub table Role | principal: Principal | tie: Tie | title: Str {
 
 pub fn Role.is_relative(self) -> Bool { @tie is not :own }
 
-// Whether this kind of entry has the role, which may still be left blank.
-pub fn Entry.has(self, role: Role) -> Bool { (role.principal is :person) != (@kind is :marriage) }
+// Whether the entry has someone in the role, though all that it says of them may be blank.
+pub fn Entry.has(self, role: Role) -> Bool {
+  (role.principal is :person) != (@kind is :marriage)
+    and (not role.is_relative() or @relative(role) is not none)
+}
 
 // The roles of the baptized, married or buried.
 pub fn Entry.own_roles(self) -> List<Role> {
   if @kind is :marriage { [:groom, :bride] } else { [:person] }
 }
 
-// What is written of someone, with what goes without saying, such as that a father is a man and
-// that the mother is his spouse.
-pub fn Entry.subject(self, role: Role) -> Person {
-  principal = @principal(role.principal)
-  match role.tie {
-    :own => principal
-    :father => Person.of(principal.father, Sex.male, principal.mother)
-    :mother => Person.of(principal.mother, Sex.female, principal.father)
-    :spouse => Person.of(principal.spouse, principal.sex?.opposite(), principal.as_relative())
+// A search reads up to six people in each of many entries, so these three copy nothing.
+fn Entry.principal(self, who: Principal) -> read Person? {
+  match who {
+    :person => @person
+    :groom => @groom
+    :bride => @bride
   }
 }
 
-fn Entry.principal(self, who: Principal) -> Person {
-  match who {
-    :person => @person else Person {}
-    :groom => Person { ..(@groom else Person {}), sex: Sex.male, spouse: @bride?.as_relative() }
-    :bride => Person { ..(@bride else Person {}), sex: Sex.female, spouse: @groom?.as_relative() }
+fn Entry.relative(self, role: Role) -> read Relative? {
+  principal = try @principal(role.principal)
+  match role.tie {
+    :own => none
+    :father => principal.father
+    :mother => principal.mother
+    :spouse => principal.spouse
+  }
+}
+
+fn Entry.surname(self, role: Role) -> Str {
+  if role.is_relative() {
+    @relative(role)?.surname else ""
+  } else {
+    @principal(role.principal)?.surname else ""
+  }
+}
+
+// What is written of someone, with what goes without saying, such as that a groom is a man and that
+// the bride is his spouse.
+pub fn Entry.subject(self, role: Role) -> Person {
+  principal = @principal(role.principal)
+  match role {
+    :person => principal else Person {}
+    :groom => Person { ..(principal else Person {}), sex: Sex.male, spouse: @bride?.as_relative() }
+    :bride => Person {
+      ..(principal else Person {}),
+      sex: Sex.female,
+      spouse: @groom?.as_relative(),
+    }
+    :father | :groom_father | :bride_father =>
+      Person.of(principal?.father, Sex.male, principal?.mother)
+    :mother | :groom_mother | :bride_mother =>
+      Person.of(principal?.mother, Sex.female, principal?.father)
+    :spouse => Person.of(principal?.spouse, principal?.sex?.opposite(), principal?.as_relative())
   }
 }
 
@@ -83,26 +114,15 @@ table family_of(who: Principal) -> [Role; 3] {
 // Whose surname someone borrows, if their own is blank. A relative has to have a forename, or a
 // father who was left out would borrow one too.
 fn Entry.lender(self, role: Role) -> Role? {
-  if @has_name(role, :surname) or (role.is_relative() and not @has_name(role, :forename)) {
+  if names.is_surname(@surname(role)) { return none }
+  if role.is_relative() and not names.has_forename(@relative(role)?.forename else "") {
     return none
   }
 
-  family_of(role.principal).first_where(member => @has_name(member, :surname))
+  family_of(role.principal).first_where(member => names.is_surname(@surname(member)))
 }
 
-fn Entry.has_name(self, role: Role, field: Field) -> Bool {
-  not @subject(role).words(field).is_empty()
-}
-
-fn Entry.stated_age(self, who: Principal) -> dates.Age {
-  age = match who {
-    :person => @person?.age
-    :groom => @groom?.age
-    :bride => @bride?.age
-  }
-
-  age else blank_age
-}
+fn Entry.stated_age(self, who: Principal) -> dates.Age { @principal(who)?.age else blank_age }
 
 pub fn Entry.event(self, role: Role) -> Event {
   // One entry that panicked here would break the inbox of everyone who wants that name.
@@ -190,7 +210,7 @@ pub data Sighting { person: Person, lender: Role? = none, event: Event, parish: 
 pub fn Entry.sighting(self, role: Role) -> Sighting {
   var person = @subject(role)
   lender = @lender(role)
-  if lender is some(member) { person.surname = @subject(member).surname }
+  if lender is some(member) { person.surname = @surname(member) }
   Sighting { person, lender, event: @event(role), parish: @parish }
 }
 

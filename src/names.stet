@@ -17,6 +17,7 @@ fn letters_of(text: Str) -> Text {
 
 fn ascii_letters_of(text: Str) -> Text {
   var letters = ""
+  letters.reserve(text.size)
   for byte in text.bytes {
     if byte.is_letter() { letters.push(byte.lower_ascii()) }
   }
@@ -55,13 +56,32 @@ fn word_of(written: Str, take letters: Text, usual_forms: Map<Text, Text>) -> Wo
 // Reads a whole field as one word, and returns none if it's blank.
 fn read_field(written: Str, usual_forms: Map<Text, Text>) -> Word? {
   letters = letters_of(written)
-  if is_missing_field(letters) or is_initial(letters) { return none }
+  if is_blank_field(letters) { return none }
   word_of(written, letters, usual_forms)
 }
+
+fn is_blank_field(letters: Str) -> Bool { is_missing_field(letters) or is_initial(letters) }
 
 pub fn surname(written: Str) -> Word? {
   if is_only_initials(written) { none } else { read_field(written, no_forms) }
 }
+
+// This and `has_forename` save working out how a name sounds.
+pub fn is_surname(written: Str) -> Bool {
+  claim result == (surname(written) is not none)
+
+  not written.is_empty()
+    and not is_only_initials(written)
+    and not is_blank_field(letters_of(written))
+}
+
+pub fn has_forename(written: Str) -> Bool {
+  claim result == (forenames(written).size > 0)
+
+  split_forenames(written).any(part => not is_blank_forename(letters_of(part)))
+}
+
+fn is_blank_forename(letters: Str) -> Bool { is_missing_word(letters) or is_initial(letters) }
 
 // As in N.N. or J. W. It takes a full stop, since H O L T is a name.
 fn is_only_initials(written: Str) -> Bool { written.has('.') and forenames(written).is_empty() }
@@ -125,7 +145,7 @@ pub fn gist_of_forenames(written: Str) -> Text {
 
 fn forename(written: Str) -> Word? {
   letters = letters_of(written)
-  if is_missing_word(letters) or is_initial(letters) { return none }
+  if is_blank_forename(letters) { return none }
   word = word_of(written, letters, usual_forenames)
   name = name_spelled(word.letters) else return word
   Word { ..word, key: sound_of(name) }
@@ -218,6 +238,7 @@ fn sound_of(letters: Str) -> Text {
 // Writes Mc as Mac and each letter in its plain form, and drops the h that ends Hannah.
 fn spelled_out(letters: Str) -> List<Char> {
   var chars = List<Char>()
+  chars.reserve(letters.size)
   for char in letters.chars {
     if char == 'c' and chars is ['m'] { chars.push('a') }
     if plain_form(char) is some(plain) { chars += plain.char_list() } else { chars.push(char) }

@@ -39,23 +39,21 @@ pub type Field =
   | spouse_trade
 
 // What is written in the field, which is "" if it was left out.
-pub fn Person.written(self, field: Field) -> Text {
-  text = match field {
-    :surname => @surname
-    :forename => @forename
-    :trade => @trade
-    :father_forename => @father?.forename
-    :father_surname => @father?.surname
-    :father_trade => @father?.trade
-    :mother_forename => @mother?.forename
-    :mother_surname => @mother?.surname
-    :mother_trade => @mother?.trade
-    :spouse_forename => @spouse?.forename
-    :spouse_surname => @spouse?.surname
-    :spouse_trade => @spouse?.trade
+pub fn Person.written(self, field: Field) -> Str {
+  match field {
+    :surname => @surname else ""
+    :forename => @forename else ""
+    :trade => @trade else ""
+    :father_forename => @father?.forename else ""
+    :father_surname => @father?.surname else ""
+    :father_trade => @father?.trade else ""
+    :mother_forename => @mother?.forename else ""
+    :mother_surname => @mother?.surname else ""
+    :mother_trade => @mother?.trade else ""
+    :spouse_forename => @spouse?.forename else ""
+    :spouse_surname => @spouse?.surname else ""
+    :spouse_trade => @spouse?.trade else ""
   }
-
-  text else ""
 }
 
 // The words in a field that can be compared. A field is blank if it has none.

@@ -319,6 +319,9 @@ pub spec fn State.repeats_a_rejection(
 pub fn State.has_rejected_wording(self, researcher: Str, ancestor_id: Str, entry: Entry) -> Bool {
   claim result == @repeats_a_rejection(researcher, ancestor_id, entry)
 
+  // This saves making a fingerprint, which is slow.
+  if @rejected_wordings.count_under((researcher, ancestor_id)) == 0 { return false }
+
   key = (researcher, ancestor_id, entry.fingerprint())
   @rejected_wordings.count_by(it => it.fingerprint, key) > 0
 }
