@@ -175,33 +175,33 @@ pub fn Entry.birth_range(self, role: Role) -> dates.Span? {
 
 // A surname or a forename of someone in an entry. `has_surname` says whether they have one that
 // isn't borrowed.
-pub data OwnName { field: Field, key: Text, has_surname: Bool, is_relative: Bool }
+pub data OwnName { field: Field, key: Text, has_surname: Bool, role: Role }
 
 pub fn Entry.own_names(self) -> List<OwnName> {
   claim every name: OwnName { result.has(name) == @gives(name) }
 
-  Role.all.filter(role => @has(role)).flat_map(role => own_names_of(@sighting(role)))
+  Role.all.filter(role => @has(role)).flat_map(role => own_names_of(@sighting(role), role))
 }
 
 pub spec fn Entry.gives(self, name: OwnName) -> Bool {
-  any role: Role { @has(role) and name.is_of(@sighting(role)) }
+  @has(name.role) and name.is_of(@sighting(name.role))
 }
 
 spec fn OwnName.is_of(self, sighting: Sighting) -> Bool {
   @field is :surname | :forename
-    and @is_relative == sighting.event.kind.is_as_relative()
     and sighting.person.words(@field).any(word => word.key == @key)
     and @has_surname == (sighting.lender is none and sighting.person.words(:surname).size > 0)
 }
 
-fn own_names_of(sighting: Sighting) -> List<OwnName> {
-  claim every name: OwnName { result.has(name) == name.is_of(sighting) }
+fn own_names_of(sighting: Sighting, role: Role) -> List<OwnName> {
+  claim every name: OwnName {
+    result.has(name) == (name.role == role and name.is_of(sighting))
+  }
 
   (surnames, forenames) = (sighting.person.words(:surname), sighting.person.words(:forename))
   has_surname = sighting.lender is none and not surnames.is_empty()
-  is_relative = sighting.event.kind.is_as_relative()
-  surnames.map(word => OwnName { field: :surname, key: word.key, has_surname, is_relative })
-    + forenames.map(word => OwnName { field: :forename, key: word.key, has_surname, is_relative })
+  surnames.map(word => OwnName { field: :surname, key: word.key, has_surname, role })
+    + forenames.map(word => OwnName { field: :forename, key: word.key, has_surname, role })
 }
 
 // What one entry says of one person. If there's a `lender`, the person's surname is borrowed.

@@ -9,14 +9,14 @@ spec fn gives_all(
   surnames: [Word],
   forenames: [Word],
   lender: Role?,
-  is_relative: Bool,
+  role: Role,
 ) -> Bool {
   has_surname = lender is none and surnames.size > 0
   (every word in surnames {
-    entry.gives(OwnName { field: :surname, key: word.key, has_surname, is_relative })
+    entry.gives(OwnName { field: :surname, key: word.key, has_surname, role })
   })
     and every word in forenames {
-      entry.gives(OwnName { field: :forename, key: word.key, has_surname, is_relative })
+      entry.gives(OwnName { field: :forename, key: word.key, has_surname, role })
     }
 }
 
@@ -27,23 +27,22 @@ proof fn a_shared_name_is_found(
   surnames: [Word],
   forenames: [Word],
   lender: Role?,
-  is_relative: Bool,
+  role: Role,
 ) {
-  require covers_names(keys, profile, is_relative),
-    gives_all(entry, surnames, forenames, lender, is_relative)
+  require covers_names(keys, profile, role), gives_all(entry, surnames, forenames, lender, role)
   require scoring.shares_a_name(profile, surnames, forenames, lender)
 
   claim any key in keys { key.finds(entry) }
 
   if scoring.has_agreement(profile.known(:surname), surnames)
       or scoring.has_agreement(profile.married_names, surnames) {
-    prove any word in surnames { keys.has(NameKey.of(:surname, word.key, is_relative)) }
+    prove any word in surnames { keys.has(NameKey.of(:surname, word.key, role)) }
     prove any key in keys { key.finds(entry) }
   } else if profile.known(:surname).size > 0 {
-    prove any word in forenames { keys.has(NameKey.without_surname(word.key, is_relative)) }
+    prove any word in forenames { keys.has(NameKey.without_surname(word.key, role)) }
     prove any key in keys { key.finds(entry) }
   } else {
-    prove any word in forenames { keys.has(NameKey.of(:forename, word.key, is_relative)) }
+    prove any word in forenames { keys.has(NameKey.of(:forename, word.key, role)) }
     prove any key in keys { key.finds(entry) }
   }
 }
@@ -64,7 +63,7 @@ proof fn Search.a_match_is_found(self, state: State, keys: [NameKey], entry: Ent
       person.words(:surname),
       person.words(:forename),
       lender,
-      role.is_relative(),
+      role,
     )
   }
 }

@@ -132,14 +132,18 @@ spec fn Search.lead_score(self, state: State, entry_id: Text) -> Int? {
   Role.all.filter_map(role => @score(state, row.entry, role)).max()
 }
 
-// Weighs one entry that hasn't been decided. The lead is in whichever role fits best.
+// Weighs one entry that hasn't been decided. The lead is in whichever role fits best. `among` may
+// leave out roles that are known not to fit.
 pub fn Search.lead(
   self,
   edit census: Census,
   entry_id: Str,
   entry: Entry,
   min_score: Int = Int.min_value(),
+  among: [Role] = Role.all,
 ) -> Lead? {
+  proved require every role: Role { among.has(role) or @score(census.state, entry, role) is none }
+
   // A rejected entry is never a lead, and nor is one that the known dates rule out.
   claim if result is some(lead) {
     lead.entry_id == entry_id
@@ -163,6 +167,7 @@ pub fn Search.lead(
 
   var best: Lead? = none
   for role in Role.all {
+    if not among.has(role) { continue }
     verdict = @weigh(edit census, entry, role) else continue
     if best is some(other) and other.verdict.score >= verdict.score { continue }
     best = Lead { ancestor_id: @ancestor_id, entry_id, role, verdict }
@@ -180,68 +185,65 @@ pub fn Search.lead(
 fn Search.index_keys(self) -> List<NameKey> {
   claim @is_covered_by(result)
 
-  var keys = keys_for(@profile, is_relative: false)
-  if @roles is not :own { keys += keys_for(@profile, is_relative: true) }
-  keys
+  Role.all.filter(role => @roles.has(role)).flat_map(role => keys_for(@profile, role))
 }
 
 spec fn Search.is_covered_by(self, keys: [NameKey]) -> Bool {
   every role: Role {
-    if @roles.has(role) { covers_names(keys, @profile, role.is_relative()) }
+    if @roles.has(role) { covers_names(keys, @profile, role) }
   }
 }
 
 // A forename can only make a lead by itself where the entry's surname is borrowed, or either
 // side's is blank.
-fn keys_for(profile: Profile, is_relative: Bool) -> List<NameKey> {
-  claim covers_names(result, profile, is_relative)
+fn keys_for(profile: Profile, role: Role) -> List<NameKey> {
+  claim covers_names(result, profile, role)
 
   has_surname = not profile.known(:surname).is_empty()
   profile.name_keys().map(((field, key)) => {
     if field is :forename and has_surname {
-      NameKey.without_surname(key, is_relative)
+      NameKey.without_surname(key, role)
     } else {
-      NameKey.of(field, key, is_relative)
+      NameKey.of(field, key, role)
     }
   })
 }
 
-spec fn covers_names(keys: [NameKey], profile: Profile, is_relative: Bool) -> Bool {
-  (every word in profile.known(:surname) { keys.has(NameKey.of(:surname, word.key, is_relative)) })
-    and (every word in profile.married_names {
-      keys.has(NameKey.of(:surname, word.key, is_relative))
-    })
+spec fn covers_names(keys: [NameKey], profile: Profile, role: Role) -> Bool {
+  (every word in profile.known(:surname) { keys.has(NameKey.of(:surname, word.key, role)) })
+    and (every word in profile.married_names { keys.has(NameKey.of(:surname, word.key, role)) })
     and every word in profile.known(:forename) {
       keys.has(
         if profile.known(:surname).size > 0 {
-          NameKey.without_surname(word.key, is_relative)
+          NameKey.without_surname(word.key, role)
         } else {
-          NameKey.of(:forename, word.key, is_relative)
+          NameKey.of(:forename, word.key, role)
         }
       )
     }
 }
 
-// The ids of the entries that are worth weighing.
-fn Search.candidates(self, state: State) -> Set<Text> {
-  claim every id: Text {
-    if @lead_score(state, id) is not none { result.has(id) }
-  }
-
-  var ids = Set<Text>()
-  keys = @index_keys()
-  for at, key in keys {
-    invariant every id: Text {
-      if state.entries.row(id) is some(row) and keys[..at].any(done => done.finds(row.entry)) {
-        ids.has(id)
-      }
+// The ids of the entries that are worth weighing, and in which roles.
+fn Search.candidates(self, state: State) -> Map<Text, List<Role>> {
+  claim every id: Text, role: Role {
+    if state.entries.row(id) is some(row) and @score(state, row.entry, role) is not none {
+      is_candidate(result, id, role)
     }
-
-    ids.extend(state.ids_under(key))
   }
 
-  proof @every_lead_is_found(state, keys)
-  ids
+  var found = Map<Text, List<Role>>()
+  for role in Role.all {
+    if not @roles.has(role) { continue }
+    for key in keys_for(@profile, role) {
+      for id in state.ids_under(key) { found.get_or_insert(id, []).push_unique(role) }
+    }
+  }
+
+  found
+}
+
+spec fn is_candidate(found: Map<Text, List<Role>>, id: Text, role: Role) -> Bool {
+  found.get(id) is some(roles) and roles.has(role)
 }
 
 // Whether the lead may be shown: it's of a stored entry that hasn't been decided and is possible,
@@ -271,7 +273,7 @@ pub fn Search.best_leads(self, state: State, min_score: Int, limit: Size) -> Bes
 
   var leads = List<Lead>(), total = 0, census = Census(state)
   ids = @candidates(state)
-  for id in ids {
+  for id, roles in ids {
     invariant identical(census.state, state)
     invariant every lead in leads { @may_offer(state, lead, min_score) }
     invariant every done: Text {
@@ -283,7 +285,7 @@ pub fn Search.best_leads(self, state: State, min_score: Int, limit: Size) -> Bes
       }
     }
 
-    lead = @lead(edit census, id, state.entry(id).entry, min_score) else continue
+    lead = @lead(edit census, id, state.entry(id).entry, min_score, roles) else continue
     total += 1
     add_to_best(edit leads, lead, limit)
   }

@@ -28,18 +28,28 @@ table Year | text: Str {
 }
 
 data Someone { forename: Forename, surname: Surname }
-data Sketch { kind: entry.Kind, year: Year, first: Someone, second: Someone }
+data Family { who: Someone, sex: Sex?, father: Someone?, mother: Someone?, spouse: Someone? }
+data Sketch { kind: entry.Kind, year: Year, first: Family, second: Family }
 data Wanted { who: Someone, sex: Sex?, born: Year, spouse: Surname }
 
 fn Someone.person(self) -> Person { Person { forename: @forename.text, surname: @surname.text } }
 
+fn Family.with_parents(self) -> Person {
+  Person {
+    ..@who.person(),
+    father: @father?.person().as_relative(),
+    mother: @mother?.person().as_relative(),
+  }
+}
+
 fn Sketch.entry(self) -> Entry {
   base = Entry { kind: @kind, parish: "haworth", date: When.read(@year.text) }
   if @kind is :marriage {
-    Entry { ..base, groom: @first.person(), bride: @second.person() }
-  } else {
-    Entry { ..base, person: @first.person() }
+    return Entry { ..base, groom: @first.with_parents(), bride: @second.with_parents() }
   }
+
+  spouse = @first.spouse?.person().as_relative()
+  Entry { ..base, person: Person { ..@first.with_parents(), sex: @first.sex, spouse } }
 }
 
 fn Wanted.ancestor(self) -> Ancestor {
@@ -71,8 +81,8 @@ fn ann() -> Viewer {
 }
 
 // Each entry is weighed with a new Census, so that nothing is remembered.
-fn every_lead(state: State, ancestor_id: Str, min_score: Int) -> List<Lead> {
-  search = Search(state, ann(), ancestor_id)
+fn every_lead(state: State, ancestor_id: Str, min_score: Int, roles: Roles = :all) -> List<Lead> {
+  search = Search(state, ann(), ancestor_id, roles)
   state.entries.all().keys().filter_map(id => {
     var census = Census(state)
     lead = try search.lead(edit census, id, state.entry(id).entry)
@@ -88,9 +98,9 @@ test "the best leads are those that weighing every entry finds" (
   min_score: i8,
   limit: Few,
 ) {
-  state = state_with([wanted], sketches)
-  expected = every_lead(state, "a0", min_score).sorted_by(lead => -lead.verdict.score)
-  best = Search(state, ann(), "a0").best_leads(state, min_score, limit)
+  (state, roles) = (state_with([wanted], sketches), each(Roles.all, Roles.own))
+  expected = every_lead(state, "a0", min_score, roles).sorted_by(lead => -lead.verdict.score)
+  best = Search(state, ann(), "a0", roles).best_leads(state, min_score, limit)
   expect best.total == expected.size and best.leads == expected.first_items(limit)
 }
 
@@ -100,12 +110,12 @@ test "the inbox's pages have each lead once, newest first" (
   min_score: i8,
   limit: Few,
 ) {
-  state = state_with(wanted, sketches)
-  all = ["a0", "a1", "a2"].flat_map(id => every_lead(state, id, min_score))
+  (state, roles) = (state_with(wanted, sketches), each(Roles.all, Roles.own))
+  all = ["a0", "a1", "a2"].flat_map(id => every_lead(state, id, min_score, roles))
 
   var paged = List<Lead>()
   loop {
-    page = inbox(state, ann(), PageQuery { min_score, after: paged.last()?.place(), limit })
+    page = inbox(state, ann(), PageQuery { min_score, after: paged.last()?.place(), limit }, roles)
     expect page.leads.size == min(limit, all.size - paged.size)
     paged += page.leads
     expect page.next == if paged.size < all.size { paged.last()?.place() } else { none }
@@ -116,7 +126,7 @@ test "the inbox's pages have each lead once, newest first" (
 }
 
 // From nothing to about enough for the whole inbox.
-type Budget = Int where 0 <= it <= 1_500
+type Budget = Int where 0 <= it <= 3_000
 
 test "following `next` gives each lead once, newest first, wherever the pages stop" (
   wanted: [Wanted; 3],

@@ -30,17 +30,16 @@ pub data Neighbors {}
 
 pub data EntryRow { transcriber: Text, posted_at: Moment, entry: Entry }
 
-// What an entry is found by: the key of a name that it gives, and which name that is. Relatives are
-// kept apart, so that a search which leaves them out doesn't pay for them.
-pub data NameKey is Ordered { kind: Text, key: Text, is_relative: Bool }
+// What an entry is found by: the key of a name that it gives, which name that is, and whose.
+pub data NameKey is Ordered { kind: Text, key: Text, role: Text }
 
-pub fn NameKey.of(field: Field, key: Str, is_relative: Bool) -> NameKey {
-  NameKey { kind: field.name, key, is_relative }
+pub fn NameKey.of(field: Field, key: Str, role: Role) -> NameKey {
+  NameKey { kind: field.name, key, role: role.name }
 }
 
 // The forename of someone whose surname is blank or borrowed.
-pub fn NameKey.without_surname(key: Str, is_relative: Bool) -> NameKey {
-  NameKey { kind: "forename alone", key, is_relative }
+pub fn NameKey.without_surname(key: Str, role: Role) -> NameKey {
+  NameKey { kind: "forename alone", key, role: role.name }
 }
 
 // Whether the entry has to be in the index under this key.
@@ -48,8 +47,8 @@ pub spec fn NameKey.finds(self, entry: Entry) -> Bool {
   opaque
   any name: OwnName {
     entry.gives(name)
-      and (self == NameKey.of(name.field, name.key, name.is_relative)
-        or (not name.has_surname and self == NameKey.without_surname(name.key, name.is_relative)))
+      and (self == NameKey.of(name.field, name.key, name.role)
+        or (not name.has_surname and self == NameKey.without_surname(name.key, name.role)))
   }
 }
 
@@ -85,15 +84,17 @@ pub EntryIndexes is store.Indexes<Text, EntryRow> {
       @local_name.has(key)
         == ((old @local_name).has(key)
           or row.entry.own_names().any(
-            name => not name.is_relative and key == (row.entry.parish, name.field.name, name.key)
+            name => not name.role.is_relative()
+              and key == (row.entry.parish, name.field.name, name.key)
           ))
     }
 
     claim every key: (Text, Text) {
       @local_field.has(key)
         == ((old @local_field).has(key)
-          or row.entry.own_names()
-            .any(name => not name.is_relative and key == (row.entry.parish, name.field.name)))
+          or row.entry.own_names().any(
+            name => not name.role.is_relative() and key == (row.entry.parish, name.field.name)
+          ))
     }
 
     @transcriber.add(row.transcriber)
@@ -102,15 +103,15 @@ pub EntryIndexes is store.Indexes<Text, EntryRow> {
     names = row.entry.own_names()
     for at, name in names {
       invariant every it in names[..at] {
-        @name.has(NameKey.of(it.field, it.key, it.is_relative))
-          and (it.has_surname or @name.has(NameKey.without_surname(it.key, it.is_relative)))
+        @name.has(NameKey.of(it.field, it.key, it.role))
+          and (it.has_surname or @name.has(NameKey.without_surname(it.key, it.role)))
       }
 
       invariant every key: (Text, Text, Text) {
         @local_name.has(key)
           == ((old @local_name).has(key)
             or names[..at].any(
-              it => not it.is_relative and key == (row.entry.parish, it.field.name, it.key)
+              it => not it.role.is_relative() and key == (row.entry.parish, it.field.name, it.key)
             ))
       }
 
@@ -118,16 +119,14 @@ pub EntryIndexes is store.Indexes<Text, EntryRow> {
         @local_field.has(key)
           == ((old @local_field).has(key)
             or names[..at].any(
-              it => not it.is_relative and key == (row.entry.parish, it.field.name)
+              it => not it.role.is_relative() and key == (row.entry.parish, it.field.name)
             ))
       }
 
-      @name.add(NameKey.of(name.field, name.key, name.is_relative))
-      if not name.has_surname {
-        @name.add(NameKey.without_surname(name.key, name.is_relative))
-      }
+      @name.add(NameKey.of(name.field, name.key, name.role))
+      if not name.has_surname { @name.add(NameKey.without_surname(name.key, name.role)) }
 
-      if name.is_relative { continue }
+      if name.role.is_relative() { continue }
       @local_name.add((row.entry.parish, name.field.name, name.key))
       @local_field.add((row.entry.parish, name.field.name))
     }
@@ -368,7 +367,9 @@ pub fn State.count_naming(self, parish_id: Str, field: Field, key: Str?) -> Int 
       == (@entries.row(id) is some(row)
         and row.entry.parish == parish_id
         and row.entry.own_names().any(
-          name => not name.is_relative and name.field == field and (key is none or key == name.key)
+          name => not name.role.is_relative()
+            and name.field == field
+            and (key is none or key == name.key)
         ))
   }
 
