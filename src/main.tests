@@ -5,6 +5,7 @@ import server/access_test { Customer }
 import server/request_search
 import server/scenarios { Reply, TestClient, anonymous, as_user, day, power_loss, start, wait }
 import server/two_worlds
+import ./entry { Role }
 
 fn with_server(scenario: fn()) { scenarios.run(main, scenario) }
 
@@ -1293,9 +1294,29 @@ fn set_up_customer(name: Str) -> Customer {
   Customer { people: [owner], leavers: [(spare, spare.new_request("POST", "/logout", ""))] }
 }
 
+// `access_test` wants to have seen an acceptance in each role.
+fn set_up_with_relatives(name: Str) -> Customer {
+  customer = set_up_customer(name)
+  owner = customer.people[0]
+  register = register_of(owner, "Keighley {name}", 53.87)
+  wanted = register.want(thackeray + ",\"trade\":\"{name}\"")
+  family = "{thackeray},\"father\":\{{thackeray}},\"mother\":\{{thackeray}}"
+  burial = register.add("burial", "1850", person("{family},\"spouse\":\{{thackeray}}"))
+  wedding = register.add("marriage", "1850", "\"groom\":\{{family}},\"bride\":\{{family}}")
+  for role in Role.all {
+    id = if role.principal is :person { burial } else { wedding }
+    expect accept_as(owner, wanted, id, role.name).text_at("accepted.0.role") == role.name
+    _ = owner.delete("{wanted}/accepted/{id}")
+  }
+
+  // While this second ancestor is there, the test can't get `POST /ancestors` to work.
+  _ = owner.delete(wanted)
+  customer
+}
+
 test "each route keeps members' searches apart" with scenarios {
   set_time_limit(5m)
-  access_test.run(with_server, set_up_customer, [
+  access_test.run(with_server, set_up_with_relatives, [
     // The registers are open to everyone, so anyone may name any parish or be offered any entry.
     :shared("/parishes/*"),
     :shared("/entries/*"),

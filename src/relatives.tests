@@ -1,3 +1,4 @@
+import time
 import ./timeline { event, is_possible }
 
 // The child was born on 1820-05-05.
@@ -58,4 +59,42 @@ test "a child has no spouse, however vague the date" {
   date = each("1850-06-10", "1800/1850", "")
   expect not is_possible([wedlock(each(event(:baptism, date), event(:burial, date, "11")))])
   expect is_possible([wedlock(each(event(:late_baptism, date), event(:burial, date, "12")))])
+}
+
+// ## Against a plain model
+
+type Month = Int where 0 <= it < 12 * 90
+type Years = Int where 12 <= it <= 60
+
+fn months_after(date: time.Date, months: Int) -> time.Date {
+  date.plus_months(months) else panic("it's on the calendar")
+}
+
+fn date(text: Str) -> time.Date { time.Date.parse(text) else panic("that isn't a date") }
+
+// The drawn days keep clear of the one by which counting in days can be out.
+test "a relative is possible when some day of the person's birth suits the rules" (
+  born_after: Month,
+  lived: Month,
+  age: Years,
+) {
+  born = months_after(date("1750-01-15"), born_after)
+  died = months_after(date("1750-02-01"), born_after + lived)
+  (twelve, fifty_six) = (months_after(born, 12 * 12), months_after(born, 12 * 56))
+  on = date("1845-06-10")
+  (first, last) = (months_after(on, -12 * (age + 1)), months_after(on, -12 * age))
+
+  var as_father = false, as_mother = false, as_spouse = false
+  for number in first.day_number() + 1..=last.day_number() {
+    birth = time.Date.from_day_number(number)
+    if twelve <= birth and number - died.day_number() <= 300 { as_father = true }
+    if twelve <= birth < fifty_six and birth <= died { as_mother = true }
+    if max(months_after(birth, 12 * 12), twelve) <= min(on, died) { as_spouse = true }
+  }
+
+  life = [event(:birth, "{born}"), event(:death, "{died}")]
+  entry = event(:late_baptism, "{on}", "{age}")
+  expect is_possible(life + [fatherhood(entry)]) == as_father
+  expect is_possible(life + [motherhood(entry)]) == as_mother
+  expect is_possible(life + [wedlock(entry)]) == as_spouse
 }

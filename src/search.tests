@@ -153,6 +153,112 @@ test "following `next` gives each lead once, newest first, wherever the pages st
   expect paged == all.sorted_by(lead => lead.place()).reversed()
 }
 
+// ## Roles, against a plain model
+
+// Someone in an entry, read straight from the rules in NOTES.md.
+data Member { role: Text, who: Someone?, sex: Sex?, family: Family }
+
+// In the order that settles a tie.
+fn Sketch.members(self) -> List<Member> {
+  (first, second) = (@first, @second)
+  if @kind is not :marriage {
+    spouse_sex = first.sex.map(sex => if sex is :male { Sex.female } else { Sex.male })
+    spouse = if @kind is :baptism { none } else { first.spouse }  // An infant has none.
+    return [
+      Member { role: "person", who: first.who, sex: first.sex, family: first },
+      Member { role: "father", who: first.father, sex: Sex.male, family: first },
+      Member { role: "mother", who: first.mother, sex: Sex.female, family: first },
+      Member { role: "spouse", who: spouse, sex: spouse_sex, family: first },
+    ]
+  }
+
+  [
+    Member { role: "groom", who: first.who, sex: Sex.male, family: first },
+    Member { role: "bride", who: second.who, sex: Sex.female, family: second },
+    Member { role: "groom_father", who: first.father, sex: Sex.male, family: first },
+    Member { role: "groom_mother", who: first.mother, sex: Sex.female, family: first },
+    Member { role: "bride_father", who: second.father, sex: Sex.male, family: second },
+    Member { role: "bride_mother", who: second.mother, sex: Sex.female, family: second },
+  ]
+}
+
+fn Surname.agrees_with(self, other: Surname) -> Bool {
+  self is not :blank and other is not :blank and (self is :hill) == (other is :hill)
+}
+
+fn Forename.agrees_with(self, other: Forename) -> Bool {
+  self is not :blank and other is not :blank and (self is :john) == (other is :john)
+}
+
+type Outcome = no_lead | surname_agrees | surname_costs_20 | surname_is_passed_over
+
+// What comes of this member for an ancestor with no dates.
+fn Member.outcome(self, wanted: Wanted, kind: entry.Kind) -> Outcome {
+  who = @who else return :no_lead
+  if @sex is not none and wanted.sex is not none and @sex != wanted.sex { return :no_lead }
+
+  is_relative = @role is not "person" | "groom" | "bride"
+  (born_as, married_as) =
+    (wanted.who.surname, if wanted.sex == :male { Surname.blank } else { wanted.spouse })
+  by_forename: Outcome = if who.forename.agrees_with(wanted.who.forename) {
+    :surname_is_passed_over
+  } else {
+    :no_lead
+  }
+
+  if who.surname is not :blank {
+    may_be_married = @sex != :male and (is_relative or kind is not :baptism)
+    if who.surname.agrees_with(born_as)
+        or (may_be_married and who.surname.agrees_with(married_as)) {
+      return :surname_agrees
+    }
+
+    return if born_as is :blank { by_forename } else { :no_lead }
+  }
+
+  if is_relative and who.forename is :blank { return :no_lead }
+
+  surnames = [
+    @family.who.surname,
+    @family.father?.surname else :blank,
+    @family.mother?.surname else :blank,
+  ]
+  borrowed = surnames.first_where(surname => surname is not :blank) else return by_forename
+  compared = if is_relative and @sex == :female { married_as } else { born_as }
+  if borrowed.agrees_with(compared) { return :surname_agrees }
+  if compared is :blank or by_forename is :no_lead { by_forename } else { :surname_costs_20 }
+}
+
+fn outcome_of(lead: Lead?) -> Outcome {
+  reasons = lead?.verdict.reasons else return :no_lead
+  match reasons.filter(reason => reason.about == :field(:surname)).map(reason => reason.points) {
+    [] => :surname_is_passed_over
+    [-20] => :surname_costs_20
+    [10..=50] => :surname_agrees
+    else => panic("a surname has the wrong points")
+  }
+}
+
+test "each role is a lead when a plain model says so, and the first of the best is offered" (
+  drawn: [Wanted; 4],
+  sketch: Sketch,
+) {
+  for one in drawn {
+    wanted = Wanted { ..one, born: :blank }
+    state = state_with([wanted], [sketch])
+    var leads = List<Lead>()
+    for member in sketch.members() {
+      role = Role.from_name(member.role) else panic("that's a role")
+      found = Search(state, ann(), "a0", :just(role)).best_leads(state, -999, 9).leads
+      expect outcome_of(found.first()) == member.outcome(wanted, sketch.kind)
+      leads += found
+    }
+
+    expect Search(state, ann(), "a0").best_leads(state, -999, 9).leads
+      == leads.sorted_by(lead => -lead.verdict.score).first_items(1)
+  }
+}
+
 // ## Blanks
 
 // The blanks that README.md lists.
