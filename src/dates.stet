@@ -35,12 +35,26 @@ pub fn Span.earlier_by(self, gaps: Span) -> Span {
 // Returns none for an open end.
 fn date_of(day: Int) -> Date? { Date.from_day_number(try time.DayNumber.of(day)) }
 
-// The same date so many years later, or earlier if that's negative. An open end stays open, and a
-// day that's off the calendar becomes one.
+// The same date so many years later, or earlier if that's negative. Any day that's off the calendar
+// counts as an open end.
 pub fn years_later(day: Int, years: i8) -> Int {
-  date = date_of(day) else return day
+  date = date_of(day) else return if day < 0 { -far } else { far }
   later = date.plus_months(12 * Int(years)) else return if years < 0 { -far } else { far }
   later.day_number()
+}
+
+pub proof fn years_keep_the_order(early: Int, late: Int, years: i8) {
+  claim if early <= late { years_later(early, years) <= years_later(late, years) }
+
+  if date_of(early) is some(first) and date_of(late) is some(second) {
+    time.date_round_trip_from_day(early)
+    time.date_round_trip_from_day(late)
+    time.epoch_day_is_monotonic(second, first)
+    if first.plus_months(12 * Int(years)) is some(a)
+        and second.plus_months(12 * Int(years)) is some(b) {
+      time.epoch_day_is_monotonic(b, a)
+    }
+  }
 }
 
 // Writes the days as a `When` is written.

@@ -164,6 +164,10 @@ pub proof fn a_blank_date_or_age_is_vaguer(full: Entry, blank: Entry, role: Role
     or blank.stated_age(role.principal) == blank_age
 
   claim if is_part_of(full.event(role), life) { is_part_of(blank.event(role), life) }
+
+  (vague, exact) = (blank.own_event(role.principal), full.own_event(role.principal))
+  relatives.a_vaguer_child_allows_more_parents(vague, exact, life)
+  relatives.a_vaguer_partner_allows_more_spouses(vague, exact, life)
 }
 
 // Returns none for a relative, and unless the entry has both a date and an age.
@@ -180,7 +184,14 @@ pub data OwnName { field: Field, key: Text, has_surname: Bool, role: Role }
 pub fn Entry.own_names(self) -> List<OwnName> {
   claim every name: OwnName { result.has(name) == @gives(name) }
 
-  Role.all.filter(role => @has(role)).flat_map(role => own_names_of(@sighting(role), role))
+  var found = List<OwnName>()
+  for at, role in Role.all {
+    invariant every name: OwnName { found.has(name) == (Int(name.role) < at and @gives(name)) }
+
+    if @has(role) { found += own_names_of(@sighting(role), role) }
+  }
+
+  found
 }
 
 pub spec fn Entry.gives(self, name: OwnName) -> Bool {
@@ -208,6 +219,10 @@ fn own_names_of(sighting: Sighting, role: Role) -> List<OwnName> {
 pub data Sighting { person: Person, lender: Role? = none, event: Event, parish: Text }
 
 pub fn Entry.sighting(self, role: Role) -> Sighting {
+  claim never panics
+  claim terminates
+  claim result.event == @event(role) and result.parish == @parish
+
   var person = @subject(role)
   lender = @lender(role)
   if lender is some(member) { person.surname = @surname(member) }

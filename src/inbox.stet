@@ -157,9 +157,9 @@ spec fn Search.may_list(self, state: State, lead: Lead, query: PageQuery) -> Boo
 
 // Whether the entry is a lead that belongs on this page or a later one.
 spec fn Search.is_due(self, state: State, entry_id: Text, query: PageQuery) -> Bool {
-  @lead_score(state, entry_id) is some(score)
-    and score >= query.min_score
-    and query.reaches(@place_of(entry_id))
+  (any role: Role {
+    @lead_score(state, entry_id, role) is some(score) and score >= query.min_score
+  }) and query.reaches(@place_of(entry_id))
 }
 
 // `next` moves on, and is past every lead on the page, so none of them comes again.
@@ -198,8 +198,8 @@ spec fn Seekers.has(self, key: NameKey, at: Int) -> Bool {
 fn Seekers.new(state: State, searches: [Search]) -> Seekers {
   claim result.count == searches.size
   claim every at in 0..searches.size {
-    every id: Text {
-      if searches[at].lead_score(state, id) is not none {
+    every id: Text, role: Role {
+      if searches[at].lead_score(state, id, role) is not none {
         any key: NameKey { result.has(key, at) and state.is_under(key, id) }
       }
     }
@@ -208,15 +208,22 @@ fn Seekers.new(state: State, searches: [Search]) -> Seekers {
   var seekers = Seekers { count: searches.size, by_key: Map() }
   for at, search in searches {
     invariant every done in 0..at {
-      every id: Text {
-        if searches[done].lead_score(state, id) is not none {
+      every id: Text, role: Role {
+        if searches[done].lead_score(state, id, role) is not none {
           any key: NameKey { seekers.has(key, done) and state.is_under(key, id) }
         }
       }
     }
 
     keys = search.index_keys()
-    proof search.every_lead_is_found(state, keys)
+    prove every id: Text, role: Role {
+      if search.lead_score(state, id, role) is not none {
+        any key in keys { state.is_under(key, id) }
+      }
+    } by {
+      search.every_lead_is_found(state, keys, role)
+    }
+
     seekers.add(at, keys)
   }
 

@@ -48,12 +48,13 @@ proof fn a_shared_name_is_found(
 }
 
 proof fn Search.a_match_is_found(self, state: State, keys: [NameKey], entry: Entry, role: Role) {
-  require @is_covered_by(keys)
+  require @is_covered(role, keys)
 
   claim if @score(state, entry, role) is not none {
     any key in keys { key.finds(entry) }
   }
 
+  unfold @score(state, entry, role)
   if @score(state, entry, role) is not none {
     Sighting { person, lender, .. } = entry.sighting(role)
     a_shared_name_is_found(
@@ -68,22 +69,17 @@ proof fn Search.a_match_is_found(self, state: State, keys: [NameKey], entry: Ent
   }
 }
 
-proof fn Search.every_lead_is_found(self, state: State, keys: [NameKey]) {
-  require @is_covered_by(keys)
+proof fn Search.every_lead_is_found(self, state: State, keys: [NameKey], role: Role) {
+  require @is_covered(role, keys)
 
   claim every id: Text {
-    if state.entries.row(id) is some(row) and @lead_score(state, id) is not none {
-      any key in keys { key.finds(row.entry) }
+    if @lead_score(state, id, role) is not none {
+      any key in keys { state.is_under(key, id) }
     }
   } by {
-    if state.entries.row(id) is some(row) {
-      prove every role: Role {
-        if @score(state, row.entry, role) is not none {
-          any key in keys { key.finds(row.entry) }
-        }
-      } by {
-        @a_match_is_found(state, keys, row.entry, role)
-      }
+    if state.entries.row(id) is some(row) and @lead_score(state, id, role) is not none {
+      unfold @lead_score(state, id, role)
+      @a_match_is_found(state, keys, row.entry, role)
     }
   }
 }

@@ -25,7 +25,7 @@ spec fn field_points(wanted: [Word], found: [Word], agrees: Int, differs: Int) -
   if has_agreement(wanted, found) { agrees } else { differs }
 }
 
-spec fn borrowed_points(wanted: [Word], found: [Word], lender: Role?) -> Int {
+pub spec fn borrowed_points(wanted: [Word], found: [Word], lender: Role?) -> Int {
   if lender is none { 0 } else { field_points(wanted, found, 0, -20) }
 }
 

@@ -8,7 +8,17 @@ fn birth_of(event: Event) -> Span {
     if is_lifelike(life) and is_part_of(event, life) { result.low <= life.born <= result.high }
   }
 
+  // Neither end could be any nearer.
+  claim result == no_day
+    or (can_be_born_on(result.low, event) and can_be_born_on(result.high, event))
+
   Timeline.of([event]).bounds()?.born else no_day
+}
+
+spec fn can_be_born_on(day: Int, event: Event) -> Bool {
+  any life: Life {
+    is_lifelike(life) and is_part_of(event, life) and life.born == day
+  }
 }
 
 // A timeline counts ages in days, so these two also give the parent's birth by the calendar.
@@ -27,9 +37,57 @@ pub fn born_between(at_least: i8, under: i8, on: Span) -> Span {
   Span { low: years_later(on.low, -under) + 1, high: years_later(on.high, -at_least) }
 }
 
+// The same event, for someone who was old enough to have married.
+fn of_age(event: Event) -> Event {
+  Event { ..event, age: event.age.from(timeline.youngest_spouse) }
+}
+
 // The wedding has no day at all if the partner can't have been 12 yet.
 pub fn wedlock(partner: Event) -> Event {
-  born = birth_of(Event { ..partner, age: partner.age.from(timeline.youngest_spouse) })
+  born = birth_of(of_age(partner))
   if born.is_empty() { return Event { kind: :wedlock, date: no_day } }
   Event { kind: :wedlock, date: Span { low: years_later(born.low, 12), high: partner.date.high } }
+}
+
+// ## An entry that says less
+
+spec fn covers(wide: Span, narrow: Span) -> Bool {
+  wide.low <= narrow.low and narrow.high <= wide.high
+}
+
+pub spec fn is_vaguer(vague: Event, full: Event) -> Bool {
+  vague.kind == full.kind
+    and covers(vague.date, full.date)
+    and covers(vague.age, full.age)
+    and covers(vague.born, full.born.overlap(any_day))
+}
+
+proof fn a_vaguer_event_allows_more_births(vague: Event, full: Event) {
+  require is_vaguer(vague, full)
+
+  claim birth_of(full) == no_day or covers(birth_of(vague), birth_of(full))
+
+  prove every life: Life {
+    if is_lifelike(life) and is_part_of(full, life) { is_part_of(vague, life) }
+  }
+}
+
+pub proof fn a_vaguer_child_allows_more_parents(vague: Event, full: Event, life: Life) {
+  require is_vaguer(vague, full)
+
+  claim if is_part_of(fatherhood(full), life) { is_part_of(fatherhood(vague), life) }
+  claim if is_part_of(motherhood(full), life) { is_part_of(motherhood(vague), life) }
+
+  a_vaguer_event_allows_more_births(vague, full)
+  dates.years_keep_the_order(birth_of(vague).low, birth_of(full).low, -56)
+  dates.years_keep_the_order(birth_of(full).high, birth_of(vague).high, -12)
+}
+
+pub proof fn a_vaguer_partner_allows_more_spouses(vague: Event, full: Event, life: Life) {
+  require is_vaguer(vague, full)
+
+  claim if is_part_of(wedlock(full), life) { is_part_of(wedlock(vague), life) }
+
+  a_vaguer_event_allows_more_births(of_age(vague), of_age(full))
+  dates.years_keep_the_order(birth_of(of_age(vague)).low, birth_of(of_age(full)).low, 12)
 }

@@ -75,7 +75,12 @@ pub fn Search.new(state: State, viewer: Viewer, ancestor_id: Str, roles: Roles =
 
 // The score of one of the entry's people, if the names are counted afresh in this State.
 spec fn Search.score(self, state: State, entry: Entry, role: Role) -> Int? {
+  opaque
   if not (entry.has(role) and @roles.has(role)) { return none }
+
+  // This fails only if memory runs out. Asking lets a proof use the claims of `Entry.sighting`.
+  if not entry.sighting(role) returns _ { return none }
+
   found = try scoring.compare(@profile, entry.sighting(role), @nearby)
   found.score(
     local_shares(state, entry.parish, :surname, found.surnames),
@@ -83,8 +88,35 @@ spec fn Search.score(self, state: State, entry: Entry, role: Role) -> Int? {
   )
 }
 
+// Whether the known dates leave room for the ancestor in this role.
+spec fn Search.allows(self, entry: Entry, role: Role) -> Bool {
+  any life: Life {
+    @profile.timeline.admits(life) and is_part_of(entry.event(role), life)
+  }
+}
+
+proof fn Search.a_match_is_allowed(self, state: State, entry: Entry, role: Role) {
+  claim if @score(state, entry, role) is not none and entry.event(role) returns _ {
+    @allows(entry, role)
+  }
+
+  unfold @score(state, entry, role)
+  if @score(state, entry, role) is not none {
+    sighting = entry.sighting(role)
+    prove scoring.compare(@profile, sighting, @nearby) is not none
+    prove any life: Life {
+      @profile.timeline.admits(life) and is_part_of(sighting.event, life)
+    }
+
+    prove if entry.event(role) returns event { sighting.event == event }
+  }
+}
+
 fn Search.weigh(self, edit census: Census, entry: Entry, role: Role) -> Verdict? {
-  claim result?.score == @score(census.state, entry, role)
+  claim if @score(census.state, entry, role) is some(points) { result?.score == points }
+  claim if result is some(verdict) {
+    @score(census.state, entry, role) == verdict.score and @allows(entry, role)
+  }
 
   // A surname that agrees earns the points of its real share, or four fifths in another spelling.
   // One that differs costs 20 if it's borrowed.
@@ -110,6 +142,8 @@ fn Search.weigh(self, edit census: Census, entry: Entry, role: Role) -> Verdict?
 
   if not (entry.has(role) and @roles.has(role)) { return none }
 
+  proof @a_match_is_allowed(census.state, entry, role)
+
   // `compare` tests this too, but most entries fail it, and it's much cheaper than the rest.
   if not scoring.is_possible(@profile, entry.event(role)) { return none }
 
@@ -119,17 +153,83 @@ fn Search.weigh(self, edit census: Census, entry: Entry, role: Role) -> Verdict?
     forenames: census.shares(entry.parish, :forename, found.forenames),
   }
 
+  spec sighting = entry.sighting(role)
+  spec surnames = sighting.person.words(:surname)
+  spec wanted = scoring.wanted_surnames(@profile, sighting)
+  prove scoring.points_on(:field(:surname), found.reasons)
+    == scoring.borrowed_points(wanted, surnames, sighting.lender)
+  prove (found.surnames.size == 1) == scoring.has_agreement(wanted, surnames)
+  prove if found.surnames is [agreeing] and surnames is [surname] {
+    agreeing.found == surname
+      and (agreeing.known.letters == surname.letters) == scoring.has_spelling(wanted, surname)
+      and shares.surnames == [local_share(census.state, entry.parish, :surname, surname.key)]
+  }
+
   found.verdict(shares)
 }
 
-// The score of the lead that a stored entry makes, if it makes one. This is what the two lists of
-// leads are proved to follow, and it uses neither the index of names nor any remembered count.
-spec fn Search.lead_score(self, state: State, entry_id: Text) -> Int? {
+// Whether the first role fits at least as well as the second. A tie goes to the earlier.
+spec fn is_preferred(role: Role, score: Int, other: Role, other_score: Int) -> Bool {
+  score > other_score or (score == other_score and Int(role) <= Int(other))
+}
+
+// The best of the roles in `among`.
+fn Search.weigh_roles(self, edit census: Census, entry: Entry, among: [Role]) -> (Role, Verdict)? {
+  claim identical(census.state, old census.state)
+  claim if result is some((role, verdict)) {
+    @score(census.state, entry, role) == verdict.score and @allows(entry, role)
+  }
+
+  claim every other: Role {
+    if among.has(other) and @score(census.state, entry, other) is some(points) {
+      result is some((role, verdict)) and is_preferred(role, verdict.score, other, points)
+    }
+  }
+
+  var best: (Role, Verdict)? = none
+  for at, role in Role.all {
+    invariant identical(census.state, old census.state)
+    invariant if best is some((chosen, verdict)) {
+      Int(chosen) < at
+        and @score(census.state, entry, chosen) == verdict.score
+        and @allows(entry, chosen)
+    }
+
+    invariant every other: Role {
+      if Int(other) < at
+          and among.has(other)
+          and @score(census.state, entry, other) is some(points) {
+        best is some((chosen, verdict)) and is_preferred(chosen, verdict.score, other, points)
+      }
+    }
+
+    if not among.has(role) { continue }
+    verdict = @weigh(edit census, entry, role) else continue
+    if best is some((_, other)) and other.score >= verdict.score { continue }
+    best = (role, verdict)
+  }
+
+  best
+}
+
+// The score of the lead that a stored entry makes in a role, if it makes one. This is what the two
+// lists of leads are proved to follow, and it uses neither the index of names nor any remembered
+// count.
+spec fn Search.lead_score(self, state: State, entry_id: Text, role: Role) -> Int? {
   opaque
   row = try state.entries.row(entry_id)
   if state.decisions.row((@researcher, @ancestor_id, entry_id)) is not none { return none }
   if state.repeats_a_rejection(@researcher, @ancestor_id, row.entry) { return none }
-  Role.all.filter_map(role => @score(state, row.entry, role)).max()
+  @score(state, row.entry, role)
+}
+
+spec fn Search.has_best_role(self, state: State, lead: Lead) -> Bool {
+  opaque
+  every role: Role {
+    if @lead_score(state, lead.entry_id, role) is some(points) {
+      is_preferred(lead.role, lead.verdict.score, role, points)
+    }
+  }
 }
 
 // Weighs one entry that hasn't been decided. The lead is in whichever role fits best. `among` may
@@ -142,71 +242,82 @@ pub fn Search.lead(
   min_score: Int = Int.min_value(),
   among: [Role] = Role.all,
 ) -> Lead? {
-  proved require every role: Role { among.has(role) or @score(census.state, entry, role) is none }
+  proved require every role: Role {
+    if @lead_score(census.state, entry_id, role) is not none { among.has(role) }
+  }
 
   // A rejected entry is never a lead, and nor is one that the known dates rule out.
   claim if result is some(lead) {
     lead.entry_id == entry_id
       and lead.ancestor_id == @ancestor_id
       and census.state.decisions.row((@researcher, @ancestor_id, entry_id)) != :rejected
-      and any life: Life {
-        @profile.timeline.admits(life) and is_part_of(entry.event(lead.role), life)
-      }
+      and @allows(entry, lead.role)
   }
 
   // Nor is one that says what a rejected entry said.
   claim result is none or not census.state.repeats_a_rejection(@researcher, @ancestor_id, entry)
 
-  claim if identical(census.state.entries.row(entry_id)?.entry, some(entry)) {
-    score = @lead_score(census.state, entry_id)
-    result?.verdict.score
-      == if score is some(points) and points >= min_score { score } else { none }
+  spec is_stored = identical((old census.state).entries.row(entry_id)?.entry, some(entry))
+  claim if is_stored and result is some(lead) { @may_offer(census.state, lead, min_score) }
+  claim every role: Role {
+    if is_stored
+        and @lead_score(census.state, entry_id, role) is some(points)
+        and points >= min_score {
+      result is some(lead) and lead.verdict.score >= points
+    }
   }
 
   if census.state.decisions.has((@researcher, @ancestor_id, entry_id)) { return none }
 
-  var best: Lead? = none
-  for role in Role.all {
-    if not among.has(role) { continue }
-    verdict = @weigh(edit census, entry, role) else continue
-    if best is some(other) and other.verdict.score >= verdict.score { continue }
-    best = Lead { ancestor_id: @ancestor_id, entry_id, role, verdict }
+  prove every other: Role {
+    if is_stored and @lead_score(census.state, entry_id, other) is some(points) {
+      among.has(other) and @score(census.state, entry, other) == points
+    }
   }
 
-  lead = try best
-  if lead.verdict.score < min_score { return none }
+  (role, verdict) = try @weigh_roles(edit census, entry, among)
+  if verdict.score < min_score { return none }
 
   // This comes last, so that only the few entries that get here need a fingerprint.
   if census.state.has_rejected_wording(@researcher, @ancestor_id, entry) { return none }
 
-  lead
+  Lead { ancestor_id: @ancestor_id, entry_id, role, verdict }
 }
 
 fn Search.index_keys(self) -> List<NameKey> {
-  claim @is_covered_by(result)
+  claim every role: Role { @is_covered(role, result) }
 
-  Role.all.filter(role => @roles.has(role)).flat_map(role => keys_for(@profile, role))
-}
+  var keys = List<NameKey>()
+  for at, role in Role.all {
+    invariant every done: Role {
+      if Int(done) < at { @is_covered(done, keys) }
+    }
 
-spec fn Search.is_covered_by(self, keys: [NameKey]) -> Bool {
-  every role: Role {
-    if @roles.has(role) { covers_names(keys, @profile, role) }
+    keys += @keys_for(role)
   }
+
+  keys
 }
 
 // A forename can only make a lead by itself where the entry's surname is borrowed, or either
 // side's is blank.
-fn keys_for(profile: Profile, role: Role) -> List<NameKey> {
-  claim covers_names(result, profile, role)
+fn Search.keys_for(self, role: Role) -> List<NameKey> {
+  claim @is_covered(role, result)
 
-  has_surname = not profile.known(:surname).is_empty()
-  profile.name_keys().map(((field, key)) => {
+  if not @roles.has(role) { return [] }
+
+  has_surname = not @profile.known(:surname).is_empty()
+  @profile.name_keys().map(((field, key)) => {
     if field is :forename and has_surname {
       NameKey.without_surname(key, role)
     } else {
       NameKey.of(field, key, role)
     }
   })
+}
+
+spec fn Search.is_covered(self, role: Role, keys: [NameKey]) -> Bool {
+  not @roles.has(role) or covers_names(keys, @profile, role)
 }
 
 spec fn covers_names(keys: [NameKey], profile: Profile, role: Role) -> Bool {
@@ -226,36 +337,70 @@ spec fn covers_names(keys: [NameKey], profile: Profile, role: Role) -> Bool {
 // The ids of the entries that are worth weighing, and in which roles.
 fn Search.candidates(self, state: State) -> Map<Text, List<Role>> {
   claim every id: Text, role: Role {
-    if state.entries.row(id) is some(row) and @score(state, row.entry, role) is not none {
-      is_candidate(result, id, role)
-    }
+    if @lead_score(state, id, role) is not none { is_candidate(result, id, role) }
   }
 
   var found = Map<Text, List<Role>>()
-  for role in Role.all {
-    if not @roles.has(role) { continue }
-    for key in keys_for(@profile, role) {
-      for id in state.ids_under(key) { found.get_or_insert(id, []).push_unique(role) }
+  for at, role in Role.all {
+    invariant every id: Text, done: Role {
+      if Int(done) < at and @lead_score(state, id, done) is not none {
+        is_candidate(found, id, done)
+      }
     }
+
+    keys = @keys_for(role)
+    proof @every_lead_is_found(state, keys, role)
+    add_candidates(edit found, state, keys, role)
   }
 
   found
+}
+
+fn add_candidates(edit found: Map<Text, List<Role>>, state: State, keys: [NameKey], role: Role) {
+  claim every id: Text, other: Role {
+    if is_candidate(old found, id, other) { is_candidate(found, id, other) }
+  }
+
+  claim every id: Text {
+    if any key in keys { state.is_under(key, id) } { is_candidate(found, id, role) }
+  }
+
+  for at, key in keys {
+    invariant every id: Text, other: Role {
+      if is_candidate(old found, id, other) { is_candidate(found, id, other) }
+    }
+
+    invariant every id: Text {
+      if any done in keys[..at] { state.is_under(done, id) } { is_candidate(found, id, role) }
+    }
+
+    spec before = found
+    ids = state.ids_under(key)
+    for count, id in ids {
+      invariant every done in ids[..count] { is_candidate(found, done, role) }
+      invariant every done: Text, other: Role {
+        if is_candidate(before, done, other) { is_candidate(found, done, other) }
+      }
+
+      found.get_or_insert(id, []).push_unique(role)
+    }
+  }
 }
 
 spec fn is_candidate(found: Map<Text, List<Role>>, id: Text, role: Role) -> Bool {
   found.get(id) is some(roles) and roles.has(role)
 }
 
-// Whether the lead may be shown: it's of a stored entry that hasn't been decided and is possible,
-// and its score is right and high enough.
+// Whether the lead may be shown: it's of a stored entry that hasn't been decided, its role is
+// possible and the best, and its score is right and high enough.
 spec fn Search.may_offer(self, state: State, lead: Lead, min_score: Int) -> Bool {
+  opaque
   lead.ancestor_id == @ancestor_id
-    and @lead_score(state, lead.entry_id) == lead.verdict.score
+    and @lead_score(state, lead.entry_id, lead.role) == lead.verdict.score
     and lead.verdict.score >= min_score
+    and @has_best_role(state, lead)
     and state.entries.row(lead.entry_id) is some(row)
-    and any life: Life {
-      @profile.timeline.admits(life) and is_part_of(row.entry.event(lead.role), life)
-    }
+    and @allows(row.entry, lead.role)
 }
 
 pub data BestLeads { leads: List<Lead>, total: Int }
@@ -264,9 +409,12 @@ pub data BestLeads { leads: List<Lead>, total: Int }
 pub fn Search.best_leads(self, state: State, min_score: Int, limit: Size) -> BestLeads {
   claim every lead in result.leads { @may_offer(state, lead, min_score) }
 
+  // No entry comes twice, in one role or in several.
+  claim every id: Text { times_listed(result.leads, id) <= 1 }
+
   // A lead is only left out of a list that is full of leads that score as much.
-  claim every id: Text {
-    if @lead_score(state, id) is some(score) and score >= min_score {
+  claim every id: Text, role: Role {
+    if @lead_score(state, id, role) is some(score) and score >= min_score {
       is_listed_or_outscored(result.leads, id, score, limit)
     }
   }
@@ -277,9 +425,13 @@ pub fn Search.best_leads(self, state: State, min_score: Int, limit: Size) -> Bes
     invariant identical(census.state, state)
     invariant every lead in leads { @may_offer(state, lead, min_score) }
     invariant every done: Text {
+      times_listed(leads, done) <= if _rest.has(done) { 0 } else { 1 }
+    }
+
+    invariant every done: Text, role: Role {
       if ids.has(done)
           and not _rest.has(done)
-          and @lead_score(state, done) is some(score)
+          and @lead_score(state, done, role) is some(score)
           and score >= min_score {
         is_listed_or_outscored(leads, done, score, limit)
       }
@@ -294,16 +446,29 @@ pub fn Search.best_leads(self, state: State, min_score: Int, limit: Size) -> Bes
   BestLeads { leads, total }
 }
 
+spec fn times_listed(leads: [Lead], entry_id: Text) -> Int {
+  leads.count(lead => lead.entry_id == entry_id)
+}
+
 spec fn is_listed_or_outscored(leads: [Lead], entry_id: Text, score: Int, limit: Int) -> Bool {
   opaque
-  leads.any(lead => lead.entry_id == entry_id and lead.verdict.score == score)
+  leads.any(lead => lead.entry_id == entry_id and lead.verdict.score >= score)
     or leads.count(lead => lead.verdict.score >= score) >= limit
 }
 
 // Sorts and trims the list only now and then.
 fn add_to_best(edit leads: List<Lead>, take new: Lead, limit: Size) {
   claim every lead in leads { (old leads).has(lead) or lead == old new }
-  claim is_listed_or_outscored(leads, (old new).entry_id, (old new).verdict.score, limit)
+  claim every id: Text {
+    times_listed(leads, id) <= times_listed(old leads, id) + Int(id == (old new).entry_id)
+  }
+
+  claim every score: Int {
+    if score <= (old new).verdict.score {
+      is_listed_or_outscored(leads, (old new).entry_id, score, limit)
+    }
+  }
+
   claim every id: Text, score: Int {
     if is_listed_or_outscored(old leads, id, score, limit) {
       is_listed_or_outscored(leads, id, score, limit)
@@ -316,6 +481,7 @@ fn add_to_best(edit leads: List<Lead>, take new: Lead, limit: Size) {
 
 fn keep_best(edit leads: List<Lead>, limit: Size) {
   claim every lead in leads { (old leads).has(lead) }
+  claim every id: Text { times_listed(leads, id) <= times_listed(old leads, id) }
   claim every id: Text, score: Int {
     if is_listed_or_outscored(old leads, id, score, limit) {
       is_listed_or_outscored(leads, id, score, limit)

@@ -181,6 +181,12 @@ pub fn Timeline.bounds(self) -> Bounds? {
     }
   }
 
+  // The range of births is no wider than it has to be.
+  claim if result is some(bounds) {
+    (any life: Life { @admits(life) and life.born == bounds.born.low })
+      and any life: Life { @admits(life) and life.born == bounds.born.high }
+  }
+
   // The baptism and the burial are folded into the birth and the death, which then limit each
   // other.
   baptism_age = Span { ..@baptism_age, low: max(@baptism_age.low, 0) }
@@ -197,18 +203,21 @@ pub fn Timeline.bounds(self) -> Bounds? {
     return none
   }
 
-  // Here is one life that fits.
-  spec death = max(died.low, born.low + death_age.low)
-  spec example = Life {
-    born: born.low,
-    baptized: max(@baptized.low, born.low + baptism_age.low),
-    died: death,
-    buried: max(buried.low, death),
-  }
-
-  prove @admits(example)
+  // Here are the lives that begin first and last.
+  prove @admits(@shortest_life(born.low, died, death_age))
+  prove @admits(@shortest_life(born.high, died, death_age))
 
   Bounds { born, died: died.overlap(born.later_by(death_age)) }
+}
+
+spec fn Timeline.shortest_life(self, born: Int, died: Span, death_age: Span) -> Life {
+  death = max(died.low, born + death_age.low)
+  Life {
+    born,
+    baptized: max(@baptized.low, born + max(@baptism_age.low, 0)),
+    died: death,
+    buried: max(@buried.low, death),
+  }
 }
 
 // ## What a researcher must never see
