@@ -43,20 +43,6 @@ pub fn years_later(day: Int, years: i8) -> Int {
   later.day_number()
 }
 
-pub proof fn years_keep_the_order(early: Int, late: Int, years: i8) {
-  claim if early <= late { years_later(early, years) <= years_later(late, years) }
-
-  if date_of(early) is some(first) and date_of(late) is some(second) {
-    time.date_round_trip_from_day(early)
-    time.date_round_trip_from_day(late)
-    time.epoch_day_is_monotonic(second, first)
-    if first.plus_months(12 * Int(years)) is some(a)
-        and second.plus_months(12 * Int(years)) is some(b) {
-      time.epoch_day_is_monotonic(b, a)
-    }
-  }
-}
-
 // Writes the days as a `When` is written.
 pub fn Span.to_text(self) -> Text {
   (first, last) = (date_of(@low).map(date => "{date}"), date_of(@high).map(date => "{date}"))

@@ -34,16 +34,14 @@ proof fn a_shared_name_is_found(
 
   claim any key in keys { key.finds(entry) }
 
+  // Each way of sharing a name has its own kind of key.
   if scoring.has_agreement(profile.known(:surname), surnames)
       or scoring.has_agreement(profile.married_names, surnames) {
     prove any word in surnames { keys.has(NameKey.of(:surname, word.key, role)) }
-    prove any key in keys { key.finds(entry) }
   } else if profile.known(:surname).size > 0 {
     prove any word in forenames { keys.has(NameKey.without_surname(word.key, role)) }
-    prove any key in keys { key.finds(entry) }
   } else {
     prove any word in forenames { keys.has(NameKey.of(:forename, word.key, role)) }
-    prove any key in keys { key.finds(entry) }
   }
 }
 
@@ -54,7 +52,6 @@ proof fn Search.a_match_is_found(self, state: State, keys: [NameKey], entry: Ent
     any key in keys { key.finds(entry) }
   }
 
-  unfold @score(state, entry, role)
   if @score(state, entry, role) is not none {
     Sighting { person, lender, .. } = entry.sighting(role)
     a_shared_name_is_found(
@@ -78,7 +75,6 @@ proof fn Search.every_lead_is_found(self, state: State, keys: [NameKey], role: R
     }
   } by {
     if state.entries.row(id) is some(row) and @lead_score(state, id, role) is not none {
-      unfold @lead_score(state, id, role)
       @a_match_is_found(state, keys, row.entry, role)
     }
   }

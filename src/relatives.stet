@@ -79,8 +79,6 @@ pub proof fn a_vaguer_child_allows_more_parents(vague: Event, full: Event, life:
   claim if is_part_of(motherhood(full), life) { is_part_of(motherhood(vague), life) }
 
   a_vaguer_event_allows_more_births(vague, full)
-  dates.years_keep_the_order(birth_of(vague).low, birth_of(full).low, -56)
-  dates.years_keep_the_order(birth_of(full).high, birth_of(vague).high, -12)
 }
 
 pub proof fn a_vaguer_partner_allows_more_spouses(vague: Event, full: Event, life: Life) {
@@ -89,5 +87,4 @@ pub proof fn a_vaguer_partner_allows_more_spouses(vague: Event, full: Event, lif
   claim if is_part_of(wedlock(full), life) { is_part_of(wedlock(vague), life) }
 
   a_vaguer_event_allows_more_births(of_age(vague), of_age(full))
-  dates.years_keep_the_order(birth_of(of_age(vague)).low, birth_of(of_age(full)).low, 12)
 }

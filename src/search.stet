@@ -99,17 +99,6 @@ proof fn Search.a_match_is_allowed(self, state: State, entry: Entry, role: Role)
   claim if @score(state, entry, role) is not none and entry.event(role) returns _ {
     @allows(entry, role)
   }
-
-  unfold @score(state, entry, role)
-  if @score(state, entry, role) is not none {
-    sighting = entry.sighting(role)
-    prove scoring.compare(@profile, sighting, @nearby) is not none
-    prove any life: Life {
-      @profile.timeline.admits(life) and is_part_of(sighting.event, life)
-    }
-
-    prove if entry.event(role) returns event { sighting.event == event }
-  }
 }
 
 fn Search.weigh(self, edit census: Census, entry: Entry, role: Role) -> Verdict? {
@@ -188,7 +177,6 @@ fn Search.weigh_roles(self, edit census: Census, entry: Entry, among: [Role]) ->
 
   var best: (Role, Verdict)? = none
   for at, role in Role.all {
-    invariant identical(census.state, old census.state)
     invariant if best is some((chosen, verdict)) {
       Int(chosen) < at
         and @score(census.state, entry, chosen) == verdict.score
@@ -365,15 +353,7 @@ fn add_candidates(edit found: Map<Text, List<Role>>, state: State, keys: [NameKe
     if any key in keys { state.is_under(key, id) } { is_candidate(found, id, role) }
   }
 
-  for at, key in keys {
-    invariant every id: Text, other: Role {
-      if is_candidate(old found, id, other) { is_candidate(found, id, other) }
-    }
-
-    invariant every id: Text {
-      if any done in keys[..at] { state.is_under(done, id) } { is_candidate(found, id, role) }
-    }
-
+  for key in keys {
     spec before = found
     ids = state.ids_under(key)
     for count, id in ids {
