@@ -1,5 +1,6 @@
-// Walks the inbox of 200 wanted Marys with no maiden name, among 500,000 entries in 2,000 parishes.
-// It takes a few minutes, so the gate doesn't run it. README.md says how to.
+// Walks the inbox of 200 wanted Marys with no maiden name, among 500,000 entries in 2,000 parishes,
+// each of which names both parents. It takes a few minutes, so the gate doesn't run it. README.md
+// says how to.
 import exec
 import json { Json }
 import random
@@ -58,23 +59,36 @@ fn parish(number: Int) -> Text {
     .finish()
 }
 
-// No two have the same parish and year, and every fifth is for a Mary.
+// The mother has no surname, and borrows the family's.
+fn with_parents(edit rng: random.Rng, forename: Str, family: Str) -> json.Writer {
+  mother = if rng.below(5) == 0 { "Mary" } else { pick(edit rng, women) }
+  named(forename, family)
+    .object("father", named(pick(edit rng, men), family))
+    .object("mother", json.object().put("forename", mother))
+}
+
+// No two have the same parish and year. Every fifth is for a Mary, and so is a fifth of the
+// mothers.
 fn entry(number: Int, parishes: [Text]) -> Text {
   var rng = random.new(u64(number))
   forename = if number % 5 == 0 { "Mary" } else { pick(edit rng, women) }
   kind = pick(edit rng, ["baptism", "marriage", "burial"])
   family = surname(edit rng)
-  woman = named(forename, if kind == "marriage" { surname(edit rng) } else { family })
-  man = named(pick(edit rng, men), family)
+  her_family = if kind == "marriage" { surname(edit rng) } else { family }
+  woman = with_parents(edit rng, forename, her_family)
+  husband = pick(edit rng, men)
   head = json.object()
     .put("kind", kind)
     .put("parish", parishes[number / 250])
     .put("date", "{1640 + number % 250}-{(1 + rng.below(12)).zero_pad(2)}")
   match kind {
-    "baptism" => head.object("person", woman.object("father", man)).finish()
-    "marriage" => head.object("bride", woman).object("groom", man).finish()
-    else =>
-      head.object("person", woman.put("age", 20 + rng.below(60)).object("spouse", man)).finish()
+    "baptism" => head.object("person", woman).finish()
+    "marriage" =>
+      head.object("bride", woman).object("groom", with_parents(edit rng, husband, family)).finish()
+    else => head.object(
+      "person",
+      woman.put("age", 20 + rng.below(60)).object("spouse", named(husband, family)),
+    ).finish()
   }
 }
 
@@ -86,6 +100,13 @@ fn wanted_mary(number: Int, parishes: [Text]) -> Text {
     .put("parish", pick(edit rng, parishes))
     .object("spouse", named(pick(edit rng, men), surname(edit rng)))
     .finish()
+}
+
+fn list(api: web.Client, id: Str, min_score: Int) -> BestLeads {
+  asked_at = Clock.monotonic()
+  best = api.get_json<BestLeads>("/ancestors/{id}/leads?min_score={min_score}&limit=200")
+  if Clock.monotonic() - asked_at > 3s { panic("a list took over 3 s") }
+  best
 }
 
 // Follows `next` to the end.
@@ -131,7 +152,7 @@ fn main() {
 
   leads = walk(ann, 60)
   expected = ids.flat_map(id => {
-    best = ann.get_json<BestLeads>("/ancestors/{id}/leads?min_score=60&limit=200")
+    best = list(ann, id, 60)
     if best.total > 200 { panic("an ancestor's list is cut short") }
     best.leads
   })
@@ -140,6 +161,11 @@ fn main() {
       or leads != expected.sorted_by(lead => (lead.entry.id[..], lead.ancestor[..])).reversed() {
     panic("the pages don't hold the ancestors' own leads, newest entry first")
   }
+
+  // Nothing rules out any Mary for this one.
+  bo = join("bo")
+  any_mary = bo.post_json<Added>("/ancestors", `{"forename":"Mary"}`).id
+  if list(bo, any_mary, -99).total < 150_000 { panic("the mothers aren't offered") }
 
   _ = exec.stop(server, :term, 10s)
 }

@@ -554,6 +554,41 @@ test "accepting a child's baptism says that the father lived till then, and no m
   })
 }
 
+test "accepting a groom's mother gives her a husband, but not that wedding or her son's age"
+    with scenarios {
+  with_server(() => {
+    haworth = anns_register()
+    parents = `"father":{"forename":"William","surname":"Pickles"},"mother":{"forename":"Mary"}`
+    entry = haworth.add("marriage", "1845-06-01", `"bride":{},"groom":{"age":25,` + parents + "}")
+    _ = haworth.add("marriage", "1845-06-01", `"groom":{},"bride":{` + named("Mary", "Holt") + "}")
+    _ = haworth.add("burial", "1830", person(named("Mary", "Pickles")))
+    _ = haworth.add("baptism", "1795", person(named("Mary", "Pickles")))
+    wanted = haworth.want(mary)
+    expect haworth.scores(wanted) == "groom_mother 34, bride 67"
+
+    reply = accept(haworth.volunteer, wanted, entry)
+    expect reply.text_at("known.born") == "1795-01-01/1795-12-31"
+    expect reply.text_at("known.died").starts_with("1819-06-02/")
+    expect haworth.scores(wanted) == "bride 67, person 57"
+  })
+}
+
+test "accepting a spouse gives a range for their wedding, and not the burial" with scenarios {
+  with_server(() => {
+    haworth = anns_register()
+    wife = named("Mary", "Pickles") + `,"sex":"female","age":20,"spouse":{"forename":"William"}`
+    entry = haworth.add("burial", "1820-06-10", person(wife))
+    _ = haworth.add("marriage", "1818", `"bride":{"forename":"Mary"},"groom":{"surname":"Pickles"}`)
+    _ = haworth.add("burial", "1860", person(`"surname":"Pickles"`))
+    wanted = haworth.want(william)
+    expect accept(haworth.volunteer, wanted, entry).text_at("known.died").starts_with("1811-05-12/")
+    expect haworth.leads(wanted) == [
+      "groom 65: surname 28, spouse_forename 12, parish 15, date 10",
+      "person 43: surname 28, parish 15",
+    ]
+  })
+}
+
 test "an entry is one lead, in its best role among those that are asked for" with scenarios {
   with_server(() => {
     haworth = anns_register()
