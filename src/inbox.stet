@@ -39,9 +39,9 @@ pub fn inbox(state: State, viewer: Viewer, query: PageQuery, roles: Roles = :all
 
   // A lead is only left off a page if it's below `next`.
   claim if succeeds {
-    every ancestor_id: Text, id: Text {
+    every ancestor_id: Text, id: Text, role: Role {
       if Search(state, viewer, ancestor_id, roles) returns search
-          and search.is_due(state, id, query) {
+          and search.is_due(state, id, role, query) {
         result.covers(search.place_of(id))
       }
     }
@@ -70,8 +70,8 @@ fn fill(budget: Size?, state: State, searches: [Search], query: PageQuery) -> Pa
   }
 
   claim every search in searches {
-    every id: Text {
-      if search.is_due(state, id, query) { result.covers(search.place_of(id)) }
+    every id: Text, role: Role {
+      if search.is_due(state, id, role, query) { result.covers(search.place_of(id)) }
     }
   }
 
@@ -87,10 +87,13 @@ fn fill(budget: Size?, state: State, searches: [Search], query: PageQuery) -> Pa
 
     // Every lead is on the page already, or the merge is still to meet its entry.
     invariant every at in 0..searches.size {
-      every id: Text {
-        if searches[at].is_due(state, id, query) {
+      every id: Text, role: Role {
+        if searches[at].is_due(state, id, role, query) {
           is_listed(leads, searches[at].place_of(id)) or any key: NameKey {
-            seekers.has(key, at) and state.is_under(key, id) and merge.awaits(key, id)
+            seekers.has(key, at)
+              and key.is_for(role)
+              and state.is_under(key, id)
+              and merge.awaits(key, id)
           }
         }
       }
@@ -98,7 +101,8 @@ fn fill(budget: Size?, state: State, searches: [Search], query: PageQuery) -> Pa
 
     found = merge.next() else break
     entry = state.entry(found.entry_id).entry
-    (seeks, weighing) = (seekers.of(found.keys), effort.to_weigh(entry))
+    (seeks, roles) = (seekers.of(found.keys), roles_of(found.keys))
+    weighing = effort.to_weigh(entry, roles)
     spent += effort.per_entry
     for at, search in reverse searches {
       invariant identical(census.state, state)
@@ -116,12 +120,15 @@ fn fill(budget: Size?, state: State, searches: [Search], query: PageQuery) -> Pa
       }
 
       invariant every i in 0..searches.size {
-        every id: Text {
-          if searches[i].is_due(state, id, query) {
+        every id: Text, role: Role {
+          if searches[i].is_due(state, id, role, query) {
             is_listed(leads, searches[i].place_of(id))
-              or (id == found.entry_id and i < at and seeks[i])
+              or (id == found.entry_id and i < at and seeks[i] and roles.has(role))
               or (id < found.entry_id and any key: NameKey {
-                seekers.has(key, i) and state.is_under(key, id) and merge.awaits(key, id)
+                seekers.has(key, i)
+                  and key.is_for(role)
+                  and state.is_under(key, id)
+                  and merge.awaits(key, id)
               })
           }
         }
@@ -131,7 +138,7 @@ fn fill(budget: Size?, state: State, searches: [Search], query: PageQuery) -> Pa
       place = search.place_of(found.entry_id)
       if not query.reaches(place) { continue }
 
-      if search.lead(edit census, found.entry_id, entry, query.min_score) is some(lead) {
+      if search.lead(edit census, found.entry_id, entry, query.min_score, roles) is some(lead) {
         // One more than fits shows that there's another page.
         if leads.size == query.limit { return Page { next: leads[query.limit - 1].place(), leads } }
         leads.push(lead)
@@ -155,11 +162,11 @@ spec fn Search.may_list(self, state: State, lead: Lead, query: PageQuery) -> Boo
   @may_offer(state, lead, query.min_score) and query.reaches(lead.place())
 }
 
-// Whether the entry is a lead that belongs on this page or a later one.
-spec fn Search.is_due(self, state: State, entry_id: Text, query: PageQuery) -> Bool {
-  (any role: Role {
-    @lead_score(state, entry_id, role) is some(score) and score >= query.min_score
-  }) and query.reaches(@place_of(entry_id))
+// Whether the entry is a lead, in this role, that belongs on this page or a later one.
+spec fn Search.is_due(self, state: State, entry_id: Text, role: Role, query: PageQuery) -> Bool {
+  @lead_score(state, entry_id, role) is some(score)
+    and score >= query.min_score
+    and query.reaches(@place_of(entry_id))
 }
 
 // `next` moves on, and is past every lead on the page, so none of them comes again.
@@ -188,6 +195,17 @@ spec fn is_in_order(leads: [Lead]) -> Bool {
 
 // ## Which searches look under which keys
 
+// An entry need only be weighed in the roles under which it was found.
+fn roles_of(keys: [NameKey]) -> List<Role> {
+  claim every key in keys {
+    every role: Role {
+      if key.is_for(role) { result.has(role) }
+    }
+  }
+
+  Role.all.filter(role => keys.any(key => key.is_for(role)))
+}
+
 // Each of `count` searches is known by its position.
 type Seekers { count: Size, by_key: Map<NameKey, List<Int>> }
 
@@ -200,7 +218,9 @@ fn Seekers.new(state: State, searches: [Search]) -> Seekers {
   claim every at in 0..searches.size {
     every id: Text, role: Role {
       if searches[at].lead_score(state, id, role) is not none {
-        any key: NameKey { result.has(key, at) and state.is_under(key, id) }
+        any key: NameKey {
+          result.has(key, at) and key.is_for(role) and state.is_under(key, id)
+        }
       }
     }
   }
@@ -210,7 +230,9 @@ fn Seekers.new(state: State, searches: [Search]) -> Seekers {
     invariant every done in 0..at {
       every id: Text, role: Role {
         if searches[done].lead_score(state, id, role) is not none {
-          any key: NameKey { seekers.has(key, done) and state.is_under(key, id) }
+          any key: NameKey {
+            seekers.has(key, done) and key.is_for(role) and state.is_under(key, id)
+          }
         }
       }
     }
@@ -218,7 +240,7 @@ fn Seekers.new(state: State, searches: [Search]) -> Seekers {
     keys = search.index_keys()
     prove every id: Text, role: Role {
       if search.lead_score(state, id, role) is not none {
-        any key in keys { state.is_under(key, id) }
+        any key in keys { key.is_for(role) and state.is_under(key, id) }
       }
     } by {
       search.every_lead_is_found(state, keys, role)

@@ -32,7 +32,7 @@ proof fn a_shared_name_is_found(
   require covers_names(keys, profile, role), gives_all(entry, surnames, forenames, lender, role)
   require scoring.shares_a_name(profile, surnames, forenames, lender)
 
-  claim any key in keys { key.finds(entry) }
+  claim any key in keys { key.is_for(role) and key.finds(entry) }
 
   // Each way of sharing a name has its own kind of key.
   if scoring.has_agreement(profile.known(:surname), surnames)
@@ -49,7 +49,7 @@ proof fn Search.a_match_is_found(self, state: State, keys: [NameKey], entry: Ent
   require @is_covered(role, keys)
 
   claim if @score(state, entry, role) is not none {
-    any key in keys { key.finds(entry) }
+    any key in keys { key.is_for(role) and key.finds(entry) }
   }
 
   if @score(state, entry, role) is not none {
@@ -71,7 +71,7 @@ proof fn Search.every_lead_is_found(self, state: State, keys: [NameKey], role: R
 
   claim every id: Text {
     if @lead_score(state, id, role) is not none {
-      any key in keys { state.is_under(key, id) }
+      any key in keys { key.is_for(role) and state.is_under(key, id) }
     }
   } by {
     if state.entries.row(id) is some(row) and @lead_score(state, id, role) is not none {

@@ -221,7 +221,7 @@ spec fn Search.has_best_role(self, state: State, lead: Lead) -> Bool {
 }
 
 // Weighs one entry that hasn't been decided. The lead is in whichever role fits best. `among` may
-// leave out roles that are known not to fit.
+// leave out roles that are known not to reach `min_score`.
 pub fn Search.lead(
   self,
   edit census: Census,
@@ -231,7 +231,9 @@ pub fn Search.lead(
   among: [Role] = Role.all,
 ) -> Lead? {
   proved require every role: Role {
-    if @lead_score(census.state, entry_id, role) is not none { among.has(role) }
+    if @lead_score(census.state, entry_id, role) is some(points) and points >= min_score {
+      among.has(role)
+    }
   }
 
   // A rejected entry is never a lead, and nor is one that the known dates rule out.
@@ -259,7 +261,7 @@ pub fn Search.lead(
 
   prove every other: Role {
     if is_stored and @lead_score(census.state, entry_id, other) is some(points) {
-      among.has(other) and @score(census.state, entry, other) == points
+      (points < min_score or among.has(other)) and @score(census.state, entry, other) == points
     }
   }
 

@@ -42,6 +42,8 @@ pub fn NameKey.without_surname(key: Str, role: Role) -> NameKey {
   NameKey { kind: "forename alone", key, role: role.name }
 }
 
+pub fn NameKey.is_for(self, role: Role) -> Bool { @role == role.name }
+
 // Whether the entry has to be in the index under this key.
 pub spec fn NameKey.finds(self, entry: Entry) -> Bool {
   opaque
