@@ -13,11 +13,11 @@ pub const per_entry = 40
 // Asking the store for one parish's count of a name. A count that's remembered costs 1.
 pub const per_stored_count = 30
 
-// Weighing an entry for one ancestor takes longer the more it says in those roles.
+// Weighing an entry for one ancestor takes longer the more roles there are, and the more they say.
 pub fn to_weigh(entry: Entry, roles: [Role]) -> Int {
   claim result >= least_per_weighing
 
-  least_per_weighing + roles.sum(role => {
+  least_per_weighing * max(roles.size, 1) + roles.sum(role => {
     person = entry.subject(role)
     Field.all.sum(field => person.written(field).size)
   })
