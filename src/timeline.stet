@@ -238,7 +238,8 @@ pub proof fn nothing_precedes_a_birth(life: Life, birth: Event, earlier: Event) 
   claim not (is_lifelike(life) and is_part_of(birth, life) and is_part_of(earlier, life))
 }
 
-// An event that is known from a relative's entry fixes nobody's baptism or burial, and no death.
+// An event that is known from a relative's entry says nothing of their baptism or burial, and
+// allows any later death.
 pub proof fn a_relative_keeps_their_own_dates(event: Event, life: Life, other: Life) {
   require event.kind.is_as_relative() and other.born == life.born and other.died >= life.died
 
