@@ -164,6 +164,7 @@ test "a blank date or age, on either side, gives no points" {
 // The points for dates that an ancestor earns as the relative in this event.
 fn date_points_for(wanted: Str, event: Event) -> List<Int> {
   profile = Profile.of(json.decode<Ancestor>("\{{wanted}}"), [])
+  expect is_possible(profile, event)
   weigh_dates(profile, event).map(reason => reason.points)
 }
 
