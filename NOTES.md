@@ -1,10 +1,7 @@
 # Notes
 
 ## Open questions
-1. **Is a `spouse` a woman when only the search says so?** An entry gives a spouse no sex unless it gives
-   the person's. Their borrowed surname is then compared with birth surnames, as "anyone else's" is, so
-   it can cost a wanted wife 20 points. But once she accepts it, it's taken as a woman's, and so as a
-   married name. The alternative is to compare it with her married names too.
+None.
 
 ## Rules that must always hold
 1. I'm never offered an entry in a role that is impossible given the dates that I've given and accepted,
@@ -26,11 +23,16 @@
 10. If nothing changes meanwhile, following the inbox's `next` to the end gives me every lead exactly
     once, newest entry first, wherever the pages stop.
 11. Accepting someone as a relative never makes that entry's baptism, wedding, burial or age their own.
+12. One ancestor's `age_leeway` changes nothing for any other ancestor, mine or someone else's.
+13. Raising an ancestor's `age_leeway` never rules out an entry that was possible before.
 
 ## Other rules
 Dates
-- A stated age is taken at its word. So "60" means exactly 60, and only "about 60" gives leeway. But
-  where other dates narrow down the day, it's counted in days, and may be up to 32 days out.
+- An age that's a plain number of years is read with the ancestor's `age_leeway` either way, but never
+  below 0, in every kind of entry and every role. No other age gets any. Where other dates narrow down
+  the day, an age is counted in days, and may be up to 32 days out.
+- Leeway doesn't stretch the limits of a life, such as 3 for a `baptism` and 12 for a marriage. Nor does it
+  count when an entry is refused for its age, or is compared with a copy or a rejected wording.
 - A researcher's own dates rule entries out, just as the dates of accepted entries do.
 - Nobody marries before 12 or lives past 111, and a burial is within 30 days of the death.
 - Nobody is baptized or buried twice, but two entries whose dates overlap may record one event.
@@ -47,7 +49,8 @@ A relative's dates
 - The person, groom or bride was born on some day that the entry allows. On that day, each parent was at
   least 12, the mother was alive and under 56, and the father had died at most 300 days before.
 - A spouse's wedding fell between the person's twelfth birthday and the entry's date, so someone whom
-  the entry makes under 12 has no spouse. Once accepted, that range counts as a known date of marriage.
+  the entry makes under 12, even with the leeway, has no spouse. Once accepted, that range counts as a
+  known date of marriage.
 - A relative needn't be alive on the entry's date.
 - A parent earns 5 points if the birth can fall between their ages of 16 and 45, given all of their
   dates, and both births are known to within 30 years. A relative gets no other points for a date or an
@@ -59,7 +62,8 @@ Names
   between them, as in JW, are read as a name.
 - A lead needs the ancestor's own surname or forename to agree.
 - A father is male, a mother is female, and each is the other's spouse. A `spouse` is married to the
-  person, and has the opposite sex if the person's is given.
+  person, and has the opposite sex if the person's is given. Otherwise they have the ancestor's, whether
+  the researcher gave that or an accepted entry did.
 - Anyone not known to be male may also appear under a spouse's surname, except at their own infant
   baptism. While their birth surname is unknown, a different written surname counts as a blank.
 - An accepted wedding or late baptism gives their birth surname, unless that's a known spouse's. An
@@ -95,7 +99,8 @@ Leads and decisions
 - A saved ancestor whose names are all blank is kept, and has no leads until they're given a name.
 - Accepting adds the entry's names, relatives, trade, sex, parish and dates to the search. Accepting a
   relative adds their own names, trade, sex and spouse, the parish, and a relative's dates.
-- Revising an ancestor is refused if the new dates clash with an accepted entry.
+- Revising an ancestor is refused if the new dates clash with an accepted entry. So is lowering their
+  `age_leeway`, or leaving it out, if the accepted entries need it to fit those dates or each other.
 - An introduction shows an account's name, its contact and whom in the entry it accepted. It ends when
   either side's acceptance does.
 
