@@ -523,6 +523,29 @@ test "a husband needn't have lived to his widow's burial" with scenarios {
   })
 }
 
+// Entry B is this burial, on 1850-06-10.
+const aged_60 = `"forename":"William","surname":"Pickles","age":60`
+
+fn Register.add_b(self, fields: Str = aged_60) -> Text {
+  @add("burial", "1850-06-10", person(fields))
+}
+
+test "a spouse whose sex isn't given has the ancestor's" with scenarios {
+  with_server(() => {
+    haworth = anns_register()
+    _ = haworth.add_b(aged_60 + `,"spouse":{"forename":"Mary"}`)
+    wife = mary + ",\"spouse\":\{{named("William", "Pickles")}}"
+    expect haworth.leads(haworth.want(wife))
+      == ["spouse 100: surname 38, forename 25, spouse_forename 12, spouse_surname 10, parish 15"]
+    expect haworth.leads(haworth.want(wife.replace(`"sex":"female",`, "")))
+      == ["spouse 42: forename 25, surname -20, spouse_forename 12, spouse_surname 10, parish 15"]
+
+    for single in [mary, mary.replace("Holt", "Pickles")] {
+      expect haworth.leads(haworth.want(single)) == ["spouse 40: forename 25, parish 15"]
+    }
+  })
+}
+
 test "accepting a child's baptism says that the father lived till then, and no more"
     with scenarios {
   with_server(() => {

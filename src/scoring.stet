@@ -219,13 +219,15 @@ pub fn Match.verdict(take self, shares: Shares) -> Verdict {
 
 // The surnames under which the ancestor could appear in this entry.
 pub fn wanted_surnames(profile: Profile, sighting: Sighting) -> List<Word> {
+  // A spouse whose sex the entry doesn't give is taken to have the ancestor's.
+  sex = sighting.person.sex else if sighting.event.kind is :wedlock { profile.sex } else { none }
   is_borrowed = sighting.lender is not none
-  if is_borrowed and sighting.event.kind.is_as_relative() and sighting.person.sex == :female {
+  if is_borrowed and sighting.event.kind.is_as_relative() and sex == :female {
     return profile.married_names
   }
 
   var wanted = copy profile.known(:surname)
-  if not is_borrowed and sighting.event.kind is not :baptism and sighting.person.sex != :male {
+  if not is_borrowed and sighting.event.kind is not :baptism and sex != :male {
     wanted += profile.married_names
   }
 

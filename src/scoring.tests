@@ -105,12 +105,17 @@ test "a female relative's borrowed surname is compared with married names alone"
   }
 }
 
-test "a spouse's borrowed surname is a married name only if the entry makes her a woman" {
+test "a spouse's borrowed surname is a married name if the entry or the search makes her a woman" {
   mary = `"forename":"Mary","surname":"Hill","sex":"female","spouse":{"surname":"Holt"}`
   husband = `"surname":"Holt","spouse":{"forename":"Mary"}`
-  expect points(mary, burial(husband + `,"sex":"male"`), :spouse)
-    == "surname 40, forename 20, spouse_surname 10"
-  expect points(mary, burial(husband), :spouse) == "forename 20, surname -20, spouse_surname 10"
+  (sexless, male) = (mary.replace(`"female"`, "null"), husband + `,"sex":"male"`)
+  for (wanted, found) in [(mary, male), (sexless, male), (mary, husband)] {
+    expect points(wanted, burial(found), :spouse) == "surname 40, forename 20, spouse_surname 10"
+  }
+
+  for wanted in [sexless, mary.replace("female", "male")] {
+    expect points(wanted, burial(husband), :spouse) == "forename 20, surname -20, spouse_surname 10"
+  }
 }
 
 test "a relative's written surname may be a married name at a baptism, unless he's male" {

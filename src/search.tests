@@ -197,6 +197,7 @@ fn Member.outcome(self, wanted: Wanted, kind: entry.Kind) -> Outcome {
   who = @who else return :no_lead
   if @sex is not none and wanted.sex is not none and @sex != wanted.sex { return :no_lead }
 
+  sex = if @role == "spouse" { @sex else wanted.sex } else { @sex }
   is_relative = @role is not "person" | "groom" | "bride"
   (born_as, married_as) =
     (wanted.who.surname, if wanted.sex == :male { Surname.blank } else { wanted.spouse })
@@ -207,7 +208,7 @@ fn Member.outcome(self, wanted: Wanted, kind: entry.Kind) -> Outcome {
   }
 
   if who.surname is not :blank {
-    may_be_married = @sex != :male and (is_relative or kind is not :baptism)
+    may_be_married = sex != :male and (is_relative or kind is not :baptism)
     if who.surname.agrees_with(born_as)
         or (may_be_married and who.surname.agrees_with(married_as)) {
       return :surname_agrees
@@ -224,7 +225,7 @@ fn Member.outcome(self, wanted: Wanted, kind: entry.Kind) -> Outcome {
     @family.mother?.surname else :blank,
   ]
   borrowed = surnames.first_where(surname => surname is not :blank) else return by_forename
-  compared = if is_relative and @sex == :female { married_as } else { born_as }
+  compared = if is_relative and sex == :female { married_as } else { born_as }
   if borrowed.agrees_with(compared) { return :surname_agrees }
   if compared is :blank or by_forename is :no_lead { by_forename } else { :surname_costs_20 }
 }
