@@ -180,18 +180,34 @@ fn read_count(written: Str, words: [Str], leeway: Int) -> Age? {
   }
 }
 
+// How many years an age may be out, either way.
+pub type Leeway = Int where 0 <= it <= 3
+
+// Returns `at_least` and `under`, with the leeway if the age is a plain number of years.
+fn Age.limits(self, leeway: Leeway) -> (Period, Period) {
+  // No other way of writing an age spans exactly one year.
+  if @under.months != @at_least.months + 12 { return (@at_least, @under) }
+
+  (
+    Period { ..@at_least, months: max(@at_least.months - 12 * leeway, 0) },
+    Period { ..@under, months: @under.months + 12 * leeway },
+  )
+}
+
 // The days on which someone could have been born, if they were this age on one of the days in `on`.
-pub fn Age.birth_range(self, on: Span) -> Span {
+pub fn Age.birth_range(self, on: Span, leeway: Leeway = 0) -> Span {
   if self == blank_age { return any_day }
-  Span { low: @under.before(on.low) + 1, high: @at_least.before(on.high) }
+  (at_least, under) = @limits(leeway)
+  Span { low: under.before(on.low) + 1, high: at_least.before(on.high) }
 }
 
 // How many days old they could have been, however the months and leap years fell. This still says
 // something when the date is vague or blank.
-pub fn Age.in_days(self) -> Span {
+pub fn Age.in_days(self, leeway: Leeway = 0) -> Span {
   if self == blank_age { return any_age }
-  (least_years, under_years) = (@at_least.months / 12, @under.months / 12)
-  shortest = 365 * least_years + 28 * (@at_least.months % 12) + @at_least.days
-  longest = 365 * under_years + under_years.ceil_div(4) + 31 * (@under.months % 12) + @under.days
+  (at_least, under) = @limits(leeway)
+  (least_years, under_years) = (at_least.months / 12, under.months / 12)
+  shortest = 365 * least_years + 28 * (at_least.months % 12) + at_least.days
+  longest = 365 * under_years + under_years.ceil_div(4) + 31 * (under.months % 12) + under.days
   Span { low: shortest, high: longest - 1 }
 }

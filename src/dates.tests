@@ -72,6 +72,47 @@ test "an age in days is out by at most 32 days" (birth: Birthday) {
   }
 }
 
+test "with leeway, a birth range has just the days that give an age so near" (
+  birth: Birthday,
+  days: DaysOld,
+  leeway: Leeway,
+) {
+  today = birth + days
+  years = months_between(Date.from_day_number(birth), Date.from_day_number(today)) / 12
+  for stated in 0..=oldest_years {
+    said = age("{stated}")
+    is_near = (stated - years).abs() <= leeway
+    expect said.birth_range(Span { low: today, high: today }, leeway).has(birth) == is_near
+    if is_near { expect said.in_days(leeway).has(days) }
+  }
+}
+
+// All that an age says on one day.
+fn reading(written: Str, leeway: Leeway) -> (Span, Span) {
+  (age(written).birth_range(when("1850-06-10").span, leeway), age(written).in_days(leeway))
+}
+
+test "a leeway of 3 makes a number of years what `about` does" {
+  for count in 0..=oldest_years {
+    for written in ["{count}", "{count} year", "{count} years"] {
+      expect reading(written, 3) == reading("about {count}", 0)
+    }
+  }
+}
+
+test "no other age gets any leeway" {
+  var others: List<Text> = ["", "infant", "minor", "full age", "of full age"]
+  for unit in Unit.all {
+    for count in 0..=unit.most {
+      others.push("about {count} {unit.name}s")
+      if unit is not :year { others.push("{count} {unit.name}s") }
+    }
+  }
+
+  leeway = each(0..=3)
+  for written in others { expect reading(written, leeway) == reading(written, 0) }
+}
+
 test "whatever is read can be saved and read back" (text: Text) {
   if When.read(text) is some(date) { expect When.read("{date}") == date }
   if Age.read(text) is some(stated) { expect Age.read("{stated}") == stated }

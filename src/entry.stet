@@ -3,7 +3,7 @@ import error
 import json { Json }
 import sha256
 import time
-import ./dates { When, blank_age, blank_date }
+import ./dates { Leeway, When, blank_age, blank_date }
 import ./names
 import ./people { Field, Person, Relative, Sex }
 import ./relatives
@@ -124,7 +124,8 @@ fn Entry.lender(self, role: Role) -> Role? {
 
 fn Entry.stated_age(self, who: Principal) -> dates.Age { @principal(who)?.age else blank_age }
 
-pub fn Entry.event(self, role: Role) -> Event {
+// `leeway` is a wanted ancestor's. With none, the age is taken as it's written.
+pub fn Entry.event(self, role: Role, leeway: Leeway = 0) -> Event {
   // One entry that panicked here would break the inbox of everyone who wants that name.
   claim never panics
 
@@ -132,7 +133,7 @@ pub fn Entry.event(self, role: Role) -> Event {
   claim result.kind.is_as_relative() == role.is_relative()
   claim if role.is_relative() { result.age == dates.any_age }
 
-  event = @own_event(role.principal)
+  event = @own_event(role.principal, leeway)
   match role.tie {
     :own => event
     :father => relatives.fatherhood(event)
@@ -141,7 +142,7 @@ pub fn Entry.event(self, role: Role) -> Event {
   }
 }
 
-fn Entry.own_event(self, who: Principal) -> Event {
+fn Entry.own_event(self, who: Principal, leeway: Leeway) -> Event {
   date = (@date else blank_date).span
   kind: timeline.Kind = match @kind {
     :baptism => :baptism
@@ -153,28 +154,36 @@ fn Entry.own_event(self, who: Principal) -> Event {
   // A burial gives the age at death, which matters for a baby who lived for days.
   age = @stated_age(who)
   aged_on = if @kind is :burial { date.earlier_by(timeline.until_burial) } else { date }
-  Event { kind, date, age: age.in_days(), born: age.birth_range(aged_on) }
+  Event { kind, date, age: age.in_days(leeway), born: age.birth_range(aged_on, leeway) }
 }
 
 // Leaving out the date or the age rules out no life that the entry allowed.
-pub proof fn a_blank_date_or_age_is_vaguer(full: Entry, blank: Entry, role: Role, life: Life) {
+pub proof fn a_blank_date_or_age_is_vaguer(
+  full: Entry,
+  blank: Entry,
+  role: Role,
+  leeway: Leeway,
+  life: Life,
+) {
   require blank.kind == full.kind and is_lifelike(life)
   require blank.date == full.date or (blank.date else blank_date) == blank_date
   require blank.stated_age(role.principal) == full.stated_age(role.principal)
     or blank.stated_age(role.principal) == blank_age
 
-  claim if is_part_of(full.event(role), life) { is_part_of(blank.event(role), life) }
+  claim if is_part_of(full.event(role, leeway), life) {
+    is_part_of(blank.event(role, leeway), life)
+  }
 
-  (vague, exact) = (blank.own_event(role.principal), full.own_event(role.principal))
+  (vague, exact) = (blank.own_event(role.principal, leeway), full.own_event(role.principal, leeway))
   relatives.a_vaguer_child_allows_more_parents(vague, exact, life)
   relatives.a_vaguer_partner_allows_more_spouses(vague, exact, life)
 }
 
 // Returns none for a relative, and unless the entry has both a date and an age.
-pub fn Entry.birth_range(self, role: Role) -> dates.Span? {
+pub fn Entry.birth_range(self, role: Role, leeway: Leeway = 0) -> dates.Span? {
   if role.is_relative() or @stated_age(role.principal) == blank_age { return none }
   if (@date else blank_date) == blank_date { return none }
-  @event(role).born
+  @event(role, leeway).born
 }
 
 // A surname or a forename of someone in an entry. `has_surname` says whether they have one that
@@ -218,15 +227,15 @@ fn own_names_of(sighting: Sighting, role: Role) -> List<OwnName> {
 // What one entry says of one person. If there's a `lender`, the person's surname is borrowed.
 pub data Sighting { person: Person, lender: Role? = none, event: Event, parish: Text }
 
-pub fn Entry.sighting(self, role: Role) -> Sighting {
+pub fn Entry.sighting(self, role: Role, leeway: Leeway = 0) -> Sighting {
   claim never panics
   claim terminates
-  claim result.event == @event(role) and result.parish == @parish
+  claim result.event == @event(role, leeway) and result.parish == @parish
 
   var person = @subject(role)
   lender = @lender(role)
   if lender is some(member) { person.surname = @surname(member) }
-  Sighting { person, lender, event: @event(role), parish: @parish }
+  Sighting { person, lender, event: @event(role, leeway), parish: @parish }
 }
 
 pub table Problem  | message: error.Sentence {

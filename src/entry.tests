@@ -80,6 +80,23 @@ test "each spouse's age dates their own parents, who get no birth range" {
   }
 }
 
+test "in every kind of entry and every role, a leeway of 3 gives the dates that `about` does" {
+  for kind in Kind.all {
+    for years in [0, 2, 11, 14, 60, 110] {
+      [plain, about] = ["{years}", "about {years}"].map(written => {
+        someone = Person { age: dates.age(written) }
+        date = dates.when("1850-06-10")
+        Entry { kind, parish: "p", date, person: someone, groom: someone, bride: someone }
+      }) else panic("there are two")
+
+      for role in Role.all {
+        expect plain.sighting(role, 3).event == about.event(role)
+        expect plain.birth_range(role, 3) == about.birth_range(role)
+      }
+    }
+  }
+}
+
 // The surname that someone is matched by, and whose it is if it's borrowed.
 fn surname_in(entry: Entry, role: Role) -> Text {
   sighting = entry.sighting(role)
