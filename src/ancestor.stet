@@ -1,6 +1,6 @@
 // A wanted ancestor, as their researcher describes them.
 import json { Json }
-import ./dates { When, blank_date }
+import ./dates { Leeway, When, blank_date }
 import ./people { Name, Person, Relative, Sex }
 import ./timeline { Event }
 
@@ -21,7 +21,10 @@ pub data Ancestor is Json {
   father: Relative? = none,
   mother: Relative? = none,
   spouse: Relative? = none,
+  age_leeway: Leeway? = none,
 }
+
+pub fn Ancestor.leeway(self) -> Leeway { @age_leeway else 0 }
 
 pub fn Ancestor.person(self) -> Person {
   Person {

@@ -45,7 +45,9 @@ pub fn reply_for(state: State, viewer: Viewer, id: Str) -> AncestorReply {
     AcceptedEntry { role: one.role, entry: entry_routes.reply_for(state, one.entry_id) }
   })
 
-  AncestorReply { id, ancestor: Flat(search.ancestor), known, accepted }
+  // The leeway is shown even if it was left out.
+  ancestor = Ancestor { ..search.ancestor, age_leeway: search.ancestor.leeway() }
+  AncestorReply { id, ancestor: Flat(ancestor), known, accepted }
 }
 
 fn check_ancestor(state: State, ancestor: Ancestor) {

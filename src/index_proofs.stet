@@ -53,7 +53,7 @@ proof fn Search.a_match_is_found(self, state: State, keys: [NameKey], entry: Ent
   }
 
   if @score(state, entry, role) is not none {
-    Sighting { person, lender, .. } = entry.sighting(role)
+    Sighting { person, lender, .. } = entry.sighting(role, @leeway)
     a_shared_name_is_found(
       keys,
       @profile,

@@ -1,6 +1,7 @@
 // The dates that a researcher has given and accepted for a wanted ancestor, as they're stored.
 import server/private_rows
 import ./access { Viewer }
+import ./dates { Leeway }
 import ./state { State }
 import ./timeline { Life, Timeline, is_lifelike, is_part_of }
 
@@ -12,23 +13,21 @@ pub fn AncestorKey.of(viewer: Viewer, id: Str) -> AncestorKey {
 }
 
 // Whether the life has the researcher's own dates for the ancestor, and those of every entry that
-// they've accepted for them.
+// they've accepted for them, read with the ancestor's leeway.
 pub spec fn fits(life: Life, state: State, key: AncestorKey) -> Bool {
-  is_lifelike(life) and has_own_dates(life, state, key) and has_accepted_dates(life, state, key)
-}
-
-spec fn has_own_dates(life: Life, state: State, key: AncestorKey) -> Bool {
   stored = state.ancestors.row((key.researcher, key.id)) else return false
   ancestor = stored.read(private_rows.read_as(key.researcher)) else return false
-  every event in ancestor.events() { is_part_of(event, life) }
+  is_lifelike(life)
+    and (every event in ancestor.events() { is_part_of(event, life) })
+    and has_accepted_dates(life, state, key, ancestor.leeway())
 }
 
-spec fn has_accepted_dates(life: Life, state: State, key: AncestorKey) -> Bool {
+spec fn has_accepted_dates(life: Life, state: State, key: AncestorKey, leeway: Leeway) -> Bool {
   every lead: (Text, Text, Text) {
     if lead.0 == key.researcher
         and lead.1 == key.id
         and state.decisions.row(lead) is some(:accepted(role)) {
-      state.entries.row(lead.2) is some(row) and is_part_of(row.entry.event(role), life)
+      state.entries.row(lead.2) is some(row) and is_part_of(row.entry.event(role, leeway), life)
     }
   }
 }
@@ -40,7 +39,7 @@ pub fn are_possible(state: State, viewer: Viewer, ancestor_id: Str) -> Bool {
   ancestor = access.ancestor(state, viewer, ancestor_id) catch _ { return false }  // a 404
   accepted = state.acceptances(viewer.member_id(), ancestor_id)
   if not accepted.all(one => state.entries.has(one.entry_id)) { return false }
-  events = accepted.map(one => state.entry(one.entry_id).entry.event(one.role))
+  events = accepted.map(one => state.entry(one.entry_id).entry.event(one.role, ancestor.leeway()))
   Timeline.of(ancestor.events() + events).bounds() is not none
 }
 

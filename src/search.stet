@@ -5,6 +5,7 @@ part inbox, index_proofs
 import ./access { Viewer }
 import ./ancestor { Ancestor }
 import ./census { Census, local_share, local_shares }
+import ./dates { Leeway }
 import ./entry { Entry, Role }
 import ./known_dates { AncestorKey, fits }
 import ./profile { Profile }
@@ -13,12 +14,13 @@ import ./scoring { Shares, Verdict }
 import ./state { Acceptance, NameKey, State }
 import ./timeline { Life, is_part_of }
 
-// The fields are read-only, so every lead comes from `Search.lead`.
+// The fields are read-only, so every lead comes from `Search.lead`. `leeway` is the ancestor's.
 pub type Lead {
   pub readonly ancestor_id: Text,
   pub readonly entry_id: Text,
   pub readonly role: Role,
   pub readonly verdict: Verdict,
+  pub readonly leeway: Leeway,
 }
 
 // The roles in which to look for an ancestor. `own` leaves out the relatives.
@@ -39,6 +41,7 @@ pub type Search {
   pub readonly ancestor: Ancestor,
   pub readonly accepted: List<Acceptance>,
   pub readonly profile: Profile,
+  leeway: Leeway,
   nearby: Set<Text>,
   roles: Roles,
 }
@@ -49,6 +52,7 @@ pub fn Search.new(state: State, viewer: Viewer, ancestor_id: Str, roles: Roles =
     result.researcher == viewer.member_id()
       and result.ancestor_id == ancestor_id
       and result.roles == roles
+      and result.leeway == access.ancestor(state, viewer, ancestor_id).leeway()
   }
 
   // It has all of the dates that the researcher has given and accepted, and no others.
@@ -67,10 +71,20 @@ pub fn Search.new(state: State, viewer: Viewer, ancestor_id: Str, roles: Roles =
 
   ancestor = access.ancestor(state, viewer, ancestor_id)
   accepted = state.acceptances(viewer.member_id(), ancestor_id)
-  sightings = accepted.map(one => state.entry(one.entry_id).entry.sighting(one.role))
+  leeway = ancestor.leeway()
+  sightings = accepted.map(one => state.entry(one.entry_id).entry.sighting(one.role, leeway))
   profile = Profile.of(ancestor, sightings)
   nearby = Set.of(profile.parishes.flat_map(id => state.neighbors_of(id)))
-  Search { researcher: viewer.member_id(), ancestor_id, ancestor, accepted, profile, nearby, roles }
+  Search {
+    researcher: viewer.member_id(),
+    ancestor_id,
+    ancestor,
+    accepted,
+    profile,
+    leeway,
+    nearby,
+    roles,
+  }
 }
 
 // The score of one of the entry's people, if the names are counted afresh in this State.
@@ -79,9 +93,9 @@ spec fn Search.score(self, state: State, entry: Entry, role: Role) -> Int? {
   if not (entry.has(role) and @roles.has(role)) { return none }
 
   // This fails only if memory runs out. Asking lets a proof use the claims of `Entry.sighting`.
-  if not entry.sighting(role) returns _ { return none }
+  if not entry.sighting(role, @leeway) returns _ { return none }
 
-  found = try scoring.compare(@profile, entry.sighting(role), @nearby)
+  found = try scoring.compare(@profile, entry.sighting(role, @leeway), @nearby)
   found.score(
     local_shares(state, entry.parish, :surname, found.surnames),
     local_shares(state, entry.parish, :forename, found.forenames),
@@ -91,12 +105,12 @@ spec fn Search.score(self, state: State, entry: Entry, role: Role) -> Int? {
 // Whether the known dates leave room for the ancestor in this role.
 spec fn Search.allows(self, entry: Entry, role: Role) -> Bool {
   any life: Life {
-    @profile.timeline.admits(life) and is_part_of(entry.event(role), life)
+    @profile.timeline.admits(life) and is_part_of(entry.event(role, @leeway), life)
   }
 }
 
 proof fn Search.a_match_is_allowed(self, state: State, entry: Entry, role: Role) {
-  claim if @score(state, entry, role) is not none and entry.event(role) returns _ {
+  claim if @score(state, entry, role) is not none and entry.event(role, @leeway) returns _ {
     @allows(entry, role)
   }
 }
@@ -109,12 +123,13 @@ fn Search.weigh(self, edit census: Census, entry: Entry, role: Role) -> Verdict?
 
   // A surname that agrees earns the points of its real share, or four fifths in another spelling.
   // One that differs costs 20 if it's borrowed.
-  claim if result is some(verdict) and entry.sighting(role).person.words(:surname) is [surname] {
-    wanted = scoring.wanted_surnames(@profile, entry.sighting(role))
+  claim if result is some(verdict)
+      and entry.sighting(role, @leeway).person.words(:surname) is [surname] {
+    wanted = scoring.wanted_surnames(@profile, entry.sighting(role, @leeway))
     full = rarity.surname_points(local_share(census.state, entry.parish, :surname, surname.key))
     scoring.points_on(:field(:surname), verdict.reasons)
       == if not scoring.has_agreement(wanted, [surname]) {
-        if entry.sighting(role).lender is not none and wanted.size > 0 { -20 } else { 0 }
+        if entry.sighting(role, @leeway).lender is not none and wanted.size > 0 { -20 } else { 0 }
       } else if scoring.has_spelling(wanted, surname) {
         full
       } else {
@@ -125,7 +140,7 @@ fn Search.weigh(self, edit census: Census, entry: Entry, role: Role) -> Verdict?
   // A blank field gives no points and takes none away.
   claim if result is some(verdict) {
     every reason in verdict.reasons {
-      scoring.is_filled_in(reason.about, @profile, entry.sighting(role))
+      scoring.is_filled_in(reason.about, @profile, entry.sighting(role, @leeway))
     }
   }
 
@@ -134,15 +149,15 @@ fn Search.weigh(self, edit census: Census, entry: Entry, role: Role) -> Verdict?
   proof @a_match_is_allowed(census.state, entry, role)
 
   // `compare` tests this too, but most entries fail it, and it's much cheaper than the rest.
-  if not scoring.is_possible(@profile, entry.event(role)) { return none }
+  if not scoring.is_possible(@profile, entry.event(role, @leeway)) { return none }
 
-  found = try scoring.compare(@profile, entry.sighting(role), @nearby)
+  found = try scoring.compare(@profile, entry.sighting(role, @leeway), @nearby)
   shares = Shares {
     surnames: census.shares(entry.parish, :surname, found.surnames),
     forenames: census.shares(entry.parish, :forename, found.forenames),
   }
 
-  spec sighting = entry.sighting(role)
+  spec sighting = entry.sighting(role, @leeway)
   spec surnames = sighting.person.words(:surname)
   spec wanted = scoring.wanted_surnames(@profile, sighting)
   prove scoring.points_on(:field(:surname), found.reasons)
@@ -271,7 +286,7 @@ pub fn Search.lead(
   // This comes last, so that only the few entries that get here need a fingerprint.
   if census.state.has_rejected_wording(@researcher, @ancestor_id, entry) { return none }
 
-  Lead { ancestor_id: @ancestor_id, entry_id, role, verdict }
+  Lead { ancestor_id: @ancestor_id, entry_id, role, verdict, leeway: @leeway }
 }
 
 fn Search.index_keys(self) -> List<NameKey> {
@@ -378,6 +393,7 @@ spec fn is_candidate(found: Map<Text, List<Role>>, id: Text, role: Role) -> Bool
 spec fn Search.may_offer(self, state: State, lead: Lead, min_score: Int) -> Bool {
   opaque
   lead.ancestor_id == @ancestor_id
+    and lead.leeway == @leeway
     and @lead_score(state, lead.entry_id, lead.role) == lead.verdict.score
     and lead.verdict.score >= min_score
     and @has_best_role(state, lead)
