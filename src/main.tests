@@ -823,6 +823,59 @@ test "a groom's age has the leeway, for him and for his father" with scenarios {
   })
 }
 
+test "the leeway can't be lowered while an accepted entry needs it" with scenarios {
+  with_server(() => {
+    haworth = anns_register()
+    (ann, burial) = (haworth.volunteer, haworth.add_b())
+    wanted = haworth.want(william_born("1792", 3))
+    expect accept(ann, wanted, burial).status() == 200
+    expect haworth.revise(wanted, william_born("1792", 2)).status() == 200
+
+    refused = haworth.revise(wanted, william_born("1792", each(none, 0, 1)))
+    expect refused.status() == 409 and refused.text_at("error") == "impossible_dates"
+    expect ann.get(wanted).int_at("age_leeway") == 2
+
+    expect ann.delete("{wanted}/accepted/{burial}").status() == 204
+    expect haworth.revise(wanted, william_born("1792", 0)).status() == 200
+  })
+}
+
+test "of an acceptance and a lower leeway that clash, only one is saved" with scenarios {
+  with_server(() => {
+    haworth = anns_register()
+    (ann, burial) = (haworth.volunteer, haworth.add_b())
+    (wanted, lower) = (haworth.want(william_born("1792", 2)), william_born("1792", 1))
+    statuses = simulate(only: [], () => {
+      tasks.map([true, false], accepts => {
+        (if accepts { accept(ann, wanted, burial) } else { haworth.revise(wanted, lower) }).status()
+      })
+    })
+
+    expect statuses.sorted() == [200, 409]
+    shown = ann.get(wanted)
+    expect (shown.int_at("accepted.size"), shown.int_at("age_leeway"))
+      == if statuses[0] == 200 { (1, 2) } else { (0, 1) }
+  })
+}
+
+test "a rejection covers the age as it was written, whatever the leeway" with scenarios {
+  with_server(() => {
+    haworth = anns_register()
+    (ann, burial) = (haworth.volunteer, haworth.add_b())
+    wanted = haworth.want(william_born("1790", 3))
+    expect reject(ann, wanted, burial).status() == 204
+
+    corrected = entry_json("burial", haworth.parish, "1850-06-11", person(aged_60))
+    expect ann.put("/entries/{burial}", corrected).status() == 200
+    _ = haworth.add_b()
+    about = haworth.add_b(aged_60.replace("60", `"about 60"`))
+    for leeway in 0..=3 {
+      expect haworth.revise(wanted, william_born("1790", leeway)).status() == 200
+      expect offered(ann, wanted + "/leads?min_score=-99") == [about]
+    }
+  })
+}
+
 // ## Rejecting
 
 fn reject(client: TestClient, wanted: Str, entry: Str) -> Reply {

@@ -77,12 +77,14 @@ test "a relative is possible when some day of the person's birth suits the rules
   born_after: Month,
   lived: Month,
   age: Years,
+  leeway: dates.Leeway,
 ) {
   born = months_after(date("1750-01-15"), born_after)
   died = months_after(date("1750-02-01"), born_after + lived)
   (twelve, fifty_six) = (months_after(born, 12 * 12), months_after(born, 12 * 56))
   on = date("1845-06-10")
-  (first, last) = (months_after(on, -12 * (age + 1)), months_after(on, -12 * age))
+  (first, last) =
+    (months_after(on, -12 * (age + leeway + 1)), months_after(on, -12 * (age - leeway)))
 
   var as_father = false, as_mother = false, as_spouse = false
   for number in first.day_number() + 1..=last.day_number() {
@@ -93,7 +95,7 @@ test "a relative is possible when some day of the person's birth suits the rules
   }
 
   life = [event(:birth, "{born}"), event(:death, "{died}")]
-  entry = event(:late_baptism, "{on}", "{age}")
+  entry = event(:late_baptism, "{on}", "{age}", leeway)
   expect is_possible(life + [fatherhood(entry)]) == as_father
   expect is_possible(life + [motherhood(entry)]) == as_mother
   expect is_possible(life + [wedlock(entry)]) == as_spouse

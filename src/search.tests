@@ -2,7 +2,7 @@
 import server/private_rows { Private }
 import server/saved_state
 import ./ancestor { Ancestor }
-import ./dates { When }
+import ./dates { Age, Leeway, When }
 import ./people { Field, Name, Person, Relative, Sex }
 import ./state { EntryRow }
 
@@ -27,16 +27,35 @@ table Year | text: Str {
   blank    | ""
 }
 
+// In one of those years, most adults are a few years out for a birth in another.
+table Stated | adult: Str | infant: Str {
+  young      | "23"       | "0"
+  grown      | "37"       | "1"
+  old        | "63"       | "2"
+  about      | "about 56" | "6 months"
+  blank      | ""         | ""
+}
+
 data Someone { forename: Forename, surname: Surname }
-data Family { who: Someone, sex: Sex?, father: Someone?, mother: Someone?, spouse: Someone? }
+
+data Family {
+  who: Someone,
+  sex: Sex?,
+  age: Stated,
+  father: Someone?,
+  mother: Someone?,
+  spouse: Someone?,
+}
+
 data Sketch { kind: entry.Kind, year: Year, first: Family, second: Family }
-data Wanted { who: Someone, sex: Sex?, born: Year, spouse: Surname }
+data Wanted { who: Someone, sex: Sex?, born: Year, spouse: Surname, leeway: Leeway }
 
 fn Someone.person(self) -> Person { Person { forename: @forename.text, surname: @surname.text } }
 
-fn Family.with_parents(self) -> Person {
+fn Family.with_parents(self, kind: entry.Kind) -> Person {
   Person {
     ..@who.person(),
+    age: Age.read(if kind is :baptism { @age.infant } else { @age.adult }),
     father: @father?.person().as_relative(),
     mother: @mother?.person().as_relative(),
   }
@@ -45,11 +64,11 @@ fn Family.with_parents(self) -> Person {
 fn Sketch.entry(self) -> Entry {
   base = Entry { kind: @kind, parish: "haworth", date: When.read(@year.text) }
   if @kind is :marriage {
-    return Entry { ..base, groom: @first.with_parents(), bride: @second.with_parents() }
+    return Entry { ..base, groom: @first.with_parents(@kind), bride: @second.with_parents(@kind) }
   }
 
   spouse = @first.spouse?.person().as_relative()
-  Entry { ..base, person: Person { ..@first.with_parents(), sex: @first.sex, spouse } }
+  Entry { ..base, person: Person { ..@first.with_parents(@kind), sex: @first.sex, spouse } }
 }
 
 fn Wanted.ancestor(self) -> Ancestor {
@@ -59,6 +78,7 @@ fn Wanted.ancestor(self) -> Ancestor {
     sex: @sex,
     born: When.read(@born.text),
     spouse: Relative { forename: none, surname: @spouse.text, trade: none },
+    age_leeway: @leeway,
   }
 }
 
@@ -151,6 +171,38 @@ test "following `next` gives each lead once, newest first, wherever the pages st
   }
 
   expect paged == all.sorted_by(lead => lead.place()).reversed()
+}
+
+// ## Leeway
+
+fn whole_inbox(wanted: [Wanted], sketches: [Sketch], roles: Roles = :all) -> List<Lead> {
+  query = PageQuery { min_score: Int.min_value(), after: none, limit: 200 }
+  inbox(state_with(wanted, sketches), ann(), query, roles).leads
+}
+
+test "one ancestor's leeway changes no lead of another" (
+  wanted: [Wanted; 2],
+  sketches: [Sketch; 12],
+) {
+  // The one in the middle is a namesake, who is weighed against the same entries.
+  others = [0, 1, 2, 3].map(leeway => {
+    leads = whole_inbox([wanted[0], Wanted { ..wanted[0], leeway }, wanted[1]], sketches)
+    leads.filter(lead => lead.ancestor_id != "a1")
+  })
+
+  expect others.all(leads => leads == others[0])
+}
+
+test "raising the leeway loses no lead in any role" (wanted: Wanted, sketches: [Sketch; 12]) {
+  for role in Role.all {
+    var before = Set<Text>()
+    for leeway in 0..=3 {
+      leads = whole_inbox([Wanted { ..wanted, leeway }], sketches, :just(role))
+      after = Set.of(leads.map(lead => lead.entry_id))
+      expect after.has_all(before)
+      before = after
+    }
+  }
 }
 
 // ## Roles, against a plain model

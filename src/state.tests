@@ -268,6 +268,23 @@ test "an ancestor's own and accepted dates fit one life" {
   expect broken_from(before, "ann", state => revise_dates(edit state, "1851", "")) == rule
 }
 
+fn revise_leeway(edit state: State, age_leeway: dates.Leeway) {
+  ancestor = Ancestor { surname: "Holt", born: When.read("1792"), age_leeway }
+  state.ancestors.put(("ann", "a0"), Private("ann", ancestor))
+}
+
+test "accepted ages have to fit with the ancestor's leeway" {
+  var before = ann_at_work(), row = burial_by("ann", "p0")
+  row.entry.date = When.read("1850-06-10")
+  row.entry.person = people.Person { age: dates.age("60") }
+  before.entries.put("e1", row)
+  revise_leeway(edit before, 3)
+  accept(edit before, 1)
+  expect broken_from(before, "ann", state => revise_leeway(edit state, 2)) is none
+  expect broken_from(before, "ann", state => revise_leeway(edit state, 1))
+    == "an ancestor's own and accepted dates fit one life"
+}
+
 test "an ancestor has at most 50 accepted entries" {
   expect is_allowed("ann", state => for i in 1..=50 { accept(edit state, i) })
   expect broken_by("ann", state => for i in 1..=51 { accept(edit state, i) })
