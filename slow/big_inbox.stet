@@ -98,6 +98,7 @@ fn wanted_mary(number: Int, parishes: [Text]) -> Text {
     .put("forename", "Mary")
     .put("born", "{1700 + rng.below(150)}")
     .put("parish", pick(edit rng, parishes))
+    .put("age_leeway", number % 4)
     .object("spouse", named(pick(edit rng, men), surname(edit rng)))
     .finish()
 }

@@ -179,6 +179,23 @@ pub proof fn a_blank_date_or_age_is_vaguer(
   relatives.a_vaguer_partner_allows_more_spouses(vague, exact, life)
 }
 
+// Raising the leeway rules out no life that the entry allowed.
+pub proof fn more_leeway_is_vaguer(
+  entry: Entry,
+  role: Role,
+  less: Leeway,
+  more: Leeway,
+  life: Life,
+) {
+  require less <= more
+
+  claim if is_part_of(entry.event(role, less), life) { is_part_of(entry.event(role, more), life) }
+
+  (vague, exact) = (entry.own_event(role.principal, more), entry.own_event(role.principal, less))
+  relatives.a_vaguer_child_allows_more_parents(vague, exact, life)
+  relatives.a_vaguer_partner_allows_more_spouses(vague, exact, life)
+}
+
 // Returns none for a relative, and unless the entry has both a date and an age.
 pub fn Entry.birth_range(self, role: Role, leeway: Leeway = 0) -> dates.Span? {
   if role.is_relative() or @stated_age(role.principal) == blank_age { return none }

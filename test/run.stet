@@ -54,13 +54,14 @@ fn add_parish(api: web.Client, number: Int) -> Text {
 }
 
 fn add_wedding(api: web.Client, parish: Str, year: Int) -> Text {
+  age = year - 1778  // It's two years out for the ancestors below.
   entry = json.object()
     .put("kind", "marriage")
     .put("parish", parish)
     .put("date", "{year}")
     .put("source", "p".repeat(500))
-    .object("groom", longest_person())
-    .object("bride", longest_person())
+    .object("groom", longest_person().put("age", age))
+    .object("bride", longest_person().put("age", age))
   api.post_json<Added>("/entries", entry.finish()).id
 }
 
@@ -77,7 +78,8 @@ fn main() {
     add_wedding(api, parishes[number % parishes.size], 1800 + number / parishes.size)
   })
 
-  wanted = longest_person().put("born", "1780").put("parish", parishes[0]).finish()
+  wanted =
+    longest_person().put("born", "1780").put("age_leeway", 3).put("parish", parishes[0]).finish()
   ids = tasks.map_index(most_ancestors, 16, _ => api.post_json<Added>("/ancestors", wanted).id)
   for entry in entries[..most_accepted] {
     _ = api.post("/ancestors/{ids[0]}/leads/{entry}/accept", :empty)
