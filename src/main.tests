@@ -612,6 +612,60 @@ test "accepting a spouse gives a range for their wedding, and not the burial" wi
   })
 }
 
+const wife_of_william =
+  `"forename":"Mary","born":"1795","spouse":{"forename":"William","surname":"Pickles"}`
+
+// Mary Holt's baptism, and her wedding to William Pickles.
+fn Register.add_marys_entries(self) {
+  (groom, bride) = (named("William", "Pickles"), named("Mary", "Holt"))
+  _ = @add("baptism", "1795-04-05", person(bride))
+  _ = @add("marriage", "1818-05-04", "\"groom\":\{{groom}},\"bride\":\{{bride}}")
+}
+
+fn Register.add_anns_burial(self, mother: Str) -> Text {
+  parents = ",\"father\":\{{named("William", "Pickles")}},\"mother\":\{{mother}}"
+  @add("burial", "1850-06-10", person(named("Ann", "Greenwood") + parents))
+}
+
+test "accepting a married daughter's burial hides none of her mother's entries" with scenarios {
+  with_server(() => {
+    haworth = anns_register()
+    haworth.add_marys_entries()
+    burial = haworth.add_anns_burial(`"forename":"Mary"`)
+    _ = haworth.add("burial", "1860-01-10", person(named("Mary", "Greenwood")))
+    wanted = haworth.want(wife_of_william + `,"sex":"female"`)
+    expect haworth.scores(wanted, "&relatives=false") == "person 49, bride 56, person 29"
+
+    expect accept_as(haworth.volunteer, wanted, burial, "mother").status() == 200
+    expect haworth.scores(wanted) == "person 49, bride 56, person 29"
+  })
+}
+
+test "accepting a husband's burial hides none of his wife's entries, if her sex is left out"
+    with scenarios {
+  with_server(() => {
+    haworth = anns_register()
+    haworth.add_marys_entries()
+    wife = each(`"forename":"Mary"`, named("Mary", "Pickles"))
+    burial = haworth.add_b(named("William", "Pickles") + ",\"spouse\":\{{wife}}")
+    wanted = haworth.want(wife_of_william)
+    expect accept_as(haworth.volunteer, wanted, burial, "spouse").status() == 200
+    expect haworth.scores(wanted) == "person 51, bride 58"
+  })
+}
+
+test "accepting a mother who is written under her maiden name gives her birth surname"
+    with scenarios {
+  with_server(() => {
+    haworth = anns_register()
+    haworth.add_marys_entries()
+    burial = haworth.add_anns_burial(named("Mary", "Holt"))
+    wanted = haworth.want(wife_of_william + `,"sex":"female"`)
+    expect accept_as(haworth.volunteer, wanted, burial, "mother").status() == 200
+    expect haworth.scores(wanted) == "person 83, bride 90"
+  })
+}
+
 test "an entry is one lead, in its best role among those that are asked for" with scenarios {
   with_server(() => {
     haworth = anns_register()
