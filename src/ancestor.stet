@@ -1,6 +1,7 @@
 // A wanted ancestor, as their researcher describes them.
 import json { Json }
 import ./dates { Leeway, When, blank_date }
+import ./names { Word }
 import ./people { Name, Person, Relative, Sex }
 import ./timeline { Event }
 
@@ -36,6 +37,10 @@ pub fn Ancestor.person(self) -> Person {
     mother: @mother,
     spouse: @spouse,
   }
+}
+
+pub fn Ancestor.surnames(self) -> List<Word> {
+  @person().words(:surname) + @other_surnames.filter_map(name => names.surname(name))
 }
 
 pub fn Ancestor.parish_id(self) -> Text? {

@@ -25,6 +25,13 @@ pub spec fn has_known_dates(life: Life, stated: [Event], accepted: [Sighting]) -
     and (every sighting in accepted { is_part_of(sighting.event, life) })
 }
 
+// Whether it's a relative who only borrows their surname, and isn't known to be male.
+spec fn is_doubtful(sighting: Sighting, sex: Sex?) -> Bool {
+  sighting.event.kind.is_as_relative()
+    and sighting.lender is not none
+    and (sighting.person.sex else sex) != :male
+}
+
 pub fn Profile.of(ancestor: Ancestor, accepted: [Sighting]) -> Profile {
   claim every life: Life {
     result.timeline.admits(life) == has_known_dates(life, ancestor.events(), accepted)
@@ -37,6 +44,13 @@ pub fn Profile.of(ancestor: Ancestor, accepted: [Sighting]) -> Profile {
     if field is not :surname and result.known(field).size > 0 {
       ancestor.person().words(field).size > 0
         or any sighting in accepted { sighting.person.words(field).size > 0 }
+    }
+  }
+
+  // A birth surname rules out other surnames, so a relative's guess at one is taken only for a man.
+  claim every word in result.known(:surname) {
+    ancestor.surnames().has(word) or any sighting in accepted {
+      sighting.person.words(:surname).has(word) and not is_doubtful(sighting, result.sex)
     }
   }
 
@@ -68,8 +82,7 @@ pub fn Profile.of(ancestor: Ancestor, accepted: [Sighting]) -> Profile {
 
 // Returns the surnames that the ancestor may have been born with, and those taken by marriage.
 fn sort_surnames(ancestor: Ancestor, accepted: [Sighting], sex: Sex?) -> (List<Word>, List<Word>) {
-  var at_birth = ancestor.person().words(:surname), husbands = List<Word>()
-  at_birth += ancestor.other_surnames.filter_map(name => names.surname(name))
+  var at_birth = ancestor.surnames(), husbands = List<Word>()
   if sex != :male {
     husbands = ancestor.person().words(:spouse_surname)
       + accepted.flat_map(sighting => sighting.person.words(:spouse_surname))

@@ -3,6 +3,7 @@ import server/private_rows { Private }
 import server/saved_state
 import ./ancestor { Ancestor }
 import ./dates { Age, Leeway, When }
+import ./entry { Sighting }
 import ./people { Field, Name, Person, Relative, Sex }
 import ./state { EntryRow }
 
@@ -309,6 +310,34 @@ test "each role is a lead when a plain model says so, and the first of the best 
 
     expect Search(state, ann(), "a0").best_leads(state, -999, 9).leads
       == leads.sorted_by(lead => -lead.verdict.score).first_items(1)
+  }
+}
+
+// ## Accepting a relative
+
+// The leads of a Mary who has no birth surname yet, once she has accepted this sighting.
+fn leads_after(accepted: Sighting, sex: Sex?, sightings: [Sighting]) -> List<Sighting> {
+  profile = Profile.of(Ancestor { forename: "Mary", sex }, [accepted])
+  sightings.filter(found => scoring.compare(profile, found, Set()) is not none)
+}
+
+test "a relative's surname that may not be from birth rules out no other entry" (
+  sketches: [Sketch; 6],
+) {
+  sightings = sketches
+    .map(sketch => Sketch { ..sketch, year: :blank }.entry())
+    .flat_map(it => Role.all.filter(role => it.has(role)).map(role => it.sighting(role)))
+  sex: Sex? = each(none, Sex.female, Sex.male)
+  for accepted in sightings.filter(sighting => sighting.event.kind.is_as_relative()) {
+    person = accepted.person
+    may_be_maiden_name = accepted.lender is none
+      and not person.words(:spouse_surname).is_empty()
+      and person.words(:surname).first()?.key != person.words(:spouse_surname).first()?.key
+    if may_be_maiden_name or (person.sex else sex) == :male { continue }
+
+    nameless = Sighting { ..accepted, person: Person { ..person, surname: none } }
+    leads = leads_after(accepted, sex, sightings)
+    expect leads_after(nameless, sex, sightings).all(lead => leads.has(lead))
   }
 }
 
