@@ -25,6 +25,8 @@ None.
 11. Accepting someone as a relative never makes that entry's baptism, wedding, burial or age their own.
 12. One ancestor's `age_leeway` changes nothing for any other ancestor, mine or someone else's.
 13. Raising an ancestor's `age_leeway` never rules out an entry that was possible before.
+14. A surname that an accepted relative only borrowed never rules out another entry, unless they're known
+    to be male.
 
 ## Other rules
 Dates
@@ -68,8 +70,9 @@ Names
   baptism. While their birth surname is unknown, a different written surname counts as a blank.
 - An accepted wedding or late baptism gives their birth surname, unless that's a known spouse's. An
   accepted burial gives it only for someone known to be male, and is otherwise taken as a married name.
-- An accepted relative's surname is a birth surname. But a woman's is a married name, unless a different
-  one is written there for her husband.
+- An accepted relative's surname is a birth surname if they're known to be male, whatever their spouse's
+  is. Anyone else's is a married name, unless a different one is written there for their spouse. Then it's
+  a birth surname if it's written, and adds nothing if it's borrowed.
 - Rarity is a name's share of the entries, of all years, in the entry's parish and its neighbors. So
   scores move as more is transcribed. Only the baptized, married and buried are counted.
 
@@ -79,8 +82,9 @@ Borrowed surnames
 - The person, groom or bride borrows it if their own is blank. So does a relative whose forename isn't.
 - A female relative's is compared only with married names, and anyone else's only with birth surnames.
   If it differs, it costs 20 and rules nothing out. With no surname of that kind, it counts neither way.
-- It counts as a written one would when it agrees, when it's accepted, and for rarity. The points for a
-  father's, mother's or spouse's surname, copies, and entries as they're shown go by what's written.
+- It counts as a written one would when it agrees, for rarity, and when the person, groom or bride is
+  accepted. The points for a father's, mother's or spouse's surname, copies, and entries as they're shown
+  go by what's written.
 
 Leads and decisions
 - An entry is one lead, in its best role, and a decision covers the whole entry. A tie goes to the first

@@ -25,11 +25,15 @@ pub spec fn has_known_dates(life: Life, stated: [Event], accepted: [Sighting]) -
     and (every sighting in accepted { is_part_of(sighting.event, life) })
 }
 
-// Whether it's a relative who only borrows their surname, and isn't known to be male.
-spec fn is_doubtful(sighting: Sighting, sex: Sex?) -> Bool {
-  sighting.event.kind.is_as_relative()
-    and sighting.lender is not none
-    and (sighting.person.sex else sex) != :male
+// Whether the researcher gave this surname, or an accepted entry has it for someone other than a
+// relative who only borrows it and isn't known to be male.
+spec fn is_vouched_for(surname: Word, ancestor: Ancestor, accepted: [Sighting], sex: Sex?) -> Bool {
+  ancestor.surnames().has(surname) or any sighting in accepted {
+    sighting.person.words(:surname).has(surname)
+      and (not sighting.event.kind.is_as_relative()
+        or sighting.lender is none
+        or (sighting.person.sex else sex) == :male)
+  }
 }
 
 pub fn Profile.of(ancestor: Ancestor, accepted: [Sighting]) -> Profile {
@@ -49,9 +53,7 @@ pub fn Profile.of(ancestor: Ancestor, accepted: [Sighting]) -> Profile {
 
   // A birth surname rules out other surnames, so a relative's guess at one is taken only for a man.
   claim every word in result.known(:surname) {
-    ancestor.surnames().has(word) or any sighting in accepted {
-      sighting.person.words(:surname).has(word) and not is_doubtful(sighting, result.sex)
-    }
+    is_vouched_for(word, ancestor, accepted, result.sex)
   }
 
   events = ancestor.events() + accepted.map(sighting => sighting.event)
@@ -82,6 +84,8 @@ pub fn Profile.of(ancestor: Ancestor, accepted: [Sighting]) -> Profile {
 
 // Returns the surnames that the ancestor may have been born with, and those taken by marriage.
 fn sort_surnames(ancestor: Ancestor, accepted: [Sighting], sex: Sex?) -> (List<Word>, List<Word>) {
+  claim every word in result.0 { is_vouched_for(word, ancestor, accepted, sex) }
+
   var at_birth = ancestor.surnames(), husbands = List<Word>()
   if sex != :male {
     husbands = ancestor.person().words(:spouse_surname)
@@ -90,12 +94,16 @@ fn sort_surnames(ancestor: Ancestor, accepted: [Sighting], sex: Sex?) -> (List<W
 
   var later = List<Word>()
   for sighting in accepted {
+    invariant every known in at_birth { is_vouched_for(known, ancestor, accepted, sex) }
+
     for word in sighting.person.words(:surname) {
+      invariant every known in at_birth { is_vouched_for(known, ancestor, accepted, sex) }
+
       is_from_birth = match sighting.event.kind {
         :birth | :baptism => true
         :marriage | :late_baptism => not husbands.any(married => married.key == word.key)
         :death | :burial => sex == :male
-        :fatherhood | :motherhood | :wedlock => is_born_with(word, sighting.person, sex)
+        :fatherhood | :motherhood | :wedlock => is_born_with(word, sighting, sex) else continue
       }
 
       if is_from_birth { at_birth.push(word) } else { later.push(word) }
@@ -105,11 +113,12 @@ fn sort_surnames(ancestor: Ancestor, accepted: [Sighting], sex: Sex?) -> (List<W
   (distinct(at_birth), distinct(husbands + later))
 }
 
-// Whether this surname of a relative is the one that they were born with. A woman's is taken as her
-// husband's, unless the entry gives him another.
-fn is_born_with(surname: Word, relative: Person, sex: Sex?) -> Bool {
-  (relative.sex else sex) != :female
-    or relative.words(:spouse_surname).any(husbands => husbands.key != surname.key)
+// Whether a relative was born with this surname, as opposed to marrying into it. Returns none if it
+// may be neither, as when a mother borrows that of her married daughter.
+fn is_born_with(surname: Word, relative: Sighting, sex: Sex?) -> Bool? {
+  if (relative.person.sex else sex) == :male { return true }
+  if relative.person.words(:spouse_surname).all(other => other.key == surname.key) { return false }
+  if relative.lender is none { true } else { none }
 }
 
 fn distinct(words: [Word]) -> List<Word> {

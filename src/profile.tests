@@ -62,25 +62,32 @@ test "a person's borrowed surname is added as a written one is" {
 }
 
 // Returns the birth surnames and the married names that accepting this spouse gives.
-fn surnames_from(said: Str, relative: Person) -> (Text, Text) {
+fn surnames_from(sex: Sex?, relative: Person, lender: Role?) -> (Text, Text) {
   event = relatives.wedlock(timeline.event(:burial, "1850"))
-  profile = Profile.of(wanted(said), [Sighting { person: relative, event, parish: "haworth" }])
+  sighting = Sighting { person: relative, lender, event, parish: "haworth" }
+  profile = Profile.of(Ancestor { forename: "Mary", sex }, [sighting])
   (written(profile.known(:surname)), written(profile.married_names))
 }
 
-test "a relative's surname is from birth, but a woman's only if her husband's is another" {
-  (mary, holt) = (`"forename":"Mary"`, Person { surname: "Holt" })
-  expect surnames_from(mary, Person { ..holt, sex: each(none, Sex.male) }) == ("Holt", "")
-  expect surnames_from(mary + `,"sex":"female"`, holt) == ("", "Holt")
+fn holt(sex: Sex?, spouse: Str) -> Person {
+  Person { surname: "Holt", sex, spouse: Person { surname: spouse }.as_relative() }
+}
 
-  for (husband, expected) in [
-    ("", ("", "Holt")),
-    ("Hoult", ("", "Hoult Holt")),
-    ("Hill", ("Holt", "Hill")),
-  ] {
-    wife = Person { ..holt, sex: Sex.female, spouse: Person { surname: husband }.as_relative() }
-    expect surnames_from(mary, wife) == (expected.0, expected.1)
+test "a relative's surname is from birth if the entry or the search makes him a man" {
+  (said, found) = each<(Sex?, Sex?)>((Sex.male, none), (Sex.male, Sex.male), (none, Sex.male))
+  expect surnames_from(said, holt(found, each("", "Hoult", "Hill")), each(none, Role.person)).0
+    == "Holt"
+}
+
+test "anyone else's is from birth only if it's written, and another is written for their spouse" {
+  (said, found) = (each(none, Sex.female), each(none, Sex.female))
+  for lender in [none, some(Role.person)] {
+    expect surnames_from(said, holt(found, ""), lender) == ("", "Holt")
+    expect surnames_from(said, holt(found, "Hoult"), lender) == ("", "Hoult Holt")
   }
+
+  expect surnames_from(said, holt(found, "Hill"), none) == ("Holt", "Hill")
+  expect surnames_from(said, holt(found, "Hill"), Role.person) == ("", "Hill")
 }
 
 type Family = holt | hill | wood
