@@ -341,6 +341,39 @@ test "a baptism is offered in each spelling that README.md says is caught" with 
   })
 }
 
+test "an ending in o, a doubled consonant or ey after l doesn't hide a lead" with scenarios {
+  pair = each(
+    ["Munro", "Munroe"],
+    ["Pasco", "Pascoe"],
+    ["Barlow", "Barlo"],
+    ["Bachus", "Bacchus"],
+    ["Dixon", "Dixxon"],
+    ["Nichols", "Nicchols"],
+    ["Clay", "Cley"],
+  )
+
+  with_server(() => {
+    (haworth, first) = (anns_register(), each(0, 1))
+    entry = haworth.add("baptism", "1790-03-14", person(named("John", pair[1 - first])))
+    wanted = haworth.want(named("John", pair[first]) + `,"born":"1790"`)
+    expect haworth.scores(wanted) == "person 84"
+    expect accept(haworth.volunteer, wanted, entry).status() == 200
+  })
+}
+
+test "Pask's baptism isn't offered for Pascoe" with scenarios {
+  with_server(() => {
+    expect points_for_baptism(named("John", "Pascoe"), named("John", "Pask")) == "no lead"
+  })
+}
+
+test "Zacchariah's baptism is offered for Zachariah" with scenarios {
+  with_server(() => {
+    expect points_for_baptism(named("Zachariah", "Pickles"), named("Zacchariah", "Pickles"))
+      == "88: surname 38, forename 15, parish 15, date 20"
+  })
+}
+
 test "Hanna's baptism is offered for Hannah" with scenarios {
   with_server(() => {
     expect points_for_baptism(named("Hannah", "Pickles"), named("Hanna", "Pickles"))
