@@ -100,6 +100,45 @@ test "a habit of spelling never hides a surname" (pattern: Pattern) {
   }
 }
 
+// Every run of three of these letters. They're all that a rule looks for beside another letter.
+fn triples() -> List<Text> {
+  letters = "acdeghilmoprstwxyþ".char_list()
+  letters.flat_map(a => letters.flat_map(b => letters.map(c => "{a}{b}{c}")))
+}
+
+fn key_of(name: Str) -> Text { surname(name)?.key else panic("it's blank") }
+
+test "a doubled consonant never matters, wherever it stands" {
+  (head, tail) = (each("", "mc", "mac", "ba"), each("", "y", "od", "erd"))
+  for middle in triples() {
+    name = head + middle + tail
+    for (at, char) in unicode.char_indices(name) {
+      if not is_vowel(char) {
+        expect key_of("{name[..at]}{char}{name[at..]}") == key_of(name)
+      }
+    }
+  }
+}
+
+// Some of these agreed through their w or their e, and mustn't be parted by hearing the o.
+test "o, oe and ow are one ending after any syllable, and it's heard" {
+  head = each("Mc", "Mac", "Ba", "Pi")
+  for middle in triples() {
+    stem = head + middle
+    for ending in ["oe", "ow", "owe", "aw"] { expect key_of(stem + ending) == key_of(stem + "o") }
+    expect key_of(stem + "loe") != key_of(stem + "l")
+  }
+}
+
+test "ay and ey agree after any consonants, but for Ley" {
+  consonants = "bcdfghjklmnpqrstvwxz".chars.map(char => "{char}")
+  for first in consonants + ["", "sc", "sch", "sp"] {
+    for start in consonants.map(second => first + second) {
+      expect (key_of(start + "ay") == key_of(start + "ey")) == (start is not "l" | "ll")
+    }
+  }
+}
+
 // As README.md says, a vowel does matter beside c, p or w, or between two of the same sound.
 test "a later vowel can be left out between any two consonants" (pattern: Pattern) {
   for first in "bdfgklmnrstvxz".chars {
