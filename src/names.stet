@@ -199,11 +199,9 @@ fn sound_of(letters: Str) -> Text {
     after = chars.get(at + 1) else ' '
     rest = chars[at + 1..]
     heard = match char {
-      // McIver, not Macey
-      'c' if chars[..at] is ['m', 'a'] and after != 'h' and rest.size > 3 => 'k'
+      'c' if chars[..at] is ['m', 'a'] and after != 'h' and is_name_after_mac(rest) => 'k'
       'c' => if after is 'e' | 'i' | 'y' { 's' } else if after == 'h' { 'c' } else { 'k' }
       'd' if after == 'g' and next_consonants_are(rest, "gr") => continue  // Rodgers
-      'e' if not has_vowel and before != 'l' and rest is ['y'] | ['y', 'e'] => 'a'  // Grey, not Ley
       'p' if after == 'h' and not next_consonants_are(rest, "hrd") => 'f'  // Phillips, not Shepherd
       'p' if before == 'm' and after == 's' => continue
       // An h is heard after s or t, even across a vowel, as in Whitehead and Whithead.
@@ -235,17 +233,35 @@ fn sound_of(letters: Str) -> Text {
   if sound.is_empty() { letters } else { sound }
 }
 
-// Writes Mc as Mac and each letter in its plain form, and drops the h that ends Hannah.
+// As in McIver or McInns, but not in Macey, Macer or Macere.
+fn is_name_after_mac(rest: [Char]) -> Bool {
+  rest.size > 3 or (rest is [_, middle, end] and not is_vowel(middle) and end != 'e')
+}
+
+// Writes Mc as Mac, a doubled consonant once, and each letter and ending in its plain form.
 fn spelled_out(letters: Str) -> List<Char> {
-  var chars = List<Char>()
+  var chars = List<Char>(), last = ' '
   chars.reserve(letters.size)
   for char in letters.chars {
+    if char == last and not is_vowel(char) { continue }
+    last = char
     if char == 'c' and chars is ['m'] { chars.push('a') }
     if plain_form(char) is some(plain) { chars += plain.char_list() } else { chars.push(char) }
   }
 
-  if chars is [.., vowel, 'h'] and is_vowel(vowel) { _ = chars.pop() }
+  simplify_ending(edit chars)
   chars
+}
+
+fn simplify_ending(edit chars: List<Char>) {
+  // Hannah, Munroe, Barlowe and Wardlaw each end in a vowel that's heard.
+  if chars is [.., vowel, 'h'] and is_vowel(vowel) { _ = chars.pop() }
+  if chars is [.., 'o', 'e'] | [.., 'a' | 'o', 'w', 'e'] { _ = chars.pop() }
+  if chars is [.., 'a' | 'o', 'w'] { _ = chars.pop() }
+
+  // Grey is Gray and Cley is Clay, but Ley is Lee.
+  at = chars.find_where(is_vowel) else return
+  if chars[at..] is ['e', 'y'] | ['e', 'y', 'e'] and chars[..at] is not ['l'] { chars[at] = 'a' }
 }
 
 // Apart from x, these are the letters that have no accent for `letters_of` to take off.

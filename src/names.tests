@@ -134,6 +134,7 @@ test "ay and ey agree after any consonants, but for Ley" {
   consonants = "bcdfghjklmnpqrstvwxz".chars.map(char => "{char}")
   for first in consonants + ["", "sc", "sch", "sp"] {
     for start in consonants.map(second => first + second) {
+      if start == "mc" { continue }  // That's a syllable of its own.
       expect (key_of(start + "ay") == key_of(start + "ey")) == (start is not "l" | "ll")
     }
   }
@@ -184,9 +185,17 @@ test "all of a surname's spellings agree with each other" {
     "Haworth,Hawarth",
     "McKay,McKaye,MacKay,Mackey,Mackie",
     "McRae,McRay,Macrae",
+    "McInns,McIns,MacInns,Mackinns",
+    "Macer,Macere,Maser",
+    "Wardlaw,Wardlawe,Wardlow,Wardlowe,Wardloe,Wardlo",
+    "Askew,Askewe,Askue",
   )
 
   expect surname_keys(spellings).size == 1
+}
+
+test "a last e that is heard isn't told from a silent one, as README.md says" {
+  expect surname_keys(each("Montague,Montagu", "Phoebe,Phoeby", "Andrew,Androw")).size == 2
 }
 
 test "different surnames don't agree" {
