@@ -291,10 +291,14 @@ pub fn Entry.problem(self, today: time.Date) -> Problem? {
 pub type Fingerprint = [u8; 32]
 
 // Two transcriptions that say the same have the same fingerprint, whatever their source, case and
-// punctuation. It's saved in the keys of `State.rejected_wordings`, so a change to it has to make
-// those keys again from their rows.
+// punctuation. It's saved in each `WordingRow`, so a change to it needs a new version of that,
+// whose `upgrade` works it out again. Raise the number below too, so that no old row's key is made
+// again.
 pub fn Entry.fingerprint(self) -> Fingerprint {
-  var content = "{@kind.name} {@parish}"
+  claim never panics
+  claim terminates
+
+  var content = "2 {@kind.name} {@parish}"
   for role in @own_roles() {
     (person, event) = (@subject(role), @event(role))
     content.add(

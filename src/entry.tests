@@ -185,10 +185,10 @@ test "a fingerprint depends on what an entry says, and not on how it was typed" 
 }
 
 // If this changes, saved rejections no longer hide their wordings. See `Entry.fingerprint`.
-test "a fingerprint is what earlier releases saved" {
+test "a fingerprint is what version 2 of a rejected wording saves" {
   person = `{"forename":"John W.","surname":"Holt","sex":"male","age":60,"trade":"N/A"}`
   expect codec.hex(read(`"kind":"burial","date":"1790","person":` + person).fingerprint())
-    == "0c98369cc8b079e728158f7a8e22d63be48b95ad6e466eca733357239447d5d8"
+    == "e04769edf86324ec6ef735c4c96593e392d059c5a24bc50e94f4a0ec175f21c6"
 }
 
 // Something that's typed in a field, and what a reader of the register would take from it.

@@ -151,19 +151,40 @@ pub DecisionIndexes is store.Indexes<(Text, Text, Text), Decision> {
   }
 }
 
-// The researcher, the ancestor and the entry, and what that said when it was rejected.
+// The researcher, the ancestor and the entry. The last part only keeps that entry's wordings apart,
+// since an older row has an older kind of fingerprint there.
 pub type WordingKey = (Text, Text, Text, Fingerprint)
 
-// Leads are matched by the key alone. The entry is kept since a correction erases it, and it would
-// be needed if what counts as the same ever changed.
-pub data WordingRow { entry: Entry }
+// Leads are matched by the fingerprint, which is too slow to work out whenever a row is indexed or
+// removed. The entry is kept since a correction erases it, and it's needed whenever what counts as
+// the same changes.
+pub data WordingRow { entry: Entry, fingerprint: Fingerprint }
 
-pub data WordingIndexes { fingerprint: store.Index<(Text, Text, Fingerprint)> }
+pub fn WordingRow.of(take entry: Entry) -> WordingRow {
+  WordingRow { fingerprint: entry.fingerprint(), entry }
+}
+
+pub WordingRow is store.Row {
+  version = 2
+  fn upgrade(take old: WordingRowV1) -> WordingRow { WordingRow.of(take old.entry) }
+}
+
+data WordingRowV1 { entry: Entry }
+pub WordingRowV1 is store.Row
+
+pub data WordingIndexes {
+  // By researcher and ancestor.
+  fingerprint: store.Index<(Text, Text, Fingerprint)>,
+
+  // By researcher, ancestor and entry.
+  lead: store.Index<(Text, Text, Text, Fingerprint)>,
+}
 
 pub WordingIndexes is store.Indexes<WordingKey, WordingRow> {
-  fn add_keys(edit self, key: WordingKey, _row: WordingRow) {
-    (researcher, ancestor_id, _, fingerprint) = key
-    @fingerprint.add((researcher, ancestor_id, fingerprint))
+  fn add_keys(edit self, key: WordingKey, row: WordingRow) {
+    (researcher, ancestor_id, entry_id, _) = key
+    @fingerprint.add((researcher, ancestor_id, row.fingerprint))
+    @lead.add((researcher, ancestor_id, entry_id, row.fingerprint))
   }
 }
 
@@ -287,17 +308,40 @@ pub fn State.reject(edit self, researcher: Str, ancestor_id: Str, entry_id: Str)
 
   claim @decisions.row((researcher, ancestor_id, entry_id)) == :rejected
   claim @entries.row(entry_id) is some(row)
-    and @rejected_wordings.row((researcher, ancestor_id, entry_id, row.entry.fingerprint()))
-      is not none
+    and @was_rejected_as((researcher, ancestor_id, entry_id), row.entry.fingerprint())
 
   @decisions.put((researcher, ancestor_id, entry_id), :rejected)
   @keep_wording(researcher, ancestor_id, entry_id)
 }
 
 pub fn State.keep_wording(edit self, researcher: Str, ancestor_id: Str, entry_id: Str) {
-  entry = @entry(entry_id).entry
-  key = (researcher, ancestor_id, entry_id, entry.fingerprint())
-  if not @rejected_wordings.has(key) { @rejected_wordings.insert(key, WordingRow { entry }) }
+  row = WordingRow.of(@entry(entry_id).entry)
+  if @has_wording((researcher, ancestor_id, entry_id), row.fingerprint) { return }
+
+  key = (researcher, ancestor_id, entry_id, row.fingerprint)
+  @rejected_wordings.insert(key, row)
+  prove @has_fingerprint(key, key.3)
+}
+
+spec fn State.has_fingerprint(self, key: WordingKey, fingerprint: Fingerprint) -> Bool {
+  @rejected_wordings.row(key) is some(row) and identical(row.fingerprint, fingerprint)
+}
+
+// Whether the entry was rejected for the ancestor while it had this fingerprint.
+pub spec fn State.was_rejected_as(
+  self,
+  lead: (Text, Text, Text),
+  fingerprint: Fingerprint,
+) -> Bool {
+  any key: WordingKey {
+    key.0 == lead.0 and key.1 == lead.1 and key.2 == lead.2 and @has_fingerprint(key, fingerprint)
+  }
+}
+
+fn State.has_wording(self, lead: (Text, Text, Text), fingerprint: Fingerprint) -> Bool {
+  claim result == @was_rejected_as(lead, fingerprint)
+
+  @rejected_wordings.count_by(it => it.lead, (lead.0, lead.1, lead.2, fingerprint)) > 0
 }
 
 // Whether it's a rejection that was saved before their wordings were kept.
@@ -312,8 +356,9 @@ pub spec fn State.repeats_a_rejection(
   ancestor_id: Str,
   entry: Entry,
 ) -> Bool {
-  any entry_id: Text {
-    @rejected_wordings.row((researcher, ancestor_id, entry_id, entry.fingerprint())) is not none
+  fingerprint = entry.fingerprint()
+  any key: WordingKey {
+    key.0 == researcher and key.1 == ancestor_id and @has_fingerprint(key, fingerprint)
   }
 }
 
@@ -522,15 +567,15 @@ pub State is saved_state.Stored {
     has_wording = decisions.all_changes(before.decisions, ((owner, id, entry_id), _, later) => {
       later != :rejected
         or (entries.get(entry_id) is some(row)
-          and rejected_wordings.has((owner, id, entry_id, row.entry.fingerprint())))
+          and after.has_wording((owner, id, entry_id), row.entry.fingerprint()))
     })
 
     // Any other row would hide leads that nobody has decided about.
     is_its_wording = rejected_wordings.all_changes(before.rejected_wordings, (key, _, later) => {
-      (owner, id, entry_id, fingerprint) = key
+      (owner, id, entry_id, _) = key
       later is none
         or (decisions.get((owner, id, entry_id)) == :rejected
-          and entries.get(entry_id)?.entry.fingerprint() == fingerprint)
+          and entries.get(entry_id)?.entry.fingerprint() == later?.fingerprint)
     })
 
     kept_wording = tx.keeps_rule(

@@ -210,8 +210,19 @@ test "a rejection keeps what its entry says then, and nothing else" {
 
   entry = numbered_burial(1).entry
   expect broken_by("ann", state => {
-    state.rejected_wordings.put(("ann", "a0", "e0", entry.fingerprint()), WordingRow { entry })
+    state.rejected_wordings.put(("ann", "a0", "e0", entry.fingerprint()), WordingRow.of(entry))
   }) == rule
+}
+
+test "a wording that was saved under an older fingerprint is still matched, and kept once" {
+  var state = ann_at_work()
+  entry = state.entry("e0").entry
+  forget_wordings(edit state)
+  state.rejected_wordings.put(("ann", "a0", "e0", [0; 32]), WordingRow.of(entry))
+  expect state.has_rejected_wording("ann", "a0", entry)
+
+  reject(edit state, 0)
+  expect state.rejected_wordings.size() == 1
 }
 
 test "a member keeps at most 20,000 decisions" {
