@@ -151,6 +151,24 @@ test "two people whose names differ only in an initial each get an entry" with s
   })
 }
 
+// The reply to posting the baptism of someone on 1790-03-14.
+fn Register.post_baptism(self, forename: Str, surname: Str) -> Reply {
+  body = entry_json("baptism", @parish, "1790-03-14", person(named(forename, surname)))
+  @volunteer.post("/entries", body)
+}
+
+test "a forename that differs only in its spaces or punctuation is a copy" with scenarios {
+  with_server(() => {
+    (first, again) = each(("Eliz-th", "Eliz.th"), ("Eliz-th", "Eliz'th"), ("Mary Ann", "Maryann"))
+    haworth = anns_register()
+    id = haworth.post_baptism(first, "Pickles").text_at("id")
+    expect haworth.post_baptism(again, "Pickles").text_at("error") == "duplicate"
+
+    corrected = entry_json("baptism", haworth.parish, "1790-03-14", person(named(again, "Pickles")))
+    expect haworth.volunteer.put("/entries/{id}", corrected).text_at("person.forename") == again
+  })
+}
+
 test "only its transcriber corrects an entry, and not into a copy of another" with scenarios {
   with_server(() => {
     (vic, ann) = (sign_up("vic"), sign_up("ann"))
@@ -983,6 +1001,19 @@ test "a rejected lead doesn't come back, however it or the search changes" with 
     power_loss()
     start([])
     expect offered(ann, wanted + "/leads?min_score=-1000") == []
+  })
+}
+
+test "a rejected lead doesn't come back in other capitals" with scenarios {
+  with_server(() => {
+    haworth = anns_register()
+    entry = haworth.post_baptism("Geo.W.", "Pickles").text_at("id")
+    wanted = haworth.want(named("George", "Pickles") + `,"born":"1790"`)
+    expect reject(haworth.volunteer, wanted, entry).status() == 204
+
+    again = haworth.post_baptism("GEO.W.", "PICKLES")
+    expect again.status() == 409 and again.text_at("error") == "duplicate"
+    expect haworth.leads(wanted) == []
   })
 }
 

@@ -63,12 +63,12 @@ fn main() {
   var server = start()
   (ann, bob) = (log_in("ann"), log_in("bob"))
   [george, john] = ancestors(ann) else panic("an ancestor is lost")
-  [_, shouted, _] =
+  [_, _, _] =
     ann.get_json<Entries>("/parishes/{john.parish}/entries").entries else panic("an entry is lost")
   _ = bury_soldier(ann, john.parish, "14th")
 
   for _ in 0..2 {
-    if leads(ann, george).map(lead => lead.entry) != [shouted] { panic("George's leads are wrong") }
+    if not leads(ann, george).is_empty() { panic("the rejected baptism or its twin is offered") }
     if not leads(ann, john).is_empty() { panic("the rejected wording is offered") }
 
     [mary] = ancestors(bob) else panic("Mary is lost")
