@@ -1,4 +1,5 @@
 import codec
+import unicode
 
 fn read(fields: Str) -> Entry { json.decode<Entry>(`{"parish":"p",` + fields + "}") }
 
@@ -204,7 +205,11 @@ table Typed     | text: Str | says: Str {
 }
 
 fn burial_with(field: Field, typed: [Typed]) -> Entry {
-  text = json.quote(typed.map(one => one.text).join(" "))
+  burial_saying(field, typed.map(one => one.text).join(" "))
+}
+
+fn burial_saying(field: Field, written: Str) -> Entry {
+  text = json.quote(written)
   member = match field.name.cut('_') {
     (relation, some(name)) => "\"{relation}\":\{\"{name}\":{text}}"
     (name, none) => "\"{name}\":{text}"
@@ -222,5 +227,59 @@ test "two entries are copies exactly when their names and trades say the same" (
   for field in Field.all {
     expect (burial_with(field, one).fingerprint() == burial_with(field, other).fingerprint())
       == (said_by(one) == said_by(other))
+  }
+}
+
+// Some of these are blanks or initials, which are told by where a word ends.
+type Piece = geo | w | th | mary | n | a | not_known | unknown | illegible
+
+table Gap  | text: Str {
+  nothing  | ""
+  space    | " "
+  stop     | "."
+  hyphen   | "-"
+  comma    | ","
+  quote    | "'"
+  bracket  | "]"
+  no_break | "\u{a0}"
+}
+
+// How one letter is typed. Half of them have nothing after them.
+data Keystroke { is_capital: Bool, gap: Gap? }
+
+test "case, spaces and punctuation never matter, wherever they fall in a name or a trade" (
+  pieces: [Piece; 3],
+  keys: [Keystroke; 8],
+) {
+  for count in 1..=pieces.size {
+    plain = pieces[..count].map(piece => piece.name).join(" ")
+    var typed = ""
+    for at, letter in plain.chars.filter(char => char is 'a'..='z') {
+      key = keys[at % keys.size]
+      typed.push_char(if key.is_capital { unicode.upper_char(letter) } else { letter })
+      typed.add(key.gap?.text else "")
+    }
+
+    for field in Field.all {
+      expect burial_saying(field, typed).fingerprint() == burial_saying(field, plain).fingerprint()
+    }
+  }
+}
+
+// Every character that has another case, or is a space or a punctuation mark.
+test "nor do they matter in any other script" {
+  field = each(Field.surname, Field.forename, Field.trade)
+  plain = burial_saying(field, "MaryAnn").fingerprint()
+  for code in 0..0x20000 {
+    char = Char.of(u32(code)) else continue
+    (text, label) = ("Mary{char}Ann", unicode.category(char).label)
+    if label.starts_with("P") or label.starts_with("Z") {
+      expect burial_saying(field, text).fingerprint() == plain
+    }
+
+    if unicode.is_lower(char) or unicode.is_upper(char) {
+      expect burial_saying(field, unicode.upper(text)).fingerprint()
+        == burial_saying(field, unicode.lower(text)).fingerprint()
+    }
   }
 }
