@@ -27,6 +27,7 @@ None.
 13. Raising an ancestor's `age_leeway` never rules out an entry that was possible before.
 14. A surname that an accepted relative only borrowed never rules out another entry, unless they're known
     to be male.
+15. Entries whose names and trades differ only in case, spaces or punctuation say the same.
 
 ## Other rules
 Dates
@@ -111,9 +112,10 @@ Leads and decisions
 Parishes, entries and accounts
 - Every member may both transcribe and search.
 - A parish is never changed or removed. One with the same name as a neighbor is refused as a copy.
-- An entry that says the same as another, apart from its source, case, punctuation and how its blanks
-  are written, is refused with 409, and the `location` header names the first. A transcription
-  that differs at all, even in an initial, is a new entry.
+- An entry that says the same as another, apart from its source, case, accents, spaces, punctuation and
+  how its blanks are written, is refused with 409, and the `location` header names the first. So Maryann
+  is a copy of Mary Ann, though its transcriber may correct one to the other. A transcription that
+  differs in anything else is a new entry, even in an initial, or in having N.N. in place of a blank.
 - Saved entries that already say the same stay separate, and each can still be corrected. They're
   accepted one by one, but rejecting one hides the others.
 - An entry is never removed.

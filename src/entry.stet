@@ -290,10 +290,10 @@ pub fn Entry.problem(self, today: time.Date) -> Problem? {
 
 pub type Fingerprint = [u8; 32]
 
-// Two transcriptions that say the same have the same fingerprint, whatever their source, case and
-// punctuation. It's saved in each `WordingRow`, so a change to it needs a new version of that,
-// whose `upgrade` works it out again. Raise the number below too, so that no old row's key is made
-// again.
+// Two transcriptions that say the same have the same fingerprint, whatever their source, case,
+// spaces and punctuation. It's saved in each `WordingRow`, so a change to it needs a new version of
+// that, whose `upgrade` works it out again. Raise the number below too, so that no old row's key is
+// made again.
 pub fn Entry.fingerprint(self) -> Fingerprint {
   claim never panics
   claim terminates

@@ -189,7 +189,7 @@ test "a fingerprint depends on what an entry says, and not on how it was typed" 
 test "a fingerprint is what version 2 of a rejected wording saves" {
   person = `{"forename":"John W.","surname":"Holt","sex":"male","age":60,"trade":"N/A"}`
   expect codec.hex(read(`"kind":"burial","date":"1790","person":` + person).fingerprint())
-    == "e04769edf86324ec6ef735c4c96593e392d059c5a24bc50e94f4a0ec175f21c6"
+    == "eee7d9c3f30b9877414b4406c1e71485e5c2e52d33f67a078e1b975375ab87c8"
 }
 
 // Something that's typed in a field, and what a reader of the register would take from it.
@@ -228,6 +228,15 @@ test "two entries are copies exactly when their names and trades say the same" (
     expect (burial_with(field, one).fingerprint() == burial_with(field, other).fingerprint())
       == (said_by(one) == said_by(other))
   }
+}
+
+test "a missing word among forenames says nothing, but initials in place of a blank do" {
+  [mary, unread, blank, initials] = ["Mary", "[illegible] Mary unknown", "", "N.N."].map(
+    written => { burial_saying(:forename, written).fingerprint() }
+  ) else panic("there are four")
+
+  expect unread == mary and initials != blank
+  expect burial_saying(:surname, "N.N.").fingerprint() != blank
 }
 
 // Some of these are blanks or initials, which are told by where a word ends.

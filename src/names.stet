@@ -131,16 +131,26 @@ fn is_abbreviation(start: Str, ending: Str) -> Bool {
   }
 }
 
-// What a surname or a trade says, however it's typed. An initial is too little to match by, but it
-// does tell two people apart, so here it's kept.
+// What a field says, however it's typed. An initial is too little to match by, but it does tell two
+// people apart, so here it's kept.
 pub fn gist(written: Str) -> Text {
-  letters = letters_of(written)
+  // The capital of a dotless i is a plain I.
+  letters = letters_of(written).replace("ı", "i")
   if is_missing_field(letters) { "" } else { letters }
 }
 
+// Passes over a missing word among several forenames. That has to be wherever its letters stand,
+// since spaces don't matter.
 pub fn gist_of_forenames(written: Str) -> Text {
-  parts = split_forenames(written).map(part => letters_of(part))
-  parts.filter(letters => not is_missing_word(letters)).join(" ")
+  var said = ""
+  for char in gist(written).chars {
+    said.push_char(char)
+    if (said.strip_suffix("unknown") else said.strip_suffix("illegible")) is some(start) {
+      said = copy start
+    }
+  }
+
+  said
 }
 
 fn forename(written: Str) -> Word? {

@@ -323,7 +323,7 @@ test "forenames and initials say the same, whatever is typed between them" (
   typed = typed_with(given, gaps)
   expect forenames(typed).map(word => word.letters)
     == given.filter(one => one is not :j | :w | :e_acute).map(one => letters_of(one.text))
-  expect gist_of_forenames(typed) == given.map(one => letters_of(one.text)).join(" ")
+  expect gist_of_forenames(typed) == given.map(one => letters_of(one.text)).join("")
 }
 
 test "initials alone are never a name, however they're typed" (given: [Given; 3], gaps: [Gap; 2]) {

@@ -74,7 +74,7 @@ pub fn Person.words(self, field: Field) -> List<Word> {
   if word is some(found) { [found] } else { [] }
 }
 
-// What the field says, whatever its case and punctuation.
+// What the field says, whatever its case, spaces and punctuation.
 pub fn Person.gist(self, field: Field) -> Text {
   if field is :forename | :father_forename | :mother_forename | :spouse_forename {
     names.gist_of_forenames(@written(field))
