@@ -169,6 +169,16 @@ test "a forename that differs only in its spaces or punctuation is a copy" with 
   })
 }
 
+test "two people whose names differ only in a digit or a vowel sign each get an entry"
+    with scenarios {
+  with_server(() => {
+    haworth = anns_register()
+    for forename in each(["Twin 1", "Twin 2"], ["राम", "रीमा"]) {
+      expect haworth.post_baptism(forename, "Holt").status() == 201
+    }
+  })
+}
+
 test "only its transcriber corrects an entry, and not into a copy of another" with scenarios {
   with_server(() => {
     (vic, ann) = (sign_up("vic"), sign_up("ann"))
@@ -1014,6 +1024,25 @@ test "a rejected lead doesn't come back in other capitals" with scenarios {
     again = haworth.post_baptism("GEO.W.", "PICKLES")
     expect again.status() == 409 and again.text_at("error") == "duplicate"
     expect haworth.leads(wanted) == []
+  })
+}
+
+test "rejecting a soldier in one regiment leaves his namesake in another" with scenarios {
+  with_server(() => {
+    haworth = anns_register()
+    (ann, smith) = (haworth.volunteer, named("John", "Smith"))
+    trades = ["Private, 14th Foot", "Private, 76th Foot", "PRIVATE 14TH FOOT"]
+    replies = trades.map(trade => {
+      soldier = person(smith + ",\"trade\":\"{trade}\"")
+      ann.post("/entries", entry_json("burial", haworth.parish, "1813", soldier))
+    })
+
+    expect replies.map(reply => reply.status()) == [201, 201, 409]
+    expect replies[2].text_at("error") == "duplicate"
+
+    wanted = haworth.want(smith)
+    expect reject(ann, wanted, replies[0].text_at("id")).status() == 204
+    expect offered(ann, wanted + "/leads?min_score=-999") == [replies[1].text_at("id")]
   })
 }
 

@@ -66,10 +66,11 @@ fn main() {
   [_, _, _] =
     ann.get_json<Entries>("/parishes/{john.parish}/entries").entries else panic("an entry is lost")
   _ = bury_soldier(ann, john.parish, "14th")
+  other = bury_soldier(ann, john.parish, "76th")
 
   for _ in 0..2 {
     if not leads(ann, george).is_empty() { panic("the rejected baptism or its twin is offered") }
-    if not leads(ann, john).is_empty() { panic("the rejected wording is offered") }
+    if leads(ann, john).map(lead => lead.entry) != [other] { panic("John's leads are wrong") }
 
     [mary] = ancestors(bob) else panic("Mary is lost")
     if mary.accepted != [Acceptance { role: "mother" }] { panic("the acceptance is lost") }
