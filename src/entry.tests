@@ -292,3 +292,33 @@ test "nor do they matter in any other script" {
     }
   }
 }
+
+// The digits of every script, leaving out those that are only another style of one.
+fn all_digits() -> Text {
+  var digits = ""
+  for code in 0..0x20000 {
+    char = Char.of(u32(code)) else continue
+    if unicode.is_digit(char) and unicode.nfkd("{char}") == "{char}" { digits.push_char(char) }
+  }
+
+  digits
+}
+
+// The signs for vowels in Devanagari, Bengali, Tamil, Thai, Hebrew and Arabic. Some take up space,
+// and some don't.
+const vowel_signs = "\u{93e}\u{93f}\u{940}\u{941}\u{947}\u{9be}\u{9c1}\u{bbe}\u{bc0}\u{e34}\u{e38}"
+  + "\u{5b4}\u{5b8}\u{64e}\u{650}"
+
+test "each digit and vowel sign makes another entry, in any field that has a letter" {
+  (field, around) = (each(Field.all), each("Twin #", "#th Foot", "J#", "Unknown #", "र#म"))
+  signs = (all_digits() + vowel_signs).chars.map(char => "{char}") + ["", "11", "12", "21"]
+  fingerprints = signs.map(sign => burial_saying(field, around.replace("#", sign)).fingerprint())
+  expect Set.of(fingerprints).size == signs.size
+}
+
+test "a field with no letters is blank, and an accent makes no other entry" {
+  (one, other) = each(("", "14"), ("", "? 2"), ("", "\u{93e}"), ("Muller", "Müller"))
+  for field in Field.all {
+    expect burial_saying(field, one).fingerprint() == burial_saying(field, other).fingerprint()
+  }
+}

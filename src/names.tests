@@ -345,6 +345,11 @@ test "a full stop inside an abbreviation doesn't split it" {
   expect forenames(forms).size == forms.words().count() and forename_keys(forms).size == 1
 }
 
+test "a digit or a vowel sign doesn't change which names and trades agree" {
+  expect trade("Private, 14th Foot")?.key == trade("Private, 76th Foot")?.key
+  expect forename_keys("Twin1 Twin2").size == 1 and surname_keys("राम,रीमा").size == 1
+}
+
 test "a trade may be written as initials" {
   expect trade("J.P.") is not none and trade("J.P.")?.key == trade("JP")?.key
 }
