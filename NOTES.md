@@ -27,7 +27,10 @@ None.
 13. Raising an ancestor's `age_leeway` never rules out an entry that was possible before.
 14. A surname that an accepted relative only borrowed never rules out another entry, unless they're known
     to be male.
-15. Entries whose names and trades differ only in case, spaces or punctuation say the same.
+15. Entries whose names and trades differ only in case, spaces or punctuation say the same. A different
+    digit, in one that isn't blank, makes another entry.
+16. Saved data still opens after an upgrade, with every entry and acceptance, and what I rejected stays
+    rejected.
 
 ## Other rules
 Dates
@@ -116,6 +119,9 @@ Parishes, entries and accounts
   how its blanks are written, is refused with 409, and the `location` header names the first. So Maryann
   is a copy of Mary Ann, though its transcriber may correct one to the other. A transcription that
   differs in anything else is a new entry, even in an initial, or in having N.N. in place of a blank.
+- Digits and vowel signs count for copies and rejected wordings, but not for which names agree. So do a
+  script's other signs, such as a virama or a tone mark. A field with no letters is blank whatever its
+  digits, but "Unknown 1" and "Unknown 2" are two entries, though each scores as a blank.
 - Saved entries that already say the same stay separate, and each can still be corrected. They're
   accepted one by one, but rejecting one hides the others.
 - An entry is never removed.

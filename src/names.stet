@@ -8,11 +8,15 @@ fn letters_of(text: Str) -> Text {
 
   var letters = ""
   for char in unicode.fold_full(unicode.nfkd(text)).chars {
-    is_apostrophe = char is '\u{2bb}' | '\u{2bc}'  // Unicode counts these two as letters.
-    if unicode.is_letter(char) and not is_apostrophe { letters.push_char(char) }
+    if is_letter(char) { letters.push_char(char) }
   }
 
   letters
+}
+
+// Unicode counts these two apostrophes as letters.
+fn is_letter(char: Char) -> Bool {
+  unicode.is_letter(char) and char is not '\u{2bb}' | '\u{2bc}'
 }
 
 fn ascii_letters_of(text: Str) -> Text {
@@ -131,12 +135,40 @@ fn is_abbreviation(start: Str, ending: Str) -> Bool {
   }
 }
 
-// What a field says, however it's typed. An initial is too little to match by, but it does tell two
-// people apart, so here it's kept.
+// What a field says, however it's typed. An initial, a digit or a vowel sign is too little to match
+// by, but it does tell two people apart, so here it's kept.
 pub fn gist(written: Str) -> Text {
-  // The capital of a dotless i is a plain I.
-  letters = letters_of(written).replace("ı", "i")
-  if is_missing_field(letters) { "" } else { letters }
+  if written.is_empty() { return "" }
+
+  folded = if written.is_ascii() {
+    written.lower_ascii()
+  } else {
+    unicode.fold_full(unicode.nfkd(written))
+  }
+
+  var said = ""
+  for char in folded.chars {
+    // The capital of a dotless i is a plain I.
+    if is_letter(char) or is_digit_or_sign(char) {
+      said.push_char(if char == 'ı' { 'i' } else { char })
+    }
+  }
+
+  if is_missing_field(said) or not said.chars.any(is_letter) { "" } else { said }
+}
+
+fn is_digit_or_sign(char: Char) -> Bool {
+  match unicode.category(char) {
+    :decimal_number | :letter_number | :other_number | :spacing_mark => true
+    :nonspacing_mark => not is_accent(char) and not unicode.is_default_ignorable(char)
+    else => false
+  }
+}
+
+// Unicode's blocks of diacritical marks.
+fn is_accent(char: Char) -> Bool {
+  char is '\u{300}'..='\u{36f}' | '\u{1ab0}'..='\u{1aff}' | '\u{1dc0}'..='\u{1dff}'
+    or char is '\u{20d0}'..='\u{20ff}' | '\u{fe20}'..='\u{fe2f}'
 }
 
 // Passes over a missing word among several forenames. That has to be wherever its letters stand,
