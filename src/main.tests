@@ -447,6 +447,17 @@ test "a surname of N.N. doesn't lose the lead" with scenarios {
   })
 }
 
+test "a surname of initials with no full stop is borrowed from the father" with scenarios {
+  with_server(() => {
+    (surname, expected) =
+      each(("N N", "person 92"), ("J W", "person 92"), ("J-W", "person 92"), ("JW", ""))
+    haworth = anns_register()
+    father = ",\"father\":\{{named("William", "Pickles")}}"
+    _ = haworth.add("baptism", "1790-03-14", person(named("John", surname) + father))
+    expect haworth.scores(haworth.want(named("John", "Pickles") + `,"born":"1790"`)) == expected
+  })
+}
+
 test "a forename is found when no space parts it from the next" with scenarios {
   with_server(() => {
     forenames = each("W.John", "John.W.", "Wm.John", "John/Jack", "John,Henry", "John\u{2010}Henry")
