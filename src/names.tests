@@ -333,6 +333,39 @@ test "initials alone are never a name, however they're typed" (given: [Given; 3]
   }
 }
 
+table Initial | text: Str {
+  j           | "j"
+  n           | "n"
+  e_acute     | "é"
+  zhe         | "ж"
+}
+
+// An initial, and what's typed before it.
+data Typed { gap: Gap, initial: Initial, is_capital: Bool }
+
+fn Typed.letter(self) -> Text {
+  if @is_capital { unicode.upper(@initial.text) } else { @initial.text }
+}
+
+test "initials are blank in a surname, whatever their case and whatever parts them" (
+  first: Typed,
+  rest: [Typed; 3],
+) {
+  var text = first.letter()
+  for next in rest {
+    text.add(next.gap.text + next.letter())
+    expect surname(text) is none and not is_surname(text)
+    expect surname(text + first.gap.text) is none
+
+    // A whole word makes it a name.
+    expect surname(text + first.gap.text + "Holt") is not none
+  }
+}
+
+test "initials with nothing between them are a surname, and so is a name that begins with one" {
+  expect surname(each("JW", "O Brien", "O'B", "D-Arcy", "李 王")) is not none
+}
+
 test "a full stop inside an abbreviation doesn't split it" {
   forms = each(
     "William W.m Will.m WILL.M",
@@ -352,6 +385,7 @@ test "a digit or a vowel sign doesn't change which names and trades agree" {
 
 test "a trade may be written as initials" {
   expect trade("J.P.") is not none and trade("J.P.")?.key == trade("JP")?.key
+  expect trade("J P")?.key == trade("JP")?.key
 }
 
 test "a trade agrees with its other names" {

@@ -141,6 +141,13 @@ test "each of the researcher's dates is its own event, unless it's blank" {
     and profile.name_keys().is_empty()
 }
 
+test "initials are blank in each of the researcher's surnames" {
+  initials = "\"surname\":\"{each("N N", "J-W", "N.N.")}\""
+  kin = ["father", "mother", "spouse"].map(tie => "\"{tie}\":\{{initials}}").join(",")
+  ancestor = wanted("\"forename\":\"Mary\",\"other_surnames\":[\"J W\"],{initials},{kin}")
+  expect Profile.of(ancestor, []) == Profile.of(wanted(`"forename":"Mary"`), [])
+}
+
 // Every name and trade is its field's name, apart from `blank`, which is left out.
 fn wanted_without(blank: Field?) -> Ancestor {
   said: List<Name?> = Field.all.map(field => if field == blank { none } else { field.name })
