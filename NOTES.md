@@ -65,7 +65,8 @@ A relative's dates
 Names
 - Of several forenames, one that agrees is enough.
 - One letter is an initial only in a script that has capitals, so 李 is a name. Initials with nothing
-  between them, as in JW, are read as a name.
+  between them, as in JW, are read as a name. In a surname, a space, hyphen, full stop, comma or slash
+  always parts them, so H O L T is blank.
 - A lead needs the ancestor's own surname or forename to agree.
 - A father is male, a mother is female, and each is the other's spouse. A `spouse` is married to the
   person, and has the opposite sex if the person's is given. Otherwise they have the ancestor's, whether

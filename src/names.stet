@@ -87,8 +87,14 @@ pub fn has_forename(written: Str) -> Bool {
 
 fn is_blank_forename(letters: Str) -> Bool { is_missing_word(letters) or is_initial(letters) }
 
-// As in N.N. or J. W. It takes a full stop, since H O L T is a name.
-fn is_only_initials(written: Str) -> Bool { written.has('.') and forenames(written).is_empty() }
+// As in N.N., N N or J-W. No surname is abbreviated as W.m is, so here any full stop parts them.
+fn is_only_initials(written: Str) -> Bool {
+  written.chars.any(parts_initials)
+    and unicode.split_where(written, parts_initials)
+      .all(part => is_blank_forename(letters_of(part)))
+}
+
+fn parts_initials(char: Char) -> Bool { char == '.' or is_separator(char) }
 
 // Initials such as J.P. can be a real trade.
 pub fn trade(written: Str) -> Word? { read_field(written, usual_trades) }
