@@ -949,6 +949,43 @@ test "a groom's age has the leeway, for him and for his father" with scenarios {
   })
 }
 
+// The score and the `birth_range` of the only lead of a John Pickles.
+fn Register.johns_lead(self, born: Str, leeway: Int = 0) -> Text {
+  wanted = @want(named("John", "Pickles") + ",\"born\":\"{born}\",\"age_leeway\":{leeway}")
+  reply = json.parse(@volunteer.get(wanted + "/leads?min_score=-999").body)
+  [lead] = reply.at("leads").items().list() else panic("there is one lead")
+  "{lead.at("score").int()} {lead.at("birth_range").opt_text() else "none"}"
+}
+
+test "a baptism's age is under 3, and earns nothing if that's all that it says" with scenarios {
+  with_server(() => {
+    (age, leeway, expected) = each(
+      ("", 0, "92 none"),
+      ("infant", 0, "92 1797-06-02/1800-06-01"),
+      ("2", 0, "112 1797-06-02/1798-06-01"),
+      ("2", 1, "112 1797-06-02/1799-06-01"),
+      ("2", 3, "92 1797-06-02/1800-06-01"),
+    )
+
+    haworth = anns_register()
+    _ = haworth.add(
+      "baptism",
+      "1800-06-01",
+      person(named("John", "Pickles") + ",\"age\":\"{age}\""),
+    )
+    expect haworth.johns_lead("1798", leeway) == expected
+  })
+}
+
+test "a minor at a wedding is at least 12" with scenarios {
+  with_server(() => {
+    haworth = anns_register()
+    (groom, bride) = (named("John", "Pickles") + `,"age":"minor"`, named("Ann", "Holt"))
+    _ = haworth.add("marriage", "1845-06-01", "\"groom\":\{{groom}},\"bride\":\{{bride}}")
+    expect haworth.johns_lead("1826") == "87 1824-06-02/1833-06-01"
+  })
+}
+
 test "the leeway can't be lowered while an accepted entry needs it" with scenarios {
   with_server(() => {
     haworth = anns_register()
