@@ -166,6 +166,65 @@ test "a blank date or age, on either side, gives no points" {
   expect points(john, baptism(`"surname":"Holt"`, "1790")) == "surname 40"
 }
 
+// An age as it's written, and the youngest and oldest whole years that it allows.
+data Stated { text: Text, youngest: Int, oldest: Int }
+
+fn stated_ages(leeway: Int) -> List<Stated> {
+  var ages: List<Stated> = [
+    Stated { text: "infant", youngest: 0, oldest: 2 },
+    Stated { text: "minor", youngest: 0, oldest: 20 },
+    Stated { text: "full age", youngest: 21, oldest: 110 },
+  ]
+
+  for years in 0..=20 {
+    for (text, slack) in [("{years}", leeway), ("about {years}", 3)] {
+      ages.push(Stated { text, youngest: max(years - slack, 0), oldest: years + slack })
+    }
+  }
+
+  ages
+}
+
+table points_for_years(years: Int) -> Int {
+  1..=2   => 20
+  3..=5   => 15
+  6..=12  => 10
+  13..=30 => 5
+  else    => 0
+}
+
+type Year = Int where 1690 <= it <= 1910
+
+test "an age is shown and scored as just the years that both it and the kind of entry allow" (
+  year: Year,
+  leeway: dates.Leeway,
+) {
+  (kind, role, least, most) = each(
+    (entry.Kind.baptism, Role.person, 0, 2),
+    (entry.Kind.late_baptism, Role.person, 0, 110),
+    (entry.Kind.marriage, Role.groom, 12, 110),
+    (entry.Kind.marriage, Role.bride, 12, 110),
+  )
+
+  for age in stated_ages(leeway) {
+    (youngest, oldest) = (max(age.youngest, least), min(age.oldest, most))
+    if youngest > oldest { continue }
+
+    someone = people.Person { age: dates.age(age.text) }
+    date = dates.when("{year}-06-15")
+    found = Entry { kind, parish: "p", date, person: someone, groom: someone, bride: someone }
+    range = "{year - oldest - 1}-06-16/{year - youngest}-06-15"
+    expect found.birth_range(role, leeway)?.to_text() == range
+
+    says_nothing = kind is :baptism and (youngest, oldest) == (0, 2)
+    points = if says_nothing { 0 } else { points_for_years(oldest - youngest + 1) }
+    profile = Profile.of(Ancestor { born: dates.when("{year - youngest}-01-01") }, [])
+    reasons = weigh_dates(profile, found.event(role, leeway)).filter(it => it.about is :age)
+    expect reasons.map(it => it.points) == if points > 0 { [points] } else { [] }
+    expect reasons.all(it => it.why.contains(range))
+  }
+}
+
 // The points for dates that an ancestor earns as the relative in this event.
 fn date_points_for(wanted: Str, event: Event) -> List<Int> {
   profile = Profile.of(json.decode<Ancestor>("\{{wanted}}"), [])
