@@ -200,7 +200,7 @@ pub proof fn more_leeway_is_vaguer(
 pub fn Entry.birth_range(self, role: Role, leeway: Leeway = 0) -> dates.Span? {
   if role.is_relative() or @stated_age(role.principal) == blank_age { return none }
   if (@date else blank_date) == blank_date { return none }
-  @event(role, leeway).born
+  @event(role, leeway).birth_range()
 }
 
 // A surname or a forename of someone in an entry. `has_surname` says whether they have one that

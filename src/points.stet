@@ -16,7 +16,7 @@ spec fn fixed_points(topic: Topic, profile: Profile, sighting: Sighting, nearby:
     :parish => parish_points(profile.parishes, sighting.parish, nearby)
     :date =>
       date_points(profile.timeline, profile.weddings, sighting.event.kind, sighting.event.date)
-    :age => age_points(profile.timeline, sighting.event.kind, sighting.event.born)
+    :age => age_points(profile.timeline, sighting.event)
   }
 }
 
@@ -53,8 +53,8 @@ spec fn date_points(known: Timeline, weddings: List<Span>, kind: timeline.Kind, 
   fit_of_date(known, bounds, weddings, kind, date).0
 }
 
-spec fn age_points(known: Timeline, kind: timeline.Kind, born: Span) -> Int {
-  if kind.is_as_relative() { return 0 }
+spec fn age_points(known: Timeline, event: Event) -> Int {
+  if event.kind.is_as_relative() or event.is_any_infant() { return 0 }
   bounds = known.bounds() else return 0
-  closeness(bounds.born, born)
+  closeness(bounds.born, event.birth_range())
 }

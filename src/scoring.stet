@@ -519,11 +519,16 @@ fn weigh_dates(profile: Profile, event: Event) -> List<Reason> {
     == date_points(profile.timeline, profile.weddings, event.kind, event.date)
   claim profile.has_dates() or result.size == 0
   claim every topic: Topic { topic is :date | :age or points_on(topic, result) == 0 }
-  claim points_on(:age, result) == age_points(profile.timeline, event.kind, event.born)
+  claim points_on(:age, result) == age_points(profile.timeline, event)
 
   known = profile.timeline.bounds() else panic("a timeline that has room for an event is possible")
   (for_date, why) = fit_of_date(profile.timeline, known, profile.weddings, event.kind, event.date)
-  for_age = if event.kind.is_as_relative() { 0 } else { closeness(known.born, event.born) }
+  born = event.birth_range()
+  for_age = if event.kind.is_as_relative() or event.is_any_infant() {
+    0
+  } else {
+    closeness(known.born, born)
+  }
 
   var reasons = List<Reason>()
   if for_date > 0 { reasons.push(Reason { about: :date, points: for_date, why }) }
@@ -532,7 +537,7 @@ fn weigh_dates(profile: Profile, event: Event) -> List<Reason> {
     reasons.push(Reason {
       about: :age,
       points: for_age,
-      why: "The age gives a birth in {event.born.to_text()}, which fits {known.born.to_text()}.",
+      why: "The age gives a birth in {born.to_text()}, which fits {known.born.to_text()}.",
     })
   }
 

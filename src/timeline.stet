@@ -1,5 +1,5 @@
 // Whether some dated events could all belong to one life.
-import ./dates { Span, any_age, any_day }
+import ./dates { Span, any_age, any_day, years_later }
 
 // ## What a life allows
 //
@@ -87,6 +87,23 @@ spec fn best_day(event: Event, life: Life) -> Int {
 pub spec fn is_part_of(event: Event, life: Life) -> Bool {
   happens_on(best_day(event, life), event, life)
 }
+
+// ## What a stated age adds
+
+// The births that the age gives, for someone under 3 at a `baptism` or at least 12 at a wedding.
+// It's for showing and scoring, and has no say in what's possible.
+pub fn Event.birth_range(self) -> Span {
+  if @born == any_day { return any_day }
+
+  match @kind {
+    :baptism => @born.from(years_later(@date.low, -3) + 1)
+    :marriage => Span { ..@born, high: min(@born.high, years_later(@date.high, -12)) }
+    else => @born
+  }
+}
+
+// Whether it's a baptism whose age says no more than that it's an infant's.
+pub fn Event.is_any_infant(self) -> Bool { @kind is :baptism and @age.overlap(infancy) == infancy }
 
 // ## Timelines
 
