@@ -1,7 +1,10 @@
 # Notes
 
 ## Open questions
-None.
+- Should a man's borrowed surname add nothing, when he's accepted as a relative and a different one is
+  written for his wife? It's taken as his birth surname, since hers is then likely to be her maiden name.
+- Should the endings ew and ue be heard? Hearing ow parted Androw from Andrew, and Ascoe from Askue. They're
+  left silent, since hearing ew would part Askew from Askue and Matthew from Math., and join Andrew to Andrea.
 
 ## Rules that must always hold
 1. I'm never offered an entry in a role that is impossible given the dates that I've given and accepted,
@@ -104,7 +107,8 @@ Leads and decisions
   that says the same as the rejected one did then, and accepting such an entry gets 409 `rejected`. An
   acceptance that already stands is left alone.
 - Rejecting an entry again after a correction covers its new wording as well as the old.
-- A rejection that was saved before wordings were kept covers what its entry said at the upgrade.
+- A rejection that was saved before wordings were kept covers what its entry said at the upgrade. Any saved
+  wording hides what says the same by today's rules.
 - A saved ancestor whose names are all blank is kept, and has no leads until they're given a name.
 - Accepting adds the entry's names, relatives, trade, sex, parish and dates to the search. Accepting a
   relative adds their own names, trade, sex and spouse, the parish, and a relative's dates.
