@@ -97,8 +97,6 @@ fn sort_surnames(ancestor: Ancestor, accepted: [Sighting], sex: Sex?) -> (List<W
     invariant every known in at_birth { is_vouched_for(known, ancestor, accepted, sex) }
 
     for word in sighting.person.words(:surname) {
-      invariant every known in at_birth { is_vouched_for(known, ancestor, accepted, sex) }
-
       is_from_birth = match sighting.event.kind {
         :birth | :baptism => true
         :marriage | :late_baptism => not husbands.any(married => married.key == word.key)
