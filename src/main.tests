@@ -7,7 +7,7 @@ import server/scenarios { Reply, TestClient, anonymous, as_user, day, power_loss
 import server/two_worlds
 import ./entry { Role }
 
-fn with_server(scenario: fn()) { scenarios.run(main, scenario) }
+pub fn with_server(scenario: fn()) { scenarios.run(main, scenario) }
 
 // ## Accounts
 
