@@ -1,14 +1,15 @@
 // The stored data, and the rules that every change has to follow.
+part name_index, rejections
+
 import unicode
 import server/private_rows { Private }
 import server/saved_state { Tx }
 import server/store
 import ./access
 import ./ancestor { Ancestor }
-import ./entry { Entry, Fingerprint, OwnName, Role }
+import ./entry { Entry, Fingerprint, Role }
 import ./known_dates
 import ./parish { Parish }
-import ./people { Field }
 
 pub data ParishRow { added_by: Text, parish: Parish }
 
@@ -30,111 +31,6 @@ pub data Neighbors {}
 
 pub data EntryRow { transcriber: Text, posted_at: Moment, entry: Entry }
 
-// What an entry is found by: the key of a name that it gives, which name that is, and whose.
-pub data NameKey is Ordered { kind: Text, key: Text, role: Text }
-
-pub fn NameKey.of(field: Field, key: Str, role: Role) -> NameKey {
-  NameKey { kind: field.name, key, role: role.name }
-}
-
-// The forename of someone whose surname is blank or borrowed.
-pub fn NameKey.without_surname(key: Str, role: Role) -> NameKey {
-  NameKey { kind: "forename alone", key, role: role.name }
-}
-
-pub fn NameKey.is_for(self, role: Role) -> Bool { @role == role.name }
-
-// Whether the entry has to be in the index under this key.
-pub spec fn NameKey.finds(self, entry: Entry) -> Bool {
-  opaque
-  any name: OwnName {
-    entry.gives(name)
-      and (self == NameKey.of(name.field, name.key, name.role)
-        or (not name.has_surname and self == NameKey.without_surname(name.key, name.role)))
-  }
-}
-
-pub data EntryIndexes {
-  transcriber: store.Index<Text>,
-  parish: store.Index<Text>,
-
-  // This can't be unique, since saved entries come to share a fingerprint when more texts are read
-  // as blank. `State.rules` keeps new copies out.
-  fingerprint: store.Index<Fingerprint>,
-
-  name: store.Index<NameKey>,
-
-  // By parish, field and key. This and the next leave out relatives.
-  local_name: store.Index<(Text, Text, Text)>,
-
-  // By parish and field, for an entry that gives any name in that field.
-  local_field: store.Index<(Text, Text)>,
-}
-
-pub EntryIndexes is store.Indexes<Text, EntryRow> {
-  fn add_keys(edit self, _id: Text, row: EntryRow) {
-    // A panic here would stop the server from starting.
-    claim never panics
-    claim terminates
-
-    claim every key: NameKey {
-      if key.finds(row.entry) { @name.has(key) }
-    }
-
-    // Names are counted by these two, so they have no keys but the entry's.
-    claim every key: (Text, Text, Text) {
-      @local_name.has(key)
-        == ((old @local_name).has(key)
-          or row.entry.own_names().any(
-            name => not name.role.is_relative()
-              and key == (row.entry.parish, name.field.name, name.key)
-          ))
-    }
-
-    claim every key: (Text, Text) {
-      @local_field.has(key)
-        == ((old @local_field).has(key)
-          or row.entry.own_names().any(
-            name => not name.role.is_relative() and key == (row.entry.parish, name.field.name)
-          ))
-    }
-
-    @transcriber.add(row.transcriber)
-    @parish.add(row.entry.parish)
-    @fingerprint.add(row.entry.fingerprint())
-    names = row.entry.own_names()
-    for at, name in names {
-      invariant every it in names[..at] {
-        @name.has(NameKey.of(it.field, it.key, it.role))
-          and (it.has_surname or @name.has(NameKey.without_surname(it.key, it.role)))
-      }
-
-      invariant every key: (Text, Text, Text) {
-        @local_name.has(key)
-          == ((old @local_name).has(key)
-            or names[..at].any(
-              it => not it.role.is_relative() and key == (row.entry.parish, it.field.name, it.key)
-            ))
-      }
-
-      invariant every key: (Text, Text) {
-        @local_field.has(key)
-          == ((old @local_field).has(key)
-            or names[..at].any(
-              it => not it.role.is_relative() and key == (row.entry.parish, it.field.name)
-            ))
-      }
-
-      @name.add(NameKey.of(name.field, name.key, name.role))
-      if not name.has_surname { @name.add(NameKey.without_surname(name.key, name.role)) }
-
-      if name.role.is_relative() { continue }
-      @local_name.add((row.entry.parish, name.field.name, name.key))
-      @local_field.add((row.entry.parish, name.field.name))
-    }
-  }
-}
-
 // An acceptance says which of the entry's people is the ancestor.
 pub type Decision = rejected | accepted(Role)
 
@@ -148,43 +44,6 @@ pub DecisionIndexes is store.Indexes<(Text, Text, Text), Decision> {
       @entry.add(entry_id)
       @ancestor.add((researcher, ancestor_id))
     }
-  }
-}
-
-// The researcher, the ancestor and the entry. The last part only keeps that entry's wordings apart,
-// since an older row has an older kind of fingerprint there.
-pub type WordingKey = (Text, Text, Text, Fingerprint)
-
-// Leads are matched by the fingerprint, which is too slow to work out whenever a row is indexed or
-// removed. The entry is kept since a correction erases it, and it's needed whenever what counts as
-// the same changes.
-pub data WordingRow { entry: Entry, fingerprint: Fingerprint }
-
-pub fn WordingRow.of(take entry: Entry) -> WordingRow {
-  WordingRow { fingerprint: entry.fingerprint(), entry }
-}
-
-pub WordingRow is store.Row {
-  version = 2
-  fn upgrade(take old: WordingRowV1) -> WordingRow { WordingRow.of(take old.entry) }
-}
-
-data WordingRowV1 { entry: Entry }
-pub WordingRowV1 is store.Row
-
-pub data WordingIndexes {
-  // By researcher and ancestor.
-  fingerprint: store.Index<(Text, Text, Fingerprint)>,
-
-  // By researcher, ancestor and entry.
-  lead: store.Index<(Text, Text, Text, Fingerprint)>,
-}
-
-pub WordingIndexes is store.Indexes<WordingKey, WordingRow> {
-  fn add_keys(edit self, key: WordingKey, row: WordingRow) {
-    (researcher, ancestor_id, entry_id, _) = key
-    @fingerprint.add((researcher, ancestor_id, row.fingerprint))
-    @lead.add((researcher, ancestor_id, entry_id, row.fingerprint))
   }
 }
 
@@ -235,60 +94,6 @@ pub fn State.entry(self, id: Str) -> EntryRow {
   @entries.get(id) else panic("an entry is never removed")
 }
 
-pub fn State.ids_under(self, key: NameKey) -> List<Text> {
-  claim every id: Text {
-    if @entries.row(id) is some(row) and key.finds(row.entry) { result.has(id) }
-  }
-
-  @entries.all_with_key(it => it.name, key).keys()
-}
-
-pub spec fn State.is_under(self, key: NameKey, id: Text) -> Bool {
-  @entries.row(id) is some(row) and key.finds(row.entry)
-}
-
-// The id of the newest entry under the key, leaving out any after `last`.
-pub fn State.newest_through(self, key: NameKey, last: Text?) -> Text? {
-  claim every id: Text {
-    if @is_under(key, id) and (last is not some(top) or id <= top) {
-      result is some(newest) and id <= newest
-    }
-  }
-
-  var rows = @entries.all_with_key(it => it.name, key).reversed()
-  prove every id: Text {
-    if @is_under(key, id) { rows.rows_left().has(id) }
-  }
-
-  spec named = rows.rows_left()
-  if last is some(top) { rows = rows.through(top) }
-  prove every id: Text {
-    if named.has(id) and (last is not some(top) or id <= top) { rows.rows_left().has(id) }
-  }
-
-  rows.next()?.key()
-}
-
-pub fn State.newest_before(self, key: NameKey, end: Str) -> Text? {
-  claim if result is some(newest) { newest < end }
-  claim every id: Text {
-    if @is_under(key, id) and id < end { result is some(newest) and id <= newest }
-  }
-
-  var rows = @entries.all_with_key(it => it.name, key).reversed()
-  prove every id: Text {
-    if @is_under(key, id) { rows.rows_left().has(id) }
-  }
-
-  spec named = rows.rows_left()
-  rows = rows.before(end)
-  prove every id: Text {
-    if named.has(id) and id < end { rows.rows_left().has(id) }
-  }
-
-  rows.next()?.key()
-}
-
 // The id of the earliest entry that says the same as this one.
 pub fn State.twin_of(self, entry: Entry) -> Text? {
   @entries.all_with_key(it => it.fingerprint, entry.fingerprint()).limit(1).keys().pop()
@@ -300,76 +105,6 @@ pub fn State.is_accepted(self, entry_id: Str) -> Bool {
   }
 
   @decisions.count_by(it => it.entry, entry_id) > 0
-}
-
-// Rejects the entry for good, along with whatever says what it says now.
-pub fn State.reject(edit self, researcher: Str, ancestor_id: Str, entry_id: Str) {
-  require @entries.has(entry_id)
-
-  claim @decisions.row((researcher, ancestor_id, entry_id)) == :rejected
-  claim @entries.row(entry_id) is some(row)
-    and @was_rejected_as((researcher, ancestor_id, entry_id), row.entry.fingerprint())
-
-  @decisions.put((researcher, ancestor_id, entry_id), :rejected)
-  @keep_wording(researcher, ancestor_id, entry_id)
-}
-
-pub fn State.keep_wording(edit self, researcher: Str, ancestor_id: Str, entry_id: Str) {
-  row = WordingRow.of(@entry(entry_id).entry)
-  if @has_wording((researcher, ancestor_id, entry_id), row.fingerprint) { return }
-
-  key = (researcher, ancestor_id, entry_id, row.fingerprint)
-  @rejected_wordings.insert(key, row)
-  prove @has_fingerprint(key, key.3)
-}
-
-spec fn State.has_fingerprint(self, key: WordingKey, fingerprint: Fingerprint) -> Bool {
-  @rejected_wordings.row(key) is some(row) and identical(row.fingerprint, fingerprint)
-}
-
-// Whether the entry was rejected for the ancestor while it had this fingerprint.
-pub spec fn State.was_rejected_as(
-  self,
-  lead: (Text, Text, Text),
-  fingerprint: Fingerprint,
-) -> Bool {
-  any key: WordingKey {
-    key.0 == lead.0 and key.1 == lead.1 and key.2 == lead.2 and @has_fingerprint(key, fingerprint)
-  }
-}
-
-fn State.has_wording(self, lead: (Text, Text, Text), fingerprint: Fingerprint) -> Bool {
-  claim result == @was_rejected_as(lead, fingerprint)
-
-  @rejected_wordings.count_by(it => it.lead, (lead.0, lead.1, lead.2, fingerprint)) > 0
-}
-
-// Whether it's a rejection that was saved before their wordings were kept.
-pub fn State.lacks_wording(self, lead: (Text, Text, Text)) -> Bool {
-  @decisions.get(lead) == :rejected and @rejected_wordings.count_under(lead) == 0
-}
-
-// Whether some entry said the same as this one when it was rejected for the ancestor.
-pub spec fn State.repeats_a_rejection(
-  self,
-  researcher: Str,
-  ancestor_id: Str,
-  entry: Entry,
-) -> Bool {
-  fingerprint = entry.fingerprint()
-  any key: WordingKey {
-    key.0 == researcher and key.1 == ancestor_id and @has_fingerprint(key, fingerprint)
-  }
-}
-
-pub fn State.has_rejected_wording(self, researcher: Str, ancestor_id: Str, entry: Entry) -> Bool {
-  claim result == @repeats_a_rejection(researcher, ancestor_id, entry)
-
-  // This saves making a fingerprint, which is slow.
-  if @rejected_wordings.count_under((researcher, ancestor_id)) == 0 { return false }
-
-  key = (researcher, ancestor_id, entry.fingerprint())
-  @rejected_wordings.count_by(it => it.fingerprint, key) > 0
 }
 
 pub data Acceptance { entry_id: Text, role: Role }
@@ -390,40 +125,6 @@ pub fn State.acceptances(self, researcher: Str, ancestor_id: Str) -> List<Accept
     :accepted(role) = decision else panic("the index has only acceptances")
     Acceptance { entry_id, role }
   })
-}
-
-// The entries of a parish that are about someone with this name, or with any if `key` is none.
-pub spec fn State.entries_naming(
-  self,
-  parish_id: Str,
-  field: Field,
-  key: Str?,
-) -> SpecMap<Text, EntryRow> {
-  match key {
-    some(name) => @entries.rows_with(it => it.local_name, (parish_id, field.name, name))
-    none => @entries.rows_with(it => it.local_field, (parish_id, field.name))
-  }
-}
-
-pub fn State.count_naming(self, parish_id: Str, field: Field, key: Str?) -> Int {
-  claim result == min(@entries_naming(parish_id, field, key).size(), 1 << 50)
-
-  // The index leaves no entry out, and counts no other.
-  claim every id: Text {
-    @entries_naming(parish_id, field, key).has(id)
-      == (@entries.row(id) is some(row)
-        and row.entry.parish == parish_id
-        and row.entry.own_names().any(
-          name => not name.role.is_relative()
-            and name.field == field
-            and (key is none or key == name.key)
-        ))
-  }
-
-  match key {
-    some(name) => @entries.count_by(it => it.local_name, (parish_id, field.name, name))
-    none => @entries.count_by(it => it.local_field, (parish_id, field.name))
-  }
 }
 
 // Deletes what was private to a removed member. What they added to the registers stays, since other
