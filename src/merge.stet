@@ -1,6 +1,6 @@
 // Walks the entries that any of several names find, newest first, and meets each of them once.
 import sorted { SortedMap }
-import ./state { NameKey, State }
+import ./state { Ids, NameKey, State }
 
 // Each key waits in `heads` at the newest of its entries that hasn't been met.
 pub type Merge { pub readonly state: read State, heads: SortedMap<Text, List<NameKey>> }
@@ -35,8 +35,9 @@ pub fn Merge.new(state: State, keys: [NameKey], newest: Text?) -> Merge {
   }
 
   var merge = Merge { state, heads: SortedMap.new() }
+  among: Ids = if newest is some(top) { :through(top) } else { :all }
   for key in keys {
-    if state.newest_through(key, newest) is some(id) { merge.wait_at(id, key) }
+    if state.newest_under(key, among) is some(id) { merge.wait_at(id, key) }
   }
 
   merge
@@ -74,7 +75,7 @@ pub fn Merge.next(edit self) -> Found? {
       }
     }
 
-    if @state.newest_before(key, head.key) is some(id) { @wait_at(id, key) }
+    if @state.newest_under(key, :before(head.key)) is some(id) { @wait_at(id, key) }
   }
 
   Found { entry_id: head.key, keys: head.value }

@@ -125,32 +125,22 @@ pub spec fn State.is_under(self, key: NameKey, id: Text) -> Bool {
   @entries.row(id) is some(row) and key.finds(row.entry)
 }
 
-// The id of the newest entry under the key, leaving out any after `last`.
-pub fn State.newest_through(self, key: NameKey, last: Text?) -> Text? {
-  claim every id: Text {
-    if @is_under(key, id) and (last is not some(top) or id <= top) {
-      result is some(newest) and id <= newest
-    }
-  }
+// Some of the entries' ids, which rise with time.
+pub type Ids = all | through(Str) | before(Str)
 
-  var rows = @entries.all_with_key(it => it.name, key).reversed()
-  prove every id: Text {
-    if @is_under(key, id) { rows.rows_left().has(id) }
+pub spec fn Ids.has(self, id: Text) -> Bool {
+  match self {
+    :all => true
+    :through(last) => id <= last
+    :before(end) => id < end
   }
-
-  spec named = rows.rows_left()
-  if last is some(top) { rows = rows.through(top) }
-  prove every id: Text {
-    if named.has(id) and (last is not some(top) or id <= top) { rows.rows_left().has(id) }
-  }
-
-  rows.next()?.key()
 }
 
-pub fn State.newest_before(self, key: NameKey, end: Str) -> Text? {
-  claim if result is some(newest) { newest < end }
+// The id of the newest entry under the key, of those in `among`.
+pub fn State.newest_under(self, key: NameKey, among: Ids) -> Text? {
+  claim if result is some(newest) { among.has(newest) }
   claim every id: Text {
-    if @is_under(key, id) and id < end { result is some(newest) and id <= newest }
+    if @is_under(key, id) and among.has(id) { result is some(newest) and id <= newest }
   }
 
   var rows = @entries.all_with_key(it => it.name, key).reversed()
@@ -159,9 +149,14 @@ pub fn State.newest_before(self, key: NameKey, end: Str) -> Text? {
   }
 
   spec named = rows.rows_left()
-  rows = rows.before(end)
+  match among {
+    :all => {}
+    :through(last) => rows = rows.through(last)
+    :before(end) => rows = rows.before(end)
+  }
+
   prove every id: Text {
-    if named.has(id) and id < end { rows.rows_left().has(id) }
+    if named.has(id) and among.has(id) { rows.rows_left().has(id) }
   }
 
   rows.next()?.key()
