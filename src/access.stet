@@ -6,7 +6,7 @@ import server/private_rows { Private, Reader }
 import server/saved_state { Tx }
 import ./ancestor { Ancestor }
 import ./entry { Role }
-import ./state { State }
+import ./state { DecisionKey, State }
 
 // Who is asking. The field is private, so that handlers can't read a row themselves.
 pub check Viewer { reader: Reader }
@@ -28,6 +28,10 @@ pub fn writer_for(tx: Tx) -> Viewer {
 pub fn Viewer.member_id(self) -> Str { @reader.owner }
 
 pub fn Viewer.key(self, ancestor_id: Str) -> (Text, Text) { (@member_id(), ancestor_id) }
+
+pub fn Viewer.decision_key(self, ancestor_id: Str, entry_id: Str) -> DecisionKey {
+  DecisionKey { researcher: @member_id(), ancestor_id, entry_id }
+}
 
 // Returns none if it's someone else's.
 fn read_ancestor(viewer: Viewer, stored: Private<Ancestor>) -> Ancestor? {
@@ -60,12 +64,12 @@ pub fn introductions(
   }
 
   // Everyone else who accepted it is introduced.
-  claim every lead: (Text, Text, Text) {
-    if lead.0 != viewer.reader.owner
-        and lead.2 == entry_id
+  claim every theirs: DecisionKey {
+    if theirs.researcher != viewer.reader.owner
+        and theirs.entry_id == entry_id
         and state.decisions.row((viewer.reader.owner, ancestor_id, entry_id)) is some(:accepted(_))
-        and state.decisions.row(lead) is some(:accepted(role)) {
-      any other in result { other.member_id == lead.0 and other.role == role }
+        and state.decisions.row(theirs.stored()) is some(:accepted(role)) {
+      any other in result { other.member_id == theirs.researcher and other.role == role }
     }
   }
 

@@ -37,14 +37,14 @@ fn accept(
     viewer = access.writer_for(tx)
     search = Search(state, viewer, id, if query.role is some(role) { :just(role) } else { :all })
     row = error.found(state.entries.get(entry_id))
-    key = (viewer.member_id(), id, entry_id)
+    key = viewer.decision_key(id, entry_id).stored()
     match state.decisions.get(key) {
       some(:accepted(role)) => if (query.role else role) != role {
         fail error.conflict("You have accepted this entry in another role.", code: "other_role")
       }
       some(:rejected) => fail error.conflict("You have rejected this lead.", code: "rejected")
       none => {
-        if state.has_rejected_wording(viewer.member_id(), id, row.entry) {
+        if state.repeats_a_rejection(viewer.member_id(), id, row.entry) {
           fail error.conflict("You have rejected an entry that said the same.", code: "rejected")
         }
 
@@ -66,7 +66,7 @@ fn accept(
 // Takes back an acceptance, so that the entry is a lead again.
 fn withdraw(caller: SignedIn<Text>, request: Request, id: Str, entry_id: Str) -> Response {
   database.write(request, caller, (state, tx) => {
-    key = (access.writer_for(tx).member_id(), id, entry_id)
+    key = access.writer_for(tx).decision_key(id, entry_id).stored()
     if state.decisions.get(key) is not some(:accepted(_)) { fail error.not_found() }
     state.decisions.remove(key)
     http.empty(204)
@@ -79,7 +79,7 @@ fn reject(caller: SignedIn<Text>, request: Request, id: Str, entry_id: Str) -> R
     viewer = access.writer_for(tx)
     _ = access.ancestor(state, viewer, id)  // This fails unless it's the viewer's.
     if not state.entries.has(entry_id) { fail error.not_found() }
-    state.reject(viewer.member_id(), id, entry_id)
+    state.reject(viewer.decision_key(id, entry_id))
     http.empty(204)
   })
 }

@@ -4,7 +4,7 @@ import ./access { Viewer }
 import ./ancestor { Ancestor }
 import ./dates { Leeway }
 import ./entry { Entry, Role }
-import ./state { State }
+import ./state { State, StoredDecisionKey }
 import ./timeline { Life, Timeline, is_lifelike, is_part_of }
 
 // Names a wanted ancestor in claims.
@@ -29,11 +29,12 @@ spec fn stored_ancestor(state: State, key: AncestorKey) -> Ancestor? {
 }
 
 spec fn has_accepted_dates(life: Life, state: State, key: AncestorKey, leeway: Leeway) -> Bool {
-  every lead: (Text, Text, Text) {
-    if lead.0 == key.researcher
-        and lead.1 == key.id
-        and state.decisions.row(lead) is some(:accepted(role)) {
-      state.entries.row(lead.2) is some(row) and is_part_of(row.entry.event(role, leeway), life)
+  every decided: StoredDecisionKey {
+    (researcher, ancestor_id, entry_id) = decided
+    if researcher == key.researcher
+        and ancestor_id == key.id
+        and state.decisions.row(decided) is some(:accepted(role)) {
+      state.entries.row(entry_id) is some(row) and is_part_of(row.entry.event(role, leeway), life)
     }
   }
 }

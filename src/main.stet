@@ -20,7 +20,7 @@ import ./entry_routes
 import ./introduction_routes
 import ./lead_routes
 import ./parish_routes
-import ./state { database }
+import ./state { DecisionKey, database }
 
 // A private row can only be read for its owner, apart from a contact in an introduction. That takes
 // this claim and those in src/access.stet.
@@ -49,12 +49,15 @@ fn sign_in(request: http.SignInRequest) -> auth.SignIn<Text> {
 // before any entry can be corrected. If it's cut short, the next start does the rest.
 fn keep_old_wordings() {
   saved = database.state()
-  leads = saved.decisions.all()
-    .filter_map(row => if saved.lacks_wording(row.key()) { row.key() } else { none })
-  for batch in leads.chunks(1_000) {
+  old_rejections = saved.decisions.all().filter_map(row => {
+    key = DecisionKey.of(row.key())
+    if saved.rejection_predates_wordings(key) { key } else { none }
+  })
+
+  for batch in old_rejections.chunks(1_000) {
     database.change(rules.no_caller(), (state, _) => {
-      for (researcher, ancestor_id, entry_id) in batch.filter(lead => state.lacks_wording(lead)) {
-        state.keep_wording(researcher, ancestor_id, entry_id)
+      for key in batch.filter(key => state.rejection_predates_wordings(key)) {
+        state.keep_wording(key)
       }
     })
   }

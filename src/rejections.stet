@@ -2,8 +2,10 @@
 // entry that says the same, even once the rejected one has been corrected.
 part of state
 
-// The researcher, the ancestor and the entry. The last part only keeps that entry's wordings apart,
-// since an older row has an older kind of fingerprint there.
+// ## The saved wordings
+
+// The three parts of a DecisionKey, and a fingerprint. That last part only keeps that entry's
+// wordings apart, since an older row has an older kind of fingerprint there.
 pub type WordingKey = (Text, Text, Text, Fingerprint)
 
 // Leads are matched by the fingerprint, which is too slow to work out whenever a row is indexed or
@@ -39,72 +41,85 @@ pub WordingIndexes is store.Indexes<WordingKey, WordingRow> {
   }
 }
 
+// ## Rejecting
+
 // Rejects the entry for good, along with whatever says what it says now.
-pub fn State.reject(edit self, researcher: Str, ancestor_id: Str, entry_id: Str) {
-  require @entries.has(entry_id)
+pub fn State.reject(edit self, key: DecisionKey) {
+  require @entries.has(key.entry_id)
 
-  claim @decisions.row((researcher, ancestor_id, entry_id)) == :rejected
-  claim @entries.row(entry_id) is some(row)
-    and @was_rejected_as((researcher, ancestor_id, entry_id), row.entry.fingerprint())
+  claim @decisions.row(key.stored()) == :rejected
+  claim @entries.row(key.entry_id) is some(row)
+    and @spec_was_rejected_as(key, row.entry.fingerprint())
 
-  @decisions.put((researcher, ancestor_id, entry_id), :rejected)
-  @keep_wording(researcher, ancestor_id, entry_id)
+  @decisions.put(key.stored(), :rejected)
+  @keep_wording(key)
 }
 
-pub fn State.keep_wording(edit self, researcher: Str, ancestor_id: Str, entry_id: Str) {
-  row = WordingRow.of(@entry(entry_id).entry)
-  if @has_wording((researcher, ancestor_id, entry_id), row.fingerprint) { return }
+// Saves what the entry says now, unless it was rejected in those words before.
+pub fn State.keep_wording(edit self, key: DecisionKey) {
+  row = WordingRow.of(@entry(key.entry_id).entry)
+  fingerprint = copy row.fingerprint
+  if @was_rejected_as(key, fingerprint) { return }
 
-  key = (researcher, ancestor_id, entry_id, row.fingerprint)
-  @rejected_wordings.insert(key, row)
-  prove @has_fingerprint(key, key.3)
+  wording = (key.researcher, key.ancestor_id, key.entry_id, fingerprint)
+  @rejected_wordings.insert(wording, row)
+  prove @row_has_fingerprint(wording, fingerprint)
 }
 
-spec fn State.has_fingerprint(self, key: WordingKey, fingerprint: Fingerprint) -> Bool {
-  @rejected_wordings.row(key) is some(row) and identical(row.fingerprint, fingerprint)
+// Whether it's a rejection that was saved by a release that kept no wordings.
+pub fn State.rejection_predates_wordings(self, key: DecisionKey) -> Bool {
+  @decisions.get(key.stored()) == :rejected and @rejected_wordings.count_under(key.stored()) == 0
 }
 
-// Whether the entry was rejected for the ancestor while it had this fingerprint.
-pub spec fn State.was_rejected_as(
-  self,
-  lead: (Text, Text, Text),
-  fingerprint: Fingerprint,
-) -> Bool {
-  any key: WordingKey {
-    key.0 == lead.0 and key.1 == lead.1 and key.2 == lead.2 and @has_fingerprint(key, fingerprint)
-  }
+// ## What has been rejected
+//
+// These two answer from an index. Each is proved to agree with its `spec_` twin below, which looks
+// at every row.
+
+// Whether this very entry was rejected for the ancestor while it had this fingerprint.
+fn State.was_rejected_as(self, key: DecisionKey, fingerprint: Fingerprint) -> Bool {
+  claim result == @spec_was_rejected_as(key, fingerprint)
+
+  wording = (key.researcher, key.ancestor_id, key.entry_id, fingerprint)
+  @rejected_wordings.count_by(it => it.lead, wording) > 0
 }
 
-fn State.has_wording(self, lead: (Text, Text, Text), fingerprint: Fingerprint) -> Bool {
-  claim result == @was_rejected_as(lead, fingerprint)
-
-  @rejected_wordings.count_by(it => it.lead, (lead.0, lead.1, lead.2, fingerprint)) > 0
-}
-
-// Whether it's a rejection that was saved before their wordings were kept.
-pub fn State.lacks_wording(self, lead: (Text, Text, Text)) -> Bool {
-  @decisions.get(lead) == :rejected and @rejected_wordings.count_under(lead) == 0
-}
-
-// Whether some entry said the same as this one when it was rejected for the ancestor.
-pub spec fn State.repeats_a_rejection(
-  self,
-  researcher: Str,
-  ancestor_id: Str,
-  entry: Entry,
-) -> Bool {
-  fingerprint = entry.fingerprint()
-  any key: WordingKey {
-    key.0 == researcher and key.1 == ancestor_id and @has_fingerprint(key, fingerprint)
-  }
-}
-
-pub fn State.has_rejected_wording(self, researcher: Str, ancestor_id: Str, entry: Entry) -> Bool {
-  claim result == @repeats_a_rejection(researcher, ancestor_id, entry)
+// Whether any entry at all said the same as this one when it was rejected for the ancestor.
+pub fn State.repeats_a_rejection(self, researcher: Str, ancestor_id: Str, entry: Entry) -> Bool {
+  claim result == @spec_repeats_a_rejection(researcher, ancestor_id, entry)
 
   // This saves making a fingerprint, which is slow.
   if @rejected_wordings.count_under((researcher, ancestor_id)) == 0 { return false }
 
   key = (researcher, ancestor_id, entry.fingerprint())
   @rejected_wordings.count_by(it => it.fingerprint, key) > 0
+}
+
+pub spec fn State.spec_was_rejected_as(self, key: DecisionKey, fingerprint: Fingerprint) -> Bool {
+  any wording: WordingKey {
+    (researcher, ancestor_id, entry_id, _) = wording
+    researcher == key.researcher
+      and ancestor_id == key.ancestor_id
+      and entry_id == key.entry_id
+      and @row_has_fingerprint(wording, fingerprint)
+  }
+}
+
+pub spec fn State.spec_repeats_a_rejection(
+  self,
+  researcher: Str,
+  ancestor_id: Str,
+  entry: Entry,
+) -> Bool {
+  fingerprint = entry.fingerprint()
+  any wording: WordingKey {
+    (rejected_by, rejected_for, _, _) = wording
+    rejected_by == researcher
+      and rejected_for == ancestor_id
+      and @row_has_fingerprint(wording, fingerprint)
+  }
+}
+
+spec fn State.row_has_fingerprint(self, wording: WordingKey, fingerprint: Fingerprint) -> Bool {
+  @rejected_wordings.row(wording) is some(row) and identical(row.fingerprint, fingerprint)
 }

@@ -222,7 +222,7 @@ spec fn Search.lead_score(self, state: State, entry_id: Text, role: Role) -> Int
   opaque
   row = try state.entries.row(entry_id)
   if state.decisions.row((@researcher, @ancestor_id, entry_id)) is not none { return none }
-  if state.repeats_a_rejection(@researcher, @ancestor_id, row.entry) { return none }
+  if state.spec_repeats_a_rejection(@researcher, @ancestor_id, row.entry) { return none }
   @score(state, row.entry, role)
 }
 
@@ -260,7 +260,8 @@ pub fn Search.lead(
   }
 
   // Nor is one that says what a rejected entry said.
-  claim result is none or not census.state.repeats_a_rejection(@researcher, @ancestor_id, entry)
+  claim result is none
+    or not census.state.spec_repeats_a_rejection(@researcher, @ancestor_id, entry)
 
   spec is_stored = identical((old census.state).entries.row(entry_id)?.entry, some(entry))
   claim if is_stored and result is some(lead) { @may_offer(census.state, lead, min_score) }
@@ -284,7 +285,7 @@ pub fn Search.lead(
   if verdict.score < min_score { return none }
 
   // This comes last, so that only the few entries that get here need a fingerprint.
-  if census.state.has_rejected_wording(@researcher, @ancestor_id, entry) { return none }
+  if census.state.repeats_a_rejection(@researcher, @ancestor_id, entry) { return none }
 
   Lead { ancestor_id: @ancestor_id, entry_id, role, verdict, leeway: @leeway }
 }

@@ -1,5 +1,5 @@
 // The stored data, and the rules that every change has to follow.
-part name_index, rejections
+part name_index, decisions, rejections
 
 import unicode
 import server/private_rows { Private }
@@ -31,22 +31,6 @@ pub data Neighbors {}
 
 pub data EntryRow { transcriber: Text, posted_at: Moment, entry: Entry }
 
-// An acceptance says which of the entry's people is the ancestor.
-pub type Decision = rejected | accepted(Role)
-
-// These have only the acceptances.
-pub data DecisionIndexes { entry: store.Index<Text>, ancestor: store.Index<(Text, Text)> }
-
-pub DecisionIndexes is store.Indexes<(Text, Text, Text), Decision> {
-  fn add_keys(edit self, key: (Text, Text, Text), decision: Decision) {
-    (researcher, ancestor_id, entry_id) = key
-    if decision is :accepted(_) {
-      @entry.add(entry_id)
-      @ancestor.add((researcher, ancestor_id))
-    }
-  }
-}
-
 // How a researcher likes to be reached, such as an email address.
 pub type Contact = Text where it.char_count() <= 300, "can have at most 300 characters"
 
@@ -61,8 +45,7 @@ pub type State {
   // By researcher and id.
   pub ancestors: store.Table<(Text, Text), Private<Ancestor>> = store.Table(),
 
-  // By researcher, ancestor and entry.
-  pub decisions: store.Table<(Text, Text, Text), Decision, store.InMemory, DecisionIndexes> =
+  pub decisions: store.Table<StoredDecisionKey, Decision, store.InMemory, DecisionIndexes> =
     store.Table(),
 
   // Each rejected entry as it was then. One that's rejected again after a correction has a row for
@@ -97,34 +80,6 @@ pub fn State.entry(self, id: Str) -> EntryRow {
 // The id of the earliest entry that says the same as this one.
 pub fn State.twin_of(self, entry: Entry) -> Text? {
   @entries.all_with_key(it => it.fingerprint, entry.fingerprint()).limit(1).keys().pop()
-}
-
-pub fn State.is_accepted(self, entry_id: Str) -> Bool {
-  claim every researcher: Text, ancestor_id: Text {
-    if @decisions.row((researcher, ancestor_id, entry_id)) is some(:accepted(_)) { result }
-  }
-
-  @decisions.count_by(it => it.entry, entry_id) > 0
-}
-
-pub data Acceptance { entry_id: Text, role: Role }
-
-pub fn State.acceptances(self, researcher: Str, ancestor_id: Str) -> List<Acceptance> {
-  claim every one in result {
-    @decisions.row((researcher, ancestor_id, one.entry_id)) == some(:accepted(one.role))
-  }
-
-  claim every entry_id: Text {
-    if @decisions.row((researcher, ancestor_id, entry_id)) is some(:accepted(role)) {
-      any one in result { one.entry_id == entry_id and one.role == role }
-    }
-  }
-
-  rows = @decisions.all_with_key(it => it.ancestor, (researcher, ancestor_id)).to_list()
-  rows.map((((_, _, entry_id), decision)) => {
-    :accepted(role) = decision else panic("the index has only acceptances")
-    Acceptance { entry_id, role }
-  })
 }
 
 // Deletes what was private to a removed member. What they added to the registers stays, since other
@@ -224,7 +179,8 @@ pub State is saved_state.Stored {
     only_own_wordings = rejected_wordings.all_changes(
       before.rejected_wordings,
       ((owner, id, entry_id, _), _, _) => {
-        owner == tx.user_id or before.lacks_wording((owner, id, entry_id))
+        owner == tx.user_id
+          or before.rejection_predates_wordings(DecisionKey.of((owner, id, entry_id)))
       },
     )
 
@@ -265,10 +221,11 @@ pub State is saved_state.Stored {
     )
     proved require kept_rejected
 
-    has_wording = decisions.all_changes(before.decisions, ((owner, id, entry_id), _, later) => {
+    wording_is_kept = decisions.all_changes(before.decisions, (stored, _, later) => {
+      key = DecisionKey.of(stored)
       later != :rejected
-        or (entries.get(entry_id) is some(row)
-          and after.has_wording((owner, id, entry_id), row.entry.fingerprint()))
+        or (entries.get(key.entry_id) is some(row)
+          and after.was_rejected_as(key, row.entry.fingerprint()))
     })
 
     // Any other row would hide leads that nobody has decided about.
@@ -281,7 +238,7 @@ pub State is saved_state.Stored {
 
     kept_wording = tx.keeps_rule(
       "a rejection keeps what its entry says then, and nothing else",
-      has_wording and is_its_wording,
+      wording_is_kept and is_its_wording,
     )
     proved require kept_wording
 

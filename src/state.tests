@@ -65,9 +65,13 @@ fn entry_id(edit state: State, number: Int) -> Text {
   "e{number}"
 }
 
+fn anns_decision(id: Str) -> DecisionKey {
+  DecisionKey { researcher: "ann", ancestor_id: "a0", entry_id: id }
+}
+
 fn reject(edit state: State, number: Int) {
   id = entry_id(edit state, number)
-  state.reject("ann", "a0", id)
+  state.reject(anns_decision(id))
 }
 
 fn accept(edit state: State, number: Int) {
@@ -171,11 +175,11 @@ test "only its researcher decides about a lead" {
   var before = after_a_correction()
   _ = entry_id(edit before, 1)
   expect broken_from(before, "bo", state => reject(edit state, each(0, 1))) == rule
-  expect broken_from(before, "", state => state.keep_wording("ann", "a0", "e0")) == rule
+  expect broken_from(before, "", state => state.keep_wording(anns_decision("e0"))) == rule
 
   // The server may give an old rejection its wording.
   forget_wordings(edit before)
-  expect broken_from(before, "", state => state.keep_wording("ann", "a0", "e0")) is none
+  expect broken_from(before, "", state => state.keep_wording(anns_decision("e0"))) is none
 }
 
 test "a decision is about an ancestor who is still wanted" {
@@ -206,7 +210,7 @@ test "a rejection keeps what its entry says then, and nothing else" {
   id = entry_id(edit before, 1)
   expect broken_from(before, "ann", state => state.decisions.put(("ann", "a0", id), :rejected))
     == rule
-  expect broken_from(before, "ann", state => state.keep_wording("ann", "a0", id)) == rule
+  expect broken_from(before, "ann", state => state.keep_wording(anns_decision(id))) == rule
 
   entry = numbered_burial(1).entry
   expect broken_by("ann", state => {
@@ -219,7 +223,7 @@ test "a wording that was saved under an older fingerprint is still matched, and 
   entry = state.entry("e0").entry
   forget_wordings(edit state)
   state.rejected_wordings.put(("ann", "a0", "e0", [0; 32]), WordingRow.of(entry))
-  expect state.has_rejected_wording("ann", "a0", entry)
+  expect state.repeats_a_rejection("ann", "a0", entry)
 
   reject(edit state, 0)
   expect state.rejected_wordings.size() == 1
