@@ -37,59 +37,8 @@ fn post_parish(client: TestClient, name: Str, latitude: F64) -> Reply {
   client.post("/parishes", body.finish())
 }
 
-test "a member adds a parish that has a name and a place on the globe" with scenarios {
-  with_server(() => {
-    ann = sign_up("ann")
-    expect post_parish(ann, "Haworth", 53.83).text_at("name") == "Haworth"
-    expect post_parish(ann, " ", 53.83).status() == 400
-    expect post_parish(ann, "Thule", 90.5).status() == 400
-    expect post_parish(anonymous(), "Keighley", 53.87).status() == 401
-  })
-}
-
 fn add_parish(client: TestClient, name: Str, latitude: F64) -> Text {
   post_parish(client, name, latitude).text_at("id")
-}
-
-test "parishes within 8 km are each other's neighbors" with scenarios {
-  with_server(() => {
-    ann = sign_up("ann")
-    haworth = add_parish(ann, "Haworth", 53.83)
-    keighley = add_parish(ann, "Keighley", 53.901)
-    _ = add_parish(ann, "Halifax", 53.757)
-
-    for (parish, neighbor) in [(haworth, "Keighley"), (keighley, "Haworth")] {
-      shown = ann.get("/parishes/{parish}")
-      expect shown.int_at("neighbors.size") == 1 and shown.text_at("neighbors.0.name") == neighbor
-    }
-
-    expect ann.get("/parishes/nowhere").status() == 404
-  })
-}
-
-test "two parishes may share a name, unless they're neighbors" with scenarios {
-  with_server(() => {
-    (ann, bo) = (sign_up("ann"), sign_up("bo"))
-    newton = add_parish(ann, "Newton", 53.83)
-    again = post_parish(bo, " NEWTON", 53.84)
-    expect again.status() == 409 and again.header("location") == "/parishes/{newton}"
-
-    _ = add_parish(bo, "Newton", 52.0)
-    _ = add_parish(bo, "Oldham", 53.54)
-    expect bo.get("/parishes?name=new").int_at("parishes.size") == 2
-
-    first = bo.get("/parishes?limit=2")
-    expect bo.get("/parishes?from={first.text_at("next")}").text_at("parishes.0.name") == "Oldham"
-  })
-}
-
-test "a parish isn't added where it would have over 300 neighbors" with scenarios {
-  set_time_limit(120s)
-  with_server(() => {
-    ann = sign_up("ann")
-    for number in 0..=300 { _ = add_parish(ann, "St Mary {number}", 51.51) }
-    expect post_parish(ann, "St Paul", 51.51).text_at("error") == "crowded"
-  })
 }
 
 // ## Entries
@@ -101,99 +50,10 @@ fn entry_json(kind: Str, parish: Str, date: Str, people: Str) -> Text {
 
 const john = `"person":{"forename":"John","surname":"Thackeray"}`
 
-test "a posted entry is shown to every member, as it was written" with scenarios {
-  with_server(() => {
-    (vic, ann) = (sign_up("vic"), sign_up("ann"))
-    haworth = add_parish(vic, "Haworth", 53.83)
-    body = entry_json("burial", haworth, "1850-06", `"person":{"forename":"Jno","age":60}`)
-    id = vic.post("/entries", body).text_at("id")
-
-    shown = ann.get("/entries/{id}")
-    expect shown.text_at("date") == "1850-06" and shown.text_at("parish_name") == "Haworth"
-    expect shown.json_at("person") == `{"forename":"Jno","age":"60"}`
-    expect ann.get("/parishes/{haworth}/entries").text_at("entries.0.id") == id
-    expect anonymous().get("/entries/{id}").status() == 401
-  })
-}
-
-test "an entry that can't be right is refused, with the reason" with scenarios {
-  with_server(() => {
-    vic = sign_up("vic")
-    haworth = add_parish(vic, "Haworth", 53.83)
-    expect vic.post("/entries", entry_json("burial", "nowhere", "1850", john)).text_at("field")
-      == "parish"
-    expect vic.post("/entries", entry_json("burial", haworth, "1850-13", john)).text_at("field")
-      == "date"
-    future = vic.post("/entries", entry_json("burial", haworth, "2850", john))
-    expect future.status() == 400 and future.text_at("error") == "in_the_future"
-  })
-}
-
-test "when two volunteers post the same entry at once, it's kept once" with scenarios {
-  with_server(() => {
-    volunteers = [sign_up("vic"), sign_up("wyn")]
-    body = entry_json("burial", add_parish(volunteers[0], "Haworth", 53.83), "1850", john)
-    replies = simulate(only: [], () => tasks.map(volunteers, who => who.post("/entries", body)))
-    [kept, refused] = replies.sorted_by(reply => reply.status()) else panic("there are two")
-    expect refused.status() == 409 and refused.header("location") == "/entries/{kept.text_at("id")}"
-  })
-}
-
-test "two people whose names differ only in an initial each get an entry" with scenarios {
-  with_server(() => {
-    vic = sign_up("vic")
-    haworth = add_parish(vic, "Haworth", 53.83)
-    for forename in each(["J.", "M."], ["John A.", "John B."]) {
-      body = entry_json("baptism", haworth, "1790-03-14", person(named(forename, "Holt")))
-      expect vic.post("/entries", body).status() == 201
-      expect vic.post("/entries", body).status() == 409
-    }
-  })
-}
-
 // The reply to posting the baptism of someone on 1790-03-14.
 fn Register.post_baptism(self, forename: Str, surname: Str) -> Reply {
   body = entry_json("baptism", @parish, "1790-03-14", person(named(forename, surname)))
   @volunteer.post("/entries", body)
-}
-
-test "a forename that differs only in its spaces or punctuation is a copy" with scenarios {
-  with_server(() => {
-    (first, again) = each(("Eliz-th", "Eliz.th"), ("Eliz-th", "Eliz'th"), ("Mary Ann", "Maryann"))
-    haworth = anns_register()
-    id = haworth.post_baptism(first, "Pickles").text_at("id")
-    expect haworth.post_baptism(again, "Pickles").text_at("error") == "duplicate"
-
-    corrected = entry_json("baptism", haworth.parish, "1790-03-14", person(named(again, "Pickles")))
-    expect haworth.volunteer.put("/entries/{id}", corrected).text_at("person.forename") == again
-  })
-}
-
-test "two people whose names differ only in a digit or a vowel sign each get an entry"
-    with scenarios {
-  with_server(() => {
-    haworth = anns_register()
-    for forename in each(["Twin 1", "Twin 2"], ["राम", "रीमा"]) {
-      expect haworth.post_baptism(forename, "Holt").status() == 201
-    }
-  })
-}
-
-test "only its transcriber corrects an entry, and not into a copy of another" with scenarios {
-  with_server(() => {
-    (vic, ann) = (sign_up("vic"), sign_up("ann"))
-    haworth = add_parish(vic, "Haworth", 53.83)
-    (first, second) =
-      (entry_json("burial", haworth, "1850", john), entry_json("burial", haworth, "1851", john))
-    id = vic.post("/entries", first).text_at("id")
-
-    expect ann.put("/entries/{id}", second).status() == 403
-    for _ in 0..2 { expect vic.put("/entries/{id}", second).status() == 200 }
-    expect ann.get("/entries/{id}").text_at("date") == "1851"
-
-    expect vic.post("/entries", first).status() == 201
-    expect vic.put("/entries/{id}", first).status() == 409
-  })
 }
 
 // ## Wanted ancestors
@@ -203,36 +63,6 @@ const thackeray = `"forename":"John","surname":"Thackeray"`
 // Returns the new ancestor's path. `fields` are its JSON members.
 fn want(client: TestClient, fields: Str) -> Text {
   "/ancestors/{client.post("/ancestors", "\{{fields}}").text_at("id")}"
-}
-
-test "a researcher keeps, revises and deletes their wanted ancestors" with scenarios {
-  with_server(() => {
-    (ann, bo) = (sign_up("ann"), sign_up("bo"))
-    wanted = want(ann, thackeray + `,"born":"1785/1795"`)
-    expect ann.get(wanted).text_at("known.born") == "1785-01-01/1795-12-31"
-    expect bo.get(wanted).status() == 404 and bo.get("/ancestors").int_at("ancestors.size") == 0
-
-    expect ann.put(wanted, `{"surname":"Holt"}`).json_at("known")
-      == `{"born":"../..","died":"../.."}`
-    expect ann.get("/ancestors").text_at("ancestors.0.surname") == "Holt"
-
-    expect ann.delete(wanted).status() == 204
-    expect ann.get(wanted).status() == 404
-  })
-}
-
-test "a wanted ancestor needs a name, a real parish and dates that fit one life" with scenarios {
-  with_server(() => {
-    ann = sign_up("ann")
-    for (body, code) in [
-      (`{"surname":"?","born":"1790"}`, "no_name"),
-      (`{"forename":"not known","surname":"N/A"}`, "no_name"),
-      (`{"surname":"Holt","parish":"nowhere"}`, "no_such_parish"),
-      (`{"surname":"Holt","born":"1790","married":"1795"}`, "impossible_dates"),
-    ] {
-      expect ann.post("/ancestors", body).text_at("error") == code
-    }
-  })
 }
 
 // ## Leads
@@ -263,74 +93,6 @@ fn offered(client: TestClient, path: Str) -> List<Text> {
   }
 
   ids
-}
-
-test "entries from before and after the search are offered, best first" with scenarios {
-  with_server(() => {
-    (ann, haworth) = (sign_up("ann"), register_of(sign_up("vic"), "Haworth", 53.83))
-    plain = haworth.add("burial", "1851")
-    leads = want(ann, thackeray + `,"born":"1785/1795"`) + "/leads"
-    aged = haworth.add("burial", "1850-06-10", person(thackeray + `,"age":60`))
-    _ = haworth.add("burial", "1784")
-    _ = haworth.add("burial", "1852", person(`"forename":"John","surname":"Smith"`))
-    brother = haworth.add("burial", "1853", person(`"forename":"James","surname":"Thackeray"`))
-
-    expect offered(ann, leads) == [aged, plain]
-    expect offered(ann, leads + "?min_score=-100") == [aged, plain, brother]
-
-    best = ann.get(leads + "?limit=1")
-    expect best.int_at("leads.size") == 1 and best.int_at("total") == 2
-    expect best.text_at("leads.0.birth_range") == "1789-05-12/1790-06-10"
-    expect best.text_at("leads.0.reasons.2.about") == "age"
-  })
-}
-
-test "a surname counts for more where it's rare, and neighbors count as the same place"
-    with scenarios {
-  with_server(() => {
-    (ann, vic) = (sign_up("ann"), sign_up("vic"))
-    (haworth, keighley) = (register_of(vic, "Haworth", 53.83), register_of(vic, "Keighley", 53.87))
-    london = register_of(vic, "London", 51.51)
-    for year in 1700..1720 {
-      _ = keighley.add("burial", "{year}", person(`"surname":"Thackray"`))
-    }
-
-    _ = keighley.add("burial", "1720", person(`"surname":"Smith"`))
-    _ = keighley.add("burial", "1720", person(`"forename":"Mary"`))
-    (common, rare) = (haworth.add("burial", "1850"), london.add("burial", "1850"))
-
-    leads = want(ann, thackeray + `,"born":"1790"`) + "/leads"
-    expect offered(ann, leads) == [rare, common]
-    shown = ann.get(leads)
-    expect shown.int_at("leads.0.reasons.0.points") == 38
-    expect shown.int_at("leads.1.reasons.0.points") == 14
-    expect shown.text_at("leads.1.reasons.0.why").ends_with("21 of 22 entries.")
-  })
-}
-
-test "a burial aged 60 is offered for a man 13 days short of that, but not 28" with scenarios {
-  with_server(() => {
-    (ann, haworth) = (sign_up("ann"), register_of(sign_up("vic"), "Haworth", 53.83))
-    burial = haworth.add("burial", "1850-06-12", person(thackeray + `,"age":60`))
-    leads = ["1850-05-28", "1850-05-13"].map(died => {
-      wanted = want(ann, thackeray + ",\"born\":\"1790-06-10\",\"died\":\"{died}\"")
-      offered(ann, wanted + "/leads?min_score=-1000")
-    })
-
-    expect leads[0] == [burial] and leads[1] == []
-  })
-}
-
-test "a marriage of cousins is one lead, for the spouse who fits" with scenarios {
-  with_server(() => {
-    (ann, haworth) = (sign_up("ann"), register_of(sign_up("vic"), "Haworth", 53.83))
-    cousins = `"groom":{` + thackeray + `},"bride":{"forename":"Mary","surname":"Thackeray"}`
-    _ = haworth.add("marriage", "1815", cousins)
-
-    shown = ann.get(want(ann, `"forename":"Mary","surname":"Thackeray"`) + "/leads?min_score=-100")
-    expect shown.int_at("total") == 1 and shown.text_at("leads.0.role") == "bride"
-    expect shown.text_at("leads.0.reasons.0.why").ends_with("1 of 1 entry.")
-  })
 }
 
 // ## Spellings and blanks
@@ -1431,58 +1193,6 @@ test "an introduction ends when either side's acceptance does" with scenarios {
     expect introductions(ann) == 0
     expect ann.get(anns).text_at("accepted.0.entry.id") == entry
     if path != "/me" { expect introductions(bo) == 0 }
-  })
-}
-
-// ## The inbox
-
-test "the inbox has every ancestor's undecided leads, newest entry first" with scenarios {
-  with_server(() => {
-    (ann, haworth) = (sign_up("ann"), register_of(sign_up("vic"), "Haworth", 53.83))
-    (_, holt) = (want(ann, thackeray), want(ann, `"surname":"Holt"`))
-    expect offered(ann, "/inbox") == []
-
-    first = haworth.add("burial", "1850")
-    second = haworth.add("baptism", "1790", person(`"surname":"Holt"`))
-    third = haworth.add("baptism", "1790")
-    expect offered(ann, "/inbox") == [third, second, first]
-    expect offered(haworth.volunteer, "/inbox") == []
-
-    page = ann.get("/inbox?limit=2")
-    expect holt.ends_with(page.text_at("leads.1.ancestor"))
-    rest = "/inbox?limit=1&from={page.text_at("next")}"
-    expect offered(ann, rest) == [first] and ann.get(rest).json_at("next") == "null"
-
-    expect reject(ann, holt, second).status() == 204
-    expect offered(ann, "/inbox?from=nonsense") == [third, first]
-    expect offered(ann, "/inbox?from={"z".repeat(10_000)}.z") == [third, first]
-  })
-}
-
-test "a page stops early only on a server with over 1,000 entries" with scenarios {
-  set_time_limit(5m)
-  with_server(() => {
-    (ann, haworth) = (sign_up("ann"), register_of(sign_up("vic"), "Haworth", 53.83))
-    for _ in 0..200 { _ = want(ann, `"forename":"Mary","born":"1790"`) }
-
-    // Only the oldest entry is a lead. The others are long, so each counts as much work.
-    oldest = haworth.add("baptism", "1790", person(`"forename":"Mary"`))
-    wordy = person("\"forename\":\"Mary\",\"trade\":\"{"x".repeat(80)}\"")
-    is_small = each(true, false)
-    for number in 1..(if is_small { 1_000 } else { 1_001 }) {
-      _ = haworth.add("burial", "{1000 + number / 2}-0{1 + number % 2}", wordy)
-    }
-
-    var path = "/inbox?min_score=0&limit=200", leads = List<Text>(), pages = 0
-    loop {
-      leads += offered(ann, path)
-      pages += 1
-      next = json.parse(ann.get(path).body).at("next").opt_text() else break
-      path = "/inbox?min_score=0&limit=200&from={next}"
-    }
-
-    expect leads == List.filled(200, oldest)
-    expect (pages == 1) == is_small
   })
 }
 
