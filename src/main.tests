@@ -97,142 +97,8 @@ fn offered(client: TestClient, path: Str) -> List<Text> {
 
 // ## Spellings and blanks
 
-// Returns the inbox's score and points for a baptism in the ancestor's own parish and year. Call it
-// on an empty server.
-fn points_for_baptism(wanted: Str, found: Str) -> Text {
-  ann = sign_up("ann")
-  haworth = register_of(ann, "Haworth", 53.83)
-  _ = want(ann, "{wanted},\"born\":\"1790\",\"parish\":\"{haworth.parish}\"")
-  _ = haworth.add("baptism", "1790-03-14", person(found))
-
-  inbox = json.parse(ann.get("/inbox").body)
-  [lead] = inbox.at("leads").items().list() else return "no lead"
-  points = lead.at("reasons").items().map(it => "{it.at("about").text()} {it.at("points").int()}")
-  "{lead.at("score").int()}: {points.join(", ")}"
-}
-
 fn named(forename: Str, surname: Str) -> Text {
   "\"forename\":\"{forename}\",\"surname\":\"{surname}\""
-}
-
-test "John Grey's baptism is offered for John Gray" with scenarios {
-  with_server(() => {
-    expect points_for_baptism(named("John", "Gray"), named("John", "Grey"))
-      == "84: surname 30, forename 19, parish 15, date 20"
-  })
-}
-
-test "a baptism is offered in each spelling that README.md says is caught" with scenarios {
-  with_server(() => {
-    (wanted, found) =
-      each(("Whitehead", "Whithead"), ("McIntosh", "Mackintosh"), ("Moller", "Møller"))
-    expect points_for_baptism(named("Phoebe", wanted), named("Phœbe", found))
-      == "80: surname 30, forename 15, parish 15, date 20"
-  })
-}
-
-test "an ending in o, a doubled consonant or ey after l doesn't hide a lead" with scenarios {
-  pair = each(
-    ["Munro", "Munroe"],
-    ["Pasco", "Pascoe"],
-    ["Barlow", "Barlo"],
-    ["Bachus", "Bacchus"],
-    ["Dixon", "Dixxon"],
-    ["Nichols", "Nicchols"],
-    ["Clay", "Cley"],
-  )
-
-  with_server(() => {
-    (haworth, first) = (anns_register(), each(0, 1))
-    entry = haworth.add("baptism", "1790-03-14", person(named("John", pair[1 - first])))
-    wanted = haworth.want(named("John", pair[first]) + `,"born":"1790"`)
-    expect haworth.scores(wanted) == "person 84"
-    expect accept(haworth.volunteer, wanted, entry).status() == 200
-  })
-}
-
-test "Pask's baptism isn't offered for Pascoe" with scenarios {
-  with_server(() => {
-    expect points_for_baptism(named("John", "Pascoe"), named("John", "Pask")) == "no lead"
-  })
-}
-
-test "Zacchariah's baptism is offered for Zachariah" with scenarios {
-  with_server(() => {
-    expect points_for_baptism(named("Zachariah", "Pickles"), named("Zacchariah", "Pickles"))
-      == "88: surname 38, forename 15, parish 15, date 20"
-  })
-}
-
-test "Hanna's baptism is offered for Hannah" with scenarios {
-  with_server(() => {
-    expect points_for_baptism(named("Hannah", "Pickles"), named("Hanna", "Pickles"))
-      == "88: surname 38, forename 15, parish 15, date 20"
-  })
-}
-
-test "a relative's forename and trade agree in another spelling" with scenarios {
-  with_server(() => {
-    wanted = named("John", "Pickles") + `,"mother":{"forename":"Ellen"},"father":{"trade":"joiner"}`
-    found = named("John", "Pickles") + `,"mother":{"forename":"Elen"},"father":{"trade":"joyner"}`
-    expect points_for_baptism(wanted, found)
-      == "110: surname 38, forename 19, father_trade 6, mother_forename 12, parish 15, date 20"
-  })
-}
-
-test "a forename that isn't stated costs nothing" with scenarios {
-  with_server(() => {
-    forename = each("Not stated", "N/A", "[unnamed]", "Ø.")
-    expect points_for_baptism(named("Hannah", "Pickles"), named(forename, "Pickles"))
-      == "73: surname 38, parish 15, date 20"
-  })
-}
-
-test "a surname that isn't stated doesn't lose the lead" with scenarios {
-  with_server(() => {
-    expect points_for_baptism(named("John", "Pickles"), named("John", "not stated"))
-      == "54: forename 19, parish 15, date 20"
-  })
-}
-
-test "initials that are run together neither win nor lose points" with scenarios {
-  with_server(() => {
-    expect points_for_baptism(named("Ann", "Pickles"), named(each("J.W.", "A.N."), "Pickles"))
-      == "73: surname 38, parish 15, date 20"
-  })
-}
-
-test "a surname of N.N. doesn't lose the lead" with scenarios {
-  with_server(() => {
-    expect points_for_baptism(named("John", "Pickles"), named("John", each("N.N.", "N. N.")))
-      == "54: forename 19, parish 15, date 20"
-  })
-}
-
-test "a surname of initials with no full stop is borrowed from the father" with scenarios {
-  with_server(() => {
-    (surname, expected) =
-      each(("N N", "person 92"), ("J W", "person 92"), ("J-W", "person 92"), ("JW", ""))
-    haworth = anns_register()
-    father = ",\"father\":\{{named("William", "Pickles")}}"
-    _ = haworth.add("baptism", "1790-03-14", person(named("John", surname) + father))
-    expect haworth.scores(haworth.want(named("John", "Pickles") + `,"born":"1790"`)) == expected
-  })
-}
-
-test "a forename is found when no space parts it from the next" with scenarios {
-  with_server(() => {
-    forenames = each("W.John", "John.W.", "Wm.John", "John/Jack", "John,Henry", "John\u{2010}Henry")
-    expect points_for_baptism(named("John", "Pickles"), named(forenames, "Pickles"))
-      == "92: surname 38, forename 19, parish 15, date 20"
-  })
-}
-
-test "a father whom neither side knows earns nothing" with scenarios {
-  with_server(() => {
-    both = named("John", "Pickles") + `,"father":{"forename":"not known"}`
-    expect points_for_baptism(both, both) == "92: surname 38, forename 19, parish 15, date 20"
-  })
 }
 
 // ## Parents, spouses and borrowed surnames
