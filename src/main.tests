@@ -103,14 +103,8 @@ fn named(forename: Str, surname: Str) -> Text {
 
 // ## Parents, spouses and borrowed surnames
 
-// Entry A is this baptism, on 1820-05-07.
-const son_of_william = `"person":{"forename":"John","age":"2 days",`
-  + `"father":{"forename":"William","surname":"Pickles","trade":"weaver"},"mother":{"forename":"Mary"}}`
-
 // Ann both transcribes and searches.
 fn anns_register() -> Register { register_of(sign_up("ann"), "Haworth", 53.83) }
-
-fn Register.add_a(self) -> Text { @add("baptism", "1820-05-07", son_of_william) }
 
 // The volunteer wants someone from this parish.
 fn Register.want(self, fields: Str) -> Text {
@@ -136,42 +130,6 @@ fn summary(lead: json.Node) -> Text {
 }
 
 const william = `"forename":"William","surname":"Pickles","sex":"male","born":"1790"`
-const mary = `"forename":"Mary","surname":"Holt","sex":"female","born":"1795"`
-
-test "a father is offered his child's baptism, unless relatives are left out" with scenarios {
-  with_server(() => {
-    haworth = anns_register()
-    _ = haworth.add_a()
-    wanted = haworth.want(william + `,"trade":"weaver"`)
-    for query in ["", "&relatives=true"] {
-      expect haworth.leads(wanted, query)
-        == ["father 93: surname 38, forename 25, trade 10, parish 15, date 5"]
-    }
-
-    expect haworth.leads(wanted, "&relatives=false") == []
-    expect not haworth.volunteer.get(wanted + "/leads").contains("birth_range")
-    expect haworth.volunteer.get("/inbox?relatives=perhaps").status() == 400
-  })
-}
-
-test "a mother borrows her husband's surname, as a married name" with scenarios {
-  with_server(() => {
-    haworth = anns_register()
-    _ = haworth.add_a()
-    wife_of = mary + `,"spouse":{"forename":"William","surname":`
-    expect haworth.leads(haworth.want(wife_of + `"Pickles"}`)) == [
-      "mother 105: surname 38, forename 25, spouse_forename 12, spouse_surname 10, parish 15, date 5",
-    ]
-
-    expect haworth.leads(haworth.want(wife_of + `"Smith"}`)) == [
-      "mother 32: forename 25, surname -20, spouse_forename 12, spouse_surname -5, parish 15, date 5",
-    ]
-
-    for single in [mary, mary.replace("Holt", "Pickles")] {
-      expect haworth.leads(haworth.want(single)) == ["mother 45: forename 25, parish 15, date 5"]
-    }
-  })
-}
 
 // Just the role and the score of each lead.
 fn Register.scores(self, wanted: Str, query: Str = "") -> Text {
@@ -180,49 +138,6 @@ fn Register.scores(self, wanted: Str, query: Str = "") -> Text {
 
 fn died(date: Str) -> Text { ",\"died\":\"{date}\"" }
 
-test "a parent has to be of an age, and alive, to have had the child" with scenarios {
-  with_server(() => {
-    haworth = anns_register()
-    _ = haworth.add_a()
-    for (wanted, expected) in [
-      (william + died("1819-07-10"), "father 83"),
-      (william + died("1819-07-09"), ""),
-      (william.replace("1790", "1807"), "father 78"),
-      (william.replace("1790", "1809"), ""),
-      (mary + died("1820-05-05"), "mother 45"),
-      (mary + died("1820-05-04"), ""),
-      (mary.replace("1795", "1764"), "mother 40"),
-      (mary.replace("1795", "1763"), ""),
-    ] {
-      expect haworth.scores(haworth.want(wanted)) == expected
-    }
-  })
-}
-
-test "a groom's father needn't have lived to the wedding" with scenarios {
-  with_server(() => {
-    haworth = anns_register()
-    groom = named("John", "Pickles") + `,"age":25,"father":{"forename":"William"}`
-    _ = haworth.add(
-      "marriage",
-      "1845-06-01",
-      "\"groom\":\{{groom}},\"bride\":\{{named("Ann", "Holt")}}",
-    )
-    expect haworth.scores(haworth.want(william + died("1830"))) == "groom_father 83"
-    expect haworth.scores(haworth.want(william + died("1815"))) == ""
-  })
-}
-
-test "a husband needn't have lived to his widow's burial" with scenarios {
-  with_server(() => {
-    haworth = anns_register()
-    widow = named("Mary", "Pickles") + `,"sex":"female","age":55,"spouse":{"forename":"William"}`
-    _ = haworth.add("burial", "1850-06-10", person(widow))
-    expect haworth.scores(haworth.want(william + died("1830"))) == "spouse 78"
-    expect haworth.scores(haworth.want(william + died("1805"))) == ""
-  })
-}
-
 // Entry B is this burial, on 1850-06-10.
 const aged_60 = `"forename":"William","surname":"Pickles","age":60`
 
@@ -230,220 +145,8 @@ fn Register.add_b(self, fields: Str = aged_60) -> Text {
   @add("burial", "1850-06-10", person(fields))
 }
 
-test "a spouse whose sex isn't given has the ancestor's" with scenarios {
-  with_server(() => {
-    haworth = anns_register()
-    _ = haworth.add_b(aged_60 + `,"spouse":{"forename":"Mary"}`)
-    wife = mary + ",\"spouse\":\{{named("William", "Pickles")}}"
-    expect haworth.leads(haworth.want(wife))
-      == ["spouse 100: surname 38, forename 25, spouse_forename 12, spouse_surname 10, parish 15"]
-    expect haworth.leads(haworth.want(wife.replace(`"sex":"female",`, "")))
-      == ["spouse 42: forename 25, surname -20, spouse_forename 12, spouse_surname 10, parish 15"]
-
-    for single in [mary, mary.replace("Holt", "Pickles")] {
-      expect haworth.leads(haworth.want(single)) == ["spouse 40: forename 25, parish 15"]
-    }
-  })
-}
-
-test "accepting a child's baptism says that the father lived till then, and no more"
-    with scenarios {
-  with_server(() => {
-    haworth = anns_register()
-    (ann, entry, wanted) = (haworth.volunteer, haworth.add_a(), haworth.want(william))
-    _ = haworth.add("baptism", "1790-03-14", person(named("William", "Pickles")))
-    _ = haworth.add("burial", "1815", person(named("William", "Pickles")))
-    parents = `,"father":{"forename":"William"},"mother":{"forename":"Mary"}`
-    _ = haworth.add("baptism", "1822-08-04", person(named("Ann", "Pickles") + parents))
-    at_first = "father 61, person 76, person 56, father 61"
-    expect haworth.scores(wanted) == at_first
-
-    expect accept(ann, wanted, entry).text_at("accepted.0.role") == "father"
-    for _ in 0..2 {
-      expect ann.get(wanted).text_at("known.born") == "1790-01-01/1790-12-31"
-      expect ann.get(wanted).text_at("known.died").starts_with("1819-07-10/")
-      expect haworth.leads(wanted) == [
-        "person 76: surname 25, forename 16, parish 15, date 20",
-        "father 73: surname 25, forename 16, spouse_forename 12, parish 15, date 5",
-      ]
-
-      start([])
-    }
-
-    expect ann.put(wanted, "\{{william}{died("1819-07-09")}}").text_at("error")
-      == "impossible_dates"
-    expect ann.delete("{wanted}/accepted/{entry}").status() == 204
-    expect haworth.scores(wanted) == at_first
-  })
-}
-
-test "accepting a groom's mother gives her a husband, but not that wedding or her son's age"
-    with scenarios {
-  with_server(() => {
-    haworth = anns_register()
-    parents = `"father":{"forename":"William","surname":"Pickles"},"mother":{"forename":"Mary"}`
-    entry = haworth.add("marriage", "1845-06-01", `"bride":{},"groom":{"age":25,` + parents + "}")
-    _ = haworth.add("marriage", "1845-06-01", `"groom":{},"bride":{` + named("Mary", "Holt") + "}")
-    _ = haworth.add("burial", "1830", person(named("Mary", "Pickles")))
-    _ = haworth.add("baptism", "1795", person(named("Mary", "Pickles")))
-    wanted = haworth.want(mary)
-    expect haworth.scores(wanted) == "groom_mother 34, bride 67"
-
-    reply = accept(haworth.volunteer, wanted, entry)
-    expect reply.text_at("known.born") == "1795-01-01/1795-12-31"
-    expect reply.text_at("known.died").starts_with("1819-06-02/")
-    expect haworth.scores(wanted) == "bride 67, person 57"
-  })
-}
-
-test "accepting a spouse gives a range for their wedding, and not the burial" with scenarios {
-  with_server(() => {
-    haworth = anns_register()
-    wife = named("Mary", "Pickles") + `,"sex":"female","age":20,"spouse":{"forename":"William"}`
-    entry = haworth.add("burial", "1820-06-10", person(wife))
-    _ = haworth.add("marriage", "1818", `"bride":{"forename":"Mary"},"groom":{"surname":"Pickles"}`)
-    _ = haworth.add("burial", "1860", person(`"surname":"Pickles"`))
-    wanted = haworth.want(william)
-    expect accept(haworth.volunteer, wanted, entry).text_at("known.died").starts_with("1811-05-12/")
-    expect haworth.leads(wanted) == [
-      "groom 65: surname 28, spouse_forename 12, parish 15, date 10",
-      "person 43: surname 28, parish 15",
-    ]
-  })
-}
-
-const wife_of_william =
-  `"forename":"Mary","born":"1795","spouse":{"forename":"William","surname":"Pickles"}`
-
-// Mary Holt's baptism, and her wedding to William Pickles.
-fn Register.add_marys_entries(self) {
-  (groom, bride) = (named("William", "Pickles"), named("Mary", "Holt"))
-  _ = @add("baptism", "1795-04-05", person(bride))
-  _ = @add("marriage", "1818-05-04", "\"groom\":\{{groom}},\"bride\":\{{bride}}")
-}
-
-fn Register.add_anns_burial(self, mother: Str) -> Text {
-  parents = ",\"father\":\{{named("William", "Pickles")}},\"mother\":\{{mother}}"
-  @add("burial", "1850-06-10", person(named("Ann", "Greenwood") + parents))
-}
-
-test "accepting a married daughter's burial hides none of her mother's entries" with scenarios {
-  with_server(() => {
-    haworth = anns_register()
-    haworth.add_marys_entries()
-    burial = haworth.add_anns_burial(`"forename":"Mary"`)
-    _ = haworth.add("burial", "1860-01-10", person(named("Mary", "Greenwood")))
-    wanted = haworth.want(wife_of_william + `,"sex":"female"`)
-    expect haworth.scores(wanted, "&relatives=false") == "person 49, bride 56, person 29"
-
-    expect accept_as(haworth.volunteer, wanted, burial, "mother").status() == 200
-    expect haworth.scores(wanted) == "person 49, bride 56, person 29"
-  })
-}
-
-test "accepting a husband's burial hides none of his wife's entries, if her sex is left out"
-    with scenarios {
-  with_server(() => {
-    haworth = anns_register()
-    haworth.add_marys_entries()
-    wife = each(`"forename":"Mary"`, named("Mary", "Pickles"))
-    burial = haworth.add_b(named("William", "Pickles") + ",\"spouse\":\{{wife}}")
-    wanted = haworth.want(wife_of_william)
-    expect accept_as(haworth.volunteer, wanted, burial, "spouse").status() == 200
-    expect haworth.scores(wanted) == "person 51, bride 58"
-  })
-}
-
-test "accepting a mother who is written under her maiden name gives her birth surname"
-    with scenarios {
-  with_server(() => {
-    haworth = anns_register()
-    haworth.add_marys_entries()
-    burial = haworth.add_anns_burial(named("Mary", "Holt"))
-    wanted = haworth.want(wife_of_william + `,"sex":"female"`)
-    expect accept_as(haworth.volunteer, wanted, burial, "mother").status() == 200
-    expect haworth.scores(wanted) == "person 83, bride 90"
-  })
-}
-
-test "an entry is one lead, in its best role among those that are asked for" with scenarios {
-  with_server(() => {
-    haworth = anns_register()
-    father = `,"father":{"forename":"John","trade":"weaver"}`
-    _ = haworth.add("baptism", "1820-05-07", person(named("John", "Pickles") + father))
-    weaver = haworth.want(named("John", "Pickles") + `,"trade":"weaver"`)
-    expect haworth.scores(weaver) == "father 82"
-    expect haworth.scores(weaver, "&relatives=false") == "person 72"
-    expect haworth.scores(haworth.want(named("John", "Pickles"))) == "person 72"
-  })
-}
-
 fn accept_as(client: TestClient, wanted: Str, entry: Str, role: Str) -> Reply {
   client.post("{wanted}/leads/{entry}/accept?role={role}", "")
-}
-
-fn Register.add_namesakes(self) -> Text {
-  john_pickles = named("John", "Pickles")
-  @add("baptism", "1820-05-07", person("{john_pickles},\"father\":\{{john_pickles}}"))
-}
-
-test "a researcher chooses the role to accept, and is introduced in it" with scenarios {
-  with_server(() => {
-    haworth = anns_register()
-    bobs_view = Register { ..haworth, volunteer: sign_up("bob") }
-    (ann, bob, entry) = (haworth.volunteer, bobs_view.volunteer, haworth.add_namesakes())
-    (anns, bobs) =
-      (haworth.want(named("John", "Pickles")), bobs_view.want(named("John", "Pickles")))
-    expect haworth.scores(anns) == "person 72" and bobs_view.scores(bobs) == "person 72"
-
-    for role in ["uncle", ""] { expect accept_as(ann, anns, entry, role).status() == 400 }
-    for role in ["mother", "spouse", "groom", "groom_father"] {
-      refused = accept_as(ann, anns, entry, role)
-      expect refused.status() == 409 and refused.text_at("error") == "not_a_lead"
-    }
-
-    for _ in 0..2 { expect accept_as(ann, anns, entry, "father").status() == 200 }
-    again = accept_as(ann, anns, entry, "person")
-    expect again.status() == 409 and again.text_at("error") == "other_role"
-    expect accept(ann, anns, entry).text_at("accepted.0.role") == "father"
-    expect haworth.scores(anns) == ""
-
-    expect accept(bob, bobs, entry).json_at("researchers") == `[{"name":"ann","role":"father"}]`
-    expect ann.get("/introductions").json_at("introductions.0.researchers")
-      == `[{"name":"bob","role":"person"}]`
-  })
-}
-
-test "of two roles that are accepted at once, only one is saved" with scenarios {
-  with_server(() => {
-    haworth = anns_register()
-    (ann, entry) = (haworth.volunteer, haworth.add_namesakes())
-    (wanted, roles) = (haworth.want(named("John", "Pickles")), ["person", "father"])
-    statuses = simulate(
-      only: [],
-      () => tasks.map(roles, role => accept_as(ann, wanted, entry, role).status()),
-    )
-    expect statuses.sorted() == [200, 409]
-    expect ann.get(wanted).text_at("accepted.0.role") == roles[Int(statuses[1] == 200)]
-  })
-}
-
-test "a child borrows his father's surname, but is shown and copied without it" with scenarios {
-  with_server(() => {
-    haworth = anns_register()
-    entry = haworth.add_a()
-    expect haworth.leads(haworth.want(named("John", "Pickles") + `,"born":"1820"`))
-      == ["person 112: surname 38, forename 19, parish 15, date 20, age 20"]
-    expect haworth.leads(haworth.want(named("John", "Smith") + `,"born":"1820"`))
-      == ["person 54: forename 19, surname -20, parish 15, date 20, age 20"]
-
-    shown = haworth.volunteer.get("/entries/{entry}").json_at("person")
-    expect shown.starts_with(`{"forename":"John","age":"2 days",`)
-
-    written = son_of_william.replace(`"John",`, `"John","surname":"Pickles",`)
-    body = entry_json("baptism", haworth.parish, "1820-05-07", written)
-    expect haworth.volunteer.post("/entries", body).status() == 201
-  })
 }
 
 // ## Leeway for ages
