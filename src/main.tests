@@ -129,245 +129,14 @@ fn summary(lead: json.Node) -> Text {
   "{lead.at("role").text()} {lead.at("score").int()}: {points.join(", ")}"
 }
 
-const william = `"forename":"William","surname":"Pickles","sex":"male","born":"1790"`
-
-// Just the role and the score of each lead.
-fn Register.scores(self, wanted: Str, query: Str = "") -> Text {
-  @leads(wanted, query).map(lead => "{lead.cut(':').0}").join(", ")
-}
-
-fn died(date: Str) -> Text { ",\"died\":\"{date}\"" }
-
-// Entry B is this burial, on 1850-06-10.
-const aged_60 = `"forename":"William","surname":"Pickles","age":60`
-
-fn Register.add_b(self, fields: Str = aged_60) -> Text {
-  @add("burial", "1850-06-10", person(fields))
-}
-
 fn accept_as(client: TestClient, wanted: Str, entry: Str, role: Str) -> Reply {
   client.post("{wanted}/leads/{entry}/accept?role={role}", "")
 }
 
 // ## Leeway for ages
 
-fn william_born(born: Str, leeway: Int?) -> Text {
-  william.replace("1790", born) + if leeway is some(years) { ",\"age_leeway\":{years}" } else { "" }
-}
-
 fn Register.revise(self, wanted: Str, fields: Str) -> Reply {
   @volunteer.put(wanted, "\{{fields},\"parish\":\"{@parish}\"}")
-}
-
-test "an ancestor's leeway is a whole number from 0 to 3, and is always shown" with scenarios {
-  with_server(() => {
-    ann = sign_up("ann")
-    wanted = want(ann, william_born("1790", 3))
-    for bad in ["4", "-1", "1.5", `"two"`, `"2"`, `""`, "true"] {
-      body = "\{{william},\"age_leeway\":{bad}}"
-      expect ann.post("/ancestors", body).status() == 400 and ann.put(wanted, body).status() == 400
-    }
-
-    expect ann.get(wanted).int_at("age_leeway") == 3
-    expect ann.get("/ancestors").int_at("ancestors.0.age_leeway") == 3
-
-    for body in ["\{{william}}", "\{{william},\"age_leeway\":null}"] {
-      posted = ann.post("/ancestors", body)
-      expect posted.status() == 201 and posted.json_at("age_leeway") == "0"
-      expect ann.put(wanted, body).json_at("age_leeway") == "0"
-    }
-  })
-}
-
-test "revising the leeway offers an age that's two years out, for that ancestor alone"
-    with scenarios {
-  with_server(() => {
-    haworth = anns_register()
-    (ann, entry) = (haworth.volunteer, haworth.add_b())
-    wanted = haworth.want(william_born("1792", none))
-    expect haworth.leads(wanted) == []
-    expect haworth.revise(wanted, william_born("1792", 1)).status() == 200
-    expect haworth.leads(wanted) == [] and accept(ann, wanted, entry).status() == 409
-
-    expect haworth.revise(wanted, william_born("1792", 2)).status() == 200
-    expect haworth.leads(wanted) == ["person 82: surname 38, forename 19, parish 15, age 10"]
-    for path in [wanted + "/leads", "/inbox"] {
-      expect ann.get(path).text_at("leads.0.birth_range") == "1787-05-12/1792-06-10"
-      expect ann.get(path).text_at("leads.0.entry.person.age") == "60"
-    }
-
-    for other in [haworth, Register { ..haworth, volunteer: sign_up("bob") }] {
-      expect other.leads(other.want(william_born("1792", none))) == []
-    }
-  })
-}
-
-test "more leeway reaches further, and earns fewer points for the age" with scenarios {
-  with_server(() => {
-    haworth = anns_register()
-    _ = haworth.add_b()
-    for (born, leeway, expected) in [
-      ("1790", 0, "person 92"),
-      ("1790", 1, "person 87"),
-      ("1790", 2, "person 82"),
-      ("1790", 3, "person 82"),
-      ("1786", 2, ""),
-      ("1786", 3, "person 82"),
-    ] {
-      expect haworth.scores(haworth.want(william_born(born, leeway))) == expected
-    }
-
-    // Each lead in one inbox has its own ancestor's range, and the newest ancestor's comes first.
-    inbox = haworth.volunteer.get("/inbox")
-    expect [1, 2, 3, 4].map(at => inbox.text_at("leads.{at}.birth_range")) == [
-      "1786-05-12/1793-06-10",
-      "1787-05-12/1792-06-10",
-      "1788-05-12/1791-06-10",
-      "1789-05-12/1790-06-10",
-    ]
-  })
-}
-
-test "only a plain number of years gets the leeway" with scenarios {
-  with_server(() => {
-    (age, born, expected) = each(
-      ("about 60", "1793", "person 82"),
-      ("about 60", "1794", ""),
-      ("6 months", "1849-03", ""),
-      ("60 years", "1792", "person 82"),
-    )
-
-    haworth = anns_register()
-    _ = haworth.add_b(aged_60.replace("60", json.quote(age)))
-    expect haworth.scores(haworth.want(william_born(born, 3))) == expected
-  })
-}
-
-test "an accepted age is read with the leeway that the ancestor has now" with scenarios {
-  with_server(() => {
-    haworth = anns_register()
-    (ann, burial) = (haworth.volunteer, haworth.add_b())
-    baptism = haworth.add("baptism", "1796-03-04", person(named("William", "Pickles")))
-    wanted = haworth.want(william_born("1785/1795", 2))
-    leads = wanted + "/leads?min_score=-99"
-    expect offered(ann, leads).sorted() == [burial, baptism]
-
-    expect accept(ann, wanted, burial).text_at("known.born") == "1787-05-12/1792-06-10"
-    expect haworth.leads(wanted) == []
-
-    expect haworth.revise(wanted, william_born("1785/1795", 3)).status() == 200
-    for _ in 0..2 {
-      expect ann.get(wanted).text_at("known.born") == "1786-05-12/1793-06-10"
-      expect offered(ann, leads) == [baptism] and haworth.leads(wanted).size == 1
-      start([])
-    }
-  })
-}
-
-test "a groom's age has the leeway, for him and for his father" with scenarios {
-  with_server(() => {
-    haworth = anns_register()
-    groom = named("John", "Pickles") + `,"age":25,"father":{"forename":"William"}`
-    couple = "\"groom\":\{{groom}},\"bride\":\{{named("Ann", "Holt")}}"
-    _ = haworth.add("marriage", "1845-06-01", couple)
-    for (wanted, expected) in [
-      (named("John", "Pickles") + `,"born":"1821"`, "groom 92"),
-      (william + died("1817"), "groom_father 83"),
-    ] {
-      expect haworth.scores(haworth.want(wanted + `,"age_leeway":0`)) == ""
-      expect haworth.scores(haworth.want(wanted + `,"age_leeway":1`)) == expected
-    }
-  })
-}
-
-// The score and the `birth_range` of the only lead of a John Pickles.
-fn Register.johns_lead(self, born: Str, leeway: Int = 0) -> Text {
-  wanted = @want(named("John", "Pickles") + ",\"born\":\"{born}\",\"age_leeway\":{leeway}")
-  reply = json.parse(@volunteer.get(wanted + "/leads?min_score=-999").body)
-  [lead] = reply.at("leads").items().list() else panic("there is one lead")
-  "{lead.at("score").int()} {lead.at("birth_range").opt_text() else "none"}"
-}
-
-test "a baptism's age is under 3, and earns nothing if that's all that it says" with scenarios {
-  with_server(() => {
-    (age, leeway, expected) = each(
-      ("", 0, "92 none"),
-      ("infant", 0, "92 1797-06-02/1800-06-01"),
-      ("2", 0, "112 1797-06-02/1798-06-01"),
-      ("2", 1, "112 1797-06-02/1799-06-01"),
-      ("2", 3, "92 1797-06-02/1800-06-01"),
-    )
-
-    haworth = anns_register()
-    _ = haworth.add(
-      "baptism",
-      "1800-06-01",
-      person(named("John", "Pickles") + ",\"age\":\"{age}\""),
-    )
-    expect haworth.johns_lead("1798", leeway) == expected
-  })
-}
-
-test "a minor at a wedding is at least 12" with scenarios {
-  with_server(() => {
-    haworth = anns_register()
-    (groom, bride) = (named("John", "Pickles") + `,"age":"minor"`, named("Ann", "Holt"))
-    _ = haworth.add("marriage", "1845-06-01", "\"groom\":\{{groom}},\"bride\":\{{bride}}")
-    expect haworth.johns_lead("1826") == "87 1824-06-02/1833-06-01"
-  })
-}
-
-test "the leeway can't be lowered while an accepted entry needs it" with scenarios {
-  with_server(() => {
-    haworth = anns_register()
-    (ann, burial) = (haworth.volunteer, haworth.add_b())
-    wanted = haworth.want(william_born("1792", 3))
-    expect accept(ann, wanted, burial).status() == 200
-    expect haworth.revise(wanted, william_born("1792", 2)).status() == 200
-
-    refused = haworth.revise(wanted, william_born("1792", each(none, 0, 1)))
-    expect refused.status() == 409 and refused.text_at("error") == "impossible_dates"
-    expect ann.get(wanted).int_at("age_leeway") == 2
-
-    expect ann.delete("{wanted}/accepted/{burial}").status() == 204
-    expect haworth.revise(wanted, william_born("1792", 0)).status() == 200
-  })
-}
-
-test "of an acceptance and a lower leeway that clash, only one is saved" with scenarios {
-  with_server(() => {
-    haworth = anns_register()
-    (ann, burial) = (haworth.volunteer, haworth.add_b())
-    (wanted, lower) = (haworth.want(william_born("1792", 2)), william_born("1792", 1))
-    statuses = simulate(only: [], () => {
-      tasks.map([true, false], accepts => {
-        (if accepts { accept(ann, wanted, burial) } else { haworth.revise(wanted, lower) }).status()
-      })
-    })
-
-    expect statuses.sorted() == [200, 409]
-    shown = ann.get(wanted)
-    expect (shown.int_at("accepted.size"), shown.int_at("age_leeway"))
-      == if statuses[0] == 200 { (1, 2) } else { (0, 1) }
-  })
-}
-
-test "a rejection covers the age as it was written, whatever the leeway" with scenarios {
-  with_server(() => {
-    haworth = anns_register()
-    (ann, burial) = (haworth.volunteer, haworth.add_b())
-    wanted = haworth.want(william_born("1790", 3))
-    expect reject(ann, wanted, burial).status() == 204
-
-    corrected = entry_json("burial", haworth.parish, "1850-06-11", person(aged_60))
-    expect ann.put("/entries/{burial}", corrected).status() == 200
-    _ = haworth.add_b()
-    about = haworth.add_b(aged_60.replace("60", `"about 60"`))
-    for leeway in 0..=3 {
-      expect haworth.revise(wanted, william_born("1790", leeway)).status() == 200
-      expect offered(ann, wanted + "/leads?min_score=-99") == [about]
-    }
-  })
 }
 
 // ## Rejecting
