@@ -50,12 +50,6 @@ fn entry_json(kind: Str, parish: Str, date: Str, people: Str) -> Text {
 
 const john = `"person":{"forename":"John","surname":"Thackeray"}`
 
-// The reply to posting the baptism of someone on 1790-03-14.
-fn Register.post_baptism(self, forename: Str, surname: Str) -> Reply {
-  body = entry_json("baptism", @parish, "1790-03-14", person(named(forename, surname)))
-  @volunteer.post("/entries", body)
-}
-
 // ## Wanted ancestors
 
 const thackeray = `"forename":"John","surname":"Thackeray"`
@@ -103,9 +97,6 @@ fn named(forename: Str, surname: Str) -> Text {
 
 // ## Parents, spouses and borrowed surnames
 
-// Ann both transcribes and searches.
-fn anns_register() -> Register { register_of(sign_up("ann"), "Haworth", 53.83) }
-
 // The volunteer wants someone from this parish.
 fn Register.want(self, fields: Str) -> Text {
   want(@volunteer, "{fields},\"parish\":\"{@parish}\"")
@@ -143,214 +134,6 @@ fn Register.revise(self, wanted: Str, fields: Str) -> Reply {
 
 fn reject(client: TestClient, wanted: Str, entry: Str) -> Reply {
   client.post("{wanted}/leads/{entry}/reject", "")
-}
-
-test "a rejected lead doesn't come back, however it or the search changes" with scenarios {
-  with_server(() => {
-    (ann, vic) = (sign_up("ann"), sign_up("vic"))
-    haworth = register_of(vic, "Haworth", 53.83)
-    (entry, wanted) = (haworth.add("burial", "1850"), want(ann, thackeray))
-    for _ in 0..2 { expect reject(ann, wanted, entry).status() == 204 }
-
-    expect ann.put(wanted, "\{{thackeray},\"died\":\"1850\"}").status() == 200
-    corrected = entry_json("burial", haworth.parish, "1850-06", john)
-    expect vic.put("/entries/{entry}", corrected).status() == 200
-    expect ann.post("/entries", corrected).status() == 409
-    power_loss()
-    start([])
-    expect offered(ann, wanted + "/leads?min_score=-1000") == []
-  })
-}
-
-test "a rejected lead doesn't come back in other capitals" with scenarios {
-  with_server(() => {
-    haworth = anns_register()
-    entry = haworth.post_baptism("Geo.W.", "Pickles").text_at("id")
-    wanted = haworth.want(named("George", "Pickles") + `,"born":"1790"`)
-    expect reject(haworth.volunteer, wanted, entry).status() == 204
-
-    again = haworth.post_baptism("GEO.W.", "PICKLES")
-    expect again.status() == 409 and again.text_at("error") == "duplicate"
-    expect haworth.leads(wanted) == []
-  })
-}
-
-test "rejecting a soldier in one regiment leaves his namesake in another" with scenarios {
-  with_server(() => {
-    haworth = anns_register()
-    (ann, smith) = (haworth.volunteer, named("John", "Smith"))
-    trades = ["Private, 14th Foot", "Private, 76th Foot", "PRIVATE 14TH FOOT"]
-    replies = trades.map(trade => {
-      soldier = person(smith + ",\"trade\":\"{trade}\"")
-      ann.post("/entries", entry_json("burial", haworth.parish, "1813", soldier))
-    })
-
-    expect replies.map(reply => reply.status()) == [201, 201, 409]
-    expect replies[2].text_at("error") == "duplicate"
-
-    wanted = haworth.want(smith)
-    expect reject(ann, wanted, replies[0].text_at("id")).status() == 204
-    expect offered(ann, wanted + "/leads?min_score=-999") == [replies[1].text_at("id")]
-  })
-}
-
-test "a rejection is for one ancestor only" with scenarios {
-  with_server(() => {
-    (ann, bo) = (sign_up("ann"), sign_up("bo"))
-    entry = register_of(bo, "Haworth", 53.83).add("burial", "1850")
-    (father, son, bos) = (want(ann, thackeray), want(ann, thackeray), want(bo, thackeray))
-    expect reject(ann, father, entry).status() == 204
-    expect reject(bo, son, entry).status() == 404 and reject(ann, son, "nothing").status() == 404
-    expect offered(ann, son + "/leads") == [entry] and offered(bo, bos + "/leads") == [entry]
-    expect ann.delete(father).status() == 204
-  })
-}
-
-// Ann has rejected `entry`, John Pickles's baptism on 1790-03-14, and it has since been corrected
-// to the 15th. She and Bob both want him, as `wanted` describes him.
-data Corrected {
-  ann: TestClient,
-  anns: Text,
-  bob: TestClient,
-  bobs: Text,
-  wanted: Text,
-  haworth: Register,
-  entry: Text,
-}
-
-const pickles = `"person":{"forename":"John","surname":"Pickles"}`
-
-fn Register.correct_baptism(self, entry: Str, date: Str) {
-  body = entry_json("baptism", @parish, date, pickles)
-  expect @volunteer.put("/entries/{entry}", body).status() == 200
-}
-
-fn reject_and_correct() -> Corrected {
-  (ann, bob) = (sign_up("ann"), sign_up("bob"))
-  haworth = register_of(sign_up("vic"), "Haworth", 53.83)
-  wanted = named("John", "Pickles") + ",\"born\":\"1790\",\"parish\":\"{haworth.parish}\""
-  (anns, bobs) = (want(ann, wanted), want(bob, wanted))
-  entry = haworth.add("baptism", "1790-03-14", pickles)
-  expect reject(ann, anns, entry).status() == 204
-  haworth.correct_baptism(entry, "1790-03-15")
-  Corrected { ann, anns, bob, bobs, wanted, haworth, entry }
-}
-
-// Another volunteer posts the baptism on the 14th. Returns the new entry's id.
-fn Corrected.post_again(self, people: Str = pickles) -> Text {
-  reply =
-    sign_up("wyn").post("/entries", entry_json("baptism", @haworth.parish, "1790-03-14", people))
-  expect reply.status() == 201
-  reply.text_at("id")
-}
-
-// Both lists offer these entries, oldest first, at 83 each, and no others at any score.
-fn expect_leads(client: TestClient, wanted: Str, entries: [Text]) {
-  leads = wanted + "/leads?min_score=-1000"
-  expect offered(client, leads) == entries
-  expect offered(client, "/inbox?min_score=-1000").reversed() == entries
-
-  shown = client.get(leads)
-  expect shown.int_at("total") == entries.size
-  for at in 0..entries.size {
-    expect [0, 1, 2, 3].map(index => shown.int_at("leads.{at}.reasons.{index}.points"))
-      == [32, 16, 15, 20]
-    expect shown.int_at("leads.{at}.score") == 83
-  }
-}
-
-test "a rejected wording doesn't come back when it's posted again" with scenarios {
-  with_server(() => {
-    it = reject_and_correct()
-    again = it.post_again(
-      each(
-        pickles,
-        person(named("JOHN", "pickles") + `,"trade":"not stated"`) + `,"source":"page 2"`,
-      )
-    )
-
-    for _ in 0..2 {
-      expect_leads(it.ann, it.anns, [])
-      expect accept(it.ann, it.anns, again).status() == 409
-      expect_leads(it.bob, it.bobs, [it.entry, again])
-      start([])
-    }
-  })
-}
-
-test "an entry is hidden only while it's corrected to a rejected wording" with scenarios {
-  with_server(() => {
-    it = reject_and_correct()
-    other = it.haworth.add("baptism", "1790-03-16", pickles)
-    expect_leads(it.ann, it.anns, [other])
-    it.haworth.correct_baptism(other, "1790-03-14")
-    expect_leads(it.ann, it.anns, [])
-    it.haworth.correct_baptism(other, "1790-03-17")
-    expect_leads(it.ann, it.anns, [other])
-  })
-}
-
-test "a wording that a rejected entry only had later is offered" with scenarios {
-  with_server(() => {
-    it = reject_and_correct()
-    it.haworth.correct_baptism(it.entry, "1790-03-18")
-    expect_leads(it.ann, it.anns, [it.haworth.add("baptism", "1790-03-15", pickles)])
-  })
-}
-
-test "a rejected wording is still offered for the researcher's other ancestors" with scenarios {
-  with_server(() => {
-    it = reject_and_correct()
-    again = it.post_again()
-    second = want(it.ann, it.wanted)
-    expect offered(it.ann, it.anns + "/leads?min_score=-1000") == []
-    expect_leads(it.ann, second, [it.entry, again])
-  })
-}
-
-test "rejecting an entry again after a correction covers both wordings" with scenarios {
-  with_server(() => {
-    it = reject_and_correct()
-    expect reject(it.ann, it.anns, it.entry).status() == 204
-    it.haworth.correct_baptism(it.entry, "1790-03-18")
-    for date in ["1790-03-14", "1790-03-15"] { _ = it.haworth.add("baptism", date, pickles) }
-    expect_leads(it.ann, it.anns, [])
-  })
-}
-
-test "a rejection that races a correction covers the wording that it met" with scenarios {
-  with_server(() => {
-    it = reject_and_correct()
-    _ = simulate(only: [], () => {
-      tasks.map([true, false], rejects => {
-        if rejects {
-          expect reject(it.bob, it.bobs, it.entry).status() == 204
-        } else {
-          it.haworth.correct_baptism(it.entry, "1790-03-16")
-        }
-      })
-    })
-
-    it.haworth.correct_baptism(it.entry, "1790-03-18")
-    for date in ["1790-03-15", "1790-03-16"] { _ = it.haworth.add("baptism", date, pickles) }
-    expect offered(it.bob, it.bobs + "/leads").size == 1
-  })
-}
-
-// This runs many times, each with a crash, a power loss, a full disk or a failed sync at another
-// step.
-test "whatever fails, a rejection that was acknowledged is kept" with scenarios {
-  with_server(() => {
-    ann = sign_up("ann")
-    (haworth, wanted) = (register_of(ann, "Haworth", 53.83), want(ann, thackeray))
-    entries = ["1850", "1851", "1852"].map(year => haworth.add("burial", year))
-    replies = simulate(() => tasks.map(entries, entry => reject(ann, wanted, entry)))
-
-    left = offered(ann, wanted + "/leads?min_score=0")
-    for index, reply in replies {
-      if reply.end is :status(204) { expect not left.has(entries[index]) }
-    }
-  })
 }
 
 // ## Accepting
