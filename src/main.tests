@@ -89,12 +89,6 @@ fn offered(client: TestClient, path: Str) -> List<Text> {
   ids
 }
 
-// ## Spellings and blanks
-
-fn named(forename: Str, surname: Str) -> Text {
-  "\"forename\":\"{forename}\",\"surname\":\"{surname}\""
-}
-
 // ## Parents, spouses and borrowed surnames
 
 // The volunteer wants someone from this parish.
@@ -142,179 +136,10 @@ fn accept(client: TestClient, wanted: Str, entry: Str) -> Reply {
   client.post("{wanted}/leads/{entry}/accept", "")
 }
 
-test "accepting a baptism rules out what can't follow it, until it's withdrawn" with scenarios {
-  with_server(() => {
-    (ann, haworth) = (sign_up("ann"), register_of(sign_up("vic"), "Haworth", 53.83))
-    wanted = want(ann, thackeray)
-    baptism = haworth.add("baptism", "1790-03-14")
-    fitting = haworth.add("burial", "1850-06-10", person(thackeray + `,"age":60`))
-    ruled_out = [
-      haworth.add("baptism", "1792-01-01"),
-      haworth.add("burial", "1790-03-13"),
-      haworth.add("burial", "1850-06-10", person(thackeray + `,"age":59`)),
-      haworth.add("marriage", "1797", `"groom":{` + thackeray + `},"bride":{}`),
-    ]
-
-    leads = wanted + "/leads?min_score=-1000"
-    for _ in 0..2 {
-      expect accept(ann, wanted, baptism).text_at("known.born") == "1787-03-16/1790-03-14"
-    }
-
-    expect offered(ann, leads) == [fitting]
-    for entry in ruled_out {
-      expect accept(ann, wanted, entry).text_at("error") == "not_a_lead"
-    }
-
-    expect ann.delete("{wanted}/accepted/{baptism}").status() == 204
-    expect offered(ann, leads).size == 6
-  })
-}
-
-test "accepting a wedding finds a wife's burial under her married name" with scenarios {
-  with_server(() => {
-    (ann, vic) = (sign_up("ann"), sign_up("vic"))
-    (haworth, keighley) = (register_of(vic, "Haworth", 53.83), register_of(vic, "Keighley", 53.87))
-    wanted = want(ann, `"forename":"Mary","surname":"Holt"`)
-    couple = `"groom":{` + thackeray + `},"bride":{"forename":"Mary","surname":"Holt","age":24}`
-    wedding = haworth.add("marriage", "1815-06-10", couple)
-    wife = `"forename":"Mary","surname":"Thackray","age":59,"spouse":{"forename":"Jno"}`
-    burial = keighley.add("burial", "1850-06-10", person(wife))
-
-    expect offered(ann, wanted + "/leads") == [wedding]
-    expect accept(ann, wanted, wedding).text_at("accepted.0.role") == "bride"
-    expect offered(ann, wanted + "/leads") == [burial]
-
-    shown = ann.get(wanted + "/leads")
-    expect [0, 1, 2, 3, 4].map(index => shown.text_at("leads.0.reasons.{index}.about"))
-      == ["surname", "forename", "spouse_forename", "parish", "age"]
-  })
-}
-
-test "accepted entries sharpen a search alike, whichever was transcribed first" with scenarios {
-  with_server(() => {
-    ann = sign_up("ann")
-    (haworth, wanted) = (register_of(ann, "Haworth", 53.83), want(ann, `"forename":"Ruth"`))
-    records = [("late_baptism", "1800"), ("burial", "1850")]
-    for at in each([0, 1], [1, 0]) {
-      entry = haworth.add(records[at].0, records[at].1, person(named("Ruth", "Holt")))
-      expect accept(ann, wanted, entry).status() == 200
-    }
-
-    _ = haworth.add("marriage", "1815", `"groom":{},"bride":{"forename":"Ruth","surname":"Hill"}`)
-    expect offered(ann, wanted + "/leads?min_score=-1000") == []
-  })
-}
-
-test "of two leads that rule each other out, only one is accepted" with scenarios {
-  with_server(() => {
-    ann = sign_up("ann")
-    (haworth, wanted) = (register_of(ann, "Haworth", 53.83), want(ann, thackeray))
-    burials = ["1850", "1851"].map(year => haworth.add("burial", year))
-    statuses =
-      simulate(only: [], () => tasks.map(burials, entry => accept(ann, wanted, entry).status()))
-    expect statuses.sorted() == [200, 409]
-  })
-}
-
-test "of an acceptance and a revision that clash, only one is saved" with scenarios {
-  with_server(() => {
-    ann = sign_up("ann")
-    (entry, wanted) =
-      (register_of(ann, "Haworth", 53.83).add("burial", "1850"), want(ann, thackeray))
-    statuses = simulate(only: [], () => {
-      tasks.map([true, false], accepts => {
-        revision = "\{{thackeray},\"born\":\"1860\"}"
-        (if accepts { accept(ann, wanted, entry) } else { ann.put(wanted, revision) }).status()
-      })
-    })
-
-    expect statuses.sorted() == [200, 409]
-    expect ann.get(wanted).int_at("accepted.size") == Int(statuses[0] == 200)
-  })
-}
-
-test "a lead that is accepted and rejected at once ends up rejected" with scenarios {
-  with_server(() => {
-    ann = sign_up("ann")
-    (entry, wanted) =
-      (register_of(ann, "Haworth", 53.83).add("burial", "1850"), want(ann, thackeray))
-    _ = simulate(only: [], () => {
-      tasks.map([true, false], accepts => {
-        if accepts { accept(ann, wanted, entry) } else { reject(ann, wanted, entry) }
-      })
-    })
-
-    expect ann.get(wanted).int_at("accepted.size") == 0
-    expect accept(ann, wanted, entry).text_at("error") == "rejected"
-    expect ann.delete("{wanted}/accepted/{entry}").status() == 404
-  })
-}
-
-test "neither the researcher nor the volunteer can make accepted dates clash" with scenarios {
-  with_server(() => {
-    (ann, vic) = (sign_up("ann"), sign_up("vic"))
-    (haworth, wanted) =
-      (register_of(vic, "Haworth", 53.83), want(ann, thackeray + `,"born":"1790"`))
-    entry = haworth.add("burial", "1850")
-    expect accept(ann, wanted, entry).status() == 200
-
-    expect ann.put(wanted, `{"surname":"Thackeray","born":"1860"}`).status() == 409
-    expect ann.get(wanted).text_at("born") == "1790"
-
-    correction = entry_json("burial", haworth.parish, "1750", john)
-    expect vic.put("/entries/{entry}", correction).text_at("error") == "accepted"
-    expect ann.delete(wanted).status() == 204
-    expect vic.put("/entries/{entry}", correction).status() == 200
-  })
-}
-
 // ## Introductions
 
 fn introductions(client: TestClient) -> Int {
   client.get("/introductions").int_at("introductions.size")
-}
-
-test "two who accept the same entry are introduced, and nobody else is" with scenarios {
-  with_server(() => {
-    (ann, bo, cy) = (sign_up("ann"), sign_up("bo"), sign_up("cy"))
-    haworth = register_of(cy, "Haworth", 53.83)
-    (entry, other_entry) = (haworth.add("burial", "1850"), haworth.add("baptism", "1790"))
-    (anns, bos, cys) = (want(ann, thackeray), want(bo, thackeray), want(cy, thackeray))
-    expect ann.put("/me/contact", `{"contact":"ann@example.org"}`).status() == 204
-    expect reject(cy, cys, entry).status() == 204 and accept(cy, cys, other_entry).status() == 200
-
-    // Ann isn't introduced to herself, nor twice to Bo.
-    for wanted in [anns, want(ann, thackeray)] {
-      expect accept(ann, wanted, entry).json_at("researchers") == "[]"
-    }
-
-    expect accept(bo, bos, entry).json_at("researchers")
-      == `[{"name":"ann","contact":"ann@example.org","role":"person"}]`
-    expect ann.get("/introductions").json_at("introductions.0.researchers")
-      == `[{"name":"bo","role":"person"}]`
-    expect introductions(cy) == 0
-
-    expect ann.put("/me/contact", `{"contact":""}`).status() == 204
-    expect not bo.get("/introductions").contains("example.org")
-  })
-}
-
-test "an introduction ends when either side's acceptance does" with scenarios {
-  with_server(() => {
-    (ann, bo) = (sign_up("ann"), sign_up("bo"))
-    entry = register_of(bo, "Haworth", 53.83).add("burial", "1850")
-    (anns, bos) = (want(ann, thackeray), want(bo, thackeray))
-    _ = simulate(only: [], () => {
-      tasks.map([(ann, anns), (bo, bos)], ((client, wanted)) => accept(client, wanted, entry))
-    })
-
-    expect introductions(ann) == 1 and introductions(bo) == 1
-    path = each("{bos}/accepted/{entry}", bos, "/me")
-    expect bo.delete(path).status() == 204
-    expect introductions(ann) == 0
-    expect ann.get(anns).text_at("accepted.0.entry.id") == entry
-    if path != "/me" { expect introductions(bo) == 0 }
-  })
 }
 
 // ## Against a plain model

@@ -9,6 +9,11 @@ pub fn sign_up(name: Str) -> TestClient {
   as_user(name).with_login(anonymous().post("/join", "name={name}&password={name}+password", :form))
 }
 
+// How many of the member's accepted entries someone else has accepted too.
+pub fn introductions(member: TestClient) -> Int {
+  member.get("/introductions").int_at("introductions.size")
+}
+
 // ## People
 
 // Someone in an entry, or a wanted ancestor. Each field has its JSON, and nothing here checks it.
