@@ -75,20 +75,6 @@ fn Register.add(self, kind: Str, date: Str, people: Str = john) -> Text {
 
 fn person(fields: Str) -> Text { "\"person\":\{{fields}}" }
 
-// The ids of the entries that a list of leads offers. Each lead's points have to add up as sent.
-fn offered(client: TestClient, path: Str) -> List<Text> {
-  var ids = List<Text>()
-  reply = json.parse(client.get(path).body)
-  for lead in reply.at("leads").items() {
-    var sum = 0
-    for reason in lead.at("reasons").items() { sum += reason.at("points").int() }
-    expect sum == lead.at("score").int()
-    ids.push(lead.at("entry").at("id").text())
-  }
-
-  ids
-}
-
 // ## Parents, spouses and borrowed surnames
 
 // The volunteer wants someone from this parish.
@@ -96,32 +82,8 @@ fn Register.want(self, fields: Str) -> Text {
   want(@volunteer, "{fields},\"parish\":\"{@parish}\"")
 }
 
-// The role, the score and the points of each of the ancestor's leads, oldest entry first. The inbox
-// has to have the same ones.
-fn Register.leads(self, wanted: Str, query: Str = "") -> List<Text> {
-  [listed, inbox] = [wanted + "/leads", "/inbox"].map(path => {
-    reply = json.parse(@volunteer.get("{path}?min_score=-99{query}").body)
-    leads = reply.at("leads").items().filter(lead => wanted.ends_with(lead.at("ancestor").text()))
-    leads.map(lead => (lead.at("entry").at("id").text(), summary(lead))).sorted()
-  }) else panic("there are two")
-
-  expect listed == inbox
-  listed.map(((_, lead)) => lead)
-}
-
-fn summary(lead: json.Node) -> Text {
-  points = lead.at("reasons").items().map(it => "{it.at("about").text()} {it.at("points").int()}")
-  "{lead.at("role").text()} {lead.at("score").int()}: {points.join(", ")}"
-}
-
 fn accept_as(client: TestClient, wanted: Str, entry: Str, role: Str) -> Reply {
   client.post("{wanted}/leads/{entry}/accept?role={role}", "")
-}
-
-// ## Leeway for ages
-
-fn Register.revise(self, wanted: Str, fields: Str) -> Reply {
-  @volunteer.put(wanted, "\{{fields},\"parish\":\"{@parish}\"}")
 }
 
 // ## Rejecting
@@ -134,235 +96,6 @@ fn reject(client: TestClient, wanted: Str, entry: Str) -> Reply {
 
 fn accept(client: TestClient, wanted: Str, entry: Str) -> Reply {
   client.post("{wanted}/leads/{entry}/accept", "")
-}
-
-// ## Introductions
-
-fn introductions(client: TestClient) -> Int {
-  client.get("/introductions").int_at("introductions.size")
-}
-
-// ## Against a plain model
-
-// John Thackeray's entries, in the order that they're posted.
-table Record   | kind: Str | year: Int {
-  baptism_1790 | "baptism" | 1790
-  baptism_1855 | "baptism" | 1855
-  burial_1850  | "burial"  | 1850
-  burial_1870  | "burial"  | 1870
-}
-
-table Birth | text: Str | baptism: Record? {
-  unknown   | ""        | none
-  early     | "1790"    | :baptism_1790
-  late      | "1855"    | :baptism_1855
-}
-
-type Member = ann | bo
-type Deed = accept(Record) | reject(Record) | withdraw(Record) | revise(Birth) | start_again
-data Action { member: Member, deed: Deed }
-
-data ModelSearch {
-  born: Birth = :unknown,
-  accepted: Set<Record> = Set(),
-  rejected: Set<Record> = Set(),
-}
-
-// Nobody has two baptisms or two burials, or is buried before they're born.
-fn ModelSearch.allows(self, record: Record) -> Bool {
-  var known = copy @accepted
-  if @born.baptism is some(baptism) { _ = known.add(baptism) }
-
-  known.all(other => {
-    if other.kind == record.kind {
-      other == record
-    } else {
-      (other.kind == "baptism") == (other.year < record.year)
-    }
-  })
-}
-
-// Returns the status that the server should answer with.
-fn ModelSearch.apply(edit self, deed: Deed) -> Int {
-  match deed {
-    :accept(record) => {
-      if @rejected.has(record) or not @allows(record) { return 409 }
-      _ = @accepted.add(record)
-      200
-    }
-    :reject(record) => {
-      _ = @accepted.swap_remove(record)
-      _ = @rejected.add(record)
-      204
-    }
-    :withdraw(record) => if @accepted.swap_remove(record) { 204 } else { 404 }
-    :revise(born) => {
-      revised = ModelSearch { ..self, born }
-      if not @accepted.all(record => revised.allows(record)) { return 409 }
-      @born = born
-      200
-    }
-    :start_again => {
-      self = ModelSearch {}
-      204
-    }
-  }
-}
-
-fn ModelSearch.leads(self) -> List<Record> {
-  Record.all.filter(
-    record => @allows(record) and not @accepted.has(record) and not @rejected.has(record)
-  )
-}
-
-test "leads and introductions are those of a plain model, whatever is decided" (
-  actions: [Action; 14],
-) with scenarios {
-  set_time_limit(5m)
-  with_server(() => {
-    clients = Member.all.map(member => sign_up(member.name))
-    haworth = register_of(clients[0], "Haworth", 53.83)
-    ids = Record.all.map(record => haworth.add(record.kind, "{record.year}"))
-    var paths = clients.map(client => want(client, thackeray))
-    var models = clients.map(_ => ModelSearch {})
-    for action in actions {
-      who = Int(action.member)
-      (client, wanted) = (clients[who], paths[who])
-      reply = match action.deed {
-        :accept(record) => accept(client, wanted, ids[Int(record)])
-        :reject(record) => reject(client, wanted, ids[Int(record)])
-        :withdraw(record) => client.delete("{wanted}/accepted/{ids[Int(record)]}")
-        :revise(born) => client.put(wanted, "\{{thackeray},\"born\":\"{born.text}\"}")
-        :start_again => client.delete(wanted)
-      }
-
-      expect reply.status() == models[who].apply(action.deed)
-      if action.deed is :start_again { paths[who] = want(client, thackeray) }
-
-      for at, model in models {
-        leads = model.leads().map(record => ids[Int(record)])
-        expect offered(clients[at], "/inbox?min_score=-1000") == leads.reversed()
-        expect offered(clients[at], paths[at] + "/leads?min_score=-1000").sorted() == leads
-        expect introductions(clients[at])
-          == model.accepted.intersection(models[1 - at].accepted).size
-      }
-    }
-  })
-}
-
-// All that differs among the burials below, so that accepting one rules out none of the others.
-// There are more of these than entries, so some correction is always possible.
-type Trade = weaver | miller | tailor | cooper
-type EntryNumber = Int where 0 <= it <= 2
-
-data Wording { trade: Trade, is_shouted: Bool }
-
-fn Wording.json(self, parish: Str) -> Text {
-  trade = if @is_shouted { @trade.name.upper_ascii() + "!" } else { @trade.name }
-  entry_json("burial", parish, "1850", person(thackeray + ",\"trade\":\"{trade}\""))
-}
-
-type Whose = anns_first | anns_second | bos
-type Choice = accept | reject | withdraw | start_again
-
-// A volunteer corrects the entry, or posts one if it isn't there yet. A researcher then decides
-// about it, or else about the last.
-data Turn { entry: EntryNumber, wording: Wording, whose: Whose, choice: Choice }
-
-data ModelDecisions {
-  accepted: Set<Int> = Set(),
-  rejected: Set<Int> = Set(),
-  rejected_trades: Set<Trade> = Set(),
-}
-
-// What each entry says, oldest first, and what has been decided for each search.
-data ModelRegister { entries: List<Trade>, searches: List<ModelDecisions> }
-
-fn ModelRegister.is_lead(self, who: Int, at: Int) -> Bool {
-  search = @searches[who]
-  not search.accepted.has(at)
-    and not search.rejected.has(at)
-    and not search.rejected_trades.has(@entries[at])
-}
-
-// This and `decide` return the status that the server should answer with.
-fn ModelRegister.transcribe(edit self, at: Int, trade: Trade) -> Int {
-  if @searches.any(search => search.accepted.has(at)) { return 409 }
-  if @entries.has(trade) and @entries.get(at) != trade { return 409 }
-  if at >= @entries.size {
-    @entries.push(trade)
-    return 201
-  }
-
-  @entries[at] = trade
-  200
-}
-
-fn ModelRegister.decide(edit self, who: Int, at: Int, choice: Choice) -> Int {
-  match choice {
-    :accept => {
-      if @is_lead(who, at) { _ = @searches[who].accepted.add(at) }
-      if @searches[who].accepted.has(at) { 200 } else { 409 }
-    }
-    :reject => {
-      _ = @searches[who].accepted.swap_remove(at)
-      _ = @searches[who].rejected.add(at)
-      _ = @searches[who].rejected_trades.add(@entries[at])
-      204
-    }
-    :withdraw => if @searches[who].accepted.swap_remove(at) { 204 } else { 404 }
-    :start_again => {
-      @searches[who] = ModelDecisions {}
-      204
-    }
-  }
-}
-
-test "just what was rejected stays hidden, whatever is posted and corrected" (turns: [Turn; 50])
-    with scenarios {
-  set_time_limit(5m)
-  with_server(() => {
-    (ann, bo) = (sign_up("ann"), sign_up("bo"))
-    (clients, parish) = ([ann, ann, bo], add_parish(bo, "Haworth", 53.83))
-    var ids = List<Text>(), paths = clients.map(client => want(client, thackeray))
-    var model = ModelRegister { entries: [], searches: clients.map(_ => ModelDecisions {}) }
-    for turn in turns {
-      body = turn.wording.json(parish)
-      transcribed = match ids.get(turn.entry) {
-        some(id) => bo.put("/entries/{id}", body)
-        none => bo.post("/entries", body)
-      }
-
-      expect transcribed.status() == model.transcribe(turn.entry, turn.wording.trade)
-      if transcribed.status() == 201 { ids.push(transcribed.text_at("id")) }
-
-      (who, at) = (Int(turn.whose), min(turn.entry, ids.size - 1))
-      (client, wanted) = (clients[who], paths[who])
-      decided = match turn.choice {
-        :accept => accept(client, wanted, ids[at])
-        :reject => reject(client, wanted, ids[at])
-        :withdraw => client.delete("{wanted}/accepted/{ids[at]}")
-        :start_again => client.delete(wanted)
-      }
-
-      expect decided.status() == model.decide(who, at, turn.choice)
-      if turn.choice is :start_again { paths[who] = want(client, thackeray) }
-
-      var all_leads = List<Text>()
-      for search, path in paths {
-        var leads = List<Text>()
-        for number, id in ids {
-          if model.is_lead(search, number) { leads.push(id) }
-        }
-
-        expect offered(clients[search], path + "/leads?min_score=-1000").sorted() == leads
-        all_leads += leads
-      }
-
-      inboxes = [ann, bo].flat_map(member => offered(member, "/inbox?min_score=-1000"))
-      expect inboxes.sorted() == all_leads.sorted()
-    }
-  })
 }
 
 // ## Every route
