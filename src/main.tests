@@ -1,19 +1,19 @@
-// These tests run the real server on a simulated network, disk and clock.
+// These tests run the real server on a simulated network, disk and clock. They're about accounts
+// and every route at once, and src/scenes/ has those for each feature.
 import json
-import tasks
 import server/access_test { Customer }
 import server/request_search
-import server/scenarios { Reply, TestClient, anonymous, as_user, day, power_loss, start, wait }
+import server/scenarios { TestClient, anonymous, as_user, day, wait }
 import server/two_worlds
 import ./entry { Role }
+import ./scenes/helpers {
+  Register, Wanted, baptism, burial, john_thackeray, post_ancestor, register_of, sign_up, unnamed,
+  want, wedding,
+}
 
 pub fn with_server(scenario: fn()) { scenarios.run(main, scenario) }
 
 // ## Accounts
-
-fn sign_up(name: Str) -> TestClient {
-  as_user(name).with_login(anonymous().post("/join", "name={name}&password={name}+password", :form))
-}
 
 fn log_in(name: Str) -> TestClient {
   as_user(name)
@@ -29,94 +29,23 @@ test "an old session needs the password to delete the account" with scenarios {
   })
 }
 
-// ## Parishes
-
-// A hundredth of a degree of latitude is about 1.1 km.
-fn post_parish(client: TestClient, name: Str, latitude: F64) -> Reply {
-  body = json.object().put("name", name).put("latitude", latitude).put("longitude", -1.96)
-  client.post("/parishes", body.finish())
-}
-
-fn add_parish(client: TestClient, name: Str, latitude: F64) -> Text {
-  post_parish(client, name, latitude).text_at("id")
-}
-
-// ## Entries
-
-// `people` is the rest of the entry's JSON members.
-fn entry_json(kind: Str, parish: Str, date: Str, people: Str) -> Text {
-  "\{\"kind\":\"{kind}\",\"parish\":\"{parish}\",\"date\":\"{date}\",{people}}"
-}
-
-const john = `"person":{"forename":"John","surname":"Thackeray"}`
-
-// ## Wanted ancestors
-
-const thackeray = `"forename":"John","surname":"Thackeray"`
-
-// Returns the new ancestor's path. `fields` are its JSON members.
-fn want(client: TestClient, fields: Str) -> Text {
-  "/ancestors/{client.post("/ancestors", "\{{fields}}").text_at("id")}"
-}
-
-// ## Leads
-
-// A volunteer, and the parish whose register they're transcribing.
-data Register { volunteer: TestClient, parish: Text }
-
-fn register_of(volunteer: TestClient, name: Str, latitude: F64) -> Register {
-  Register { volunteer, parish: add_parish(volunteer, name, latitude) }
-}
-
-// Returns the new entry's id.
-fn Register.add(self, kind: Str, date: Str, people: Str = john) -> Text {
-  @volunteer.post("/entries", entry_json(kind, @parish, date, people)).text_at("id")
-}
-
-fn person(fields: Str) -> Text { "\"person\":\{{fields}}" }
-
-// ## Parents, spouses and borrowed surnames
-
-// The volunteer wants someone from this parish.
-fn Register.want(self, fields: Str) -> Text {
-  want(@volunteer, "{fields},\"parish\":\"{@parish}\"")
-}
-
-fn accept_as(client: TestClient, wanted: Str, entry: Str, role: Str) -> Reply {
-  client.post("{wanted}/leads/{entry}/accept?role={role}", "")
-}
-
-// ## Rejecting
-
-fn reject(client: TestClient, wanted: Str, entry: Str) -> Reply {
-  client.post("{wanted}/leads/{entry}/reject", "")
-}
-
-// ## Accepting
-
-fn accept(client: TestClient, wanted: Str, entry: Str) -> Reply {
-  client.post("{wanted}/leads/{entry}/accept", "")
-}
-
 // ## Every route
 
 // The tests below find each route by themselves, and start from the requests that are made here.
 fn set_up_customer(name: Str) -> Customer {
   (owner, spare) = (sign_up(name), log_in(name))
-  parish = add_parish(owner, "Haworth {name}", 53.83)
-  entry = owner.post("/entries", entry_json("burial", parish, "1850", john)).text_at("id")
-  _ = owner.put("/entries/{entry}", entry_json("baptism", parish, "1790", john))
-  wanted = want(owner, thackeray + ",\"trade\":\"{name}\"")
-  _ = owner.put(wanted, "\{{thackeray},\"trade\":\"{name}\",\"married\":\"1815\"}")
+  register = register_of(owner, "Haworth {name}")
+  entry = register.add(burial("1850", john_thackeray))
+  _ = register.correct(entry, baptism("1790", john_thackeray))
+  wanted = want(owner, john_thackeray.trade(name))
+  _ = wanted.revise(john_thackeray.trade(name).married("1815"))
   _ = owner.put("/me/contact", json.object().put("contact", "{name}@example.org").finish())
-  register = Register { volunteer: owner, parish }
-  _ = reject(owner, wanted, register.add("burial", "1860"))
-  burial = register.add("burial", "1861")
-  _ = accept(owner, wanted, burial)
+  _ = wanted.reject(register.add(burial("1860", john_thackeray)))
+  buried = register.add(burial("1861", john_thackeray))
+  _ = wanted.accept(buried)
 
   // A cousin accepts the same entry, so that there's an introduction to keep private.
-  cousin = sign_up("{name}cousin")
-  _ = accept(cousin, want(cousin, thackeray + ",\"parish\":\"{parish}\""), burial)
+  _ = want(sign_up("{name}cousin"), john_thackeray.of(register)).accept(buried)
   Customer { people: [owner], leavers: [(spare, spare.new_request("POST", "/logout", ""))] }
 }
 
@@ -125,18 +54,18 @@ fn set_up_with_relatives(name: Str) -> Customer {
   customer = set_up_customer(name)
   owner = customer.people[0]
   register = register_of(owner, "Keighley {name}", 53.87)
-  wanted = register.want(thackeray + ",\"trade\":\"{name}\"")
-  family = "{thackeray},\"father\":\{{thackeray}},\"mother\":\{{thackeray}}"
-  burial = register.add("burial", "1850", person("{family},\"spouse\":\{{thackeray}}"))
-  wedding = register.add("marriage", "1850", "\"groom\":\{{family}},\"bride\":\{{family}}")
+  wanted = want(owner, john_thackeray.trade(name).of(register))
+  namesakes = john_thackeray.father(john_thackeray).mother(john_thackeray)
+  buried = register.add(burial("1850", namesakes.spouse(john_thackeray)))
+  married = register.add(wedding("1850", namesakes, namesakes))
   for role in Role.all {
-    id = if role.principal is :person { burial } else { wedding }
-    expect accept_as(owner, wanted, id, role.name).text_at("accepted.0.role") == role.name
-    _ = owner.delete("{wanted}/accepted/{id}")
+    entry = if role.principal is :person { buried } else { married }
+    expect wanted.accept_as(entry, role.name).text_at("accepted.0.role") == role.name
+    _ = wanted.withdraw(entry)
   }
 
   // While this second ancestor is there, the test can't get `POST /ancestors` to work.
-  _ = owner.delete(wanted)
+  _ = wanted.delete()
   customer
 }
 
@@ -160,6 +89,8 @@ test "no sequence of requests breaks a rule" (seed: request_search.Seed) with sc
   request_search.run(with_server, seed, set_up_customer)
 }
 
+// ## What outsiders can tell
+
 // This runs in two worlds, and Ann posts her ancestor in only one. Then Bo and a guest try every
 // route, and the test fails if they're sent anything different.
 test "nobody else can tell whom Ann is looking for" with scenarios {
@@ -169,7 +100,7 @@ test "nobody else can tell whom Ann is looking for" with scenarios {
     _ = worlds.secretly(
       owner: ann,
       outsiders: [bo, anonymous()],
-      () => ann.post("/ancestors", "\{{thackeray}}"),
+      () => post_ancestor(ann, john_thackeray),
     )
   })
 }
@@ -178,9 +109,9 @@ test "nobody else can tell whom Ann is looking for" with scenarios {
 const accepting = "POST /ancestors/:id/leads/:entry_id/accept"
 
 // `two_worlds` can't make up these two writes by itself.
-fn try_undoing(client: TestClient, wanted: Str, register: Register, entry: Str) {
-  _ = client.put("/entries/{entry}", entry_json("burial", register.parish, "1849", john))
-  _ = client.delete("{wanted}/accepted/{entry}")
+fn try_undoing(member: TestClient, wanted: Wanted, register: Register, entry: Str) {
+  _ = register.by(member).correct(entry, burial("1849", john_thackeray))
+  _ = wanted.by(member).withdraw(entry)
 }
 
 // Ann is the transcriber, since whoever is can tell that somebody has accepted their entry.
@@ -190,15 +121,16 @@ test "nobody else can tell what Ann has rejected, or accepted alone" with scenar
   telling: List<Str> = if rejects { [] } else { [accepting] }
   two_worlds.run(with_server, except: telling, worlds => {
     (ann, bo) = (sign_up("ann"), sign_up("bo"))
-    haworth = register_of(ann, "Haworth", 53.83)
-    (anns, bos) = (want(ann, thackeray), want(bo, thackeray))
-    (burial, baptism) = (haworth.add("burial", "1850"), haworth.add("baptism", "1790"))
-    _ = accept(bo, bos, baptism)
+    haworth = register_of(ann)
+    (anns, bos) = (want(ann, john_thackeray), want(bo, john_thackeray))
+    buried = haworth.add(burial("1850", john_thackeray))
+    baptized = haworth.add(baptism("1790", john_thackeray))
+    _ = bos.accept(baptized)
     _ = worlds.secretly(owner: ann, outsiders: [bo, anonymous()], () => {
-      if rejects { reject(ann, anns, baptism) } else { accept(ann, anns, burial) }
+      if rejects { anns.reject(baptized) } else { anns.accept(buried) }
     })
 
-    try_undoing(bo, bos, haworth, burial)
+    try_undoing(bo, bos, haworth, buried)
   })
 }
 
@@ -206,12 +138,12 @@ test "an introduction doesn't tell Bo what else Ann knows" with scenarios {
   set_time_limit(5m)
   two_worlds.run(with_server, worlds => {
     (ann, bo) = (sign_up("ann"), sign_up("bo"))
-    haworth = register_of(ann, "Haworth", 53.83)
-    (entry, anns) = (haworth.add("burial", "1850"), want(ann, thackeray))
-    _ = accept(ann, anns, entry)
-    expect accept(bo, want(bo, thackeray), entry).int_at("researchers.size") == 1
+    haworth = register_of(ann)
+    (entry, anns) = (haworth.add(burial("1850", john_thackeray)), want(ann, john_thackeray))
+    _ = anns.accept(entry)
+    expect want(bo, john_thackeray).accept(entry).int_at("researchers.size") == 1
     _ = worlds.secretly(owner: ann, outsiders: [bo], () => {
-      ann.put(anns, `{"surname":"Thackray","born":"1790","trade":"weaver"}`)
+      anns.revise(unnamed.surname("Thackray").born("1790").trade("weaver"))
     })
 
     try_undoing(bo, anns, haworth, entry)
@@ -222,11 +154,11 @@ test "only those who are introduced to Ann can tell how to reach her" with scena
   set_time_limit(5m)
   two_worlds.run(with_server, except: [accepting], worlds => {
     (ann, bo, cy) = (sign_up("ann"), sign_up("bo"), sign_up("cy"))
-    haworth = register_of(ann, "Haworth", 53.83)
-    (entry, bos) = (haworth.add("burial", "1850"), want(bo, thackeray))
-    for client in [ann, cy] { _ = accept(client, want(client, thackeray), entry) }
+    haworth = register_of(ann)
+    (entry, bos) = (haworth.add(burial("1850", john_thackeray)), want(bo, john_thackeray))
+    for member in [ann, cy] { _ = want(member, john_thackeray).accept(entry) }
 
-    _ = reject(bo, bos, entry)
+    _ = bos.reject(entry)
     _ = worlds.secretly(owner: cy, outsiders: [bo, anonymous()], () => {
       ann.put("/me/contact", `{"contact":"ann@example.org"}`)
     })
