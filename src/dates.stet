@@ -1,5 +1,6 @@
 // Dates and ages as registers and researchers give them, which is seldom to the day.
 import time { Date }
+import ./lifespan { infancy_years, oldest_years }
 
 // The days from `low` through `high`, or none at all if `low` is greater. These are day numbers, or
 // for an age, days since birth.
@@ -100,8 +101,6 @@ fn read_period(text: Str) -> Span? {
   Span { low: first.day_number(), high: last.day_number() }
 }
 
-pub const oldest_years = 110
-
 // A length of time on the calendar.
 data Period { months: Int = 0, days: Int = 0 }
 
@@ -150,7 +149,7 @@ pub Age is FromText {
     written = words.join(" ")
     match words {
       [] => blank_age
-      ["infant"] => Age { written, under: Unit.year.times(3) }
+      ["infant"] => Age { written, under: Unit.year.times(infancy_years) }
       ["minor"] => Age { written, under: Unit.year.times(21) }
       ["full", "age"] | ["of", "full", "age"] => Age { written, at_least: Unit.year.times(21) }
       ["about", ..] => read_count(written, words[1..], leeway: 3)

@@ -4,6 +4,7 @@ import json { Json }
 import sha256
 import time
 import ./dates { Leeway, When, blank_age, blank_date }
+import ./lifespan
 import ./names
 import ./people { Field, Person, Relative, Sex }
 import ./relatives
@@ -153,7 +154,7 @@ fn Entry.own_event(self, who: Principal, leeway: Leeway) -> Event {
 
   // A burial gives the age at death, which matters for a baby who lived for days.
   age = @stated_age(who)
-  aged_on = if @kind is :burial { date.earlier_by(timeline.until_burial) } else { date }
+  aged_on = if @kind is :burial { date.earlier_by(lifespan.until_burial) } else { date }
   Event { kind, date, age: age.in_days(leeway), born: age.birth_range(aged_on, leeway) }
 }
 

@@ -1,5 +1,6 @@
 // What an event in someone's life says about the lives of their parents and their spouse.
 import ./dates { Span, any_day, no_day, years_later }
+import ./lifespan { childbearing_years, youngest_spouse, youngest_years }
 import ./timeline { Event, Life, Timeline, is_lifelike, is_part_of }
 
 // The days on which someone who had this event could have been born.
@@ -24,12 +25,16 @@ spec fn can_be_born_on(day: Int, event: Event) -> Bool {
 // A timeline counts ages in days, so these two also give the parent's birth by the calendar.
 pub fn fatherhood(child: Event) -> Event {
   date = birth_of(child)
-  Event { kind: :fatherhood, date, born: Span { ..any_day, high: years_later(date.high, -12) } }
+  Event {
+    kind: :fatherhood,
+    date,
+    born: Span { ..any_day, high: years_later(date.high, -youngest_years) },
+  }
 }
 
 pub fn motherhood(child: Event) -> Event {
   date = birth_of(child)
-  Event { kind: :motherhood, date, born: born_between(12, 56, date) }
+  Event { kind: :motherhood, date, born: born_between(youngest_years, childbearing_years, date) }
 }
 
 // The births of those who were at least one age, and under another, on one of the days in `on`.
@@ -38,15 +43,16 @@ pub fn born_between(at_least: i8, under: i8, on: Span) -> Span {
 }
 
 // The same event, for someone who was old enough to have married.
-fn of_age(event: Event) -> Event {
-  Event { ..event, age: event.age.from(timeline.youngest_spouse) }
-}
+fn of_age(event: Event) -> Event { Event { ..event, age: event.age.from(youngest_spouse) } }
 
-// The wedding has no day at all if the partner can't have been 12 yet.
+// The wedding has no day at all if the partner can't have been old enough yet.
 pub fn wedlock(partner: Event) -> Event {
   born = birth_of(of_age(partner))
   if born.is_empty() { return Event { kind: :wedlock, date: no_day } }
-  Event { kind: :wedlock, date: Span { low: years_later(born.low, 12), high: partner.date.high } }
+  Event {
+    kind: :wedlock,
+    date: Span { low: years_later(born.low, youngest_years), high: partner.date.high },
+  }
 }
 
 // ## An entry that says less

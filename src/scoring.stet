@@ -4,6 +4,7 @@ part points, blank_proofs
 import json { Json }
 import ./dates { Span, any_day }
 import ./entry { Role, Sighting }
+import ./lifespan { usual_from_years, usual_parent_age, usual_under_years, usual_wedding_age }
 import ./names { Word }
 import ./people { Field }
 import ./profile { Profile }
@@ -502,12 +503,6 @@ table points_for_width(days: Int) -> Int {
   else           => 0
 }
 
-// From 16 to 45, in days.
-const usual_wedding_age: Span = Span { low: 5_844, high: 16_801 }
-
-// The same, however the leap years fall.
-const usual_parent_age: Span = Span { low: 5_843, high: 16_801 }
-
 // The event has been found possible, so what's left is how close the fit is.
 fn weigh_dates(profile: Profile, event: Event) -> List<Reason> {
   claim every reason in result {
@@ -572,7 +567,7 @@ fn fit_of_child(life: Timeline, known: Bounds, kind: timeline.Kind, birth: Span)
 
   if closeness(known.born, birth) == 0 { return (0, "") }
 
-  born = relatives.born_between(16, 46, birth)
+  born = relatives.born_between(usual_from_years, usual_under_years, birth)
   if life.including(Event { kind, date: birth, age: usual_parent_age, born }).bounds() is none {
     return (0, "")
   }

@@ -1,9 +1,14 @@
 // Whether some dated events could all belong to one life.
 import ./dates { Span, any_age, any_day, years_later }
+import ./lifespan {
+  childbearing, infancy, infancy_years, lifetime, pregnancy, until_burial, youngest_parent,
+  youngest_spouse, youngest_years,
+}
 
 // ## What a life allows
 //
-// This part is the rule. The rest of the file is proved to follow it.
+// This section is the rule, with the limits in src/lifespan.stet. A `Timeline` is proved to follow
+// it. The next section, on stated ages, takes no part in that and is only tested.
 
 // A `baptism` is an infant's, and a `late_baptism` can be at any age. The last three are known from
 // someone else's entry: the birth of a man's or a woman's child, and the wedding of a spouse.
@@ -23,17 +28,6 @@ pub fn Kind.is_as_relative(self) -> Bool { self is :fatherhood | :motherhood | :
 // Something that happened on one of the days in `date`. A stated age gives `age` and `born`. For a
 // burial, that's the age at death.
 pub data Event { kind: Kind, date: Span, age: Span = any_age, born: Span = any_day }
-
-// These are in days.
-const infancy: Span = Span { low: 0, high: 1_094 }    // under 3 years
-pub const youngest_spouse = 4_383                     // 12 years
-const lifetime: Span = Span { low: 0, high: 40_542 }  // up to 111 years
-pub const until_burial: Span = Span { low: 0, high: 30 }
-const pregnancy = 300
-
-// From 12 to under 56, however the leap years fall.
-const youngest_parent = 4_382
-const childbearing: Span = Span { low: youngest_parent, high: 20_453 }
 
 // The days on which things really happened. Nobody is baptized or buried twice, but they may marry
 // any number of times.
@@ -96,8 +90,8 @@ pub fn Event.birth_range(self) -> Span {
   if @born == any_day { return any_day }
 
   match @kind {
-    :baptism => @born.from(years_later(@date.low, -3) + 1)
-    :marriage => Span { ..@born, high: min(@born.high, years_later(@date.high, -12)) }
+    :baptism => @born.from(years_later(@date.low, -infancy_years) + 1)
+    :marriage => Span { ..@born, high: min(@born.high, years_later(@date.high, -youngest_years)) }
     else => @born
   }
 }
@@ -239,7 +233,8 @@ spec fn Timeline.shortest_life(self, born: Int, died: Span, death_age: Span) -> 
 
 // ## What a researcher must never see
 //
-// These would catch a mistake in the rule at the top, which the code would faithfully share.
+// These would catch a mistake in the rule at the top, which the code would faithfully share. So
+// they use none of its constants.
 
 // Apart from the birth of a child whom he had already fathered.
 pub proof fn nothing_follows_a_burial(life: Life, burial: Event, later: Event) {
