@@ -152,15 +152,16 @@ pub Age is FromText {
       ["infant"] => Age { written, under: Unit.year.times(infancy_years) }
       ["minor"] => Age { written, under: Unit.year.times(21) }
       ["full", "age"] | ["of", "full", "age"] => Age { written, at_least: Unit.year.times(21) }
-      ["about", ..] => read_count(written, words[1..], leeway: 3)
-      else => read_count(written, words, leeway: 0)
+      ["about", ..] => read_count(written, words[1..], margin: 3)
+      else => read_count(written, words, margin: 0)
     }
   }
 }
 
-// Reads a number and its unit, which is years if it's left out.
-fn read_count(written: Str, words: [Str], leeway: Int) -> Age? {
-  require 0 <= leeway <= 3
+// Reads a number and its unit, which is years if it's left out. The register itself allows `margin`
+// of those units either way, as by writing "about".
+fn read_count(written: Str, words: [Str], margin: Int) -> Age? {
+  require 0 <= margin <= 3
 
   (digits, unit) = match words {
     [number] => (number, Unit.year)
@@ -174,12 +175,12 @@ fn read_count(written: Str, words: [Str], leeway: Int) -> Age? {
 
   Age {
     written,
-    at_least: unit.times(max(count - leeway, 0)),
-    under: unit.times(count + leeway + 1),
+    at_least: unit.times(max(count - margin, 0)),
+    under: unit.times(count + margin + 1),
   }
 }
 
-// How many years an age may be out, either way.
+// How many years a researcher lets an age be out, either way, for one of their ancestors.
 pub type Leeway = Int where 0 <= it <= 3
 
 // Returns `at_least` and `under`, with the leeway if the age is a plain number of years.
@@ -194,7 +195,8 @@ fn Age.limits(self, leeway: Leeway) -> (Period, Period) {
 }
 
 // The days on which someone could have been born, if they were this age on one of the days in `on`.
-pub fn Age.birth_range(self, on: Span, leeway: Leeway = 0) -> Span {
+// This goes by the age alone. `Event.birth_range` also keeps to the kind of entry.
+pub fn Age.births_if_aged_on(self, on: Span, leeway: Leeway = 0) -> Span {
   if self == blank_age { return any_day }
   (at_least, under) = @limits(leeway)
   Span { low: under.before(on.low) + 1, high: at_least.before(on.high) }

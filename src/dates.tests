@@ -1,7 +1,7 @@
 pub fn when(text: Str) -> When { When.read(text) else panic("that isn't a date") }
 pub fn age(text: Str) -> Age { Age.read(text) else panic("that isn't an age") }
 
-fn born(stated: Str, on: Str) -> Text { age(stated).birth_range(when(on).span).to_text() }
+fn born(stated: Str, on: Str) -> Text { age(stated).births_if_aged_on(when(on).span).to_text() }
 
 test "a date covers every day that it could mean" {
   expect when("1790").span.to_text() == "1790-01-01/1790-12-31"
@@ -52,7 +52,8 @@ test "a birth range has just the days that give the stated age" (birth: Birthday
     count = if unit.months > 0 { months / unit.months } else { days / unit.days }
     for stated in max(count - 1, 0)..=min(count + 1, unit.most) {
       said = age("{stated} {unit.name}s")
-      expect said.birth_range(Span { low: today, high: today }).has(birth) == (stated == count)
+      expect said.births_if_aged_on(Span { low: today, high: today }).has(birth)
+        == (stated == count)
       if stated == count { expect said.in_days().has(days) }
     }
   }
@@ -82,14 +83,14 @@ test "with leeway, a birth range has just the days that give an age so near" (
   for stated in 0..=oldest_years {
     said = age("{stated}")
     is_near = (stated - years).abs() <= leeway
-    expect said.birth_range(Span { low: today, high: today }, leeway).has(birth) == is_near
+    expect said.births_if_aged_on(Span { low: today, high: today }, leeway).has(birth) == is_near
     if is_near { expect said.in_days(leeway).has(days) }
   }
 }
 
 // All that an age says on one day.
 fn reading(written: Str, leeway: Leeway) -> (Span, Span) {
-  (age(written).birth_range(when("1850-06-10").span, leeway), age(written).in_days(leeway))
+  (age(written).births_if_aged_on(when("1850-06-10").span, leeway), age(written).in_days(leeway))
 }
 
 test "a leeway of 3 makes a number of years what `about` does" {

@@ -155,7 +155,7 @@ fn Entry.own_event(self, who: Principal, leeway: Leeway) -> Event {
   // A burial gives the age at death, which matters for a baby who lived for days.
   age = @stated_age(who)
   aged_on = if @kind is :burial { date.earlier_by(lifespan.until_burial) } else { date }
-  Event { kind, date, age: age.in_days(leeway), born: age.birth_range(aged_on, leeway) }
+  Event { kind, date, age: age.in_days(leeway), born: age.births_if_aged_on(aged_on, leeway) }
 }
 
 // Leaving out the date or the age rules out no life that the entry allowed.
@@ -197,8 +197,9 @@ pub proof fn more_leeway_is_vaguer(
   relatives.a_vaguer_partner_allows_more_spouses(vague, exact, life)
 }
 
-// Returns none for a relative, and unless the entry has both a date and an age.
-pub fn Entry.birth_range(self, role: Role, leeway: Leeway = 0) -> dates.Span? {
+// The event's `birth_range`, if a lead shows it. It doesn't for a relative, or unless the entry has
+// both a date and an age.
+pub fn Entry.shown_birth_range(self, role: Role, leeway: Leeway = 0) -> dates.Span? {
   if role.is_relative() or @stated_age(role.principal) == blank_age { return none }
   if (@date else blank_date) == blank_date { return none }
   @event(role, leeway).birth_range()

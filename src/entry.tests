@@ -77,7 +77,7 @@ test "each spouse's age dates their own parents, who get no birth range" {
     (Role.bride_mother, "motherhood", "1794-06-11/1795-06-10"),
   ] {
     expect wedding.event(role).kind.name == kind and wedding.event(role).date.to_text() == birth
-    expect wedding.birth_range(role) is none
+    expect wedding.shown_birth_range(role) is none
   }
 }
 
@@ -92,7 +92,7 @@ test "in every kind of entry and every role, a leeway of 3 gives the dates that 
 
       for role in Role.all {
         expect plain.sighting(role, 3).event == about.event(role)
-        expect plain.birth_range(role, 3) == about.birth_range(role)
+        expect plain.shown_birth_range(role, 3) == about.shown_birth_range(role)
       }
     }
   }

@@ -36,7 +36,7 @@ fn reply_for(state: State, lead: Lead) -> LeadReply {
     ancestor: lead.ancestor_id,
     verdict: Flat(lead.verdict),
     role: lead.role,
-    birth_range: entry.birth_range(lead.role, lead.leeway).map(born => born.to_text()),
+    birth_range: entry.shown_birth_range(lead.role, lead.leeway).map(born => born.to_text()),
     entry: entry_routes.reply_for(state, lead.entry_id),
   }
 }

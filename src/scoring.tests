@@ -214,7 +214,7 @@ test "an age is shown and scored as just the years that both it and the kind of 
     date = dates.when("{year}-06-15")
     found = Entry { kind, parish: "p", date, person: someone, groom: someone, bride: someone }
     range = "{year - oldest - 1}-06-16/{year - youngest}-06-15"
-    expect found.birth_range(role, leeway)?.to_text() == range
+    expect found.shown_birth_range(role, leeway)?.to_text() == range
 
     says_nothing = kind is :baptism and (youngest, oldest) == (0, 2)
     points = if says_nothing { 0 } else { points_for_years(oldest - youngest + 1) }

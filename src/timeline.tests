@@ -3,7 +3,12 @@ import ./dates { Age, Leeway, When }
 pub fn event(kind: Kind, date: Str, age: Str = "", leeway: Leeway = 0) -> Event {
   span = (When.read(date) else panic("that isn't a date")).span
   stated = Age.read(age) else panic("that isn't an age")
-  Event { kind, date: span, age: stated.in_days(leeway), born: stated.birth_range(span, leeway) }
+  Event {
+    kind,
+    date: span,
+    age: stated.in_days(leeway),
+    born: stated.births_if_aged_on(span, leeway),
+  }
 }
 
 pub fn is_possible(events: [Event]) -> Bool { Timeline.of(events).bounds() is not none }
