@@ -1,5 +1,6 @@
 // A person as a register describes them, and the facts in that description that can be compared.
 import json { Json }
+import ./copies
 import ./dates { Age }
 import ./names { Word }
 
@@ -77,9 +78,9 @@ pub fn Person.words(self, field: Field) -> List<Word> {
 // What the field says, whatever its case, spaces and punctuation.
 pub fn Person.gist(self, field: Field) -> Text {
   if field is :forename | :father_forename | :mother_forename | :spouse_forename {
-    names.gist_of_forenames(@written(field))
+    copies.gist_of_forenames(@written(field))
   } else {
-    names.gist(@written(field))
+    copies.gist(@written(field))
   }
 }
 
