@@ -1,52 +1,59 @@
 import unicode
 import ./names { surname, surname_keys }
 
-test "a surname's usual spellings agree" {
+// A rule that joins two spellings could easily part one of them from a third, so each surname has
+// all of its spellings in one list.
+test "all of a surname's spellings agree with each other" {
   spellings = each(
+    // Case, accents and punctuation.
+    "O'Brien,O\u{2bc}Brien,O Brien,OBryan",
+    "Müller,Muller",
+    "Moller,Møller",
+    "Phoebe,Phœbe",
+    "Caesar,Cæsar",
+    "Иванов,ИВАНОВ",
+
+    // Vowels.
     "Smith,Smyth,SMYTHE",
     "Thackeray,Thackray,Thackwray,Thackery",
-    "Clark,Clarke",
     "Taylor,Tailor,Tayler",
+    "Brown,Browne,Broun",
+    "Reid,Read,Reade",
+    "Pearson,Pierson",
+    "Whitehead,Whithead",
+    "Reynolds,Renolds",
+    "Hirst,Hurst,Herst,Hyrste",
+    "Myers,Miers,Mires",
+    "Matthews,Mathewes",
+    "Haworth,Hawarth",
+
+    // Consonants.
     "Thompson,Thomson",
     "Johnson,Jonson",
     "Phillips,Philips,Fillips",
-    "Brown,Browne,Broun",
-    "Reid,Read,Reade",
-    "Bailey,Bayly,Baillie",
     "French,ffrench",
-    "O'Brien,O Brien,OBryan",
-    "Müller,Muller",
-    "Иванов,ИВАНОВ",
-  )
+    "Stephens,Stefens,Stevens,Steavens",
+    "Dixon,Dixson,Dickson,Dikson",
+    "Rogers,Roggers,Rodgers,Rodgars",
+    "Shepherd,Shephard,Shepheard,Sheppherd,Sheppard,Shepard",
+    "Greenwood,Grenewood,Grenewod,Grenwode",
 
-  expect surname_keys(spellings).size == 1
-}
-
-test "surnames that sound the same agree" {
-  spellings = each(
-    "Gray,Grey",
-    "Stephens,Stevens",
-    "Dixon,Dickson",
-    "Hirst,Hurst",
-    "Rogers,Rodgers",
-    "Shepherd,Sheppard",
-    "Pearson,Pierson",
-    "Greenwood,Grenewood",
-    "McDonald,MacDonald",
+    // Endings.
+    "Clark,Clarke",
+    "Bailey,Bayly,Baillie",
     "Hannah,Hanna",
-  )
+    "Gray,Graye,Grey,Greye",
+    "Lee,Lea,Ley",
+    "Wardlaw,Wardlawe,Wardlow,Wardlowe,Wardloe,Wardlo",
+    "Askew,Askewe,Askue",
 
-  expect surname_keys(spellings).size == 1
-}
-
-test "the spellings that README.md's table covers agree" {
-  spellings = each(
-    "Whitehead,Whithead",
+    // Mc and Mac.
+    "McDonald,MacDonald",
     "McIntosh,MacIntosh,Mackintosh",
-    "Phoebe,Phœbe",
-    "Caesar,Cæsar",
-    "Moller,Møller",
-    "O'Brien,O\u{2bc}Brien",
+    "McKay,McKaye,MacKay,Mackey,Mackie",
+    "McRae,McRay,Macrae",
+    "McInns,McIns,MacInns,Mackinns",
+    "Macer,Macere,Maser",
   )
 
   expect surname_keys(spellings).size == 1
@@ -163,32 +170,6 @@ test "a letter with an accent, a stroke or a join agrees with its plain form" (p
         == surname(name.replace("#", bare))?.key
     }
   }
-}
-
-// A rule that joins two spellings could easily part one of them from a third.
-test "all of a surname's spellings agree with each other" {
-  spellings = each(
-    "Gray,Graye,Grey,Greye",
-    "Lee,Lea,Ley",
-    "Reynolds,Renolds",
-    "Stephens,Stefens,Stevens,Steavens",
-    "Dixon,Dixson,Dickson,Dikson",
-    "Hirst,Hurst,Herst,Hyrste",
-    "Myers,Miers,Mires",
-    "Rogers,Roggers,Rodgers,Rodgars",
-    "Shepherd,Shephard,Shepheard,Sheppherd,Sheppard,Shepard",
-    "Greenwood,Grenewood,Grenewod,Grenwode",
-    "Matthews,Mathewes",
-    "Haworth,Hawarth",
-    "McKay,McKaye,MacKay,Mackey,Mackie",
-    "McRae,McRay,Macrae",
-    "McInns,McIns,MacInns,Mackinns",
-    "Macer,Macere,Maser",
-    "Wardlaw,Wardlawe,Wardlow,Wardlowe,Wardloe,Wardlo",
-    "Askew,Askewe,Askue",
-  )
-
-  expect surname_keys(spellings).size == 1
 }
 
 test "a last e that is heard isn't told from a silent one, as README.md says" {
