@@ -2,18 +2,11 @@
 // each of which names both parents. It takes a few minutes, so the gate doesn't run it. README.md
 // says how to.
 import exec
-import json { Json }
+import json
 import random
-import settings
 import tasks
 import web
-
-data Login is Json { name: Text, password: Text }
-data Joined is Json { token: Text }
-data Added is Json { id: Text }
-data Lead is Json { ancestor: Text, entry: Added, score: Int }
-data BestLeads is Json { leads: List<Lead>, total: Int }
-data Inbox is Json { leads: List<Lead>, next: Text? }
+import /test/built_server { BestLeads, Inbox, Lead, Row, join, start }
 
 const men: List<Text> = ["John", "William", "Thomas", "James"]
 const women: List<Text> = ["Ann", "Sarah", "Jane", "Ellen"]
@@ -25,22 +18,6 @@ const starts: List<Text> = [
 const ends: List<Text> = [
   "ton", "ley", "by", "ford", "man", "worth", "wick", "dale", "croft", "ster",
 ]
-
-fn start() -> exec.Child {
-  program = settings.program("PROGRAM") else panic("PROGRAM isn't set")
-  options = exec.Start { output: :pipe, error: :discard, overrides: exec.any_environment() }
-  :started(server) = exec.start(program, options) else panic("the server didn't start")
-  if Exec.stream(server, :output)?.next() is none { panic("the server didn't start") }
-  server
-}
-
-fn join(name: Str) -> web.Client {
-  url = settings.url("URL") else panic("URL isn't set")
-  var api = web.Client { site: web.site(url), timeout: 60s }
-  login = json.encode(Login { name, password: "a long password" })
-  api.auth = web.bearer_from_secret(api.post_json<Joined>("/join", login).token, url)
-  api
-}
 
 fn pick(edit rng: random.Rng, texts: [Text]) -> Text { texts[rng.below(texts.size)] }
 
@@ -129,10 +106,10 @@ fn walk(api: web.Client, min_score: Int) -> List<Lead> {
 }
 
 fn main() {
-  server = start()
-  volunteers = ["vic", "wyn", "xan", "yve", "zoe"].map(name => join(name))
+  server = start(shows_log: false)
+  volunteers = ["vic", "wyn", "xan", "yve", "zoe"].map(name => join(name, timeout: 60s))
   parishes = tasks.map_index(2_000, 16, number => {
-    volunteers[number % 5].post_json<Added>("/parishes", parish(number)).id
+    volunteers[number % 5].post_json<Row>("/parishes", parish(number)).id
   })
 
   // A step that shares no factor with the count visits the parishes in a scattered order.
@@ -143,11 +120,11 @@ fn main() {
     )
   })
 
-  ann = join("ann")
+  ann = join("ann", timeout: 60s)
   ids = tasks.map_index(
     200,
     1,
-    number => ann.post_json<Added>("/ancestors", wanted_mary(number, parishes)).id,
+    number => ann.post_json<Row>("/ancestors", wanted_mary(number, parishes)).id,
   )
   if not walk(ann, 1_000).is_empty() { panic("a lead scores too much") }
 
@@ -164,8 +141,8 @@ fn main() {
   }
 
   // Nothing rules out any Mary for this one.
-  bo = join("bo")
-  any_mary = bo.post_json<Added>("/ancestors", `{"forename":"Mary"}`).id
+  bo = join("bo", timeout: 60s)
+  any_mary = bo.post_json<Row>("/ancestors", `{"forename":"Mary"}`).id
   if list(bo, any_mary, -99).total < 150_000 { panic("the mothers aren't offered") }
 
   _ = exec.stop(server, :term, 10s)

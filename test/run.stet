@@ -1,33 +1,15 @@
-// Runs the built server with real sockets and files, and the largest inputs that it allows. It
-// starts in an empty folder, with the program's path in PROGRAM and its address in URL.
+// Runs the built server with real sockets and files, and the largest inputs that it allows.
 import exec
-import json { Json }
-import settings
+import json
 import tasks
 import unix
 import web
-
-data Login is Json { name: Text, password: Text }
-data Joined is Json { token: Text }
-data Added is Json { id: Text }
-data Lead is Json { entry: Added }
-data BestLeads is Json { leads: List<Lead>, total: Int }
-data Inbox is Json { leads: List<Lead>, next: Text? }
-data Search is Json { accepted: List<Lead> }
+import ./built_server { Ancestor, BestLeads, Inbox, Row, join, start }
 
 const most_neighbors = 300
 const most_ancestors = 200
 const most_accepted = 50
 const weddings = 3_000
-
-// Starts the server, and waits until it says that it's ready.
-fn start() -> exec.Child {
-  program = settings.program("PROGRAM") else panic("PROGRAM isn't set")
-  options = exec.Start { output: :pipe, error: :discard, overrides: exec.any_environment() }
-  :started(server) = exec.start(program, options) else panic("the server didn't start")
-  if Exec.stream(server, :output)?.next() is none { panic("the server didn't start") }
-  server
-}
 
 // 80 characters, in as many different forenames as fit.
 fn longest_forenames() -> Text {
@@ -50,7 +32,7 @@ fn add_parish(api: web.Client, number: Int) -> Text {
     .put("name", "{number}".pad_end(120, 'x'))
     .put("latitude", 51.5)
     .put("longitude", 0.0)
-  api.post_json<Added>("/parishes", parish.finish()).id
+  api.post_json<Row>("/parishes", parish.finish()).id
 }
 
 fn add_wedding(api: web.Client, parish: Str, year: Int) -> Text {
@@ -62,15 +44,12 @@ fn add_wedding(api: web.Client, parish: Str, year: Int) -> Text {
     .put("source", "p".repeat(500))
     .object("groom", longest_person().put("age", age))
     .object("bride", longest_person().put("age", age))
-  api.post_json<Added>("/entries", entry.finish()).id
+  api.post_json<Row>("/entries", entry.finish()).id
 }
 
 fn main() {
-  url = settings.url("URL") else panic("URL isn't set")
-  var api = web.Client { site: web.site(url) }, server = start()
-  login = Login { name: "ann", password: "a long password" }
-  token = api.post_json<Joined>("/join", json.encode(login)).token
-  api.auth = web.bearer_from_secret(copy token, url)
+  var server = start(shows_log: false)
+  api = join("ann")
 
   // Every parish is next to every other, and every entry is a lead for every ancestor.
   parishes = tasks.map_index(most_neighbors + 1, 16, number => add_parish(api, number))
@@ -80,7 +59,7 @@ fn main() {
 
   wanted =
     longest_person().put("born", "1780").put("age_leeway", 3).put("parish", parishes[0]).finish()
-  ids = tasks.map_index(most_ancestors, 16, _ => api.post_json<Added>("/ancestors", wanted).id)
+  ids = tasks.map_index(most_ancestors, 16, _ => api.post_json<Row>("/ancestors", wanted).id)
   for entry in entries[..most_accepted] {
     _ = api.post("/ancestors/{ids[0]}/leads/{entry}/accept", :empty)
   }
@@ -89,8 +68,8 @@ fn main() {
 
   // The decisions are really on the disk.
   _ = exec.stop(server, :kill, 0s)
-  server = start()
-  if api.get_json<Search>("/ancestors/{ids[0]}").accepted.size != most_accepted {
+  server = start(shows_log: false)
+  if api.get_json<Ancestor>("/ancestors/{ids[0]}").accepted.size != most_accepted {
     panic("an acceptance is lost")
   }
 
