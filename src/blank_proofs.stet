@@ -20,13 +20,14 @@ spec fn is_blank_in_search(blank: Profile, field: Field, full: Profile) -> Bool 
     and blank.weddings == full.weddings
     and blank.parishes == full.parishes
     and blank.sex == full.sex
-    and blank.known(field).size == 0
     and (if field is :surname {
-      blank.married_names.size == 0
+      blank.surnames.is_blank()
     } else {
-      blank.married_names == full.married_names
+      blank.known(field).size == 0 and blank.surnames == full.surnames
     })
-    and every other: Field { other == field or blank.known(other) == full.known(other) }
+    and every other: Field {
+      other is :surname or other == field or blank.known(other) == full.known(other)
+    }
 }
 
 // Whether `blank` has no points for the field, and the same as `full` for everything else.
@@ -86,8 +87,8 @@ pub proof fn a_blank_in_a_search_loses_only_its_own_points(
 // Whether the same names and trades are known, and so the same leads are suggested.
 spec fn has_same_words(a: Profile, b: Profile) -> Bool {
   a.sex == b.sex
-    and a.married_names == b.married_names
-    and every field: Field { a.known(field) == b.known(field) }
+    and a.surnames == b.surnames
+    and every field: Field { field is :surname or a.known(field) == b.known(field) }
 }
 
 spec fn has_same_field_points(a: Match, b: Match) -> Bool {

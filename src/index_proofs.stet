@@ -35,10 +35,10 @@ proof fn a_shared_name_is_found(
   claim any key in keys { key.is_for(role) and key.finds(entry) }
 
   // Each way of sharing a name has its own kind of key.
-  if scoring.has_agreement(profile.known(:surname), surnames)
-      or scoring.has_agreement(profile.married_names, surnames) {
+  if scoring.has_agreement(profile.surnames.at_birth, surnames)
+      or scoring.has_agreement(profile.surnames.married, surnames) {
     prove any word in surnames { keys.has(NameKey.of(:surname, word.key, role)) }
-  } else if profile.known(:surname).size > 0 {
+  } else if profile.surnames.at_birth.size > 0 {
     prove any word in forenames { keys.has(NameKey.without_surname(word.key, role)) }
   } else {
     prove any word in forenames { keys.has(NameKey.of(:forename, word.key, role)) }

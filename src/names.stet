@@ -79,6 +79,12 @@ fn parts_initials(char: Char) -> Bool { char == '.' or is_separator(char) }
 // they also have the same `letters`.
 pub data Word { written: Text, letters: Text, key: Text }
 
+// Keeps the first word in each spelling.
+pub fn distinct(words: [Word]) -> List<Word> {
+  var seen = Set<Text>()
+  words.filter(word => seen.add(word.letters))
+}
+
 fn word_of(written: Str, take letters: Text, usual_forms: Map<Text, Text>) -> Word {
   sound = sound_of(letters)
   Word { written: unicode.trim(written), letters, key: usual_forms.get(sound) else sound }

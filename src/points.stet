@@ -6,7 +6,7 @@ part of scoring
 spec fn fixed_points(topic: Topic, profile: Profile, sighting: Sighting, nearby: Set<Text>) -> Int {
   match topic {
     :field(:surname) => borrowed_points(
-      wanted_surnames(profile, sighting),
+      profile.wanted_surnames(sighting),
       sighting.person.words(:surname),
       sighting.lender,
     )

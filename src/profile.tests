@@ -21,7 +21,7 @@ test "an accepted baptism adds the parents, the parish and the sex, and narrows 
 
   profile = Profile.of(mary, [baptism])
   expect written(profile.known(:forename)) == "Mary Ann"
-  expect written(profile.known(:surname)) == "Thackeray Thackray"
+  expect written(profile.surnames.at_birth) == "Thackeray Thackray"
   expect written(profile.known(:father_forename)) == "Wm" and profile.known(:trade).is_empty()
   expect profile.parishes == ["haworth", "keighley"] and profile.sex == :female
   expect profile.timeline.bounds()?.born.to_text() == "1787-03-16/1790-03-14"
@@ -30,10 +30,11 @@ test "an accepted baptism adds the parents, the parish and the sex, and narrows 
 test "a bride takes her husband's surname, and a groom doesn't take his wife's" {
   wedding = `"kind":"marriage","groom":{"surname":"Holt"},"bride":{"surname":"Thackeray"}`
   bride = Profile.of(wanted(`"forename":"Mary"`), [seen(:bride, wedding)])
-  expect written(bride.known(:surname)) == "Thackeray" and written(bride.married_names) == "Holt"
+  expect written(bride.surnames.at_birth) == "Thackeray"
+    and written(bride.surnames.married) == "Holt"
 
   groom = Profile.of(wanted(`"forename":"John"`), [seen(:groom, wedding)])
-  expect written(groom.known(:surname)) == "Holt" and groom.married_names.is_empty()
+  expect written(groom.surnames.at_birth) == "Holt" and groom.surnames.married.is_empty()
 }
 
 test "a woman's burial, or a widow's wedding, doesn't give the name that she was born with" {
@@ -43,7 +44,7 @@ test "a woman's burial, or a widow's wedding, doesn't give the name that she was
   )
 
   profile = Profile.of(wanted(`"forename":"Mary","spouse":{"surname":"Holt"}`), [sighting])
-  expect profile.known(:surname).is_empty() and written(profile.married_names) == "Holt"
+  expect profile.surnames.at_birth.is_empty() and written(profile.surnames.married) == "Holt"
 }
 
 test "a person's borrowed surname is added as a written one is" {
@@ -58,7 +59,7 @@ test "a person's borrowed surname is added as a written one is" {
     Profile.of(mary, [seen(role, start + opening + `"father":{"surname":"Holt"}}`)])
   }) else panic("there are two")
 
-  expect borrowed == own and written(own.known(:surname) + own.married_names) == "Holt"
+  expect borrowed == own and written(own.surnames.at_birth + own.surnames.married) == "Holt"
 }
 
 // Returns the birth surnames and the married names that accepting this spouse gives.
@@ -66,7 +67,7 @@ fn surnames_from(sex: Sex?, relative: Person, lender: Role?) -> (Text, Text) {
   event = relatives.wedlock(timeline.event(:burial, "1850"))
   sighting = Sighting { person: relative, lender, event, parish: "haworth" }
   profile = Profile.of(Ancestor { forename: "Mary", sex }, [sighting])
-  (written(profile.known(:surname)), written(profile.married_names))
+  (written(profile.surnames.at_birth), written(profile.surnames.married))
 }
 
 fn holt(sex: Sex?, spouse: Str) -> Person {
@@ -120,11 +121,12 @@ test "what is known doesn't depend on the order of the accepted entries" (
 
   sightings = accepted.map(one => one.sighting())
   (one, other) = (Profile.of(mary, sightings), Profile.of(mary, sightings.reversed()))
-  for field in Field.all {
+  for field in Field.all.filter(field => field is not :surname) {
     expect letters(one.known(field)) == letters(other.known(field))
   }
 
-  expect letters(one.married_names) == letters(other.married_names)
+  expect letters(one.surnames.at_birth) == letters(other.surnames.at_birth)
+  expect letters(one.surnames.married) == letters(other.surnames.married)
   expect Set.of(one.parishes) == Set.of(other.parishes)
   expect one.sex == other.sex and one.timeline == other.timeline
 }
@@ -167,11 +169,16 @@ fn wanted_without(blank: Field?) -> Ancestor {
 test "a blank name or trade takes nothing else from the search" {
   field = each(Field.all)
   (full, blank) = (Profile.of(wanted_without(none), []), Profile.of(wanted_without(field), []))
-  expect written(full.known(field)) == field.name
-
   var expected = copy full
-  expected.words[field] = []
-  if field is :spouse_surname { expected.married_names = [] }
+  if field is :surname {
+    expect written(full.surnames.at_birth) == field.name
+    expected.surnames.at_birth = []
+  } else {
+    expect written(full.known(field)) == field.name
+    expected.words[field] = []
+  }
+
+  if field is :spouse_surname { expected.surnames.married = [] }
   expect blank == expected
 }
 
@@ -185,8 +192,6 @@ test "a blank date or parish takes no name from the search, and only widens its 
   )
 
   (full, blank) = (Profile.of(ancestor, []), Profile.of(vaguer, []))
-  expect blank.words == full.words
-    and blank.married_names == full.married_names
-    and blank.sex == full.sex
+  expect blank.words == full.words and blank.surnames == full.surnames and blank.sex == full.sex
   expect vaguer.events().all(event => ancestor.events().has(event))
 }

@@ -60,7 +60,11 @@ pub spec fn is_filled_in(topic: Topic, profile: Profile, sighting: Sighting) -> 
   match topic {
     :field(field) => sighting.person.written(field).size > 0
       and sighting.person.words(field).size > 0
-      and (profile.known(field).size > 0 or (field is :surname and profile.married_names.size > 0))
+      and if field is :surname {
+        not profile.surnames.is_blank()
+      } else {
+        profile.known(field).size > 0
+      }
     :parish => profile.parishes.size > 0
     :date => sighting.event.date != any_day and profile.has_dates()
     :age => sighting.event.born != any_day and profile.has_dates()
@@ -82,7 +86,7 @@ pub type Match {
   claim @surnames.size == 0 or every reason in @reasons { reason.about != :field(:surname) }
 
 pub spec fn has_surname_in_common(profile: Profile, sighting: Sighting) -> Bool {
-  has_agreement(wanted_surnames(profile, sighting), sighting.person.words(:surname))
+  has_agreement(profile.wanted_surnames(sighting), sighting.person.words(:surname))
 }
 
 // A forename agrees, and the surname is borrowed, or blank on one side or the other.
@@ -90,7 +94,7 @@ pub spec fn has_forename_alone(profile: Profile, sighting: Sighting) -> Bool {
   has_agreement(profile.known(:forename), sighting.person.words(:forename))
     and (sighting.lender is not none
       or sighting.person.words(:surname).size == 0
-      or profile.known(:surname).size == 0)
+      or profile.surnames.at_birth.size == 0)
 }
 
 // This is a little wider than the two above, since it takes no account of who may have a married
@@ -101,10 +105,10 @@ pub spec fn shares_a_name(
   forenames: [Word],
   lender: Role?,
 ) -> Bool {
-  has_agreement(profile.known(:surname), surnames)
-    or has_agreement(profile.married_names, surnames)
+  has_agreement(profile.surnames.at_birth, surnames)
+    or has_agreement(profile.surnames.married, surnames)
     or (has_agreement(profile.known(:forename), forenames)
-      and (lender is not none or surnames.size == 0 or profile.known(:surname).size == 0))
+      and (lender is not none or surnames.size == 0 or profile.surnames.at_birth.size == 0))
 }
 
 // Returns none if this can't be the ancestor, or if neither of their own names suggests it.
@@ -136,8 +140,7 @@ pub fn compare(profile: Profile, sighting: Sighting, nearby: Set<Text>) -> Match
   }
 
   claim if result is some(found) {
-    found.surnames
-        == agreements(wanted_surnames(profile, sighting), sighting.person.words(:surname))
+    found.surnames == agreements(profile.wanted_surnames(sighting), sighting.person.words(:surname))
       and found.forenames == agreements(profile.known(:forename), sighting.person.words(:forename))
   }
 
@@ -162,14 +165,14 @@ pub fn compare(profile: Profile, sighting: Sighting, nearby: Set<Text>) -> Match
 
   (found_surnames, found_forenames) =
     (sighting.person.words(:surname), sighting.person.words(:forename))
-  wanted = wanted_surnames(profile, sighting)
+  wanted = profile.wanted_surnames(sighting)
   surnames = agreements(wanted, found_surnames)
   forenames = agreements(profile.known(:forename), found_forenames)
 
   // A married name that differs says nothing, as the entry may have her maiden name. A borrowed
   // one is only a guess.
   is_other_family =
-    sighting.lender is none and found_surnames.size > 0 and profile.known(:surname).size > 0
+    sighting.lender is none and found_surnames.size > 0 and profile.surnames.at_birth.size > 0
   if surnames.is_empty() and (is_other_family or forenames.is_empty()) { return none }
 
   var reasons = weigh_other_surname(wanted, found_surnames, sighting.lender)
@@ -217,23 +220,6 @@ pub fn Match.verdict(take self, shares: Shares) -> Verdict {
 }
 
 // ## The ancestor's own names
-
-// The surnames under which the ancestor could appear in this entry.
-pub fn wanted_surnames(profile: Profile, sighting: Sighting) -> List<Word> {
-  // A spouse whose sex the entry doesn't give is taken to have the ancestor's.
-  sex = sighting.person.sex else if sighting.event.kind is :wedlock { profile.sex } else { none }
-  is_borrowed = sighting.lender is not none
-  if is_borrowed and sighting.event.kind.is_as_relative() and sex == :female {
-    return profile.married_names
-  }
-
-  var wanted = copy profile.known(:surname)
-  if not is_borrowed and sighting.event.kind is not :baptism and sex != :male {
-    wanted += profile.married_names
-  }
-
-  wanted
-}
 
 pub spec fn has_agreement(wanted: [Word], found: [Word]) -> Bool {
   any word in found {
@@ -414,7 +400,7 @@ fn weigh_details(profile: Profile, sighting: Sighting) -> List<Reason> {
 
   claim every topic: Topic {
     points_on(topic, result)
-      == if topic is :field(field) {
+      == if topic is :field(field) and field is not :surname {
         detail_points(field, profile.known(field), sighting.person.words(field))
       } else {
         0
@@ -425,11 +411,12 @@ fn weigh_details(profile: Profile, sighting: Sighting) -> List<Reason> {
   for at, detail in Detail.all {
     invariant every field: Field {
       points_on(:field(field), reasons)
-        == if any done: Detail { done.field == field and Int(done) < at } {
-          detail_points(field, profile.known(field), sighting.person.words(field))
-        } else {
-          0
-        }
+        == if field is not :surname
+            and any done: Detail { done.field == field and Int(done) < at } {
+              detail_points(field, profile.known(field), sighting.person.words(field))
+            } else {
+              0
+            }
     }
 
     if weigh_detail(detail, profile, sighting) is some(reason) { reasons.push(reason) }

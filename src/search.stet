@@ -125,7 +125,7 @@ fn Search.weigh(self, edit census: Census, entry: Entry, role: Role) -> Verdict?
   // One that differs costs 20 if it's borrowed.
   claim if result is some(verdict)
       and entry.sighting(role, @leeway).person.words(:surname) is [surname] {
-    wanted = scoring.wanted_surnames(@profile, entry.sighting(role, @leeway))
+    wanted = @profile.wanted_surnames(entry.sighting(role, @leeway))
     full = rarity.surname_points(local_share(census.state, entry.parish, :surname, surname.key))
     scoring.points_on(:field(:surname), verdict.reasons)
       == if not scoring.has_agreement(wanted, [surname]) {
@@ -159,7 +159,7 @@ fn Search.weigh(self, edit census: Census, entry: Entry, role: Role) -> Verdict?
 
   spec sighting = entry.sighting(role, @leeway)
   spec surnames = sighting.person.words(:surname)
-  spec wanted = scoring.wanted_surnames(@profile, sighting)
+  spec wanted = @profile.wanted_surnames(sighting)
   prove scoring.points_on(:field(:surname), found.reasons)
     == scoring.borrowed_points(wanted, surnames, sighting.lender)
   prove (found.surnames.size == 1) == scoring.has_agreement(wanted, surnames)
@@ -312,7 +312,7 @@ fn Search.keys_for(self, role: Role) -> List<NameKey> {
 
   if not @roles.has(role) { return [] }
 
-  has_surname = not @profile.known(:surname).is_empty()
+  has_surname = not @profile.surnames.at_birth.is_empty()
   @profile.name_keys().map(((field, key)) => {
     if field is :forename and has_surname {
       NameKey.without_surname(key, role)
@@ -327,11 +327,11 @@ spec fn Search.is_covered(self, role: Role, keys: [NameKey]) -> Bool {
 }
 
 spec fn covers_names(keys: [NameKey], profile: Profile, role: Role) -> Bool {
-  (every word in profile.known(:surname) { keys.has(NameKey.of(:surname, word.key, role)) })
-    and (every word in profile.married_names { keys.has(NameKey.of(:surname, word.key, role)) })
+  (every word in profile.surnames.at_birth { keys.has(NameKey.of(:surname, word.key, role)) })
+    and (every word in profile.surnames.married { keys.has(NameKey.of(:surname, word.key, role)) })
     and every word in profile.known(:forename) {
       keys.has(
-        if profile.known(:surname).size > 0 {
+        if profile.surnames.at_birth.size > 0 {
           NameKey.without_surname(word.key, role)
         } else {
           NameKey.of(:forename, word.key, role)
