@@ -411,12 +411,11 @@ fn weigh_details(profile: Profile, sighting: Sighting) -> List<Reason> {
   for at, detail in Detail.all {
     invariant every field: Field {
       points_on(:field(field), reasons)
-        == if field is not :surname
-            and any done: Detail { done.field == field and Int(done) < at } {
-              detail_points(field, profile.known(field), sighting.person.words(field))
-            } else {
-              0
-            }
+        == if any done: Detail { done.field == field and Int(done) < at } {
+          detail_points(field, profile.known(field), sighting.person.words(field))
+        } else {
+          0
+        }
     }
 
     if weigh_detail(detail, profile, sighting) is some(reason) { reasons.push(reason) }
