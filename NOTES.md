@@ -47,11 +47,9 @@ These are the rules that neither SPEC.md nor README.md gives.
   known date of marriage.
 
 ### Points
-- A wedding that earns nothing by a known date of marriage earns 5 points if the ancestor's own and
-  accepted dates can put it at an age of 16 to 45. That's counted in days, and the entry's age has no say.
-- A parent's 5 points go by all of their dates. Neither those nor a wedding's 5 are given unless the
-  ancestor's birth, and the child's birth or the wedding, are each known to within 30 years.
-- The date of a late baptism earns nothing. A relative has no `birth_range`.
+- The 5 points for a wedding or a child at a usual age need the ancestor's birth, and the wedding or the
+  child's birth, each to be known to within 30 years. A parent's go by all of their dates.
+- The date of a late baptism earns nothing.
 - Rarity is a name's share of the entries, of all years, in the entry's parish and its neighbors. So
   scores move as more is transcribed.
 
@@ -103,8 +101,3 @@ These are the rules that neither SPEC.md nor README.md gives.
   accepted one by one, but rejecting one hides the others.
 - An entry is never removed. Deleting an account deletes its ancestors, decisions and contact, and its
   parishes and entries stay.
-- A member may have 1,000 parishes, 100,000 entries, 200 ancestors and 20,000 decisions, and 50
-  accepted entries for each ancestor. Going over gets 409. The quota of decisions also applies to the
-  wordings that their rejections keep.
-- A name or trade may have 80 characters, a parish's name 120, a contact 300 and a source 500. An
-  ancestor may have 10 other surnames.

@@ -1,6 +1,6 @@
 // Walks the inbox of 200 wanted Marys with no maiden name, among 500,000 entries in 2,000 parishes,
-// each of which names both parents. It takes a few minutes, so the gate doesn't run it. README.md
-// says how to.
+// each of which names both parents. It takes up to ten minutes, so the gate doesn't run it.
+// README.md says how to.
 import exec
 import json
 import random
